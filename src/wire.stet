@@ -1,0 +1,90 @@
+// Reads and writes datagrams. PROTOCOL.md describes them.
+import cursor
+import sha256
+import ./keyring { Keyring, Ticket }
+import ./seats { Device, Role, Seat }
+
+const version = 1
+const header_size = 15
+const tag_size = 16
+const ticket_size = 16
+
+pub const probe_size = header_size + ticket_size + tag_size
+pub const max_datagram_size = 512
+
+pub type FromDevice = | hello
+
+pub type ToDevice = | probe(Ticket)
+
+pub data Received { from: Device, message: FromDevice }
+
+// The datagram is malformed, or wasn't signed with its seat's key.
+pub data Unreadable {}
+
+fn tag(keys: Keyring, seat: Seat, contents: [u8]) -> List<u8> {
+  copy sha256.hmac(keys.seat_key(seat), contents).to_send()[..tag_size]
+}
+
+// Looks at every byte, so that the time taken says nothing about where a forged tag is wrong.
+fn tags_match(expected: [u8], given: [u8]) -> Bool {
+  require expected.size == given.size
+
+  var difference = u8(0)
+  for index, byte in expected { difference |= byte ^ given[index] }
+
+  difference == 0
+}
+
+pub fn read(keys: Keyring, datagram: [u8]) -> Received fails Unreadable {
+  if datagram.size < header_size + tag_size { fail Unreadable {} }
+  signed_size = datagram.size - tag_size
+  contents = datagram[..signed_size]
+  received = read_contents(contents) catch _ { fail Unreadable {} }
+  if not tags_match(tag(keys, received.from.seat, contents), datagram[signed_size..]) {
+    fail Unreadable {}
+  }
+
+  received
+}
+
+fn read_contents(contents: [u8]) -> Received {
+  var fields = cursor.new(contents)
+  if fields.u8() != version { fail Unreadable {} }
+  kind = fields.u8()
+  interview = fields.be64()
+  role_code = fields.u8()
+  role = Role.all.first_where(role => role.code == role_code) else fail Unreadable {}
+  from = Device { seat: Seat { interview, role }, recording: fields.be32() }
+  message = read_message(kind, edit fields)
+  if not fields.is_at_end() { fail Unreadable {} }
+  Received { from, message }
+}
+
+fn read_message(kind: u8, edit fields: cursor.Cursor) -> FromDevice {
+  match kind {
+    0x01 => {
+      _ = fields.bytes(ticket_size)  // This padding makes a hello as large as its answer.
+      :hello
+    }
+    else => fail Unreadable {}
+  }
+}
+
+// These kinds differ from the devices', so the relay's datagrams can't be played back to it.
+table kind_of(message: ToDevice) -> u8 { :probe(_) => 0x81 }
+
+pub fn write(keys: Keyring, to: Device, message: ToDevice) -> List<u8> {
+  var datagram: List<u8> = [version, kind_of(message)]
+  datagram.put_be64(to.seat.interview)
+  datagram.push(to.seat.role.code)
+  datagram.put_be32(to.recording)
+  match message {
+    :probe(ticket) => {
+      datagram.put_be64(ticket.issued_micros)
+      datagram.put_be64(ticket.seal)
+    }
+  }
+
+  datagram.append(tag(keys, to.seat, datagram))
+  datagram
+}
