@@ -1,0 +1,144 @@
+// What has become of each of one speaker's frames. Other modules can't write a track's fields, so
+// these methods decide what may be played, asked for, kept and called complete.
+import ./frames { FrameCount, FrameNumber, Span }
+
+// A frame is still live if at most this many frames have been made from it on. That's as much
+// reordering as a listener's device can hide. It isn't asked for until it's too old to play.
+const live_window = 4
+
+pub type Mark = missing | held | withdrawn
+
+pub type Track {
+  pub readonly marks: List<Mark> = [],     // by frame number; any frame past the end is missing
+  pub readonly count: FrameCount = 0,      // how many frames the device is known to have made
+  pub readonly has_stopped: Bool = false,  // whether that count is final
+  arrived: List<FrameNumber> = [],         // the frames in the live window that have already come
+}
+  // Once it's too late to play a frame, it always will be.
+  claim every method {
+    every number: FrameNumber {
+      if @is_playable(number) { (old self).is_playable(number) }
+    }
+  }
+  // A withdrawal is final, and it's the only way to lose a frame.
+  claim every method {
+    every number: FrameNumber {
+      match (old self).mark(number) {
+        :withdrawn => @mark(number) is :withdrawn
+        :held => @mark(number) is not :missing
+        :missing => true
+      }
+    }
+  }
+  // No frame is forgotten, and none is added after the end.
+  claim every method {
+    @count >= old @count and if old @has_stopped { @has_stopped and @count == old @count }
+  }
+
+pub fn Track.new() -> Track { Track {} }
+
+pub fn Track.mark(self, number: FrameNumber) -> Mark {
+  if number < @marks.size { @marks[number] } else { :missing }
+}
+
+// The frames before this one are too old to play.
+pub fn Track.live_start(self) -> FrameCount {
+  if @has_stopped { @count } else { max(@count - live_window, 0) }
+}
+
+pub fn Track.is_playable(self, number: FrameNumber) -> Bool {
+  not @has_stopped and number >= @live_start() and not @arrived.has(number)
+}
+
+// Whether the device should be asked for this frame.
+pub fn Track.is_wanted(self, number: FrameNumber) -> Bool {
+  claim if result { not @is_playable(number) and @mark(number) is :missing }
+
+  number < @live_start() and @mark(number) is :missing
+}
+
+// Notes that the device has made at least this many frames.
+pub fn Track.reach(edit self, count: FrameCount) {
+  claim @marks == old @marks
+  claim @has_stopped or @count >= count
+
+  if not @has_stopped { @count = max(@count, count) }
+}
+
+// Notes that the device made exactly this many frames. Returns false, and changes nothing, if that
+// contradicts what it has sent.
+pub fn Track.stop(edit self, count: FrameCount) -> Bool {
+  claim result == if old @has_stopped { count == old @count } else { count >= old @count }
+  claim if result { @has_stopped and @count == count } else { identical(self, old self) }
+  claim @marks == old @marks
+
+  @reach(count)
+  if count != @count { return false }
+  @has_stopped = true
+  true
+}
+
+fn Track.note_arrival(edit self, number: FrameNumber) {
+  claim not @is_playable(number)
+  claim @marks == old @marks and (@has_stopped or number < @count)
+
+  @reach(number + 1)
+  if not @is_playable(number) { return }
+  start = @live_start()
+  @arrived.retain(earlier => earlier >= start)
+  @arrived.push(number)
+}
+
+// Returns whether to play a frame that has just arrived live.
+pub fn Track.pass_on(edit self, number: FrameNumber) -> Bool {
+  claim result == (old self).is_playable(number)
+  claim not @is_playable(number)
+  claim @marks == old @marks
+
+  is_playable = @is_playable(number)
+  @note_arrival(number)
+  is_playable
+}
+
+// Returns whether to keep a frame's sound, which is so for its first copy unless it's withdrawn.
+pub fn Track.hold(edit self, number: FrameNumber) -> Bool {
+  claim result == ((old self).mark(number) is :missing and number < @count)
+  claim (@has_stopped or number < @count) and not @is_playable(number)
+  claim every other: FrameNumber {
+    @mark(other) == if result and other == number { :held } else { (old self).mark(other) }
+  }
+
+  @note_arrival(number)
+  if number >= @count or @mark(number) is not :missing { return false }
+  @marks.grow_to(number + 1, :missing)
+  @marks[number] = :held
+  true
+}
+
+// Takes a passage off the record, which may include frames that haven't been made yet. Returns the
+// part from the first frame that wasn't already withdrawn.
+pub fn Track.withdraw(edit self, passage: Span) -> Span? {
+  claim every number: FrameNumber {
+    @mark(number) == if passage.has(number) { :withdrawn } else { (old self).mark(number) }
+  }
+
+  claim every number: FrameNumber {
+    if @mark(number) != (old self).mark(number) { result is some(part) and part.has(number) }
+  }
+
+  claim if result is some(part) { passage.start <= part.start and part.end <= passage.end }
+
+  @marks.grow_to(passage.end, :missing)
+  skipped = try @marks[passage.start..passage.end].find_where(mark => mark is not :withdrawn)
+  start = passage.start + skipped
+  for number in start..passage.end { @marks[number] = :withdrawn }
+
+  Span { start, end: passage.end }
+}
+
+pub fn Track.is_complete(self) -> Bool {
+  claim result
+    == (@has_stopped and every number in 0..@count { @mark(number) is :held | :withdrawn })
+
+  @has_stopped and @count <= @marks.size and @marks[..@count].all(mark => mark is not :missing)
+}
