@@ -18,5 +18,27 @@ The header names the device in both directions. A malformed or wrongly signed da
 |-|-|-|-|
 | 0x01 | hello | device | 16 zero bytes |
 | 0x81 | probe | relay | ticket (16) |
+| 0x02 | report | device | ticket (16), stopped (1), count (4) |
+| 0x82 | refused | relay | reason (1) |
 
-A device sends a hello each second in which it has had no probe.
+A device sends a hello each second in which it has had no probe. It answers every probe at once with
+a report, which repeats the ticket. That joins it to the interview, or moves it to a new address. The
+relay then probes it twice a second, until it has been silent for 10 s. The other messages count only
+from the address of the latest report.
+
+- `count` is how many frames the device has made, and `stopped` is 1 once it will make no more.
+
+A report is refused with 1 if the relay has no room, 2 if the seat belongs to another recording, and
+3 if the final count contradicts what the device has sent. So a device that restarts has to keep its
+recording number and go on counting, as if it had made frames all along.
+
+## Talking
+| Kind | Name | From | Body |
+|-|-|-|-|
+| 0x03 | live | device | frame |
+| 0x83 | play | relay | frame |
+
+A frame is its number (4), and then 160 samples of G.711 µ-law at 8 kHz, or nothing if it's silent.
+A device makes one each 20 ms, numbered from 0, for at most 8 hours. It sends each once as `live`.
+The relay passes that to the other device at once as `play`, unless it's a repeat or the device is
+known to have made four frames since.

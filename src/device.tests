@@ -1,9 +1,10 @@
 // A device's side of the protocol, for tests. It's written from PROTOCOL.md, and doesn't call the
 // relay's own reader or writer.
 import sha256
+import ./frames { Frame, FrameNumber }
 import ./keyring { Ticket }
+import ./messages { FromDevice, Refusal, ToDevice }
 import ./seats { Device, Seat }
-import ./wire { FromDevice, ToDevice }
 
 pub const secret = "a secret that is only for the tests"
 
@@ -27,13 +28,52 @@ pub fn raw(device: Device, kind: u8, body: [u8]) -> List<u8> {
   signed(key_of(device.seat), concat([header(device, kind), body]))
 }
 
+// A frame of speech that's unlike the others near it. Its bytes are letters, so that a scene can
+// search the disk for them.
+pub fn spoken(number: FrameNumber) -> Frame {
+  text = words_of(number)
+  var samples = [u8(0); 160]
+  for index, byte in text.bytes { samples[index] = byte }
+
+  Frame { number, sound: :samples(samples) }
+}
+
+pub fn words_of(number: FrameNumber) -> Text { "w{number.zero_pad(7)}".repeat(20) }
+
+fn numbers(values: [Int]) -> List<u8> { values.flat_map(value => copy u32(value).be_bytes()[..]) }
+
+fn frame_bytes(frame: Frame) -> List<u8> {
+  match frame.sound {
+    :silence => numbers([frame.number])
+    :samples(samples) => concat([numbers([frame.number]), samples])
+  }
+}
+
 pub fn encode(device: Device, message: FromDevice) -> List<u8> {
   match message {
     :hello => raw(device, 0x01, [u8(0); 16])
+    :report(ticket, status) => raw(device, 0x02, concat([
+      ticket.issued_micros.be_bytes(),
+      ticket.seal.be_bytes(),
+      [if status.has_stopped { 1 } else { 0 }],
+      numbers([status.count]),
+    ]))
+    :update(:live(frame)) => raw(device, 0x03, frame_bytes(frame))
   }
 }
 
 fn u64_at(body: [u8], at: Int) -> u64 { body.be64(at) else panic("the body is too short") }
+
+fn u32_at(body: [u8], at: Int) -> Int { body.be32(at) else panic("the body is too short") }
+
+fn frame_in(body: [u8]) -> Frame {
+  number = u32_at(body, 0)
+  if body.size == 4 { return Frame { number, sound: :silence } }
+  var samples = [u8(0); 160]
+  for index, byte in body[4..] { samples[index] = byte }
+
+  Frame { number, sound: :samples(samples) }
+}
 
 // Panics unless the datagram is for this device, and is signed with its key.
 pub fn decode(device: Device, datagram: [u8]) -> ToDevice {
@@ -42,6 +82,8 @@ pub fn decode(device: Device, datagram: [u8]) -> ToDevice {
   if datagram != raw(device, kind, body) { panic("the datagram isn't for this device") }
   match kind {
     0x81 => :probe(Ticket { issued_micros: u64_at(body, 0), seal: u64_at(body, 8) })
+    0x82 => :refused([Refusal.full, :other_recording, :wrong_count][body[0] - 1])
+    0x83 => :play(frame_in(body))
     else => panic("the kind is unknown")
   }
 }

@@ -8,6 +8,7 @@ import tasks
 import server/config
 import ./keyring { Keyring }
 import ./network { Network }
+import ./relay { OpenInterviews, Relay }
 import ./seats { Role, Seat }
 
 data ServeOptions {
@@ -41,7 +42,7 @@ fn serve(take keys: Keyring, address: net.Address) {
   Console.line("listening on {address}")
   was_told_to_stop = tasks.cancel_when(
     () => {
-      network.listen()
+      with Relay = OpenInterviews() { network.run() }
       tasks.is_canceled()
     },
     () => { _ = Signal.wait_for_term() },

@@ -1,6 +1,9 @@
 // These tests run the real main on a simulated network, disk and clock.
-import server/scenarios { checkpoint, run_command, send_sigterm, udp_connect_to, write_bytes }
-import ./device { elder }
+import server/scenarios { checkpoint, run_command, send_sigterm, udp_connect_to, wait, write_bytes }
+import ./device { elder, historian, spoken }
+import ./keyring { Ticket }
+import ./messages { FromDevice, Status, ToDevice }
+import ./seats { Device }
 
 with scenarios
 
@@ -8,6 +11,57 @@ fn with_relay(scene: fn()) {
   settings = ["RELAY_SECRET={device.secret}", "serve", "--listen", "127.0.0.1:8090"]
   scenarios.run(main, settings: settings.map(setting => setting[..]), scene)
 }
+
+// A device at one address.
+data Phone { name: Text, device: Device }
+
+fn phone(name: Str, device: Device) -> Phone {
+  udp_connect_to(name, 8090)
+  Phone { name, device }
+}
+
+// Sends a datagram, unless it's empty, and returns what has arrived or does so in the next moment.
+fn Phone.exchange(self, datagram: [u8]) -> List<ToDevice> {
+  var arrived = List<ToDevice>(), next = write_bytes(@name, datagram, 5ms).bytes()
+  while not next.is_empty() {
+    arrived.push(device.decode(@device, next))
+    next = write_bytes(@name, [], 5ms).bytes()
+  }
+
+  arrived
+}
+
+// These two leave out the probes, which keep coming.
+fn Phone.send(self, message: FromDevice) -> List<ToDevice> {
+  @exchange(device.encode(@device, message)).filter(reply => reply is not :probe(_))
+}
+
+fn Phone.receive(self) -> List<ToDevice> { @exchange([]).filter(reply => reply is not :probe(_)) }
+
+fn Phone.new_ticket(self) -> Ticket {
+  replies = @exchange(device.encode(@device, :hello))
+  some(:probe(ticket)) =
+    replies.last_where(reply => reply is :probe(_)) else panic("a hello gets a probe")
+  ticket
+}
+
+fn Phone.report(self, status: Status) -> List<ToDevice> { @send(:report(@new_ticket(), status)) }
+
+fn Phone.say(self, numbers: [Int]) {
+  for number in numbers { _ = @send(:update(:live(spoken(number)))) }
+}
+
+fn made(count: Int) -> Status { Status { count, has_stopped: false } }
+
+fn stopped_at(count: Int) -> Status { Status { ..made(count), has_stopped: true } }
+
+fn join(name: Str, device: Device) -> Phone {
+  joined = phone(name, device)
+  expect joined.report(made(0)) == []
+  joined
+}
+
+fn plays(numbers: [Int]) -> List<ToDevice> { numbers.map(number => ToDevice.play(spoken(number))) }
 
 test "an invitation has the keys that the relay accepts" {
   scenarios.run(main, autostart: false, settings: ["RELAY_SECRET={device.secret}"], () => {
@@ -37,5 +91,85 @@ test "a hello gets a probe, and noise gets nothing" {
     since = checkpoint()
     send_sigterm()
     expect since.exit_codes() == [0]
+  })
+}
+
+test "each speaker hears the other at once, despite gaps, and hears nothing twice or late" {
+  with_relay(() => {
+    ann = join("ann", historian)
+    eli = join("eli", elder)
+    eli.say([0, 2, 1, 1, 9, 3])
+    expect ann.receive() == plays([0, 2, 1, 9])
+    ann.say([0])
+    expect eli.receive() == plays([0])
+  })
+}
+
+test "interviews that talk at the same time stay apart" {
+  with_relay(() => {
+    pairs = List.filled_by(3, index => Role.all.map(role => {
+      join("{role.name}{index}", Device {
+        seat: Seat { interview: u64(index), role },
+        recording: 1,
+      })
+    }))
+
+    simulate(only: [], () => tasks.each_index(3, index => pairs[index][0].say([index, index + 3])))
+    for index, pair in pairs { expect pair[1].receive() == plays([index, index + 3]) }
+  })
+}
+
+test "copied datagrams don't take over a seat" {
+  with_relay(() => {
+    ann = join("ann", historian)
+    eli = join("eli", elder)
+    thief = phone("thief", historian)
+    expect thief.send(:report(ann.new_ticket(), made(0))) == []
+    thief.say([0])
+    expect eli.receive() == []
+    eli.say([0])
+    expect thief.receive() == [] and ann.receive() == plays([0])
+  })
+}
+
+test "a device that changes its address keeps its seat, and an old report doesn't move it back" {
+  with_relay(() => {
+    before = join("before", historian)
+    eli = join("eli", elder)
+    old_ticket = before.new_ticket()
+    after = join("after", historian)
+    _ = before.send(:report(old_ticket, made(0)))
+    eli.say([0])
+    expect after.receive() == plays([0]) and before.receive() == []
+  })
+}
+
+test "a device that starts numbering again, or miscounts, is refused" {
+  with_relay(() => {
+    eli = join("eli", elder)
+    eli.say([0, 1])
+    restarted = phone("restarted", Device { ..elder, recording: 23 })
+    expect restarted.report(made(0)) == [:refused(:other_recording)]
+    expect eli.report(stopped_at(1)) == [:refused(:wrong_count)]
+  })
+}
+
+test "a device is probed until it has been silent for ten seconds" {
+  with_relay(() => {
+    eli = join("eli", elder)
+    wait(11s)
+    expect eli.exchange([]).size == 20
+    wait(5s)
+    expect eli.exchange([]) == []
+  })
+}
+
+test "one interview too many is refused" {
+  with_relay(() => {
+    for index in 0..relay.max_open_interviews {
+      _ = join("eli{index}", Device { ..elder, seat: Seat { interview: u64(index), role: :elder } })
+    }
+
+    expect phone("late", elder).report(made(0)) == [:refused(:full)]
   })
 }

@@ -1,8 +1,14 @@
 // The socket's side of the relay.
 import net
-import ./keyring { Keyring }
+import tasks
+import ./keyring { Keyring, Ticket }
+import ./messages { Status, ToDevice }
+import ./relay { Delivery, Link, Relay }
 import ./seats { Device }
-import ./wire { ToDevice }
+import ./wire
+
+const probe_interval = 500ms
+const ticket_lifetime = 5s
 
 pub type Network { socket: net.Socket, keys: Keyring, opened: Moment, opened_steady: MonotonicTime }
 
@@ -23,17 +29,44 @@ fn Network.send(self, peer: net.Peer, to: Device, message: ToDevice) {
   _ = Udp.reply(@socket, peer, wire.write(@keys, to, message))
 }
 
-fn Network.probe(self, peer: net.Peer, to: Device) {
-  @send(peer, to, :probe(@keys.ticket(to.seat, address_of(peer), @now())))
+fn Network.deliver(self, delivery: Delivery) {
+  @send(delivery.peer, delivery.outgoing.to, delivery.outgoing.message)
+}
+
+fn Network.probe(self, to: Link) {
+  @send(to.peer, to.device, :probe(@keys.ticket(to.device.seat, address_of(to.peer), @now())))
+}
+
+fn Network.handle_report(self, from: Link, ticket: Ticket, status: Status) {
+  now = @now()
+  seat = from.device.seat
+
+  // The ticket is no good if the device's address has just changed, so offer it another.
+  probed_at = @keys.issued_at(ticket, seat, address_of(from.peer)) else return @probe(from)
+  if now - probed_at > ticket_lifetime { return }
+  if not Relay.open(seat.interview) { return @send(from.peer, from.device, :refused(:full)) }
+  if Relay.report(from, status, probed_at, now) is some(reply) {
+    @send(from.peer, from.device, reply)
+  }
 }
 
 fn Network.handle(self, sender: net.Peer, datagram: [u8]) {
   received = wire.read(@keys, datagram) catch _ { return }
-  @probe(sender, received.from)
+  from = Link { device: received.from, peer: sender }
+  match received.message {
+    :hello => @probe(from)
+    :report(ticket, status) => @handle_report(from, ticket, status)
+    :update(update) => match Relay.receive(from, update, @now()) {
+      :taken(some(delivery)) => @deliver(delivery)
+      :taken(none) => {}
+      // The address may be forged, so it never gets more bytes than it sent.
+      :from_stranger => if datagram.size >= wire.probe_size { @probe(from) }
+    }
+  }
 }
 
 // Handles datagrams until it's canceled or the socket fails.
-pub fn Network.listen(self) {
+fn Network.listen(self) {
   var datagram = List<u8>()
   loop {
     datagram.clear()
@@ -44,3 +77,12 @@ pub fn Network.listen(self) {
     }
   }
 }
+
+fn Network.keep_probing(self) {
+  while tasks.sleep(probe_interval) is :woke {
+    for link in Relay.connected(@now()) { @probe(link) }
+  }
+}
+
+// Runs until it's canceled or the socket fails.
+pub fn Network.run(self) { tasks.cancel_when(() => @listen(), () => @keep_probing()) }

@@ -1,7 +1,9 @@
 // Reads and writes datagrams. PROTOCOL.md describes them.
 import cursor
 import sha256
+import ./frames { Frame, FrameCount, FrameNumber, Sound }
 import ./keyring { Keyring, Ticket }
+import ./messages { FromDevice, Status, ToDevice }
 import ./seats { Device, Role, Seat }
 
 const version = 1
@@ -11,10 +13,6 @@ const ticket_size = 16
 
 pub const probe_size = header_size + ticket_size + tag_size
 pub const max_datagram_size = 512
-
-pub type FromDevice = | hello
-
-pub type ToDevice = | probe(Ticket)
 
 pub data Received { from: Device, message: FromDevice }
 
@@ -66,12 +64,44 @@ fn read_message(kind: u8, edit fields: cursor.Cursor) -> FromDevice {
       _ = fields.bytes(ticket_size)  // This padding makes a hello as large as its answer.
       :hello
     }
+    0x02 => {
+      ticket = Ticket { issued_micros: fields.be64(), seal: fields.be64() }
+      :report(ticket, read_status(edit fields))
+    }
+    0x03 => :update(:live(read_frame(edit fields)))
     else => fail Unreadable {}
   }
 }
 
+fn read_count(edit fields: cursor.Cursor) -> FrameCount {
+  FrameCount.of(fields.be32()) else fail Unreadable {}
+}
+
+fn read_status(edit fields: cursor.Cursor) -> Status {
+  has_stopped = match fields.u8() {
+    0 => false
+    1 => true
+    else => fail Unreadable {}
+  }
+
+  Status { has_stopped, count: read_count(edit fields) }
+}
+
+fn read_frame(edit fields: cursor.Cursor) -> Frame {
+  number = FrameNumber.of(fields.be32()) else fail Unreadable {}
+  if fields.is_at_end() { return Frame { number, sound: :silence } }
+  var samples = [u8(0); frames.frame_samples]
+  for edit sample in samples { sample = fields.u8() }
+
+  Frame { number, sound: :samples(samples) }
+}
+
 // These kinds differ from the devices', so the relay's datagrams can't be played back to it.
-table kind_of(message: ToDevice) -> u8 { :probe(_) => 0x81 }
+table kind_of(message: ToDevice) -> u8 {
+  :probe(_)   => 0x81
+  :refused(_) => 0x82
+  :play(_)    => 0x83
+}
 
 pub fn write(keys: Keyring, to: Device, message: ToDevice) -> List<u8> {
   var datagram: List<u8> = [version, kind_of(message)]
@@ -82,6 +112,11 @@ pub fn write(keys: Keyring, to: Device, message: ToDevice) -> List<u8> {
     :probe(ticket) => {
       datagram.put_be64(ticket.issued_micros)
       datagram.put_be64(ticket.seal)
+    }
+    :refused(refusal) => datagram.push(refusal.code)
+    :play(frame) => {
+      datagram.put_be32(u32(frame.number))
+      if frame.sound is :samples(samples) { datagram.extend(samples) }
     }
   }
 

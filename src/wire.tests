@@ -29,3 +29,15 @@ test "one speaker's key can't sign for the other" {
 }
 
 expect device.encode(elder, :hello).size == probe_size
+
+test "a signed datagram is still unreadable if a number or a size is out of range" {
+  too_large = u32(frames.max_frames).be_bytes()
+  expect read(keys(), device.raw(elder, 0x03, too_large)) fails Unreadable {}
+  expect read(keys(), device.raw(elder, 0x03, [u8(0); 163])) fails Unreadable {}
+  expect read(keys(), device.raw(elder, 0x03, [u8(0); 165])) fails Unreadable {}
+}
+
+test "a signed body of any shape is read or refused" (kind: u8, body: List<u8>) {
+  received = read(keys(), device.raw(elder, kind % 8, body)) catch _ { return }
+  expect received.from == elder
+}
