@@ -18,7 +18,7 @@ The header names the device in both directions. A malformed or wrongly signed da
 |-|-|-|-|
 | 0x01 | hello | device | 16 zero bytes |
 | 0x81 | probe | relay | ticket (16) |
-| 0x02 | report | device | ticket (16), stopped (1), count (4) |
+| 0x02 | report | device | ticket (16), stopped (1), count (4), oldest (4), memory (4), uplink (4) |
 | 0x82 | refused | relay | reason (1) |
 
 A device sends a hello each second in which it has had no probe. It answers every probe at once with
@@ -27,6 +27,8 @@ relay then probes it twice a second, until it has been silent for 10 s. The othe
 from the address of the latest report.
 
 - `count` is how many frames the device has made, and `stopped` is 1 once it will make no more.
+- `oldest` is the first frame that it still has, and `memory` is how many it can keep, up to 1,440,000.
+- `uplink` is how many bytes a second its link can carry, with the headers of UDP and IP.
 
 A report is refused with 1 if the relay has no room, 2 if the seat belongs to another recording, and
 3 if the final count contradicts what the device has sent. So a device that restarts has to keep its
@@ -42,3 +44,13 @@ A frame is its number (4), and then 160 samples of G.711 µ-law at 8 kHz, or not
 A device makes one each 20 ms, numbered from 0, for at most 8 hours. It sends each once as `live`.
 The relay passes that to the other device at once as `play`, unless it's a repeat or the device is
 known to have made four frames since.
+
+## Recovering
+| Kind | Name | From | Body |
+|-|-|-|-|
+| 0x84 | resend | relay | 1 to 64 frame numbers (4 each) |
+| 0x04 | recovered | device | frame |
+
+A device answers with each frame that it still has. If its link is busy, it sends live frames first.
+The relay asks only as fast as `uplink` leaves room for, counting 12,374 bytes a second for a speaker
+who is talking, 4,374 for one whose latest frame was silent, and 243 bytes for each answer.

@@ -56,9 +56,10 @@ pub fn encode(device: Device, message: FromDevice) -> List<u8> {
       ticket.issued_micros.be_bytes(),
       ticket.seal.be_bytes(),
       [if status.has_stopped { 1 } else { 0 }],
-      numbers([status.count]),
+      numbers([status.count, status.oldest, status.memory, status.uplink]),
     ]))
     :update(:live(frame)) => raw(device, 0x03, frame_bytes(frame))
+    :update(:recovered(frame)) => raw(device, 0x04, frame_bytes(frame))
   }
 }
 
@@ -84,6 +85,7 @@ pub fn decode(device: Device, datagram: [u8]) -> ToDevice {
     0x81 => :probe(Ticket { issued_micros: u64_at(body, 0), seal: u64_at(body, 8) })
     0x82 => :refused([Refusal.full, :other_recording, :wrong_count][body[0] - 1])
     0x83 => :play(frame_in(body))
+    0x84 => :resend(List.filled_by(body.size / 4, index => FrameNumber(u32_at(body, 4 * index))))
     else => panic("the kind is unknown")
   }
 }

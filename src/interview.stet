@@ -30,5 +30,15 @@ pub fn Interview.receive(edit self, from: Device, update: Update, now: Moment) -
       if not @speaker(role).receive_live(frame, now) { return none }
       @play(role, frame, now)
     }
+    :recovered(frame) => {
+      @speaker(role).record(frame, now)
+      none
+    }
   }
+}
+
+pub fn Interview.next_request(edit self, role: Role, now: Moment) -> Outgoing? {
+  to = try @connected_device(role, now)
+  numbers = @speaker(role).next_request(now)
+  if numbers.is_empty() { none } else { Outgoing { to, message: :resend(numbers) } }
 }

@@ -4,6 +4,7 @@ import ./device { elder, historian, spoken }
 import ./keyring { Ticket }
 import ./messages { FromDevice, Status, ToDevice }
 import ./seats { Device }
+import ./frames
 
 with scenarios
 
@@ -51,7 +52,10 @@ fn Phone.say(self, numbers: [Int]) {
   for number in numbers { _ = @send(:update(:live(spoken(number)))) }
 }
 
-fn made(count: Int) -> Status { Status { count, has_stopped: false } }
+// This device has no spare capacity, so it's asked for nothing.
+fn made(count: Int) -> Status {
+  Status { count, has_stopped: false, oldest: 0, memory: 3_000, uplink: 0 }
+}
 
 fn stopped_at(count: Int) -> Status { Status { ..made(count), has_stopped: true } }
 
@@ -171,5 +175,25 @@ test "one interview too many is refused" {
     }
 
     expect phone("late", elder).report(made(0)) == [:refused(:full)]
+  })
+}
+
+test "a lost frame is asked for in a quiet moment, and isn't played when it comes" {
+  with_relay(() => {
+    ann = join("ann", historian)
+    eli = join("eli", elder)
+    expect eli.report(Status { ..made(0), uplink: 12_382 }) == []
+    eli.say([0, 2, 3, 4, 5])
+    wait(500ms)
+    expect eli.receive() == [] and ann.receive() == plays([0, 2, 3, 4, 5])
+
+    pause = frames.Frame { number: 6, sound: :silence }
+    _ = eli.send(:update(:live(pause)))
+    wait(80ms)
+    expect eli.receive() == [:resend([1])]
+
+    _ = eli.send(:update(:recovered(spoken(1))))
+    wait(1s)
+    expect eli.receive() == [] and ann.receive() == [:play(pause)]
   })
 }

@@ -1,16 +1,19 @@
 // What a device and the relay say to each other. PROTOCOL.md describes each message.
-import ./frames { Frame, FrameCount }
+import ./frames { Frame, FrameCount, FrameNumber }
 import ./keyring { Ticket }
 import ./seats { Device }
 
 // A device's answer to a probe.
 pub data Status {
-  count: FrameCount,  // how many frames it has made
-  has_stopped: Bool,  // whether it will make no more
-}
+  count: FrameCount,   // how many frames it has made
+  has_stopped: Bool,   // whether it will make no more
+  oldest: FrameCount,  // the first frame that it still has
+  memory: FrameCount,  // how many frames it can keep
+  uplink: u32,         // the bytes per second that it can send
+} where oldest <= count
 
 // These count only if they come from where the device last answered a probe.
-pub type Update = | live(Frame)
+pub type Update = live(Frame) | recovered(Frame)
 
 pub type FromDevice = hello | report(Ticket, Status) | update(Update)
 
@@ -20,6 +23,6 @@ pub table Refusal | code: u8 {
   wrong_count     | 3
 }
 
-pub type ToDevice = probe(Ticket) | play(Frame) | refused(Refusal)
+pub type ToDevice = probe(Ticket) | refused(Refusal) | play(Frame) | resend(List<FrameNumber>)
 
 pub data Outgoing { to: Device, message: ToDevice }

@@ -3,6 +3,7 @@ import net
 import tasks
 import ./keyring { Keyring, Ticket }
 import ./messages { Status, ToDevice }
+import ./recovery
 import ./relay { Delivery, Link, Relay }
 import ./seats { Device }
 import ./wire
@@ -84,5 +85,18 @@ fn Network.keep_probing(self) {
   }
 }
 
+fn Network.keep_recovering(self) {
+  while tasks.sleep(recovery.round_length) is :woke {
+    for request in Relay.next_requests(@now()) { @deliver(request) }
+  }
+}
+
 // Runs until it's canceled or the socket fails.
-pub fn Network.run(self) { tasks.cancel_when(() => @listen(), () => @keep_probing()) }
+pub fn Network.run(self) {
+  tasks.cancel_when(
+    () => @listen(),
+    () => {
+      _ = tasks.all(() => @keep_probing(), () => @keep_recovering())
+    },
+  )
+}

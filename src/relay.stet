@@ -9,7 +9,7 @@ import ./seats { Device, InterviewId, Role, Seat }
 
 pub const max_open_interviews = 64
 
-pub shared port Relay = OpenInterviews { open, report, receive, connected }
+pub shared port Relay = OpenInterviews { open, report, receive, connected, next_requests }
 
 // A device, and the address that it last answered a probe from.
 pub data Link { device: Device, peer: net.Peer }
@@ -70,4 +70,16 @@ pub fn OpenInterviews.connected(self, now: Moment) -> List<Link> {
     seat = link.device.seat
     @interviews.get(seat.interview) is some(open) and open.speaker(seat.role).is_connected(now)
   })
+}
+
+// This round's requests for missing frames.
+pub fn OpenInterviews.next_requests(edit self, now: Moment) -> List<Delivery> {
+  var deliveries = List<Delivery>()
+  for seat, link in @links {
+    edit interview = @interviews.get(seat.interview) else continue
+    outgoing = interview.next_request(seat.role, now) else continue
+    deliveries.push(Delivery { peer: link.peer, outgoing })
+  }
+
+  deliveries
 }

@@ -1,17 +1,24 @@
 // One speaker's device and track, while their interview is open.
-import ./frames { Frame }
+import ./frames { Frame, FrameNumber }
 import ./messages { Refusal, Status }
+import ./recovery { Activity, Conditions, Recovery }
 import ./seats { RecordingId }
 import ./track { Track }
 
 // A device that has been silent for this long is sent nothing until it's heard again.
 const connection_timeout = 10s
 
+// After this long without a datagram the link is taken to be down, and to have no spare capacity.
+const outage_timeout = 2s
+
 pub type Speaker {
   pub readonly recording: RecordingId? = none,  // none until a device has joined
   pub readonly track: Track = Track(),
   probed_at: Moment? = none,  // when the latest probe that it answered was sent
   heard_at: Moment? = none,
+  is_quiet: Bool = false,  // whether the latest live frame was silent
+  conditions: Conditions = Conditions {},
+  recovery: Recovery = Recovery(),
 }
 
 pub fn Speaker.new() -> Speaker { Speaker {} }
@@ -41,6 +48,13 @@ pub fn Speaker.report(
     fail :wrong_count
   }
 
+  @track.forget_before(status.oldest)
+  @conditions = Conditions {
+    uplink: status.uplink,
+    memory: status.memory,
+    round_trip: now - probed_at,
+  }
+
   @recording = recording
   @probed_at = probed_at
   @heard_at = now
@@ -49,8 +63,23 @@ pub fn Speaker.report(
 
 // Returns whether to play the frame to the other speaker.
 pub fn Speaker.receive_live(edit self, frame: Frame, now: Moment) -> Bool {
-  @heard_at = now
   should_play = @track.pass_on(frame.number)
-  _ = @track.hold(frame.number)
+  if should_play { @is_quiet = frame.sound is :silence }
+  @record(frame, now)
   should_play
+}
+
+pub fn Speaker.record(edit self, frame: Frame, now: Moment) {
+  @heard_at = now
+  _ = @track.hold(frame.number)
+}
+
+fn Speaker.activity(self) -> Activity {
+  if @track.has_stopped { :stopped } else if @is_quiet { :quiet } else { :talking }
+}
+
+// Returns the frames to ask the device for in this round.
+pub fn Speaker.next_request(edit self, now: Moment) -> List<FrameNumber> {
+  if not @was_heard_within(outage_timeout, now) { return [] }
+  @recovery.next_request(@track, @conditions, @activity(), now)
 }

@@ -12,8 +12,11 @@ pub type Track {
   pub readonly marks: List<Mark> = [],     // by frame number; any frame past the end is missing
   pub readonly count: FrameCount = 0,      // how many frames the device is known to have made
   pub readonly has_stopped: Bool = false,  // whether that count is final
+  pub readonly oldest: FrameCount = 0,     // the frames before this have left the device's memory
+  pub readonly first_gap: FrameCount = 0,  // where a search for wanted frames can start
   arrived: List<FrameNumber> = [],         // the frames in the live window that have already come
 }
+  claim every number in @oldest..@first_gap { @mark(number) is not :missing }
   // Once it's too late to play a frame, it always will be.
   claim every method {
     every number: FrameNumber {
@@ -54,7 +57,7 @@ pub fn Track.is_playable(self, number: FrameNumber) -> Bool {
 pub fn Track.is_wanted(self, number: FrameNumber) -> Bool {
   claim if result { not @is_playable(number) and @mark(number) is :missing }
 
-  number < @live_start() and @mark(number) is :missing
+  @oldest <= number < @live_start() and @mark(number) is :missing
 }
 
 // Notes that the device has made at least this many frames.
@@ -63,6 +66,23 @@ pub fn Track.reach(edit self, count: FrameCount) {
   claim @has_stopped or @count >= count
 
   if not @has_stopped { @count = max(@count, count) }
+}
+
+fn Track.skip_to_gap(edit self) {
+  claim identical(self, Track { ..old self, first_gap: @first_gap })
+
+  var gap = max(@first_gap, @oldest)
+  while gap < frames.max_frames and @mark(gap) is not :missing { gap += 1 }
+
+  @first_gap = gap
+}
+
+// Notes that the device no longer has the frames before this one.
+pub fn Track.forget_before(edit self, oldest: FrameCount) {
+  claim @marks == old @marks
+
+  @oldest = max(@oldest, oldest)
+  @skip_to_gap()
 }
 
 // Notes that the device made exactly this many frames. Returns false, and changes nothing, if that
@@ -112,6 +132,7 @@ pub fn Track.hold(edit self, number: FrameNumber) -> Bool {
   if number >= @count or @mark(number) is not :missing { return false }
   @marks.grow_to(number + 1, :missing)
   @marks[number] = :held
+  @skip_to_gap()
   true
 }
 
@@ -133,6 +154,7 @@ pub fn Track.withdraw(edit self, passage: Span) -> Span? {
   start = passage.start + skipped
   for number in start..passage.end { @marks[number] = :withdrawn }
 
+  @skip_to_gap()
   Span { start, end: passage.end }
 }
 

@@ -69,6 +69,7 @@ fn read_message(kind: u8, edit fields: cursor.Cursor) -> FromDevice {
       :report(ticket, read_status(edit fields))
     }
     0x03 => :update(:live(read_frame(edit fields)))
+    0x04 => :update(:recovered(read_frame(edit fields)))
     else => fail Unreadable {}
   }
 }
@@ -84,7 +85,10 @@ fn read_status(edit fields: cursor.Cursor) -> Status {
     else => fail Unreadable {}
   }
 
-  Status { has_stopped, count: read_count(edit fields) }
+  count = read_count(edit fields)
+  oldest = read_count(edit fields)
+  if oldest > count { fail Unreadable {} }
+  Status { has_stopped, count, oldest, memory: read_count(edit fields), uplink: fields.be32() }
 }
 
 fn read_frame(edit fields: cursor.Cursor) -> Frame {
@@ -101,6 +105,7 @@ table kind_of(message: ToDevice) -> u8 {
   :probe(_)   => 0x81
   :refused(_) => 0x82
   :play(_)    => 0x83
+  :resend(_)  => 0x84
 }
 
 pub fn write(keys: Keyring, to: Device, message: ToDevice) -> List<u8> {
@@ -118,6 +123,7 @@ pub fn write(keys: Keyring, to: Device, message: ToDevice) -> List<u8> {
       datagram.put_be32(u32(frame.number))
       if frame.sound is :samples(samples) { datagram.extend(samples) }
     }
+    :resend(numbers) => for number in numbers { datagram.put_be32(u32(number)) }
   }
 
   datagram.append(tag(keys, to.seat, datagram))

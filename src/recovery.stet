@@ -1,0 +1,108 @@
+// Decides when to ask a device for missing frames, and for which.
+import ./frames { FrameCount, FrameNumber }
+import ./track { Track }
+
+pub const round_length = 40ms
+const rounds_per_second = 25
+pub const max_frames_per_request = 64
+
+// What each datagram takes of a device's uplink, in bytes, with the headers of UDP and IPv6.
+const sound_cost = 243
+const silence_cost = 83
+const report_cost = 112
+const reports_per_second = 2
+
+pub type Activity = talking | quiet | stopped
+
+// The bytes per second that a device sends without being asked for frames.
+fn live_rate(activity: Activity) -> Int {
+  frame_cost = match activity {
+    :talking => sound_cost
+    :quiet => silence_cost
+    :stopped => 0
+  }
+
+  frame_cost * frames.frames_per_second + report_cost * reports_per_second
+}
+
+// The bytes that the conversation leaves free in one round.
+fn spare_bytes(uplink: u32, activity: Activity) -> Size {
+  max(Int(uplink) - live_rate(activity), 0) / rounds_per_second
+}
+
+// What's known of a device from its latest report.
+pub data Conditions {
+  uplink: u32 = 0,         // the bytes per second that it can send
+  memory: FrameCount = 0,  // how many frames it can keep
+  round_trip: Duration = 0s,
+}
+
+// A device's memory moves on while a request travels. Without allowing for that, a relay that had
+// fallen behind would always ask for frames that had just gone, and would recover none.
+fn first_in_reach(track: Track, conditions: Conditions) -> Int {
+  if track.has_stopped { return 0 }
+  frames_meanwhile = (conditions.round_trip + round_length).ms() / frames.frame_length.ms()
+  track.count + frames_meanwhile - conditions.memory
+}
+
+// Returns the oldest wanted frames from `start` on, apart from those that are on their way.
+fn oldest_wanted(
+  track: Track,
+  start: Int,
+  awaited: Map<FrameNumber, Moment>,
+  limit: Size,
+) -> List<FrameNumber> {
+  claim result.size <= limit
+  claim every number in result { track.is_wanted(number) and not awaited.has(number) }
+
+  // A frame is passed over only if the request is full of older ones.
+  claim every number: FrameNumber {
+    if number >= start and track.is_wanted(number) and not awaited.has(number) {
+      result.has(number) or (result.size == limit and every chosen in result { chosen < number })
+    }
+  }
+
+  var chosen = List<FrameNumber>()
+  for number in max(start, track.first_gap)..track.live_start() {
+    if chosen.size >= limit { break }
+    if track.is_wanted(number) and not awaited.has(number) { chosen.push(number) }
+  }
+
+  chosen
+}
+
+// Spare bytes that are too few to pay for a frame.
+type Credit = Int where 0 <= it < sound_cost
+
+pub type Recovery {
+  pub readonly credit: Credit = 0,
+  awaited: Map<FrameNumber, Moment> = Map(),  // the frames asked for, and when to give up on each
+}
+
+pub fn Recovery.new() -> Recovery { Recovery {} }
+
+// Returns the frames to ask for in this round. Spare capacity isn't saved up beyond one frame,
+// since a burst of answers would queue ahead of live speech.
+pub fn Recovery.next_request(
+  edit self,
+  track: Track,
+  conditions: Conditions,
+  activity: Activity,
+  now: Moment,
+) -> List<FrameNumber> {
+  claim every number in result { track.is_wanted(number) }
+
+  // The answers and the conversation fit in the uplink together.
+  claim (result.size * sound_cost + @credit - old @credit) * rounds_per_second
+    <= max(conditions.uplink - live_rate(activity), 0)
+
+  budget = @credit + spare_bytes(conditions.uplink, activity)
+  @credit = budget % sound_cost
+  @awaited.retain((_, deadline) => now < deadline)
+  limit = min(budget / sound_cost, max_frames_per_request)
+  request = oldest_wanted(track, first_in_reach(track, conditions), @awaited, limit)
+  deadline = now + conditions.round_trip * 3 / 2 + 200ms
+  for number in request { @awaited[number] = deadline }
+
+  request
+}
