@@ -4,7 +4,10 @@ import ./messages { Outgoing, Update }
 import ./seats { Device, InterviewId, Role, Seat }
 import ./speaker { Speaker }
 
-pub data Interview { id: InterviewId, historian: Speaker = Speaker(), elder: Speaker = Speaker() }
+// A device that has been silent for this long isn't waited for. It may still come back.
+const patience = 5m
+
+pub data Interview { id: InterviewId, opened_at: Moment, historian: Speaker, elder: Speaker }
 
 pub fn Interview.speaker(self, role: Role) -> edit Speaker {
   match role {
@@ -41,4 +44,12 @@ pub fn Interview.next_request(edit self, role: Role, now: Moment) -> Outgoing? {
   to = try @connected_device(role, now)
   numbers = @speaker(role).next_request(now)
   if numbers.is_empty() { none } else { Outgoing { to, message: :resend(numbers) } }
+}
+
+// Whether the interview can leave memory, since all of it is saved and nobody is there.
+pub fn Interview.is_idle(self, now: Moment) -> Bool {
+  now - @opened_at >= patience
+    and Role.all.all(
+      role => @speaker(role).is_saved() and not @speaker(role).was_heard_within(patience, now)
+    )
 }

@@ -4,15 +4,21 @@ import error
 import net
 import serving
 import settings
+import system
 import tasks
 import server/config
+import server/saved_state
+import ./keeper { Keeper }
 import ./keyring { Keyring }
 import ./network { Network }
 import ./relay { OpenInterviews, Relay }
+import ./relay_clock { RelayClock }
 import ./seats { Role, Seat }
+import ./state { database }
 
 data ServeOptions {
   listen: net.Address,  // where the devices send their datagrams
+  data: cli.File?,      // the folder to keep interviews in (data by default)
 }
 
 // Relays and records interviews. Both commands need the same secret in RELAY_SECRET.
@@ -36,24 +42,33 @@ fn invite(keys: Keyring) {
   }
 }
 
-fn serve(take keys: Keyring, address: net.Address) {
+fn serve(take keys: Keyring, address: net.Address, data: Path) {
   _serving = serving.begin()
-  network = Network(net.listen_udp(address.host, address.port), keys)
+  clock = RelayClock()
+  keeper = Keeper(data, clock)
+  network = Network { socket: net.listen_udp(address.host, address.port), keys, clock }
   Console.line("listening on {address}")
-  was_told_to_stop = tasks.cancel_when(
+  tasks.cancel_when(
     () => {
-      with Relay = OpenInterviews() { network.run() }
-      tasks.is_canceled()
+      tasks.cancel_when(() => network.run(), () => keeper.run())
+      if not tasks.is_canceled() { fail error.other("the socket failed") }
     },
     () => { _ = Signal.wait_for_term() },
   )
-  if not was_told_to_stop { fail error.other("the socket failed") }
 }
 
-// The exit code is 2 for a bad option or setting, and 1 for any other failure.
+// The exit code is 2 for a bad option or setting, 3 if the data is in use, 4 if it's damaged, and 1
+// for any other failure.
 fn main() {
+  system.private_file_modes()  // so that this machine's other users can't read the recordings
   match cli.read<Action>("relay") {
     :invite => invite(read_keyring())
-    :serve(options) => serve(read_keyring(), options.listen)
+    :serve(options) => {
+      keys = read_keyring()
+      data: Path = options.data?.path() else "data"
+      with saved_state.Store = database.open_in(data), Relay = OpenInterviews() {
+        database.upkeep().run(() => serve(keys, options.listen, data))
+      }
+    }
   }
 }

@@ -1,5 +1,8 @@
 // These tests run the real main on a simulated network, disk and clock.
-import server/scenarios { checkpoint, run_command, send_sigterm, udp_connect_to, wait, write_bytes }
+import server/scenarios {
+  DiskFault, checkpoint, power_loss, read_file_bytes, run_command, send_sigterm, set_disk_fault,
+  start, udp_connect_to, wait, write_bytes,
+}
 import ./device { elder, historian, spoken }
 import ./keyring { Ticket }
 import ./messages { FromDevice, Status, ToDevice }
@@ -168,13 +171,15 @@ test "a device is probed until it has been silent for ten seconds" {
   })
 }
 
-test "one interview too many is refused" {
+test "one interview too many is refused, until the idle ones have closed" {
   with_relay(() => {
     for index in 0..relay.max_open_interviews {
       _ = join("eli{index}", Device { ..elder, seat: Seat { interview: u64(index), role: :elder } })
     }
 
     expect phone("late", elder).report(made(0)) == [:refused(:full)]
+    wait(20m)
+    _ = join("late", elder)
   })
 }
 
@@ -195,5 +200,76 @@ test "a lost frame is asked for in a quiet moment, and isn't played when it come
     _ = eli.send(:update(:recovered(spoken(1))))
     wait(1s)
     expect eli.receive() == [] and ann.receive() == [:play(pause)]
+  })
+}
+
+const elder_sound = "data/sound/0000000000000abc-elder.ulaw"
+
+fn with_room(status: Status) -> Status { Status { ..status, uplink: 1_000_000 } }
+
+// Reports, and returns the frames that the relay then asks for.
+fn Phone.frames_asked_for(self, status: Status) -> List<Int> {
+  var replies = @report(with_room(status)), numbers = Set<Int>()
+  wait(100ms)
+  replies.append(@receive())
+  _ = @report(status)
+  for reply in replies {
+    if reply is :resend(asked) {
+      for number in asked { numbers.add(number) }
+    }
+  }
+
+  numbers.keys().sorted()
+}
+
+test "after a power cut, the relay asks for just what it hadn't saved" {
+  with_relay(() => {
+    eli = join("eli", elder)
+    eli.say([0, 1, 3])
+    wait(1s)
+    eli.say([4])
+    power_loss()
+    start([])
+    expect eli.frames_asked_for(stopped_at(5)) == [2, 4]
+    sound = read_file_bytes(elder_sound) else []
+    expect sound[160..320] == device.words_of(1) and sound[480..640] == device.words_of(3)
+  })
+}
+
+test "a shutdown saves what has arrived" {
+  with_relay(() => {
+    eli = join("eli", elder)
+    eli.say([0, 2])
+    send_sigterm()
+    start([])
+    expect eli.frames_asked_for(stopped_at(3)) == [1]
+  })
+}
+
+test "the conversation goes on while the disk is slow or full, and is saved afterward" {
+  with_relay(() => {
+    ann = join("ann", historian)
+    eli = join("eli", elder)
+    set_disk_fault(each(DiskFault.full, :slow(3s)))
+    for number in 0..3 {
+      eli.say([number])
+      expect ann.receive() == plays([number])
+      wait(1s)
+    }
+
+    set_disk_fault(:ok)
+    wait(20s)
+    power_loss()
+    start([])
+    expect eli.frames_asked_for(stopped_at(4)) == [3]
+  })
+}
+
+test "an idle interview leaves memory, and comes back as it was" {
+  with_relay(() => {
+    eli = join("eli", elder)
+    eli.say([0, 2])
+    wait(6m)
+    expect eli.frames_asked_for(stopped_at(3)) == [1]
   })
 }

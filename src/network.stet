@@ -1,25 +1,19 @@
 // The socket's side of the relay.
 import net
 import tasks
+import ./keeper
 import ./keyring { Keyring, Ticket }
 import ./messages { Status, ToDevice }
 import ./recovery
 import ./relay { Delivery, Link, Relay }
+import ./relay_clock { RelayClock }
 import ./seats { Device }
 import ./wire
 
 const probe_interval = 500ms
 const ticket_lifetime = 5s
 
-pub type Network { socket: net.Socket, keys: Keyring, opened: Moment, opened_steady: MonotonicTime }
-
-pub fn Network.new(take socket: net.Socket, take keys: Keyring) -> Network {
-  Network { socket, keys, opened: Clock.now(), opened_steady: Clock.monotonic() }
-}
-
-// The relay's clock, which both devices' clocks are measured against. It's close to the date, so
-// that readings from before a restart still count, but it doesn't jump when the date is set.
-pub fn Network.now(self) -> Moment { @opened + (Clock.monotonic() - @opened_steady) }
+pub data Network { socket: net.Socket, keys: Keyring, clock: RelayClock }
 
 fn address_of(peer: net.Peer) -> Text {
   "{peer.endpoint() else panic("a UDP sender has an address")}"
@@ -35,17 +29,17 @@ fn Network.deliver(self, delivery: Delivery) {
 }
 
 fn Network.probe(self, to: Link) {
-  @send(to.peer, to.device, :probe(@keys.ticket(to.device.seat, address_of(to.peer), @now())))
+  @send(to.peer, to.device, :probe(@keys.ticket(to.device.seat, address_of(to.peer), @clock.now())))
 }
 
 fn Network.handle_report(self, from: Link, ticket: Ticket, status: Status) {
-  now = @now()
+  now = @clock.now()
   seat = from.device.seat
 
   // The ticket is no good if the device's address has just changed, so offer it another.
   probed_at = @keys.issued_at(ticket, seat, address_of(from.peer)) else return @probe(from)
   if now - probed_at > ticket_lifetime { return }
-  if not Relay.open(seat.interview) { return @send(from.peer, from.device, :refused(:full)) }
+  if not keeper.open(seat.interview, now) { return @send(from.peer, from.device, :refused(:full)) }
   if Relay.report(from, status, probed_at, now) is some(reply) {
     @send(from.peer, from.device, reply)
   }
@@ -57,7 +51,7 @@ fn Network.handle(self, sender: net.Peer, datagram: [u8]) {
   match received.message {
     :hello => @probe(from)
     :report(ticket, status) => @handle_report(from, ticket, status)
-    :update(update) => match Relay.receive(from, update, @now()) {
+    :update(update) => match Relay.receive(from, update, @clock.now()) {
       :taken(some(delivery)) => @deliver(delivery)
       :taken(none) => {}
       // The address may be forged, so it never gets more bytes than it sent.
@@ -81,13 +75,13 @@ fn Network.listen(self) {
 
 fn Network.keep_probing(self) {
   while tasks.sleep(probe_interval) is :woke {
-    for link in Relay.connected(@now()) { @probe(link) }
+    for link in Relay.connected(@clock.now()) { @probe(link) }
   }
 }
 
 fn Network.keep_recovering(self) {
   while tasks.sleep(recovery.round_length) is :woke {
-    for request in Relay.next_requests(@now()) { @deliver(request) }
+    for request in Relay.next_requests(@clock.now()) { @deliver(request) }
   }
 }
 

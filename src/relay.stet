@@ -6,10 +6,23 @@ import net
 import ./interview { Interview }
 import ./messages { Outgoing, Status, Update }
 import ./seats { Device, InterviewId, Role, Seat }
+import ./speaker { Batch, Speaker }
 
 pub const max_open_interviews = 64
 
-pub shared port Relay = OpenInterviews { open, report, receive, connected, next_requests }
+pub shared port Relay = OpenInterviews {
+  is_open,
+  is_full,
+  add,
+  next_unattended,
+  close_if_idle,
+  report,
+  receive,
+  connected,
+  next_requests,
+  unsaved,
+  note_saved,
+}
 
 // A device, and the address that it last answered a probe from.
 pub data Link { device: Device, peer: net.Peer }
@@ -19,19 +32,44 @@ pub data Delivery { peer: net.Peer, outgoing: Outgoing }
 pub type OpenInterviews {
   interviews: Map<InterviewId, Interview> = Map(),
   links: Map<Seat, Link> = Map(),
+  unattended: List<InterviewId> = [],  // the interviews that no keeper has taken yet
 }
 
 pub fn OpenInterviews.new() -> OpenInterviews { OpenInterviews {} }
 
-// Returns false if there's no room.
-pub fn OpenInterviews.open(edit self, id: InterviewId) -> Bool {
-  if @interviews.has(id) { return true }
-  if @interviews.size >= max_open_interviews { return false }
-  @interviews[id] = Interview { id }
+// ## Opening and closing
+
+pub fn OpenInterviews.is_open(self, id: InterviewId) -> Bool { @interviews.has(id) }
+
+pub fn OpenInterviews.is_full(self) -> Bool { @interviews.size >= max_open_interviews }
+
+pub fn OpenInterviews.add(edit self, take interview: Interview) {
+  id = interview.id
+  @interviews[id] = interview
+  @unattended.push(id)
+}
+
+pub fn OpenInterviews.next_unattended(edit self) -> InterviewId? { @unattended.pop() }
+
+fn OpenInterviews.interview(self, id: InterviewId) -> edit Interview {
+  @interviews.get(id) else panic("an interview is open while it has a link or a keeper")
+}
+
+fn OpenInterviews.speaker(self, seat: Seat) -> edit Speaker {
+  @interview(seat.interview).speaker(seat.role)
+}
+
+pub fn OpenInterviews.close_if_idle(edit self, id: InterviewId, now: Moment) -> Bool {
+  if not @interview(id).is_idle(now) { return false }
+  _ = @interviews.swap_remove(id)
+  @links.retain((seat, _) => seat.interview != id)
   true
 }
 
-// Takes the answer to a probe, whose ticket has been checked. Returns the reply, if there is one.
+// ## The devices
+
+// Takes the answer to a probe, once its ticket is checked and its interview is open.
+// Returns the reply, if there is one.
 pub fn OpenInterviews.report(
   edit self,
   from: Link,
@@ -40,8 +78,7 @@ pub fn OpenInterviews.report(
   now: Moment,
 ) -> messages.ToDevice? {
   Device { seat, recording } = from.device
-  edit interview = @interviews.get(seat.interview) else return none
-  is_news = interview.speaker(seat.role).report(recording, status, probed_at, now) catch refusal {
+  is_news = @speaker(seat).report(recording, status, probed_at, now) catch refusal {
     return :refused(refusal)
   }
 
@@ -54,8 +91,7 @@ pub type Handled = from_stranger | taken(Delivery?)
 pub fn OpenInterviews.receive(edit self, from: Link, update: Update, now: Moment) -> Handled {
   seat = from.device.seat
   if @links.get(seat) != from { return :from_stranger }
-  edit interview = @interviews.get(seat.interview) else return :from_stranger
-  outgoing = interview.receive(from.device, update, now) else return :taken(none)
+  outgoing = @interview(seat.interview).receive(from.device, update, now) else return :taken(none)
   :taken(@route(outgoing))
 }
 
@@ -66,20 +102,25 @@ fn OpenInterviews.route(self, take outgoing: Outgoing) -> Delivery? {
 
 // The devices to probe.
 pub fn OpenInterviews.connected(self, now: Moment) -> List<Link> {
-  @links.values().filter(link => {
-    seat = link.device.seat
-    @interviews.get(seat.interview) is some(open) and open.speaker(seat.role).is_connected(now)
-  })
+  @links.values().filter(link => @speaker(link.device.seat).is_connected(now))
 }
 
 // This round's requests for missing frames.
 pub fn OpenInterviews.next_requests(edit self, now: Moment) -> List<Delivery> {
   var deliveries = List<Delivery>()
-  for seat, link in @links {
-    edit interview = @interviews.get(seat.interview) else continue
-    outgoing = interview.next_request(seat.role, now) else continue
+  for link in @connected(now) {
+    seat = link.device.seat
+    outgoing = @interview(seat.interview).next_request(seat.role, now) else continue
     deliveries.push(Delivery { peer: link.peer, outgoing })
   }
 
   deliveries
+}
+
+// ## The keepers
+
+pub fn OpenInterviews.unsaved(self, seat: Seat) -> Batch? { @speaker(seat).unsaved() }
+
+pub fn OpenInterviews.note_saved(edit self, seat: Seat, batch: Batch) {
+  @speaker(seat).note_saved(batch)
 }

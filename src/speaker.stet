@@ -1,8 +1,9 @@
 // One speaker's device and track, while their interview is open.
-import ./frames { Frame, FrameNumber }
+import ./frames { Frame, FrameNumber, Sound }
 import ./messages { Refusal, Status }
 import ./recovery { Activity, Conditions, Recovery }
 import ./seats { RecordingId }
+import ./state { Head }
 import ./track { Track }
 
 // A device that has been silent for this long is sent nothing until it's heard again.
@@ -10,6 +11,13 @@ const connection_timeout = 10s
 
 // After this long without a datagram the link is taken to be down, and to have no spare capacity.
 const outage_timeout = 2s
+
+// While the disk is this far behind, new frames are passed on but left missing, to be asked for
+// later.
+pub const max_unsaved_frames = 5 * 60 * frames.frames_per_second
+
+// What to save of a track, with its frames in order.
+pub data Batch { head: Head, frames: List<Frame> }
 
 pub type Speaker {
   pub readonly recording: RecordingId? = none,  // none until a device has joined
@@ -19,11 +27,17 @@ pub type Speaker {
   is_quiet: Bool = false,  // whether the latest live frame was silent
   conditions: Conditions = Conditions {},
   recovery: Recovery = Recovery(),
+  saved_head: Head? = none,
+  unsaved_frames: Map<FrameNumber, Sound> = Map(),
 }
 
 pub fn Speaker.new() -> Speaker { Speaker {} }
 
-fn Speaker.was_heard_within(self, time: Duration, now: Moment) -> Bool {
+pub fn Speaker.restore(head: Head, take track: Track) -> Speaker {
+  Speaker { recording: head.recording, track, saved_head: head }
+}
+
+pub fn Speaker.was_heard_within(self, time: Duration, now: Moment) -> Bool {
   @heard_at is some(heard_at) and now - heard_at < time
 }
 
@@ -69,9 +83,12 @@ pub fn Speaker.receive_live(edit self, frame: Frame, now: Moment) -> Bool {
   should_play
 }
 
+fn Speaker.has_room(self) -> Bool { @unsaved_frames.size < max_unsaved_frames }
+
 pub fn Speaker.record(edit self, frame: Frame, now: Moment) {
   @heard_at = now
-  _ = @track.hold(frame.number)
+  @track.note_arrival(frame.number)
+  if @has_room() and @track.hold(frame.number) { @unsaved_frames[frame.number] = frame.sound }
 }
 
 fn Speaker.activity(self) -> Activity {
@@ -80,6 +97,25 @@ fn Speaker.activity(self) -> Activity {
 
 // Returns the frames to ask the device for in this round.
 pub fn Speaker.next_request(edit self, now: Moment) -> List<FrameNumber> {
-  if not @was_heard_within(outage_timeout, now) { return [] }
+  if not @was_heard_within(outage_timeout, now) or not @has_room() { return [] }
   @recovery.next_request(@track, @conditions, @activity(), now)
+}
+
+fn Speaker.head(self) -> Head? {
+  Head { recording: try @recording, count: @track.count, has_stopped: @track.has_stopped }
+}
+
+pub fn Speaker.is_saved(self) -> Bool { @head() == @saved_head and @unsaved_frames.is_empty() }
+
+// The frames stay here until `note_saved`, in case the save fails.
+pub fn Speaker.unsaved(self) -> Batch? {
+  if @is_saved() { return none }
+  var batch = @unsaved_frames.map((number, sound) => Frame { number, sound })
+  batch.sort_by_int(frame => frame.number)
+  Batch { head: try @head(), frames: batch }
+}
+
+pub fn Speaker.note_saved(edit self, batch: Batch) {
+  @saved_head = batch.head
+  for frame in batch.frames { _ = @unsaved_frames.swap_remove(frame.number) }
 }

@@ -40,6 +40,14 @@ pub type Track {
 
 pub fn Track.new() -> Track { Track {} }
 
+pub fn Track.restore(take marks: List<Mark>, count: FrameCount, has_stopped: Bool) -> Track {
+  claim result.marks == old marks and result.count == count and result.has_stopped == has_stopped
+
+  var track = Track { marks, count, has_stopped }
+  track.skip_to_gap()
+  track
+}
+
 pub fn Track.mark(self, number: FrameNumber) -> Mark {
   if number < @marks.size { @marks[number] } else { :missing }
 }
@@ -98,7 +106,8 @@ pub fn Track.stop(edit self, count: FrameCount) -> Bool {
   true
 }
 
-fn Track.note_arrival(edit self, number: FrameNumber) {
+// Notes that a copy of this frame has come, so that no later one is played.
+pub fn Track.note_arrival(edit self, number: FrameNumber) {
   claim not @is_playable(number)
   claim @marks == old @marks and (@has_stopped or number < @count)
 

@@ -1,0 +1,85 @@
+// Does all of an interview's work on disk, in a task of its own, so that the conversation never
+// waits for it. Each step can be repeated after a failure.
+import cores
+import error
+import io
+import tasks
+import server/rules
+import ./interview { Interview }
+import ./relay { Relay }
+import ./relay_clock { RelayClock }
+import ./seats { InterviewId, Role, Seat }
+import ./sound_files { SoundFiles }
+import ./speaker { Speaker }
+import ./state { database }
+
+const save_interval = 1s
+const shutdown_timeout = 4s
+const interview_opened = tasks.Notify.new()
+
+fn load_speaker(seat: Seat) -> Speaker {
+  saved = database.state()
+  head = saved.head(seat) else return Speaker()
+  Speaker.restore(head, saved.track(seat))
+}
+
+// Loads an interview, unless it's open already. Returns false if there's no room for it.
+pub fn open(id: InterviewId, now: Moment) -> Bool {
+  if Relay.is_open(id) { return true }
+  if Relay.is_full() { return false }
+  Relay.add(Interview {
+    id,
+    opened_at: now,
+    historian: load_speaker(Seat { interview: id, role: :historian }),
+    elder: load_speaker(Seat { interview: id, role: :elder }),
+  })
+
+  interview_opened.wake_all()
+  true
+}
+
+pub type Keeper { sounds: SoundFiles, clock: RelayClock }
+
+pub fn Keeper.new(data: Path, clock: RelayClock) -> Keeper {
+  sounds = SoundFiles { folder: "{data}/sound" }
+  io.make_folders(sounds.folder)
+  Keeper { sounds, clock }
+}
+
+fn Keeper.save(self, seat: Seat) {
+  batch = Relay.unsaved(seat) else return
+  @sounds.write(seat, batch.frames)
+  numbers = batch.frames.map(frame => frame.number)
+  database.change(rules.no_caller(), (state, _) => state.hold(seat, batch.head, numbers))
+  Relay.note_saved(seat, batch)
+}
+
+// Logs a failure or a panic, which leaves the step to be tried again in the next round.
+fn attempt(
+  id: InterviewId,
+  step: concurrent fn() fails io.Error | cores.Interrupted | error.Error,
+) {
+  tasks.isolated(step) catch e { Log.line("interview {seats.interview_name(id)}: {e}") }
+}
+
+fn Keeper.catch_up(self, id: InterviewId) {
+  for role in Role.all { attempt(id, () => @save(Seat { interview: id, role })) }
+}
+
+fn Keeper.attend(self, id: InterviewId) {
+  while tasks.sleep(save_interval) is :woke {
+    @catch_up(id)
+    if Relay.close_if_idle(id, @clock.now()) { return }
+  }
+
+  tasks.uncanceled(shutdown_timeout, () => @catch_up(id))
+}
+
+// Attends to each interview that's opened, until it's canceled.
+pub fn Keeper.run(self) {
+  tasks.workers<InterviewId>(
+    max_tasks: tasks.unlimited,
+    () => interview_opened.wait_for_item(() => Relay.next_unattended()),
+    id => @attend(id),
+  )
+}

@@ -1,0 +1,38 @@
+// Each track's sound is one file of µ-law samples, in which a frame's number gives its place. So a
+// frame can't be there twice, and a passage can be erased where it lies. Only the saved marks say
+// which parts of a file mean anything.
+import cores
+import io
+import ./frames { Frame, frame_samples }
+import ./seats { Seat }
+
+const silent_sample: u8 = 0xff
+
+pub data SoundFiles { folder: Path }
+
+fn SoundFiles.path(self, seat: Seat) -> Path {
+  "{@folder}/{seats.interview_name(seat.interview)}-{seat.role.name}.ulaw"
+}
+
+// Returns once the frames are on disk. They take the fewest writes if they're in order.
+pub fn SoundFiles.write(self, seat: Seat, batch: [Frame]) {
+  if batch.is_empty() { return }
+  path = @path(seat)
+  cores.without_blocking(() => {
+    file = io.open_to_write(path)
+    var samples = List<u8>()
+    for index, frame in batch {
+      match frame.sound {
+        :silence => samples.grow_by(frame_samples, silent_sample)
+        :samples(spoken) => samples.extend(spoken)
+      }
+
+      end = frame.number + 1
+      if batch.get(index + 1)?.number == end { continue }
+      file.write_at(end * frame_samples - samples.size, samples)
+      samples.clear()
+    }
+
+    file.sync()
+  })
+}

@@ -1,0 +1,41 @@
+import ./device { spoken }
+
+const now = Moment.epoch()
+
+const joining = Status {
+  count: 0,
+  has_stopped: false,
+  oldest: 0,
+  memory: 100_000,
+  uplink: 1_000_000,
+}
+
+fn joined() -> Speaker {
+  var speaker = Speaker()
+  _ = speaker.report(22, joining, now, now)
+  speaker
+}
+
+fn Speaker.save(edit self) {
+  @note_saved(@unsaved() else panic("there's something to save"))
+}
+
+test "frames that arrive during a save are left for the next" {
+  var speaker = joined()
+  speaker.record(spoken(1), now)
+  batch = speaker.unsaved() else panic("there's a frame to save")
+  speaker.record(spoken(0), now)
+  speaker.note_saved(batch)
+  expect speaker.unsaved()?.frames == [spoken(0)]
+  speaker.save()
+  expect speaker.is_saved()
+}
+
+test "frames that the disk has no time for are played, and asked for once it catches up" {
+  var speaker = joined()
+  for number in 0..max_unsaved_frames + 6 { expect speaker.receive_live(spoken(number), now) }
+
+  expect speaker.next_request(now) == []
+  speaker.save()
+  expect speaker.next_request(now) == [max_unsaved_frames, max_unsaved_frames + 1]
+}

@@ -1,0 +1,83 @@
+// The saved account of each track. The sound itself is in files (sound_files.stet), and a frame is
+// marked as held here only once its sound is on disk.
+import server/saved_state
+import server/store
+import ./frames { FrameCount, FrameNumber }
+import ./seats { InterviewId, RecordingId, Seat }
+import ./track { Mark, Track }
+
+const page_frames = 500
+
+// All that's saved of a track, apart from its marks.
+pub data Head { recording: RecordingId, count: FrameCount, has_stopped: Bool }
+
+// Marks are saved in pages, so that a save writes little however long the interview is.
+data Page { marks: List<Mark> } where marks.size == page_frames
+
+// These are the interview and the role's code, and for a page its position in the track.
+type SeatKey = (InterviewId, u8)
+type PageKey = (InterviewId, u8, Int)
+
+pub type State {
+  heads: store.Table<SeatKey, Head> = store.Table(),
+  pages: store.Table<PageKey, Page> = store.Table(),
+}
+
+pub State is store.Tables
+
+pub const database = saved_state.Database<State>.new()
+
+// Whether a change has left every held frame held or withdrawn, and every withdrawn one withdrawn.
+fn keeps_marks(before: Page?, after: Page?) -> Bool {
+  earlier = before else return true
+  later = after else return false
+  every index in 0..page_frames {
+    earlier.marks[index] is :missing
+      or later.marks[index] is :withdrawn
+      or later.marks[index] == earlier.marks[index]
+  }
+}
+
+pub State is saved_state.Stored {
+  fn rules(before: State, after: State, edit tx: saved_state.Tx) {
+    marks_are_kept = after.pages.all_changes(before.pages, (_, was, now) => keeps_marks(was, now))
+    tx.guard_rule("a withdrawal is final, and is the only way to lose a frame", marks_are_kept)
+
+    ends_are_kept = after.heads.all_old_rows(before.heads, head => not head.has_stopped)
+    tx.guard_rule("a track's final count never changes", ends_are_kept)
+  }
+}
+
+fn key_of(seat: Seat) -> SeatKey { (seat.interview, seat.role.code) }
+
+pub fn State.head(self, seat: Seat) -> Head? { @heads.get(key_of(seat)) }
+
+pub fn State.track(self, seat: Seat) -> Track {
+  head = @head(seat) else return Track()
+  var marks = List<Mark>()
+  for row in @pages.all().under(key_of(seat)) {
+    marks.grow_to(row.key().2 * page_frames, :missing)
+    marks.extend(row.value().marks)
+  }
+
+  Track.restore(marks, head.count, head.has_stopped)
+}
+
+fn State.edit_page(edit self, seat: Seat, position: Int, change: fn(edit [Mark])) {
+  key: PageKey = (seat.interview, seat.role.code, position)
+  var marks = @pages.get(key)?.marks else List.filled(page_frames, Mark.missing)
+  change(edit marks)
+  @pages.put(key, Page { marks })
+}
+
+// Notes that the sound of these frames is on disk.
+pub fn State.hold(edit self, seat: Seat, head: Head, numbers: [FrameNumber]) {
+  if @head(seat) != head { @heads.put(key_of(seat), head) }
+  for group in numbers.chunks_by(number => number / page_frames) {
+    @edit_page(
+      seat,
+      group[0] / page_frames,
+      marks => for number in group { marks[number % page_frames] = :held },
+    )
+  }
+}

@@ -1,0 +1,22 @@
+import ./device { elder, historian }
+
+const running = Head { recording: 22, count: 2_000, has_stopped: false }
+
+test "a track reads back as it was saved, across pages and the gaps between them" {
+  var state = State {}
+  state.hold(elder.seat, running, [0, 499, 500])
+  state.hold(elder.seat, running, [1, 1_700])
+  track = state.track(elder.seat)
+  held = List.filled_by(3_000, number => number).filter(number => track.mark(number) is :held)
+  expect held == [0, 1, 499, 500, 1_700] and track.count == 2_000
+  expect state.track(historian.seat) == Track()
+}
+
+fn page_of(mark: Mark) -> Page { Page { marks: List.filled(page_frames, mark) } }
+
+test "a saved mark only moves from missing to held to withdrawn" {
+  before = each(Mark.all)
+  after = each(Mark.all)
+  expect keeps_marks(page_of(before), page_of(after)) == (Int(before) <= Int(after))
+  expect not keeps_marks(page_of(before), none)
+}
