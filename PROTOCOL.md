@@ -54,3 +54,18 @@ known to have made four frames since.
 A device answers with each frame that it still has. If its link is busy, it sends live frames first.
 The relay asks only as fast as `uplink` leaves room for, counting 12,374 bytes a second for a speaker
 who is talking, 4,374 for one whose latest frame was silent, and 243 bytes for each answer.
+
+## Off the record
+| Kind | Name | From | Body |
+|-|-|-|-|
+| 0x05 | aside | device | since (4), frame |
+| 0x06 | withdraw | device | start (4), end (4) |
+| 0x85 | erased | relay | start (4), end (4) |
+
+`withdraw` takes the sender's own frames off the record, from `start` up to but not including `end`.
+They may be past or still to come. The device forgets them, and repeats the message twice a second
+until it gets `erased`, which means that they're gone from the relay's files.
+
+While a speaker is talking off the record, the device sends `aside` in place of `live`. The frame is
+played but never written, and all those from `since` up to it are withdrawn, in case some were lost.
+Afterward the device sends a `withdraw` for the whole passage.

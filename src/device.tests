@@ -1,7 +1,7 @@
 // A device's side of the protocol, for tests. It's written from PROTOCOL.md, and doesn't call the
 // relay's own reader or writer.
 import sha256
-import ./frames { Frame, FrameNumber }
+import ./frames { Frame, FrameNumber, Span }
 import ./keyring { Ticket }
 import ./messages { FromDevice, Refusal, ToDevice }
 import ./seats { Device, Seat }
@@ -60,6 +60,9 @@ pub fn encode(device: Device, message: FromDevice) -> List<u8> {
     ]))
     :update(:live(frame)) => raw(device, 0x03, frame_bytes(frame))
     :update(:recovered(frame)) => raw(device, 0x04, frame_bytes(frame))
+    :update(:aside(aside)) =>
+      raw(device, 0x05, concat([numbers([aside.since]), frame_bytes(aside.frame)]))
+    :update(:withdraw(passage)) => raw(device, 0x06, numbers([passage.start, passage.end]))
   }
 }
 
@@ -86,6 +89,7 @@ pub fn decode(device: Device, datagram: [u8]) -> ToDevice {
     0x82 => :refused([Refusal.full, :other_recording, :wrong_count][body[0] - 1])
     0x83 => :play(frame_in(body))
     0x84 => :resend(List.filled_by(body.size / 4, index => FrameNumber(u32_at(body, 4 * index))))
+    0x85 => :erased(Span { start: u32_at(body, 0), end: u32_at(body, 4) })
     else => panic("the kind is unknown")
   }
 }

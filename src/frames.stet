@@ -14,6 +14,10 @@ pub data Span { start: FrameCount, end: FrameCount } where start < end
 
 pub fn Span.has(self, number: Int) -> Bool { @start <= number < @end }
 
+pub fn Span.size(self) -> FrameCount { @end - @start }
+
+pub fn Span.overlaps(self, other: Span) -> Bool { @start < other.end and other.start < @end }
+
 // A silent frame is numbered and recorded like any other, but it takes little room on the link.
 // The samples are G.711 µ-law.
 pub type Sound = silence | samples([u8; frame_samples])

@@ -1,5 +1,5 @@
 // An open interview: two speakers, and what passes between them. Nothing here waits.
-import ./frames { Frame }
+import ./frames { Frame, Span }
 import ./messages { Outgoing, Update }
 import ./seats { Device, InterviewId, Role, Seat }
 import ./speaker { Speaker }
@@ -22,20 +22,29 @@ pub fn Interview.connected_device(self, role: Role, now: Moment) -> Device? {
   Device { seat: Seat { interview: @id, role }, recording: try speaker.recording }
 }
 
-fn Interview.play(self, from: Role, frame: Frame, now: Moment) -> Outgoing? {
+fn Interview.pass_on(edit self, from: Role, frame: Frame, now: Moment) -> Outgoing? {
+  if not @speaker(from).receive_live(frame, now) { return none }
   Outgoing { to: try @connected_device(from.other(), now), message: :play(frame) }
 }
 
+// Returns what to send because of this update, if anything.
 pub fn Interview.receive(edit self, from: Device, update: Update, now: Moment) -> Outgoing? {
   role = from.seat.role
   match update {
-    :live(frame) => {
-      if not @speaker(role).receive_live(frame, now) { return none }
-      @play(role, frame, now)
-    }
+    :live(frame) => @pass_on(role, frame, now)
     :recovered(frame) => {
       @speaker(role).record(frame, now)
       none
+    }
+    :aside(aside) => {
+      @speaker(role).withdraw(Span { start: aside.since, end: aside.frame.number + 1 }, now)
+      @pass_on(role, aside.frame, now)
+    }
+    :withdraw(passage) => {
+      // The device repeats this until it's confirmed, so the answer to a later copy will do.
+      @speaker(role).withdraw(passage, now)
+      if not @speaker(role).has_erased(passage) { return none }
+      Outgoing { to: from, message: :erased(passage) }
     }
   }
 }
@@ -50,6 +59,8 @@ pub fn Interview.next_request(edit self, role: Role, now: Moment) -> Outgoing? {
 pub fn Interview.is_idle(self, now: Moment) -> Bool {
   now - @opened_at >= patience
     and Role.all.all(
-      role => @speaker(role).is_saved() and not @speaker(role).was_heard_within(patience, now)
+      role => @speaker(role).is_saved()
+        and @speaker(role).unerased.is_empty()
+        and not @speaker(role).was_heard_within(patience, now)
     )
 }

@@ -20,13 +20,10 @@ const interview_opened = tasks.Notify.new()
 fn load_speaker(seat: Seat) -> Speaker {
   saved = database.state()
   head = saved.head(seat) else return Speaker()
-  Speaker.restore(head, saved.track(seat))
+  Speaker.restore(head, saved.track(seat), may_have_crashed: saved.is_unfinished(seat.interview))
 }
 
-// Loads an interview, unless it's open already. Returns false if there's no room for it.
-pub fn open(id: InterviewId, now: Moment) -> Bool {
-  if Relay.is_open(id) { return true }
-  if Relay.is_full() { return false }
+fn load(id: InterviewId, now: Moment) {
   Relay.add(Interview {
     id,
     opened_at: now,
@@ -35,7 +32,19 @@ pub fn open(id: InterviewId, now: Moment) -> Bool {
   })
 
   interview_opened.wake_all()
+}
+
+// Loads an interview, unless it's open already. Returns false if there's no room for it.
+pub fn open(id: InterviewId, now: Moment) -> Bool {
+  if Relay.is_open(id) { return true }
+  if Relay.is_full() { return false }
+  load(id, now)
   true
+}
+
+// Opens the interviews whose work the last run left undone.
+pub fn resume(now: Moment) {
+  for id in database.state().unfinished_interviews() { load(id, now) }
 }
 
 pub type Keeper { sounds: SoundFiles, clock: RelayClock }
@@ -54,6 +63,18 @@ fn Keeper.save(self, seat: Seat) {
   Relay.note_saved(seat, batch)
 }
 
+// The marks are saved first, or a crash could leave an erased frame that counts as held.
+fn Keeper.erase(self, seat: Seat) {
+  (head, passages) = Relay.unerased(seat) else return
+  database.change(rules.no_caller(), (state, tx) => {
+    tx.allow_when_full()
+    state.withdraw(seat, head, passages)
+  })
+
+  @sounds.erase(seat, passages)
+  Relay.note_erased(seat, passages.size)
+}
+
 // Logs a failure or a panic, which leaves the step to be tried again in the next round.
 fn attempt(
   id: InterviewId,
@@ -63,7 +84,11 @@ fn attempt(
 }
 
 fn Keeper.catch_up(self, id: InterviewId) {
-  for role in Role.all { attempt(id, () => @save(Seat { interview: id, role })) }
+  for role in Role.all {
+    seat = Seat { interview: id, role }
+    attempt(id, () => @erase(seat))
+    attempt(id, () => @save(seat))
+  }
 }
 
 fn Keeper.attend(self, id: InterviewId) {

@@ -45,12 +45,13 @@ fn invite(keys: Keyring) {
 fn serve(take keys: Keyring, address: net.Address, data: Path) {
   _serving = serving.begin()
   clock = RelayClock()
-  keeper = Keeper(data, clock)
+  keeper.resume(clock.now())
+  disk_keeper = Keeper(data, clock)
   network = Network { socket: net.listen_udp(address.host, address.port), keys, clock }
   Console.line("listening on {address}")
   tasks.cancel_when(
     () => {
-      tasks.cancel_when(() => network.run(), () => keeper.run())
+      tasks.cancel_when(() => network.run(), () => disk_keeper.run())
       if not tasks.is_canceled() { fail error.other("the socket failed") }
     },
     () => { _ = Signal.wait_for_term() },

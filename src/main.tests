@@ -1,13 +1,14 @@
 // These tests run the real main on a simulated network, disk and clock.
 import server/scenarios {
-  DiskFault, checkpoint, power_loss, read_file_bytes, run_command, send_sigterm, set_disk_fault,
-  start, udp_connect_to, wait, write_bytes,
+  DiskFault, becomes_true, checkpoint, count_files_containing, count_writes_containing, power_loss,
+  read_file_bytes, run_command, send_sigterm, set_disk_fault, start, stored_rows, udp_connect_to,
+  wait, write_bytes,
 }
 import ./device { elder, historian, spoken }
 import ./keyring { Ticket }
-import ./messages { FromDevice, Status, ToDevice }
+import ./messages { Aside, FromDevice, Status, ToDevice }
 import ./seats { Device }
-import ./frames
+import ./frames { Span }
 
 with scenarios
 
@@ -271,5 +272,77 @@ test "an idle interview leaves memory, and comes back as it was" {
     eli.say([0, 2])
     wait(6m)
     expect eli.frames_asked_for(stopped_at(3)) == [1]
+  })
+}
+
+// Returns whether the relay confirms that the passage is erased.
+fn Phone.withdraw(self, start: Int, end: Int) -> Bool {
+  passage = Span { start, end }
+  @send(:update(:withdraw(passage))).has(:erased(passage))
+}
+
+fn is_on_disk(number: Int) -> Bool { count_files_containing(device.words_of(number)[..8]) > 0 }
+
+test "a withdrawn passage is erased before it's confirmed, and is never asked for or kept again" {
+  with_relay(() => {
+    eli = join("eli", elder)
+    eli.say([0, 1, 3, 5])
+    wait(1s)
+    expect is_on_disk(1) and not eli.withdraw(1, 4)
+    expect becomes_true(2s, () => eli.withdraw(1, 4))
+    power_loss()
+    expect [0, 1, 3, 5].map(is_on_disk) == [true, false, false, true]
+
+    start([])
+    expect eli.frames_asked_for(stopped_at(6)) == [4]
+    _ = eli.send(:update(:recovered(spoken(2))))
+    wait(2s)
+    expect count_writes_containing(device.words_of(2)) == 0
+  })
+}
+
+test "talk that's off the record is heard, but never written or asked for" {
+  with_relay(() => {
+    ann = join("ann", historian)
+    eli = join("eli", elder)
+    eli.say([0])
+    _ = eli.send(:update(:aside(Aside { since: 1, frame: spoken(3) })))
+    eli.say([5])
+    expect ann.receive() == plays([0, 3, 5])
+    expect eli.frames_asked_for(stopped_at(6)) == [4]
+    wait(2s)
+    expect is_on_disk(5) and count_writes_containing(device.words_of(3)) == 0
+  })
+}
+
+test "a passage that's withdrawn while it's being saved is still erased" {
+  with_relay(() => {
+    eli = join("eli", elder)
+    set_disk_fault(:slow(700ms))
+    eli.say([0, 1])
+    wait(500ms * each(1..8))
+    expect becomes_true(30s, () => eli.withdraw(0, 1))
+    expect not is_on_disk(0)
+  })
+}
+
+test "whatever fails, a confirmed or saved withdrawal is erased, and the rest is kept" {
+  with_relay(() => {
+    eli = join("eli", elder)
+    eli.say([0, 1, 2])
+    wait(2s)
+    was_confirmed = simulate(() => {
+      _ = eli.withdraw(1, 2)
+      wait(1200ms)
+      eli.withdraw(1, 2)
+    })
+
+    power_loss()
+    if was_confirmed { expect not is_on_disk(1) }
+    start([])
+    wait(2s)
+    is_withdrawn = stored_rows("pages")[0].value.contains("withdrawn")
+    expect is_withdrawn or not was_confirmed
+    expect [0, 1, 2].map(is_on_disk) == [true, not is_withdrawn, true]
   })
 }

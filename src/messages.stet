@@ -1,5 +1,5 @@
 // What a device and the relay say to each other. PROTOCOL.md describes each message.
-import ./frames { Frame, FrameCount, FrameNumber }
+import ./frames { Frame, FrameCount, FrameNumber, Span }
 import ./keyring { Ticket }
 import ./seats { Device }
 
@@ -12,8 +12,11 @@ pub data Status {
   uplink: u32,         // the bytes per second that it can send
 } where oldest <= count
 
+// A live frame that's spoken off the record, as all have been from frame `since` on.
+pub data Aside { since: FrameNumber, frame: Frame } where since <= frame.number
+
 // These count only if they come from where the device last answered a probe.
-pub type Update = live(Frame) | recovered(Frame)
+pub type Update = live(Frame) | recovered(Frame) | aside(Aside) | withdraw(Span)
 
 pub type FromDevice = hello | report(Ticket, Status) | update(Update)
 
@@ -23,6 +26,11 @@ pub table Refusal | code: u8 {
   wrong_count     | 3
 }
 
-pub type ToDevice = probe(Ticket) | refused(Refusal) | play(Frame) | resend(List<FrameNumber>)
+pub type ToDevice =
+  | probe(Ticket)
+  | refused(Refusal)
+  | play(Frame)
+  | resend(List<FrameNumber>)
+  | erased(Span)
 
 pub data Outgoing { to: Device, message: ToDevice }

@@ -3,10 +3,12 @@
 must only panic explicitly
 
 import net
+import ./frames { Span }
 import ./interview { Interview }
 import ./messages { Outgoing, Status, Update }
 import ./seats { Device, InterviewId, Role, Seat }
 import ./speaker { Batch, Speaker }
+import ./state { Head }
 
 pub const max_open_interviews = 64
 
@@ -22,6 +24,8 @@ pub shared port Relay = OpenInterviews {
   next_requests,
   unsaved,
   note_saved,
+  unerased,
+  note_erased,
 }
 
 // A device, and the address that it last answered a probe from.
@@ -123,4 +127,13 @@ pub fn OpenInterviews.unsaved(self, seat: Seat) -> Batch? { @speaker(seat).unsav
 
 pub fn OpenInterviews.note_saved(edit self, seat: Seat, batch: Batch) {
   @speaker(seat).note_saved(batch)
+}
+
+pub fn OpenInterviews.unerased(self, seat: Seat) -> (Head, List<Span>)? {
+  speaker = @speaker(seat)
+  if speaker.unerased.is_empty() { none } else { (try speaker.head(), speaker.unerased) }
+}
+
+pub fn OpenInterviews.note_erased(edit self, seat: Seat, count: Size) {
+  @speaker(seat).note_erased(count)
 }

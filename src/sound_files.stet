@@ -3,10 +3,11 @@
 // which parts of a file mean anything.
 import cores
 import io
-import ./frames { Frame, frame_samples }
+import ./frames { Frame, Span, frame_samples }
 import ./seats { Seat }
 
 const silent_sample: u8 = 0xff
+const erase_chunk_size = 1 << 16
 
 pub data SoundFiles { folder: Path }
 
@@ -31,6 +32,25 @@ pub fn SoundFiles.write(self, seat: Seat, batch: [Frame]) {
       if batch.get(index + 1)?.number == end { continue }
       file.write_at(end * frame_samples - samples.size, samples)
       samples.clear()
+    }
+
+    file.sync()
+  })
+}
+
+// Overwrites these passages with silence, and returns once that's on disk. It doesn't go by the
+// marks, since a crash can leave sound in the file that was never marked as held.
+pub fn SoundFiles.erase(self, seat: Seat, passages: [Span]) {
+  path = @path(seat)
+  cores.without_blocking(() => {
+    file = io.open_to_write(path)
+    size = file.size()
+    silence = List.filled(erase_chunk_size, silent_sample)
+    for passage in passages {
+      end = min(passage.end * frame_samples, size)
+      for at in passage.start * frame_samples..end by erase_chunk_size {
+        file.write_at(at, silence.first_items(end - at))
+      }
     }
 
     file.sync()

@@ -1,5 +1,5 @@
 // One speaker's device and track, while their interview is open.
-import ./frames { Frame, FrameNumber, Sound }
+import ./frames { Frame, FrameNumber, Sound, Span }
 import ./messages { Refusal, Status }
 import ./recovery { Activity, Conditions, Recovery }
 import ./seats { RecordingId }
@@ -29,12 +29,15 @@ pub type Speaker {
   recovery: Recovery = Recovery(),
   saved_head: Head? = none,
   unsaved_frames: Map<FrameNumber, Sound> = Map(),
+  pub readonly unerased: List<Span> = [],  // withdrawn passages that may still be on disk
 }
 
 pub fn Speaker.new() -> Speaker { Speaker {} }
 
-pub fn Speaker.restore(head: Head, take track: Track) -> Speaker {
-  Speaker { recording: head.recording, track, saved_head: head }
+// After a crash, a withdrawal may have been saved and its sound not yet erased.
+pub fn Speaker.restore(head: Head, take track: Track, may_have_crashed: Bool) -> Speaker {
+  unerased = if may_have_crashed { track.passages(:withdrawn, frames.max_frames) } else { [] }
+  Speaker { recording: head.recording, track, saved_head: head, unerased }
 }
 
 pub fn Speaker.was_heard_within(self, time: Duration, now: Moment) -> Bool {
@@ -91,6 +94,24 @@ pub fn Speaker.record(edit self, frame: Frame, now: Moment) {
   if @has_room() and @track.hold(frame.number) { @unsaved_frames[frame.number] = frame.sound }
 }
 
+pub fn Speaker.withdraw(edit self, passage: Span, now: Moment) {
+  @heard_at = now
+  part = @track.withdraw(passage) else return
+  @unsaved_frames.retain((number, _) => not part.has(number))
+  @unerased.push(part)
+}
+
+// Whether a passage that has been withdrawn is gone from the disk too.
+pub fn Speaker.has_erased(self, passage: Span) -> Bool {
+  @unerased.all(part => not part.overlaps(passage))
+}
+
+// Notes that the first `count` passages of `unerased` are gone.
+pub fn Speaker.note_erased(edit self, count: Size) {
+  if count > @unerased.size { panic("passages leave the list only here") }
+  @unerased.remove_range(0, count)
+}
+
 fn Speaker.activity(self) -> Activity {
   if @track.has_stopped { :stopped } else if @is_quiet { :quiet } else { :talking }
 }
@@ -101,7 +122,7 @@ pub fn Speaker.next_request(edit self, now: Moment) -> List<FrameNumber> {
   @recovery.next_request(@track, @conditions, @activity(), now)
 }
 
-fn Speaker.head(self) -> Head? {
+pub fn Speaker.head(self) -> Head? {
   Head { recording: try @recording, count: @track.count, has_stopped: @track.has_stopped }
 }
 

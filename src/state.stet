@@ -2,7 +2,7 @@
 // marked as held here only once its sound is on disk.
 import server/saved_state
 import server/store
-import ./frames { FrameCount, FrameNumber }
+import ./frames { FrameCount, FrameNumber, Span }
 import ./seats { InterviewId, RecordingId, Seat }
 import ./track { Mark, Track }
 
@@ -14,6 +14,9 @@ pub data Head { recording: RecordingId, count: FrameCount, has_stopped: Bool }
 // Marks are saved in pages, so that a save writes little however long the interview is.
 data Page { marks: List<Mark> } where marks.size == page_frames
 
+// An interview has this row while there may be more to do to its files.
+data Unfinished {}
+
 // These are the interview and the role's code, and for a page its position in the track.
 type SeatKey = (InterviewId, u8)
 type PageKey = (InterviewId, u8, Int)
@@ -21,6 +24,7 @@ type PageKey = (InterviewId, u8, Int)
 pub type State {
   heads: store.Table<SeatKey, Head> = store.Table(),
   pages: store.Table<PageKey, Page> = store.Table(),
+  unfinished: store.Table<InterviewId, Unfinished> = store.Table(),
 }
 
 pub State is store.Tables
@@ -63,6 +67,15 @@ pub fn State.track(self, seat: Seat) -> Track {
   Track.restore(marks, head.count, head.has_stopped)
 }
 
+pub fn State.is_unfinished(self, id: InterviewId) -> Bool { @unfinished.has(id) }
+
+pub fn State.unfinished_interviews(self) -> List<InterviewId> { @unfinished.all().keys() }
+
+fn State.begin_change(edit self, seat: Seat, head: Head) {
+  if @head(seat) != head { @heads.put(key_of(seat), head) }
+  if not @is_unfinished(seat.interview) { @unfinished.put(seat.interview, Unfinished {}) }
+}
+
 fn State.edit_page(edit self, seat: Seat, position: Int, change: fn(edit [Mark])) {
   key: PageKey = (seat.interview, seat.role.code, position)
   var marks = @pages.get(key)?.marks else List.filled(page_frames, Mark.missing)
@@ -72,12 +85,27 @@ fn State.edit_page(edit self, seat: Seat, position: Int, change: fn(edit [Mark])
 
 // Notes that the sound of these frames is on disk.
 pub fn State.hold(edit self, seat: Seat, head: Head, numbers: [FrameNumber]) {
-  if @head(seat) != head { @heads.put(key_of(seat), head) }
+  @begin_change(seat, head)
   for group in numbers.chunks_by(number => number / page_frames) {
     @edit_page(
       seat,
       group[0] / page_frames,
       marks => for number in group { marks[number % page_frames] = :held },
     )
+  }
+}
+
+pub fn State.withdraw(edit self, seat: Seat, head: Head, passages: [Span]) {
+  @begin_change(seat, head)
+  for passage in passages {
+    for position in passage.start / page_frames..passage.end.ceil_div(page_frames) {
+      @edit_page(
+        seat,
+        position,
+        marks => for index in 0..page_frames {
+          if passage.has(position * page_frames + index) { marks[index] = :withdrawn }
+        },
+      )
+    }
   }
 }

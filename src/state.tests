@@ -20,3 +20,11 @@ test "a saved mark only moves from missing to held to withdrawn" {
   expect keeps_marks(page_of(before), page_of(after)) == (Int(before) <= Int(after))
   expect not keeps_marks(page_of(before), none)
 }
+
+test "a withdrawal covers just its passage, across pages" {
+  var state = State {}
+  passage = Span { start: each(0, 499, 500), end: each(501, 1_000, 1_001) }
+  state.hold(elder.seat, running, [499, 1_000])
+  state.withdraw(elder.seat, running, [passage])
+  expect state.track(elder.seat).passages(:withdrawn, 2_000) == [passage]
+}

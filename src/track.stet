@@ -167,6 +167,23 @@ pub fn Track.withdraw(edit self, passage: Span) -> Span? {
   Span { start, end: passage.end }
 }
 
+// Returns the runs of frames before `end` that have this mark, in order.
+pub fn Track.passages(self, mark: Mark, end: FrameCount) -> List<Span> {
+  claim every number: FrameNumber {
+    result.any(passage => passage.has(number)) == (number < end and @mark(number) == mark)
+  }
+
+  var passages = List<Span>(), start = 0
+  for number in 0..end {
+    if @mark(number) == mark { continue }
+    if start < number { passages.push(Span { start, end: number }) }
+    start = number + 1
+  }
+
+  if start < end { passages.push(Span { start, end }) }
+  passages
+}
+
 pub fn Track.is_complete(self) -> Bool {
   claim result
     == (@has_stopped and every number in 0..@count { @mark(number) is :held | :withdrawn })

@@ -58,3 +58,9 @@ test "withdrawing a frame doesn't make it playable again" {
   _ = track.withdraw(Span { start: 0, end: 1 })
   expect not track.pass_on(0)
 }
+
+test "passages are whole runs of one mark" {
+  track = with_frames([2, 3, 5])
+  expect track.passages(:held, 8) == [Span { start: 2, end: 4 }, Span { start: 5, end: 6 }]
+  expect track.passages(:missing, 8).map(passage => passage.size()) == [2, 1, 2]
+}

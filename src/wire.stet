@@ -1,9 +1,9 @@
 // Reads and writes datagrams. PROTOCOL.md describes them.
 import cursor
 import sha256
-import ./frames { Frame, FrameCount, FrameNumber, Sound }
+import ./frames { Frame, FrameCount, FrameNumber, Span }
 import ./keyring { Keyring, Ticket }
-import ./messages { FromDevice, Status, ToDevice }
+import ./messages { Aside, FromDevice, Status, ToDevice }
 import ./seats { Device, Role, Seat }
 
 const version = 1
@@ -70,6 +70,8 @@ fn read_message(kind: u8, edit fields: cursor.Cursor) -> FromDevice {
     }
     0x03 => :update(:live(read_frame(edit fields)))
     0x04 => :update(:recovered(read_frame(edit fields)))
+    0x05 => :update(:aside(read_aside(edit fields)))
+    0x06 => :update(:withdraw(read_span(edit fields)))
     else => fail Unreadable {}
   }
 }
@@ -100,12 +102,27 @@ fn read_frame(edit fields: cursor.Cursor) -> Frame {
   Frame { number, sound: :samples(samples) }
 }
 
+fn read_aside(edit fields: cursor.Cursor) -> Aside {
+  since = read_count(edit fields)
+  frame = read_frame(edit fields)
+  if since > frame.number { fail Unreadable {} }
+  Aside { since, frame }
+}
+
+fn read_span(edit fields: cursor.Cursor) -> Span {
+  start = read_count(edit fields)
+  end = read_count(edit fields)
+  if start >= end { fail Unreadable {} }
+  Span { start, end }
+}
+
 // These kinds differ from the devices', so the relay's datagrams can't be played back to it.
 table kind_of(message: ToDevice) -> u8 {
   :probe(_)   => 0x81
   :refused(_) => 0x82
   :play(_)    => 0x83
   :resend(_)  => 0x84
+  :erased(_)  => 0x85
 }
 
 pub fn write(keys: Keyring, to: Device, message: ToDevice) -> List<u8> {
@@ -124,6 +141,10 @@ pub fn write(keys: Keyring, to: Device, message: ToDevice) -> List<u8> {
       if frame.sound is :samples(samples) { datagram.extend(samples) }
     }
     :resend(numbers) => for number in numbers { datagram.put_be32(u32(number)) }
+    :erased(passage) => {
+      datagram.put_be32(u32(passage.start))
+      datagram.put_be32(u32(passage.end))
+    }
   }
 
   datagram.append(tag(keys, to.seat, datagram))

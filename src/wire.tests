@@ -35,6 +35,8 @@ test "a signed datagram is still unreadable if a number or a size is out of rang
   expect read(keys(), device.raw(elder, 0x03, too_large)) fails Unreadable {}
   expect read(keys(), device.raw(elder, 0x03, [u8(0); 163])) fails Unreadable {}
   expect read(keys(), device.raw(elder, 0x03, [u8(0); 165])) fails Unreadable {}
+  expect read(keys(), device.raw(elder, 0x05, [0, 0, 0, 2, 0, 0, 0, 1])) fails Unreadable {}
+  expect read(keys(), device.raw(elder, 0x06, [0, 0, 0, 2, 0, 0, 0, 2])) fails Unreadable {}
 }
 
 test "a signed body of any shape is read or refused" (kind: u8, body: List<u8>) {
