@@ -18,7 +18,7 @@ The header names the device in both directions. A malformed or wrongly signed da
 |-|-|-|-|
 | 0x01 | hello | device | 16 zero bytes |
 | 0x81 | probe | relay | ticket (16) |
-| 0x02 | report | device | ticket (16), stopped (1), count (4), oldest (4), memory (4), uplink (4) |
+| 0x02 | report | device | ticket (16), stopped (1), count (4), oldest (4), memory (4), uplink (4), clock (4) |
 | 0x82 | refused | relay | reason (1) |
 
 A device sends a hello each second in which it has had no probe. It answers every probe at once with
@@ -29,6 +29,8 @@ from the address of the latest report.
 - `count` is how many frames the device has made, and `stopped` is 1 once it will make no more.
 - `oldest` is the first frame that it still has, and `memory` is how many it can keep, up to 1,440,000.
 - `uplink` is how many bytes a second its link can carry, with the headers of UDP and IP.
+- `clock` is how many samples its microphone has taken at this instant, counting from the first of
+  frame 0. It's ignored once the device has stopped, and can't be over 230,400,000.
 
 A report is refused with 1 if the relay has no room, 2 if the seat belongs to another recording, and
 3 if the final count contradicts what the device has sent. So a device that restarts has to keep its
@@ -52,8 +54,8 @@ known to have made four frames since.
 | 0x04 | recovered | device | frame |
 
 A device answers with each frame that it still has. If its link is busy, it sends live frames first.
-The relay asks only as fast as `uplink` leaves room for, counting 12,374 bytes a second for a speaker
-who is talking, 4,374 for one whose latest frame was silent, and 243 bytes for each answer.
+The relay asks only as fast as `uplink` leaves room for, counting 12,382 bytes a second for a speaker
+who is talking, 4,382 for one whose latest frame was silent, and 243 bytes for each answer.
 
 ## Off the record
 | Kind | Name | From | Body |

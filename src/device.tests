@@ -56,7 +56,7 @@ pub fn encode(device: Device, message: FromDevice) -> List<u8> {
       ticket.issued_micros.be_bytes(),
       ticket.seal.be_bytes(),
       [if status.has_stopped { 1 } else { 0 }],
-      numbers([status.count, status.oldest, status.memory, status.uplink]),
+      numbers([status.count, status.oldest, status.memory, status.uplink, status.clock]),
     ]))
     :update(:live(frame)) => raw(device, 0x03, frame_bytes(frame))
     :update(:recovered(frame)) => raw(device, 0x04, frame_bytes(frame))

@@ -59,7 +59,11 @@ fn Keeper.save(self, seat: Seat) {
   batch = Relay.unsaved(seat) else return
   @sounds.write(seat, batch.frames)
   numbers = batch.frames.map(frame => frame.number)
-  database.change(rules.no_caller(), (state, _) => state.hold(seat, batch.head, numbers))
+  database.change(rules.no_caller(), (state, _) => {
+    state.hold(seat, batch.head, numbers)
+    state.add_readings(seat, batch.readings)
+  })
+
   Relay.note_saved(seat, batch)
 }
 

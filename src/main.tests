@@ -58,7 +58,7 @@ fn Phone.say(self, numbers: [Int]) {
 
 // This device has no spare capacity, so it's asked for nothing.
 fn made(count: Int) -> Status {
-  Status { count, has_stopped: false, oldest: 0, memory: 3_000, uplink: 0 }
+  Status { count, has_stopped: false, oldest: 0, memory: 3_000, uplink: 0, clock: 160 * count }
 }
 
 fn stopped_at(count: Int) -> Status { Status { ..made(count), has_stopped: true } }

@@ -1,4 +1,5 @@
 // What a device and the relay say to each other. PROTOCOL.md describes each message.
+import ./clocks { SampleCount }
 import ./frames { Frame, FrameCount, FrameNumber, Span }
 import ./keyring { Ticket }
 import ./seats { Device }
@@ -10,6 +11,7 @@ pub data Status {
   oldest: FrameCount,  // the first frame that it still has
   memory: FrameCount,  // how many frames it can keep
   uplink: u32,         // the bytes per second that it can send
+  clock: SampleCount,  // how many samples it has taken
 } where oldest <= count
 
 // A live frame that's spoken off the record, as all have been from frame `since` on.

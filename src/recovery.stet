@@ -9,7 +9,7 @@ pub const max_frames_per_request = 64
 // What each datagram takes of a device's uplink, in bytes, with the headers of UDP and IPv6.
 const sound_cost = 243
 const silence_cost = 83
-const report_cost = 112
+const report_cost = 116
 const reports_per_second = 2
 
 pub type Activity = talking | quiet | stopped

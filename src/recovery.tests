@@ -56,7 +56,7 @@ test "frames that have left the device's memory, or will before a request arrive
 }
 
 test "the costs are the sizes of real datagrams" {
-  status = Status { count: 0, has_stopped: false, oldest: 0, memory: 0, uplink: 0 }
+  status = Status { count: 0, has_stopped: false, oldest: 0, memory: 0, uplink: 0, clock: 0 }
   report = FromDevice.report(Ticket { issued_micros: 0, seal: 0 }, status)
   silence = frames.Frame { number: 0, sound: :silence }
   expect device.encode(elder, :update(:recovered(spoken(0)))).size + 48 == sound_cost

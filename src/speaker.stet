@@ -1,4 +1,5 @@
 // One speaker's device and track, while their interview is open.
+import ./clocks { Reading }
 import ./frames { Frame, FrameNumber, Sound, Span }
 import ./messages { Refusal, Status }
 import ./recovery { Activity, Conditions, Recovery }
@@ -17,7 +18,7 @@ const outage_timeout = 2s
 pub const max_unsaved_frames = 5 * 60 * frames.frames_per_second
 
 // What to save of a track, with its frames in order.
-pub data Batch { head: Head, frames: List<Frame> }
+pub data Batch { head: Head, frames: List<Frame>, readings: List<Reading> }
 
 pub type Speaker {
   pub readonly recording: RecordingId? = none,  // none until a device has joined
@@ -29,7 +30,8 @@ pub type Speaker {
   recovery: Recovery = Recovery(),
   saved_head: Head? = none,
   unsaved_frames: Map<FrameNumber, Sound> = Map(),
-  pub readonly unerased: List<Span> = [],  // withdrawn passages that may still be on disk
+  unsaved_readings: Map<Int, Reading> = Map(),  // by window
+  pub readonly unerased: List<Span> = [],       // withdrawn passages that may still be on disk
 }
 
 pub fn Speaker.new() -> Speaker { Speaker {} }
@@ -48,6 +50,11 @@ pub fn Speaker.is_connected(self, now: Moment) -> Bool {
   @was_heard_within(connection_timeout, now)
 }
 
+fn Speaker.note_reading(edit self, reading: Reading) {
+  window = reading.window()
+  if reading.is_better_than(@unsaved_readings.get(window)) { @unsaved_readings[window] = reading }
+}
+
 // Takes a device's answer to the probe that was sent at `probed_at`. Returns false if that's a
 // repeat, or has been overtaken.
 pub fn Speaker.report(
@@ -59,19 +66,16 @@ pub fn Speaker.report(
 ) -> Bool fails Refusal {
   if @recording is some(joined) and joined != recording { fail :other_recording }
   if @probed_at is some(latest) and probed_at <= latest { return false }
+  round_trip = now - probed_at
   if not status.has_stopped {
     @track.reach(status.count)
+    @note_reading(Reading { samples: status.clock, probed_at, round_trip })
   } else if not @track.stop(status.count) {
     fail :wrong_count
   }
 
   @track.forget_before(status.oldest)
-  @conditions = Conditions {
-    uplink: status.uplink,
-    memory: status.memory,
-    round_trip: now - probed_at,
-  }
-
+  @conditions = Conditions { uplink: status.uplink, memory: status.memory, round_trip }
   @recording = recording
   @probed_at = probed_at
   @heard_at = now
@@ -126,17 +130,20 @@ pub fn Speaker.head(self) -> Head? {
   Head { recording: try @recording, count: @track.count, has_stopped: @track.has_stopped }
 }
 
-pub fn Speaker.is_saved(self) -> Bool { @head() == @saved_head and @unsaved_frames.is_empty() }
+pub fn Speaker.is_saved(self) -> Bool {
+  @head() == @saved_head and @unsaved_frames.is_empty() and @unsaved_readings.is_empty()
+}
 
 // The frames stay here until `note_saved`, in case the save fails.
 pub fn Speaker.unsaved(self) -> Batch? {
   if @is_saved() { return none }
   var batch = @unsaved_frames.map((number, sound) => Frame { number, sound })
   batch.sort_by_int(frame => frame.number)
-  Batch { head: try @head(), frames: batch }
+  Batch { head: try @head(), frames: batch, readings: @unsaved_readings.values() }
 }
 
 pub fn Speaker.note_saved(edit self, batch: Batch) {
   @saved_head = batch.head
   for frame in batch.frames { _ = @unsaved_frames.swap_remove(frame.number) }
+  @unsaved_readings.retain((_, reading) => not batch.readings.has(reading))
 }

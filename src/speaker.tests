@@ -8,6 +8,7 @@ const joining = Status {
   oldest: 0,
   memory: 100_000,
   uplink: 1_000_000,
+  clock: 0,
 }
 
 fn joined() -> Speaker {

@@ -2,6 +2,7 @@
 // marked as held here only once its sound is on disk.
 import server/saved_state
 import server/store
+import ./clocks { Reading }
 import ./frames { FrameCount, FrameNumber, Span }
 import ./seats { InterviewId, RecordingId, Seat }
 import ./track { Mark, Track }
@@ -17,13 +18,15 @@ data Page { marks: List<Mark> } where marks.size == page_frames
 // An interview has this row while there may be more to do to its files.
 data Unfinished {}
 
-// These are the interview and the role's code, and for a page its position in the track.
+// These are the interview and the role's code, and for a page or a reading its position in the
+// track.
 type SeatKey = (InterviewId, u8)
-type PageKey = (InterviewId, u8, Int)
+type PartKey = (InterviewId, u8, Int)
 
 pub type State {
   heads: store.Table<SeatKey, Head> = store.Table(),
-  pages: store.Table<PageKey, Page> = store.Table(),
+  pages: store.Table<PartKey, Page> = store.Table(),
+  readings: store.Table<PartKey, Reading> = store.Table(),
   unfinished: store.Table<InterviewId, Unfinished> = store.Table(),
 }
 
@@ -67,6 +70,10 @@ pub fn State.track(self, seat: Seat) -> Track {
   Track.restore(marks, head.count, head.has_stopped)
 }
 
+pub fn State.clock_readings(self, seat: Seat) -> List<Reading> {
+  @readings.all().under(key_of(seat)).values()
+}
+
 pub fn State.is_unfinished(self, id: InterviewId) -> Bool { @unfinished.has(id) }
 
 pub fn State.unfinished_interviews(self) -> List<InterviewId> { @unfinished.all().keys() }
@@ -77,7 +84,7 @@ fn State.begin_change(edit self, seat: Seat, head: Head) {
 }
 
 fn State.edit_page(edit self, seat: Seat, position: Int, change: fn(edit [Mark])) {
-  key: PageKey = (seat.interview, seat.role.code, position)
+  key: PartKey = (seat.interview, seat.role.code, position)
   var marks = @pages.get(key)?.marks else List.filled(page_frames, Mark.missing)
   change(edit marks)
   @pages.put(key, Page { marks })
@@ -107,5 +114,12 @@ pub fn State.withdraw(edit self, seat: Seat, head: Head, passages: [Span]) {
         },
       )
     }
+  }
+}
+
+pub fn State.add_readings(edit self, seat: Seat, readings: [Reading]) {
+  for reading in readings {
+    key: PartKey = (seat.interview, seat.role.code, reading.window())
+    if reading.is_better_than(@readings.get(key)) { @readings.put(key, reading) }
   }
 }

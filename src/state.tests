@@ -28,3 +28,12 @@ test "a withdrawal covers just its passage, across pages" {
   state.withdraw(elder.seat, running, [passage])
   expect state.track(elder.seat).passages(:withdrawn, 2_000) == [passage]
 }
+
+test "the quickest reading in each ten seconds is kept" {
+  var state = State {}
+  readings = [(0, 90ms), (4_000, 50ms), (8_000, 70ms), (80_000, 99ms)].map(
+    ((samples, round_trip)) => Reading { samples, probed_at: Moment.epoch(), round_trip }
+  )
+  state.add_readings(elder.seat, readings)
+  expect state.clock_readings(elder.seat) == [readings[1], readings[3]]
+}

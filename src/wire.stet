@@ -1,6 +1,7 @@
 // Reads and writes datagrams. PROTOCOL.md describes them.
 import cursor
 import sha256
+import ./clocks { SampleCount }
 import ./frames { Frame, FrameCount, FrameNumber, Span }
 import ./keyring { Keyring, Ticket }
 import ./messages { Aside, FromDevice, Status, ToDevice }
@@ -90,7 +91,10 @@ fn read_status(edit fields: cursor.Cursor) -> Status {
   count = read_count(edit fields)
   oldest = read_count(edit fields)
   if oldest > count { fail Unreadable {} }
-  Status { has_stopped, count, oldest, memory: read_count(edit fields), uplink: fields.be32() }
+  memory = read_count(edit fields)
+  uplink = fields.be32()
+  clock = SampleCount.of(fields.be32()) else fail Unreadable {}
+  Status { has_stopped, count, oldest, memory, uplink, clock }
 }
 
 fn read_frame(edit fields: cursor.Cursor) -> Frame {
