@@ -1,0 +1,38 @@
+// Decodes µ-law, and writes 16-bit WAV files.
+import ./frames { sample_rate }
+
+const header_size = 44
+
+pub fn from_mu_law(code: u8) -> i16 {
+  bits = Int(~code)
+  magnitude = ((((bits & 0x0f) << 3) + 0x84) << ((bits >> 4) & 7)) - 0x84
+  i16(if bits >= 0x80 { -magnitude } else { magnitude })
+}
+
+// `length` is the number of samples in each channel.
+pub fn header(channels: Int, length: Int) -> List<u8> {
+  block_size = 2 * channels
+  var bytes = concat(["RIFF"])
+  bytes.put_le32(u32(header_size - 8 + block_size * length))
+  bytes.extend("WAVEfmt ")
+  bytes.put_le32(16)  // the size of the format's description
+  bytes.put_le16(1)   // PCM
+  bytes.put_le16(u16(channels))
+  bytes.put_le32(sample_rate)
+  bytes.put_le32(u32(block_size * sample_rate))
+  bytes.put_le16(u16(block_size))
+  bytes.put_le16(16)  // bits in a sample
+  bytes.extend("data")
+  bytes.put_le32(u32(block_size * length))
+  bytes
+}
+
+// The channels have to be of one length.
+pub fn interleave(channels: [List<i16>]) -> List<u8> {
+  var bytes = List<u8>()
+  for index in 0..channels[0].size {
+    for channel in channels { bytes.put_le16(u16.wrap(channel[index])) }
+  }
+
+  bytes
+}
