@@ -7,7 +7,7 @@ import ./speaker { Speaker }
 // A device that has been silent for this long isn't waited for. It may still come back.
 const patience = 5m
 
-pub data Interview { id: InterviewId, opened_at: Moment, historian: Speaker, elder: Speaker }
+pub data Interview { id: InterviewId, historian: Speaker, elder: Speaker }
 
 pub fn Interview.speaker(self, role: Role) -> edit Speaker {
   match role {
@@ -55,12 +55,16 @@ pub fn Interview.next_request(edit self, role: Role, now: Moment) -> Outgoing? {
   if numbers.is_empty() { none } else { Outgoing { to, message: :resend(numbers) } }
 }
 
-// Whether the interview can leave memory, since all of it is saved and nobody is there.
+// Whether it's time to write the recordings, since all is saved and no more is expected.
+pub fn Interview.is_over(self, now: Moment) -> Bool {
+  Role.all.all(role => {
+    speaker = @speaker(role)
+    speaker.is_up_to_date()
+      and (speaker.track.is_settled() or not speaker.was_heard_within(patience, now))
+  })
+}
+
+// Whether the interview can leave memory, since all is saved and nobody is there.
 pub fn Interview.is_idle(self, now: Moment) -> Bool {
-  now - @opened_at >= patience
-    and Role.all.all(
-      role => @speaker(role).is_saved()
-        and @speaker(role).unerased.is_empty()
-        and not @speaker(role).was_heard_within(patience, now)
-    )
+  @is_over(now) and not Role.all.any(role => @speaker(role).is_connected(now))
 }

@@ -6,6 +6,7 @@ import io
 import tasks
 import server/rules
 import ./interview { Interview }
+import ./recordings { Recordings }
 import ./relay { Relay }
 import ./relay_clock { RelayClock }
 import ./seats { InterviewId, Role, Seat }
@@ -14,21 +15,23 @@ import ./speaker { Speaker }
 import ./state { database }
 
 const save_interval = 1s
+const publish_retry_interval = 1m
 const shutdown_timeout = 4s
 const interview_opened = tasks.Notify.new()
 
-fn load_speaker(seat: Seat) -> Speaker {
+fn load_speaker(seat: Seat, now: Moment) -> Speaker {
   saved = database.state()
   head = saved.head(seat) else return Speaker()
-  Speaker.restore(head, saved.track(seat), may_have_crashed: saved.is_unfinished(seat.interview))
+  var speaker = Speaker.restore(head, saved.track(seat))
+  if saved.is_unfinished(seat.interview) { speaker.resume(now) }
+  speaker
 }
 
 fn load(id: InterviewId, now: Moment) {
   Relay.add(Interview {
     id,
-    opened_at: now,
-    historian: load_speaker(Seat { interview: id, role: :historian }),
-    elder: load_speaker(Seat { interview: id, role: :elder }),
+    historian: load_speaker(Seat { interview: id, role: :historian }, now),
+    elder: load_speaker(Seat { interview: id, role: :elder }, now),
   })
 
   interview_opened.wake_all()
@@ -47,12 +50,14 @@ pub fn resume(now: Moment) {
   for id in database.state().unfinished_interviews() { load(id, now) }
 }
 
-pub type Keeper { sounds: SoundFiles, clock: RelayClock }
+pub type Keeper { sounds: SoundFiles, recordings: Recordings, clock: RelayClock }
 
 pub fn Keeper.new(data: Path, clock: RelayClock) -> Keeper {
   sounds = SoundFiles { folder: "{data}/sound" }
+  recordings = Recordings { folder: "{data}/recordings", sounds }
   io.make_folders(sounds.folder)
-  Keeper { sounds, clock }
+  io.make_folders(recordings.folder)
+  Keeper { sounds, recordings, clock }
 }
 
 fn Keeper.save(self, seat: Seat) {
@@ -76,7 +81,14 @@ fn Keeper.erase(self, seat: Seat) {
   })
 
   @sounds.erase(seat, passages)
+  @recordings.remove(seat.interview)
   Relay.note_erased(seat, passages.size)
+}
+
+fn Keeper.publish(self, id: InterviewId) {
+  @recordings.write(id, database.state())
+  database.change(rules.no_caller(), (state, _) => state.finish(id))
+  Log.line("interview {seats.interview_name(id)}: its recordings are written")
 }
 
 // Logs a failure or a panic, which leaves the step to be tried again in the next round.
@@ -96,9 +108,16 @@ fn Keeper.catch_up(self, id: InterviewId) {
 }
 
 fn Keeper.attend(self, id: InterviewId) {
+  var retry_at = @clock.now()
   while tasks.sleep(save_interval) is :woke {
     @catch_up(id)
-    if Relay.close_if_idle(id, @clock.now()) { return }
+    now = @clock.now()
+    if not database.state().is_unfinished(id) {
+      if Relay.close_if_idle(id, now) { return }
+    } else if now >= retry_at and Relay.is_over(id, now) {
+      attempt(id, () => @publish(id))
+      if database.state().is_unfinished(id) { retry_at = @clock.now() + publish_retry_interval }
+    }
   }
 
   tasks.uncanceled(shutdown_timeout, () => @catch_up(id))

@@ -1,14 +1,16 @@
 // These tests run the real main on a simulated network, disk and clock.
+import json
 import server/scenarios {
   DiskFault, becomes_true, checkpoint, count_files_containing, count_writes_containing, power_loss,
-  read_file_bytes, run_command, send_sigterm, set_disk_fault, start, stored_rows, udp_connect_to,
-  wait, write_bytes,
+  read_file, read_file_bytes, run_command, send_sigterm, set_disk_fault, start, stored_rows,
+  udp_connect_to, wait, write_bytes, write_file,
 }
 import ./device { elder, historian, spoken }
 import ./keyring { Ticket }
 import ./messages { Aside, FromDevice, Status, ToDevice }
 import ./seats { Device }
 import ./frames { Span }
+import ./wav
 
 with scenarios
 
@@ -344,5 +346,111 @@ test "whatever fails, a confirmed or saved withdrawal is erased, and the rest is
     is_withdrawn = stored_rows("pages")[0].value.contains("withdrawn")
     expect is_withdrawn or not was_confirmed
     expect [0, 1, 2].map(is_on_disk) == [true, not is_withdrawn, true]
+  })
+}
+
+const recordings = "data/recordings/0000000000000abc"
+
+// Waits for the report, and returns one of its fields.
+fn reported(path: Str) -> Text {
+  expect becomes_true(5s, () => read_file("{recordings}/report.json") is not none)
+  document = json.parse(read_file("{recordings}/report.json") else "")
+  var node = document.root()
+  for name in path.split('.') { node = node.at(name) }
+
+  json.encode(node.tree())
+}
+
+fn samples_in(name: Str) -> List<u8> {
+  copy (read_file_bytes("{recordings}/{name}.wav") else panic("there's no such recording"))[44..]
+}
+
+// The samples of these spoken frames, with silence for each none.
+fn samples_of(numbers: [Int?]) -> List<u8> {
+  wav.interleave([
+    numbers.flat_map(slot => match slot {
+      some(number) => device.words_of(number).bytes.map(code => wav.from_mu_law(code))
+      none => List.filled(160, i16(0))
+    }),
+  ])
+}
+
+// Both speakers say three frames, and stop.
+fn whole_interview() -> Phone {
+  phones = [join("ann", historian), join("eli", elder)]
+  for each_phone in phones { each_phone.say([0, 1, 2]) }
+  for each_phone in phones { _ = each_phone.report(stopped_at(3)) }
+
+  phones[1]
+}
+
+test "the recordings are written once the last gap is filled, with each frame once" {
+  with_relay(() => {
+    ann = join("ann", historian)
+    eli = join("eli", elder)
+    eli.say([0, 2, 2])
+    _ = ann.report(stopped_at(0))
+    _ = eli.report(stopped_at(3))
+    wait(5s)
+    expect read_file("{recordings}/report.json") is none
+
+    for _ in 0..2 { _ = eli.send(:update(:recovered(spoken(1)))) }
+    expect reported("is_complete") == "true"
+    expect samples_in("elder") == samples_of([0, 1, 2])
+  })
+}
+
+test "frames that the device has forgotten are listed as missing" {
+  with_relay(() => {
+    eli = join("eli", elder)
+    eli.say([0, 3])
+    expect eli.frames_asked_for(Status { ..stopped_at(4), oldest: 3 }) == []
+    expect reported("elder.is_complete") == "false"
+    expect reported("elder.missing")
+      == `[{"first_frame":1,"last_frame":2,"from":"0:00:00.020","to":"0:00:00.060"}]`
+    expect samples_in("elder") == samples_of([0, none, none, 3])
+  })
+}
+
+test "a device that vanishes leaves an incomplete recording, which it can complete the next day" {
+  with_relay(() => {
+    _ = join("ann", historian).report(stopped_at(0))
+    eli = join("eli", elder)
+    eli.say([0, 1])
+    wait(301s)
+    expect reported("is_complete") == "false" and reported("elder.has_ended") == "false"
+
+    wait(24h)
+    expect eli.frames_asked_for(stopped_at(3)) == [2]
+    _ = eli.send(:update(:recovered(spoken(2))))
+    wait(3s)
+    expect reported("is_complete") == "true" and samples_in("elder") == samples_of([0, 1, 2])
+  })
+}
+
+test "a withdrawal after the end takes the passage out of the finished files too" {
+  with_relay(() => {
+    eli = whole_interview()
+    expect reported("elder.withdrawn") == "[]"
+    wait(1m)
+    _ = eli.report(stopped_at(3))
+    expect becomes_true(3s, () => eli.withdraw(1, 2))
+    expect reported("elder.withdrawn").contains(`"first_frame":1,"last_frame":1`)
+    expect reported("is_complete") == "true"
+    expect samples_in("elder") == samples_of([0, none, 2])
+    expect samples_in("historian") == samples_of([0, 1, 2])
+  })
+}
+
+test "a sound file that has lost frames gets no report" {
+  with_relay(() => {
+    eli = join("eli", elder)
+    eli.say([0, 1])
+    wait(2s)
+    write_file(elder_sound, device.words_of(0))
+    since = checkpoint()
+    _ = eli.report(stopped_at(2))
+    wait(5s)
+    expect read_file("{recordings}/report.json") is none and since.was_logged("cut short")
   })
 }

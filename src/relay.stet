@@ -17,6 +17,7 @@ pub shared port Relay = OpenInterviews {
   is_full,
   add,
   next_unattended,
+  is_over,
   close_if_idle,
   report,
   receive,
@@ -61,6 +62,10 @@ fn OpenInterviews.interview(self, id: InterviewId) -> edit Interview {
 
 fn OpenInterviews.speaker(self, seat: Seat) -> edit Speaker {
   @interview(seat.interview).speaker(seat.role)
+}
+
+pub fn OpenInterviews.is_over(self, id: InterviewId, now: Moment) -> Bool {
+  @interview(id).is_over(now)
 }
 
 pub fn OpenInterviews.close_if_idle(edit self, id: InterviewId, now: Moment) -> Bool {

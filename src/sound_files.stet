@@ -2,9 +2,13 @@
 // frame can't be there twice, and a passage can be erased where it lies. Only the saved marks say
 // which parts of a file mean anything.
 import cores
+import error
 import io
-import ./frames { Frame, Span, frame_samples }
+import ./frames { Frame, FrameNumber, Span, frame_samples }
 import ./seats { Seat }
+import ./timeline { Excerpt }
+import ./track { Track }
+import ./wav
 
 const silent_sample: u8 = 0xff
 const erase_chunk_size = 1 << 16
@@ -55,4 +59,26 @@ pub fn SoundFiles.erase(self, seat: Seat, passages: [Span]) {
 
     file.sync()
   })
+}
+
+// Returns the samples from `start` up to `end`, with silence wherever no frame is held. Fails if
+// the file has lost a frame that is. Unlike the other calls, this one blocks its thread.
+pub fn SoundFiles.read(self, seat: Seat, track: Track, start: Int, end: Int) -> Excerpt {
+  first_frame = start.floor_div(frame_samples)
+  is_held = List.filled_by(end.ceil_div(frame_samples) - first_frame, index => {
+    FrameNumber.of(first_frame + index) is some(number) and track.mark(number) is :held
+  })
+
+  var samples = List.filled(is_held.size * frame_samples, i16(0))
+  if is_held.find(true) is some(low) and is_held.find_last_where(held => held) is some(high) {
+    file = io.open(@path(seat))
+    codes = file.read_exact((first_frame + low) * frame_samples, (high + 1 - low) * frame_samples)
+      else fail error.other("{@path(seat).display()} has been cut short")
+    for index, code in codes {
+      at = low * frame_samples + index
+      if is_held[at / frame_samples] { samples[at] = wav.from_mu_law(code) }
+    }
+  }
+
+  Excerpt { start: first_frame * frame_samples, samples }
 }

@@ -36,10 +36,15 @@ pub type Speaker {
 
 pub fn Speaker.new() -> Speaker { Speaker {} }
 
-// After a crash, a withdrawal may have been saved and its sound not yet erased.
-pub fn Speaker.restore(head: Head, take track: Track, may_have_crashed: Bool) -> Speaker {
-  unerased = if may_have_crashed { track.passages(:withdrawn, frames.max_frames) } else { [] }
-  Speaker { recording: head.recording, track, saved_head: head, unerased }
+pub fn Speaker.restore(head: Head, take track: Track) -> Speaker {
+  Speaker { recording: head.recording, track, saved_head: head }
+}
+
+// Carries on from a run that ended during this interview. Its device gets time to come back, and a
+// withdrawal may have been saved whose sound wasn't yet erased.
+pub fn Speaker.resume(edit self, now: Moment) {
+  @heard_at = now
+  @unerased = @track.passages(:withdrawn, frames.max_frames)
 }
 
 pub fn Speaker.was_heard_within(self, time: Duration, now: Moment) -> Bool {
@@ -133,6 +138,9 @@ pub fn Speaker.head(self) -> Head? {
 pub fn Speaker.is_saved(self) -> Bool {
   @head() == @saved_head and @unsaved_frames.is_empty() and @unsaved_readings.is_empty()
 }
+
+// Whether the disk has every frame and every withdrawal.
+pub fn Speaker.is_up_to_date(self) -> Bool { @is_saved() and @unerased.is_empty() }
 
 // The frames stay here until `note_saved`, in case the save fails.
 pub fn Speaker.unsaved(self) -> Batch? {

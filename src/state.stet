@@ -123,3 +123,6 @@ pub fn State.add_readings(edit self, seat: Seat, readings: [Reading]) {
     if reading.is_better_than(@readings.get(key)) { @readings.put(key, reading) }
   }
 }
+
+// Notes that the interview's files show all that's saved.
+pub fn State.finish(edit self, id: InterviewId) { @unfinished.remove(id) }

@@ -190,3 +190,12 @@ pub fn Track.is_complete(self) -> Bool {
 
   @has_stopped and @count <= @marks.size and @marks[..@count].all(mark => mark is not :missing)
 }
+
+// Whether the device has stopped, and has nothing more that the relay wants.
+pub fn Track.is_settled(self) -> Bool {
+  claim if result {
+    @has_stopped and every number: FrameNumber { not @is_wanted(number) }
+  }
+
+  @has_stopped and @first_gap >= @count
+}

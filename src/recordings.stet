@@ -1,0 +1,77 @@
+// Writes an interview's folder of finished files. They're made from what's saved and nothing else,
+// so they can be made again when a late frame or a late withdrawal arrives.
+import cores
+import error
+import io
+import json
+import tasks
+import ./clocks
+import ./report { Side }
+import ./seats { InterviewId, Role, Seat }
+import ./sound_files { SoundFiles }
+import ./state { State }
+import ./timeline { Placement, Timing }
+import ./wav
+import ./frames
+
+// Other tasks get a turn between pieces.
+const piece_size = frames.sample_rate
+
+pub data Recordings { folder: Path, sounds: SoundFiles }
+
+fn Recordings.folder_of(self, id: InterviewId) -> Path { "{@folder}/{seats.interview_name(id)}" }
+
+fn timing(saved: State, seat: Seat) -> Timing {
+  Timing { count: saved.head(seat)?.count else 0, fit: clocks.fit(saved.clock_readings(seat)) }
+}
+
+fn side(saved: State, seat: Seat) -> Side {
+  own = timing(saved, seat)
+  placement = timeline.place(own, timing(saved, Seat { ..seat, role: seat.role.other() }))
+  Side { role: seat.role, track: saved.track(seat), fit: own.fit, placement }
+}
+
+fn Recordings.render(self, id: InterviewId, side: Side, start: Int, end: Int) -> List<i16> {
+  (first, last) = side.placement.samples_needed(start, end)
+  excerpt = @sounds.read(Seat { interview: id, role: side.role }, side.track, first, last)
+  side.placement.render(excerpt, start, end)
+}
+
+// Writes a file with a channel for each side.
+fn Recordings.write_wav(self, id: InterviewId, name: Str, sides: [Side]) {
+  length = sides.map(side => side.placement.end()).max() else panic("a file has a channel")
+  io.save_with("{@folder_of(id)}/{name}.wav", add => {
+    add(wav.header(sides.size, length))
+    for start in 0..length by piece_size {
+      end = min(start + piece_size, length)
+      add(wav.interleave(sides.map(side => @render(id, side, start, end))))
+      if not tasks.yield_now() { fail error.other("the relay is stopping") }
+    }
+  })
+}
+
+// This also removes any part of a file that a crash left behind.
+pub fn Recordings.remove(self, id: InterviewId) {
+  cores.without_blocking(() => {
+    io.remove("{@folder_of(id)}/report.json")
+    io.remove_tree(@folder_of(id))
+  })
+}
+
+// The report is written last and removed first, so it's there only when the rest is whole.
+pub fn Recordings.write(self, id: InterviewId, saved: State) {
+  sides = Role.all.map(role => side(saved, Seat { interview: id, role }))
+  text = cores.compute(() => json.pretty(json.encode(report.new(id, sides[0], sides[1]))))
+    else fail error.other("the relay is stopping, or too busy")
+  @remove(id)
+  cores.without_blocking(() => {
+    io.make_folders(@folder_of(id))
+    for side in sides {
+      untouched = Side { ..side, placement: Placement { count: side.track.count } }
+      @write_wav(id, side.role.name, [untouched])
+    }
+
+    @write_wav(id, "together", sides)
+    io.save("{@folder_of(id)}/report.json", "{text}\n")
+  })
+}

@@ -1,0 +1,79 @@
+// The report that comes with a recording. README.md describes its fields.
+import json { Json }
+import ./clocks { Fit }
+import ./frames { FrameCount, Span }
+import ./seats { InterviewId, Role }
+import ./timeline { Placement }
+import ./track { Mark, Track }
+
+// All that's known of one speaker's recording, apart from its sound.
+pub data Side { role: Role, track: Track, fit: Fit?, placement: Placement }
+
+data Passage { first_frame: Int, last_frame: Int, from: Text, to: Text }
+
+data ClockReport { started: Moment, drift_ppm: F64, uncertainty_ms: Int }
+
+data SpeakerReport {
+  is_complete: Bool,
+  has_ended: Bool,
+  frames: FrameCount,
+  starts_at: Text,
+  clock: ClockReport?,
+  missing: List<Passage>,
+  withdrawn: List<Passage>,
+}
+
+pub data Report {
+  interview: Text,
+  is_complete: Bool,
+  historian: SpeakerReport,
+  elder: SpeakerReport,
+}
+
+pub Report is Json
+
+// When a frame begins on the timeline, as in 1:02:03.040.
+fn time_of(placement: Placement, frame: FrameCount) -> Text {
+  seconds = placement.position_of(frame) / F64(frames.sample_rate)
+  ms = (seconds * 1_000.0).round().to_int() else panic("positions are finite")
+  minutes_and_seconds = "{(ms / 60_000 % 60).zero_pad(2)}:{(ms / 1_000 % 60).zero_pad(2)}"
+  "{ms / 3_600_000}:{minutes_and_seconds}.{(ms % 1_000).zero_pad(3)}"
+}
+
+fn describe(placement: Placement, span: Span) -> Passage {
+  Passage {
+    first_frame: span.start,
+    last_frame: span.end - 1,
+    from: time_of(placement, span.start),
+    to: time_of(placement, span.end),
+  }
+}
+
+fn Side.passages(self, mark: Mark) -> List<Passage> {
+  @track.passages(mark, @track.count).map(span => describe(@placement, span))
+}
+
+fn Side.report(self) -> SpeakerReport {
+  SpeakerReport {
+    is_complete: @track.is_complete(),
+    has_ended: @track.has_stopped,
+    frames: @track.count,
+    starts_at: time_of(@placement, 0),
+    clock: @fit.map(fit => ClockReport {
+      started: fit.start,
+      drift_ppm: (fit.drift_ppm() * 10.0).round() / 10.0,
+      uncertainty_ms: fit.uncertainty.round_up(1ms).ms(),
+    }),
+    missing: @passages(:missing),
+    withdrawn: @passages(:withdrawn),
+  }
+}
+
+pub fn new(id: InterviewId, historian: Side, elder: Side) -> Report {
+  Report {
+    interview: seats.interview_name(id),
+    is_complete: historian.track.is_complete() and elder.track.is_complete(),
+    historian: historian.report(),
+    elder: elder.report(),
+  }
+}

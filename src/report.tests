@@ -1,0 +1,27 @@
+fn side(role: Role, held: [Int], count: Int, has_stopped: Bool = true) -> Side {
+  var track = Track()
+  for number in held { _ = track.hold(number) }
+
+  if has_stopped { _ = track.stop(count) }
+  Side { role, track, fit: none, placement: Placement { count, offset: 8_000.0 } }
+}
+
+expect time_of(Placement { count: 0, offset: 8.0 }, 186_152) == "1:02:03.041"
+
+test "a report is complete only if both speakers ended with nothing missing" {
+  whole = side(:historian, [0, 1], 2)
+  expect new(1, whole, side(:elder, [0], 1)).is_complete
+  expect not new(1, whole, side(:elder, [0], 2)).is_complete
+  expect not new(1, whole, side(:elder, [0], 1, has_stopped: false)).is_complete
+  expect not new(1, side(:historian, [1], 2), side(:elder, [0], 1)).is_complete
+}
+
+test "passages are listed by frame and by time, up to the last frame that was made" {
+  var elder = side(:elder, [0, 3], 5)
+  _ = elder.track.withdraw(Span { start: 4, end: 99 })
+  report = elder.report()
+  expect report.missing
+    == [Passage { first_frame: 1, last_frame: 2, from: "0:00:01.020", to: "0:00:01.060" }]
+  expect report.withdrawn
+    == [Passage { first_frame: 4, last_frame: 4, from: "0:00:01.080", to: "0:00:01.100" }]
+}
