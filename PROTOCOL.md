@@ -71,3 +71,13 @@ until it gets `erased`, which means that they're gone from the relay's files.
 While a speaker is talking off the record, the device sends `aside` in place of `live`. The frame is
 played but never written, and all those from `since` up to it are withdrawn, in case some were lost.
 Afterward the device sends a `withdraw` for the whole passage.
+
+## Ending
+| Kind | Name | From | Body |
+|-|-|-|-|
+| 0x86 | receipt | relay | missing (4) |
+
+A device that has stopped goes on answering probes and requests until it gets a receipt. That comes
+in reply to a report, once the relay has saved every frame that it wants and the device still has.
+`missing` is how many it never got, apart from withdrawn ones, so 0 means that the track is complete.
+The device can then forget its frames. It can join again at any time to withdraw a passage.

@@ -90,6 +90,7 @@ pub fn decode(device: Device, datagram: [u8]) -> ToDevice {
     0x83 => :play(frame_in(body))
     0x84 => :resend(List.filled_by(body.size / 4, index => FrameNumber(u32_at(body, 4 * index))))
     0x85 => :erased(Span { start: u32_at(body, 0), end: u32_at(body, 4) })
+    0x86 => :receipt(u32_at(body, 0))
     else => panic("the kind is unknown")
   }
 }

@@ -1,9 +1,9 @@
 // These tests run the real main on a simulated network, disk and clock.
 import json
 import server/scenarios {
-  DiskFault, becomes_true, checkpoint, count_files_containing, count_writes_containing, power_loss,
-  read_file, read_file_bytes, run_command, send_sigterm, set_disk_fault, start, stored_rows,
-  udp_connect_to, wait, write_bytes, write_file,
+  DiskFault, becomes_true, checkpoint, consistently, count_files_containing,
+  count_writes_containing, power_loss, read_file, read_file_bytes, run_command, send_sigterm,
+  set_disk_fault, start, stored_rows, udp_connect_to, wait, write_bytes, write_file,
 }
 import ./device { elder, historian, spoken }
 import ./keyring { Ticket }
@@ -53,6 +53,12 @@ fn Phone.new_ticket(self) -> Ticket {
 }
 
 fn Phone.report(self, status: Status) -> List<ToDevice> { @send(:report(@new_ticket(), status)) }
+
+// Like `report`, for when the relay may be down.
+fn Phone.try_report(self, status: Status) -> List<ToDevice> {
+  some(:probe(ticket)) = @exchange(device.encode(@device, :hello)).last() else return []
+  @send(:report(ticket, status))
+}
 
 fn Phone.say(self, numbers: [Int]) {
   for number in numbers { _ = @send(:update(:live(spoken(number)))) }
@@ -452,5 +458,65 @@ test "a sound file that has lost frames gets no report" {
     _ = eli.report(stopped_at(2))
     wait(5s)
     expect read_file("{recordings}/report.json") is none and since.was_logged("cut short")
+  })
+}
+
+test "a device gets its receipt only once all that it can give is saved" {
+  with_relay(() => {
+    eli = join("eli", elder)
+    eli.say([0, 3])
+    expect consistently(3s, () => eli.report(Status { ..stopped_at(4), oldest: 2 }) == [])
+
+    set_disk_fault(:full)
+    _ = eli.send(:update(:recovered(spoken(2))))
+    expect consistently(3s, () => eli.report(stopped_at(4)) == [])
+    set_disk_fault(:ok)
+    expect becomes_true(5s, () => eli.report(stopped_at(4)) == [:receipt(1)])
+  })
+}
+
+test "whatever fails, a receipt is kept, and a report that says complete is true" {
+  with_relay(() => {
+    eli = whole_interview()
+    has_receipt = simulate(() => {
+      wait(1200ms)
+      eli.try_report(stopped_at(3)).has(:receipt(0))
+    })
+
+    power_loss()
+    if read_file("{recordings}/report.json") is not none
+        and reported("elder.is_complete") == "true" {
+      expect samples_in("elder") == samples_of([0, 1, 2])
+    }
+
+    start([])
+    asked = eli.frames_asked_for(stopped_at(3))
+    expect asked == [] or not has_receipt
+    for number in asked { _ = eli.send(:update(:recovered(spoken(number)))) }
+
+    wait(302s)
+    expect reported("elder.is_complete") == "true" and samples_in("elder") == samples_of([0, 1, 2])
+  })
+}
+
+test "whatever fails, a confirmed withdrawal is in none of the finished files" {
+  with_relay(() => {
+    eli = whole_interview()
+    expect reported("is_complete") == "true"
+    was_confirmed = simulate(() => {
+      _ = eli.withdraw(1, 2)
+      wait(1200ms)
+      eli.withdraw(1, 2)
+    })
+
+    power_loss()
+    if was_confirmed and read_file_bytes("{recordings}/elder.wav") is not none {
+      expect samples_in("elder") == samples_of([0, none, 2])
+    }
+
+    start([])
+    _ = eli.report(stopped_at(3))
+    expect becomes_true(3s, () => eli.withdraw(1, 2))
+    expect reported("elder.withdrawn") != "[]" and samples_in("elder") == samples_of([0, none, 2])
   })
 }

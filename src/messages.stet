@@ -34,5 +34,6 @@ pub type ToDevice =
   | play(Frame)
   | resend(List<FrameNumber>)
   | erased(Span)
+  | receipt(missing: FrameCount)
 
 pub data Outgoing { to: Device, message: ToDevice }

@@ -92,7 +92,7 @@ pub fn OpenInterviews.report(
   }
 
   if is_news { @links[seat] = from }
-  none
+  :receipt(try @speaker(seat).receipt())
 }
 
 pub type Handled = from_stranger | taken(Delivery?)

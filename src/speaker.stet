@@ -1,6 +1,6 @@
 // One speaker's device and track, while their interview is open.
 import ./clocks { Reading }
-import ./frames { Frame, FrameNumber, Sound, Span }
+import ./frames { Frame, FrameCount, FrameNumber, Sound, Span }
 import ./messages { Refusal, Status }
 import ./recovery { Activity, Conditions, Recovery }
 import ./seats { RecordingId }
@@ -141,6 +141,11 @@ pub fn Speaker.is_saved(self) -> Bool {
 
 // Whether the disk has every frame and every withdrawal.
 pub fn Speaker.is_up_to_date(self) -> Bool { @is_saved() and @unerased.is_empty() }
+
+// Returns how many frames are missing for good, once the device can safely forget its own copies.
+pub fn Speaker.receipt(self) -> FrameCount? {
+  if @track.is_settled() and @is_up_to_date() { @track.missing_count() } else { none }
+}
 
 // The frames stay here until `note_saved`, in case the save fails.
 pub fn Speaker.unsaved(self) -> Batch? {

@@ -199,3 +199,10 @@ pub fn Track.is_settled(self) -> Bool {
 
   @has_stopped and @first_gap >= @count
 }
+
+pub fn Track.missing_count(self) -> FrameCount {
+  claim (result == 0) == every number in 0..@count { @mark(number) is not :missing }
+
+  marked = @marks.first_items(@count)
+  marked.count(mark => mark is :missing) + (@count - marked.size)
+}

@@ -127,6 +127,7 @@ table kind_of(message: ToDevice) -> u8 {
   :play(_)    => 0x83
   :resend(_)  => 0x84
   :erased(_)  => 0x85
+  :receipt(_) => 0x86
 }
 
 pub fn write(keys: Keyring, to: Device, message: ToDevice) -> List<u8> {
@@ -149,6 +150,7 @@ pub fn write(keys: Keyring, to: Device, message: ToDevice) -> List<u8> {
       datagram.put_be32(u32(passage.start))
       datagram.put_be32(u32(passage.end))
     }
+    :receipt(missing) => datagram.put_be32(u32(missing))
   }
 
   datagram.append(tag(keys, to.seat, datagram))
