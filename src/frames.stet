@@ -1,4 +1,5 @@
 // Frames of sound, and their numbers.
+must only panic explicitly
 
 pub const sample_rate = 8_000
 pub const frame_samples = 160

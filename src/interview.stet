@@ -1,5 +1,7 @@
 // An open interview: two speakers, and what passes between them. Nothing here waits.
-import ./frames { Frame, Span }
+must only panic explicitly
+
+import ./frames { Frame, FrameNumber, Span }
 import ./messages { Outgoing, Update }
 import ./seats { Device, InterviewId, Role, Seat }
 import ./speaker { Speaker }
@@ -29,6 +31,29 @@ fn Interview.pass_on(edit self, from: Role, frame: Frame, now: Moment) -> Outgoi
 
 // Returns what to send because of this update, if anything.
 pub fn Interview.receive(edit self, from: Device, update: Update, now: Moment) -> Outgoing? {
+  // Only a frame that came live and in time is played, unchanged, and only to the other speaker.
+  claim if result is some(Outgoing { to, message: :play(frame) }) {
+    (update == :live(frame) or (update is :aside(aside) and aside.frame == frame))
+      and (old self).speaker(from.seat.role).track.is_playable(frame.number)
+      and not @speaker(from.seat.role).track.is_playable(frame.number)
+      and to.seat == Seat { interview: @id, role: from.seat.role.other() }
+  }
+
+  // Such a frame is always played, if the other speaker is there.
+  claim if update is :live(frame)
+      and (old self).speaker(from.seat.role).track.is_playable(frame.number)
+      and (old self).connected_device(from.seat.role.other(), now) is not none {
+    result is some(Outgoing { message: :play(_), .. })
+  }
+
+  // What a speaker takes off the record is marked at once.
+  claim every number: FrameNumber {
+    if (update is :withdraw(passage) and passage.has(number))
+        or (update is :aside(aside) and aside.since <= number <= aside.frame.number) {
+      @speaker(from.seat.role).track.mark(number) is :withdrawn
+    }
+  }
+
   role = from.seat.role
   match update {
     :live(frame) => @pass_on(role, frame, now)
@@ -50,6 +75,13 @@ pub fn Interview.receive(edit self, from: Device, update: Update, now: Moment) -
 }
 
 pub fn Interview.next_request(edit self, role: Role, now: Moment) -> Outgoing? {
+  // A device is only asked for frames that are missing, and that could never be played.
+  claim if result is some(Outgoing { message: :resend(numbers), .. }) {
+    every number in numbers {
+      @speaker(role).track.mark(number) is :missing and not @speaker(role).track.is_playable(number)
+    }
+  }
+
   to = try @connected_device(role, now)
   numbers = @speaker(role).next_request(now)
   if numbers.is_empty() { none } else { Outgoing { to, message: :resend(numbers) } }

@@ -1,4 +1,6 @@
 // The seats' keys, and the tickets that show where a device can be reached.
+must only panic explicitly
+
 import sha256
 import ./seats { Seat }
 

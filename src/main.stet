@@ -1,3 +1,4 @@
+// A UDP relay for interviews over a poor link. README.md says how to run it.
 import cli
 import codec
 import error

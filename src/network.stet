@@ -1,4 +1,6 @@
 // The socket's side of the relay.
+must only panic explicitly
+
 import net
 import tasks
 import ./keeper

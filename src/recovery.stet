@@ -1,4 +1,6 @@
 // Decides when to ask a device for missing frames, and for which.
+must only panic explicitly
+
 import ./frames { FrameCount, FrameNumber }
 import ./track { Track }
 

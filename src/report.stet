@@ -70,6 +70,10 @@ fn Side.report(self) -> SpeakerReport {
 }
 
 pub fn new(id: InterviewId, historian: Side, elder: Side) -> Report {
+  claim result.is_complete == [historian.track, elder.track].all(track => {
+    track.has_stopped and every number in 0..track.count { track.mark(number) is not :missing }
+  })
+
   Report {
     interview: seats.interview_name(id),
     is_complete: historian.track.is_complete() and elder.track.is_complete(),

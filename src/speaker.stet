@@ -1,4 +1,6 @@
 // One speaker's device and track, while their interview is open.
+must only panic explicitly
+
 import ./clocks { Reading }
 import ./frames { Frame, FrameCount, FrameNumber, Sound, Span }
 import ./messages { Refusal, Status }
@@ -33,6 +35,8 @@ pub type Speaker {
   unsaved_readings: Map<Int, Reading> = Map(),  // by window
   pub readonly unerased: List<Span> = [],       // withdrawn passages that may still be on disk
 }
+  // Withdrawn sound is never waiting to be written.
+  claim every number, _ in @unsaved_frames { @track.mark(number) is :held }
 
 pub fn Speaker.new() -> Speaker { Speaker {} }
 
@@ -144,6 +148,8 @@ pub fn Speaker.is_up_to_date(self) -> Bool { @is_saved() and @unerased.is_empty(
 
 // Returns how many frames are missing for good, once the device can safely forget its own copies.
 pub fn Speaker.receipt(self) -> FrameCount? {
+  claim if result is some(missing) { (missing == 0) == @track.is_complete() }
+
   if @track.is_settled() and @is_up_to_date() { @track.missing_count() } else { none }
 }
 

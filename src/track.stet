@@ -1,5 +1,7 @@
 // What has become of each of one speaker's frames. Other modules can't write a track's fields, so
 // these methods decide what may be played, asked for, kept and called complete.
+must only panic explicitly
+
 import ./frames { FrameCount, FrameNumber, Span }
 
 // A frame is still live if at most this many frames have been made from it on. That's as much

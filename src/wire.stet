@@ -1,4 +1,6 @@
 // Reads and writes datagrams. PROTOCOL.md describes them.
+must only panic explicitly
+
 import cursor
 import sha256
 import ./clocks { SampleCount }
