@@ -520,3 +520,60 @@ test "whatever fails, a confirmed withdrawal is in none of the finished files" {
     expect reported("elder.withdrawn") != "[]" and samples_in("elder") == samples_of([0, none, 2])
   })
 }
+
+// What a device that runs `ppm` fast reads, in samples, if it started at `started_ms`.
+fn clock_now(started_ms: Int, ppm: Int) -> Int {
+  (checkpoint().at - started_ms) * 8 * (1_000_000 + ppm) / 1_000_000
+}
+
+fn Phone.clap(self, sample: Int) {
+  var samples = [u8(0xff); 160]
+  samples[sample % 160] = 0x80
+  _ = @send(:update(:live(frames.Frame { number: sample / 160, sound: :samples(samples) })))
+}
+
+// Where the loudest sample of one channel is, in a stereo file.
+fn loudest(samples: [u8], channel: Int) -> Int {
+  var loudest_at = 0, peak = 0
+  for at in 0..samples.size / 4 {
+    level = Int(i16.wrap(samples.le16(4 * at + 2 * channel) else panic("it's in the file")))
+    if level > peak { (loudest_at, peak) = (at, level) }
+  }
+
+  loudest_at
+}
+
+// Without the drift's correction, the claps would be 36 ms apart.
+test "a clap that both devices hear lines up, despite late starts, drift and a restart" {
+  with_relay(() => {
+    phones = [phone("ann", historian), phone("eli", elder)]
+    started = [checkpoint().at - 1_500, checkpoint().at]
+    drifts = [200, -200]
+    for round in 0..10 {
+      for index, each_phone in phones {
+        // Each round trip takes 300 ms, and the clock is read halfway through it.
+        ticket = each_phone.new_ticket()
+        wait(1ms * (Int(ticket.issued_micros) / 1_000 + 300 - checkpoint().at))
+        clock = clock_now(started[index], drifts[index]) - 8 * 150
+        _ = each_phone.send(:report(ticket, Status { ..made(clock / 160), clock }))
+      }
+
+      wait(9s)
+      if round == 4 {
+        send_sigterm()
+        start([])
+      }
+    }
+
+    claps = List.filled_by(2, index => clock_now(started[index], drifts[index]))
+    for index, each_phone in phones {
+      each_phone.clap(claps[index])
+      count = claps[index] / 160 + 1
+      _ = each_phone.report(Status { ..stopped_at(count), oldest: count })
+    }
+
+    expect reported("elder.starts_at").starts_with(`"0:00:01.50`)
+    together = samples_in("together")
+    expect (loudest(together, 0) - loudest(together, 1)).abs() <= 16
+  })
+}
