@@ -1,0 +1,111 @@
+#!/usr/bin/env python3
+"""Records the longest interview that the relay allows, and times a live one beside it.
+
+Run it in an empty folder with 3 GB free, with the built relay in PROGRAM and a free port in PORT.
+The elder's device has forgotten every second frame, which makes the longest report there can be.
+"""
+import multiprocessing, os, struct, sys, time, wave
+
+sys.dont_write_bytecode = True
+sys.path.insert(0, os.path.join(os.path.dirname(os.path.realpath(__file__)), "..", "demo"))
+import device, harness
+
+MAX_FRAMES = 8 * 3600 * 50
+FRAMES_PER_SECOND = 8_000
+SOUND = bytes(range(32, 192))
+
+
+def status(count, has_stopped, is_forgetful=False):
+    oldest, memory = (count, 0) if is_forgetful else (0, MAX_FRAMES)
+    return struct.pack(">?5I", has_stopped, count, oldest, memory, 10_000_000, 0)
+
+
+def answer(link, timeout, *state):
+    """Handles what has arrived, and returns the last message that wasn't a probe or a request."""
+    while True:
+        kind, body = link.receive(timeout)
+        if kind == device.PROBE:
+            link.send(device.REPORT, body + status(*state))
+        elif kind == device.RESEND:
+            for (number,) in struct.iter_unpack(">I", body):
+                link.send(device.RECOVERED, struct.pack(">I", number) + SOUND)
+        else:
+            return kind, body
+
+
+def join(link, *state):
+    link.send(device.HELLO, bytes(16))
+    answer(link, 0.1, *state)
+
+
+def upload(link, step):
+    """Sends every `step`th frame of a track, far faster than speech, and waits for its receipt."""
+    state = (MAX_FRAMES, True, step > 1)
+    join(link, 0, False, step > 1)
+    started = time.monotonic()
+    for number in range(0, MAX_FRAMES, step):
+        link.send(device.RECOVERED, struct.pack(">I", number) + SOUND)
+        if number % 40 == 0:
+            answer(link, 0, number, False, step > 1)
+            time.sleep(max(started + number / FRAMES_PER_SECOND - time.monotonic(), 0))
+    while answer(link, 1, *state)[0] != device.RECEIPT:
+        assert time.monotonic() < started + 600
+
+
+def time_live_frames(links, should_stop):
+    for link in links:
+        join(link, 0, False)
+    delays = []
+    while not should_stop.is_set():
+        sent = time.monotonic()
+        links[0].send(device.LIVE, struct.pack(">I", len(delays)) + SOUND)
+        kind, _ = answer(links[1], 1, 0, False)
+        delays.append((time.monotonic() - sent) * 1000)
+        assert kind == device.PLAY
+        answer(links[0], 0.02, len(delays), False)
+    delays.sort()
+    print(f"live frames: median {delays[len(delays) // 2]:.1f} ms,",
+          f"99% {delays[len(delays) * 99 // 100]:.1f} ms, worst {delays[-1]:.1f} ms")
+    assert delays[-1] < 200
+
+
+with harness.relay() as relay:
+    name, links = harness.invite()
+    should_stop = multiprocessing.Event()
+    live = multiprocessing.Process(target=time_live_frames, args=(harness.invite()[1], should_stop), daemon=True)
+    uploads = [multiprocessing.Process(target=upload, args=(link, index + 1), daemon=True)
+               for index, link in enumerate(links)]
+    for process in [live, *uploads]:
+        process.start()
+    for process in uploads:
+        process.join()
+        assert process.exitcode == 0
+
+    started = time.monotonic()
+    report = harness.report(name, timeout=300)
+    print(f"written in {time.monotonic() - started:.0f} s")
+    assert report["historian"]["is_complete"]
+    # A frame that loopback drops at this pace joins two gaps into one.
+    assert MAX_FRAMES // 2 - 1000 <= len(report["elder"]["missing"]) <= MAX_FRAMES // 2
+    with wave.open(f"data/recordings/{name}/together.wav") as file:
+        assert file.getnframes() >= MAX_FRAMES * device.FRAME
+
+    started = time.monotonic()
+    join(links[0], MAX_FRAMES, True)
+    kind = None
+    while kind != device.ERASED:
+        assert time.monotonic() < started + 120
+        links[0].send(device.WITHDRAW, struct.pack(">II", 0, MAX_FRAMES))
+        time.sleep(0.25)
+        kind, _ = answer(links[0], 0, MAX_FRAMES, True)
+        while kind == device.RECEIPT:
+            kind, _ = answer(links[0], 0, MAX_FRAMES, True)
+    print(f"all of one track erased in {time.monotonic() - started:.0f} s")
+    with open(f"data/sound/{name}-historian.ulaw", "rb") as file:
+        assert not file.read().strip(b"\xff")
+
+    should_stop.set()
+    live.join()
+    with open(f"/proc/{relay.pid}/status") as file:
+        print(next(line for line in file if line.startswith("VmHWM")), end="")
+    assert live.exitcode == 0
