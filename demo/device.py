@@ -106,7 +106,8 @@ def speak(link, frames, memory=3000, uplink=12_382, drift_ppm=0, aside=range(0),
         kind, body = link.receive(0.002)
         oldest = max(count - memory, 0)
         if kind == PROBE:
-            status = struct.pack(">?5I", count == len(frames), count, oldest, memory, uplink, clock())
+            has_stopped = count == len(frames)
+            status = struct.pack(">?5I", has_stopped, count, oldest, memory, uplink, 0 if has_stopped else clock())
             link.send(REPORT, body + status)
             next_hello = now + 1
         elif kind == PLAY:

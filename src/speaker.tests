@@ -40,3 +40,11 @@ test "frames that the disk has no time for are played, and asked for once it cat
   speaker.save()
   expect speaker.next_request(now) == [max_unsaved_frames, max_unsaved_frames + 1]
 }
+
+test "a device that comes back after the end doesn't change its clock's readings" {
+  var speaker = joined()
+  _ = speaker.report(22, Status { ..joining, has_stopped: true }, now + 1s, now + 1s)
+  speaker.save()
+  _ = speaker.report(22, joining, now + 24h, now + 24h)
+  expect speaker.is_saved()
+}
