@@ -94,6 +94,15 @@ pub fn Recovery.next_request(
 ) -> List<FrameNumber> {
   claim every number in result { track.is_wanted(number) }
 
+  // No frame is asked for ahead of an older one that's wanted, still in reach and not on its way.
+  claim every older: FrameNumber {
+    if track.is_wanted(older)
+        and older >= first_in_reach(track, conditions)
+        and not (old @awaited).has(older) {
+      result.has(older) or every number in result { number < older }
+    }
+  }
+
   // The answers and the conversation fit in the uplink together.
   claim (result.size * sound_cost + @credit - old @credit) * rounds_per_second
     <= max(conditions.uplink - live_rate(activity), 0)

@@ -66,6 +66,7 @@ pub fn Track.is_playable(self, number: FrameNumber) -> Bool {
 // Whether the device should be asked for this frame.
 pub fn Track.is_wanted(self, number: FrameNumber) -> Bool {
   claim if result { not @is_playable(number) and @mark(number) is :missing }
+  claim if @has_stopped and @oldest <= number < @count and @mark(number) is :missing { result }
 
   @oldest <= number < @live_start() and @mark(number) is :missing
 }
