@@ -17,3 +17,22 @@
    device will forget first.
 5. The conversation never waits for the disk, and a crash never loses what the relay has confirmed.
 6. Nobody without my key can speak as me, listen in my place or withdraw my words.
+
+## Other rules
+- The recordings are written once each device has given all it can, has been silent for 5 minutes, or
+  never joined. An interview is never sealed: a late frame or withdrawal has them written again.
+- A withdrawal removes the finished folder before it's confirmed. If the folder is being written just
+  then, the erasure waits for that to end.
+- A withdrawal that a crash interrupts before it's confirmed may be forgotten, and its frames asked for,
+  until the device repeats it.
+- Withdrawing takes the seat's key and the device's recording number. A device that has lost that
+  number needs a new invitation, and can't withdraw from the old one.
+- If two copies of a frame differ, the first is kept.
+- At most 64 interviews are open at once. One closes when its recordings are written and nobody has
+  been heard for 10 s. A failed write of the recordings is tried again each minute.
+- A device can't join over a round trip of more than 5 s, and isn't asked for frames after 2 s of silence.
+- When more than 5 minutes of a speaker's sound is waiting for the disk, new frames are played but left
+  missing, and are asked for once the disk catches up.
+- Each clock is taken to drift at one steady rate, of at most 1%. If either can't be measured, both
+  tracks start together. If one track ended before the other began, the time between is left out.
+- The answers to a pause's last requests can overlap the first round trip of the speech after it.
