@@ -46,6 +46,11 @@ pub fn Interview.receive(edit self, from: Device, update: Update, now: Moment) -
     result is some(Outgoing { message: :play(_), .. })
   }
 
+  // Once a frame has been recovered, not even its live copy can be played.
+  claim if update is :recovered(frame) {
+    not @speaker(from.seat.role).track.is_playable(frame.number)
+  }
+
   // What a speaker takes off the record is marked at once.
   claim every number: FrameNumber {
     if (update is :withdraw(passage) and passage.has(number))

@@ -54,6 +54,8 @@ fn Side.passages(self, mark: Mark) -> List<Passage> {
 }
 
 fn Side.report(self) -> SpeakerReport {
+  claim result.is_complete == @track.is_complete()
+
   SpeakerReport {
     is_complete: @track.is_complete(),
     has_ended: @track.has_stopped,

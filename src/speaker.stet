@@ -103,6 +103,11 @@ pub fn Speaker.receive_live(edit self, frame: Frame, now: Moment) -> Bool {
 fn Speaker.has_room(self) -> Bool { @unsaved_frames.size < max_unsaved_frames }
 
 pub fn Speaker.record(edit self, frame: Frame, now: Moment) {
+  // A second copy, or a withdrawn frame, adds nothing to the recording.
+  claim if (old self).track.mark(frame.number) is not :missing {
+    identical(@unsaved_frames, old @unsaved_frames)
+  }
+
   @heard_at = now
   @track.note_arrival(frame.number)
   if @has_room() and @track.hold(frame.number) { @unsaved_frames[frame.number] = frame.sound }
