@@ -62,7 +62,11 @@ pub fn Keeper.new(data: Path, clock: RelayClock) -> Keeper {
 
 fn Keeper.save(self, seat: Seat) {
   batch = Relay.unsaved(seat) else return
+  is_cut = @sounds.detect_cut(seat, database.state().held_end(seat))
   @sounds.write(seat, batch.frames)
+
+  // What's said after a cut is still kept. The track's end isn't, so its device gets no receipt.
+  if is_cut and batch.head.has_stopped { fail @sounds.cut_error(seat) }
   numbers = batch.frames.map(frame => frame.number)
   database.change(rules.no_caller(), (state, _) => {
     state.hold(seat, batch.head, numbers)

@@ -2,8 +2,8 @@
 import json
 import server/scenarios {
   DiskFault, becomes_true, checkpoint, consistently, count_files_containing,
-  count_writes_containing, power_loss, read_file, read_file_bytes, run_command, send_sigterm,
-  set_disk_fault, start, stored_rows, udp_connect_to, wait, write_bytes, write_file,
+  count_writes_containing, power_loss, read_file, read_file_bytes, remove_file, run_command,
+  send_sigterm, set_disk_fault, start, stored_rows, udp_connect_to, wait, write_bytes, write_file,
 }
 import ./device { elder, historian, spoken }
 import ./keyring { Ticket }
@@ -458,6 +458,62 @@ test "a sound file that has lost frames gets no report" {
     _ = eli.report(stopped_at(2))
     wait(5s)
     expect read_file("{recordings}/report.json") is none and since.was_logged("cut short")
+  })
+}
+
+// Frames 0 to 4 are saved, their file is cut to this size or removed, and frames 5 to 9 follow.
+fn talk_across_a_cut(size: Int?) -> Phone {
+  eli = join("eli", elder)
+  eli.say([0, 1, 2, 3, 4])
+  wait(2s)
+  match size {
+    some(kept) => write_file(elder_sound, sound_of([0, 1, 2, 3, 4])[..kept])
+    none => remove_file(elder_sound)
+  }
+
+  eli.say([5, 6, 7, 8, 9])
+  wait(2s)
+  eli
+}
+
+fn sound_of(numbers: [Int]) -> Text { numbers.map(number => device.words_of(number)).join("") }
+
+test "a sound file that's cut short and then written to gets no report and no receipt" {
+  with_relay(() => {
+    eli = talk_across_a_cut(each(some(160), some(799), none))
+    since = checkpoint()
+    expect consistently(5s, () => eli.report(stopped_at(10)) == [])
+    expect read_file("{recordings}/report.json") is none and since.was_logged("cut short")
+    expect (read_file_bytes(elder_sound) else [])[800..] == sound_of([5, 6, 7, 8, 9])
+  })
+}
+
+test "a cut isn't forgotten after a withdrawal and a power cut, or if the device vanishes" {
+  with_relay(() => {
+    eli = talk_across_a_cut(160)
+    status = each(made(10), stopped_at(10))
+    _ = eli.report(status)
+    expect becomes_true(3s, () => eli.withdraw(9, 10)) and not is_on_disk(9)
+    power_loss()
+    start([])
+    since = checkpoint()
+    expect consistently(3s, () => eli.report(status) == [])
+    wait(302s)
+    expect read_file("{recordings}/report.json") is none and since.was_logged("cut short")
+  })
+}
+
+test "once a cut file is mended and its note is removed, the interview finishes" {
+  with_relay(() => {
+    eli = talk_across_a_cut(160)
+    _ = eli.report(stopped_at(10))
+    wait(2s)
+    expect read_file("{elder_sound}.cut") == "the bytes from 160 up to 800 were lost\n"
+    write_file(elder_sound, sound_of([0, 1, 2, 3, 4, 5, 6, 7, 8, 9]))
+    remove_file("{elder_sound}.cut")
+    expect becomes_true(3s, () => eli.report(stopped_at(10)) == [:receipt(0)])
+    expect reported("elder.is_complete") == "true"
+    expect samples_in("elder") == samples_of([0, 1, 2, 3, 4, 5, 6, 7, 8, 9])
   })
 }
 

@@ -60,6 +60,11 @@ pub fn Recordings.remove(self, id: InterviewId) {
 
 // The report is written last and removed first, so it's there only when the rest is whole.
 pub fn Recordings.write(self, id: InterviewId, saved: State) {
+  for role in Role.all {
+    seat = Seat { interview: id, role }
+    if @sounds.detect_cut(seat, saved.held_end(seat)) { fail @sounds.cut_error(seat) }
+  }
+
   sides = Role.all.map(role => side(saved, Seat { interview: id, role }))
   text = cores.compute(() => json.pretty(json.encode(report.new(id, sides[0], sides[1]))))
     else fail error.other("the relay is stopping, or too busy")

@@ -4,7 +4,7 @@
 import cores
 import error
 import io
-import ./frames { Frame, FrameNumber, Span, frame_samples }
+import ./frames { Frame, FrameCount, FrameNumber, Span, frame_samples }
 import ./seats { Seat }
 import ./timeline { Excerpt }
 import ./track { Track }
@@ -15,8 +15,32 @@ const erase_chunk_size = 1 << 16
 
 pub data SoundFiles { folder: Path }
 
-fn SoundFiles.path(self, seat: Seat) -> Path {
-  "{@folder}/{seats.interview_name(seat.interview)}-{seat.role.name}.ulaw"
+fn file_name(seat: Seat) -> Text {
+  "{seats.interview_name(seat.interview)}-{seat.role.name}.ulaw"
+}
+
+fn SoundFiles.path(self, seat: Seat) -> Path { "{@folder}/{file_name(seat)}" }
+
+fn SoundFiles.cut_note(self, seat: Seat) -> Path { "{@folder}/{file_name(seat)}.cut" }
+
+// Whether the file has ever lost sound, given that the last held frame ends at `held_end`. Ask this
+// before each write, since writing past a cut fills it with zeros. So that it isn't hidden by that,
+// a cut is noted in a file of its own, which stays until someone removes it.
+pub fn SoundFiles.detect_cut(self, seat: Seat, held_end: FrameCount) -> Bool {
+  (path, note) = (@path(seat), @cut_note(seat))
+  cores.without_blocking(() => {
+    size = io.stat(path)?.size else 0
+    held_size = held_end * frame_samples
+    if size < held_size {
+      io.save(note, "the bytes from {size} up to {held_size} were lost\n")
+    }
+
+    io.exists(note)
+  })
+}
+
+pub fn SoundFiles.cut_error(self, seat: Seat) -> error.Error {
+  error.other("{@path(seat).display()} has been cut short")
 }
 
 // Returns once the frames are on disk. They take the fewest writes if they're in order.
@@ -73,7 +97,7 @@ pub fn SoundFiles.read(self, seat: Seat, track: Track, start: Int, end: Int) -> 
   if is_held.find(true) is some(low) and is_held.find_last_where(held => held) is some(high) {
     file = io.open(@path(seat))
     codes = file.read_exact((first_frame + low) * frame_samples, (high + 1 - low) * frame_samples)
-      else fail error.other("{@path(seat).display()} has been cut short")
+      else fail @cut_error(seat)
     for index, code in codes {
       at = low * frame_samples + index
       if is_held[at / frame_samples] { samples[at] = wav.from_mu_law(code) }

@@ -70,6 +70,16 @@ pub fn State.track(self, seat: Seat) -> Track {
   Track.restore(marks, head.count, head.has_stopped)
 }
 
+// The number after that of the last held frame, or 0 if none is held.
+pub fn State.held_end(self, seat: Seat) -> FrameCount {
+  for row in @pages.all().under(key_of(seat)).reversed() {
+    index = row.value().marks.find_last_where(mark => mark is :held) else continue
+    return row.key().2 * page_frames + index + 1
+  }
+
+  0
+}
+
 pub fn State.clock_readings(self, seat: Seat) -> List<Reading> {
   @readings.all().under(key_of(seat)).values()
 }
@@ -102,8 +112,10 @@ pub fn State.hold(edit self, seat: Seat, head: Head, numbers: [FrameNumber]) {
   }
 }
 
+// `head` is used only if the track has none yet. Its end is left for `hold` to save, once its sound
+// file has been checked.
 pub fn State.withdraw(edit self, seat: Seat, head: Head, passages: [Span]) {
-  @begin_change(seat, head)
+  @begin_change(seat, @head(seat) else head)
   for passage in passages {
     for position in passage.start / page_frames..passage.end.ceil_div(page_frames) {
       @edit_page(

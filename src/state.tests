@@ -12,6 +12,14 @@ test "a track reads back as it was saved, across pages and the gaps between them
   expect state.track(historian.seat) == Track()
 }
 
+test "the held frames end at the last one, whatever is withdrawn after it" {
+  var state = State {}
+  last = each(0, 499, 500)
+  state.hold(elder.seat, running, [last, 700])
+  state.withdraw(elder.seat, running, [Span { start: last + 1, end: 1_800 }])
+  expect state.held_end(elder.seat) == last + 1 and state.held_end(historian.seat) == 0
+}
+
 fn page_of(mark: Mark) -> Page { Page { marks: List.filled(page_frames, mark) } }
 
 test "a saved mark only moves from missing to held to withdrawn" {
