@@ -55,7 +55,7 @@ known to have made four frames since.
 
 A device answers with each frame that it still has. If its link is busy, it sends live frames first.
 The relay asks only as fast as `uplink` leaves room for, counting 12,382 bytes a second for a speaker
-who is talking, 4,382 for one whose latest frame was silent, and 243 bytes for each answer.
+who is talking, 4,382 for one whose newest frame was silent, and 243 bytes for each answer.
 
 ## Off the record
 | Kind | Name | From | Body |

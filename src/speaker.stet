@@ -27,7 +27,8 @@ pub type Speaker {
   pub readonly track: Track = Track(),
   probed_at: Moment? = none,  // when the latest probe that it answered was sent
   heard_at: Moment? = none,
-  is_quiet: Bool = false,  // whether the latest live frame was silent
+  live_end: FrameCount = 0,  // the number after that of the newest frame that came live and in time
+  is_quiet: Bool = false,    // whether that frame was silent
   conditions: Conditions = Conditions {},
   recovery: Recovery = Recovery(),
   saved_head: Head? = none,
@@ -94,8 +95,17 @@ pub fn Speaker.report(
 
 // Returns whether to play the frame to the other speaker.
 pub fn Speaker.receive_live(edit self, frame: Frame, now: Moment) -> Bool {
+  // A frame that's late, repeated or overtaken doesn't say whether the speaker has paused.
+  spec is_newest = (old self).track.is_playable(frame.number) and frame.number >= old @live_end
+  claim @is_quiet == if is_newest { frame.sound is :silence } else { old @is_quiet }
+  claim @live_end == if is_newest { frame.number + 1 } else { old @live_end }
+
   should_play = @track.pass_on(frame.number)
-  if should_play { @is_quiet = frame.sound is :silence }
+  if should_play and frame.number >= @live_end {
+    @live_end = frame.number + 1
+    @is_quiet = frame.sound is :silence
+  }
+
   @record(frame, now)
   should_play
 }

@@ -48,3 +48,32 @@ test "a device that comes back after the end doesn't change its clock's readings
   _ = speaker.report(22, joining, now + 24h, now + 24h)
   expect speaker.is_saved()
 }
+
+fn silent(number: FrameNumber) -> Frame { Frame { number, sound: :silence } }
+
+// Frame 0 is lost, on a link that has room to recover it only in a pause.
+fn is_asked_after(arrivals: [Frame]) -> Bool {
+  var speaker = Speaker()
+  _ = speaker.report(22, Status { ..joining, uplink: 12_382 }, now, now)
+  for frame in arrivals { _ = speaker.receive_live(frame, now) }
+
+  not speaker.next_request(now).is_empty()
+}
+
+test "a pause begins and ends with the newest frame" {
+  expect is_asked_after([spoken(10), silent(11)])
+  expect not is_asked_after([silent(10), spoken(11)])
+}
+
+test "a silent frame that's late, repeated or out of order starts no recovery during speech" {
+  expect not is_asked_after([spoken(10), silent(2)])
+  expect not is_asked_after([silent(10), spoken(11), silent(10)])
+  expect not is_asked_after([spoken(10), silent(10)])
+  expect not is_asked_after([spoken(11), silent(10)])
+}
+
+test "a spoken frame that's late, repeated or out of order doesn't end a pause" {
+  expect is_asked_after([silent(10), spoken(2)])
+  expect is_asked_after([spoken(10), silent(11), spoken(10)])
+  expect is_asked_after([silent(11), spoken(10)])
+}
