@@ -2,8 +2,9 @@
 import json
 import server/scenarios {
   DiskFault, becomes_true, checkpoint, consistently, count_files_containing,
-  count_writes_containing, power_loss, read_file, read_file_bytes, remove_file, run_command,
-  send_sigterm, set_disk_fault, start, stored_rows, udp_connect_to, wait, write_bytes, write_file,
+  count_writes_containing, move_clock, power_loss, read_file, read_file_bytes, remove_file,
+  run_command, send_sigterm, set_disk_fault, start, stored_rows, udp_connect_to, wait, write_bytes,
+  write_file,
 }
 import ./device { elder, historian, spoken }
 import ./keyring { Ticket }
@@ -91,8 +92,9 @@ test "an invitation has the keys that the relay accepts" {
   })
 }
 
-test "a short secret is refused" {
-  scenarios.run(main, autostart: false, settings: ["RELAY_SECRET=short"], () => {
+test "a short or missing secret is refused" {
+  setting = each("RELAY_SECRET=short", "RELAY_SECRET=this one has only 31 characters", "OTHER=1")
+  scenarios.run(main, autostart: false, settings: [setting], () => {
     expect run_command("invite").exit_code == 2
   })
 }
@@ -157,6 +159,63 @@ test "a device that changes its address keeps its seat, and an old report doesn'
     _ = before.send(:report(old_ticket, made(0)))
     eli.say([0])
     expect after.receive() == plays([0]) and before.receive() == []
+  })
+}
+
+test "a ticket is good for five seconds" {
+  with_relay(() => {
+    ann = phone("ann", historian)
+    ticket = ann.new_ticket()
+    age = each(4_800ms, 5_100ms, 72h)
+    wait(age)
+    eli = join("eli", elder)
+    _ = ann.send(:report(ticket, made(0)))
+    eli.say([0])
+    expect ann.receive() == if age < 5s { plays([0]) } else { [] }
+  })
+}
+
+test "setting the date back doesn't make a ticket last longer" {
+  with_relay(() => {
+    ann = phone("ann", historian)
+    ticket = ann.new_ticket()
+    wait(1m)
+    move_clock(-1m)
+    eli = join("eli", elder)
+    _ = ann.send(:report(ticket, made(0)))
+    eli.say([0])
+    expect ann.receive() == []
+  })
+}
+
+test "the historian's key can't speak, withdraw or end for the elder, even from the elder's address" {
+  with_relay(() => {
+    ann = join("ann", historian)
+    eli = join("eli", elder)
+    eli.say([0])
+    forgeries: List<FromDevice> = [
+      :update(:live(spoken(1))),
+      :update(:recovered(spoken(1))),
+      :update(:withdraw(Span { start: 0, end: 1 })),
+      :report(eli.new_ticket(), stopped_at(1)),
+    ]
+    for message in forgeries {
+      genuine = device.encode(elder, message)
+      _ = eli.exchange(device.signed(device.key_of(historian.seat), genuine[..genuine.size - 16]))
+    }
+
+    eli.say([2])
+    wait(2s)
+    expect ann.receive() == plays([0, 2]) and [0, 1, 2].map(is_on_disk) == [true, false, true]
+  })
+}
+
+test "an address that hasn't joined is probed, but never with more bytes than it sent" {
+  with_relay(() => {
+    stranger = phone("stranger", elder)
+    pause = frames.Frame { number: 0, sound: :silence }
+    expect stranger.exchange(device.encode(elder, :update(:live(pause)))) == []
+    expect stranger.exchange(device.encode(elder, :update(:live(spoken(0))))) is [:probe(_)]
   })
 }
 
@@ -403,6 +462,18 @@ test "the recordings are written once the last gap is filled, with each frame on
     for _ in 0..2 { _ = eli.send(:update(:recovered(spoken(1)))) }
     expect reported("is_complete") == "true"
     expect samples_in("elder") == samples_of([0, 1, 2])
+  })
+}
+
+test "the secret and the keys reach neither the disk nor the log" {
+  with_relay(() => {
+    since = checkpoint()
+    _ = whole_interview()
+    expect reported("is_complete") == "true"
+    keys = [historian, elder].map(holder => codec.hex(device.key_of(holder.seat)))
+    for text in keys + [device.secret] {
+      expect count_writes_containing(text) == 0 and since.places_reached(text) == []
+    }
   })
 }
 

@@ -22,6 +22,7 @@ def expected_samples(frames, withdrawn):
     return [device.from_mu_law(code) for frame in kept for code in frame or b"\xff" * device.FRAME]
 
 
+os.umask(0)  # so that only the relay itself can keep its files private
 with harness.relay(), ThreadPoolExecutor() as threads:
     name, links = harness.invite()
     links[0].loss, links[1].loss = 0.05, 0.2
@@ -57,3 +58,7 @@ for parent, _, files in os.walk("data"):
     for path in files:
         with open(os.path.join(parent, path), "rb") as file:
             assert aside_frame not in file.read(), path
+
+for parent, _, files in os.walk("data"):
+    for path in [parent, *(os.path.join(parent, name) for name in files)]:
+        assert os.stat(path).st_mode & 0o077 == 0, f"{path} is open to other users"
