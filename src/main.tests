@@ -430,6 +430,17 @@ fn samples_in(name: Str) -> List<u8> {
   copy (read_file_bytes("{recordings}/{name}.wav") else panic("there's no such recording"))[44..]
 }
 
+// The left and the right channel of together.wav.
+fn channels() -> List<List<u8>> {
+  var left = List<u8>(), right = List<u8>()
+  for pair in samples_in("together").chunks(4) {
+    left.extend(pair[..2])
+    right.extend(pair[2..])
+  }
+
+  [left, right]
+}
+
 // The samples of these spoken frames, with silence for each none.
 fn samples_of(numbers: [Int?]) -> List<u8> {
   wav.interleave([
@@ -516,6 +527,67 @@ test "a withdrawal after the end takes the passage out of the finished files too
     expect reported("is_complete") == "true"
     expect samples_in("elder") == samples_of([0, none, 2])
     expect samples_in("historian") == samples_of([0, 1, 2])
+  })
+}
+
+// Sends a whole track after its end. No clock is read, so together.wav has its very samples.
+fn Phone.upload(self, words: [Int]) {
+  _ = @report(stopped_at(words.size))
+  for number, word in words {
+    _ = @send(:update(:recovered(frames.Frame { ..spoken(word), number })))
+  }
+}
+
+test "together.wav has the historian on the left and the elder on the right, less what's withdrawn" {
+  with_relay(() => {
+    eli = phone("eli", elder)
+    phone("ann", historian).upload([10, 11])
+    eli.upload([20, 21, 22])
+    expect reported("is_complete") == "true"
+    expect channels() == [samples_of([10, 11, none]), samples_of([20, 21, 22])]
+
+    expect becomes_true(3s, () => eli.withdraw(1, 2))
+    expect reported("historian.withdrawn") == "[]"
+    expect channels() == [samples_of([10, 11, none]), samples_of([20, none, 22])]
+  })
+}
+
+test "sound that's in the file but isn't marked as held stays out of the recordings" {
+  with_relay(() => {
+    eli = join("eli", elder)
+    eli.say([0, 2])
+    wait(2s)
+    write_file(elder_sound, sound_of([0, 1, 2]))  // as a crash during a save could leave it
+    _ = eli.report(Status { ..stopped_at(3), oldest: 3 })
+    expect reported("elder.is_complete") == "false"
+    expect samples_in("elder") == samples_of([0, none, 2])
+  })
+}
+
+test "a passage that's withdrawn while the recordings are being written isn't left in them" {
+  with_relay(() => {
+    set_disk_fault(:stalled("data/recordings"))
+    eli = whole_interview()
+    wait(3s)
+    expect consistently(3s, () => not eli.withdraw(1, 2))
+    set_disk_fault(:ok)
+    expect becomes_true(3s, () => eli.withdraw(1, 2))
+    expect reported("elder.withdrawn") != "[]" and samples_in("elder") == samples_of([0, none, 2])
+  })
+}
+
+test "a withdrawal removes the finished files even when it isn't time to write them again" {
+  with_relay(() => {
+    eli = join("eli", elder)
+    eli.say([0, 1])
+    wait(301s)
+    expect reported("elder.has_ended") == "false"
+    _ = eli.report(made(2))
+    expect becomes_true(3s, () => eli.withdraw(1, 2))
+    power_loss()
+    for name in ["elder.wav", "together.wav", "report.json"] {
+      expect read_file_bytes("{recordings}/{name}") is none
+    }
   })
 }
 
@@ -653,20 +725,22 @@ fn clock_now(started_ms: Int, ppm: Int) -> Int {
   (checkpoint().at - started_ms) * 8 * (1_000_000 + ppm) / 1_000_000
 }
 
+// The elder's microphone is wired the other way round, so that the two claps can be told apart.
 fn Phone.clap(self, sample: Int) {
   var samples = [u8(0xff); 160]
-  samples[sample % 160] = 0x80
+  samples[sample % 160] = if @device == historian { 0x80 } else { 0x00 }
   _ = @send(:update(:live(frames.Frame { number: sample / 160, sound: :samples(samples) })))
 }
 
-// Where the loudest sample of one channel is, in a stereo file.
-fn loudest(samples: [u8], channel: Int) -> Int {
+// Where the loudest sample with this sign is, in one channel of a stereo file.
+fn loudest(samples: [u8], channel: Int, sign: Int) -> Int {
   var loudest_at = 0, peak = 0
   for at in 0..samples.size / 4 {
-    level = Int(i16.wrap(samples.le16(4 * at + 2 * channel) else panic("it's in the file")))
+    level = sign * Int(i16.wrap(samples.le16(4 * at + 2 * channel) else panic("it's in the file")))
     if level > peak { (loudest_at, peak) = (at, level) }
   }
 
+  expect peak > 16_000
   loudest_at
 }
 
@@ -701,6 +775,9 @@ test "a clap that both devices hear lines up, despite late starts, drift and a r
 
     expect reported("elder.starts_at").starts_with(`"0:00:01.50`)
     together = samples_in("together")
-    expect (loudest(together, 0) - loudest(together, 1)).abs() <= 16
+    expect (loudest(together, 0, 1) - loudest(together, 1, -1)).abs() <= 16
+
+    // A speaker's own file isn't moved or stretched.
+    expect samples_in("elder").le16(2 * claps[1]) == u16.wrap(-32_124)
   })
 }
