@@ -290,6 +290,24 @@ fn Phone.frames_asked_for(self, status: Status) -> List<Int> {
   numbers.keys().sorted()
 }
 
+test "a device isn't asked for frames after two seconds of silence, until it's heard again" {
+  with_relay(() => {
+    eli = join("eli", elder)
+    _ = eli.report(with_room(made(5)))
+    wait(1_700ms)
+    _ = eli.receive()
+    wait(300ms)
+    expect eli.receive().has(:resend([0]))
+    wait(3s)
+    expect eli.receive() == []
+
+    var replies = eli.send(:update(:live(spoken(4))))
+    wait(100ms)
+    replies.append(eli.receive())
+    expect replies == [:resend([0])]
+  })
+}
+
 test "after a power cut, the relay asks for just what it hadn't saved" {
   with_relay(() => {
     eli = join("eli", elder)
@@ -314,11 +332,11 @@ test "a shutdown saves what has arrived" {
   })
 }
 
-test "the conversation goes on while the disk is slow or full, and is saved afterward" {
+test "the conversation goes on while the disk is slow, hung or full, and is saved afterward" {
   with_relay(() => {
     ann = join("ann", historian)
     eli = join("eli", elder)
-    set_disk_fault(each(DiskFault.full, :slow(3s)))
+    set_disk_fault(each(DiskFault.full, :slow(3s), :stalled("data/sound")))
     for number in 0..3 {
       eli.say([number])
       expect ann.receive() == plays([number])
@@ -513,6 +531,33 @@ test "a device that vanishes leaves an incomplete recording, which it can comple
     _ = eli.send(:update(:recovered(spoken(2))))
     wait(3s)
     expect reported("is_complete") == "true" and samples_in("elder") == samples_of([0, 1, 2])
+  })
+}
+
+test "the recordings wait five minutes for a silent device, counting again after a restart" {
+  with_relay(() => {
+    join("eli", elder).say([0])
+    wait(295s)
+    send_sigterm()
+    start([])
+    wait(295s)
+    expect read_file("{recordings}/report.json") is none
+    wait(5s)
+    expect reported("elder.frames") == "1"
+  })
+}
+
+test "a failed write of the recordings is tried again after a minute" {
+  with_relay(() => {
+    join("eli", elder).say([0])
+    wait(295s)
+    set_disk_fault(:full)
+    wait(10s)
+    set_disk_fault(:ok)
+    wait(50s)
+    expect read_file("{recordings}/report.json") is none
+    wait(5s)
+    expect reported("elder.frames") == "1" and samples_in("elder") == samples_of([0])
   })
 }
 

@@ -1,6 +1,7 @@
 import ./device { elder, historian }
 
 const running = Head { recording: 22, count: 2_000, has_stopped: false }
+const ended = Head { ..running, has_stopped: true }
 
 test "a track reads back as it was saved, across pages and the gaps between them" {
   var state = State {}
@@ -27,6 +28,26 @@ test "a saved mark only moves from missing to held to withdrawn" {
   after = each(Mark.all)
   expect keeps_marks(page_of(before), page_of(after)) == (Int(before) <= Int(after))
   expect not keeps_marks(page_of(before), none)
+}
+
+// Frame 0 is held and frame 1 is withdrawn, in a track that has ended.
+fn is_refused(change: fn(edit State)) -> Bool {
+  var before = State {}
+  before.hold(elder.seat, ended, [0])
+  before.withdraw(elder.seat, ended, [Span { start: 1, end: 2 }])
+  var after = copy before, tx = saved_state.fake_tx("", Moment.epoch())
+  change(edit after)
+  saved_state.run_rules(before, after, edit tx)
+  tx.broken_rule is not none
+}
+
+test "a save is refused if it brings back a withdrawn frame, loses a held one or moves the end" {
+  expect is_refused(state => state.hold(elder.seat, ended, [1]))
+  expect is_refused(state => state.edit_page(elder.seat, 0, marks => marks[0] = :missing))
+  expect is_refused(state => state.hold(elder.seat, Head { ..ended, count: 1 }, []))
+  expect is_refused(state => state.hold(elder.seat, running, []))
+  expect not is_refused(state => state.hold(elder.seat, ended, [2]))
+  expect not is_refused(state => state.withdraw(elder.seat, ended, [Span { start: 0, end: 9 }]))
 }
 
 test "a withdrawal covers just its passage, across pages" {
