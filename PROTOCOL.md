@@ -55,7 +55,8 @@ known to have made four frames since.
 
 A device answers with each frame that it still has. If its link is busy, it sends live frames first.
 The relay asks only as fast as `uplink` leaves room for, counting 12,382 bytes a second for a speaker
-who is talking, 4,382 for one whose newest frame was silent, and 243 bytes for each answer.
+who is talking, 4,382 for one whose newest frame was silent, and 232 for one who has stopped. Each
+answer counts as 243 bytes, and there are at most 25 requests a second.
 
 ## Off the record
 | Kind | Name | From | Body |

@@ -87,6 +87,18 @@ pub fn Interview.next_request(edit self, role: Role, now: Moment) -> Outgoing? {
     }
   }
 
+  // It's asked for the oldest that are due, as far as its spare capacity goes.
+  spec earlier = (old self).speaker(role)
+  claim match result {
+    some(Outgoing { to, message: :resend(numbers) }) => to.seat == Seat { interview: @id, role }
+      and not numbers.is_empty()
+      and earlier.should_ask_for(numbers, now)
+      and @speaker(role).has_paid_for(numbers.size, earlier)
+    some(_) => false
+    none => (earlier.recording is none or earlier.should_ask_for([], now))
+      and @speaker(role).has_paid_for(0, earlier)
+  }
+
   to = try @connected_device(role, now)
   numbers = @speaker(role).next_request(now)
   if numbers.is_empty() { none } else { Outgoing { to, message: :resend(numbers) } }

@@ -47,6 +47,11 @@ fn first_in_reach(track: Track, conditions: Conditions) -> Int {
   track.count + frames_meanwhile - conditions.memory
 }
 
+// Oldest first, with none twice.
+pub spec fn is_rising(numbers: [FrameNumber]) -> Bool {
+  every index in 1..numbers.size { numbers[index - 1] < numbers[index] }
+}
+
 // Returns the oldest wanted frames from `start` on, apart from those that are on their way.
 fn oldest_wanted(
   track: Track,
@@ -55,6 +60,7 @@ fn oldest_wanted(
   limit: Size,
 ) -> List<FrameNumber> {
   claim result.size <= limit
+  claim is_rising(result)
   claim every number in result { track.is_wanted(number) and not awaited.has(number) }
 
   // A frame is passed over only if the request is full of older ones.
@@ -83,6 +89,34 @@ pub type Recovery {
 
 pub fn Recovery.new() -> Recovery { Recovery {} }
 
+// The bytes per second that the conversation leaves. The claims take their numbers from
+// PROTOCOL.md, so that a slip in the constants above can't change them too.
+pub spec fn spare_rate(uplink: u32, activity: Activity) -> Int {
+  used = match activity {
+    :talking => 12_382
+    :quiet => 4_382
+    :stopped => 232
+  }
+
+  max(Int(uplink) - used, 0)
+}
+
+// How many answers there's room for in this round.
+pub spec fn Recovery.allowance(self, spare: Int) -> Int { min((@credit + spare / 25) / 243, 64) }
+
+// Whether a frame is wanted, isn't on its way, and should still be there when a request arrives.
+pub spec fn Recovery.is_due(
+  self,
+  number: FrameNumber,
+  track: Track,
+  conditions: Conditions,
+  now: Moment,
+) -> Bool {
+  track.is_wanted(number)
+    and not (@awaited.get(number) is some(deadline) and now < deadline)
+    and number >= first_in_reach(track, conditions)
+}
+
 // Returns the frames to ask for in this round. Spare capacity isn't saved up beyond one frame,
 // since a burst of answers would queue ahead of live speech.
 pub fn Recovery.next_request(
@@ -92,20 +126,25 @@ pub fn Recovery.next_request(
   activity: Activity,
   now: Moment,
 ) -> List<FrameNumber> {
-  claim every number in result { track.is_wanted(number) }
+  spec spare = spare_rate(conditions.uplink, activity)
+  spec allowance = (old self).allowance(spare)
+  claim result.size <= allowance and is_rising(result)
+  claim every number in result { (old self).is_due(number, track, conditions, now) }
 
-  // No frame is asked for ahead of an older one that's wanted, still in reach and not on its way.
-  claim every older: FrameNumber {
-    if track.is_wanted(older)
-        and older >= first_in_reach(track, conditions)
-        and not (old @awaited).has(older) {
-      result.has(older) or every number in result { number < older }
+  // A frame that's due is left out only if older ones have taken all the room.
+  claim every due: FrameNumber {
+    if (old self).is_due(due, track, conditions, now) {
+      result.has(due) or (result.size == allowance and every number in result { number < due })
     }
   }
 
+  // A frame is taken to be on its way only because it was asked for.
+  claim every number, deadline in @awaited {
+    result.has(number) or (old @awaited).get(number) == deadline
+  }
+
   // The answers and the conversation fit in the uplink together.
-  claim (result.size * sound_cost + @credit - old @credit) * rounds_per_second
-    <= max(conditions.uplink - live_rate(activity), 0)
+  claim (result.size * 243 + @credit - old @credit) * 25 <= spare
 
   budget = @credit + spare_bytes(conditions.uplink, activity)
   @credit = budget % sound_cost

@@ -145,8 +145,50 @@ fn Speaker.activity(self) -> Activity {
   if @track.has_stopped { :stopped } else if @is_quiet { :quiet } else { :talking }
 }
 
+spec fn Speaker.spare_rate(self) -> Int {
+  activity: Activity = if @track.has_stopped {
+    :stopped
+  } else if @is_quiet {
+    :quiet
+  } else {
+    :talking
+  }
+
+  recovery.spare_rate(@conditions.uplink, activity)
+}
+
+// There's no room after 2 s of silence, or while 5 minutes of sound is waiting for the disk.
+spec fn Speaker.allowance(self, now: Moment) -> Int {
+  is_up = @heard_at is some(heard_at) and now - heard_at < 2s
+  if is_up and @unsaved_frames.size < 15_000 { @recovery.allowance(@spare_rate()) } else { 0 }
+}
+
+spec fn Speaker.is_due(self, number: FrameNumber, now: Moment) -> Bool {
+  @recovery.is_due(number, @track, @conditions, now)
+}
+
+// Whether these are the oldest frames that are due, and as many of them as there's room for.
+pub spec fn Speaker.should_ask_for(self, numbers: [FrameNumber], now: Moment) -> Bool {
+  numbers.size <= @allowance(now)
+    and recovery.is_rising(numbers)
+    and every number in numbers { @is_due(number, now) }
+    and every due: FrameNumber {
+      if @is_due(due, now) and not numbers.has(due) {
+        numbers.size == @allowance(now) and every number in numbers { number < due }
+      }
+    }
+}
+
+// Whether one round's spare bytes cover this many answers, and what the credit has gained since
+// `earlier`. Over any number of rounds, the answers then exceed the spare bytes by less than one.
+pub spec fn Speaker.has_paid_for(self, answers: Int, earlier: Speaker) -> Bool {
+  (answers * 243 + @recovery.credit - earlier.recovery.credit) * 25 <= earlier.spare_rate()
+}
+
 // Returns the frames to ask the device for in this round.
 pub fn Speaker.next_request(edit self, now: Moment) -> List<FrameNumber> {
+  claim (old self).should_ask_for(result, now) and @has_paid_for(result.size, old self)
+
   if not @was_heard_within(outage_timeout, now) or not @has_room() { return [] }
   @recovery.next_request(@track, @conditions, @activity(), now)
 }
