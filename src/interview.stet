@@ -59,6 +59,20 @@ pub fn Interview.receive(edit self, from: Device, update: Update, now: Moment) -
     }
   }
 
+  // A withdrawal is confirmed only to its speaker, and only once every frame of it is erased.
+  claim if result is some(Outgoing { to, message: :erased(passage) }) {
+    update == :withdraw(passage) and to == from and every number in passage.start..passage.end {
+      @speaker(from.seat.role).is_frame_erased(number)
+    }
+  }
+
+  // From then on, it's always confirmed.
+  claim if update is :withdraw(passage) and every number in passage.start..passage.end {
+    (old self).speaker(from.seat.role).is_frame_erased(number)
+  } {
+    result is some(Outgoing { message: :erased(_), .. })
+  }
+
   role = from.seat.role
   match update {
     :live(frame) => @pass_on(role, frame, now)

@@ -86,6 +86,15 @@ pub fn OpenInterviews.report(
   probed_at: Moment,
   now: Moment,
 ) -> messages.ToDevice? {
+  // The reply is a refusal, or a receipt that waits until the track is safe and has the right
+  // count.
+  claim match result {
+    some(:receipt(missing)) => @speaker(from.device.seat).recording == from.device.recording
+      and @speaker(from.device.seat).deserves_receipt(missing)
+    some(:refused(_)) | none => true
+    some(_) => false
+  }
+
   Device { seat, recording } = from.device
   is_news = @speaker(seat).report(recording, status, probed_at, now) catch refusal {
     return :refused(refusal)

@@ -36,8 +36,29 @@ pub type Speaker {
   unsaved_readings: Map<Int, Reading> = Map(),  // by window
   pub readonly unerased: List<Span> = [],       // withdrawn passages that may still be on disk
 }
+  claim if @track.has_stopped { @recording is not none }
   // Withdrawn sound is never waiting to be written.
   claim every number, _ in @unsaved_frames { @track.mark(number) is :held }
+  // Only the keeper's word makes a frame count as saved, or as erased.
+  claim every method except [note_saved] {
+    every number: FrameNumber {
+      if @is_frame_saved(number) { (old self).is_frame_saved(number) }
+    }
+  }
+  claim every method except [note_saved] { @saved_head == old @saved_head }
+  claim every method except [note_erased] {
+    every number: FrameNumber {
+      if @is_frame_erased(number) { (old self).is_frame_erased(number) }
+    }
+  }
+
+pub spec fn Speaker.is_frame_saved(self, number: FrameNumber) -> Bool {
+  @track.mark(number) is :held and not @unsaved_frames.has(number)
+}
+
+pub spec fn Speaker.is_frame_erased(self, number: FrameNumber) -> Bool {
+  @track.mark(number) is :withdrawn and every part in @unerased { not part.has(number) }
+}
 
 pub fn Speaker.new() -> Speaker { Speaker {} }
 
@@ -48,6 +69,8 @@ pub fn Speaker.restore(head: Head, take track: Track) -> Speaker {
 // Carries on from a run that ended during this interview. Its device gets time to come back, and a
 // withdrawal may have been saved whose sound wasn't yet erased.
 pub fn Speaker.resume(edit self, now: Moment) {
+  claim every number: FrameNumber { not @is_frame_erased(number) }
+
   @heard_at = now
   @unerased = @track.passages(:withdrawn, frames.max_frames)
 }
@@ -118,6 +141,13 @@ pub fn Speaker.record(edit self, frame: Frame, now: Moment) {
     identical(@unsaved_frames, old @unsaved_frames)
   }
 
+  // A first copy is kept as it came, unless it's past the end or the disk is far behind.
+  claim if (old self).track.mark(frame.number) is :missing
+      and frame.number < @track.count
+      and (old @unsaved_frames).size < 15_000 {
+    @unsaved_frames.get(frame.number) == frame.sound
+  }
+
   @heard_at = now
   @track.note_arrival(frame.number)
   if @has_room() and @track.hold(frame.number) { @unsaved_frames[frame.number] = frame.sound }
@@ -137,6 +167,8 @@ pub fn Speaker.has_erased(self, passage: Span) -> Bool {
 
 // Notes that the first `count` passages of `unerased` are gone.
 pub fn Speaker.note_erased(edit self, count: Size) {
+  claim @unerased == (old @unerased)[count..]
+
   if count > @unerased.size { panic("passages leave the list only here") }
   @unerased.remove_range(0, count)
 }
@@ -204,9 +236,30 @@ pub fn Speaker.is_saved(self) -> Bool {
 // Whether the disk has every frame and every withdrawal.
 pub fn Speaker.is_up_to_date(self) -> Bool { @is_saved() and @unerased.is_empty() }
 
+// Whether the track's end is saved, and so is all that the device could give, and every withdrawal
+// is erased.
+spec fn Speaker.is_safe(self) -> Bool {
+  @saved_head is some(head)
+    and head.has_stopped
+    and head.count == @track.count
+    and every number: FrameNumber {
+      match @track.mark(number) {
+        :held => @is_frame_saved(number)
+        :withdrawn => @is_frame_erased(number)
+        :missing => number < @track.oldest or number >= @track.count
+      }
+    }
+}
+
+pub spec fn Speaker.deserves_receipt(self, missing: Int) -> Bool {
+  @is_safe()
+    and missing == range_list(0, @track.count).count(number => @track.mark(number) is :missing)
+}
+
 // Returns how many frames are missing for good, once the device can safely forget its own copies.
 pub fn Speaker.receipt(self) -> FrameCount? {
   claim if result is some(missing) { (missing == 0) == @track.is_complete() }
+  claim if result is some(missing) { @deserves_receipt(missing) }
 
   if @track.is_settled() and @is_up_to_date() { @track.missing_count() } else { none }
 }
@@ -220,6 +273,13 @@ pub fn Speaker.unsaved(self) -> Batch? {
 }
 
 pub fn Speaker.note_saved(edit self, batch: Batch) {
+  // What wasn't in the batch is still waiting.
+  claim every number, sound in old @unsaved_frames {
+    batch.frames.any(frame => frame.number == number) or @unsaved_frames.get(number) == sound
+  }
+
+  claim @saved_head == batch.head
+
   @saved_head = batch.head
   for frame in batch.frames { _ = @unsaved_frames.swap_remove(frame.number) }
   @unsaved_readings.retain((_, reading) => not batch.readings.has(reading))

@@ -204,6 +204,7 @@ pub fn Track.is_settled(self) -> Bool {
 }
 
 pub fn Track.missing_count(self) -> FrameCount {
+  claim result == range_list(0, @count).count(number => @mark(number) is :missing)
   claim (result == 0) == every number in 0..@count { @mark(number) is not :missing }
 
   marked = @marks.first_items(@count)
