@@ -20,6 +20,14 @@ pub data Aside { since: FrameNumber, frame: Frame } where since <= frame.number
 // These count only if they come from where the device last answered a probe.
 pub type Update = live(Frame) | recovered(Frame) | aside(Aside) | withdraw(Span)
 
+pub spec fn Update.live_frame(self) -> Frame? {
+  match self {
+    :live(frame) => frame
+    :aside(aside) => aside.frame
+    :recovered(_) | :withdraw(_) => none
+  }
+}
+
 pub type FromDevice = hello | report(Ticket, Status) | update(Update)
 
 pub table Refusal | code: u8 {

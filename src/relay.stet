@@ -3,7 +3,7 @@
 must only panic explicitly
 
 import net
-import ./frames { Span }
+import ./frames { FrameNumber, Span }
 import ./interview { Interview }
 import ./messages { Outgoing, Status, Update }
 import ./seats { Device, InterviewId, Role, Seat }
@@ -34,11 +34,38 @@ pub data Link { device: Device, peer: net.Peer }
 
 pub data Delivery { peer: net.Peer, outgoing: Outgoing }
 
+spec fn Delivery.seat(self) -> Seat { @outgoing.to.seat }
+
+spec fn are_for_different_seats(deliveries: [Delivery]) -> Bool {
+  every later in 0..deliveries.size {
+    every index in 0..later { deliveries[index].seat() != deliveries[later].seat() }
+  }
+}
+
 pub type OpenInterviews {
   interviews: Map<InterviewId, Interview> = Map(),
   links: Map<Seat, Link> = Map(),
   unattended: List<InterviewId> = [],  // the interviews that no keeper has taken yet
 }
+  claim every id, interview in @interviews { interview.id == id }
+  claim every seat, link in @links {
+    link.device.seat == seat
+      and @interviews.get(seat.interview) is some(interview)
+      and interview.speaker(seat.role).recording == link.device.recording
+  }
+  // While an interview is open, no frame becomes playable again, is lost, or comes back on the
+  // record.
+  claim every method except [interview, speaker] {
+    every seat: Seat {
+      if @is_open(seat.interview) and (old self).is_open(seat.interview) {
+        @speaker(seat).track.follows((old self).speaker(seat).track)
+      }
+    }
+  }
+  // Only a report gives a seat an address.
+  claim every method except [report, interview, speaker] {
+    every seat, link in @links { (old @links).get(seat) == link }
+  }
 
 pub fn OpenInterviews.new() -> OpenInterviews { OpenInterviews {} }
 
@@ -50,6 +77,10 @@ pub fn OpenInterviews.is_full(self) -> Bool { @interviews.size >= max_open_inter
 
 pub fn OpenInterviews.add(edit self, take interview: Interview) {
   id = interview.id
+  if @is_open(id) {
+    panic("loading an open interview would lose what it hasn't saved")
+  }
+
   @interviews[id] = interview
   @unattended.push(id)
 }
@@ -69,6 +100,13 @@ pub fn OpenInterviews.is_over(self, id: InterviewId, now: Moment) -> Bool {
 }
 
 pub fn OpenInterviews.close_if_idle(edit self, id: InterviewId, now: Moment) -> Bool {
+  // Closing loses nothing that the disk doesn't have.
+  claim every seat: Seat {
+    if (old self).is_open(seat.interview) and not @is_open(seat.interview) {
+      seat.interview == id and result and (old self).speaker(seat).is_all_on_disk()
+    }
+  }
+
   if not @interview(id).is_idle(now) { return false }
   _ = @interviews.swap_remove(id)
   @links.retain((seat, _) => seat.interview != id)
@@ -95,6 +133,12 @@ pub fn OpenInterviews.report(
     some(_) => false
   }
 
+  // A device can move only its own seat, and only if that has its recording.
+  claim every moved, link in @links {
+    (old @links).get(moved) == link
+      or (link == from and @speaker(moved).recording == from.device.recording)
+  }
+
   Device { seat, recording } = from.device
   is_news = @speaker(seat).report(recording, status, probed_at, now) catch refusal {
     return :refused(refusal)
@@ -104,9 +148,49 @@ pub fn OpenInterviews.report(
   :receipt(try @speaker(seat).receipt())
 }
 
+spec fn OpenInterviews.goes_to(self, delivery: Delivery, seat: Seat) -> Bool {
+  delivery.seat() == seat and @links.get(seat) is some(link) and delivery.peer == link.peer
+}
+
 pub type Handled = from_stranger | taken(Delivery?)
 
 pub fn OpenInterviews.receive(edit self, from: Link, update: Update, now: Moment) -> Handled {
+  // An update counts only if it comes from the seat's own device and address.
+  spec sender = from.device.seat
+  spec listener = Seat { ..sender, role: sender.role.other() }
+  claim (result is :from_stranger) == ((old @links).get(sender) != from)
+  claim if result is :from_stranger { identical(self, old self) }
+
+  // It changes nothing of anyone else's.
+  claim every other: Seat {
+    if other != sender and @is_open(other.interview) {
+      identical(@speaker(other), (old self).speaker(other))
+    }
+  }
+
+  // All that it can lead to is its own frame, played once and to the other speaker if it came live
+  // and in time, or word to its sender that a passage is erased.
+  claim if result is :taken(some(delivery)) {
+    match delivery.outgoing.message {
+      :play(frame) => @goes_to(delivery, listener)
+        and update.live_frame() == frame
+        and (old self).speaker(sender).track.is_playable(frame.number)
+        and not @speaker(sender).track.is_playable(frame.number)
+      :erased(passage) => @goes_to(delivery, sender)
+        and every number in passage.start..passage.end { @speaker(sender).is_frame_erased(number) }
+      else => false
+    }
+  }
+
+  // A live frame that's in time is always played, if the other speaker is there.
+  claim if result is :taken(delivery)
+      and update.live_frame() is some(frame)
+      and (old self).speaker(sender).track.is_playable(frame.number)
+      and (old @links).has(listener)
+      and (old self).speaker(listener).was_heard_within(10s, now) {
+    delivery?.outgoing.message is some(:play(_))
+  }
+
   seat = from.device.seat
   if @links.get(seat) != from { return :from_stranger }
   outgoing = @interview(seat.interview).receive(from.device, update, now) else return :taken(none)
@@ -123,13 +207,58 @@ pub fn OpenInterviews.connected(self, now: Moment) -> List<Link> {
   @links.values().filter(link => @speaker(link.device.seat).is_connected(now))
 }
 
+// Whether this is the request that a seat is due, on its way to that seat's address.
+spec fn OpenInterviews.is_due_request(self, delivery: Delivery, now: Moment) -> Bool {
+  @goes_to(delivery, delivery.seat())
+    and delivery.outgoing.message is :resend(numbers)
+    and @speaker(delivery.seat()).should_ask_for(numbers, now)
+}
+
+fn OpenInterviews.next_request(edit self, seat: Seat, now: Moment) -> Delivery? {
+  proved require @links.has(seat)
+  claim match result {
+    some(delivery) => delivery.seat() == seat and (old self).is_due_request(delivery, now)
+    none => (old self).speaker(seat).should_ask_for([], now)
+  }
+
+  claim identical(@links, old @links)
+  claim every other, _ in @links {
+    other == seat or identical(@speaker(other), (old self).speaker(other))
+  }
+
+  outgoing = try @interview(seat.interview).next_request(seat.role, now)
+  @route(outgoing)
+}
+
 // This round's requests for missing frames.
 pub fn OpenInterviews.next_requests(edit self, now: Moment) -> List<Delivery> {
+  // Each is a request that's due, so none is a frame to play.
+  claim every delivery in result { (old self).is_due_request(delivery, now) }
+
+  // No device is asked twice, and one is left out only if it should be asked for nothing.
+  claim are_for_different_seats(result)
+  claim every seat, _ in @links {
+    result.any(delivery => delivery.seat() == seat)
+      or (old self).speaker(seat).should_ask_for([], now)
+  }
+
   var deliveries = List<Delivery>()
-  for link in @connected(now) {
-    seat = link.device.seat
-    outgoing = @interview(seat.interview).next_request(seat.role, now) else continue
-    deliveries.push(Delivery { peer: link.peer, outgoing })
+  linked = @links.keys()
+  for index, seat in linked {
+    invariant identical(@links, old @links)
+    invariant every later in index..linked.size {
+      identical(@speaker(linked[later]), (old self).speaker(linked[later]))
+    }
+
+    invariant every delivery in deliveries { (old self).is_due_request(delivery, now) }
+    invariant every delivery in deliveries { linked[..index].has(delivery.seat()) }
+    invariant are_for_different_seats(deliveries)
+    invariant every done in linked[..index] {
+      deliveries.any(delivery => delivery.seat() == done)
+        or (old self).speaker(done).should_ask_for([], now)
+    }
+
+    if @next_request(seat, now) is some(delivery) { deliveries.push(delivery) }
   }
 
   deliveries

@@ -39,6 +39,9 @@ pub type Speaker {
   claim if @track.has_stopped { @recording is not none }
   // Withdrawn sound is never waiting to be written.
   claim every number, _ in @unsaved_frames { @track.mark(number) is :held }
+  claim every method { @track.follows(old @track) }
+  // A seat stays with the first recording that joins it.
+  claim every method { (old @recording) is none or @recording == old @recording }
   // Only the keeper's word makes a frame count as saved, or as erased.
   claim every method except [note_saved] {
     every number: FrameNumber {
@@ -236,24 +239,22 @@ pub fn Speaker.is_saved(self) -> Bool {
 // Whether the disk has every frame and every withdrawal.
 pub fn Speaker.is_up_to_date(self) -> Bool { @is_saved() and @unerased.is_empty() }
 
-// Whether the track's end is saved, and so is all that the device could give, and every withdrawal
-// is erased.
-spec fn Speaker.is_safe(self) -> Bool {
-  @saved_head is some(head)
-    and head.has_stopped
-    and head.count == @track.count
-    and every number: FrameNumber {
-      match @track.mark(number) {
-        :held => @is_frame_saved(number)
-        :withdrawn => @is_frame_erased(number)
-        :missing => number < @track.oldest or number >= @track.count
-      }
-    }
+// Whether every held frame is saved, and every withdrawn one is erased.
+pub spec fn Speaker.is_all_on_disk(self) -> Bool {
+  every number: FrameNumber {
+    @track.mark(number) is :missing or @is_frame_saved(number) or @is_frame_erased(number)
+  }
 }
 
+// The track's end is saved too, and just this many frames are missing, which the device no longer
+// has.
 pub spec fn Speaker.deserves_receipt(self, missing: Int) -> Bool {
-  @is_safe()
+  @is_all_on_disk()
+    and @saved_head is some(head)
+    and head.has_stopped
+    and head.count == @track.count
     and missing == range_list(0, @track.count).count(number => @track.mark(number) is :missing)
+    and every number in @track.oldest..@track.count { @track.mark(number) is not :missing }
 }
 
 // Returns how many frames are missing for good, once the device can safely forget its own copies.

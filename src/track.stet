@@ -40,6 +40,18 @@ pub type Track {
     @count >= old @count and if old @has_stopped { @has_stopped and @count == old @count }
   }
 
+// Whether this track could have come from `earlier`, by the three rules above. The types that hold
+// a track claim this too, since they could otherwise swap it for a new one.
+pub spec fn Track.follows(self, earlier: Track) -> Bool {
+  @count >= earlier.count
+    and (if earlier.has_stopped { @has_stopped and @count == earlier.count })
+    and every number: FrameNumber {
+      (if @is_playable(number) { earlier.is_playable(number) })
+        and (if earlier.mark(number) is :withdrawn { @mark(number) is :withdrawn })
+        and (if earlier.mark(number) is :held { @mark(number) is not :missing })
+    }
+}
+
 pub fn Track.new() -> Track { Track {} }
 
 pub fn Track.restore(take marks: List<Mark>, count: FrameCount, has_stopped: Bool) -> Track {
@@ -113,6 +125,13 @@ pub fn Track.stop(edit self, count: FrameCount) -> Bool {
 pub fn Track.note_arrival(edit self, number: FrameNumber) {
   claim not @is_playable(number)
   claim @marks == old @marks and (@has_stopped or number < @count)
+
+  // Any other frame can still be played, unless this one was made four or more frames after it.
+  claim every other: FrameNumber {
+    if (old self).is_playable(other) and other != number {
+      @is_playable(other) == (number < other + 4)
+    }
+  }
 
   @reach(number + 1)
   if not @is_playable(number) { return }
