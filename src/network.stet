@@ -3,6 +3,7 @@ must only panic explicitly
 
 import net
 import tasks
+import server/saved_state
 import ./keeper
 import ./keyring { Keyring, Ticket }
 import ./messages { Status, ToDevice }
@@ -48,6 +49,36 @@ fn Network.handle_report(self, from: Link, ticket: Ticket, status: Status) {
 }
 
 fn Network.handle(self, sender: net.Peer, datagram: [u8]) {
+  // Nothing is answered or acted on unless it's signed, and then only as from its signer and
+  // sender.
+  claim before Network.send(_, _, _, _) { wire.read returned _ }
+  claim before wire.read(_, bytes) { bytes == datagram }
+  claim before Relay.receive(link, update, _) {
+    link.peer == sender
+      and last wire.read returned signed
+      and signed.from == link.device
+      and signed.message == :update(update)
+  }
+
+  // A report also needs a ticket that was sent to that seat at that address in the last five
+  // seconds.
+  claim before Relay.report(link, status, probed_at, now) {
+    link.peer == sender
+      and last wire.read returned signed
+      and signed.from == link.device
+      and last Keyring.issued_at(_, ticket, seat, address) returned issued
+      and signed.message == :report(ticket, status)
+      and seat == link.device.seat
+      and last address_of(peer) returned own_address
+      and peer == sender
+      and address == own_address
+      and issued == probed_at
+      and now - probed_at <= 5s
+  }
+
+  // One datagram gets at most one answer, so a frame isn't sent on twice.
+  claim Udp.reply.calls.size <= 1
+
   received = wire.read(@keys, datagram) catch _ { return }
   from = Link { device: received.from, peer: sender }
   match received.message {
@@ -87,8 +118,31 @@ fn Network.keep_recovering(self) {
   }
 }
 
+spec fn is_delivery_of(delivery: Delivery, peer: net.Peer, to: Device, message: ToDevice) -> Bool {
+  delivery.peer == peer and delivery.outgoing.to == to and delivery.outgoing.message == message
+}
+
 // Runs until it's canceled or the socket fails.
 pub fn Network.run(self) {
+  // The conversation never waits for the disk.
+  claim never uses files
+  claim never uses saved_state.Store except [saved_state.Database.state]
+
+  // Apart from probes and refusals, it sends only what the relay has decided on, to where it said.
+  claim never uses Udp.reply except [Network.send]
+  claim before Network.send(_, peer, to, message) {
+    message is :probe(_) | :refused(_)
+      or any Relay.receive(_, _, _) returned handled {
+        handled is :taken(some(delivery)) and is_delivery_of(delivery, peer, to, message)
+      }
+      or any Relay.next_requests(_) returned requests {
+        requests.any(delivery => is_delivery_of(delivery, peer, to, message))
+      }
+      or any Relay.report(link, _, _, _) returned reply {
+        link.peer == peer and link.device == to and reply == message
+      }
+  }
+
   tasks.cancel_when(
     () => @listen(),
     () => {

@@ -29,6 +29,7 @@ fn tag(keys: Keyring, seat: Seat, contents: [u8]) -> List<u8> {
 // Looks at every byte, so that the time taken says nothing about where a forged tag is wrong.
 fn tags_match(expected: [u8], given: [u8]) -> Bool {
   require expected.size == given.size
+  claim result == (expected == given)
 
   var difference = u8(0)
   for index, byte in expected { difference |= byte ^ given[index] }
@@ -37,6 +38,14 @@ fn tags_match(expected: [u8], given: [u8]) -> Bool {
 }
 
 pub fn read(keys: Keyring, datagram: [u8]) -> Received fails Unreadable {
+  // It's read only if it ends with the tag of all the rest, under the key of the seat that it's
+  // from.
+  claim if succeeds {
+    datagram.size >= 16
+      and datagram[datagram.size - 16..]
+        == tag(keys, result.from.seat, datagram[..datagram.size - 16])
+  }
+
   if datagram.size < header_size + tag_size { fail Unreadable {} }
   signed_size = datagram.size - tag_size
   contents = datagram[..signed_size]
