@@ -5,6 +5,7 @@ import error
 import io
 import tasks
 import server/rules
+import server/saved_state
 import ./interview { Interview }
 import ./recordings { Recordings }
 import ./relay { Relay }
@@ -61,6 +62,19 @@ pub fn Keeper.new(data: Path, clock: RelayClock) -> Keeper {
 }
 
 fn Keeper.save(self, seat: Seat) {
+  // A frame is marked only once its sound is written, and counts as saved only once it's marked.
+  claim before saved_state.Database.change(_, _, _) {
+    last Relay.unsaved returned some(waiting)
+      and SoundFiles.write(_, seat, waiting.frames) returned _
+  }
+
+  claim before Relay.note_saved(noted_seat, noted) {
+    noted_seat == seat
+      and last Relay.unsaved returned waiting
+      and waiting == noted
+      and saved_state.Database.change returned _
+  }
+
   batch = Relay.unsaved(seat) else return
   is_cut = @sounds.detect_cut(seat, database.state().held_end(seat))
   @sounds.write(seat, batch.frames)
@@ -78,6 +92,17 @@ fn Keeper.save(self, seat: Seat) {
 
 // The marks are saved first, or a crash could leave an erased frame that counts as held.
 fn Keeper.erase(self, seat: Seat) {
+  claim before SoundFiles.erase(_, _, _) { saved_state.Database.change returned _ }
+
+  // Passages count as erased only once they're overwritten, and the finished files are gone.
+  claim before Relay.note_erased(noted_seat, count) {
+    noted_seat == seat
+      and any SoundFiles.erase(_, erased_seat, erased) returned _ {
+        erased_seat == seat and erased.size == count
+      }
+      and Recordings.remove(_, seat.interview) returned _
+  }
+
   (head, passages) = Relay.unerased(seat) else return
   database.change(rules.no_caller(), (state, tx) => {
     tx.allow_when_full()

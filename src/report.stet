@@ -1,7 +1,7 @@
 // The report that comes with a recording. README.md describes its fields.
 import json { Json }
 import ./clocks { Fit }
-import ./frames { FrameCount, Span }
+import ./frames { FrameCount, FrameNumber, Span }
 import ./seats { InterviewId, Role }
 import ./timeline { Placement }
 import ./track { Mark, Track }
@@ -50,11 +50,32 @@ fn describe(placement: Placement, span: Span) -> Passage {
 }
 
 fn Side.passages(self, mark: Mark) -> List<Passage> {
+  claim every number: FrameNumber {
+    lists(result, number) == (number < @track.count and @track.mark(number) == mark)
+  }
+
   @track.passages(mark, @track.count).map(span => describe(@placement, span))
+}
+
+spec fn lists(passages: [Passage], number: Int) -> Bool {
+  passages.any(passage => passage.first_frame <= number <= passage.last_frame)
+}
+
+// Whether it lists just the frames that are missing from this track, and just those that are
+// withdrawn.
+spec fn SpeakerReport.describes(self, track: Track) -> Bool {
+  @frames == track.count
+    and @has_ended == track.has_stopped
+    and @is_complete == track.is_complete()
+    and every number: FrameNumber {
+      lists(@missing, number) == (number < track.count and track.mark(number) is :missing)
+        and lists(@withdrawn, number) == (number < track.count and track.mark(number) is :withdrawn)
+    }
 }
 
 fn Side.report(self) -> SpeakerReport {
   claim result.is_complete == @track.is_complete()
+  claim result.describes(@track)
 
   SpeakerReport {
     is_complete: @track.is_complete(),
@@ -72,6 +93,7 @@ fn Side.report(self) -> SpeakerReport {
 }
 
 pub fn new(id: InterviewId, historian: Side, elder: Side) -> Report {
+  claim result.historian.describes(historian.track) and result.elder.describes(elder.track)
   claim result.is_complete == [historian.track, elder.track].all(track => {
     track.has_stopped and every number in 0..track.count { track.mark(number) is not :missing }
   })

@@ -45,6 +45,10 @@ pub fn SoundFiles.cut_error(self, seat: Seat) -> error.Error {
 
 // Returns once the frames are on disk. They take the fewest writes if they're in order.
 pub fn SoundFiles.write(self, seat: Seat, batch: [Frame]) {
+  claim if succeeds {
+    after io.File.write_at(_, _, _) returned _ { io.File.sync returned _ }
+  }
+
   if batch.is_empty() { return }
   path = @path(seat)
   cores.without_blocking(() => {
@@ -69,6 +73,10 @@ pub fn SoundFiles.write(self, seat: Seat, batch: [Frame]) {
 // Overwrites these passages with silence, and returns once that's on disk. It doesn't go by the
 // marks, since a crash can leave sound in the file that was never marked as held.
 pub fn SoundFiles.erase(self, seat: Seat, passages: [Span]) {
+  claim if succeeds {
+    after io.File.write_at(_, _, _) returned _ { io.File.sync returned _ }
+  }
+
   path = @path(seat)
   cores.without_blocking(() => {
     file = io.open_to_write(path)
