@@ -123,6 +123,22 @@ test "each speaker hears the other at once, despite gaps, and hears nothing twic
   })
 }
 
+test "a frame isn't heard twice, even if its copy comes just after a restart" {
+  with_relay(() => {
+    ann = join("ann", historian)
+    eli = join("eli", elder)
+    eli.say([0])
+    wait(2s)
+    eli.say([1])
+    expect ann.receive() == plays([0, 1])
+    power_loss()
+    start([])
+    expect ann.report(made(0)) == [] and eli.report(made(2)) == []
+    eli.say([0, 1, 2])
+    expect ann.receive() == plays([2])
+  })
+}
+
 test "interviews that talk at the same time stay apart" {
   with_relay(() => {
     pairs = List.filled_by(3, index => Role.all.map(role => {

@@ -101,6 +101,11 @@ pub fn Speaker.report(
   probed_at: Moment,
   now: Moment,
 ) -> Bool fails Refusal {
+  // An earlier run may have played what was made before its device came back, so this one doesn't.
+  claim if succeeds and (old @recording) is not none and (old @probed_at) is none {
+    every number in 0..status.count { not @track.is_playable(number) }
+  }
+
   if @recording is some(joined) and joined != recording { fail :other_recording }
   if @probed_at is some(latest) and probed_at <= latest { return false }
   round_trip = now - probed_at
@@ -111,6 +116,8 @@ pub fn Speaker.report(
     fail :wrong_count
   }
 
+  is_back = @recording is not none and @probed_at is none
+  if is_back { @track.skip_live_window() }
   @track.forget_before(status.oldest)
   @conditions = Conditions { uplink: status.uplink, memory: status.memory, round_trip }
   @recording = recording

@@ -140,6 +140,17 @@ pub fn Track.note_arrival(edit self, number: FrameNumber) {
   @arrived.push(number)
 }
 
+// Makes it too late to play any frame that has been made so far.
+pub fn Track.skip_live_window(edit self) {
+  claim every number: FrameNumber {
+    @is_playable(number) == ((old self).is_playable(number) and number >= @count)
+  }
+
+  claim identical(self, Track { ..old self, arrived: @arrived })
+
+  for number in @live_start()..@count { @arrived.push(number) }
+}
+
 // Returns whether to play a frame that has just arrived live.
 pub fn Track.pass_on(edit self, number: FrameNumber) -> Bool {
   claim result == (old self).is_playable(number)
