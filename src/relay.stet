@@ -280,3 +280,32 @@ pub fn OpenInterviews.unerased(self, seat: Seat) -> (Head, List<Span>)? {
 pub fn OpenInterviews.note_erased(edit self, seat: Seat, count: Size) {
   @speaker(seat).note_erased(count)
 }
+
+// ## Privacy
+
+// Nothing calls this. It proves that a device's update or report leads to the same datagram
+// whatever the other interviews hold, so that not even a refusal or a count can give their contents
+// away.
+pub fn keeps_interviews_apart(
+  edit one: OpenInterviews,
+  edit other: OpenInterviews,
+  from: Link,
+  message: messages.FromDevice,
+  probed_at: Moment,
+  now: Moment,
+) -> Bool fails nothing {
+  spec id = from.device.seat.interview
+  proved require identical(one.interviews.get(id), other.interviews.get(id))
+  proved require every seat: Seat {
+    if seat.interview == id { one.links.get(seat) == other.links.get(seat) }
+  }
+
+  claim result
+
+  match message {
+    :hello => true
+    :report(_, status) =>
+      one.report(from, status, probed_at, now) == other.report(from, status, probed_at, now)
+    :update(update) => one.receive(from, update, now) == other.receive(from, update, now)
+  }
+}
