@@ -402,6 +402,17 @@ test "a withdrawn passage is erased before it's confirmed, and is never asked fo
   })
 }
 
+test "a long passage is erased to its ends, and no further" {
+  with_relay(() => {
+    eli = join("eli", elder)
+    eli.say([0, 1, 410, 411, 999, 1_000])
+    wait(2s)
+    expect becomes_true(2s, () => eli.withdraw(1, 1_000))
+    expect read_file_bytes(elder_sound)
+      == concat([sound_of([0]), List.filled(999 * 160, u8(0xff)), sound_of([1_000])])
+  })
+}
+
 test "talk that's off the record is heard, but never written or asked for" {
   with_relay(() => {
     ann = join("ann", historian)
@@ -841,4 +852,114 @@ test "a clap that both devices hear lines up, despite late starts, drift and a r
     // A speaker's own file isn't moved or stretched.
     expect samples_in("elder").le16(2 * claps[1]) == u16.wrap(-32_124)
   })
+}
+
+// ## The relay against a plain list
+
+const track_length = 5
+
+type Position = Int where 0 <= it < track_length
+
+type Step =
+  | say(Role, Position)
+  | say_nothing(Role, Position)
+  | say_aside(Role, Position)
+  | send_again(Role, Position)
+  | withdraw(Role, Position, Position)
+  | let_save
+  | restart
+  | vanish
+
+type Steps = List<Step> where it.size <= 20
+
+// What should have become of a frame. Each step has its own word, so that copies differ.
+type Fate = lost | kept(word: Int?) | withdrawn
+
+fn keep(edit fate: Fate, word: Int?) {
+  if fate is :lost { fate = :kept(word) }
+}
+
+// Which frames one of the report's lists covers.
+fn listed(path: Str) -> List<Bool> {
+  passages = json.decode<List<ListedPassage>>(reported(path))
+  List.filled_by(
+    track_length,
+    number => passages.any(part => part.first_frame <= number <= part.last_frame),
+  )
+}
+
+data ListedPassage is json.Json { first_frame: Int, last_frame: Int, from: Text, to: Text }
+
+fn check_against_list(steps: [Step]) {
+  phones = [join("ann", historian), join("eli", elder)]
+  var fates = List.filled(2, List.filled(track_length, Fate.lost))
+  for word, step in steps {
+    match step {
+      :say(role, number) => {
+        _ = phones[Int(role)].send(:update(:live(frames.Frame { ..spoken(word), number })))
+        keep(edit fates[Int(role)][number], word)
+      }
+      :say_nothing(role, number) => {
+        _ = phones[Int(role)].send(:update(:live(frames.Frame { number, sound: :silence })))
+        keep(edit fates[Int(role)][number], none)
+      }
+      :say_aside(role, number) => {
+        aside = Aside { since: number, frame: frames.Frame { ..spoken(word), number } }
+        _ = phones[Int(role)].send(:update(:aside(aside)))
+        fates[Int(role)][number] = :withdrawn
+      }
+      :send_again(role, number) => {
+        _ = phones[Int(role)].send(:update(:recovered(frames.Frame { ..spoken(word), number })))
+        keep(edit fates[Int(role)][number], word)
+      }
+      :withdraw(role, one, other) => {
+        _ = phones[Int(role)].withdraw(min(one, other), max(one, other) + 1)
+        for number in min(one, other)..=max(one, other) { fates[Int(role)][number] = :withdrawn }
+      }
+      :let_save => wait(1s)
+      :restart => {
+        send_sigterm()
+        start([])
+        for each_phone in phones { _ = each_phone.report(made(0)) }
+      }
+      :vanish => {
+        wait(11m, jumps: 20)
+        for each_phone in phones { _ = each_phone.report(made(0)) }
+      }
+    }
+  }
+
+  ended = Status { ..stopped_at(track_length), oldest: track_length }
+  for each_phone in phones { _ = each_phone.report(ended) }
+
+  wait(2s)
+  for role in Role.all {
+    track = fates[Int(role)]
+    expect phones[Int(role)].report(ended) == [:receipt(track.count(fate => fate is :lost))]
+    expect reported("{role.name}.is_complete") == "{not track.has(:lost)}"
+    expect listed("{role.name}.missing") == track.map(fate => fate is :lost)
+    expect listed("{role.name}.withdrawn") == track.map(fate => fate is :withdrawn)
+    words = track.map(fate => if fate is :kept(word) { word } else { none })
+    expect samples_in(role.name) == samples_of(words)
+  }
+
+  for word in 0..steps.size {
+    expect is_on_disk(word) == fates.any(track => track.has(:kept(word)))
+  }
+}
+
+test "the receipts, the report and the files agree with a plain list" (steps: Steps) {
+  with_relay(() => check_against_list(steps))
+}
+
+test "the first copy of a frame is the one that's kept, even across a restart" {
+  with_relay(() => check_against_list([
+    :say(:elder, 0),
+    :say_nothing(:elder, 1),
+    :say_aside(:historian, 0),
+    each(Step.let_save, :restart, :vanish),
+    :send_again(:elder, 0),
+    :say(:elder, 1),
+    :send_again(:historian, 0),
+  ]))
 }
