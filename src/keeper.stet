@@ -92,6 +92,8 @@ fn Keeper.save(self, seat: Seat) {
 
 // The marks are saved first, or a crash could leave an erased frame that counts as held.
 fn Keeper.erase(self, seat: Seat) {
+  // A store that's too full for new frames still takes a withdrawal.
+  claim before state.State.withdraw(_, _, _, _) { saved_state.Tx.allow_when_full called }
   claim before SoundFiles.erase(_, _, _) { saved_state.Database.change returned _ }
 
   // Passages count as erased only once they're overwritten, and the finished files are gone.

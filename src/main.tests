@@ -257,7 +257,7 @@ test "a device is probed until it has been silent for ten seconds" {
 
 test "one interview too many is refused, until the idle ones have closed" {
   with_relay(() => {
-    for index in 0..relay.max_open_interviews {
+    for index in 0..64 {
       _ = join("eli{index}", Device { ..elder, seat: Seat { interview: u64(index), role: :elder } })
     }
 
@@ -519,6 +519,27 @@ test "the recordings are written once the last gap is filled, with each frame on
     expect reported("is_complete") == "true"
     expect samples_in("elder") == samples_of([0, 1, 2])
   })
+}
+
+test "a finished interview stays open while a device is still there" {
+  with_relay(() => {
+    eli = whole_interview()
+    wait(8s)
+    expect becomes_true(3s, () => eli.withdraw(1, 2))
+  })
+}
+
+test "--data names the folder" {
+  secret = "RELAY_SECRET={device.secret}"
+  scenarios.run(
+    main,
+    settings: [secret, "serve", "--listen", "127.0.0.1:8090", "--data", "archive"],
+    () => {
+      join("eli", elder).say([0])
+      wait(2s)
+      expect read_file("archive/sound/0000000000000abc-elder.ulaw") == sound_of([0])
+    },
+  )
 }
 
 test "the secret and the keys reach neither the disk nor the log" {

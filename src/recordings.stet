@@ -52,6 +52,8 @@ fn Recordings.write_wav(self, id: InterviewId, name: Str, sides: [Side]) {
 
 // This also removes any part of a file that a crash left behind.
 pub fn Recordings.remove(self, id: InterviewId) {
+  claim before io.remove_tree(_) { io.remove returned _ }
+
   cores.without_blocking(() => {
     io.remove("{@folder_of(id)}/report.json")
     io.remove_tree(@folder_of(id))
@@ -60,6 +62,10 @@ pub fn Recordings.remove(self, id: InterviewId) {
 
 // The report is written last and removed first, so it's there only when the rest is whole.
 pub fn Recordings.write(self, id: InterviewId, saved: State) {
+  claim before Recordings.write_wav(_, _, _, _) {
+    Recordings.remove(_, id) returned _ and not io.save called
+  }
+
   for role in Role.all {
     seat = Seat { interview: id, role }
     if @sounds.detect_cut(seat, saved.held_end(seat)) { fail @sounds.cut_error(seat) }

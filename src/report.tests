@@ -25,3 +25,10 @@ test "passages are listed by frame and by time, up to the last frame that was ma
   expect report.withdrawn
     == [Passage { first_frame: 4, last_frame: 4, from: "0:00:01.080", to: "0:00:01.100" }]
 }
+
+test "a fast clock has a positive drift, and its uncertainty is rounded up" {
+  started = Moment.from_seconds(1_800_000_000)
+  fit = Fit { start: started, stretch: 0.9998, uncertainty: 40_100us }
+  expect Side { ..side(:elder, [0], 1), fit }.report().clock
+    == ClockReport { started, drift_ppm: 200.0, uncertainty_ms: 41 }
+}

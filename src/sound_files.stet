@@ -33,6 +33,7 @@ pub fn SoundFiles.detect_cut(self, seat: Seat, held_end: FrameCount) -> Bool {
     held_size = held_end * frame_samples
     if size < held_size {
       io.save(note, "the bytes from {size} up to {held_size} were lost\n")
+      return true
     }
 
     io.exists(note)

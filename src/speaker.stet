@@ -101,6 +101,25 @@ pub fn Speaker.report(
   probed_at: Moment,
   now: Moment,
 ) -> Bool fails Refusal {
+  // A report is taken unless it's from another recording, contradicts the count or isn't the
+  // newest.
+  spec is_newest = not ((old @probed_at) is some(latest) and probed_at <= latest)
+  spec is_miscounted = status.has_stopped
+    and (status.count < old @track.count
+      or (old @track.has_stopped and status.count > old @track.count))
+  claim fails
+    == (((old @recording) is some(joined) and joined != recording) or (is_newest and is_miscounted))
+  claim if succeeds { result == is_newest }
+
+  // Recovery then goes by what the device declared.
+  claim if succeeds and result {
+    @conditions.uplink == status.uplink
+      and @conditions.memory == status.memory
+      and @track.oldest == max(old @track.oldest, status.oldest)
+  } else {
+    identical(self, old self)
+  }
+
   // An earlier run may have played what was made before its device came back, so this one doesn't.
   claim if succeeds and (old @recording) is not none and (old @probed_at) is none {
     every number in 0..status.count { not @track.is_playable(number) }

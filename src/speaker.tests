@@ -32,6 +32,15 @@ test "frames that arrive during a save are left for the next" {
   expect speaker.is_saved()
 }
 
+test "a reading that arrives during a save is left for the next" {
+  var speaker = joined()
+  batch = speaker.unsaved() else panic("there's a reading to save")
+  _ = speaker.report(22, Status { ..joining, clock: 80_000 }, now + 10s, now + 10s)
+  speaker.note_saved(batch)
+  expect speaker.unsaved()?.readings
+    == [Reading { samples: 80_000, probed_at: now + 10s, round_trip: 0s }]
+}
+
 test "frames that the disk has no time for are played, and asked for once it catches up" {
   var speaker = joined()
   for number in 0..max_unsaved_frames + 6 { expect speaker.receive_live(spoken(number), now) }

@@ -79,6 +79,7 @@ pub fn Track.is_playable(self, number: FrameNumber) -> Bool {
 pub fn Track.is_wanted(self, number: FrameNumber) -> Bool {
   claim if result { not @is_playable(number) and @mark(number) is :missing }
   claim if @has_stopped and @oldest <= number < @count and @mark(number) is :missing { result }
+  claim if @oldest <= number < @count - 4 and @mark(number) is :missing { result }
 
   @oldest <= number < @live_start() and @mark(number) is :missing
 }
