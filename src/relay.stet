@@ -191,6 +191,20 @@ pub fn OpenInterviews.receive(edit self, from: Link, update: Update, now: Moment
     delivery?.outgoing.message is some(:play(_))
   }
 
+  // A frame that has arrived can't be played later, and what's off the record is marked at once.
+  claim if result is :taken(_) {
+    match update {
+      :live(frame) | :recovered(frame) => not @speaker(sender).track.is_playable(frame.number)
+      :aside(aside) => not @speaker(sender).track.is_playable(aside.frame.number)
+        and every number in aside.since..=aside.frame.number {
+          @speaker(sender).track.mark(number) is :withdrawn
+        }
+      :withdraw(passage) => every number in passage.start..passage.end {
+        @speaker(sender).track.mark(number) is :withdrawn
+      }
+    }
+  }
+
   seat = from.device.seat
   if @links.get(seat) != from { return :from_stranger }
   outgoing = @interview(seat.interview).receive(from.device, update, now) else return :taken(none)

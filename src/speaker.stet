@@ -42,6 +42,8 @@ pub type Speaker {
   claim every method { @track.follows(old @track) }
   // A seat stays with the first recording that joins it.
   claim every method { (old @recording) is none or @recording == old @recording }
+  // Nothing between two rounds adds to the budget for recovery.
+  claim every method except [next_request] { identical(@recovery, old @recovery) }
   // Only the keeper's word makes a frame count as saved, or as erased.
   claim every method except [note_saved] {
     every number: FrameNumber {
