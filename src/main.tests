@@ -875,6 +875,42 @@ test "a clap that both devices hear lines up, despite late starts, drift and a r
   })
 }
 
+// Answers a probe after this delay, with what a clock that's `ppm` fast then reads.
+fn Phone.read_clock(self, started_ms: Int, ppm: Int, delay: Duration) {
+  ticket = @new_ticket()
+  wait(delay)
+  clock = clock_now(started_ms, ppm)
+  _ = @send(:report(ticket, Status { ..made(clock / 160), clock }))
+}
+
+// Claps now, and ends the track.
+fn Phone.end_with_clap(self, started_ms: Int, ppm: Int, now_ms: Int) {
+  sample = (now_ms - started_ms) * 8 * (1_000_000 + ppm) / 1_000_000
+  @clap(sample)
+  count = sample / 160 + 1
+  _ = @report(Status { ..stopped_at(count), oldest: count })
+}
+
+fn ms_between_claps() -> Int {
+  _ = reported("is_complete")
+  together = samples_in("together")
+  (loudest(together, 0, 1) - loudest(together, 1, -1)).abs() / 8
+}
+
+test "a device that joins before it starts recording is placed by when it started" {
+  with_relay(() => {
+    phones = [phone("ann", historian), join("eli", elder)]
+    wait(6s)
+    started = checkpoint().at
+    for each_phone in phones { each_phone.read_clock(started, 0, 20ms) }
+
+    now = checkpoint().at
+    for each_phone in phones { each_phone.end_with_clap(started, 0, now) }
+
+    expect ms_between_claps() <= 30
+  })
+}
+
 // ## The relay against a plain list
 
 const track_length = 5
