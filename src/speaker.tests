@@ -1,3 +1,4 @@
+import random
 import ./device { spoken }
 
 const now = Moment.epoch()
@@ -56,6 +57,23 @@ test "a device that comes back after the end doesn't change its clock's readings
   speaker.save()
   _ = speaker.report(22, joining, now + 24h, now + 24h)
   expect speaker.is_saved()
+}
+
+type Seconds = Int where -25 <= it <= 25
+
+// The link is idle until the recording starts, and so at its quickest.
+test "a start is found whether it's before or after the joining" (start: Seconds, seed: u64) {
+  var speaker = Speaker(), rng = random.new(seed)
+  started = now + 1s * start
+  for probe in 0..60 {
+    probed_at = now + 500ms * probe
+    one_way = 1ms * (10 + rng.below(if probed_at < started { 5 } else { 50 }))
+    clock = max((probed_at + one_way - started).ms() * 8, 0)
+    _ = speaker.report(22, Status { ..joining, clock }, probed_at, probed_at + one_way * 2)
+  }
+
+  fit = clocks.fit(speaker.unsaved()?.readings else []) else panic("the clock is sound")
+  expect (fit.start - started).abs() < 1ms
 }
 
 fn silent(number: FrameNumber) -> Frame { Frame { number, sound: :silence } }
