@@ -7,7 +7,7 @@ Each message is one UDP datagram. Numbers are unsigned and big-endian.
 | 1 | The kind of message |
 | 8 | The interview, from the invitation |
 | 1 | The device's role: 0 for the historian, 1 for the elder |
-| 4 | The recording: a random number that the device picks when it numbers its first frame |
+| 4 | The recording: a random number that the device picks before it first joins, for the track that it numbers from 0 |
 | any | The body |
 | 16 | The first half of the HMAC-SHA-256 of all the above, under the role's 32-byte key |
 
@@ -30,7 +30,8 @@ from the address of the latest report.
 - `oldest` is the first frame that it still has, and `memory` is how many it can keep, up to 1,440,000.
 - `uplink` is how many bytes a second its link can carry, with the headers of UDP and IP.
 - `clock` is how many samples its microphone has taken at this instant, counting from the first of
-  frame 0. It's ignored once the device has stopped, and can't be over 230,400,000.
+  frame 0. It can't be over 230,400,000. It's ignored while it's 0, so a device may join before it starts
+  to record, and once the device has stopped.
 
 A report is refused with 1 if the relay has no room, 2 if the seat belongs to another recording, and
 3 if the final count contradicts what the device has sent. So a device that restarts has to keep its

@@ -12,6 +12,9 @@ pub type SampleCount = Int where 0 <= it <= frames.max_frames * frames.frame_sam
 // The device read its clock at some time in the round trip that began at `probed_at`.
 pub data Reading { samples: SampleCount, probed_at: Moment, round_trip: Duration }
 
+// A clock reads 0 for as long as its device waits to start, so that says nothing of when it did.
+pub fn Reading.has_started(self) -> Bool { @samples > 0 }
+
 // Only the best reading in each window is kept.
 pub fn Reading.window(self) -> Int { @samples / window_samples }
 

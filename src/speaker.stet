@@ -90,6 +90,7 @@ pub fn Speaker.is_connected(self, now: Moment) -> Bool {
 
 fn Speaker.note_reading(edit self, reading: Reading) {
   if @track.has_stopped { return }  // The microphone's clock has stopped too.
+  if not reading.has_started() { return }
   window = reading.window()
   if reading.is_better_than(@unsaved_readings.get(window)) { @unsaved_readings[window] = reading }
 }

@@ -80,8 +80,9 @@ pub fn State.held_end(self, seat: Seat) -> FrameCount {
   0
 }
 
+// An earlier version also saved readings from before the start.
 pub fn State.clock_readings(self, seat: Seat) -> List<Reading> {
-  @readings.all().under(key_of(seat)).values()
+  @readings.all().under(key_of(seat)).values().filter(reading => reading.has_started())
 }
 
 pub fn State.is_unfinished(self, id: InterviewId) -> Bool { @unfinished.has(id) }

@@ -66,3 +66,11 @@ test "the quickest reading in each ten seconds is kept" {
   state.add_readings(elder.seat, readings)
   expect state.clock_readings(elder.seat) == [readings[1], readings[3]]
 }
+
+test "a saved reading from before the start isn't used" {
+  var state = State {}
+  state.add_readings(elder.seat, [
+    Reading { samples: 0, probed_at: Moment.epoch(), round_trip: 1ms },
+  ])
+  expect state.clock_readings(elder.seat) == []
+}
