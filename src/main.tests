@@ -911,6 +911,25 @@ test "a device that joins before it starts recording is placed by when it starte
   })
 }
 
+test "the report's uncertainty covers the drift of a long outage" {
+  with_relay(() => {
+    phones = [phone("ann", historian), phone("eli", elder)]
+    started = checkpoint().at - 1_000
+    drifts = [1_000, -1_000]
+    for index, each_phone in phones { each_phone.read_clock(started, drifts[index], 20ms) }
+
+    wait(1m)
+    now = checkpoint().at
+    for index, each_phone in phones { each_phone.end_with_clap(started, drifts[index], now) }
+
+    uncertainty = Role.all.sum(role => {
+      reported("{role.name}.clock.uncertainty_ms").to_int() else panic("it's a number")
+    })
+
+    expect ms_between_claps() <= uncertainty
+  })
+}
+
 // ## The relay against a plain list
 
 const track_length = 5
