@@ -40,6 +40,36 @@ test "the uncertainty covers a lopsided link" {
   expect (found.start - started).abs() <= found.uncertainty
 }
 
+// For a while the link is down, or has this many milliseconds of queue in one direction.
+type Spell = down | queued_up(Queue) | queued_down(Queue)
+
+type Queue = Int where 0 <= it <= 2_000
+type Spells = List<Spell> where 1 <= it.size <= 12
+type WidePpm = Int where -5_000 <= it <= 5_000
+
+test "whatever the link does, no part of a track is out by more than the uncertainty" (
+  spells: Spells,
+  ppm: WidePpm,
+) {
+  per_spell = each(1, 30)
+  var readings = List<Reading>()
+  for index in 0..spells.size * per_spell {
+    seconds = 10 * index + 5
+    match spells[index / per_spell] {
+      :down => {}
+      :queued_up(ms) => readings.push(reading(seconds, ppm, up: 10ms + 1ms * ms))
+      :queued_down(ms) => readings.push(reading(seconds, ppm, down: 10ms + 1ms * ms))
+    }
+  }
+
+  length = 10 * spells.size * per_spell  // in the device's seconds
+  found = fit(readings) else return      // The report then gives no clock.
+  for at in [0.0, F64(length)] {
+    placed = (found.start - started).float_seconds() + at * found.stretch
+    expect (placed - at / (1.0 + F64(ppm) / 1e6)).abs() <= found.uncertainty.float_seconds()
+  }
+}
+
 test "a clock that jumps shows in the uncertainty" {
   readings = List.filled_by(100, index => {
     steady = reading(10 * index, 0)
