@@ -1,7 +1,8 @@
 // Works out how a device's clock runs against the relay's.
-import ./frames { sample_rate }
+import ./frames { FrameCount, sample_rate }
 
 const window_samples = 10 * sample_rate
+const sample_length = 1.0 / F64(sample_rate)
 const timing_noise = 0.002  // in seconds, even on an idle link
 const typical_drift = 0.0002
 const max_drift = 0.01
@@ -29,7 +30,7 @@ pub type Stretch = F64 where 1.0 - max_drift <= it <= 1.0 + max_drift
 pub data Fit {
   start: Moment,  // when the device took its first sample
   stretch: Stretch,
-  uncertainty: Duration,  // how far out the fit may be, at its best reading or one that it misses
+  uncertainty: Duration,  // how far out the fit may be, anywhere in the track
 }
 
 // Positive if the device's clock is fast.
@@ -48,9 +49,26 @@ fn point(reading: Reading, best: Reading) -> Point {
   Point { time, lag, margin, weight: 1.0 / (noise * noise) }
 }
 
-// Fits a line by weighted least squares. Returns none if there are no readings, or if no working
-// clock could have given them.
-pub fn fit(readings: [Reading]) -> Fit? {
+// At `time`, the fitted line is at most `error` from the true one. Both are in seconds.
+data Bound { time: F64, error: F64 }
+
+// The most that the fit can be out at any `time`. Its error is a straight line too, so that's
+// limited by any two bounds, or by one bound and how far out the slope can be.
+fn error_at(time: F64, bounds: [Bound], slope_error: F64) -> F64 {
+  tightest = bounds.min_by(bound => bound.error) else panic("a fit has a reading")
+  var error = tightest.error + slope_error * (time - tightest.time).abs()
+  for other in bounds {
+    if other.time == tightest.time { continue }
+    share = (time - tightest.time) / (other.time - tightest.time)
+    error = min(error, share.abs() * other.error + (1.0 - share).abs() * tightest.error)
+  }
+
+  error
+}
+
+// Fits a line by weighted least squares, for a track of `count` frames. Returns none if there are
+// no readings, or if no working clock could have given them.
+pub fn fit(readings: [Reading], count: FrameCount) -> Fit? {
   best = try readings.min_by(reading => reading.round_trip)
   points = readings.map(reading => point(reading, best))
   weight = points.sum(point => point.weight)
@@ -62,14 +80,21 @@ pub fn fit(readings: [Reading]) -> Fit? {
   // The second term keeps a few readings that are close together from suggesting a wild drift.
   slope = trend / (spread + 1.0 / (typical_drift * typical_drift))
   first_lag = mean_lag - slope * mean_time
-  var worst_miss = 0.0
+  var worst_miss = 0.0, bounds = List<Bound>()
   for point in points {
-    worst_miss = max(worst_miss, (first_lag + slope * point.time - point.lag).abs() - point.margin)
+    distance = (first_lag + slope * point.time - point.lag).abs()
+    worst_miss = max(worst_miss, distance - point.margin)
+    bounds.push(Bound { time: point.time, error: distance + point.margin + sample_length })
   }
+
+  // A straight line is furthest out at one of its ends. A miss shows a clock that wasn't steady.
+  end = (frames.frame_length * count).float_seconds()
+  slope_error = max_drift + slope.abs()
+  error = max(error_at(0.0, bounds, slope_error), error_at(end, bounds, slope_error)) + worst_miss
 
   Fit {
     start: best.probed_at + try Duration.from_float_seconds(first_lag),
     stretch: try Stretch.of(1.0 + slope),
-    uncertainty: best.round_trip / 2 + try Duration.from_float_seconds(worst_miss),
+    uncertainty: try Duration.from_float_seconds(error),
   }
 }

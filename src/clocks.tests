@@ -11,7 +11,11 @@ fn reading(seconds: Int, ppm: Int, down: Duration = 40ms, up: Duration = 40ms) -
   }
 }
 
-fn fitted(readings: [Reading]) -> Fit { fit(readings) else panic("the readings are sound") }
+// The track ends at its last reading.
+fn fitted(readings: [Reading]) -> Fit {
+  samples = readings.last()?.samples else 0
+  fit(readings, samples / 160) else panic("the readings are sound")
+}
 
 type Ppm = Int where -500 <= it <= 500
 
@@ -25,10 +29,13 @@ test "an hour's drift is found although most answers wait in a queue" (ppm: Ppm,
   found = fitted(readings)
   expect (found.drift_ppm() - F64(ppm)).abs() < 1.0
   expect (found.start - started).abs() < 3ms
+  expect found.uncertainty < 50ms  // Half of the quickest round trip is 40 ms.
 }
 
 test "one reading gives a start and no drift" {
-  expect fitted([reading(5, 0)]) == Fit { start: started, stretch: 1.0, uncertainty: 40ms }
+  // That's half of the round trip, 1% of the five seconds back to the start, and a sample.
+  uncertainty = 40ms + 50ms + 125us
+  expect fitted([reading(5, 0)]) == Fit { start: started, stretch: 1.0, uncertainty }
 }
 
 test "two close readings with a little jitter don't suggest a wild drift" {
@@ -62,8 +69,8 @@ test "whatever the link does, no part of a track is out by more than the uncerta
     }
   }
 
-  length = 10 * spells.size * per_spell  // in the device's seconds
-  found = fit(readings) else return      // The report then gives no clock.
+  length = 10 * spells.size * per_spell           // in the device's seconds
+  found = fit(readings, 50 * length) else return  // The report then gives no clock.
   for at in [0.0, F64(length)] {
     placed = (found.start - started).float_seconds() + at * found.stretch
     expect (placed - at / (1.0 + F64(ppm) / 1e6)).abs() <= found.uncertainty.float_seconds()
@@ -80,6 +87,6 @@ test "a clock that jumps shows in the uncertainty" {
 }
 
 test "no readings, or a clock at the wrong rate, give no fit" {
-  expect fit([]) is none
-  expect fit(List.filled_by(100, index => reading(10 * index, 100_000))) is none
+  expect fit([], 0) is none
+  expect fit(List.filled_by(100, index => reading(10 * index, 100_000)), 50_000) is none
 }

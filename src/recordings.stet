@@ -22,7 +22,8 @@ pub data Recordings { folder: Path, sounds: SoundFiles }
 fn Recordings.folder_of(self, id: InterviewId) -> Path { "{@folder}/{seats.interview_name(id)}" }
 
 fn timing(saved: State, seat: Seat) -> Timing {
-  Timing { count: saved.head(seat)?.count else 0, fit: clocks.fit(saved.clock_readings(seat)) }
+  count = saved.head(seat)?.count else 0
+  Timing { count, fit: clocks.fit(saved.clock_readings(seat), count) }
 }
 
 fn side(saved: State, seat: Seat) -> Side {

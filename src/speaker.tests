@@ -72,7 +72,7 @@ test "a start is found whether it's before or after the joining" (start: Seconds
     _ = speaker.report(22, Status { ..joining, clock }, probed_at, probed_at + one_way * 2)
   }
 
-  fit = clocks.fit(speaker.unsaved()?.readings else []) else panic("the clock is sound")
+  fit = clocks.fit(speaker.unsaved()?.readings else [], 0) else panic("the clock is sound")
   expect (fit.start - started).abs() < 1ms
 }
 

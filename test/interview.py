@@ -50,7 +50,7 @@ with wave.open(f"{folder}/together.wav") as file:
     together = array.array("h", file.readframes(file.getnframes()))
 claps = [channel.index(max(channel)) / 8 for channel in (together[0::2], together[1::2])]
 allowed_ms = sum(report[role]["clock"]["uncertainty_ms"] for role in device.ROLES) + 1
-assert abs(claps[0] - claps[1]) <= allowed_ms, (claps, report)
+assert abs(claps[0] - claps[1]) <= min(allowed_ms, 3), (claps, report)
 
 aside_frame = frames[1][185]
 assert aside_frame and frames[1].count(aside_frame) == 1
