@@ -139,6 +139,20 @@ test "a frame isn't heard twice, even if its copy comes just after a restart" {
   })
 }
 
+test "a frame isn't heard twice, even if the relay crashes before it has saved anything" {
+  with_relay(() => {
+    ann = join("ann", historian)
+    eli = join("eli", elder)
+    eli.say([0])
+    expect ann.receive() == plays([0])
+    power_loss()
+    start([])
+    expect ann.report(made(0)) == [] and eli.report(made(1)) == []
+    eli.say([0, 1])
+    expect ann.receive() == plays([1])
+  })
+}
+
 test "interviews that talk at the same time stay apart" {
   with_relay(() => {
     pairs = List.filled_by(3, index => Role.all.map(role => {
