@@ -123,8 +123,9 @@ pub fn Speaker.report(
     identical(self, old self)
   }
 
-  // An earlier run may have played what was made before its device came back, so this one doesn't.
-  claim if succeeds and (old @recording) is not none and (old @probed_at) is none {
+  // An earlier run may have played what was made before its device joined, and saved no sign of
+  // that. So this one doesn't play it.
+  claim if succeeds and (old @probed_at) is none {
     every number in 0..status.count { not @track.is_playable(number) }
   }
 
