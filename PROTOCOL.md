@@ -46,8 +46,8 @@ recording number and go on counting, as if it had made frames all along.
 A frame is its number (4), and then 160 samples of G.711 µ-law at 8 kHz, or nothing if it's silent.
 A device makes one each 20 ms, numbered from 0, for at most 8 hours. It sends each once as `live`.
 The relay passes that to the other device at once as `play`, unless it's a repeat or the device is
-known to have made four frames since. After the relay restarts, it plays only the frames that are made
-once the device has joined again.
+known to have made four frames since. Frames that were made before the device joined are recorded but
+not played. The same goes when it joins again after the relay has restarted or closed the interview.
 
 ## Recovering
 | Kind | Name | From | Body |

@@ -139,8 +139,7 @@ pub fn Speaker.report(
     fail :wrong_count
   }
 
-  is_back = @recording is not none and @probed_at is none
-  if is_back { @track.skip_live_window() }
+  if @probed_at is none { @track.skip_live_window() }
   @track.forget_before(status.oldest)
   @conditions = Conditions { uplink: status.uplink, memory: status.memory, round_trip }
   @recording = recording
