@@ -759,11 +759,27 @@ test "once a cut file is mended and its note is removed, the interview finishes"
     _ = eli.report(stopped_at(10))
     wait(2s)
     expect read_file("{elder_sound}.cut") == "the bytes from 160 up to 800 were lost\n"
-    write_file(elder_sound, sound_of([0, 1, 2, 3, 4, 5, 6, 7, 8, 9]))
-    remove_file("{elder_sound}.cut")
+    mend_with([0, 1, 2, 3, 4, 5, 6, 7, 8, 9])
     expect becomes_true(3s, () => eli.report(stopped_at(10)) == [:receipt(0)])
     expect reported("elder.is_complete") == "true"
     expect samples_in("elder") == samples_of([0, 1, 2, 3, 4, 5, 6, 7, 8, 9])
+  })
+}
+
+// Puts back this copy of the sound file, as NOTES.md says to after a cut.
+fn mend_with(numbers: [Int]) {
+  write_file(elder_sound, sound_of(numbers))
+  remove_file("{elder_sound}.cut")
+}
+
+test "mending a cut file from a backup doesn't bring back what has been withdrawn" {
+  with_relay(() => {
+    eli = talk_across_a_cut(160)
+    expect becomes_true(3s, () => eli.withdraw(3, 4))
+    _ = eli.report(stopped_at(10))
+    mend_with([0, 1, 2, 3, 4, 5, 6, 7, 8, 9])
+    expect reported("elder.is_complete") == "true"
+    expect [2, 3, 4].map(is_on_disk) == [true, false, true]
   })
 }
 
