@@ -975,6 +975,7 @@ type Step =
   | let_save
   | restart
   | vanish
+  | restore_sound(Role)
 
 type Steps = List<Step> where it.size <= 20
 
@@ -996,9 +997,20 @@ fn listed(path: Str) -> List<Bool> {
 
 data ListedPassage is json.Json { first_frame: Int, last_frame: Int, from: Text, to: Text }
 
+// Replaces a sound file with one that has each of these frames that's kept.
+fn restore_sound(role: Role, backup: [Fate]) {
+  sound = backup.flat_map(fate => match fate {
+    :kept(some(word)) => copy device.words_of(word).bytes
+    else => List.filled(160, u8(0xff))
+  })
+
+  write_file("data/sound/0000000000000abc-{role.name}.ulaw", sound)
+}
+
 fn check_against_list(steps: [Step]) {
   phones = [join("ann", historian), join("eli", elder)]
   var fates = List.filled(2, List.filled(track_length, Fate.lost))
+  var backups = List.filled(2, List.filled(track_length, Fate.lost))  // which nothing erases
   for word, step in steps {
     match step {
       :say(role, number) => {
@@ -1031,6 +1043,16 @@ fn check_against_list(steps: [Step]) {
       :vanish => {
         wait(11m, jumps: 20)
         for each_phone in phones { _ = each_phone.report(made(0)) }
+      }
+      :restore_sound(role) => {
+        wait(2s)
+        restore_sound(role, backups[Int(role)])
+      }
+    }
+
+    for role, track in fates {
+      for number, fate in track {
+        if fate is :kept(_) { backups[role][number] = fate }
       }
     }
   }
