@@ -70,6 +70,10 @@ pub fn Recordings.write(self, id: InterviewId, saved: State) {
   for role in Role.all {
     seat = Seat { interview: id, role }
     if @sounds.detect_cut(seat, saved.held_end(seat)) { fail @sounds.cut_error(seat) }
+
+    // The file may have been mended from a copy that's older than a withdrawal.
+    withdrawn = saved.track(seat).passages(:withdrawn, frames.max_frames)
+    if not withdrawn.is_empty() { @sounds.erase(seat, withdrawn) }
   }
 
   sides = Role.all.map(role => side(saved, Seat { interview: id, role }))
