@@ -766,6 +766,20 @@ test "once a cut file is mended and its note is removed, the interview finishes"
   })
 }
 
+test "a sound file that's cut after its track's end is saved gets no receipt" {
+  with_relay(() => {
+    ann = join("ann", historian)
+    eli = join("eli", elder)
+    eli.say([0, 1])
+    expect eli.report(stopped_at(2)) == []
+    wait(2s)
+    write_file(elder_sound, sound_of([0]))
+    _ = ann.report(stopped_at(0))
+    expect becomes_true(3s, () => read_file("{elder_sound}.cut") is not none)
+    expect eli.report(stopped_at(2)) == []
+  })
+}
+
 // Puts back this copy of the sound file, as NOTES.md says to after a cut.
 fn mend_with(numbers: [Int]) {
   write_file(elder_sound, sound_of(numbers))
