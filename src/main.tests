@@ -780,6 +780,34 @@ test "a sound file that's cut after its track's end is saved gets no receipt" {
   })
 }
 
+test "whenever a file is cut, and whatever comes next, its receipt waits until it's mended" {
+  with_relay(() => {
+    ann = join("ann", historian)
+    eli = join("eli", elder)
+    eli.say([0, 1])
+    cut_at = each(0..4)
+    for stage in 0..4 {
+      wait(2s)
+      if stage == cut_at { write_file(elder_sound, sound_of([0])) }
+      match stage {
+        0 => _ = eli.report(stopped_at(2))
+        1 => _ = ann.report(stopped_at(0))
+        2 => wait(15s)  // The interview closes, if its recordings are written.
+        else => {}
+      }
+    }
+
+    if each(false, true) {
+      power_loss()
+      start([])
+    }
+
+    expect consistently(3s, () => eli.report(stopped_at(2)) == [])
+    mend_with([0, 1])
+    expect becomes_true(3s, () => eli.report(stopped_at(2)) == [:receipt(0)])
+  })
+}
+
 // Puts back this copy of the sound file, as NOTES.md says to after a cut.
 fn mend_with(numbers: [Int]) {
   write_file(elder_sound, sound_of(numbers))
