@@ -28,8 +28,8 @@
 - Withdrawing takes the seat's key and the device's recording number. A device that has lost that
   number needs a new invitation, and can't withdraw from the old one.
 - If a sound file is cut short or removed, the relay leaves a note beside it, whose name ends in `.cut`.
-  Later speech is still saved, and can be withdrawn. But the track's end isn't saved, so there's no new
-  receipt or report and the interview stays open, until someone mends the file and removes the note.
+  Later speech is still saved, and can be withdrawn. But there's no new receipt or report, and an
+  unfinished interview stays open, until someone mends the file and removes the note.
   If that puts back withdrawn sound, it's erased again before the recordings are written.
 - If two copies of a frame differ, the first is kept.
 - At most 64 interviews are open at once. One closes when its recordings are written and nobody has

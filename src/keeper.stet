@@ -79,7 +79,7 @@ fn Keeper.save(self, seat: Seat) {
   is_cut = @sounds.detect_cut(seat, database.state().held_end(seat))
   @sounds.write(seat, batch.frames)
 
-  // What's said after a cut is still kept. The track's end isn't, so its device gets no receipt.
+  // What's said after a cut is still kept. The track's end isn't, which keeps the interview open.
   if is_cut and batch.head.has_stopped { fail @sounds.cut_error(seat) }
   numbers = batch.frames.map(frame => frame.number)
   database.change(rules.no_caller(), (state, _) => {
@@ -88,6 +88,21 @@ fn Keeper.save(self, seat: Seat) {
   })
 
   Relay.note_saved(seat, batch)
+}
+
+// A device forgets its frames once it has a receipt, so from a track's end on its file is watched.
+fn Keeper.check_sound(self, seat: Seat) {
+  claim before Relay.note_checked(noted_seat, is_whole) {
+    noted_seat == seat and if is_whole { SoundFiles.detect_cut(_, seat, _) returned false }
+  }
+
+  if database.state().head(seat)?.has_stopped != true { return }
+  is_cut = @sounds.detect_cut(seat, database.state().held_end(seat)) catch e {
+    Relay.note_checked(seat, false)
+    fail e
+  }
+
+  Relay.note_checked(seat, not is_cut)
 }
 
 // The marks are saved first, or a crash could leave an erased frame that counts as held.
@@ -135,6 +150,7 @@ fn Keeper.catch_up(self, id: InterviewId) {
     seat = Seat { interview: id, role }
     attempt(id, () => @erase(seat))
     attempt(id, () => @save(seat))
+    attempt(id, () => @check_sound(seat))
   }
 }
 

@@ -808,6 +808,17 @@ test "whenever a file is cut, and whatever comes next, its receipt waits until i
   })
 }
 
+test "a cut that can't be noted, because the disk is full, still holds back the receipt" {
+  with_relay(() => {
+    eli = whole_interview()
+    expect reported("is_complete") == "true"
+    write_file(elder_sound, sound_of([0]))
+    set_disk_fault(:full)
+    wait(2s)
+    expect eli.report(stopped_at(3)) == []
+  })
+}
+
 // Puts back this copy of the sound file, as NOTES.md says to after a cut.
 fn mend_with(numbers: [Int]) {
   write_file(elder_sound, sound_of(numbers))

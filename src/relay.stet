@@ -25,6 +25,7 @@ pub shared port Relay = OpenInterviews {
   next_requests,
   unsaved,
   note_saved,
+  note_checked,
   unerased,
   note_erased,
 }
@@ -284,6 +285,10 @@ pub fn OpenInterviews.unsaved(self, seat: Seat) -> Batch? { @speaker(seat).unsav
 
 pub fn OpenInterviews.note_saved(edit self, seat: Seat, batch: Batch) {
   @speaker(seat).note_saved(batch)
+}
+
+pub fn OpenInterviews.note_checked(edit self, seat: Seat, is_whole: Bool) {
+  @speaker(seat).note_checked(is_whole)
 }
 
 pub fn OpenInterviews.unerased(self, seat: Seat) -> (Head, List<Span>)? {

@@ -32,6 +32,7 @@ pub type Speaker {
   conditions: Conditions = Conditions {},
   recovery: Recovery = Recovery(),
   saved_head: Head? = none,
+  is_sound_whole: Bool = false,  // whether its file passed the keeper's latest check
   unsaved_frames: Map<FrameNumber, Sound> = Map(),
   unsaved_readings: Map<Int, Reading> = Map(),  // by window
   pub readonly unerased: List<Span> = [],       // withdrawn passages that may still be on disk
@@ -44,13 +45,14 @@ pub type Speaker {
   claim every method { (old @recording) is none or @recording == old @recording }
   // Nothing between two rounds adds to the budget for recovery.
   claim every method except [next_request] { identical(@recovery, old @recovery) }
-  // Only the keeper's word makes a frame count as saved, or as erased.
+  // Only the keeper's word makes a frame count as saved or as erased, or a file as whole.
   claim every method except [note_saved] {
     every number: FrameNumber {
       if @is_frame_saved(number) { (old self).is_frame_saved(number) }
     }
   }
   claim every method except [note_saved] { @saved_head == old @saved_head }
+  claim every method except [note_checked] { @is_sound_whole == old @is_sound_whole }
   claim every method except [note_erased] {
     every number: FrameNumber {
       if @is_frame_erased(number) { (old self).is_frame_erased(number) }
@@ -275,10 +277,11 @@ pub spec fn Speaker.is_all_on_disk(self) -> Bool {
   }
 }
 
-// The track's end is saved too, and just this many frames are missing, which the device no longer
-// has.
+// The track's end is saved too, its file is whole, and just this many frames are missing, which the
+// device no longer has.
 pub spec fn Speaker.deserves_receipt(self, missing: Int) -> Bool {
   @is_all_on_disk()
+    and @is_sound_whole
     and @saved_head is some(head)
     and head.has_stopped
     and head.count == @track.count
@@ -291,7 +294,14 @@ pub fn Speaker.receipt(self) -> FrameCount? {
   claim if result is some(missing) { (missing == 0) == @track.is_complete() }
   claim if result is some(missing) { @deserves_receipt(missing) }
 
-  if @track.is_settled() and @is_up_to_date() { @track.missing_count() } else { none }
+  is_safe = @track.is_settled() and @is_up_to_date() and @is_sound_whole
+  if is_safe { @track.missing_count() } else { none }
+}
+
+pub fn Speaker.note_checked(edit self, is_whole: Bool) {
+  claim @is_sound_whole == is_whole
+
+  @is_sound_whole = is_whole
 }
 
 // The frames stay here until `note_saved`, in case the save fails.
