@@ -76,6 +76,14 @@ fn Network.handle(self, sender: net.Peer, datagram: [u8]) {
       and now - probed_at <= 5s
   }
 
+  // Only such a report opens an interview, so a stranger can't take up the relay's places.
+  claim before keeper.open(id, now) {
+    last wire.read returned signed
+      and signed.from.seat.interview == id
+      and last Keyring.issued_at returned some(issued)
+      and now - issued <= 5s
+  }
+
   // One datagram gets at most one answer, so a frame isn't sent on twice.
   claim Udp.reply.calls.size <= 1
 

@@ -146,6 +146,9 @@ pub fn Recovery.next_request(
   // The answers and the conversation fit in the uplink together.
   claim (result.size * 243 + @credit - old @credit) * 25 <= spare
 
+  // Room that's too small for an answer carries over, or a narrow link would never be used.
+  claim @credit == (old @credit + spare / 25) % 243
+
   budget = @credit + spare_bytes(conditions.uplink, activity)
   @credit = budget % sound_cost
   @awaited.retain((_, deadline) => now < deadline)
