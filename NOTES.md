@@ -7,6 +7,22 @@
 - **Which sound format?** The spec names none. The relay has to decode the sound to line it up, so it
   takes G.711 µ-law at 8 kHz, which is telephone quality. An archive may want more.
 - **Does the link have to be private?** The spec doesn't say. Datagrams are signed but not encrypted.
+  So someone on the path can listen, and can divert a device's sound to themselves, despite rule 6.
+- **Should a withdrawal go ahead if the recordings can't be written again?** It does. So if a file in
+  data/sound has been lost or cleared away, withdrawing one second removes both speakers' finished
+  files, and nothing replaces them. The relay could instead silence the passage in those files.
+- **What should become of a damaged sound file that has no backup?** The interview gets no report, and
+  the lost frames aren't asked for. Removing the `.cut` note without mending the file gets a report that
+  says complete, with loud noise in the gap, and damage that keeps the size isn't noticed at all. With
+  checksums the relay could list such frames as missing, but then it could lose a frame that it held.
+- **May people keep their own files in a finished folder?** A withdrawal or a late frame removes all of
+  it, even a transcript. Sparing other files would leave withdrawn words in such a transcript.
+- **Can the relay's date be trusted across a restart?** It's taken to be. If it moves during an interview,
+  as on a machine with no clock battery, the voices are lined up badly. The report then has a larger
+  `uncertainty_ms`, or no `clock`. Measuring each run separately would change what's saved.
+- **Is a live frame late if the link held it up?** Not unless a newer one or a report overtook it. So a
+  link that stalls and then delivers in order has it all played, and the listener's device has to drop it.
+- **Should a device that has lost its recording number be able to withdraw?** It can't, even with its key.
 
 ## Rules that must always hold
 1. I never hear a recovered frame in the live conversation, nor any frame twice.
@@ -25,8 +41,7 @@
   then, the erasure waits for that to end.
 - A withdrawal that a crash interrupts before it's confirmed may be forgotten, and its frames asked for,
   until the device repeats it.
-- Withdrawing takes the seat's key and the device's recording number. A device that has lost that
-  number needs a new invitation, and can't withdraw from the old one.
+- A device that has lost its recording number needs a new invitation.
 - If a sound file is cut short or removed, the relay leaves a note beside it, whose name ends in `.cut`.
   Later speech is still saved, and can be withdrawn. But there's no new receipt or report, and an
   unfinished interview stays open, until someone mends the file and removes the note.
