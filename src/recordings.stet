@@ -72,7 +72,8 @@ pub fn Recordings.write(self, id: InterviewId, saved: State) {
     if @sounds.detect_cut(seat, saved.held_end(seat)) { fail @sounds.cut_error(seat) }
 
     // The file may have been mended from a copy that's older than a withdrawal.
-    withdrawn = saved.track(seat).passages(:withdrawn, frames.max_frames)
+    track = saved.track(seat)
+    withdrawn = track.passages(:withdrawn, track.marks.size)
     if not withdrawn.is_empty() { @sounds.erase(seat, withdrawn) }
   }
 
