@@ -396,6 +396,9 @@ fn Phone.withdraw(self, start: Int, end: Int) -> Bool {
   @send(:update(:withdraw(passage))).has(:erased(passage))
 }
 
+// Repeats a withdrawal until it's confirmed.
+fn Phone.erase(self, start: Int, end: Int) { expect becomes_true(3s, () => @withdraw(start, end)) }
+
 fn is_on_disk(number: Int) -> Bool { count_files_containing(device.words_of(number)[..8]) > 0 }
 
 test "a withdrawn passage is erased before it's confirmed, and is never asked for or kept again" {
@@ -1010,6 +1013,77 @@ test "the report's uncertainty covers the drift of a long outage" {
     })
 
     expect ms_between_claps() <= uncertainty
+  })
+}
+
+// ## Interviews of a hundred frames
+
+fn range(start: Int, end: Int) -> List<Int> { List.filled_by(end - start, index => start + index) }
+
+// The two devices send different sound for each frame.
+fn Phone.frame(self, number: Int) -> frames.Frame {
+  frames.Frame { ..spoken(number + if @device == historian { 1_000 } else { 0 }), number }
+}
+
+fn Phone.talk(self, numbers: [Int]) {
+  for number in numbers { _ = @send(:update(:live(@frame(number)))) }
+}
+
+fn Phone.answer(self, numbers: [Int]) {
+  for number in numbers { _ = @send(:update(:recovered(@frame(number)))) }
+}
+
+// A speaker's own file as it should be, with these frames silent.
+fn Phone.samples_without(self, silent: [Int]) -> List<u8> {
+  first = if @device == historian { 1_000 } else { 0 }
+  samples_of(range(0, 100)
+    .map(number => if silent.has(number) { none } else { some(first + number) }))
+}
+
+// Both devices make frames 0 to 99, and these of the elder's arrive and are saved. Their clocks are
+// read at different times, so together.wav has to move one of the tracks.
+fn hundred_frames(arriving: [Int] = range(0, 100)) -> (Phone, Phone) {
+  (ann, eli) = (join("ann", historian), join("eli", elder))
+  for (speaker, numbers) in [(ann, range(0, 100)), (eli, copy arriving)] {
+    speaker.talk(numbers)
+    _ = speaker.report(made(numbers[numbers.size - 1] + 1))
+  }
+
+  wait(2s)
+  (ann, eli)
+}
+
+fn stopped_with(oldest: Int) -> Status { Status { ..stopped_at(100), oldest } }
+
+fn finished_interview(arriving: [Int] = range(0, 100)) -> (Phone, Phone) {
+  (ann, eli) = hundred_frames(arriving)
+  for speaker in [ann, eli] { _ = speaker.report(stopped_with(100)) }
+
+  expect reported("historian.is_complete") == "true"
+  (ann, eli)
+}
+
+// The first and last frame of each passage in one of the report's lists.
+fn passages(path: Str) -> List<(Int, Int)> {
+  json.decode<List<ListedPassage>>(reported(path)).map(part => (part.first_frame, part.last_frame))
+}
+
+test "the owner's own file outlasts a late frame and a withdrawal" {
+  with_relay(() => {
+    (ann, eli) = finished_interview(range(0, 7) + range(8, 100))
+    expect passages("elder.missing") == [(7, 7)]
+    write_file("{recordings}/consent.txt", "I agree")
+    var together = samples_in("together")
+    for withdrawn in [range(0, 0), range(10, 20)] {
+      if withdrawn.is_empty() { eli.answer([7]) } else { eli.erase(10, 20) }
+      wait(2s)
+      expect read_file("{recordings}/consent.txt") == "I agree"
+      expect reported("is_complete") == "true"
+      expect passages("elder.withdrawn") == if withdrawn.is_empty() { [] } else { [(10, 19)] }
+      expect samples_in("elder") == eli.samples_without(withdrawn)
+      expect samples_in("historian") == ann.samples_without([])
+      expect replace(edit together, samples_in("together")) != samples_in("together")
+    }
   })
 }
 
