@@ -172,6 +172,9 @@ fn Keeper.attend(self, id: InterviewId) {
 
 // Attends to each interview that's opened, until it's canceled.
 pub fn Keeper.run(self) {
+  // The owner may keep files of their own in any folder.
+  claim never uses io.remove_tree
+
   tasks.workers<InterviewId>(
     max_tasks: tasks.unlimited,
     () => interview_opened.wait_for_item(() => Relay.next_unattended()),

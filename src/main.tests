@@ -686,6 +686,17 @@ test "a passage that's withdrawn while the recordings are being written isn't le
   })
 }
 
+test "a file that a crash left half written is gone before a withdrawal is confirmed" {
+  with_relay(() => {
+    eli = join("eli", elder)
+    eli.say([0, 1])
+    name = each("elder.wav", "together.wav")
+    write_file("{recordings}/.{name}.df7784049e4f422b-2.saving~", device.words_of(1))
+    eli.erase(1, 2)
+    expect not is_on_disk(1)
+  })
+}
+
 test "a withdrawal removes the finished files even when it isn't time to write them again" {
   with_relay(() => {
     eli = join("eli", elder)
@@ -1103,6 +1114,17 @@ type Step =
   | restart
   | vanish
   | restore_sound(Role)
+  | add_own_file(OwnFile)
+
+// The owner's own files, some of which are named much as the relay's are.
+table OwnFile | path: Str {
+  transcript  | "transcript.txt"
+  edited      | "elder (edited).wav"
+  copied      | "report.json.bak"
+  being_read  | ".report.json.swp"
+  being_saved | ".notes.txt.df7784049e4f422b.saving~"
+  in_a_folder | "scans/elder.wav"
+}
 
 type Steps = List<Step> where it.size <= 20
 
@@ -1175,6 +1197,7 @@ fn check_against_list(steps: [Step]) {
         wait(2s)
         restore_sound(role, backups[Int(role)])
       }
+      :add_own_file(file) => write_file("{recordings}/{file.path}", file.name)
     }
 
     for role, track in fates {
@@ -1201,10 +1224,18 @@ fn check_against_list(steps: [Step]) {
   for word in 0..steps.size {
     expect is_on_disk(word) == fates.any(track => track.has(:kept(word)))
   }
+
+  for step in steps {
+    if step is :add_own_file(file) { expect read_file("{recordings}/{file.path}") == file.name }
+  }
 }
 
 test "the receipts, the report and the files agree with a plain list" (steps: Steps) {
   with_relay(() => check_against_list(steps))
+}
+
+test "a file of the owner's is left alone, whatever its name" {
+  with_relay(() => check_against_list([:add_own_file(each(OwnFile.all)), :withdraw(:elder, 0, 0)]))
 }
 
 test "the first copy of a frame is the one that's kept, even across a restart" {
