@@ -15,8 +15,6 @@
   the lost frames aren't asked for. Removing the `.cut` note without mending the file gets a report that
   says complete, with loud noise in the gap, and damage that keeps the size isn't noticed at all. With
   checksums the relay could list such frames as missing, but then it could lose a frame that it held.
-- **May people keep their own files in a finished folder?** A withdrawal or a late frame removes all of
-  it, even a transcript. Sparing other files would leave withdrawn words in such a transcript.
 - **Can the relay's date be trusted across a restart?** It's taken to be. If it moves during an interview,
   as on a machine with no clock battery, the voices are lined up badly. The report then has a larger
   `uncertainty_ms`, or no `clock`. Measuring each run separately would change what's saved.
@@ -37,7 +35,7 @@
 ## Other rules
 - The recordings are written once each device has given all it can, has been silent for 5 minutes, or
   never joined. An interview is never sealed: a late frame or withdrawal has them written again.
-- A withdrawal removes the finished folder before it's confirmed. If the folder is being written just
+- A withdrawal removes the finished files before it's confirmed. If they're being written just
   then, the erasure waits for that to end.
 - A withdrawal that a crash interrupts before it's confirmed may be forgotten, and its frames asked for,
   until the device repeats it.

@@ -2,6 +2,7 @@
 // so they can be made again when a late frame or a late withdrawal arrives.
 import cores
 import error
+import file_trees
 import io
 import json
 import tasks
@@ -16,6 +17,8 @@ import ./frames
 
 // Other tasks get a turn between pieces.
 const piece_size = frames.sample_rate
+
+const own_names: List<Text> = ["report.json", "together.wav", "historian.wav", "elder.wav"]
 
 pub data Recordings { folder: Path, sounds: SoundFiles }
 
@@ -51,13 +54,23 @@ fn Recordings.write_wav(self, id: InterviewId, name: Str, sides: [Side]) {
   })
 }
 
-// This also removes any part of a file that a crash left behind.
-pub fn Recordings.remove(self, id: InterviewId) {
-  claim before io.remove_tree(_) { io.remove returned _ }
+// Whether this is what a crash leaves while one of the relay's own files is being saved.
+fn is_half_written(name: Str) -> Bool {
+  file_trees.is_unfinished(name) and own_names.any(own => name.starts_with(".{own}."))
+}
 
+// Removes the relay's own files, whole or half written. Anything else in the folder is the owner's.
+pub fn Recordings.remove(self, id: InterviewId) {
+  // The report goes first.
+  claim before io.list_names(_) { io.remove returned _ }
+
+  folder = @folder_of(id)
   cores.without_blocking(() => {
-    io.remove("{@folder_of(id)}/report.json")
-    io.remove_tree(@folder_of(id))
+    io.remove("{folder}/report.json")
+    names = io.list_names(folder) catch io.Error { reason: :missing, .. } { return }
+    for name in names {
+      if own_names.has(name) or is_half_written(name) { io.remove("{folder}/{name}") }
+    }
   })
 }
 
