@@ -1,7 +1,7 @@
 // These tests run the real main on a simulated network, disk and clock.
 import json
 import server/scenarios {
-  DiskFault, becomes_true, checkpoint, consistently, count_files_containing,
+  Checkpoint, DiskFault, becomes_true, checkpoint, consistently, count_files_containing,
   count_writes_containing, move_clock, power_loss, read_file, read_file_bytes, remove_file,
   run_command, send_sigterm, set_disk_fault, start, stored_rows, udp_connect_to, wait, write_bytes,
   write_file,
@@ -1095,6 +1095,102 @@ test "the owner's own file outlasts a late frame and a withdrawal" {
       expect samples_in("historian") == ann.samples_without([])
       expect replace(edit together, samples_in("together")) != samples_in("together")
     }
+  })
+}
+
+// Overwrites these frames of the elder's sound file with zero bytes, and keeps its size.
+fn zero(start: Int, end: Int) {
+  var bytes = read_file_bytes(elder_sound) else panic("there's a file to damage")
+  for at in 160 * start..160 * end { bytes[at] = 0 }
+
+  write_file(elder_sound, bytes)
+}
+
+// Stops, and answers the requests that follow. Returns what was asked for, and the receipt's count.
+fn Phone.stop_and_answer(self, oldest: Int) -> (List<Int>, Int) {
+  var asked = List<Int>()
+  for _ in 0..20 {
+    var replies = @report(with_room(stopped_with(oldest)))
+    wait(300ms)
+    replies.append(@receive())
+    for reply in replies {
+      if reply is :receipt(missing) { return (asked.sorted(), missing) }
+      if reply is :resend(numbers) {
+        for number in numbers { asked.push_unique(number) }
+        @answer(numbers.map(number => Int(number)))
+      }
+    }
+  }
+
+  panic("there was no receipt")
+}
+
+fn times_logged(since: Checkpoint, file: Str) -> Int {
+  since.log_lines().count(line => line.contains(file))
+}
+
+test "frames that are zeroed are asked for again, and aren't played" {
+  with_relay(() => {
+    (ann, eli) = hundred_frames()
+    _ = ann.receive()
+    since = checkpoint()
+    zero(20, 30)
+    expect eli.stop_and_answer(0) == (range(20, 30), 0)
+    expect ann.receive() == []
+    _ = ann.report(stopped_with(0))
+    expect reported("is_complete") == "true" and samples_in("elder") == eli.samples_without([])
+    wait(1m)
+    expect times_logged(since, elder_sound) == 1
+  })
+}
+
+test "zeroed frames that the device has forgotten are missing" {
+  with_relay(() => {
+    (ann, eli) = hundred_frames()
+    zero(20, 30)
+    expect eli.stop_and_answer(25) == (range(25, 30), 5)
+    _ = ann.report(stopped_with(0))
+    expect passages("elder.missing") == [(20, 24)]
+    expect samples_in("elder") == eli.samples_without(range(20, 25))
+    expect reported("elder.is_complete") == "false" and reported("is_complete") == "false"
+    expect reported("historian.is_complete") == "true"
+  })
+}
+
+// Whether no interview is open, so that 64 others fit.
+fn are_all_closed() -> Bool {
+  devices = List.filled_by(64, index => Device {
+    ..elder,
+    seat: Seat { interview: u64(index), role: :elder },
+  })
+
+  devices.all(other => phone("other{other.seat.interview}", other).report(made(0)) == [])
+}
+
+test "an interview whose sound file is cut finishes with nobody's help" {
+  with_relay(() => {
+    (ann, eli) = hundred_frames(range(0, 50))
+    since = checkpoint()
+    write_file(elder_sound, sound_of(range(0, 20)))
+    eli.talk(range(50, 100))
+    expect eli.stop_and_answer(100) == ([], 30)
+    _ = ann.report(stopped_with(100))
+    expect passages("elder.missing") == [(20, 49)]
+    expect samples_in("elder") == eli.samples_without(range(20, 50))
+    wait(12s)
+    expect times_logged(since, elder_sound) == 1 and are_all_closed()
+  })
+}
+
+test "withdrawn frames stay withdrawn when they're zeroed" {
+  with_relay(() => {
+    (ann, eli) = hundred_frames()
+    eli.erase(22, 25)
+    zero(20, 30)
+    expect eli.stop_and_answer(0) == ([20, 21, 25, 26, 27, 28, 29], 0)
+    _ = ann.report(stopped_with(0))
+    expect reported("is_complete") == "true" and passages("elder.withdrawn") == [(22, 24)]
+    expect samples_in("elder") == eli.samples_without([22, 23, 24])
   })
 }
 
