@@ -1045,9 +1045,9 @@ fn Phone.answer(self, numbers: [Int]) {
 }
 
 // A speaker's own file as it should be, with these frames silent.
-fn Phone.samples_without(self, silent: [Int]) -> List<u8> {
+fn Phone.samples_without(self, silent: [Int], count: Int = 100) -> List<u8> {
   first = if @device == historian { 1_000 } else { 0 }
-  samples_of(range(0, 100)
+  samples_of(range(0, count)
     .map(number => if silent.has(number) { none } else { some(first + number) }))
 }
 
@@ -1107,10 +1107,10 @@ fn zero(start: Int, end: Int) {
 }
 
 // Stops, and answers the requests that follow. Returns what was asked for, and the receipt's count.
-fn Phone.stop_and_answer(self, oldest: Int) -> (List<Int>, Int) {
+fn Phone.stop_and_answer(self, oldest: Int, count: Int = 100) -> (List<Int>, Int) {
   var asked = List<Int>()
   for _ in 0..20 {
-    var replies = @report(with_room(stopped_with(oldest)))
+    var replies = @report(with_room(Status { ..stopped_at(count), oldest }))
     wait(300ms)
     replies.append(@receive())
     for reply in replies {
@@ -1344,4 +1344,109 @@ test "the first copy of a frame is the one that's kept, even across a restart" {
     :say(:elder, 1),
     :send_again(:historian, 0),
   ]))
+}
+
+// ## Damage of any kind
+
+type Offset = Int where 0 <= it < 160
+
+// Each is done at a place in a file.
+type Harm = flip_a_bit | zero_a_frame | silence_a_frame | cut | remove
+
+type Mishap =
+  | harm(Role, Harm, Position, Offset)
+  | withdraw(Role, Position)
+  | send_last_frame(Role)
+  | crash
+
+type Mishaps = List<Mishap> where it.size <= 8
+
+type Oldest = Int where 0 <= it <= track_length
+
+fn Phone.sound_file(self) -> Text { "data/sound/0000000000000abc-{@device.seat.role.name}.ulaw" }
+
+fn do_harm(path: Str, harm: Harm, at: Int, frame_size: Int) {
+  var bytes = read_file_bytes(path) else return
+  frame = range(min(at, bytes.size), min(at + frame_size, bytes.size))
+  match harm {
+    :flip_a_bit => if at < bytes.size { bytes[at] ^= 0x20 }
+    :zero_a_frame => for index in frame { bytes[index] = 0 }
+    :silence_a_frame => for index in frame { bytes[index] = 0xff }
+    :cut => bytes.truncate(at)
+    :remove => return remove_file(path)
+  }
+
+  write_file(path, bytes)
+}
+
+// Whether the frame is on disk just as it was sent. This goes by the bytes, and not by the relay.
+fn Phone.is_intact(self, number: Int) -> Bool {
+  :samples(sent) = @frame(number).sound else panic("every frame is spoken")
+  read_file_bytes(@sound_file())?.slice(160 * number, 160 * number + 160) == sent[..]
+}
+
+// A device should be asked for just the frames that aren't intact and that it still has. The rest
+// of those should be counted, listed and silent, and every other frame should be as it was sent.
+fn finish_and_check(phones: [Phone], withdrawn: [List<Int>], oldest: Int) {
+  numbers = range(0, track_length)
+  gone = List.filled_by(2, index => {
+    numbers.filter(
+      number => not withdrawn[index].has(number) and not phones[index].is_intact(number)
+    )
+  })
+
+  missing = gone.map(track => track.filter(number => number < oldest))
+  for index, speaker in phones {
+    wanted = gone[index].filter(number => number >= oldest)
+    expect speaker.stop_and_answer(oldest, track_length) == (wanted, missing[index].size)
+  }
+
+  wait(2s)
+  for index, speaker in phones {
+    name = speaker.device.seat.role.name
+    expect reported("{name}.is_complete") == "{missing[index].is_empty()}"
+    expect listed("{name}.missing") == numbers.map(number => missing[index].has(number))
+    expect listed("{name}.withdrawn") == numbers.map(number => withdrawn[index].has(number))
+    expect samples_in(name)
+      == speaker.samples_without(missing[index] + withdrawn[index], track_length)
+  }
+}
+
+fn check_mishaps(mishaps: [Mishap], oldest: Int) {
+  phones = [join("ann", historian), join("eli", elder)]
+  for speaker in phones { speaker.talk(range(0, track_length - 1)) }
+
+  var withdrawn = List.filled(2, List<Int>())
+  for mishap in mishaps {
+    wait(2s)
+    for speaker in phones { _ = speaker.report(made(0)) }
+
+    match mishap {
+      :harm(role, harm, number, offset) =>
+        do_harm(phones[Int(role)].sound_file(), harm, 160 * number + offset, 160)
+      :withdraw(role, number) => {
+        phones[Int(role)].erase(number, number + 1)
+        withdrawn[Int(role)].push(number)
+      }
+      :send_last_frame(role) => phones[Int(role)].answer([track_length - 1])
+      :crash => {
+        power_loss()
+        start([])
+      }
+    }
+  }
+
+  wait(2s)
+  finish_and_check(phones, withdrawn, oldest)
+}
+
+test "whatever the damage, just the frames that it spoiled are lost" (
+  mishaps: Mishaps,
+  oldest: Oldest,
+) {
+  with_relay(() => check_mishaps(mishaps, oldest))
+}
+
+test "each kind of damage costs just the frames that it touches" {
+  with_relay(() => check_mishaps([:harm(:elder, each(Harm.all), 1, each(0, 159))], 2))
 }
