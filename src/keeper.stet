@@ -81,9 +81,8 @@ fn Keeper.save(self, seat: Seat) {
 
   // What's said after a cut is still kept. The track's end isn't, which keeps the interview open.
   if is_cut and batch.head.has_stopped { fail @sounds.cut_error(seat) }
-  numbers = batch.frames.map(frame => frame.number)
   database.change(rules.no_caller(), (state, _) => {
-    state.hold(seat, batch.head, numbers)
+    state.hold(seat, batch.head, batch.frames)
     state.add_readings(seat, batch.readings)
   })
 

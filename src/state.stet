@@ -2,8 +2,9 @@
 // marked as held here only once its sound is on disk.
 import server/saved_state
 import server/store
+import ./checksums { Checksum }
 import ./clocks { Reading }
-import ./frames { FrameCount, FrameNumber, Span }
+import ./frames { Frame, FrameCount, FrameNumber, Span }
 import ./seats { InterviewId, RecordingId, Seat }
 import ./track { Mark, Track }
 
@@ -13,7 +14,22 @@ const page_frames = 500
 pub data Head { recording: RecordingId, count: FrameCount, has_stopped: Bool }
 
 // Marks are saved in pages, so that a save writes little however long the interview is.
-data Page { marks: List<Mark> } where marks.size == page_frames
+// One from an earlier version has no checksums.
+data Page { marks: List<Mark>, checksums: List<Checksum> = [] } where marks.size == page_frames
+
+// The mark and the checksum of each frame of a track, or of a page of it.
+pub data Ledger { marks: List<Mark> = [], checksums: List<Checksum> = [] }
+
+fn Ledger.grow_to(edit self, size: Int) {
+  @marks.grow_to(size, :missing)
+  @checksums.grow_to(size, checksums.unknown)
+}
+
+fn Ledger.add(edit self, page: Page) {
+  @marks.extend(page.marks)
+  @checksums.extend(page.checksums)
+  @grow_to(@marks.size)
+}
 
 // An interview has this row while there may be more to do to its files.
 data Unfinished {}
@@ -70,6 +86,16 @@ pub fn State.track(self, seat: Seat) -> Track {
   Track.restore(marks, head.count, head.has_stopped)
 }
 
+pub fn State.ledger(self, seat: Seat) -> Ledger {
+  var ledger = Ledger {}
+  for row in @pages.all().under(key_of(seat)) {
+    ledger.grow_to(row.key().2 * page_frames)
+    ledger.add(row.value())
+  }
+
+  ledger
+}
+
 // The number after that of the last held frame, or 0 if none is held.
 pub fn State.held_end(self, seat: Seat) -> FrameCount {
   for row in @pages.all().under(key_of(seat)).reversed() {
@@ -94,21 +120,26 @@ fn State.begin_change(edit self, seat: Seat, head: Head) {
   if not @is_unfinished(seat.interview) { @unfinished.put(seat.interview, Unfinished {}) }
 }
 
-fn State.edit_page(edit self, seat: Seat, position: Int, change: fn(edit [Mark])) {
+fn State.edit_page(edit self, seat: Seat, position: Int, change: fn(edit Ledger)) {
   key: PartKey = (seat.interview, seat.role.code, position)
-  var marks = @pages.get(key)?.marks else List.filled(page_frames, Mark.missing)
-  change(edit marks)
-  @pages.put(key, Page { marks })
+  var ledger = Ledger {}
+  if @pages.get(key) is some(page) { ledger.add(page) }
+  ledger.grow_to(page_frames)
+  change(edit ledger)
+  @pages.put(key, Page { marks: ledger.marks, checksums: ledger.checksums })
 }
 
 // Notes that the sound of these frames is on disk.
-pub fn State.hold(edit self, seat: Seat, head: Head, numbers: [FrameNumber]) {
+pub fn State.hold(edit self, seat: Seat, head: Head, batch: [Frame]) {
   @begin_change(seat, head)
-  for group in numbers.chunks_by(number => number / page_frames) {
+  for group in batch.chunks_by(frame => frame.number / page_frames) {
     @edit_page(
       seat,
-      group[0] / page_frames,
-      marks => for number in group { marks[number % page_frames] = :held },
+      group[0].number / page_frames,
+      page => for frame in group {
+        page.marks[frame.number % page_frames] = :held
+        page.checksums[frame.number % page_frames] = checksums.of_sound(frame.sound)
+      },
     )
   }
 }
@@ -122,8 +153,10 @@ pub fn State.withdraw(edit self, seat: Seat, head: Head, passages: [Span]) {
       @edit_page(
         seat,
         position,
-        marks => for index in 0..page_frames {
-          if passage.has(position * page_frames + index) { marks[index] = :withdrawn }
+        page => for index in 0..page_frames {
+          if not passage.has(position * page_frames + index) { continue }
+          page.marks[index] = :withdrawn
+          page.checksums[index] = checksums.unknown
         },
       )
     }

@@ -1,22 +1,35 @@
-import ./device { elder, historian }
+import ./device { elder, historian, spoken }
 
 const running = Head { recording: 22, count: 2_000, has_stopped: false }
 const ended = Head { ..running, has_stopped: true }
 
+fn said(numbers: [Int]) -> List<Frame> { numbers.map(number => spoken(number)) }
+
 test "a track reads back as it was saved, across pages and the gaps between them" {
   var state = State {}
-  state.hold(elder.seat, running, [0, 499, 500])
-  state.hold(elder.seat, running, [1, 1_700])
+  state.hold(elder.seat, running, said([0, 499, 500]))
+  state.hold(elder.seat, running, said([1, 1_700]))
   track = state.track(elder.seat)
   held = List.filled_by(3_000, number => number).filter(number => track.mark(number) is :held)
   expect held == [0, 1, 499, 500, 1_700] and track.count == 2_000
   expect state.track(historian.seat) == Track()
 }
 
+test "a frame has its checksum until it's withdrawn, even beside frames from an earlier version" {
+  var state = State {}
+  state.pages.put((elder.seat.interview, elder.seat.role.code, 0), page_of(:held))
+  state.hold(elder.seat, running, said([1_000, 1_001]))
+  state.withdraw(elder.seat, running, [Span { start: 1_001, end: 1_002 }])
+  var expected = List.filled(1_500, checksums.unknown)
+  expected[1_000] = checksums.of_sound(spoken(1_000).sound)
+  expect state.ledger(elder.seat)
+    == Ledger { marks: state.track(elder.seat).marks, checksums: expected }
+}
+
 test "the held frames end at the last one, whatever is withdrawn after it" {
   var state = State {}
   last = each(0, 499, 500)
-  state.hold(elder.seat, running, [last, 700])
+  state.hold(elder.seat, running, said([last, 700]))
   state.withdraw(elder.seat, running, [Span { start: last + 1, end: 1_800 }])
   expect state.held_end(elder.seat) == last + 1 and state.held_end(historian.seat) == 0
 }
@@ -33,7 +46,7 @@ test "a saved mark only moves from missing to held to withdrawn" {
 // Frame 0 is held and frame 1 is withdrawn, in a track that has ended.
 fn is_refused(change: fn(edit State)) -> Bool {
   var before = State {}
-  before.hold(elder.seat, ended, [0])
+  before.hold(elder.seat, ended, said([0]))
   before.withdraw(elder.seat, ended, [Span { start: 1, end: 2 }])
   var after = copy before, tx = saved_state.fake_tx("", Moment.epoch())
   change(edit after)
@@ -42,18 +55,18 @@ fn is_refused(change: fn(edit State)) -> Bool {
 }
 
 test "a save is refused if it brings back a withdrawn frame, loses a held one or moves the end" {
-  expect is_refused(state => state.hold(elder.seat, ended, [1]))
-  expect is_refused(state => state.edit_page(elder.seat, 0, marks => marks[0] = :missing))
+  expect is_refused(state => state.hold(elder.seat, ended, said([1])))
+  expect is_refused(state => state.edit_page(elder.seat, 0, page => page.marks[0] = :missing))
   expect is_refused(state => state.hold(elder.seat, Head { ..ended, count: 1 }, []))
   expect is_refused(state => state.hold(elder.seat, running, []))
-  expect not is_refused(state => state.hold(elder.seat, ended, [2]))
+  expect not is_refused(state => state.hold(elder.seat, ended, said([2])))
   expect not is_refused(state => state.withdraw(elder.seat, ended, [Span { start: 0, end: 9 }]))
 }
 
 test "a withdrawal covers just its passage, across pages" {
   var state = State {}
   passage = Span { start: each(0, 499, 500), end: each(501, 1_000, 1_001) }
-  state.hold(elder.seat, running, [499, 1_000])
+  state.hold(elder.seat, running, said([499, 1_000]))
   state.withdraw(elder.seat, running, [passage])
   expect state.track(elder.seat).passages(:withdrawn, 2_000) == [passage]
 }

@@ -2,6 +2,7 @@
 import ./frames { sample_rate }
 
 const header_size = 44
+pub const sample_size = 2
 
 pub fn from_mu_law(code: u8) -> i16 {
   bits = Int(~code)
@@ -9,9 +10,21 @@ pub fn from_mu_law(code: u8) -> i16 {
   i16(if bits >= 0x80 { -magnitude } else { magnitude })
 }
 
+// Returns the samples as a WAV has them.
+pub fn decode(codes: [u8]) -> List<u8> {
+  var bytes = List.filled(codes.size * sample_size, u8(0))
+  for index, code in codes {
+    sample = u16.wrap(from_mu_law(code))
+    bytes[sample_size * index] = u8.wrap(sample)
+    bytes[sample_size * index + 1] = u8(sample >> 8)
+  }
+
+  bytes
+}
+
 // `length` is the number of samples in each channel.
 pub fn header(channels: Int, length: Int) -> List<u8> {
-  block_size = 2 * channels
+  block_size = sample_size * channels
   var bytes = concat(["RIFF"])
   bytes.put_le32(u32(header_size - 8 + block_size * length))
   bytes.extend("WAVEfmt ")

@@ -13,6 +13,7 @@ test from_mu_law {
 expect codec.hex(header(2, 3))
   == "524946463000000057415645666d74201000000001000200401f0000007d000004001000646174610c000000"
 
+expect decode([0xfe, 0x00]) == interleave([[8, -32_124]])
 expect interleave([[1, 2], [-1, 256]]) == [1, 0, 0xff, 0xff, 2, 0, 0, 1]
 
 test "two of the longest tracks, end to end, fit in a file" {
