@@ -60,6 +60,7 @@ pub type OpenInterviews {
     every seat: Seat {
       if @is_open(seat.interview) and (old self).is_open(seat.interview) {
         @speaker(seat).track.follows((old self).speaker(seat).track)
+          and @speaker(seat).track.keeps_frames_of((old self).speaker(seat).track)
       }
     }
   }

@@ -40,7 +40,9 @@ pub type Speaker {
   claim if @track.has_stopped { @recording is not none }
   // Withdrawn sound is never waiting to be written.
   claim every number, _ in @unsaved_frames { @track.mark(number) is :held }
-  claim every method { @track.follows(old @track) }
+  claim every method {
+    @track.follows(old @track) and @track.keeps_frames_of(old @track)
+  }
   // A seat stays with the first recording that joins it.
   claim every method { (old @recording) is none or @recording == old @recording }
   // Nothing between two rounds adds to the budget for recovery.

@@ -6,19 +6,28 @@ import ./checksums { Checksum }
 import ./clocks { Reading }
 import ./frames { Frame, FrameCount, FrameNumber, Span }
 import ./seats { InterviewId, RecordingId, Seat }
-import ./track { Mark, Track }
+import ./track { Finding, Mark, Track }
 
 const page_frames = 500
 
 // All that's saved of a track, apart from its marks.
 pub data Head { recording: RecordingId, count: FrameCount, has_stopped: Bool }
 
+// A lost frame was held until its sound was damaged. It counts as missing, but its checksum is
+// kept, so that its sound is known again if a backup is put back.
+pub table SavedMark | mark: Mark {
+  missing           | :missing
+  held              | :held
+  withdrawn         | :withdrawn
+  lost              | :missing
+}
+
 // Marks are saved in pages, so that a save writes little however long the interview is.
 // One from an earlier version has no checksums.
-data Page { marks: List<Mark>, checksums: List<Checksum> = [] } where marks.size == page_frames
+data Page { marks: List<SavedMark>, checksums: List<Checksum> = [] } where marks.size == page_frames
 
 // The mark and the checksum of each frame of a track, or of a page of it.
-pub data Ledger { marks: List<Mark> = [], checksums: List<Checksum> = [] }
+pub data Ledger { marks: List<SavedMark> = [], checksums: List<Checksum> = [] }
 
 fn Ledger.grow_to(edit self, size: Int) {
   @marks.grow_to(size, :missing)
@@ -50,21 +59,24 @@ pub State is store.Tables
 
 pub const database = saved_state.Database<State>.new()
 
-// Whether a change has left every held frame held or withdrawn, and every withdrawn one withdrawn.
+table may_become(before: SavedMark, after: SavedMark) -> Bool {
+  _              | :withdrawn     => true
+  :missing       | :missing       => true
+  :missing       | :held          => true
+  :held or :lost | :held or :lost => true
+  _              | _              => false
+}
+
 fn keeps_marks(before: Page?, after: Page?) -> Bool {
   earlier = before else return true
   later = after else return false
-  every index in 0..page_frames {
-    earlier.marks[index] is :missing
-      or later.marks[index] is :withdrawn
-      or later.marks[index] == earlier.marks[index]
-  }
+  every index in 0..page_frames { may_become(earlier.marks[index], later.marks[index]) }
 }
 
 pub State is saved_state.Stored {
   fn rules(before: State, after: State, edit tx: saved_state.Tx) {
     marks_are_kept = after.pages.all_changes(before.pages, (_, was, now) => keeps_marks(was, now))
-    tx.guard_rule("a withdrawal is final, and is the only way to lose a frame", marks_are_kept)
+    tx.guard_rule("a withdrawal is final, and no saved frame is forgotten", marks_are_kept)
 
     ends_are_kept = after.heads.all_old_rows(before.heads, head => not head.has_stopped)
     tx.guard_rule("a track's final count never changes", ends_are_kept)
@@ -80,7 +92,7 @@ pub fn State.track(self, seat: Seat) -> Track {
   var marks = List<Mark>()
   for row in @pages.all().under(key_of(seat)) {
     marks.grow_to(row.key().2 * page_frames, :missing)
-    marks.extend(row.value().marks)
+    marks.append(row.value().marks.map(saved => saved.mark))
   }
 
   Track.restore(marks, head.count, head.has_stopped)
@@ -115,9 +127,13 @@ pub fn State.is_unfinished(self, id: InterviewId) -> Bool { @unfinished.has(id) 
 
 pub fn State.unfinished_interviews(self) -> List<InterviewId> { @unfinished.all().keys() }
 
+fn State.reopen(edit self, id: InterviewId) {
+  if not @is_unfinished(id) { @unfinished.put(id, Unfinished {}) }
+}
+
 fn State.begin_change(edit self, seat: Seat, head: Head) {
   if @head(seat) != head { @heads.put(key_of(seat), head) }
-  if not @is_unfinished(seat.interview) { @unfinished.put(seat.interview, Unfinished {}) }
+  @reopen(seat.interview)
 }
 
 fn State.edit_page(edit self, seat: Seat, position: Int, change: fn(edit Ledger)) {
@@ -160,6 +176,26 @@ pub fn State.withdraw(edit self, seat: Seat, head: Head, passages: [Span]) {
         },
       )
     }
+  }
+}
+
+table after_check(mark: SavedMark, finding: Finding) -> SavedMark {
+  :held | :gone   => :lost
+  :lost | :intact => :held
+  _     | _       => mark
+}
+
+// Marks the frames whose sound has gone as lost, and those whose sound is back as held.
+pub fn State.note_findings(edit self, seat: Seat, findings: [Finding]) {
+  for key in @pages.all().under(key_of(seat)).keys() {
+    before = @pages.get(key)?.marks else panic("it was just listed")
+    after = List.filled_by(page_frames, index => {
+      after_check(before[index], findings.get(key.2 * page_frames + index) else :not_saved)
+    })
+
+    if after == before { continue }
+    @edit_page(seat, key.2, page => page.marks = after)
+    @reopen(seat.interview)
   }
 }
 

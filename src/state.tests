@@ -22,8 +22,7 @@ test "a frame has its checksum until it's withdrawn, even beside frames from an 
   state.withdraw(elder.seat, running, [Span { start: 1_001, end: 1_002 }])
   var expected = List.filled(1_500, checksums.unknown)
   expected[1_000] = checksums.of_sound(spoken(1_000).sound)
-  expect state.ledger(elder.seat)
-    == Ledger { marks: state.track(elder.seat).marks, checksums: expected }
+  expect state.ledger(elder.seat).checksums == expected
 }
 
 test "the held frames end at the last one, whatever is withdrawn after it" {
@@ -34,12 +33,30 @@ test "the held frames end at the last one, whatever is withdrawn after it" {
   expect state.held_end(elder.seat) == last + 1 and state.held_end(historian.seat) == 0
 }
 
-fn page_of(mark: Mark) -> Page { Page { marks: List.filled(page_frames, mark) } }
+test "a check loses and finds only frames that were saved, and reopens the interview if it does" {
+  var state = State {}
+  state.hold(elder.seat, ended, said([0, 1, 1_000]))
+  state.withdraw(elder.seat, ended, [Span { start: 1, end: 2 }])
+  saved = state.ledger(elder.seat)
+  state.finish(elder.seat.interview)
+  state.note_findings(elder.seat, List.filled(1_500, Finding.intact))
+  expect state.ledger(elder.seat) == saved and not state.is_unfinished(elder.seat.interview)
 
-test "a saved mark only moves from missing to held to withdrawn" {
-  before = each(Mark.all)
-  after = each(Mark.all)
-  expect keeps_marks(page_of(before), page_of(after)) == (Int(before) <= Int(after))
+  state.note_findings(elder.seat, List.filled(1_500, Finding.gone))
+  expect state.track(elder.seat).missing_count() == 1_999
+  expect state.is_unfinished(elder.seat.interview)
+  state.note_findings(elder.seat, List.filled(1_500, Finding.intact))
+  expect state.ledger(elder.seat) == saved
+}
+
+fn page_of(mark: SavedMark) -> Page { Page { marks: List.filled(page_frames, mark) } }
+
+test "a saved mark only moves from missing to held to withdrawn, or between held and lost" {
+  before = each(SavedMark.all)
+  after = each(SavedMark.all)
+  steps: List<(SavedMark, SavedMark)> = [(:missing, :held), (:held, :lost), (:lost, :held)]
+  expect keeps_marks(page_of(before), page_of(after))
+    == (after == before or after is :withdrawn or steps.has((before, after)))
   expect not keeps_marks(page_of(before), none)
 }
 
@@ -54,7 +71,7 @@ fn is_refused(change: fn(edit State)) -> Bool {
   tx.broken_rule is not none
 }
 
-test "a save is refused if it brings back a withdrawn frame, loses a held one or moves the end" {
+test "a save is refused if it brings back a withdrawn frame, forgets a held one or moves the end" {
   expect is_refused(state => state.hold(elder.seat, ended, said([1])))
   expect is_refused(state => state.edit_page(elder.seat, 0, page => page.marks[0] = :missing))
   expect is_refused(state => state.hold(elder.seat, Head { ..ended, count: 1 }, []))

@@ -10,6 +10,9 @@ const live_window = 4
 
 pub type Mark = missing | held | withdrawn
 
+// What a check of the disk found of a frame's sound.
+pub type Finding = not_saved | intact | gone
+
 pub type Track {
   pub readonly marks: List<Mark> = [],     // by frame number; any frame past the end is missing
   pub readonly count: FrameCount = 0,      // how many frames the device is known to have made
@@ -25,31 +28,34 @@ pub type Track {
       if @is_playable(number) { (old self).is_playable(number) }
     }
   }
-  // A withdrawal is final, and it's the only way to lose a frame.
+  // A withdrawal is final.
   claim every method {
     every number: FrameNumber {
-      match (old self).mark(number) {
-        :withdrawn => @mark(number) is :withdrawn
-        :held => @mark(number) is not :missing
-        :missing => true
-      }
+      if (old self).mark(number) is :withdrawn { @mark(number) is :withdrawn }
     }
   }
   // No frame is forgotten, and none is added after the end.
   claim every method {
     @count >= old @count and if old @has_stopped { @has_stopped and @count == old @count }
   }
+  // Damage is the only way for a held frame to go missing.
+  claim every method except [lose] { @keeps_frames_of(old self) }
 
-// Whether this track could have come from `earlier`, by the three rules above. The types that hold
-// a track claim this too, since they could otherwise swap it for a new one.
+// Whether this track could have come from `earlier`, by the three rules that every method keeps.
+// The types that hold a track claim this too, since they could otherwise swap it for a new one.
 pub spec fn Track.follows(self, earlier: Track) -> Bool {
   @count >= earlier.count
     and (if earlier.has_stopped { @has_stopped and @count == earlier.count })
     and every number: FrameNumber {
       (if @is_playable(number) { earlier.is_playable(number) })
         and (if earlier.mark(number) is :withdrawn { @mark(number) is :withdrawn })
-        and (if earlier.mark(number) is :held { @mark(number) is not :missing })
     }
+}
+
+pub spec fn Track.keeps_frames_of(self, earlier: Track) -> Bool {
+  every number: FrameNumber {
+    if earlier.mark(number) is :held { @mark(number) is not :missing }
+  }
 }
 
 pub fn Track.new() -> Track { Track {} }
@@ -177,6 +183,18 @@ pub fn Track.hold(edit self, number: FrameNumber) -> Bool {
   @marks[number] = :held
   @skip_to_gap()
   true
+}
+
+// Notes that a frame's sound is gone, if it was held.
+pub fn Track.lose(edit self, number: FrameNumber) {
+  claim every other: FrameNumber {
+    spec was = (old self).mark(other)
+    @mark(other) == if other == number and was is :held { :missing } else { was }
+  }
+
+  if @mark(number) is not :held { return }
+  @marks[number] = :missing
+  if number >= @oldest { @first_gap = min(@first_gap, number) }
 }
 
 // Takes a passage off the record, which may include frames that haven't been made yet. Returns the

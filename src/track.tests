@@ -59,6 +59,26 @@ test "withdrawing a frame doesn't make it playable again" {
   expect not track.pass_on(0)
 }
 
+test "a lost frame is wanted again while the device has it, but a withdrawn one isn't" {
+  var track = with_frames([0, 1, 2, 3])
+  _ = track.withdraw(Span { start: 3, end: 4 })
+  track.forget_before(1)
+  expect track.stop(4)
+  track.lose(0)
+  track.lose(3)
+  expect track.is_settled() and track.missing_count() == 1
+  track.lose(2)
+  expect track.wanted() == [2] and not track.is_settled()
+  expect track.hold(2) and track.is_settled()
+}
+
+test "a frame that's lost just after it was played isn't played again" {
+  var track = Track()
+  expect track.pass_on(0) and track.hold(0)
+  track.lose(0)
+  expect not track.pass_on(0)
+}
+
 test "passages are whole runs of one mark" {
   track = with_frames([2, 3, 5])
   expect track.passages(:held, 8) == [Span { start: 2, end: 4 }, Span { start: 5, end: 6 }]
