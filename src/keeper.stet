@@ -10,10 +10,11 @@ import ./interview { Interview }
 import ./recordings { Recordings }
 import ./relay { Relay }
 import ./relay_clock { RelayClock }
+import ./saved_sound { SavedSound }
 import ./seats { InterviewId, Role, Seat }
 import ./sound_files { SoundFiles }
 import ./speaker { Speaker }
-import ./state { database }
+import ./state { SoundFile, database }
 
 const save_interval = 1s
 const publish_retry_interval = 1m
@@ -76,32 +77,65 @@ fn Keeper.save(self, seat: Seat) {
   }
 
   batch = Relay.unsaved(seat) else return
-  is_cut = @sounds.detect_cut(seat, database.state().held_end(seat))
+  before = @sounds.stamp(seat)
   @sounds.write(seat, batch.frames)
-
-  // What's said after a cut is still kept. The track's end isn't, which keeps the interview open.
-  if is_cut and batch.head.has_stopped { fail @sounds.cut_error(seat) }
+  after = @sounds.stamp(seat)
   database.change(rules.no_caller(), (state, _) => {
     state.hold(seat, batch.head, batch.frames)
     state.add_readings(seat, batch.readings)
+    state.note_write(seat, before, after)
   })
 
   Relay.note_saved(seat, batch)
 }
 
-// A device forgets its frames once it has a receipt, so from a track's end on its file is watched.
-fn Keeper.check_sound(self, seat: Seat) {
-  claim before Relay.note_checked(noted_seat, is_whole) {
-    noted_seat == seat and if is_whole { SoundFiles.detect_cut(_, seat, _) returned false }
+// Reads all of a track's saved sound, and brings its marks into line with what's there.
+fn Keeper.check(self, seat: Seat) {
+  // The relay goes only by a check that read everything, and whose findings are saved.
+  claim before Relay.note_checked(noted_seat, noted) {
+    noted_seat == seat
+      and last SavedSound.check returned found
+      and found == noted
+      and saved_state.Database.change returned _
   }
 
-  if database.state().head(seat)?.has_stopped != true { return }
-  is_cut = @sounds.detect_cut(seat, database.state().held_end(seat)) catch e {
-    Relay.note_checked(seat, false)
-    fail e
+  if database.state().head(seat) is none { return }
+  Relay.begin_check(seat)
+
+  // The file may have been put back from a copy that's older than a withdrawal.
+  track = database.state().track(seat)
+  withdrawn = track.passages(:withdrawn, track.marks.size)
+  if not withdrawn.is_empty() { @sounds.erase(seat, withdrawn) }
+
+  stamp = @sounds.stamp(seat)
+  sound = @recordings.sound(database.state(), seat)
+  findings = cores.without_blocking(() => sound.check())
+  damaged = findings.count(finding => finding is :gone)
+  was_damaged = database.state().sound_file(seat)?.is_damaged == true
+  database.change(rules.no_caller(), (state, tx) => {
+    tx.allow_when_full()
+    state.note_findings(seat, findings)
+    state.note_sound_file(seat, SoundFile { stamp, is_damaged: damaged > 0 })
+  })
+
+  if damaged > 0 and not was_damaged {
+    Log.line("{sound.sound_file.path.display()} is damaged, and has lost {damaged} of its frames")
   }
 
-  Relay.note_checked(seat, not is_cut)
+  // The report may call the track complete, and the next one may be some minutes away.
+  if damaged > 0 and database.state().is_unfinished(seat.interview) {
+    @recordings.remove_report(seat.interview)
+  }
+
+  Relay.note_checked(seat, findings)
+}
+
+// A change that the relay didn't make is checked at once, while the device may still have the
+// frames.
+fn Keeper.check_if_due(self, seat: Seat) {
+  if Relay.awaits_check(seat) or @sounds.stamp(seat) != database.state().sound_file(seat)?.stamp {
+    @check(seat)
+  }
 }
 
 // The marks are saved first, or a crash could leave an erased frame that counts as held.
@@ -125,12 +159,21 @@ fn Keeper.erase(self, seat: Seat) {
     state.withdraw(seat, head, passages)
   })
 
+  before = @sounds.stamp(seat)
   @sounds.erase(seat, passages)
+  after = @sounds.stamp(seat)
   @recordings.remove(seat.interview)
   Relay.note_erased(seat, passages.size)
+  database.change(rules.no_caller(), (state, tx) => {
+    tx.allow_when_full()
+    state.note_write(seat, before, after)
+  })
 }
 
 fn Keeper.publish(self, id: InterviewId) {
+  for role in Role.all { @check(Seat { interview: id, role }) }
+
+  if not Relay.is_over(id, @clock.now()) { return }  // A device may have a frame that was lost.
   @recordings.write(id, database.state())
   database.change(rules.no_caller(), (state, _) => state.finish(id))
   Log.line("interview {seats.interview_name(id)}: its recordings are written")
@@ -149,7 +192,6 @@ fn Keeper.catch_up(self, id: InterviewId) {
     seat = Seat { interview: id, role }
     attempt(id, () => @erase(seat))
     attempt(id, () => @save(seat))
-    attempt(id, () => @check_sound(seat))
   }
 }
 
@@ -157,12 +199,17 @@ fn Keeper.attend(self, id: InterviewId) {
   var retry_at = @clock.now()
   while tasks.sleep(save_interval) is :woke {
     @catch_up(id)
+    for role in Role.all {
+      attempt(id, () => @check_if_due(Seat { interview: id, role }))
+    }
+
     now = @clock.now()
     if not database.state().is_unfinished(id) {
       if Relay.close_if_idle(id, now) { return }
     } else if now >= retry_at and Relay.is_over(id, now) {
       attempt(id, () => @publish(id))
-      if database.state().is_unfinished(id) { retry_at = @clock.now() + publish_retry_interval }
+      has_failed = database.state().is_unfinished(id) and Relay.is_over(id, @clock.now())
+      if has_failed { retry_at = @clock.now() + publish_retry_interval }
     }
   }
 

@@ -712,7 +712,7 @@ test "a withdrawal removes the finished files even when it isn't time to write t
   })
 }
 
-test "a sound file that has lost frames gets no report" {
+test "a sound file that has lost frames gets no report while the device has them" {
   with_relay(() => {
     eli = join("eli", elder)
     eli.say([0, 1])
@@ -721,7 +721,8 @@ test "a sound file that has lost frames gets no report" {
     since = checkpoint()
     _ = eli.report(stopped_at(2))
     wait(5s)
-    expect read_file("{recordings}/report.json") is none and since.was_logged("cut short")
+    expect read_file("{recordings}/report.json") is none
+      and since.was_logged("has lost 1 of its frames")
   })
 }
 
@@ -742,37 +743,37 @@ fn talk_across_a_cut(size: Int?) -> Phone {
 
 fn sound_of(numbers: [Int]) -> Text { numbers.map(number => device.words_of(number)).join("") }
 
-test "a sound file that's cut short and then written to gets no report and no receipt" {
+test "the frames that a cut takes are asked for before the device stops, and the rest are kept" {
   with_relay(() => {
-    eli = talk_across_a_cut(each(some(160), some(799), none))
-    since = checkpoint()
+    (size, first_lost) = each<(Int?, Int)>((160, 1), (799, 4), (none, 0))
+    eli = talk_across_a_cut(size)
+    expect eli.frames_asked_for(made(10)) == range(first_lost, 5)
     expect consistently(5s, () => eli.report(stopped_at(10)) == [])
-    expect read_file("{recordings}/report.json") is none and since.was_logged("cut short")
+    expect read_file("{recordings}/report.json") is none
     expect (read_file_bytes(elder_sound) else [])[800..] == sound_of([5, 6, 7, 8, 9])
   })
 }
 
 test "a cut isn't forgotten after a withdrawal and a power cut, or if the device vanishes" {
   with_relay(() => {
+    since = checkpoint()
     eli = talk_across_a_cut(160)
     status = each(made(10), stopped_at(10))
     _ = eli.report(status)
     expect becomes_true(3s, () => eli.withdraw(9, 10)) and not is_on_disk(9)
     power_loss()
     start([])
-    since = checkpoint()
     expect consistently(3s, () => eli.report(status) == [])
     wait(302s)
-    expect read_file("{recordings}/report.json") is none and since.was_logged("cut short")
+    expect passages("elder.missing") == [(1, 4)] and times_logged(since, elder_sound) == 1
   })
 }
 
-test "once a cut file is mended and its note is removed, the interview finishes" {
+test "once a cut file is mended, the interview finishes" {
   with_relay(() => {
     eli = talk_across_a_cut(160)
     _ = eli.report(stopped_at(10))
     wait(2s)
-    expect read_file("{elder_sound}.cut") == "the bytes from 160 up to 800 were lost\n"
     mend_with([0, 1, 2, 3, 4, 5, 6, 7, 8, 9])
     expect becomes_true(3s, () => eli.report(stopped_at(10)) == [:receipt(0)])
     expect reported("elder.is_complete") == "true"
@@ -780,7 +781,7 @@ test "once a cut file is mended and its note is removed, the interview finishes"
   })
 }
 
-test "a sound file that's cut after its track's end is saved gets no receipt" {
+test "a sound file that's cut after its track's end is saved gets no receipt, and no report" {
   with_relay(() => {
     ann = join("ann", historian)
     eli = join("eli", elder)
@@ -789,8 +790,9 @@ test "a sound file that's cut after its track's end is saved gets no receipt" {
     wait(2s)
     write_file(elder_sound, sound_of([0]))
     _ = ann.report(stopped_at(0))
-    expect becomes_true(3s, () => read_file("{elder_sound}.cut") is not none)
-    expect eli.report(stopped_at(2)) == []
+    wait(2s)
+    expect eli.report(stopped_at(2)) == [] and read_file("{recordings}/report.json") is none
+    expect eli.frames_asked_for(stopped_at(2)) == [1]
   })
 }
 
@@ -833,11 +835,8 @@ test "a cut that can't be noted, because the disk is full, still holds back the 
   })
 }
 
-// Puts back this copy of the sound file, as NOTES.md says to after a cut.
-fn mend_with(numbers: [Int]) {
-  write_file(elder_sound, sound_of(numbers))
-  remove_file("{elder_sound}.cut")
-}
+// Puts back this copy of the sound file.
+fn mend_with(numbers: [Int]) { write_file(elder_sound, sound_of(numbers)) }
 
 test "mending a cut file from a backup doesn't bring back what has been withdrawn" {
   with_relay(() => {
@@ -847,6 +846,49 @@ test "mending a cut file from a backup doesn't bring back what has been withdraw
     mend_with([0, 1, 2, 3, 4, 5, 6, 7, 8, 9])
     expect reported("elder.is_complete") == "true"
     expect [2, 3, 4].map(is_on_disk) == [true, false, true]
+  })
+}
+
+test "a report that damage has made untrue is removed at once" {
+  with_relay(() => {
+    eli = whole_interview()
+    expect reported("is_complete") == "true"
+    remove_file("{recordings}/elder.wav")
+    write_file(elder_sound, sound_of([0]))
+    wait(2s)
+    expect read_file("{recordings}/report.json") is none
+    expect eli.frames_asked_for(stopped_at(3)) == [1, 2]
+  })
+}
+
+test "the conversation goes on while a check waits for the disk" {
+  with_relay(() => {
+    ann = join("ann", historian)
+    eli = join("eli", elder)
+    eli.say([0, 1])
+    _ = ann.receive()
+    wait(2s)
+    write_file(elder_sound, sound_of([0]))
+    set_disk_fault(:stalled(elder_sound))
+    wait(2s)
+    ann.say([0])
+    expect eli.receive() == plays([0])
+    set_disk_fault(:ok)
+    wait(2s)
+    expect eli.frames_asked_for(stopped_at(2)) == [1]
+  })
+}
+
+test "whatever fails during a check, just the damaged frame is lost" {
+  with_relay(() => {
+    eli = join("eli", elder)
+    eli.say([0, 1, 2])
+    wait(2s)
+    write_file(elder_sound, sound_of([0, 9, 2]))
+    simulate(() => wait(1s))
+    power_loss()
+    start([])
+    expect eli.stop_and_answer(0, count: 3) == ([1], 0)
   })
 }
 

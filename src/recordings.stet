@@ -8,6 +8,7 @@ import json
 import tasks
 import ./clocks
 import ./report { Side }
+import ./saved_sound { SavedSound }
 import ./seats { InterviewId, Role, Seat }
 import ./sound_files { SoundFiles }
 import ./state { State }
@@ -35,20 +36,25 @@ fn side(saved: State, seat: Seat) -> Side {
   Side { role: seat.role, track: saved.track(seat), fit: own.fit, placement }
 }
 
-fn Recordings.render(self, id: InterviewId, side: Side, start: Int, end: Int) -> List<i16> {
-  (first, last) = side.placement.samples_needed(start, end)
-  excerpt = @sounds.read(Seat { interview: id, role: side.role }, side.track, first, last)
-  side.placement.render(excerpt, start, end)
+// A speaker's sound, and where it goes in a file.
+data Channel { sound: SavedSound, placement: Placement }
+
+fn Channel.render(self, start: Int, end: Int) -> List<i16> {
+  (first, last) = @placement.samples_needed(start, end)
+  @placement.render(@sound.read(first, last), start, end)
 }
 
-// Writes a file with a channel for each side.
-fn Recordings.write_wav(self, id: InterviewId, name: Str, sides: [Side]) {
-  length = sides.map(side => side.placement.end()).max() else panic("a file has a channel")
+pub fn Recordings.sound(self, saved: State, seat: Seat) -> SavedSound {
+  SavedSound { ledger: saved.ledger(seat), sound_file: @sounds.file(seat) }
+}
+
+fn Recordings.write_wav(self, id: InterviewId, name: Str, channels: [Channel]) {
+  length = channels.map(channel => channel.placement.end()).max() else panic("a file has a channel")
   io.save_with("{@folder_of(id)}/{name}.wav", add => {
-    add(wav.header(sides.size, length))
+    add(wav.header(channels.size, length))
     for start in 0..length by piece_size {
       end = min(start + piece_size, length)
-      add(wav.interleave(sides.map(side => @render(id, side, start, end))))
+      add(wav.interleave(channels.map(channel => channel.render(start, end))))
       if not tasks.yield_now() { fail error.other("the relay is stopping") }
     }
   })
@@ -59,14 +65,18 @@ fn is_half_written(name: Str) -> Bool {
   file_trees.is_unfinished(name) and own_names.any(own => name.starts_with(".{own}."))
 }
 
+pub fn Recordings.remove_report(self, id: InterviewId) {
+  cores.without_blocking(() => io.remove("{@folder_of(id)}/report.json"))
+}
+
 // Removes the relay's own files, whole or half written. Anything else in the folder is the owner's.
 pub fn Recordings.remove(self, id: InterviewId) {
   // The report goes first.
-  claim before io.list_names(_) { io.remove returned _ }
+  claim before io.list_names(_) { Recordings.remove_report(_, id) returned _ }
 
+  @remove_report(id)
   folder = @folder_of(id)
   cores.without_blocking(() => {
-    io.remove("{folder}/report.json")
     names = io.list_names(folder) catch io.Error { reason: :missing, .. } { return }
     for name in names {
       if own_names.has(name) or is_half_written(name) { io.remove("{folder}/{name}") }
@@ -80,28 +90,23 @@ pub fn Recordings.write(self, id: InterviewId, saved: State) {
     Recordings.remove(_, id) returned _ and not io.save called
   }
 
-  for role in Role.all {
-    seat = Seat { interview: id, role }
-    if @sounds.detect_cut(seat, saved.held_end(seat)) { fail @sounds.cut_error(seat) }
-
-    // The file may have been mended from a copy that's older than a withdrawal.
-    track = saved.track(seat)
-    withdrawn = track.passages(:withdrawn, track.marks.size)
-    if not withdrawn.is_empty() { @sounds.erase(seat, withdrawn) }
-  }
-
   sides = Role.all.map(role => side(saved, Seat { interview: id, role }))
   text = cores.compute(() => json.pretty(json.encode(report.new(id, sides[0], sides[1]))))
     else fail error.other("the relay is stopping, or too busy")
+  channels = sides.map(side => Channel {
+    sound: @sound(saved, Seat { interview: id, role: side.role }),
+    placement: side.placement,
+  })
+
   @remove(id)
   cores.without_blocking(() => {
     io.make_folders(@folder_of(id))
-    for side in sides {
-      untouched = Side { ..side, placement: Placement { count: side.track.count } }
+    for index, side in sides {
+      untouched = Channel { ..channels[index], placement: Placement { count: side.track.count } }
       @write_wav(id, side.role.name, [untouched])
     }
 
-    @write_wav(id, "together", sides)
+    @write_wav(id, "together", channels)
     io.save("{@folder_of(id)}/report.json", "{text}\n")
   })
 }

@@ -9,6 +9,7 @@ import ./messages { Outgoing, Status, Update }
 import ./seats { Device, InterviewId, Role, Seat }
 import ./speaker { Batch, Speaker }
 import ./state { Head }
+import ./track { Finding }
 
 pub const max_open_interviews = 64
 
@@ -25,6 +26,8 @@ pub shared port Relay = OpenInterviews {
   next_requests,
   unsaved,
   note_saved,
+  awaits_check,
+  begin_check,
   note_checked,
   unerased,
   note_erased,
@@ -54,13 +57,19 @@ pub type OpenInterviews {
       and @interviews.get(seat.interview) is some(interview)
       and interview.speaker(seat.role).recording == link.device.recording
   }
-  // While an interview is open, no frame becomes playable again, is lost, or comes back on the
-  // record.
+  // While an interview is open, no frame becomes playable again, or comes back on the record.
   claim every method except [interview, speaker] {
     every seat: Seat {
       if @is_open(seat.interview) and (old self).is_open(seat.interview) {
         @speaker(seat).track.follows((old self).speaker(seat).track)
-          and @speaker(seat).track.keeps_frames_of((old self).speaker(seat).track)
+      }
+    }
+  }
+  // Only a check of the disk makes a held frame go missing.
+  claim every method except [note_checked, interview, speaker] {
+    every seat: Seat {
+      if @is_open(seat.interview) and (old self).is_open(seat.interview) {
+        @speaker(seat).track.keeps_frames_of((old self).speaker(seat).track)
       }
     }
   }
@@ -288,8 +297,12 @@ pub fn OpenInterviews.note_saved(edit self, seat: Seat, batch: Batch) {
   @speaker(seat).note_saved(batch)
 }
 
-pub fn OpenInterviews.note_checked(edit self, seat: Seat, is_whole: Bool) {
-  @speaker(seat).note_checked(is_whole)
+pub fn OpenInterviews.awaits_check(self, seat: Seat) -> Bool { @speaker(seat).awaits_check() }
+
+pub fn OpenInterviews.begin_check(edit self, seat: Seat) { @speaker(seat).begin_check() }
+
+pub fn OpenInterviews.note_checked(edit self, seat: Seat, findings: [Finding]) {
+  @speaker(seat).note_checked(findings)
 }
 
 pub fn OpenInterviews.unerased(self, seat: Seat) -> (Head, List<Span>)? {

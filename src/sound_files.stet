@@ -2,12 +2,10 @@
 // frame can't be there twice, and a passage can be erased where it lies. Only the saved marks say
 // which parts of a file mean anything.
 import cores
-import error
 import io
-import ./frames { Frame, FrameCount, FrameNumber, Span, frame_samples }
+import ./frames { Frame, Span, frame_samples }
 import ./seats { Seat }
-import ./timeline { Excerpt }
-import ./track { Track }
+import ./state { Stamp }
 import ./wav
 
 const silent_sample: u8 = 0xff
@@ -21,27 +19,11 @@ fn file_name(seat: Seat) -> Text {
 
 fn SoundFiles.path(self, seat: Seat) -> Path { "{@folder}/{file_name(seat)}" }
 
-fn SoundFiles.cut_note(self, seat: Seat) -> Path { "{@folder}/{file_name(seat)}.cut" }
-
-// Whether the file has ever lost sound, given that the last held frame ends at `held_end`. Ask this
-// before each write, since writing past a cut fills it with zeros. So that it isn't hidden by that,
-// a cut is noted in a file of its own, which stays until someone removes it.
-pub fn SoundFiles.detect_cut(self, seat: Seat, held_end: FrameCount) -> Bool {
-  (path, note) = (@path(seat), @cut_note(seat))
-  cores.without_blocking(() => {
-    size = io.stat(path)?.size else 0
-    held_size = held_end * frame_samples
-    if size < held_size {
-      io.save(note, "the bytes from {size} up to {held_size} were lost\n")
-      return true
-    }
-
-    io.exists(note)
-  })
-}
-
-pub fn SoundFiles.cut_error(self, seat: Seat) -> error.Error {
-  error.other("{@path(seat).display()} has been cut short")
+// Returns none if there's no file.
+pub fn SoundFiles.stamp(self, seat: Seat) -> Stamp? {
+  path = @path(seat)
+  stat = try cores.without_blocking(() => io.stat(path))
+  Stamp { size: stat.size, seconds: stat.modified.seconds, nanos: stat.modified.subsecond_nanos }
 }
 
 // Returns once the frames are on disk. They take the fewest writes if they're in order.
@@ -53,6 +35,7 @@ pub fn SoundFiles.write(self, seat: Seat, batch: [Frame]) {
   if batch.is_empty() { return }
   path = @path(seat)
   cores.without_blocking(() => {
+    if not io.exists(@folder) { io.make_folders(@folder) }  // It may have been cleared away.
     file = io.open_to_write(path)
     var samples = List<u8>()
     for index, frame in batch {
@@ -80,7 +63,7 @@ pub fn SoundFiles.erase(self, seat: Seat, passages: [Span]) {
 
   path = @path(seat)
   cores.without_blocking(() => {
-    file = io.open_to_write(path)
+    file = io.open_to_write(path, create: false) catch io.Error { reason: :missing, .. } { return }
     size = file.size()
     silence = List.filled(erase_chunk_size, silent_sample)
     for passage in passages {
@@ -94,24 +77,15 @@ pub fn SoundFiles.erase(self, seat: Seat, passages: [Span]) {
   })
 }
 
-// Returns the samples from `start` up to `end`, with silence wherever no frame is held. Fails if
-// the file has lost a frame that is. Unlike the other calls, this one blocks its thread.
-pub fn SoundFiles.read(self, seat: Seat, track: Track, start: Int, end: Int) -> Excerpt {
-  first_frame = start.floor_div(frame_samples)
-  is_held = List.filled_by(end.ceil_div(frame_samples) - first_frame, index => {
-    FrameNumber.of(first_frame + index) is some(number) and track.mark(number) is :held
-  })
+pub data TrackFile { path: Path }
 
-  var samples = List.filled(is_held.size * frame_samples, i16(0))
-  if is_held.find(true) is some(low) and is_held.find_last_where(held => held) is some(high) {
-    file = io.open(@path(seat))
-    codes = file.read_exact((first_frame + low) * frame_samples, (high + 1 - low) * frame_samples)
-      else fail @cut_error(seat)
-    for index, code in codes {
-      at = low * frame_samples + index
-      if is_held[at / frame_samples] { samples[at] = wav.from_mu_law(code) }
-    }
-  }
+pub fn SoundFiles.file(self, seat: Seat) -> TrackFile { TrackFile { path: @path(seat) } }
 
-  Excerpt { start: first_frame * frame_samples, samples }
+// Returns the 16-bit samples of the frames from `start` up to `end`, as far as the file has them.
+// Unlike the other calls, this one blocks its thread.
+pub fn TrackFile.read(self, start: Int, end: Int) -> List<u8> {
+  file = io.open(@path) catch io.Error { reason: :missing, .. } { return [] }
+  var codes = List.filled((end - start) * frame_samples, u8(0))
+  codes.truncate(file.read_at(start * frame_samples, edit codes))
+  wav.decode(codes)
 }

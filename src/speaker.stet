@@ -7,7 +7,7 @@ import ./messages { Refusal, Status }
 import ./recovery { Activity, Conditions, Recovery }
 import ./seats { RecordingId }
 import ./state { Head }
-import ./track { Track }
+import ./track { Finding, Mark, Track }
 
 // A device that has been silent for this long is sent nothing until it's heard again.
 const connection_timeout = 10s
@@ -32,7 +32,8 @@ pub type Speaker {
   conditions: Conditions = Conditions {},
   recovery: Recovery = Recovery(),
   saved_head: Head? = none,
-  is_sound_whole: Bool = false,  // whether its file passed the keeper's latest check
+  // whether its sound has been checked since its end, with no doubt since
+  is_checked: Bool = false,
   unsaved_frames: Map<FrameNumber, Sound> = Map(),
   unsaved_readings: Map<Int, Reading> = Map(),  // by window
   pub readonly unerased: List<Span> = [],       // withdrawn passages that may still be on disk
@@ -40,21 +41,22 @@ pub type Speaker {
   claim if @track.has_stopped { @recording is not none }
   // Withdrawn sound is never waiting to be written.
   claim every number, _ in @unsaved_frames { @track.mark(number) is :held }
-  claim every method {
-    @track.follows(old @track) and @track.keeps_frames_of(old @track)
-  }
+  claim every method { @track.follows(old @track) }
+  claim every method except [note_checked] { @track.keeps_frames_of(old @track) }
   // A seat stays with the first recording that joins it.
   claim every method { (old @recording) is none or @recording == old @recording }
   // Nothing between two rounds adds to the budget for recovery.
   claim every method except [next_request] { identical(@recovery, old @recovery) }
-  // Only the keeper's word makes a frame count as saved or as erased, or a file as whole.
-  claim every method except [note_saved] {
+  // Only the keeper's word makes a frame count as saved or as erased, or the sound as checked.
+  claim every method except [note_saved, note_checked] {
     every number: FrameNumber {
       if @is_frame_saved(number) { (old self).is_frame_saved(number) }
     }
   }
   claim every method except [note_saved] { @saved_head == old @saved_head }
-  claim every method except [note_checked] { @is_sound_whole == old @is_sound_whole }
+  claim every method except [note_checked] {
+    if @is_checked { old @is_checked }
+  }
   claim every method except [note_erased] {
     every number: FrameNumber {
       if @is_frame_erased(number) { (old self).is_frame_erased(number) }
@@ -279,11 +281,11 @@ pub spec fn Speaker.is_all_on_disk(self) -> Bool {
   }
 }
 
-// The track's end is saved too, its file is whole, and just this many frames are missing, which the
-// device no longer has.
+// The track's end is saved too, its sound is checked, and just this many frames are missing, which
+// the device no longer has.
 pub spec fn Speaker.deserves_receipt(self, missing: Int) -> Bool {
   @is_all_on_disk()
-    and @is_sound_whole
+    and @is_checked
     and @saved_head is some(head)
     and head.has_stopped
     and head.count == @track.count
@@ -296,14 +298,54 @@ pub fn Speaker.receipt(self) -> FrameCount? {
   claim if result is some(missing) { (missing == 0) == @track.is_complete() }
   claim if result is some(missing) { @deserves_receipt(missing) }
 
-  is_safe = @track.is_settled() and @is_up_to_date() and @is_sound_whole
+  is_safe = @track.is_settled() and @is_up_to_date() and @is_checked
   if is_safe { @track.missing_count() } else { none }
 }
 
-pub fn Speaker.note_checked(edit self, is_whole: Bool) {
-  claim @is_sound_whole == is_whole
+// A device forgets its frames once it has a receipt, so that waits for a check after its end.
+pub fn Speaker.awaits_check(self) -> Bool { @saved_head?.has_stopped == true and not @is_checked }
 
-  @is_sound_whole = is_whole
+pub fn Speaker.begin_check(edit self) {
+  claim not @is_checked
+
+  @is_checked = false
+}
+
+// A frame goes missing just if its sound is gone and no new copy is waiting, and comes back only if
+// it's intact.
+spec fn Speaker.mark_after(self, number: FrameNumber, finding: Finding?) -> Mark {
+  match finding {
+    some(:gone) if @is_frame_saved(number) => :missing
+    some(:intact) if @track.mark(number) is :missing and number < @track.count => :held
+    else => @track.mark(number)
+  }
+}
+
+// Takes what a check found of each frame that was saved when it began.
+pub fn Speaker.note_checked(edit self, findings: [Finding]) {
+  claim every number: FrameNumber {
+    @track.mark(number) == (old self).mark_after(number, findings.get(number))
+  }
+
+  claim @is_checked == (@saved_head is some(head) and head.has_stopped)
+
+  for index, finding in findings {
+    invariant @track.count == old @track.count
+    invariant every number: FrameNumber {
+      @track.mark(number) == (old self).mark_after(number, findings[..index].get(number))
+    }
+
+    number = FrameNumber.of(index) else panic("each finding is of a frame")
+    match finding {
+      :gone => if not @unsaved_frames.has(number) { @track.lose(number) }
+      :intact => if @track.mark(number) is :missing and number < @track.count {
+        _ = @track.hold(number)
+      }
+      :not_saved => {}
+    }
+  }
+
+  @is_checked = @saved_head?.has_stopped == true
 }
 
 // The frames stay here until `note_saved`, in case the save fails.

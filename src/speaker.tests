@@ -59,6 +59,18 @@ test "a device that comes back after the end doesn't change its clock's readings
   expect speaker.is_saved()
 }
 
+test "a check doesn't lose a frame whose new copy is waiting, or bring back a withdrawn one" {
+  var speaker = joined()
+  for number in 0..4 { speaker.record(spoken(number), now) }
+
+  speaker.save()
+  speaker.note_checked([:gone, :gone, :gone, :intact])
+  speaker.record(spoken(0), now)
+  speaker.withdraw(Span { start: 3, end: 4 }, now)
+  speaker.note_checked([:gone, :gone, :intact, :intact])
+  expect speaker.track.marks == [:held, :missing, :held, :withdrawn]
+}
+
 type Seconds = Int where -25 <= it <= 25
 
 // The link is idle until the recording starts, and so at its quickest.

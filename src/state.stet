@@ -40,6 +40,12 @@ fn Ledger.add(edit self, page: Page) {
   @grow_to(@marks.size)
 }
 
+// A file's size and the time that it was last written.
+pub data Stamp { size: Int, seconds: Int, nanos: Int }
+
+// How a track's sound file was when the relay last checked it or wrote to it.
+pub data SoundFile { stamp: Stamp?, is_damaged: Bool = false }
+
 // An interview has this row while there may be more to do to its files.
 data Unfinished {}
 
@@ -52,6 +58,7 @@ pub type State {
   heads: store.Table<SeatKey, Head> = store.Table(),
   pages: store.Table<PartKey, Page> = store.Table(),
   readings: store.Table<PartKey, Reading> = store.Table(),
+  sound_files: store.Table<SeatKey, SoundFile> = store.Table(),
   unfinished: store.Table<InterviewId, Unfinished> = store.Table(),
 }
 
@@ -108,15 +115,7 @@ pub fn State.ledger(self, seat: Seat) -> Ledger {
   ledger
 }
 
-// The number after that of the last held frame, or 0 if none is held.
-pub fn State.held_end(self, seat: Seat) -> FrameCount {
-  for row in @pages.all().under(key_of(seat)).reversed() {
-    index = row.value().marks.find_last_where(mark => mark is :held) else continue
-    return row.key().2 * page_frames + index + 1
-  }
-
-  0
-}
+pub fn State.sound_file(self, seat: Seat) -> SoundFile? { @sound_files.get(key_of(seat)) }
 
 // An earlier version also saved readings from before the start.
 pub fn State.clock_readings(self, seat: Seat) -> List<Reading> {
@@ -160,8 +159,8 @@ pub fn State.hold(edit self, seat: Seat, head: Head, batch: [Frame]) {
   }
 }
 
-// `head` is used only if the track has none yet. Its end is left for `hold` to save, once its sound
-// file has been checked.
+// `head` is used only if the track has none yet. Its end is left for `hold` to save, along with its
+// last frames.
 pub fn State.withdraw(edit self, seat: Seat, head: Head, passages: [Span]) {
   @begin_change(seat, @head(seat) else head)
   for passage in passages {
@@ -197,6 +196,17 @@ pub fn State.note_findings(edit self, seat: Seat, findings: [Finding]) {
     @edit_page(seat, key.2, page => page.marks = after)
     @reopen(seat.interview)
   }
+}
+
+pub fn State.note_sound_file(edit self, seat: Seat, file: SoundFile) {
+  if @sound_file(seat) != file { @sound_files.put(key_of(seat), file) }
+}
+
+// Notes a write of the relay's own, so that it isn't taken for someone else's. If there had been
+// one of those before it, the stamp is left as it was, and so the file will still be checked.
+pub fn State.note_write(edit self, seat: Seat, before: Stamp?, after: Stamp?) {
+  known = @sound_file(seat) else SoundFile { stamp: none }
+  if known.stamp == before { @note_sound_file(seat, SoundFile { ..known, stamp: after }) }
 }
 
 pub fn State.add_readings(edit self, seat: Seat, readings: [Reading]) {

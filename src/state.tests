@@ -25,14 +25,6 @@ test "a frame has its checksum until it's withdrawn, even beside frames from an 
   expect state.ledger(elder.seat).checksums == expected
 }
 
-test "the held frames end at the last one, whatever is withdrawn after it" {
-  var state = State {}
-  last = each(0, 499, 500)
-  state.hold(elder.seat, running, said([last, 700]))
-  state.withdraw(elder.seat, running, [Span { start: last + 1, end: 1_800 }])
-  expect state.held_end(elder.seat) == last + 1 and state.held_end(historian.seat) == 0
-}
-
 test "a check loses and finds only frames that were saved, and reopens the interview if it does" {
   var state = State {}
   state.hold(elder.seat, ended, said([0, 1, 1_000]))

@@ -192,6 +192,8 @@ pub fn Track.lose(edit self, number: FrameNumber) {
     @mark(other) == if other == number and was is :held { :missing } else { was }
   }
 
+  claim @count == old @count
+
   if @mark(number) is not :held { return }
   @marks[number] = :missing
   if number >= @oldest { @first_gap = min(@first_gap, number) }

@@ -22,6 +22,10 @@ pub fn decode(codes: [u8]) -> List<u8> {
   bytes
 }
 
+pub fn sample_at(samples: [u8], index: Int) -> i16 {
+  i16.wrap(samples.le16(sample_size * index) else panic("the caller has read that far"))
+}
+
 // `length` is the number of samples in each channel.
 pub fn header(channels: Int, length: Int) -> List<u8> {
   block_size = sample_size * channels
