@@ -1236,6 +1236,78 @@ test "withdrawn frames stay withdrawn when they're zeroed" {
   })
 }
 
+fn clear_sound() {
+  for role in Role.all { remove_file("data/sound/0000000000000abc-{role.name}.ulaw") }
+}
+
+// Checks the files once the elder has withdrawn 10 to 19, given together.wav's earlier channels and
+// the time at which the elder's track began in them.
+fn check_withdrawal(ann: Phone, eli: Phone, before: [List<u8>], starts_at: Str) {
+  expect reported("is_complete") == "true" and passages("elder.withdrawn") == [(10, 19)]
+  expect samples_in("historian") == ann.samples_without([])
+  expect samples_in("elder") == eli.samples_without(range(10, 20))
+
+  // The report's time is to the nearest millisecond, and a sample is made from the four around it.
+  expect reported("elder.starts_at") == starts_at
+  seconds = starts_at.trim_chars("\"").strip_prefix("0:00:")?.to_float() else panic("it's a time")
+  offset = (seconds * 8_000.0).to_int() else panic("it's finite")
+  (start, end, slack) = (2 * (offset + 1_600), 2 * (offset + 3_200), 2 * 7)
+  [left, right] = channels() else panic("there are two")
+  expect offset > 0
+    and left == before[0]
+    and right[start + slack..end - slack].all(byte => byte == 0)
+  expect right[..start - slack] == before[1][..start - slack]
+  expect right[end + slack..] == before[1][end + slack..]
+}
+
+test "a withdrawal costs no other sound, even after the sound files are cleared away" {
+  with_relay(() => {
+    (ann, eli) = finished_interview()
+    (before, starts_at) = (channels(), reported("elder.starts_at"))
+    historian_wav = read_file_bytes("{recordings}/historian.wav")
+    wait(each(0s, 1m))  // The interview closes in the longer time.
+    clear_sound()
+    _ = eli.report(stopped_with(100))
+    eli.erase(10, 20)
+    check_withdrawal(ann, eli, before, starts_at)
+    expect read_file_bytes("{recordings}/historian.wav") == historian_wav
+
+    start([])
+    _ = ann.report(stopped_with(100))
+    ann.erase(0, 5)
+    expect reported("is_complete") == "true" and passages("historian.withdrawn") == [(0, 4)]
+    expect samples_in("historian") == ann.samples_without(range(0, 5))
+    expect samples_in("elder") == eli.samples_without(range(10, 20))
+  })
+}
+
+test "a withdrawal costs no other sound, whenever the relay is killed" {
+  set_time_limit(120s)
+  with_relay(() => {
+    (ann, eli) = finished_interview()
+    (before, starts_at) = (channels(), reported("elder.starts_at"))
+    clear_sound()
+    simulate(only: [:crash], () => {
+      _ = eli.withdraw(10, 20)
+      wait(1200ms)
+    })
+
+    _ = eli.report(stopped_with(100))
+    eli.erase(10, 20)
+    check_withdrawal(ann, eli, before, starts_at)
+  })
+}
+
+test "frames that are zeroed after the end are kept from the finished file" {
+  with_relay(() => {
+    (_, eli) = finished_interview()
+    zero(20, 30)
+    eli.erase(50, 60)
+    expect reported("is_complete") == "true"
+    expect samples_in("elder") == eli.samples_without(range(50, 60))
+  })
+}
+
 // ## The relay against a plain list
 
 const track_length = 5
