@@ -1467,17 +1467,30 @@ type Offset = Int where 0 <= it < 160
 // Each is done at a place in a file.
 type Harm = flip_a_bit | zero_a_frame | silence_a_frame | cut | remove
 
+// A speaker's two files, and where a frame is in each.
+table Place  | first_byte: Int | frame_size: Int {
+  sound_file | 0               | 160
+  wav        | 44              | 320
+}
+
 type Mishap =
-  | harm(Role, Harm, Position, Offset)
+  | harm(Role, Place, Harm, Position, Offset)
   | withdraw(Role, Position)
   | send_last_frame(Role)
   | crash
+  | finish
 
 type Mishaps = List<Mishap> where it.size <= 8
 
 type Oldest = Int where 0 <= it <= track_length
 
-fn Phone.sound_file(self) -> Text { "data/sound/0000000000000abc-{@device.seat.role.name}.ulaw" }
+fn Phone.path(self, place: Place) -> Text {
+  name = @device.seat.role.name
+  match place {
+    :sound_file => "data/sound/0000000000000abc-{name}.ulaw"
+    :wav => "{recordings}/{name}.wav"
+  }
+}
 
 fn do_harm(path: Str, harm: Harm, at: Int, frame_size: Int) {
   var bytes = read_file_bytes(path) else return
@@ -1496,7 +1509,19 @@ fn do_harm(path: Str, harm: Harm, at: Int, frame_size: Int) {
 // Whether the frame is on disk just as it was sent. This goes by the bytes, and not by the relay.
 fn Phone.is_intact(self, number: Int) -> Bool {
   :samples(sent) = @frame(number).sound else panic("every frame is spoken")
-  read_file_bytes(@sound_file())?.slice(160 * number, 160 * number + 160) == sent[..]
+  Place.all.any(place => {
+    at = place.first_byte + place.frame_size * number
+    expected = match place {
+      :sound_file => copy sent[..]
+      :wav => wav.interleave([sent[..].map(code => wav.from_mu_law(code))])
+    }
+
+    read_file_bytes(@path(place))?.slice(at, at + place.frame_size) == expected[..]
+  })
+}
+
+fn intact_frames(phones: [Phone]) -> List<List<Int>> {
+  phones.map(speaker => range(0, track_length).filter(number => speaker.is_intact(number)))
 }
 
 // A device should be asked for just the frames that aren't intact and that it still has. The rest
@@ -1530,16 +1555,29 @@ fn check_mishaps(mishaps: [Mishap], oldest: Int) {
   phones = [join("ann", historian), join("eli", elder)]
   for speaker in phones { speaker.talk(range(0, track_length - 1)) }
 
-  var withdrawn = List.filled(2, List<Int>())
-  for mishap in mishaps {
+  var withdrawn = List.filled(2, List<Int>()), intact = intact_frames(phones), has_finished = false
+  for step, mishap in mishaps + [Mishap.finish] {
     wait(2s)
+
+    // The relay keeps all that's intact, apart from what's withdrawn, and none of that.
+    earlier = replace(edit intact, intact_frames(phones))
+    for index in 0..2 {
+      expect earlier[index].all(number => intact[index].has(number) or withdrawn[index].has(number))
+      expect not intact[index].any(number => withdrawn[index].has(number))
+    }
+
+    if mishap is :finish and has_finished { start([]) }  // so that it looks at every file again
     for speaker in phones { _ = speaker.report(made(0)) }
 
     match mishap {
-      :harm(role, harm, number, offset) =>
-        do_harm(phones[Int(role)].sound_file(), harm, 160 * number + offset, 160)
+      :harm(role, place, harm, number, offset) => {
+        at = place.first_byte + place.frame_size * number + place.frame_size / 160 * offset
+        do_harm(phones[Int(role)].path(place), harm, at, place.frame_size)
+        intact = intact_frames(phones)
+      }
       :withdraw(role, number) => {
         phones[Int(role)].erase(number, number + 1)
+        expect not phones[Int(role)].is_intact(number)
         withdrawn[Int(role)].push(number)
       }
       :send_last_frame(role) => phones[Int(role)].answer([track_length - 1])
@@ -1547,11 +1585,14 @@ fn check_mishaps(mishaps: [Mishap], oldest: Int) {
         power_loss()
         start([])
       }
+      :finish => {
+        // A withdrawal from past the end has the files written again, and changes nothing in them.
+        if has_finished { phones[0].erase(100 + step, 101 + step) }
+        finish_and_check(phones, withdrawn, oldest)
+        has_finished = true
+      }
     }
   }
-
-  wait(2s)
-  finish_and_check(phones, withdrawn, oldest)
 }
 
 test "whatever the damage, just the frames that it spoiled are lost" (
@@ -1562,5 +1603,19 @@ test "whatever the damage, just the frames that it spoiled are lost" (
 }
 
 test "each kind of damage costs just the frames that it touches" {
-  with_relay(() => check_mishaps([:harm(:elder, each(Harm.all), 1, each(0, 159))], 2))
+  with_relay(() => check_mishaps([:harm(:elder, :sound_file, each(Harm.all), 1, each(0, 159))], 2))
+}
+
+test "after the end, a frame is lost only if it's damaged in both places" {
+  with_relay(
+    () => check_mishaps(
+      [
+        :finish,
+        :harm(:elder, :wav, each(Harm.all), 2, 1),
+        :harm(:elder, :sound_file, each(Harm.all), 1, 1),
+        each(Mishap.withdraw(:elder, 0), :send_last_frame(:elder)),
+      ],
+      track_length,
+    )
+  )
 }
