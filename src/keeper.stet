@@ -10,7 +10,7 @@ import ./interview { Interview }
 import ./recordings { Recordings }
 import ./relay { Relay }
 import ./relay_clock { RelayClock }
-import ./saved_sound { SavedSound }
+import ./saved_sound { Check, SavedSound }
 import ./seats { InterviewId, Role, Seat }
 import ./sound_files { SoundFiles }
 import ./speaker { Speaker }
@@ -95,7 +95,7 @@ fn Keeper.check(self, seat: Seat) {
   claim before Relay.note_checked(noted_seat, noted) {
     noted_seat == seat
       and last SavedSound.check returned found
-      and found == noted
+      and found.findings == noted
       and saved_state.Database.change returned _
   }
 
@@ -109,8 +109,8 @@ fn Keeper.check(self, seat: Seat) {
 
   stamp = @sounds.stamp(seat)
   sound = @recordings.sound(database.state(), seat)
-  findings = cores.without_blocking(() => sound.check())
-  damaged = findings.count(finding => finding is :gone)
+  Check { findings, damaged, is_wav_damaged } = cores.without_blocking(() => sound.check())
+  lost = findings.count(finding => finding is :gone)
   was_damaged = database.state().sound_file(seat)?.is_damaged == true
   database.change(rules.no_caller(), (state, tx) => {
     tx.allow_when_full()
@@ -119,11 +119,16 @@ fn Keeper.check(self, seat: Seat) {
   })
 
   if damaged > 0 and not was_damaged {
-    Log.line("{sound.sound_file.path.display()} is damaged, and has lost {damaged} of its frames")
+    path = sound.sound_file.path.display()
+    Log.line("{path} has lost {damaged} of its frames, and the WAV has {damaged - lost} of those")
+  }
+
+  if is_wav_damaged {
+    Log.line("{sound.wav.path.display()} lacks frames that the sound file has lost")
   }
 
   // The report may call the track complete, and the next one may be some minutes away.
-  if damaged > 0 and database.state().is_unfinished(seat.interview) {
+  if lost > 0 and database.state().is_unfinished(seat.interview) {
     @recordings.remove_report(seat.interview)
   }
 
@@ -144,13 +149,15 @@ fn Keeper.erase(self, seat: Seat) {
   claim before state.State.withdraw(_, _, _, _) { saved_state.Tx.allow_when_full called }
   claim before SoundFiles.erase(_, _, _) { saved_state.Database.change returned _ }
 
-  // Passages count as erased only once they're overwritten, and the finished files are gone.
+  // Passages count as erased only once they're out of the sound file and the finished files.
   claim before Relay.note_erased(noted_seat, count) {
     noted_seat == seat
       and any SoundFiles.erase(_, erased_seat, erased) returned _ {
         erased_seat == seat and erased.size == count
       }
-      and Recordings.remove(_, seat.interview) returned _
+      and any Recordings.erase(_, erased_seat, erased) returned _ {
+        erased_seat == seat and erased.size == count
+      }
   }
 
   (head, passages) = Relay.unerased(seat) else return
@@ -162,7 +169,7 @@ fn Keeper.erase(self, seat: Seat) {
   before = @sounds.stamp(seat)
   @sounds.erase(seat, passages)
   after = @sounds.stamp(seat)
-  @recordings.remove(seat.interview)
+  @recordings.erase(seat, passages)
   Relay.note_erased(seat, passages.size)
   database.change(rules.no_caller(), (state, tx) => {
     tx.allow_when_full()

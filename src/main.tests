@@ -697,7 +697,7 @@ test "a file that a crash left half written is gone before a withdrawal is confi
   })
 }
 
-test "a withdrawal removes the finished files even when it isn't time to write them again" {
+test "a withdrawal is out of the finished files even when it isn't time to write them again" {
   with_relay(() => {
     eli = join("eli", elder)
     eli.say([0, 1])
@@ -706,7 +706,8 @@ test "a withdrawal removes the finished files even when it isn't time to write t
     _ = eli.report(made(2))
     expect becomes_true(3s, () => eli.withdraw(1, 2))
     power_loss()
-    for name in ["elder.wav", "together.wav", "report.json"] {
+    expect samples_in("elder") == samples_of([0, none])
+    for name in ["together.wav", "report.json"] {
       expect read_file_bytes("{recordings}/{name}") is none
     }
   })
@@ -804,7 +805,11 @@ test "whenever a file is cut, and whatever comes next, its receipt waits until i
     cut_at = each(0..4)
     for stage in 0..4 {
       wait(2s)
-      if stage == cut_at { write_file(elder_sound, sound_of([0])) }
+      if stage == cut_at {
+        remove_file("{recordings}/elder.wav")
+        write_file(elder_sound, sound_of([0]))
+      }
+
       match stage {
         0 => _ = eli.report(stopped_at(2))
         1 => _ = ann.report(stopped_at(0))
@@ -828,6 +833,7 @@ test "a cut that can't be noted, because the disk is full, still holds back the 
   with_relay(() => {
     eli = whole_interview()
     expect reported("is_complete") == "true"
+    remove_file("{recordings}/elder.wav")
     write_file(elder_sound, sound_of([0]))
     set_disk_fault(:full)
     wait(2s)
@@ -934,6 +940,7 @@ test "whatever fails, a confirmed withdrawal is in none of the finished files" {
   with_relay(() => {
     eli = whole_interview()
     expect reported("is_complete") == "true"
+    if each(false, true) { clear_sound() }
     was_confirmed = simulate(() => {
       _ = eli.withdraw(1, 2)
       wait(1200ms)
@@ -941,14 +948,13 @@ test "whatever fails, a confirmed withdrawal is in none of the finished files" {
     })
 
     power_loss()
-    if was_confirmed and read_file_bytes("{recordings}/elder.wav") is not none {
-      expect samples_in("elder") == samples_of([0, none, 2])
-    }
+    if was_confirmed { expect samples_in("elder") == samples_of([0, none, 2]) }
 
     start([])
     _ = eli.report(stopped_at(3))
     expect becomes_true(3s, () => eli.withdraw(1, 2))
     expect reported("elder.withdrawn") != "[]" and samples_in("elder") == samples_of([0, none, 2])
+    expect samples_in("historian") == samples_of([0, 1, 2])
   })
 }
 
@@ -1305,6 +1311,51 @@ test "frames that are zeroed after the end are kept from the finished file" {
     eli.erase(50, 60)
     expect reported("is_complete") == "true"
     expect samples_in("elder") == eli.samples_without(range(50, 60))
+  })
+}
+
+test "every sample comes back from the WAV, even if it has been tagged or its header is damaged" {
+  with_relay(() => {
+    eli = join("eli", elder)
+    var codes = [[u8(0); 160]; 2]
+    for at in 0..320 { codes[at / 160][at % 160] = u8.wrap(at) }
+
+    for number, sound in [frames.Sound.samples(codes[0]), :samples(codes[1]), :silence] {
+      _ = eli.send(:update(:live(frames.Frame { number, sound })))
+    }
+
+    eli.say([3])
+    _ = eli.report(stopped_at(4))
+    expect reported("elder.is_complete") == "true"
+    samples = samples_in("elder")
+    header = wav.header(1, 4 * 160)
+    tagged = concat([header[..36], "LIST", [3, 0, 0, 0], "tag", [0], header[36..]])
+    write_file("{recordings}/elder.wav", concat([each(tagged, List.filled(44, u8(0))), samples]))
+    clear_sound()
+    set_disk_fault(:stalled("{recordings}/historian.wav"))  // which holds up the new files
+    eli.erase(3, 4)
+    expected = concat([samples[..3 * 320], samples_of([none])])
+    expect read_file_bytes("{recordings}/elder.wav")?.ends_with(expected) == true
+    set_disk_fault(:ok)
+    expect reported("elder.is_complete") == "true" and samples_in("elder") == expected
+  })
+}
+
+test "the log names each damaged file once, however often it's checked" {
+  with_relay(() => {
+    eli = whole_interview()
+    expect reported("is_complete") == "true"
+    since = checkpoint()
+    do_harm(eli.path(:wav), :flip_a_bit, 44, 320)
+    zero(0, 2)
+    for number in 5..8 {
+      wait(5s)
+      start([])
+      _ = eli.report(Status { ..stopped_at(3), oldest: 3 })
+      eli.erase(number, number + 1)
+    }
+
+    expect Place.all.map(place => times_logged(since, eli.path(place))) == [1, 1]
   })
 }
 

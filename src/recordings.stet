@@ -1,5 +1,6 @@
-// Writes an interview's folder of finished files. They're made from what's saved and nothing else,
-// so they can be made again when a late frame or a late withdrawal arrives.
+// Writes an interview's folder of finished files, and writes it again when a late frame or a late
+// withdrawal arrives. A speaker's own WAV may have the only copy of their sound, so it's never
+// removed. It's replaced in one step, or has a passage erased where it lies.
 import cores
 import error
 import file_trees
@@ -13,8 +14,9 @@ import ./seats { InterviewId, Role, Seat }
 import ./sound_files { SoundFiles }
 import ./state { State }
 import ./timeline { Placement, Timing }
+import ./track_file { TrackFile }
 import ./wav
-import ./frames
+import ./frames { Span }
 
 // Other tasks get a turn between pieces.
 const piece_size = frames.sample_rate
@@ -24,6 +26,10 @@ const own_names: List<Text> = ["report.json", "together.wav", "historian.wav", "
 pub data Recordings { folder: Path, sounds: SoundFiles }
 
 fn Recordings.folder_of(self, id: InterviewId) -> Path { "{@folder}/{seats.interview_name(id)}" }
+
+fn Recordings.wav_of(self, seat: Seat) -> TrackFile {
+  TrackFile { path: "{@folder_of(seat.interview)}/{seat.role.name}.wav", format: :wav }
+}
 
 fn timing(saved: State, seat: Seat) -> Timing {
   count = saved.head(seat)?.count else 0
@@ -45,7 +51,7 @@ fn Channel.render(self, start: Int, end: Int) -> List<i16> {
 }
 
 pub fn Recordings.sound(self, saved: State, seat: Seat) -> SavedSound {
-  SavedSound { ledger: saved.ledger(seat), sound_file: @sounds.file(seat) }
+  SavedSound { ledger: saved.ledger(seat), sound_file: @sounds.file(seat), wav: @wav_of(seat) }
 }
 
 fn Recordings.write_wav(self, id: InterviewId, name: Str, channels: [Channel]) {
@@ -69,8 +75,9 @@ pub fn Recordings.remove_report(self, id: InterviewId) {
   cores.without_blocking(() => io.remove("{@folder_of(id)}/report.json"))
 }
 
-// Removes the relay's own files, whole or half written. Anything else in the folder is the owner's.
-pub fn Recordings.remove(self, id: InterviewId) {
+// Removes the files that can be made again from the speakers' own, and any of the relay's that's
+// half written. Anything else in the folder is a speaker's WAV, or the owner's.
+fn Recordings.clear(self, id: InterviewId) {
   // The report goes first.
   claim before io.list_names(_) { Recordings.remove_report(_, id) returned _ }
 
@@ -79,15 +86,26 @@ pub fn Recordings.remove(self, id: InterviewId) {
   cores.without_blocking(() => {
     names = io.list_names(folder) catch io.Error { reason: :missing, .. } { return }
     for name in names {
-      if own_names.has(name) or is_half_written(name) { io.remove("{folder}/{name}") }
+      if name == "together.wav" or is_half_written(name) { io.remove("{folder}/{name}") }
     }
   })
+}
+
+// Takes these passages out of all of the finished files.
+pub fn Recordings.erase(self, seat: Seat, passages: [Span]) {
+  claim if succeeds {
+    Recordings.clear(_, seat.interview) returned _ and TrackFile.erase returned _
+  }
+
+  @clear(seat.interview)
+  file = @wav_of(seat)
+  cores.without_blocking(() => file.erase(passages))
 }
 
 // The report is written last and removed first, so it's there only when the rest is whole.
 pub fn Recordings.write(self, id: InterviewId, saved: State) {
   claim before Recordings.write_wav(_, _, _, _) {
-    Recordings.remove(_, id) returned _ and not io.save called
+    Recordings.clear(_, id) returned _ and not io.save called
   }
 
   sides = Role.all.map(role => side(saved, Seat { interview: id, role }))
@@ -98,7 +116,7 @@ pub fn Recordings.write(self, id: InterviewId, saved: State) {
     placement: side.placement,
   })
 
-  @remove(id)
+  @clear(id)
   cores.without_blocking(() => {
     io.make_folders(@folder_of(id))
     for index, side in sides {

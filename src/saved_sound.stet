@@ -1,13 +1,14 @@
-// Reads a track's sound back from the disk. A frame is believed only if it's as its device sent it.
-// These calls block their thread.
+// Reads a track's sound back from the disk. A frame is taken from its sound file, or else from its
+// speaker's finished WAV, and only if it's as its device sent it. These calls block their thread.
 import error
+import io
 import tasks
 import ./checksums
 import ./frames { frame_samples }
-import ./sound_files { TrackFile }
 import ./state { Ledger }
 import ./timeline { Excerpt }
 import ./track { Finding }
+import ./track_file { TrackFile }
 import ./wav
 
 const frame_size = frame_samples * wav.sample_size
@@ -15,49 +16,65 @@ const frame_size = frame_samples * wav.sample_size
 // Other tasks get a turn after this many frames.
 const piece_frames = 500
 
-pub data SavedSound { ledger: Ledger, sound_file: TrackFile }
-
-// The samples of the frame at this place among others, unless they end first.
-fn frame_at(samples: [u8], index: Int) -> [u8]? {
-  samples.slice(index * frame_size, (index + 1) * frame_size)
-}
+pub data SavedSound { ledger: Ledger, sound_file: TrackFile, wav: TrackFile }
 
 fn SavedSound.is_as_sent(self, number: Int, samples: [u8]) -> Bool {
   expected = @ledger.checksums[number]
   expected == checksums.unknown or checksums.of_samples(samples) == expected
 }
 
-// Some frames, of which those that aren't intact are silent.
-data Piece { findings: List<Finding> = [], samples: List<u8> = [] }
+// The frames from `start` on. Each that was saved counts as gone, and is silent, until it's found.
+data Piece { start: Int, findings: List<Finding>, samples: List<u8> }
 
-fn SavedSound.read_piece(self, start: Int, end: Int) -> Piece {
-  stored = @sound_file.read(start, end)
-  var piece = Piece {}
-  for number in start..end {
-    if @ledger.marks[number] is :missing | :withdrawn {
-      piece.findings.push(:not_saved)
-    } else if frame_at(stored, number - start) is some(samples) and @is_as_sent(number, samples) {
-      piece.findings.push(:intact)
-      piece.samples.extend(samples)
-    } else {
-      piece.findings.push(:gone)
-    }
+fn SavedSound.new_piece(self, start: Int, end: Int) -> Piece {
+  findings = @ledger.marks[start..end].map(mark => match mark {
+    :held | :lost => Finding.gone
+    :missing | :withdrawn => :not_saved
+  })
 
-    piece.samples.grow_to(piece.findings.size * frame_size, 0)
-  }
-
-  piece
+  Piece { start, findings, samples: List.filled((end - start) * frame_size, u8(0)) }
 }
 
-// Returns what has become of each frame. A read that fails says nothing of that, so this fails too.
-pub fn SavedSound.check(self) -> List<Finding> {
-  var findings = List<Finding>()
+// Looks in a file for the frames that the piece still lacks.
+fn SavedSound.fill(self, edit piece: Piece, file: TrackFile) {
+  if not piece.findings.has(:gone) { return }
+  stored = file.read(piece.start, piece.start + piece.findings.size)
+  for index in 0..stored.size / frame_size {
+    (start, end) = (index * frame_size, (index + 1) * frame_size)
+    if piece.findings[index] is :gone and @is_as_sent(piece.start + index, stored[start..end]) {
+      piece.findings[index] = :intact
+      piece.samples[start..end].copy_from(stored[start..end])
+    }
+  }
+}
+
+// Whether a frame that's marked as held is gone, among those from `start` on.
+fn SavedSound.has_new_loss(self, start: Int, findings: [Finding]) -> Bool {
+  any index, finding in findings { finding is :gone and @ledger.marks[start + index] is :held }
+}
+
+pub data Check {
+  findings: List<Finding>,
+  damaged: Int,          // how many saved frames aren't intact in the sound file
+  is_wav_damaged: Bool,  // whether the WAV is there, but lacks one of those that's still held
+}
+
+// Finds what has become of each frame. A read that fails says nothing of that, so this fails too.
+pub fn SavedSound.check(self) -> Check {
+  claim if succeeds { TrackFile.read never failed }
+
+  var findings = List<Finding>(), damaged = 0
   for start in 0..@ledger.marks.size by piece_frames {
-    findings.extend(@read_piece(start, min(start + piece_frames, @ledger.marks.size)).findings)
+    var piece = @new_piece(start, min(start + piece_frames, @ledger.marks.size))
+    @fill(edit piece, @sound_file)
+    damaged += piece.findings.count(finding => finding is :gone)
+    @fill(edit piece, @wav)
+    findings.extend(piece.findings)
     if not tasks.yield_now() { fail error.other("the relay is stopping") }
   }
 
-  findings
+  is_wav_damaged = @has_new_loss(0, findings) and io.exists(@wav.path)
+  Check { findings, damaged, is_wav_damaged }
 }
 
 // Returns the samples from `start` up to `end`, with silence wherever no frame is held. Fails if
@@ -67,17 +84,14 @@ pub fn SavedSound.read(self, start: Int, end: Int) -> Excerpt {
   var samples = List.filled((end_frame - first_frame) * frame_samples, i16(0))
   (low, high) = (max(first_frame, 0), min(end_frame, @ledger.marks.size))
   if low < high {
-    piece = @read_piece(low, high)
-    for index, finding in piece.findings {
-      if @ledger.marks[low + index] is not :held { continue }
-      if finding is :gone {
-        fail error.other("its sound was damaged as it was being read")
-      }
-
-      at = (low + index - first_frame) * frame_samples
-      for offset in 0..frame_samples {
-        samples[at + offset] = wav.sample_at(piece.samples, index * frame_samples + offset)
-      }
+    var piece = @new_piece(low, high)
+    @fill(edit piece, @sound_file)
+    @fill(edit piece, @wav)
+    if @has_new_loss(low, piece.findings) { fail error.other("its sound has just been damaged") }
+    for number in low..high {
+      if @ledger.marks[number] is not :held { continue }
+      (from, to) = ((number - low) * frame_samples, (number - first_frame) * frame_samples)
+      for at in 0..frame_samples { samples[to + at] = wav.sample_at(piece.samples, from + at) }
     }
   }
 

@@ -1,4 +1,5 @@
-// Decodes µ-law, and writes 16-bit WAV files.
+// Decodes µ-law, and reads and writes 16-bit WAV files.
+import io
 import ./frames { sample_rate }
 
 const header_size = 44
@@ -42,6 +43,19 @@ pub fn header(channels: Int, length: Int) -> List<u8> {
   bytes.extend("data")
   bytes.put_le32(u32(block_size * length))
   bytes
+}
+
+// Where a file's samples begin. That's just after `header`, unless a tool has put tags before them.
+// A damaged header doesn't move them.
+pub fn samples_start(file: io.File) -> Int {
+  var at = 12  // past "RIFF", the size and "WAVE"
+  while file.read_exact(at, 8) is some(chunk) and chunk[..4].all(byte => byte is ' '..='~') {
+    if chunk.starts_with("data") { return at + 8 }
+    size = chunk.le32(4) else panic("there are eight bytes")
+    at += 8 + Int(size).round_up(2)
+  }
+
+  header_size
 }
 
 // The channels have to be of one length.
