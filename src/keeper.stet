@@ -18,6 +18,7 @@ import ./state { SoundFile, database }
 
 const save_interval = 1s
 const publish_retry_interval = 1m
+const sweep_interval = 10s
 const shutdown_timeout = 4s
 const interview_opened = tasks.Notify.new()
 
@@ -102,6 +103,9 @@ fn Keeper.check(self, seat: Seat) {
   if database.state().head(seat) is none { return }
   Relay.begin_check(seat)
 
+  known = database.state().sound_file(seat)
+  is_replaced = known is some(file) and file.is_replaced_by(@sounds.stamp(seat))
+
   // The file may have been put back from a copy that's older than a withdrawal.
   track = database.state().track(seat)
   withdrawn = track.passages(:withdrawn, track.marks.size)
@@ -111,14 +115,14 @@ fn Keeper.check(self, seat: Seat) {
   sound = @recordings.sound(database.state(), seat)
   Check { findings, damaged, is_wav_damaged } = cores.without_blocking(() => sound.check())
   lost = findings.count(finding => finding is :gone)
-  was_damaged = database.state().sound_file(seat)?.is_damaged == true
   database.change(rules.no_caller(), (state, tx) => {
     tx.allow_when_full()
+    if is_replaced { state.reopen(seat.interview) }
     state.note_findings(seat, findings)
     state.note_sound_file(seat, SoundFile { stamp, is_damaged: damaged > 0 })
   })
 
-  if damaged > 0 and not was_damaged {
+  if damaged > 0 and known?.is_damaged != true {
     path = sound.sound_file.path.display()
     Log.line("{path} has lost {damaged} of its frames, and the WAV has {damaged - lost} of those")
   }
@@ -223,14 +227,46 @@ fn Keeper.attend(self, id: InterviewId) {
   tasks.uncanceled(shutdown_timeout, () => @catch_up(id))
 }
 
+// Opens a closed interview if this seat's sound file has been replaced. It then waits for that one
+// to close, so that these never take more than one of the relay's places.
+fn Keeper.reopen_if_replaced(self, seat: Seat) {
+  stamp = @sounds.stamp(seat)
+  if Relay.is_open(seat.interview) { return }
+  known = database.state().sound_file(seat) else {
+    // An earlier version kept no stamps, and its recordings aren't written again just for that.
+    database.change(rules.no_caller(), (state, _) => {
+      if state.sound_file(seat) is none { state.note_sound_file(seat, SoundFile { stamp }) }
+    })
+
+    return
+  }
+
+  if not known.is_replaced_by(stamp) or not open(seat.interview, @clock.now()) { return }
+  while Relay.is_open(seat.interview) and tasks.sleep(save_interval) is :woke {}
+}
+
+fn Keeper.watch_closed_interviews(self) {
+  loop {
+    for seat in database.state().seats() {
+      if tasks.is_canceled() { return }
+      attempt(seat.interview, () => @reopen_if_replaced(seat))
+    }
+
+    if tasks.sleep(sweep_interval) is not :woke { return }
+  }
+}
+
 // Attends to each interview that's opened, until it's canceled.
 pub fn Keeper.run(self) {
   // The owner may keep files of their own in any folder.
   claim never uses io.remove_tree
 
-  tasks.workers<InterviewId>(
-    max_tasks: tasks.unlimited,
-    () => interview_opened.wait_for_item(() => Relay.next_unattended()),
-    id => @attend(id),
+  tasks.cancel_when(
+    () => tasks.workers<InterviewId>(
+      max_tasks: tasks.unlimited,
+      () => interview_opened.wait_for_item(() => Relay.next_unattended()),
+      id => @attend(id),
+    ),
+    () => @watch_closed_interviews(),
   )
 }

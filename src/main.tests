@@ -1359,6 +1359,61 @@ test "the log names each damaged file once, however often it's checked" {
   })
 }
 
+test "a backup restores lost frames to a closed interview, but not withdrawn ones" {
+  with_relay(() => {
+    (ann, eli) = hundred_frames()
+    backup = read_file_bytes(elder_sound) else []
+    eli.erase(22, 25)
+    zero(20, 30)
+    for speaker in [ann, eli] { _ = speaker.report(stopped_with(100)) }
+
+    expect passages("elder.missing") == [(20, 21), (25, 29)]
+    wait(1m)
+    is_running = each(true, false)
+    if not is_running { send_sigterm() }
+    write_file(elder_sound, backup)
+    if not is_running { start([]) }
+    wait(12s)
+    expect reported("is_complete") == "true" and passages("elder.withdrawn") == [(22, 24)]
+    expect samples_in("elder") == eli.samples_without([22, 23, 24])
+    expect not [22, 23, 24].any(is_on_disk)
+  })
+}
+
+test "a backup of the finished files does the same, once the sound file is touched" {
+  with_relay(() => {
+    eli = whole_interview()
+    expect reported("is_complete") == "true"
+    paths = ["elder.wav", "together.wav", "report.json"].map(name => "{recordings}/{name}")
+    backup = paths.map(path => read_file_bytes(path) else [])
+    clear_sound()
+    if each(false, true) { remove_file(paths[0]) }
+    _ = eli.report(Status { ..stopped_at(3), oldest: 3 })
+    eli.erase(1, 2)
+    wait(1m)
+    for index, path in paths { write_file(path, backup[index]) }
+
+    write_file(elder_sound, [])
+    wait(12s)
+    expect reported("is_complete") == "true" and passages("elder.withdrawn") == [(1, 1)]
+    expect samples_in("elder") == samples_of([0, none, 2])
+    expect read_file_bytes(paths[1]) != backup[1]
+  })
+}
+
+test "a closed interview's files can be moved away, and aren't written again" {
+  with_relay(() => {
+    _ = whole_interview()
+    wait(1m)
+    since = checkpoint()
+    clear_sound()
+    for role in Role.all { remove_file("{recordings}/{role.name}.wav") }
+
+    wait(1m)
+    expect since.log_lines() == [] and read_file_bytes("{recordings}/elder.wav") is none
+  })
+}
+
 // ## The relay against a plain list
 
 const track_length = 5
@@ -1528,6 +1583,7 @@ type Mishap =
   | harm(Role, Place, Harm, Position, Offset)
   | withdraw(Role, Position)
   | send_last_frame(Role)
+  | put_back(Role)
   | crash
   | finish
 
@@ -1606,6 +1662,8 @@ fn check_mishaps(mishaps: [Mishap], oldest: Int) {
   phones = [join("ann", historian), join("eli", elder)]
   for speaker in phones { speaker.talk(range(0, track_length - 1)) }
 
+  wait(2s)
+  backups = phones.map(speaker => read_file_bytes(speaker.path(:sound_file)) else [])
   var withdrawn = List.filled(2, List<Int>()), intact = intact_frames(phones), has_finished = false
   for step, mishap in mishaps + [Mishap.finish] {
     wait(2s)
@@ -1630,6 +1688,10 @@ fn check_mishaps(mishaps: [Mishap], oldest: Int) {
         phones[Int(role)].erase(number, number + 1)
         expect not phones[Int(role)].is_intact(number)
         withdrawn[Int(role)].push(number)
+      }
+      :put_back(role) => {
+        write_file(phones[Int(role)].path(:sound_file), backups[Int(role)])
+        intact = intact_frames(phones)
       }
       :send_last_frame(role) => phones[Int(role)].answer([track_length - 1])
       :crash => {

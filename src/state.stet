@@ -5,7 +5,7 @@ import server/store
 import ./checksums { Checksum }
 import ./clocks { Reading }
 import ./frames { Frame, FrameCount, FrameNumber, Span }
-import ./seats { InterviewId, RecordingId, Seat }
+import ./seats { InterviewId, RecordingId, Role, Seat }
 import ./track { Finding, Mark, Track }
 
 const page_frames = 500
@@ -45,6 +45,12 @@ pub data Stamp { size: Int, seconds: Int, nanos: Int }
 
 // How a track's sound file was when the relay last checked it or wrote to it.
 pub data SoundFile { stamp: Stamp?, is_damaged: Bool = false }
+
+// Whether someone else has written to the file, as by putting back a backup. Clearing it away
+// doesn't count.
+pub fn SoundFile.is_replaced_by(self, stamp: Stamp?) -> Bool {
+  stamp is not none and stamp != @stamp
+}
 
 // An interview has this row while there may be more to do to its files.
 data Unfinished {}
@@ -122,11 +128,20 @@ pub fn State.clock_readings(self, seat: Seat) -> List<Reading> {
   @readings.all().under(key_of(seat)).values().filter(reading => reading.has_started())
 }
 
+pub fn State.seats(self) -> List<Seat> {
+  @heads.all().keys().map(((interview, code)) => {
+    Seat {
+      interview,
+      role: Role.all.first_where(role => role.code == code) else panic("it's a role's"),
+    }
+  })
+}
+
 pub fn State.is_unfinished(self, id: InterviewId) -> Bool { @unfinished.has(id) }
 
 pub fn State.unfinished_interviews(self) -> List<InterviewId> { @unfinished.all().keys() }
 
-fn State.reopen(edit self, id: InterviewId) {
+pub fn State.reopen(edit self, id: InterviewId) {
   if not @is_unfinished(id) { @unfinished.put(id, Unfinished {}) }
 }
 
