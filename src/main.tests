@@ -1732,3 +1732,68 @@ test "after the end, a frame is lost only if it's damaged in both places" {
     )
   )
 }
+
+// ## Interviews from before checksums
+
+// The store that the earlier version left after an interview of five frames each. The elder's frame
+// 3 was silent, and frame 4 never came.
+const earlier_store = embed "earlier_store/"
+
+fn earlier_sound() -> List<u8> { concat([sound_of([0, 1, 2]), List.filled(160, u8(0xff))]) }
+
+// Starts the relay on that store, with this as the elder's sound file.
+fn with_earlier_interview(sound: [u8]?, has_wav: Bool, scene: fn(Phone)) {
+  settings = ["RELAY_SECRET={device.secret}", "serve", "--listen", "127.0.0.1:8090"]
+  scenarios.run(main, autostart: false, settings: settings.map(setting => setting[..]), () => {
+    for (name, bytes) in earlier_store { write_file("data/{name}", bytes) }
+
+    eli = phone("eli", elder)
+    write_file("data/sound/0000000000000abc-historian.ulaw", sound_of(range(1_000, 1_005)))
+    if sound is some(bytes) { write_file(elder_sound, bytes) }
+    finished = concat([wav.header(1, 5 * 160), samples_of([0, 1, 2, none, none])])
+    if has_wav { write_file(eli.path(:wav), finished) }
+    start([])
+    scene(eli)
+  })
+}
+
+test "an earlier interview is left as it is, until a withdrawal or a late frame" {
+  with_earlier_interview(earlier_sound(), true, eli => {
+    wait(1m)
+    expect read_file("{recordings}/report.json") is none
+    expect eli.stop_and_answer(0, count: 5) == ([4], 0)
+    eli.erase(1, 2)
+    expect reported("is_complete") == "true"
+    expect samples_in("elder") == samples_of([0, none, 2, none, 4])
+    expect samples_in("historian") == samples_of([1_000, 1_001, 1_002, 1_003, 1_004])
+  })
+}
+
+test "an earlier interview's WAV isn't replaced by the zeros before a late frame" {
+  with_earlier_interview(none, true, eli => {
+    expect eli.stop_and_answer(0, count: 5) == ([4], 0)
+    expect reported("is_complete") == "true"
+    expect samples_in("elder") == samples_of([0, 1, 2, none, 4])
+  })
+}
+
+test "frames that were cut from an earlier interview are missing, until a backup is put back" {
+  cut_at = each(160, 200, 319)
+  var sound = earlier_sound()
+  for at in cut_at..480 { sound[at] = 0 }
+
+  with_earlier_interview(sound, false, eli => {
+    write_file("{elder_sound}.cut", "the bytes from {cut_at} up to 480 were lost\n")
+    for _ in 0..2 {
+      expect eli.stop_and_answer(5, count: 5) == ([], 3)
+      expect passages("elder.missing") == [(1, 2), (4, 4)]
+      expect samples_in("elder") == samples_of([0, none, none, none, none])
+      wait(1m)
+    }
+
+    write_file(elder_sound, earlier_sound())
+    wait(12s)
+    expect passages("elder.missing") == [(4, 4)]
+    expect samples_in("elder") == samples_of([0, 1, 2, none, none])
+  })
+}

@@ -51,7 +51,12 @@ fn Channel.render(self, start: Int, end: Int) -> List<i16> {
 }
 
 pub fn Recordings.sound(self, saved: State, seat: Seat) -> SavedSound {
-  SavedSound { ledger: saved.ledger(seat), sound_file: @sounds.file(seat), wav: @wav_of(seat) }
+  SavedSound {
+    ledger: saved.ledger(seat),
+    sound_file: @sounds.file(seat),
+    wav: @wav_of(seat),
+    noted_cut: @sounds.noted_cut(seat),
+  }
 }
 
 fn Recordings.write_wav(self, id: InterviewId, name: Str, channels: [Channel]) {

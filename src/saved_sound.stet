@@ -8,7 +8,7 @@ import ./frames { frame_samples }
 import ./state { Ledger }
 import ./timeline { Excerpt }
 import ./track { Finding }
-import ./track_file { TrackFile }
+import ./track_file { Format, TrackFile }
 import ./wav
 
 const frame_size = frame_samples * wav.sample_size
@@ -16,11 +16,34 @@ const frame_size = frame_samples * wav.sample_size
 // Other tasks get a turn after this many frames.
 const piece_frames = 500
 
-pub data SavedSound { ledger: Ledger, sound_file: TrackFile, wav: TrackFile }
+pub data SavedSound {
+  ledger: Ledger,
+  sound_file: TrackFile,
+  wav: TrackFile,
+  noted_cut: Int?,  // the sample at which an earlier version found the sound file cut
+}
 
-fn SavedSound.is_as_sent(self, number: Int, samples: [u8]) -> Bool {
+fn SavedSound.is_as_sent(self, number: Int, samples: [u8], format: Format) -> Bool {
   expected = @ledger.checksums[number]
-  expected == checksums.unknown or checksums.of_samples(samples) == expected
+  if expected == checksums.unknown { return @looks_as_sent(number, samples, format) }
+  checksums.of_samples(samples) == expected
+}
+
+// Without a checksum, only what the relay itself leaves in a gap can be told from sound.
+fn SavedSound.looks_as_sent(self, number: Int, samples: [u8], format: Format) -> Bool {
+  // A WAV has silence for a lost frame.
+  if format is :wav and @ledger.marks[number] is :lost and samples.all(byte => byte == 0) {
+    return false
+  }
+
+  // Writing past the end of a sound file fills the gap with zero bytes, which are full-scale noise.
+  gap = if @noted_cut is some(cut) and cut / frame_samples == number {
+    cut % frame_samples
+  } else {
+    0
+  }
+
+  any index in gap..frame_samples { wav.sample_at(samples, index) != wav.from_mu_law(0) }
 }
 
 // The frames from `start` on. Each that was saved counts as gone, and is silent, until it's found.
@@ -41,7 +64,8 @@ fn SavedSound.fill(self, edit piece: Piece, file: TrackFile) {
   stored = file.read(piece.start, piece.start + piece.findings.size)
   for index in 0..stored.size / frame_size {
     (start, end) = (index * frame_size, (index + 1) * frame_size)
-    if piece.findings[index] is :gone and @is_as_sent(piece.start + index, stored[start..end]) {
+    if piece.findings[index] is not :gone { continue }
+    if @is_as_sent(piece.start + index, stored[start..end], file.format) {
       piece.findings[index] = :intact
       piece.samples[start..end].copy_from(stored[start..end])
     }

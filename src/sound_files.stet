@@ -26,6 +26,16 @@ pub fn SoundFiles.stamp(self, seat: Seat) -> Stamp? {
   Stamp { size: stat.size, seconds: stat.modified.seconds, nanos: stat.modified.subsecond_nanos }
 }
 
+// An earlier version left a note beside a file that had been cut short. Returns where the cut was.
+pub fn SoundFiles.noted_cut(self, seat: Seat) -> Int? {
+  path: Path = "{@folder}/{file_name(seat)}.cut"
+  note = try cores.without_blocking(() => {
+    some(io.read(path)) catch io.Error { reason: :missing, .. } { none }
+  })
+
+  (try note.strip_prefix("the bytes from ")).cut(' ').0.to_int()
+}
+
 // Returns once the frames are on disk. They take the fewest writes if they're in order.
 pub fn SoundFiles.write(self, seat: Seat, batch: [Frame]) {
   claim if succeeds {
