@@ -4,7 +4,7 @@
 Run it in an empty folder with 3 GB free, with the built relay in PROGRAM and a free port in PORT.
 The elder's device has forgotten every second frame, which makes the longest report there can be.
 """
-import multiprocessing, os, struct, sys, time, wave
+import hashlib, multiprocessing, os, struct, sys, time, wave
 
 sys.dont_write_bytecode = True
 sys.path.insert(0, os.path.join(os.path.dirname(os.path.realpath(__file__)), "..", "demo"))
@@ -52,6 +52,11 @@ def upload(link, step):
         assert time.monotonic() < started + 600
 
 
+def digest(path):
+    with open(path, "rb") as file:
+        return hashlib.file_digest(file, "sha256").digest()
+
+
 def time_live_frames(links, should_stop):
     for link in links:
         join(link, 0, False)
@@ -90,6 +95,9 @@ with harness.relay() as relay:
     with wave.open(f"data/recordings/{name}/together.wav") as file:
         assert file.getnframes() >= MAX_FRAMES * device.FRAME
 
+    # The elder's sound now has to come from the WAV.
+    os.remove(f"data/sound/{name}-elder.ulaw")
+    elder_wav = digest(f"data/recordings/{name}/elder.wav")
     started = time.monotonic()
     join(links[0], MAX_FRAMES, True)
     kind = None
@@ -103,6 +111,10 @@ with harness.relay() as relay:
     print(f"all of one track erased in {time.monotonic() - started:.0f} s")
     with open(f"data/sound/{name}-historian.ulaw", "rb") as file:
         assert not file.read().strip(b"\xff")
+
+    assert harness.report(name, timeout=300)["elder"] == report["elder"]
+    print(f"written again after {time.monotonic() - started:.0f} s")
+    assert digest(f"data/recordings/{name}/elder.wav") == elder_wav
 
     should_stop.set()
     live.join()

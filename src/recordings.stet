@@ -61,7 +61,12 @@ pub fn Recordings.sound(self, saved: State, seat: Seat) -> SavedSound {
 
 fn Recordings.write_wav(self, id: InterviewId, name: Str, channels: [Channel]) {
   length = channels.map(channel => channel.placement.end()).max() else panic("a file has a channel")
-  io.save_with("{@folder_of(id)}/{name}.wav", add => {
+  path: Path = "{@folder_of(id)}/{name}.wav"
+
+  // The rename that ends a save blocks every task. While the old file is open, it doesn't have to
+  // free that file's blocks, which can take a large part of a second.
+  _replaced = some(io.open(path)) catch io.Error { reason: :missing, .. } { none }
+  io.save_with(path, add => {
     add(wav.header(channels.size, length))
     for start in 0..length by piece_size {
       end = min(start + piece_size, length)
