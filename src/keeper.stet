@@ -90,6 +90,18 @@ fn Keeper.save(self, seat: Seat) {
   Relay.note_saved(seat, batch)
 }
 
+fn log_damage(sound: SavedSound, check: Check, was_damaged: Bool) {
+  if check.damaged > 0 and not was_damaged {
+    path = sound.sound_file.path.display()
+    in_wav = check.damaged - check.findings.count(finding => finding is :gone)
+    Log.line("{path} has lost {check.damaged} of its frames, and the WAV has {in_wav} of those")
+  }
+
+  if check.is_wav_damaged {
+    Log.line("{sound.wav.path.display()} lacks frames that the sound file has lost")
+  }
+}
+
 // Reads all of a track's saved sound, and brings its marks into line with what's there.
 fn Keeper.check(self, seat: Seat) {
   // The relay goes only by a check that read everything, and whose findings are saved.
@@ -102,7 +114,6 @@ fn Keeper.check(self, seat: Seat) {
 
   if database.state().head(seat) is none { return }
   Relay.begin_check(seat)
-
   known = database.state().sound_file(seat)
   is_replaced = known is some(file) and file.is_replaced_by(@sounds.stamp(seat))
 
@@ -113,30 +124,22 @@ fn Keeper.check(self, seat: Seat) {
 
   stamp = @sounds.stamp(seat)
   sound = @recordings.sound(database.state(), seat)
-  Check { findings, damaged, is_wav_damaged } = cores.without_blocking(() => sound.check())
-  lost = findings.count(finding => finding is :gone)
+  check = cores.without_blocking(() => sound.check())
   database.change(rules.no_caller(), (state, tx) => {
     tx.allow_when_full()
     if is_replaced { state.reopen(seat.interview) }
-    state.note_findings(seat, findings)
-    state.note_sound_file(seat, SoundFile { stamp, is_damaged: damaged > 0 })
+    state.note_findings(seat, check.findings)
+    state.note_sound_file(seat, SoundFile { stamp, is_damaged: check.damaged > 0 })
   })
 
-  if damaged > 0 and known?.is_damaged != true {
-    path = sound.sound_file.path.display()
-    Log.line("{path} has lost {damaged} of its frames, and the WAV has {damaged - lost} of those")
-  }
-
-  if is_wav_damaged {
-    Log.line("{sound.wav.path.display()} lacks frames that the sound file has lost")
-  }
+  log_damage(sound, check, was_damaged: known?.is_damaged == true)
 
   // The report may call the track complete, and the next one may be some minutes away.
-  if lost > 0 and database.state().is_unfinished(seat.interview) {
+  if check.findings.has(:gone) and database.state().is_unfinished(seat.interview) {
     @recordings.remove_report(seat.interview)
   }
 
-  Relay.note_checked(seat, findings)
+  Relay.note_checked(seat, check.findings)
 }
 
 // A change that the relay didn't make is checked at once, while the device may still have the

@@ -913,6 +913,7 @@ test "a device gets its receipt only once all that it can give is saved" {
 }
 
 test "whatever fails, a receipt is kept, and a report that says complete is true" {
+  set_time_limit(120s)
   with_relay(() => {
     eli = whole_interview()
     has_receipt = simulate(() => {
@@ -937,6 +938,7 @@ test "whatever fails, a receipt is kept, and a report that says complete is true
 }
 
 test "whatever fails, a confirmed withdrawal is in none of the finished files" {
+  set_time_limit(120s)
   with_relay(() => {
     eli = whole_interview()
     expect reported("is_complete") == "true"

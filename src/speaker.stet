@@ -32,7 +32,7 @@ pub type Speaker {
   conditions: Conditions = Conditions {},
   recovery: Recovery = Recovery(),
   saved_head: Head? = none,
-  // whether its sound has been checked since its end, with no doubt since
+  // whether the keeper's latest check ended, and came after the track's end
   is_checked: Bool = false,
   unsaved_frames: Map<FrameNumber, Sound> = Map(),
   unsaved_readings: Map<Int, Reading> = Map(),  // by window
