@@ -55,7 +55,8 @@ not played. The same goes when it joins again after the relay has restarted or c
 | 0x84 | resend | relay | 1 to 64 frame numbers (4 each) |
 | 0x04 | recovered | device | frame |
 
-A device answers with each frame that it still has. If its link is busy, it sends live frames first.
+A device answers with each frame that it still has, even one that it knows arrived, since the relay's
+copy may have been damaged. If its link is busy, it sends live frames first.
 The relay asks only as fast as `uplink` leaves room for, counting 12,382 bytes a second for a speaker
 who is talking, 4,382 for one whose newest frame was silent, and 232 for one who has stopped. Each
 answer counts as 243 bytes, and there are at most 25 requests a second.
@@ -81,6 +82,7 @@ Afterward the device sends a `withdraw` for the whole passage.
 | 0x86 | receipt | relay | missing (4) |
 
 A device that has stopped goes on answering probes and requests until it gets a receipt. That comes
-in reply to a report, once the relay has saved every frame that it wants and the device still has.
-`missing` is how many it never got, apart from withdrawn ones, so 0 means that the track is complete.
+in reply to a report, once the relay has checked its files, and has saved every frame that it wants and
+the device still has. `missing` is how many it never got or has lost, apart from withdrawn ones, so
+0 means that the track is complete.
 The device can then forget its frames. It can join again at any time to withdraw a passage.
