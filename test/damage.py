@@ -67,7 +67,7 @@ with harness.relay():
     os.remove(path)
     os.mkdir(path)
     os.rename(f"data/recordings/{name}", "aside")
-    time.sleep(2)
+    time.sleep(5)  # The relay looks once a second.
     while links[1].receive(0) != (None, None):
         pass
     assert converse(links[1], True, 2) == (set(), None)
