@@ -1,11 +1,7 @@
 # Notes
 
 ## Open questions about the spec
-- **Should a speaker's WAV that no longer matches be set aside before it's replaced?** It isn't, since it
-  could hold withdrawn words. So if someone edits elder.wav in place, as by making it louder, and the
-  sound file is gone too, the next check finds every frame missing and the WAV is written as silence.
-- **Should a read that never stops failing count as damage in the end?** It doesn't. A file with a bad
-  sector holds back its receipt and report, and is logged at each try, until someone replaces or removes it.
+None.
 
 ## Rules that must always hold
 1. I never hear a recovered frame in the live conversation, nor any frame twice.
@@ -19,6 +15,10 @@
 6. Nobody without my key can speak as me or withdraw my words. Someone on the path can still listen,
    or divert my sound.
 7. The relay removes or replaces only its own files.
+8. I'm never told that sound is safe, or that a speaker has finished, while a crash could still lose it.
+9. What I'm told gives away nothing of another interview.
+10. Watching never holds up the conversation, even beside eight-hour tracks full of gaps. It changes
+    nothing that's played, asked for or recorded.
 
 ## Other rules
 - A speaker withdraws only their own voice, and needs their key and recording number. If the historian
@@ -38,6 +38,10 @@
 - A sound file is named in the log when it's first found damaged or cleared away, and not again until it
   has been found whole. A WAV is named when it lacks a frame that has just been lost. Damage to a WAV
   alone isn't looked for, and goes when the recordings are next written.
+- A WAV that's been edited counts as damaged, and isn't set aside, since it could hold withdrawn words. So
+  if its sound file is gone too, the next check finds every frame missing and it's written as silence.
+- A read that keeps failing never counts as damage. A file with a bad sector holds back its receipt and
+  report, and is logged at each try, until someone replaces or removes it.
 - If two copies of a frame differ, the first is kept, unless it has been lost.
 - Live frames that a link stalls and then delivers in order are played, and the listener's device has to
   drop them.
@@ -52,3 +56,13 @@
 - The relay's date is trusted across a restart. If it moves during an interview, the voices are lined up
   badly, and the report has a larger `uncertainty_ms` or no `clock`.
 - The answers to a pause's last requests can overlap the first round trip of the speech after it.
+- A device gets `progress` just while it's probed and its latest accepted report was a `watch`. So one that
+  was silent for 10 s gets it again as soon as it's heard, unless its interview has closed.
+- Progress goes by the highest `oldest` that a device has reported since its interview was opened, as
+  recovery does.
+- A warning can't go on until its device has reported since the interview was opened, since its `memory`
+  isn't known.
+- A speaker isn't shown as finished while their sound is being checked again, as it is just before the
+  recordings are written, since their device would get no receipt then.
+- A report's `missing_frames` and `withdrawn_frames` count only frames that the device is known to have
+  made. A report that's already there isn't written again just to add them.
