@@ -1535,6 +1535,8 @@ fn check_against_list(steps: [Step]) {
     expect reported("{role.name}.is_complete") == "{not track.has(:lost)}"
     expect listed("{role.name}.missing") == track.map(fate => fate is :lost)
     expect listed("{role.name}.withdrawn") == track.map(fate => fate is :withdrawn)
+    expect reported("{role.name}.missing_frames") == "{track.count(fate => fate is :lost)}"
+    expect reported("{role.name}.withdrawn_frames") == "{track.count(fate => fate is :withdrawn)}"
     words = track.map(fate => if fate is :kept(word) { word } else { none })
     expect samples_in(role.name) == samples_of(words)
   }

@@ -17,6 +17,8 @@ data SpeakerReport {
   is_complete: Bool,
   has_ended: Bool,
   frames: FrameCount,
+  missing_frames: FrameCount,
+  withdrawn_frames: FrameCount,
   starts_at: Text,
   clock: ClockReport?,
   missing: List<Passage>,
@@ -61,12 +63,16 @@ spec fn lists(passages: [Passage], number: Int) -> Bool {
   passages.any(passage => passage.first_frame <= number <= passage.last_frame)
 }
 
-// Whether it lists just the frames that are missing from this track, and just those that are
-// withdrawn.
+// Whether it lists and counts just the frames that are missing from this track, and just those that
+// are withdrawn.
 spec fn SpeakerReport.describes(self, track: Track) -> Bool {
   @frames == track.count
     and @has_ended == track.has_stopped
     and @is_complete == track.is_complete()
+    and @missing_frames
+      == range_list(0, track.count).count(number => track.mark(number) is :missing)
+    and @withdrawn_frames
+      == range_list(0, track.count).count(number => track.mark(number) is :withdrawn)
     and every number: FrameNumber {
       lists(@missing, number) == (number < track.count and track.mark(number) is :missing)
         and lists(@withdrawn, number) == (number < track.count and track.mark(number) is :withdrawn)
@@ -81,6 +87,8 @@ fn Side.report(self) -> SpeakerReport {
     is_complete: @track.is_complete(),
     has_ended: @track.has_stopped,
     frames: @track.count,
+    missing_frames: @track.missing_count(),
+    withdrawn_frames: @track.withdrawn_count(),
     starts_at: time_of(@placement, 0),
     clock: @fit.map(fit => ClockReport {
       started: fit.start,

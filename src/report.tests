@@ -24,6 +24,7 @@ test "passages are listed by frame and by time, up to the last frame that was ma
     == [Passage { first_frame: 1, last_frame: 2, from: "0:00:01.020", to: "0:00:01.060" }]
   expect report.withdrawn
     == [Passage { first_frame: 4, last_frame: 4, from: "0:00:01.080", to: "0:00:01.100" }]
+  expect report.missing_frames == 2 and report.withdrawn_frames == 1
 }
 
 test "a fast clock has a positive drift, and its uncertainty is rounded up" {

@@ -3,6 +3,7 @@
 must only panic explicitly
 
 import ./frames { FrameCount, FrameNumber, Span }
+import ./tally { Tally }
 
 // A frame is still live if at most this many frames have been made from it on. That's as much
 // reordering as a listener's device can hide. It isn't asked for until it's too old to play.
@@ -20,7 +21,9 @@ pub type Track {
   pub readonly oldest: FrameCount = 0,     // the frames before this have left the device's memory
   pub readonly first_gap: FrameCount = 0,  // where a search for wanted frames can start
   arrived: List<FrameNumber> = [],         // the frames in the live window that have already come
+  made: Tally = Tally {},                  // of the frames before `count`
 }
+  claim @made.end == @count and @made.counts(@marks)
   claim every number in @oldest..@first_gap { @mark(number) is not :missing }
   // Once it's too late to play a frame, it always will be.
   claim every method {
@@ -63,7 +66,9 @@ pub fn Track.new() -> Track { Track {} }
 pub fn Track.restore(take marks: List<Mark>, count: FrameCount, has_stopped: Bool) -> Track {
   claim result.marks == old marks and result.count == count and result.has_stopped == has_stopped
 
-  var track = Track { marks, count, has_stopped }
+  var made = Tally {}
+  made.extend(marks, count)
+  var track = Track { marks, count, has_stopped, made }
   track.skip_to_gap()
   track
 }
@@ -95,7 +100,9 @@ pub fn Track.reach(edit self, count: FrameCount) {
   claim @marks == old @marks
   claim @has_stopped or @count >= count
 
-  if not @has_stopped { @count = max(@count, count) }
+  if @has_stopped { return }
+  @count = max(@count, count)
+  @made.extend(@marks, count)
 }
 
 fn Track.skip_to_gap(edit self) {
@@ -180,6 +187,7 @@ pub fn Track.hold(edit self, number: FrameNumber) -> Bool {
   @note_arrival(number)
   if number >= @count or @mark(number) is not :missing { return false }
   @marks.grow_to(number + 1, :missing)
+  @made.note_change(@marks, number, :held)
   @marks[number] = :held
   @skip_to_gap()
   true
@@ -195,6 +203,7 @@ pub fn Track.lose(edit self, number: FrameNumber) {
   claim @count == old @count
 
   if @mark(number) is not :held { return }
+  @made.note_change(@marks, number, :missing)
   @marks[number] = :missing
   if number >= @oldest { @first_gap = min(@first_gap, number) }
 }
@@ -215,7 +224,10 @@ pub fn Track.withdraw(edit self, passage: Span) -> Span? {
   @marks.grow_to(passage.end, :missing)
   skipped = try @marks[passage.start..passage.end].find_where(mark => mark is not :withdrawn)
   start = passage.start + skipped
-  for number in start..passage.end { @marks[number] = :withdrawn }
+  for number in start..passage.end {
+    @made.note_change(@marks, number, :withdrawn)
+    @marks[number] = :withdrawn
+  }
 
   @skip_to_gap()
   Span { start, end: passage.end }
@@ -258,6 +270,12 @@ pub fn Track.missing_count(self) -> FrameCount {
   claim result == range_list(0, @count).count(number => @mark(number) is :missing)
   claim (result == 0) == every number in 0..@count { @mark(number) is not :missing }
 
-  marked = @marks.first_items(@count)
-  marked.count(mark => mark is :missing) + (@count - marked.size)
+  @made.missing()
+}
+
+// This leaves out what's withdrawn in advance, until it has been made.
+pub fn Track.withdrawn_count(self) -> FrameCount {
+  claim result == range_list(0, @count).count(number => @mark(number) is :withdrawn)
+
+  @made.withdrawn
 }

@@ -84,3 +84,15 @@ test "passages are whole runs of one mark" {
   expect track.passages(:held, 8) == [Span { start: 2, end: 4 }, Span { start: 5, end: 6 }]
   expect track.passages(:missing, 8).map(passage => passage.size()) == [2, 1, 2]
 }
+
+test "the totals follow each change, and count a frame that's withdrawn in advance once it's made" {
+  var track = with_frames([0, 1, 5])
+  _ = track.withdraw(Span { start: 4, end: 9 })
+  expect (track.missing_count(), track.withdrawn_count()) == (2, 2)
+  track.lose(1)
+  track.reach(12)
+  expect (track.missing_count(), track.withdrawn_count()) == (6, 5)
+
+  restored = Track.restore(track.marks, 8, true)
+  expect (restored.missing_count(), restored.withdrawn_count()) == (3, 4)
+}
