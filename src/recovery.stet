@@ -32,6 +32,20 @@ fn spare_bytes(uplink: u32, activity: Activity) -> Size {
   max(Int(uplink) - live_rate(activity), 0) / rounds_per_second
 }
 
+// The seconds that this many frames take to recover while their speaker is silent. It's the largest
+// u16 if they'd take longer, or never come.
+pub fn pause_for(wanted: FrameCount, uplink: u32, has_stopped: Bool) -> u16 {
+  spec spare = spare_rate(uplink, if has_stopped { :stopped } else { :quiet })
+  claim (result == 0) == (wanted == 0)
+  claim result == 65_535 or result * spare >= wanted * 243
+  claim result == 0 or (result - 1) * spare < wanted * 243
+
+  if wanted == 0 { return 0 }
+  room = Int(uplink) - live_rate(if has_stopped { :stopped } else { :quiet })
+  if room <= 0 { return u16.max_value() }
+  u16.of((wanted * sound_cost).ceil_div(room)) else u16.max_value()
+}
+
 // What's known of a device from its latest report.
 pub data Conditions {
   uplink: u32 = 0,         // the bytes per second that it can send

@@ -65,3 +65,9 @@ test "the costs are the sizes of real datagrams" {
 }
 
 expect round_length * rounds_per_second == 1s
+
+test "a pause is rounded up, and is 65,535 if it would be more or there's no room" {
+  expect [0, 1, 100, 101].map(wanted => pause_for(wanted, 4_382 + 12_150, false)) == [0, 1, 2, 3]
+  expect [0, 1].map(wanted => pause_for(wanted, 4_382, false)) == [0, 65_535]
+  expect [65_534, 65_536].map(wanted => pause_for(wanted, 232 + 243, true)) == [65_534, 65_535]
+}

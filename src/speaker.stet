@@ -4,6 +4,7 @@ must only panic explicitly
 import ./clocks { Reading }
 import ./frames { Frame, FrameCount, FrameNumber, Sound, Span }
 import ./messages { Refusal, Status }
+import ./progress { Progress, Standing }
 import ./recovery { Activity, Conditions, Recovery }
 import ./seats { RecordingId }
 import ./state { Head }
@@ -293,13 +294,39 @@ pub spec fn Speaker.deserves_receipt(self, missing: Int) -> Bool {
     and every number in @track.oldest..@track.count { @track.mark(number) is not :missing }
 }
 
+fn Speaker.is_finished(self) -> Bool { @track.is_settled() and @is_up_to_date() and @is_checked }
+
 // Returns how many frames are missing for good, once the device can safely forget its own copies.
 pub fn Speaker.receipt(self) -> FrameCount? {
   claim if result is some(missing) { (missing == 0) == @track.is_complete() }
   claim if result is some(missing) { @deserves_receipt(missing) }
 
-  is_safe = @track.is_settled() and @is_up_to_date() and @is_checked
-  if is_safe { @track.missing_count() } else { none }
+  if @is_finished() { @track.missing_count() } else { none }
+}
+
+// Whether the device has been heard since the interview was opened. `heard_at` doesn't say, since
+// `resume` sets it too.
+fn Speaker.has_reported(self) -> Bool { @probed_at is not none }
+
+fn Speaker.standing(self, now: Moment) -> Standing {
+  if @recording is none { return :not_joined }
+  if @is_finished() { return :finished }
+  if not @has_reported() or not @was_heard_within(outage_timeout, now) { return :out_of_touch }
+  if @track.has_stopped { :catching_up } else { :recording }
+}
+
+// This takes no longer for a long track, since it's worked out between live frames.
+pub fn Speaker.progress(self, now: Moment) -> Progress {
+  wanted = @track.wanted_count()
+  Progress {
+    standing: @standing(now),
+    made: @track.count,
+    safe: @track.held_count() - @unsaved_frames.size,
+    withdrawn: @track.withdrawn_count(),
+    wanted,
+    lost: @track.lost_count(),
+    pause: recovery.pause_for(wanted, @conditions.uplink, @track.has_stopped),
+  }
 }
 
 // A device forgets its frames once it has a receipt, so that waits for a check after its end.

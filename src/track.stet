@@ -22,8 +22,10 @@ pub type Track {
   pub readonly first_gap: FrameCount = 0,  // where a search for wanted frames can start
   arrived: List<FrameNumber> = [],         // the frames in the live window that have already come
   made: Tally = Tally {},                  // of the frames before `count`
+  forgotten: Tally = Tally {},             // of the frames before `oldest`
 }
   claim @made.end == @count and @made.counts(@marks)
+  claim @forgotten.end == @oldest and @forgotten.counts(@marks)
   claim every number in @oldest..@first_gap { @mark(number) is not :missing }
   // Once it's too late to play a frame, it always will be.
   claim every method {
@@ -119,6 +121,7 @@ pub fn Track.forget_before(edit self, oldest: FrameCount) {
   claim @marks == old @marks
 
   @oldest = max(@oldest, oldest)
+  @forgotten.extend(@marks, oldest)
   @skip_to_gap()
 }
 
@@ -188,6 +191,7 @@ pub fn Track.hold(edit self, number: FrameNumber) -> Bool {
   if number >= @count or @mark(number) is not :missing { return false }
   @marks.grow_to(number + 1, :missing)
   @made.note_change(@marks, number, :held)
+  @forgotten.note_change(@marks, number, :held)
   @marks[number] = :held
   @skip_to_gap()
   true
@@ -204,6 +208,7 @@ pub fn Track.lose(edit self, number: FrameNumber) {
 
   if @mark(number) is not :held { return }
   @made.note_change(@marks, number, :missing)
+  @forgotten.note_change(@marks, number, :missing)
   @marks[number] = :missing
   if number >= @oldest { @first_gap = min(@first_gap, number) }
 }
@@ -226,6 +231,7 @@ pub fn Track.withdraw(edit self, passage: Span) -> Span? {
   start = passage.start + skipped
   for number in start..passage.end {
     @made.note_change(@marks, number, :withdrawn)
+    @forgotten.note_change(@marks, number, :withdrawn)
     @marks[number] = :withdrawn
   }
 
@@ -278,4 +284,37 @@ pub fn Track.withdrawn_count(self) -> FrameCount {
   claim result == range_list(0, @count).count(number => @mark(number) is :withdrawn)
 
   @made.withdrawn
+}
+
+pub fn Track.held_count(self) -> FrameCount {
+  claim result == range_list(0, @count).count(number => @mark(number) is :held)
+
+  @made.held
+}
+
+// How many frames are missing and too old to play. Each of those is either lost or wanted.
+fn Track.overdue_count(self) -> FrameCount {
+  claim result == range_list(0, @live_start()).count(number => @mark(number) is :missing)
+
+  var overdue = @made.missing()
+  for number in @live_start()..@count {
+    if @mark(number) is :missing { overdue -= 1 }
+  }
+
+  overdue
+}
+
+// A missing frame before this one is lost, since its device no longer has it.
+pub fn Track.lost_end(self) -> FrameCount { min(@oldest, @live_start()) }
+
+pub fn Track.lost_count(self) -> FrameCount {
+  claim result == range_list(0, @lost_end()).count(number => @mark(number) is :missing)
+
+  if @oldest < @live_start() { @forgotten.missing() } else { @overdue_count() }
+}
+
+pub fn Track.wanted_count(self) -> FrameCount {
+  claim result == range_list(@lost_end(), @live_start()).count(number => @mark(number) is :missing)
+
+  @overdue_count() - @lost_count()
 }
