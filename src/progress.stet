@@ -6,6 +6,7 @@ pub table Standing | code: u8 {
   finished         | 1
   out_of_touch     | 2
   catching_up      | 3
+  needs_a_pause    | 4
   recording        | 5
 }
 

@@ -17,7 +17,9 @@ data Model {
   has_stopped: Bool = false,
   oldest: Int = 0,
   uplink: Int = 0,
+  memory: Int? = none,
   heard_at: Moment? = none,
+  is_warned: Bool = false,
 }
 
 fn range(start: Int, end: Int) -> List<Int> {
@@ -42,6 +44,13 @@ fn Model.pause(self) -> Int {
   if bytes == 0 { 0 } else if room == 0 { 65_535 } else { min((bytes + room - 1) / room, 65_535) }
 }
 
+fn Model.update_warning(edit self) {
+  memory = F64(@memory else return)
+  ages = @wanted().map(number => F64(@made - number))
+  if ages.any(age => age >= memory / 2.0) { @is_warned = true }
+  if ages.all(age => age < memory / 10.0) { @is_warned = false }
+}
+
 fn Model.progress(self, would_get_receipt: Bool, now: Moment) -> Progress {
   standing: Standing = if would_get_receipt {
     :finished
@@ -49,6 +58,8 @@ fn Model.progress(self, would_get_receipt: Bool, now: Moment) -> Progress {
     :out_of_touch
   } else if @has_stopped {
     :catching_up
+  } else if @is_warned {
+    :needs_a_pause
   } else {
     :recording
   }
@@ -71,7 +82,8 @@ type Pair {
   now: Moment = Moment.epoch(),
 }
 
-fn Pair.compare(self) {
+fn Pair.compare(edit self) {
+  @model.update_warning()
   speaker = @interview.elder
   expect speaker.progress(@now) == @model.progress(speaker.receipt() is not none, @now)
 }
@@ -83,6 +95,7 @@ fn Pair.report(edit self, status: Status) {
   if status.has_stopped { @model.has_stopped = true }
   @model.oldest = max(@model.oldest, status.oldest)
   @model.uplink = status.uplink
+  @model.memory = status.memory
   @model.heard_at = @now
   @compare()
 }
@@ -185,4 +198,37 @@ test "a speaker who was waited for after a restart is out of touch until their d
   expect pair.interview.elder.progress(pair.now).standing is :out_of_touch
   pair.report(joining)
   expect pair.interview.elder.progress(pair.now).standing is :recording
+}
+
+fn Pair.standing(self) -> Standing { @interview.elder.progress(@now).standing }
+
+// The device can keep 100 frames, and these are missing from those that it has made.
+fn with_gaps(made: Int, gaps: [Int]) -> Pair {
+  var pair = Pair {}
+  pair.report(joining)
+  for number in range(0, made).filter(number => not gaps.has(number)) {
+    pair.send(:live(spoken(number)))
+  }
+
+  pair
+}
+
+test "half and a tenth of a memory aren't rounded down" {
+  var pair = with_gaps(49, [0, 41])
+  pair.report(Status { ..joining, count: 50, memory: 101 })
+  expect pair.standing() is :recording
+  pair.send(:live(spoken(50)))
+  expect pair.standing() is :needs_a_pause
+  pair.send(:recovered(spoken(0)))
+  expect pair.standing() is :recording
+}
+
+test "a check before the device's first report doesn't take its memory for 0" {
+  var pair = with_gaps(60, [0, 40])
+  pair.send(:recovered(spoken(0)))
+  expect pair.standing() is :needs_a_pause
+  pair.restart()
+  pair.check(Span { start: 41, end: 42 }, :gone)
+  pair.report(joining)
+  expect pair.standing() is :recording
 }

@@ -32,6 +32,7 @@ pub type Speaker {
   is_quiet: Bool = false,    // whether that frame was silent
   conditions: Conditions = Conditions {},
   recovery: Recovery = Recovery(),
+  is_warned: Bool = false,  // whether wanted frames are in danger of leaving the device's memory
   saved_head: Head? = none,
   // whether the keeper's latest check ended, and came after the track's end
   is_checked: Bool = false,
@@ -102,6 +103,34 @@ fn Speaker.note_reading(edit self, reading: Reading) {
   if reading.is_better_than(@unsaved_readings.get(window)) { @unsaved_readings[window] = reading }
 }
 
+// Whether the device has been heard since the interview was opened. `heard_at` doesn't say, since
+// `resume` sets it too.
+fn Speaker.has_reported(self) -> Bool { @probed_at is not none }
+
+// Whether the warning is as PROTOCOL.md says, one event after `earlier`.
+pub spec fn Speaker.has_right_warning(self, earlier: Speaker) -> Bool {
+  memory = @conditions.memory
+  goes_on = any number: FrameNumber {
+    @track.is_wanted(number) and 2 * (@track.count - number) >= memory
+  }
+
+  goes_off = every number: FrameNumber {
+    if @track.is_wanted(number) { 10 * (@track.count - number) < memory }
+  }
+
+  @is_warned == (@probed_at is not none and (goes_on or (earlier.is_warned and not goes_off)))
+}
+
+// The warning depends on its past, so this follows each event, whether or not anyone is watching.
+// The device's memory isn't known until it reports.
+fn Speaker.update_warning(edit self) {
+  claim @has_right_warning(old self)
+
+  parts = if @is_warned { 10 } else { 2 }
+  @is_warned =
+    @has_reported() and @track.greatest_age() is some(age) and age * parts >= @conditions.memory
+}
+
 // Takes a device's answer to the probe that was sent at `probed_at`. Returns false if that's a
 // repeat, or has been overtaken.
 pub fn Speaker.report(
@@ -152,6 +181,7 @@ pub fn Speaker.report(
   @recording = recording
   @probed_at = probed_at
   @heard_at = now
+  @update_warning()
   true
 }
 
@@ -190,6 +220,7 @@ pub fn Speaker.record(edit self, frame: Frame, now: Moment) {
   @heard_at = now
   @track.note_arrival(frame.number)
   if @has_room() and @track.hold(frame.number) { @unsaved_frames[frame.number] = frame.sound }
+  @update_warning()
 }
 
 pub fn Speaker.withdraw(edit self, passage: Span, now: Moment) {
@@ -197,6 +228,7 @@ pub fn Speaker.withdraw(edit self, passage: Span, now: Moment) {
   part = @track.withdraw(passage) else return
   @unsaved_frames.retain((number, _) => not part.has(number))
   @unerased.push(part)
+  @update_warning()
 }
 
 // Whether a passage that has been withdrawn is gone from the disk too.
@@ -304,15 +336,11 @@ pub fn Speaker.receipt(self) -> FrameCount? {
   if @is_finished() { @track.missing_count() } else { none }
 }
 
-// Whether the device has been heard since the interview was opened. `heard_at` doesn't say, since
-// `resume` sets it too.
-fn Speaker.has_reported(self) -> Bool { @probed_at is not none }
-
 fn Speaker.standing(self, now: Moment) -> Standing {
   if @recording is none { return :not_joined }
   if @is_finished() { return :finished }
   if not @has_reported() or not @was_heard_within(outage_timeout, now) { return :out_of_touch }
-  if @track.has_stopped { :catching_up } else { :recording }
+  if @track.has_stopped { :catching_up } else if @is_warned { :needs_a_pause } else { :recording }
 }
 
 // This takes no longer for a long track, since it's worked out between live frames.
@@ -373,6 +401,7 @@ pub fn Speaker.note_checked(edit self, findings: [Finding]) {
   }
 
   @is_checked = @saved_head?.has_stopped == true
+  @update_warning()
 }
 
 // The frames stay here until `note_saved`, in case the save fails.

@@ -97,6 +97,11 @@ pub fn Track.is_wanted(self, number: FrameNumber) -> Bool {
   @oldest <= number < @live_start() and @mark(number) is :missing
 }
 
+// How many frames have been made from the oldest wanted one on, or none if none is wanted.
+pub fn Track.greatest_age(self) -> FrameCount? {
+  if @first_gap < @live_start() { @count - @first_gap } else { none }
+}
+
 // Notes that the device has made at least this many frames.
 pub fn Track.reach(edit self, count: FrameCount) {
   claim @marks == old @marks
