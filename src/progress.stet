@@ -1,5 +1,5 @@
 // What a device that's watching is told of one speaker. PROTOCOL.md describes each field.
-import ./frames { FrameCount }
+import ./frames { FrameCount, Span }
 
 pub table Standing | code: u8 {
   not_joined       | 0
@@ -18,4 +18,5 @@ pub data Progress {
   wanted: FrameCount = 0,
   lost: FrameCount = 0,
   pause: u16 = 0,  // in seconds
+  retell: Span? = none,
 }

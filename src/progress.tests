@@ -44,6 +44,19 @@ fn Model.pause(self) -> Int {
   if bytes == 0 { 0 } else if room == 0 { 65_535 } else { min((bytes + room - 1) / room, 65_535) }
 }
 
+fn Model.retell(self) -> Span? {
+  var runs = List<Span>()
+  for number in @lost() {
+    if edit runs.last() is some(run) and run.end == number {
+      run = Span { start: run.start, end: number + 1 }
+    } else {
+      runs.push(Span { start: number, end: number + 1 })
+    }
+  }
+
+  runs.last_where(run => run.end - run.start >= 50)
+}
+
 fn Model.update_warning(edit self) {
   memory = F64(@memory else return)
   ages = @wanted().map(number => F64(@made - number))
@@ -72,6 +85,7 @@ fn Model.progress(self, would_get_receipt: Bool, now: Moment) -> Progress {
     wanted: @wanted().size,
     lost: @lost().size,
     pause: u16(@pause()),
+    retell: @retell(),
   }
 }
 

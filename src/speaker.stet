@@ -3,6 +3,7 @@ must only panic explicitly
 
 import ./clocks { Reading }
 import ./frames { Frame, FrameCount, FrameNumber, Sound, Span }
+import ./long_gaps { LongGaps }
 import ./messages { Refusal, Status }
 import ./progress { Progress, Standing }
 import ./recovery { Activity, Conditions, Recovery }
@@ -26,6 +27,7 @@ pub data Batch { head: Head, frames: List<Frame>, readings: List<Reading> }
 pub type Speaker {
   pub readonly recording: RecordingId? = none,  // none until a device has joined
   pub readonly track: Track = Track(),
+  long_gaps: LongGaps = LongGaps([]),
   probed_at: Moment? = none,  // when the latest probe that it answered was sent
   heard_at: Moment? = none,
   live_end: FrameCount = 0,  // the number after that of the newest frame that came live and in time
@@ -76,7 +78,8 @@ pub spec fn Speaker.is_frame_erased(self, number: FrameNumber) -> Bool {
 pub fn Speaker.new() -> Speaker { Speaker {} }
 
 pub fn Speaker.restore(head: Head, take track: Track) -> Speaker {
-  Speaker { recording: head.recording, track, saved_head: head }
+  long_gaps = LongGaps(track.marks)
+  Speaker { recording: head.recording, track, long_gaps, saved_head: head }
 }
 
 // Carries on from a run that ended during this interview. Its device gets time to come back, and a
@@ -219,7 +222,11 @@ pub fn Speaker.record(edit self, frame: Frame, now: Moment) {
 
   @heard_at = now
   @track.note_arrival(frame.number)
-  if @has_room() and @track.hold(frame.number) { @unsaved_frames[frame.number] = frame.sound }
+  if @has_room() and @track.hold(frame.number) {
+    @unsaved_frames[frame.number] = frame.sound
+    @long_gaps.fill(Span { start: frame.number, end: frame.number + 1 })
+  }
+
   @update_warning()
 }
 
@@ -228,6 +235,7 @@ pub fn Speaker.withdraw(edit self, passage: Span, now: Moment) {
   part = @track.withdraw(passage) else return
   @unsaved_frames.retain((number, _) => not part.has(number))
   @unerased.push(part)
+  @long_gaps.fill(part)
   @update_warning()
 }
 
@@ -354,6 +362,7 @@ pub fn Speaker.progress(self, now: Moment) -> Progress {
     wanted,
     lost: @track.lost_count(),
     pause: recovery.pause_for(wanted, @conditions.uplink, @track.has_stopped),
+    retell: @long_gaps.latest_before(@track.lost_end()),
   }
 }
 
@@ -401,6 +410,7 @@ pub fn Speaker.note_checked(edit self, findings: [Finding]) {
   }
 
   @is_checked = @saved_head?.has_stopped == true
+  @long_gaps = LongGaps(@track.marks)
   @update_warning()
 }
 
