@@ -86,3 +86,50 @@ in reply to a report, once the relay has checked its files, and has saved every 
 the device still has. `missing` is how many it never got or has lost, apart from withdrawn ones, so
 0 means that the track is complete.
 The device can then forget its frames. It can join again at any time to withdraw a passage.
+
+## Watching
+| Kind | Name | From | Body |
+|-|-|-|-|
+| 0x07 | watch | device | as for `report` |
+| 0x87 | progress | relay | the historian (31), the elder (31) |
+
+A device may send `watch` in place of `report`, with the same rules. While its latest accepted report was
+a `watch`, the relay sends it `progress` twice a second, at that report's address, until it has been
+silent for 10 s. Watching changes nothing that's played, asked for or recorded.
+
+Each speaker's part says how things stand when it's sent:
+
+| Bytes | Field | Meaning |
+|-|-|-|
+| 1 | state | See below |
+| 4 | made | How many frames the device is known to have made. The next four count only among those, and no frame twice |
+| 4 | safe | Frames that are saved, so that a crash can't lose them, and are neither withdrawn nor found damaged |
+| 4 | withdrawn | Frames that are off the record, whether or not they're erased yet |
+| 4 | wanted | Missing frames from the device's `oldest` on |
+| 4 | lost | Missing frames before its `oldest` |
+| 2 | pause | The seconds of quiet that the wanted frames need |
+| 4, 4 | retell | The start and end of the latest run of 50 or more lost frames, not including its end, or 0 and 0 |
+
+Until a device stops, its newest four frames are neither wanted nor lost. A frame that's waiting for the
+disk counts only as made.
+
+`pause` allows 243 bytes a frame, over what `uplink` leaves a silent speaker, or a stopped one, and is
+rounded up. It's 0 if no frame is wanted, and 65,535 if it would be more, or there's no room.
+
+`state` is the first of these that applies:
+
+| State | Name | When |
+|-|-|-|
+| 0 | not joined | The seat has never had a device. All its fields are 0 |
+| 1 | finished | Its device would get a receipt, so it can be switched off |
+| 2 | out of touch | It hasn't been heard for 2 s, or since the interview was last opened |
+| 3 | catching up | It has stopped |
+| 4 | needs a pause | The warning is on |
+| 5 | recording | Otherwise |
+
+A frame's age is `made` less its number. The warning goes on when a wanted frame's age is at least half
+the device's `memory`, and stays on until every wanted frame's age is under a tenth of it. That's so
+whether or not anyone is watching.
+
+When an interview is opened again, as after a restart, its warnings are off. A device's `oldest` and
+`uplink` then count as 0 until it reports.

@@ -4,6 +4,7 @@ import sha256
 import ./frames { Frame, FrameNumber, Span }
 import ./keyring { Ticket }
 import ./messages { FromDevice, Refusal, ToDevice }
+import ./progress { Progress, Standing }
 import ./seats { Device, Seat }
 
 pub const secret = "a secret that is only for the tests"
@@ -52,7 +53,7 @@ fn frame_bytes(frame: Frame) -> List<u8> {
 pub fn encode(device: Device, message: FromDevice) -> List<u8> {
   match message {
     :hello => raw(device, 0x01, [u8(0); 16])
-    :report(ticket, status) => raw(device, 0x02, concat([
+    :report(ticket, status) => raw(device, if status.is_watching { 0x07 } else { 0x02 }, concat([
       ticket.issued_micros.be_bytes(),
       ticket.seal.be_bytes(),
       [if status.has_stopped { 1 } else { 0 }],
@@ -79,6 +80,29 @@ fn frame_in(body: [u8]) -> Frame {
   Frame { number, sound: :samples(samples) }
 }
 
+const standings: List<Standing> = [
+  :not_joined,
+  :finished,
+  :out_of_touch,
+  :catching_up,
+  :needs_a_pause,
+  :recording,
+]
+
+fn progress_in(part: [u8]) -> Progress {
+  (start, end) = (u32_at(part, 23), u32_at(part, 27))
+  Progress {
+    standing: standings[part[0]],
+    made: u32_at(part, 1),
+    safe: u32_at(part, 5),
+    withdrawn: u32_at(part, 9),
+    wanted: u32_at(part, 13),
+    lost: u32_at(part, 17),
+    pause: part.be16(21) else panic("the body is too short"),
+    retell: if (start, end) == (0, 0) { none } else { Span { start, end } },
+  }
+}
+
 // Panics unless the datagram is for this device, and is signed with its key.
 pub fn decode(device: Device, datagram: [u8]) -> ToDevice {
   kind = datagram[1]
@@ -91,6 +115,7 @@ pub fn decode(device: Device, datagram: [u8]) -> ToDevice {
     0x84 => :resend(List.filled_by(body.size / 4, index => FrameNumber(u32_at(body, 4 * index))))
     0x85 => :erased(Span { start: u32_at(body, 0), end: u32_at(body, 4) })
     0x86 => :receipt(u32_at(body, 0))
+    0x87 if body.size == 62 => :progress(progress_in(body[..31]), progress_in(body[31..]))
     else => panic("the kind is unknown")
   }
 }

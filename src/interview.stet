@@ -118,6 +118,13 @@ pub fn Interview.next_request(edit self, role: Role, now: Moment) -> Outgoing? {
   if numbers.is_empty() { none } else { Outgoing { to, message: :resend(numbers) } }
 }
 
+// Returns what to tell this role's device of both speakers, if it's watching.
+pub fn Interview.progress(self, role: Role, now: Moment) -> Outgoing? {
+  if not @speaker(role).is_watching { return none }
+  to = try @connected_device(role, now)
+  Outgoing { to, message: :progress(@historian.progress(now), @elder.progress(now)) }
+}
+
 // Whether it's time to write the recordings, since all is saved and no more is expected.
 pub fn Interview.is_over(self, now: Moment) -> Bool {
   Role.all.all(role => {

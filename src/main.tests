@@ -9,6 +9,7 @@ import server/scenarios {
 import ./device { elder, historian, spoken }
 import ./keyring { Ticket }
 import ./messages { Aside, FromDevice, Status, ToDevice }
+import ./progress { Progress }
 import ./seats { Device }
 import ./frames { Span }
 import ./wav
@@ -1799,5 +1800,98 @@ test "frames that were cut from an earlier interview are missing, until a backup
     wait(12s)
     expect passages("elder.missing") == [(4, 4)]
     expect samples_in("elder") == samples_of([0, 1, 2, none, none])
+  })
+}
+
+// ## Watching
+
+// A device as the ticket's cases have it. It never reports a clock.
+fn watching(count: Int) -> Status {
+  Status { ..made(count), memory: 1_000, uplink: 12_500, clock: 0, is_watching: true }
+}
+
+fn watch(name: Str, device: Device) -> Phone {
+  joined = phone(name, device)
+  expect joined.report(watching(0)) == []
+  joined
+}
+
+// Returns the progress that comes in this much time from now on.
+fn Phone.progress_within(self, time: Duration) -> List<(Progress, Progress)> {
+  _ = @receive()
+  wait(time)
+  @receive().filter_map(reply => {
+    if reply is :progress(first, second) { some((first, second)) } else { none }
+  })
+}
+
+// Returns the historian's and the elder's progress, as they're next told.
+fn Phone.next_progress(self) -> (Progress, Progress) {
+  @progress_within(500ms).last() else panic("no progress came")
+}
+
+test "a device gets progress only while its latest report is a watch" {
+  with_relay(() => {
+    ann = watch("ann", historian)
+    ann.talk(range(0, 100))
+    wait(1s)
+    whole = Progress { standing: :recording, made: 100, safe: 100 }
+    _ = ann.report(watching(100))
+    expect ann.next_progress() == (whole, Progress {})
+
+    eli = join("eli", elder)
+    expect ann.next_progress() == (whole, Progress { standing: :recording })
+    expect eli.progress_within(2s) == []
+
+    _ = ann.report(Status { ..watching(100), is_watching: false })
+    expect ann.progress_within(2s) == []
+
+    other = phone("other", Device { ..historian, recording: 12 })
+    expect other.report(watching(100)) == [:refused(:other_recording)]
+    expect other.progress_within(2s) == [] and ann.progress_within(2s) == []
+  })
+}
+
+test "progress comes twice a second, until ten seconds of silence" {
+  with_relay(() => {
+    ann = watch("ann", historian)
+    wait(11s)
+    expect ann.receive().count(reply => reply is :progress(_, _)) == 20
+    expect ann.progress_within(5s) == []
+    ann.say([0])
+    expect ann.progress_within(1s).size == 2
+  })
+}
+
+test "progress follows a device to its new address, and a stale or refused report changes nothing" {
+  with_relay(() => {
+    before = watch("before", historian)
+    var old_ticket = before.new_ticket()
+    after = phone("after", historian)
+    _ = after.report(watching(5))
+    _ = before.send(:report(old_ticket, made(5)))
+    expect after.report(stopped_at(4)).has(:refused(:wrong_count))
+    expect after.progress_within(1s).size == 2 and before.progress_within(1s) == []
+
+    old_ticket = after.new_ticket()
+    _ = after.report(made(5))
+    _ = after.send(:report(old_ticket, watching(5)))
+    expect after.progress_within(1s) == []
+  })
+}
+
+test "devices that watch at the same time are told only of their own interviews" {
+  with_relay(() => {
+    phones = List.filled_by(3, index => {
+      watch("eli{index}", Device { ..elder, seat: Seat { interview: u64(index), role: :elder } })
+    })
+
+    simulate(only: [], () => tasks.each_index(3, index => phones[index].say(range(0, index + 1))))
+    wait(1s)
+    for index, speaker in phones {
+      _ = speaker.report(watching(0))
+      own = Progress { standing: :recording, made: index + 1, safe: index + 1 }
+      expect speaker.next_progress() == (Progress {}, own)
+    }
   })
 }

@@ -2,16 +2,18 @@
 import ./clocks { SampleCount }
 import ./frames { Frame, FrameCount, FrameNumber, Span }
 import ./keyring { Ticket }
+import ./progress { Progress }
 import ./seats { Device }
 
 // A device's answer to a probe.
 pub data Status {
-  count: FrameCount,   // how many frames it has made
-  has_stopped: Bool,   // whether it will make no more
-  oldest: FrameCount,  // the first frame that it still has
-  memory: FrameCount,  // how many frames it can keep
-  uplink: u32,         // the bytes per second that it can send
-  clock: SampleCount,  // how many samples it has taken
+  count: FrameCount,          // how many frames it has made
+  has_stopped: Bool,          // whether it will make no more
+  oldest: FrameCount,         // the first frame that it still has
+  memory: FrameCount,         // how many frames it can keep
+  uplink: u32,                // the bytes per second that it can send
+  clock: SampleCount,         // how many samples it has taken
+  is_watching: Bool = false,  // whether it came as a `watch`, which asks for progress
 } where oldest <= count
 
 // A live frame that's spoken off the record, as all have been from frame `since` on.
@@ -43,5 +45,6 @@ pub type ToDevice =
   | resend(List<FrameNumber>)
   | erased(Span)
   | receipt(missing: FrameCount)
+  | progress(historian: Progress, elder: Progress)
 
 pub data Outgoing { to: Device, message: ToDevice }

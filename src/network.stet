@@ -116,7 +116,12 @@ fn Network.listen(self) {
 
 fn Network.keep_probing(self) {
   while tasks.sleep(probe_interval) is :woke {
-    for link in Relay.connected(@clock.now()) { @probe(link) }
+    for link in Relay.connected(@clock.now()) {
+      // The probe goes first, or watching would delay it on a narrow link, and skew the clock's
+      // readings.
+      @probe(link)
+      if Relay.progress(link.device.seat, @clock.now()) is some(progress) { @deliver(progress) }
+    }
   }
 }
 
@@ -145,6 +150,9 @@ pub fn Network.run(self) {
       }
       or any Relay.next_requests(_) returned requests {
         requests.any(delivery => is_delivery_of(delivery, peer, to, message))
+      }
+      or any Relay.progress(_, _) returned progress {
+        progress is some(delivery) and is_delivery_of(delivery, peer, to, message)
       }
       or any Relay.report(link, _, _, _) returned reply {
         link.peer == peer and link.device == to and reply == message

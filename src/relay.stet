@@ -23,6 +23,7 @@ pub shared port Relay = OpenInterviews {
   report,
   receive,
   connected,
+  progress,
   next_requests,
   unsaved,
   note_saved,
@@ -230,6 +231,23 @@ fn OpenInterviews.route(self, take outgoing: Outgoing) -> Delivery? {
 // The devices to probe.
 pub fn OpenInterviews.connected(self, now: Moment) -> List<Link> {
   @links.values().filter(link => @speaker(link.device.seat).is_connected(now))
+}
+
+pub fn OpenInterviews.progress(self, seat: Seat, now: Moment) -> Delivery? {
+  // Just a seat that's watching is told, at its own address, and of its own interview.
+  claim (result is not none)
+    == (@links.has(seat)
+      and @speaker(seat).is_watching
+      and @speaker(seat).was_heard_within(10s, now))
+  claim if result is some(delivery) {
+    @goes_to(delivery, seat)
+      and delivery.outgoing.message is :progress(historian, elder)
+      and historian == @speaker(Seat { ..seat, role: :historian }).progress(now)
+      and elder == @speaker(Seat { ..seat, role: :elder }).progress(now)
+  }
+
+  if not @links.has(seat) { return none }
+  @route(try @interview(seat.interview).progress(seat.role, now))
 }
 
 // Whether this is the request that a seat is due, on its way to that seat's address.

@@ -30,8 +30,9 @@ pub type Speaker {
   long_gaps: LongGaps = LongGaps([]),
   probed_at: Moment? = none,  // when the latest probe that it answered was sent
   heard_at: Moment? = none,
+  pub readonly is_watching: Bool = false,  // whether its latest report was a `watch`
   live_end: FrameCount = 0,  // the number after that of the newest frame that came live and in time
-  is_quiet: Bool = false,    // whether that frame was silent
+  is_quiet: Bool = false,  // whether that frame was silent
   conditions: Conditions = Conditions {},
   recovery: Recovery = Recovery(),
   is_warned: Bool = false,  // whether wanted frames are in danger of leaving the device's memory
@@ -157,6 +158,7 @@ pub fn Speaker.report(
   claim if succeeds and result {
     @conditions.uplink == status.uplink
       and @conditions.memory == status.memory
+      and @is_watching == status.is_watching
       and @track.oldest == max(old @track.oldest, status.oldest)
   } else {
     identical(self, old self)
@@ -182,6 +184,7 @@ pub fn Speaker.report(
   @track.forget_before(status.oldest)
   @conditions = Conditions { uplink: status.uplink, memory: status.memory, round_trip }
   @recording = recording
+  @is_watching = status.is_watching
   @probed_at = probed_at
   @heard_at = now
   @update_warning()

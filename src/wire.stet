@@ -7,6 +7,7 @@ import ./clocks { SampleCount }
 import ./frames { Frame, FrameCount, FrameNumber, Span }
 import ./keyring { Keyring, Ticket }
 import ./messages { Aside, FromDevice, Status, ToDevice }
+import ./progress { Progress }
 import ./seats { Device, Role, Seat }
 
 const version = 1
@@ -76,9 +77,9 @@ fn read_message(kind: u8, edit fields: cursor.Cursor) -> FromDevice {
       _ = fields.bytes(ticket_size)  // This padding makes a hello as large as its answer.
       :hello
     }
-    0x02 => {
+    0x02 | 0x07 => {
       ticket = Ticket { issued_micros: fields.be64(), seal: fields.be64() }
-      :report(ticket, read_status(edit fields))
+      :report(ticket, read_status(edit fields, is_watching: kind == 0x07))
     }
     0x03 => :update(:live(read_frame(edit fields)))
     0x04 => :update(:recovered(read_frame(edit fields)))
@@ -92,7 +93,7 @@ fn read_count(edit fields: cursor.Cursor) -> FrameCount {
   FrameCount.of(fields.be32()) else fail Unreadable {}
 }
 
-fn read_status(edit fields: cursor.Cursor) -> Status {
+fn read_status(edit fields: cursor.Cursor, is_watching: Bool) -> Status {
   has_stopped = match fields.u8() {
     0 => false
     1 => true
@@ -105,7 +106,7 @@ fn read_status(edit fields: cursor.Cursor) -> Status {
   memory = read_count(edit fields)
   uplink = fields.be32()
   clock = SampleCount.of(fields.be32()) else fail Unreadable {}
-  Status { has_stopped, count, oldest, memory, uplink, clock }
+  Status { has_stopped, count, oldest, memory, uplink, clock, is_watching }
 }
 
 fn read_frame(edit fields: cursor.Cursor) -> Frame {
@@ -133,12 +134,24 @@ fn read_span(edit fields: cursor.Cursor) -> Span {
 
 // These kinds differ from the devices', so the relay's datagrams can't be played back to it.
 table kind_of(message: ToDevice) -> u8 {
-  :probe(_)   => 0x81
-  :refused(_) => 0x82
-  :play(_)    => 0x83
-  :resend(_)  => 0x84
-  :erased(_)  => 0x85
-  :receipt(_) => 0x86
+  :probe(_)       => 0x81
+  :refused(_)     => 0x82
+  :play(_)        => 0x83
+  :resend(_)      => 0x84
+  :erased(_)      => 0x85
+  :receipt(_)     => 0x86
+  :progress(_, _) => 0x87
+}
+
+fn put_progress(edit datagram: List<u8>, progress: Progress) {
+  datagram.push(progress.standing.code)
+  for count in [progress.made, progress.safe, progress.withdrawn, progress.wanted, progress.lost] {
+    datagram.put_be32(u32(count))
+  }
+
+  datagram.put_be16(progress.pause)
+  datagram.put_be32(u32(progress.retell?.start else 0))
+  datagram.put_be32(u32(progress.retell?.end else 0))
 }
 
 pub fn write(keys: Keyring, to: Device, message: ToDevice) -> List<u8> {
@@ -162,6 +175,10 @@ pub fn write(keys: Keyring, to: Device, message: ToDevice) -> List<u8> {
       datagram.put_be32(u32(passage.end))
     }
     :receipt(missing) => datagram.put_be32(u32(missing))
+    :progress(historian, elder) => {
+      put_progress(edit datagram, historian)
+      put_progress(edit datagram, elder)
+    }
   }
 
   datagram.append(tag(keys, to.seat, datagram))
