@@ -1895,3 +1895,196 @@ test "devices that watch at the same time are told only of their own interviews"
     }
   })
 }
+
+// Two devices that watch, and answer no requests. One whose status is none is switched off.
+data Watchers {
+  ann: Phone,
+  eli: Phone,
+  of_ann: Status? = watching(0),
+  of_eli: Status? = watching(0),
+}
+
+fn watchers() -> Watchers {
+  Watchers { ann: watch("ann", historian), eli: watch("eli", elder) }
+}
+
+// Reports twice a second for this long, and returns what both devices are then told of the elder.
+fn Watchers.settle(self, time: Duration = 1500ms) -> Progress {
+  var told = List<Progress>()
+  for _ in 0..time.ms() / 500 {
+    told.clear()
+    present = [(@ann, @of_ann), (@eli, @of_eli)].filter(((_, status)) => status is not none)
+    for (speaker, status) in present { _ = speaker.report(status else panic("it's present")) }
+
+    wait(500ms)
+    for (speaker, _) in present {
+      for reply in speaker.receive() {
+        if reply is :progress(_, of_elder) { told.push(of_elder) }
+      }
+    }
+  }
+
+  expect told.all(progress => progress == told[0])
+  told[0]
+}
+
+fn all_but(count: Int, gaps: [Int]) -> List<Int> {
+  range(0, count).filter(number => not gaps.has(number))
+}
+
+fn watching_after(count: Int) -> Status { Status { ..watching(count), has_stopped: true } }
+
+test "each frame that's made counts as safe, withdrawn, wanted or lost, apart from the newest" {
+  with_relay(() => {
+    var both = watchers()
+    both.eli.talk(all_but(300, range(100, 200) + [297, 298]))
+    for start in [150, 400] { _ = both.eli.withdraw(start, start + 10) }
+
+    both.of_eli = watching(300)
+    first = Progress {
+      standing: :recording,
+      made: 300,
+      safe: 198,
+      withdrawn: 10,
+      wanted: 90,
+      pause: 3,
+    }
+
+    expect both.settle() == first
+
+    both.of_eli = Status { ..watching(300), oldest: 170 }
+    second = Progress { ..first, wanted: 30, lost: 60, pause: 1 }
+    expect both.settle() == Progress { ..second, retell: Span { start: 100, end: 150 } }
+
+    both.eli.answer([120])
+    expect both.settle() == Progress { ..second, safe: 199, lost: 59 }
+  })
+}
+
+// The elder's frames arrive up to this count, apart from 100 and 550.
+fn Watchers.talk_until(edit self, count: Int) {
+  from = @of_eli?.count else 0
+  @eli.talk(all_but(count, [100, 550]).filter(number => number >= from))
+  @of_eli = watching(count)
+}
+
+test "the warning goes on at half the memory, and off under a tenth" {
+  with_relay(() => {
+    var both = watchers()
+    both.talk_until(599)
+    expect both.settle().standing is :recording
+    both.talk_until(600)
+    expect both.settle().standing is :needs_a_pause
+
+    if each(true, false) {
+      both.talk_until(650)
+      both.eli.answer([100])
+      expect both.settle().standing is :needs_a_pause
+      both.eli.answer([550])
+    } else {
+      both.talk_until(649)
+      both.eli.answer([100])
+      expect both.settle().standing is :recording
+      both.talk_until(650)
+    }
+
+    expect both.settle().standing is :recording
+  })
+}
+
+test "a warning that went on while nobody watched is still on, until a restart" {
+  with_relay(() => {
+    eli = phone("eli", elder)
+    _ = eli.report(Status { ..watching(0), is_watching: false })
+    eli.talk(all_but(650, [100, 550]))
+    eli.answer([100])
+    _ = eli.report(watching(650))
+    expect eli.next_progress().1.standing is :needs_a_pause
+
+    send_sigterm()
+    start([])
+    ann = watch("ann", historian)
+    expect ann.next_progress().1
+      == Progress { standing: :out_of_touch, made: 650, safe: 649, wanted: 1, pause: 65_535 }
+    _ = eli.report(watching(650))
+    expect ann.next_progress().1.standing is :recording
+  })
+}
+
+test "a silent device is out of touch, and needs its pause again when it's back" {
+  with_relay(() => {
+    var both = watchers()
+    both.talk_until(600)
+    both.of_eli = none
+    away = Progress { standing: :out_of_touch, made: 600, safe: 598, wanted: 2, pause: 1 }
+    expect both.settle(3s) == away
+    both.of_eli = Status { ..watching(600), uplink: 4_382 }
+    expect both.settle() == Progress { ..away, standing: :needs_a_pause, pause: 65_535 }
+  })
+}
+
+test "a device that has stopped catches up, and stays finished once it's switched off" {
+  with_relay(() => {
+    var both = watchers()
+    both.eli.talk(all_but(300, range(100, 200)))
+    both.of_eli = watching_after(300)
+    behind = Progress { standing: :catching_up, made: 300, safe: 200, wanted: 100, pause: 2 }
+    expect both.settle() == behind
+    both.of_eli = none
+    expect both.settle(3s) == Progress { ..behind, standing: :out_of_touch }
+
+    expect both.eli.stop_and_answer(0, count: 300) == (range(100, 200), 0)
+    finished = Progress { standing: :finished, made: 300, safe: 300 }
+    expect both.settle() == finished and both.settle(15s) == finished
+  })
+}
+
+test "a speaker can finish with frames lost, which are wanted again after a restart" {
+  with_relay(() => {
+    var both = watchers()
+    both.ann.talk(range(0, 300))
+    _ = both.eli.report(watching(0))
+    both.eli.talk(all_but(300, range(100, 200)))
+    both.eli.erase(0, 10)
+    both.of_ann = watching_after(300)
+    both.of_eli = Status { ..watching_after(300), oldest: 300 }
+    kept = Progress { made: 300, safe: 190, withdrawn: 10 }
+    retell = Span { start: 100, end: 200 }
+    expect both.settle(3s) == Progress { ..kept, standing: :finished, lost: 100, retell }
+    expect both.eli.report(Status { ..watching_after(300), oldest: 300 }).has(:receipt(100))
+    expect reported("elder.missing_frames") == "100" and reported("elder.withdrawn_frames") == "10"
+    expect reported("historian.missing_frames") == "0"
+    expect reported("historian.withdrawn_frames") == "0"
+
+    send_sigterm()
+    start([])
+    both.of_eli = none
+    expect both.settle() == Progress { ..kept, standing: :out_of_touch, wanted: 100, pause: 65_535 }
+  })
+}
+
+test "frames that the disk refuses are played, but aren't safe or wanted" {
+  with_relay(() => {
+    var both = watchers()
+    both.eli.say(range(0, 100))
+    expect both.settle().safe == 100
+    set_disk_fault(:full)
+    both.eli.say(range(100, 200))
+    expect both.ann.receive().filter(reply => reply is :play(_)) == plays(range(100, 200))
+    both.of_eli = watching_after(200)
+    expect both.settle(3s) == Progress { standing: :catching_up, made: 200, safe: 100 }
+    set_disk_fault(:ok)
+    expect both.settle(3s) == Progress { standing: :finished, made: 200, safe: 200 }
+  })
+}
+
+test "frames that are found damaged are wanted, and no longer safe" {
+  with_relay(() => {
+    both = watchers()
+    both.eli.talk(range(0, 100))
+    expect both.settle().safe == 100
+    zero(20, 30)
+    expect both.settle(2s)
+      == Progress { standing: :recording, made: 100, safe: 90, wanted: 10, pause: 1 }
+  })
+}
