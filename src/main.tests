@@ -1,5 +1,6 @@
 // These tests run the real main on a simulated network, disk and clock.
 import json
+import random
 import server/scenarios {
   Checkpoint, DiskFault, becomes_true, checkpoint, consistently, count_files_containing,
   count_writes_containing, move_clock, power_loss, read_file, read_file_bytes, remove_file,
@@ -2086,5 +2087,108 @@ test "frames that are found damaged are wanted, and no longer safe" {
     zero(20, 30)
     expect both.settle(2s)
       == Progress { standing: :recording, made: 100, safe: 90, wanted: 10, pause: 1 }
+  })
+}
+
+// ## A story over a narrow link
+
+// One direction of a link with 12,500 bytes a second, 150 ms of delay and 5% loss.
+data Lane { rng: random.Rng, free_at_ms: F64 = 0.0, in_flight: Deque<(F64, List<u8>)> = Deque() }
+
+fn Lane.send(edit self, datagram: [u8], now_ms: Int) {
+  @free_at_ms = max(@free_at_ms, F64(now_ms)) + F64(datagram.size + 48) / 12.5
+  if @rng.below(100) >= 5 { @in_flight.push_back((@free_at_ms + 150.0, copy datagram)) }
+}
+
+fn Lane.next_arrival(edit self, now_ms: Int) -> List<u8>? {
+  if (try @in_flight.first()).0 > F64(now_ms) { none } else { (try @in_flight.pop_front()).1 }
+}
+
+const story_length = 6_000
+
+// The elder's device, which keeps 3,000 frames and answers requests.
+data Storyteller {
+  up: Lane,
+  down: Lane,
+  heeds_warnings: Bool,
+  made: List<frames.Frame> = [],
+  spoken: Int = 0,
+  is_pausing: Bool = false,
+  receipt: Int? = none,
+}
+
+fn Storyteller.send(edit self, message: FromDevice, now_ms: Int) {
+  @up.send(device.encode(elder, message), now_ms)
+}
+
+fn Storyteller.make_a_frame(edit self, now_ms: Int) {
+  if @spoken == story_length { return }
+  number = @made.size
+  frame = if @is_pausing { frames.Frame { number, sound: :silence } } else { spoken(number) }
+  if not @is_pausing { @spoken += 1 }
+  @made.push(frame)
+  @send(:update(:live(frame)), now_ms)
+}
+
+fn Storyteller.hear(edit self, message: ToDevice, now_ms: Int) {
+  oldest = max(@made.size - 3_000, 0)
+  match message {
+    :probe(ticket) => {
+      has_stopped = @spoken == story_length
+      @send(
+        :report(ticket, Status { ..watching(@made.size), has_stopped, oldest, memory: 3_000 }),
+        now_ms,
+      )
+    }
+    :resend(numbers) => for number in numbers {
+      if number >= oldest { @send(:update(:recovered(@made[number])), now_ms) }
+    }
+    :progress(_, own) => @is_pausing = @heeds_warnings and own.standing is :needs_a_pause
+    :receipt(missing) => @receipt = missing
+    :refused(_) | :play(_) | :erased(_) => panic("nothing calls for this")
+  }
+}
+
+// Returns how many frames the receipt says are missing.
+fn tell_a_story(heeds_warnings: Bool, seed: u64) -> Int {
+  // A scene's own connections take longer than a frame for each datagram.
+  :ok(socket) = Udp.connect("127.0.0.1", 8090) else panic("the relay is listening")
+  _ = Udp.write(socket, device.encode(elder, :hello))
+  _ = tasks.sleep(1ms)
+  var probe = List<u8>()
+  _ = Udp.receive_now(socket, edit probe, 512)
+  :probe(ticket) = device.decode(elder, probe) else panic("a hello gets a probe")
+  _ = Udp.write(socket, device.encode(elder, :report(ticket, watching(0))))
+
+  (up, down) = (Lane { rng: random.new(seed) }, Lane { rng: random.new(seed + 100) })
+  var teller = Storyteller { up, down, heeds_warnings }
+  started = checkpoint().at
+  while teller.receipt is none {
+    now = checkpoint().at - started
+    expect now < 200_000
+    if now >= 20 * teller.made.size { teller.make_a_frame(now) }
+    while teller.down.next_arrival(now) is some(datagram) {
+      teller.hear(device.decode(elder, datagram), now)
+    }
+
+    while teller.up.next_arrival(now) is some(datagram) { _ = Udp.write(socket, datagram) }
+
+    var reply = List<u8>()
+    while Udp.receive_now(socket, edit reply, 512) is :ok(_, _) {
+      teller.down.send(replace(edit reply, []), now)
+    }
+
+    _ = tasks.sleep(10ms)
+  }
+
+  teller.receipt else panic("the loop has ended")
+}
+
+test "two minutes of talk lose nothing just if the elder pauses when told" {
+  set_time_limit(120s)
+  with_relay(() => {
+    heeds_warnings = each(true, false)
+    missing = tell_a_story(heeds_warnings, each(1, 2))
+    expect (missing == 0) == heeds_warnings
   })
 }
