@@ -2090,6 +2090,55 @@ test "frames that are found damaged are wanted, and no longer safe" {
   })
 }
 
+// Watches for a moment, if the relay is up, and returns the last that it's told of the elder.
+fn Phone.try_watch(self, status: Status) -> Progress {
+  _ = @try_report(status)
+  @progress_within(500ms).last()?.1 else Progress {}
+}
+
+// Cuts the power, and returns the elder's progress once the files have been checked.
+fn progress_after_a_power_cut() -> Progress {
+  power_loss()
+  start([])
+  ann = watch("ann", historian)
+  wait(2s)
+  ann.next_progress().1
+}
+
+test "whatever fails, what's called safe or finished outlasts a power cut" {
+  set_time_limit(120s)
+  with_relay(() => {
+    eli = watch("eli", elder)
+    eli.say([0, 1, 2])
+    _ = eli.report(watching_after(3))
+    told = simulate(() => List.filled_by(3, _ => eli.try_watch(watching_after(3))))
+    kept = progress_after_a_power_cut()
+    expect told.all(progress => progress.safe <= kept.safe)
+    if told.any(progress => progress.standing is :finished) {
+      expect kept == Progress { standing: :finished, made: 3, safe: 3 }
+    }
+  })
+}
+
+test "whenever a crash interrupts the mending of a frame, it's called safe only once it is" {
+  set_time_limit(120s)
+  with_relay(() => {
+    eli = watch("eli", elder)
+    eli.say([0, 1, 2])
+    wait(2s)
+    zero(1, 2)
+    wait(2s)
+    simulate(only: [:crash], () => {
+      eli.answer([1])
+      wait(1s)
+    })
+
+    wait(2s)
+    told = eli.try_watch(watching(3))
+    expect told.safe >= 2 and progress_after_a_power_cut().safe >= told.safe
+  })
+}
+
 // ## A story over a narrow link
 
 // One direction of a link with 12,500 bytes a second, 150 ms of delay and 5% loss.

@@ -77,6 +77,10 @@ fn SavedSound.has_new_loss(self, start: Int, findings: [Finding]) -> Bool {
   any index, finding in findings { finding is :gone and @ledger.marks[start + index] is :held }
 }
 
+fn SavedSound.has_found_any_again(self, findings: [Finding]) -> Bool {
+  any number, finding in findings { finding is :intact and @ledger.marks[number] is :lost }
+}
+
 pub data Check {
   findings: List<Finding>,
   damaged: Int,          // how many saved frames aren't intact in the sound file
@@ -85,7 +89,7 @@ pub data Check {
 
 // Finds what has become of each frame. A read that fails says nothing of that, so this fails too.
 pub fn SavedSound.check(self) -> Check {
-  claim if succeeds { TrackFile.read never failed }
+  claim if succeeds { TrackFile.read never failed and TrackFile.sync never failed }
 
   var findings = List<Finding>(), damaged = 0
   for start in 0..@ledger.marks.size by piece_frames {
@@ -95,6 +99,13 @@ pub fn SavedSound.check(self) -> Check {
     @fill(edit piece, @wav)
     findings.extend(piece.findings)
     if not tasks.yield_now() { fail error.other("the relay is stopping") }
+  }
+
+  // Such a frame will count as saved, but it may be from a backup that has only just been copied,
+  // or from a write that a crash cut off before its sync.
+  if @has_found_any_again(findings) {
+    @sound_file.sync()
+    @wav.sync()
   }
 
   is_wav_damaged = @has_new_loss(0, findings) and io.exists(@wav.path)

@@ -31,6 +31,13 @@ pub fn TrackFile.read(self, start: Int, end: Int) -> List<u8> {
   }
 }
 
+// Returns once all that can be read from the file is on disk, if there is one.
+pub fn TrackFile.sync(self) {
+  file = io.open(@path) catch io.Error { reason: :missing, .. } { return }
+  file.sync()
+  io.sync_parent(@path)
+}
+
 // Overwrites these passages with silence, and returns once that's on disk. It doesn't go by the
 // marks, since a crash can leave sound in the file that was never marked as held.
 pub fn TrackFile.erase(self, passages: [Span]) {
