@@ -32,7 +32,8 @@ None.
   folder has been replaced by a link out of the data folder.
 - A withdrawal that a crash interrupts before it's confirmed may be forgotten, and its frames asked for,
   until the device repeats it.
-- A report is removed as soon as a frame is found to be lost. The next is written by the usual rule, so
+- A frame that's found damaged is missing at once, even if the disk is too full to note that.
+- A report is removed as soon as such a loss is noted. The next is written by the usual rule, so
   it may wait for a device that's thought to have the frame.
 - A silent frame that was lost counts as present again at a later check, since the WAV is silent there.
 - A sound file is named in the log when it's first found damaged or cleared away, and not again until it

@@ -104,12 +104,18 @@ fn log_damage(sound: SavedSound, check: Check, was_damaged: Bool) {
 
 // Reads all of a track's saved sound, and brings its marks into line with what's there.
 fn Keeper.check(self, seat: Seat) {
-  // The relay goes only by a check that read everything, and whose findings are saved.
+  // The relay goes only by a check that read everything. It takes the losses at once, and the rest
+  // only when the findings are saved.
+  claim before Relay.note_damage(noted_seat, noted) {
+    noted_seat == seat and last SavedSound.check returned found and found.findings == noted
+  }
+
   claim before Relay.note_checked(noted_seat, noted) {
     noted_seat == seat
       and last SavedSound.check returned found
       and found.findings == noted
       and saved_state.Database.change returned _
+      and (not noted.has(:gone) or Relay.note_damage(seat, noted) called)
   }
 
   if database.state().head(seat) is none { return }
@@ -125,6 +131,7 @@ fn Keeper.check(self, seat: Seat) {
   stamp = @sounds.stamp(seat)
   sound = @recordings.sound(database.state(), seat)
   check = cores.without_blocking(() => sound.check())
+  if check.findings.has(:gone) { Relay.note_damage(seat, check.findings) }
   database.change(rules.no_caller(), (state, tx) => {
     tx.allow_when_full()
     if is_replaced { state.reopen(seat.interview) }

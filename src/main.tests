@@ -2090,6 +2090,18 @@ test "frames that are found damaged are wanted, and no longer safe" {
   })
 }
 
+test "frames that are found damaged aren't safe, even if the disk is too full to note it" {
+  with_relay(() => {
+    both = watchers()
+    both.eli.talk(range(0, 10))
+    expect both.settle().safe == 10
+    zero(2, 3)
+    set_disk_fault(:full)
+    expect both.settle(2s)
+      == Progress { standing: :recording, made: 10, safe: 9, wanted: 1, pause: 1 }
+  })
+}
+
 // Watches for a moment, if the relay is up, and returns the last that it's told of the elder.
 fn Phone.try_watch(self, status: Status) -> Progress {
   _ = @try_report(status)

@@ -145,6 +145,7 @@ fn Pair.save(edit self) {
 // A check finds the same of each frame in this passage.
 fn Pair.check(edit self, passage: Span, finding: Finding) {
   findings = range(0, length).map(number => if passage.has(number) { finding } else { :not_saved })
+  @interview.elder.note_damage(findings)
   @interview.elder.note_checked(findings)
   for number in passage.start..min(passage.end, @model.made) {
     if finding is :gone and @model.fates[number] is :safe { @model.fates[number] = :missing }

@@ -29,6 +29,7 @@ pub shared port Relay = OpenInterviews {
   note_saved,
   awaits_check,
   begin_check,
+  note_damage,
   note_checked,
   unerased,
   note_erased,
@@ -67,7 +68,7 @@ pub type OpenInterviews {
     }
   }
   // Only a check of the disk makes a held frame go missing.
-  claim every method except [note_checked, interview, speaker] {
+  claim every method except [note_damage, interview, speaker] {
     every seat: Seat {
       if @is_open(seat.interview) and (old self).is_open(seat.interview) {
         @speaker(seat).track.keeps_frames_of((old self).speaker(seat).track)
@@ -318,6 +319,10 @@ pub fn OpenInterviews.note_saved(edit self, seat: Seat, batch: Batch) {
 pub fn OpenInterviews.awaits_check(self, seat: Seat) -> Bool { @speaker(seat).awaits_check() }
 
 pub fn OpenInterviews.begin_check(edit self, seat: Seat) { @speaker(seat).begin_check() }
+
+pub fn OpenInterviews.note_damage(edit self, seat: Seat, findings: [Finding]) {
+  @speaker(seat).note_damage(findings)
+}
 
 pub fn OpenInterviews.note_checked(edit self, seat: Seat, findings: [Finding]) {
   @speaker(seat).note_checked(findings)

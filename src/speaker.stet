@@ -47,7 +47,7 @@ pub type Speaker {
   // Withdrawn sound is never waiting to be written.
   claim every number, _ in @unsaved_frames { @track.mark(number) is :held }
   claim every method { @track.follows(old @track) }
-  claim every method except [note_checked] { @track.keeps_frames_of(old @track) }
+  claim every method except [note_damage] { @track.keeps_frames_of(old @track) }
   // A seat stays with the first recording that joins it.
   claim every method { (old @recording) is none or @recording == old @recording }
   // Nothing between two rounds adds to the budget for recovery.
@@ -378,20 +378,41 @@ pub fn Speaker.begin_check(edit self) {
   @is_checked = false
 }
 
-// A frame goes missing just if its sound is gone and no new copy is waiting, and comes back only if
-// it's intact.
-spec fn Speaker.mark_after(self, number: FrameNumber, finding: Finding?) -> Mark {
-  match finding {
-    some(:gone) if @is_frame_saved(number) => :missing
-    some(:intact) if @track.mark(number) is :missing and number < @track.count => :held
-    else => @track.mark(number)
-  }
+// A frame goes missing just if its sound is gone and no new copy is waiting.
+spec fn Speaker.mark_after_damage(self, number: FrameNumber, finding: Finding?) -> Mark {
+  if finding is some(:gone) and @is_frame_saved(number) { :missing } else { @track.mark(number) }
 }
 
-// Takes what a check found of each frame that was saved when it began.
+// Takes the losses that a check found among the frames that were saved when it began. They count
+// before the findings are saved, so that a frame that's known to be gone is never called safe.
+pub fn Speaker.note_damage(edit self, findings: [Finding]) {
+  claim every number: FrameNumber {
+    @track.mark(number) == (old self).mark_after_damage(number, findings.get(number))
+  }
+
+  for index, finding in findings {
+    invariant every number: FrameNumber {
+      @track.mark(number) == (old self).mark_after_damage(number, findings[..index].get(number))
+    }
+
+    number = FrameNumber.of(index) else panic("each finding is of a frame")
+    if finding is :gone and not @unsaved_frames.has(number) { @track.lose(number) }
+  }
+
+  @long_gaps = LongGaps(@track.marks)
+  @update_warning()
+}
+
+// A missing frame comes back only if it's intact.
+spec fn Speaker.mark_after_check(self, number: FrameNumber, finding: Finding?) -> Mark {
+  is_back = finding is some(:intact) and @track.mark(number) is :missing and number < @track.count
+  if is_back { :held } else { @track.mark(number) }
+}
+
+// Takes the rest of what that check found, once it's saved.
 pub fn Speaker.note_checked(edit self, findings: [Finding]) {
   claim every number: FrameNumber {
-    @track.mark(number) == (old self).mark_after(number, findings.get(number))
+    @track.mark(number) == (old self).mark_after_check(number, findings.get(number))
   }
 
   claim @is_checked == (@saved_head is some(head) and head.has_stopped)
@@ -399,16 +420,12 @@ pub fn Speaker.note_checked(edit self, findings: [Finding]) {
   for index, finding in findings {
     invariant @track.count == old @track.count
     invariant every number: FrameNumber {
-      @track.mark(number) == (old self).mark_after(number, findings[..index].get(number))
+      @track.mark(number) == (old self).mark_after_check(number, findings[..index].get(number))
     }
 
     number = FrameNumber.of(index) else panic("each finding is of a frame")
-    match finding {
-      :gone => if not @unsaved_frames.has(number) { @track.lose(number) }
-      :intact => if @track.mark(number) is :missing and number < @track.count {
-        _ = @track.hold(number)
-      }
-      :not_saved => {}
+    if finding is :intact and @track.mark(number) is :missing and number < @track.count {
+      _ = @track.hold(number)
     }
   }
 

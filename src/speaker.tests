@@ -22,6 +22,11 @@ fn Speaker.save(edit self) {
   @note_saved(@unsaved() else panic("there's something to save"))
 }
 
+fn Speaker.check(edit self, findings: [Finding]) {
+  @note_damage(findings)
+  @note_checked(findings)
+}
+
 test "frames that arrive during a save are left for the next" {
   var speaker = joined()
   speaker.record(spoken(1), now)
@@ -64,10 +69,10 @@ test "a check doesn't lose a frame whose new copy is waiting, or bring back a wi
   for number in 0..4 { speaker.record(spoken(number), now) }
 
   speaker.save()
-  speaker.note_checked([:gone, :gone, :gone, :intact])
+  speaker.check([:gone, :gone, :gone, :intact])
   speaker.record(spoken(0), now)
   speaker.withdraw(Span { start: 3, end: 4 }, now)
-  speaker.note_checked([:gone, :gone, :intact, :intact])
+  speaker.check([:gone, :gone, :intact, :intact])
   expect speaker.track.marks == [:held, :missing, :held, :withdrawn]
 }
 
