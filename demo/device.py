@@ -3,10 +3,11 @@
 
 It follows PROTOCOL.md and shares no code with the relay, so the scripts in test/ and slow/ use it too.
 """
-import argparse, array, hmac, math, random, select, socket, struct, sys, time, wave
+import argparse, array, collections, hmac, math, random, select, socket, struct, sys, time, wave
 
-HELLO, REPORT, LIVE, RECOVERED, ASIDE, WITHDRAW = range(0x01, 0x07)
-PROBE, REFUSED, PLAY, RESEND, ERASED, RECEIPT = range(0x81, 0x87)
+HELLO, REPORT, LIVE, RECOVERED, ASIDE, WITHDRAW, WATCH = range(0x01, 0x08)
+PROBE, REFUSED, PLAY, RESEND, ERASED, RECEIPT, PROGRESS = range(0x81, 0x88)
+NOT_JOINED, FINISHED, OUT_OF_TOUCH, CATCHING_UP, NEEDS_A_PAUSE, RECORDING = range(6)
 ROLES = ["historian", "elder"]
 REFUSALS = {1: "the relay is full", 2: "the seat has another recording", 3: "the count is wrong"}
 RATE, FRAME = 8000, 160
@@ -72,8 +73,64 @@ class Link:
         return None, None
 
 
-def speak(link, frames, memory=3000, uplink=12_382, drift_ppm=0, aside=range(0), started=None):
+Progress = collections.namedtuple("Progress", "state made safe withdrawn wanted lost pause retell_start retell_end")
+
+
+def read_progress(body):
+    """Returns the historian's progress and the elder's."""
+    return [Progress(*fields) for fields in struct.iter_unpack(">B5IH2I", body)]
+
+
+def time_of(frame):
+    minutes, seconds = divmod(frame * FRAME / RATE, 60)
+    return f"{minutes:.0f}:{seconds:05.2f}"
+
+
+def describe_state(progress):
+    wait = "the link is too narrow to say for how long" if progress.pause == 65_535 else f"about {progress.pause} s"
+    return {
+        NOT_JOINED: "has not joined",
+        FINISHED: f"has finished, with {progress.lost} frames lost: the device can be switched off",
+        OUT_OF_TOUCH: "is out of touch: check that the device is on and connected",
+        CATCHING_UP: "is catching up: leave the device on" + (f" ({wait})" if progress.wanted else ""),
+        NEEDS_A_PAUSE: f"needs a pause: stay quiet ({wait})",
+        RECORDING: "is recording",
+    }[progress.state]
+
+
+def describe_retell(progress):
+    if progress.retell_end == 0:
+        return "has no passage to retell"
+    return (f"has a lost passage to retell, from {time_of(progress.retell_start)} to {time_of(progress.retell_end)}"
+            f" (frames {progress.retell_start} to {progress.retell_end - 1})")
+
+
+class Watcher:
+    """Says when either speaker's state or passage to retell changes."""
+
+    def __init__(self, say):
+        self.say, self.states, self.retells = say, [None, None], [(0, 0), (0, 0)]
+        self.last_active = time.monotonic()
+
+    def hear(self, body):
+        for index, progress in enumerate(read_progress(body)):
+            retell = (progress.retell_start, progress.retell_end)
+            if progress.state != self.states[index]:
+                self.say(f"The {ROLES[index]} {describe_state(progress)}.")
+            if retell != self.retells[index]:
+                self.say(f"The {ROLES[index]} {describe_retell(progress)}.")
+            self.states[index], self.retells[index] = progress.state, retell
+        if {CATCHING_UP, NEEDS_A_PAUSE, RECORDING} & set(self.states):
+            self.last_active = time.monotonic()
+
+    def is_waiting(self):
+        """Whether a speaker has yet to finish. One who's out of touch is given 10 s to come back."""
+        return not set(self.states) <= {NOT_JOINED, FINISHED} and time.monotonic() < self.last_active + 10
+
+
+def speak(link, frames, memory=3000, uplink=12_382, drift_ppm=0, aside=range(0), started=None, watcher=None):
     """Plays the frames in real time, with those in `aside` off the record, and waits for a receipt.
+    With a watcher, it then stays until the other speaker has finished too.
 
     Returns the numbers of the frames that it heard, how many it sent again, and how many are missing.
     """
@@ -85,9 +142,9 @@ def speak(link, frames, memory=3000, uplink=12_382, drift_ppm=0, aside=range(0),
     def clock():
         return max(int((time.monotonic() - started) * RATE * (1 + drift_ppm / 1e6)), 0)
 
-    while missing is None or not is_erased:
+    while (is_owed := missing is None or not is_erased) or (watcher and watcher.is_waiting()):
         now = time.monotonic()
-        if now > give_up:
+        if is_owed and now > give_up:
             sys.exit("the relay sent no receipt")
         while count < min(clock() // FRAME, len(frames)):
             frame = struct.pack(">I", count) + frames[count]
@@ -108,7 +165,7 @@ def speak(link, frames, memory=3000, uplink=12_382, drift_ppm=0, aside=range(0),
         if kind == PROBE:
             has_stopped = count == len(frames)
             status = struct.pack(">?5I", has_stopped, count, oldest, memory, uplink, 0 if has_stopped else clock())
-            link.send(REPORT, body + status)
+            link.send(WATCH if watcher else REPORT, body + status)
             next_hello = now + 1
         elif kind == PLAY:
             heard.append(struct.unpack(">I", body[:4])[0])
@@ -121,6 +178,8 @@ def speak(link, frames, memory=3000, uplink=12_382, drift_ppm=0, aside=range(0),
             is_erased = True
         elif kind == RECEIPT:
             (missing,) = struct.unpack(">I", body)
+        elif kind == PROGRESS and watcher:
+            watcher.hear(body)
         elif kind == REFUSED:
             sys.exit(f"refused: {REFUSALS[body[0]]}")
     return heard, resent, missing
@@ -144,6 +203,7 @@ def main():
     parser.add_argument("--memory", type=float, default=60, help="the seconds of sound that it keeps")
     parser.add_argument("--aside", type=float, nargs=2, default=[0, 0], metavar=("FROM", "TO"),
                         help="the seconds that are off the record")
+    parser.add_argument("--watch", action="store_true", help="say whether both speakers' sound is safe")
     options = parser.parse_args()
 
     with open(options.invitation) as file:
@@ -153,8 +213,9 @@ def main():
                 options.loss / 100)
     pitch = 330 if options.role == "historian" else 220
     frames = to_frames(read_wav(options.wav) if options.wav else humming(12, pitch))
+    watcher = Watcher(lambda line: print(line, flush=True)) if options.watch else None
     heard, resent, missing = speak(link, frames, memory=int(options.memory * 50), drift_ppm=options.drift,
-                                   aside=range(*(int(second * 50) for second in options.aside)))
+                                   aside=range(*(int(second * 50) for second in options.aside)), watcher=watcher)
     print(f"{options.role}: made {len(frames)} frames, heard {len(heard)}, resent {resent}, missing {missing}")
 
 
