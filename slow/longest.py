@@ -3,6 +3,7 @@
 
 Run it in an empty folder with 3 GB free, with the built relay in PROGRAM and a free port in PORT.
 The elder's device has forgotten every second frame, which makes the longest report there can be.
+Every device watches.
 """
 import hashlib, multiprocessing, os, struct, sys, time, wave
 
@@ -21,14 +22,16 @@ def status(count, has_stopped, is_forgetful=False):
 
 
 def answer(link, timeout, *state):
-    """Handles what has arrived, and returns the last message that wasn't a probe or a request."""
+    """Handles what has arrived, and returns the last message that wasn't a probe, a request or progress."""
     while True:
         kind, body = link.receive(timeout)
         if kind == device.PROBE:
-            link.send(device.REPORT, body + status(*state))
+            link.send(device.WATCH, body + status(*state))
         elif kind == device.RESEND:
             for (number,) in struct.iter_unpack(">I", body):
                 link.send(device.RECOVERED, struct.pack(">I", number) + SOUND)
+        elif kind == device.PROGRESS:
+            link.progress = device.read_progress(body)
         else:
             return kind, body
 
@@ -50,6 +53,8 @@ def upload(link, step):
             time.sleep(max(started + number / FRAMES_PER_SECOND - time.monotonic(), 0))
     while answer(link, 1, *state)[0] != device.RECEIPT:
         assert time.monotonic() < started + 600
+    own = link.progress[link.name[8]]
+    assert own.made == MAX_FRAMES and own.lost <= MAX_FRAMES - own.safe and own.retell_end == 0, own
 
 
 def digest(path):
@@ -92,6 +97,8 @@ with harness.relay() as relay:
     assert report["historian"]["is_complete"]
     # A frame that loopback drops at this pace joins two gaps into one.
     assert MAX_FRAMES // 2 - 1000 <= len(report["elder"]["missing"]) <= MAX_FRAMES // 2
+    assert report["elder"]["missing_frames"] == sum(
+        part["last_frame"] + 1 - part["first_frame"] for part in report["elder"]["missing"])
     with wave.open(f"data/recordings/{name}/together.wav") as file:
         assert file.getnframes() >= MAX_FRAMES * device.FRAME
 
