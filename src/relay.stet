@@ -339,9 +339,9 @@ pub fn OpenInterviews.note_erased(edit self, seat: Seat, count: Size) {
 
 // ## Privacy
 
-// Nothing calls this. It proves that a device's update or report leads to the same datagram
-// whatever the other interviews hold, so that not even a refusal or a count can give their contents
-// away.
+// Nothing calls this. It proves that a device's update or report leads to the same datagram, and
+// that it gets the same progress, whatever the other interviews hold. So not even a refusal or a
+// count can give their contents away.
 pub fn keeps_interviews_apart(
   edit one: OpenInterviews,
   edit other: OpenInterviews,
@@ -358,6 +358,7 @@ pub fn keeps_interviews_apart(
 
   claim result
 
+  if one.progress(from.device.seat, now) != other.progress(from.device.seat, now) { return false }
   match message {
     :hello => true
     :report(_, status) =>

@@ -46,6 +46,7 @@ pub type Speaker {
   claim if @track.has_stopped { @recording is not none }
   // Withdrawn sound is never waiting to be written.
   claim every number, _ in @unsaved_frames { @track.mark(number) is :held }
+  claim every number, _ in @unsaved_frames { number < @track.count }
   claim every method { @track.follows(old @track) }
   claim every method except [note_damage] { @track.keeps_frames_of(old @track) }
   // A seat stays with the first recording that joins it.
@@ -164,6 +165,8 @@ pub fn Speaker.report(
     identical(self, old self)
   }
 
+  claim if succeeds and result { @has_right_warning(old self) }
+
   // An earlier run may have played what was made before its device joined, and saved no sign of
   // that. So this one doesn't play it.
   claim if succeeds and (old @probed_at) is none {
@@ -198,6 +201,8 @@ pub fn Speaker.receive_live(edit self, frame: Frame, now: Moment) -> Bool {
   claim @is_quiet == if is_newest { frame.sound is :silence } else { old @is_quiet }
   claim @live_end == if is_newest { frame.number + 1 } else { old @live_end }
 
+  claim @has_right_warning(old self)
+
   should_play = @track.pass_on(frame.number)
   if should_play and frame.number >= @live_end {
     @live_end = frame.number + 1
@@ -223,6 +228,8 @@ pub fn Speaker.record(edit self, frame: Frame, now: Moment) {
     @unsaved_frames.get(frame.number) == frame.sound
   }
 
+  claim @has_right_warning(old self)
+
   @heard_at = now
   @track.note_arrival(frame.number)
   if @has_room() and @track.hold(frame.number) {
@@ -234,6 +241,16 @@ pub fn Speaker.record(edit self, frame: Frame, now: Moment) {
 }
 
 pub fn Speaker.withdraw(edit self, passage: Span, now: Moment) {
+  claim @has_right_warning(old self)
+    or (@track.marks == old @track.marks and @is_warned == old @is_warned)
+
+  // Repeating a withdrawal leaves nothing more to erase.
+  claim if every number in passage.start..passage.end {
+    (old self).track.mark(number) is :withdrawn
+  } {
+    @unerased == old @unerased
+  }
+
   @heard_at = now
   part = @track.withdraw(passage) else return
   @unsaved_frames.retain((number, _) => not part.has(number))
@@ -244,6 +261,13 @@ pub fn Speaker.withdraw(edit self, passage: Span, now: Moment) {
 
 // Whether a passage that has been withdrawn is gone from the disk too.
 pub fn Speaker.has_erased(self, passage: Span) -> Bool {
+  claim result or any number in passage.start..passage.end { not @is_frame_erased(number) }
+
+  prove every part in @unerased {
+    spec first = max(part.start, passage.start)
+    if part.overlaps(passage) { passage.has(first) and not @is_frame_erased(first) }
+  }
+
   @unerased.all(part => not part.overlaps(passage))
 }
 
@@ -354,13 +378,59 @@ fn Speaker.standing(self, now: Moment) -> Standing {
   if @track.has_stopped { :catching_up } else if @is_warned { :needs_a_pause } else { :recording }
 }
 
+// Leaving some held frames out of the count takes one off for each.
+proof fn count_held_apart_from(track: Track, numbers: [FrameNumber]) {
+  require every number in numbers { number < track.count and track.mark(number) is :held }
+  require every later in 0..numbers.size { not numbers[..later].has(numbers[later]) }
+
+  spec made = range_list(0, track.count)
+  claim made.count(number => track.mark(number) is :held and not numbers.has(number))
+    == made.count(number => track.mark(number) is :held) - numbers.size
+
+  if numbers.last() is some(last) {
+    rest = numbers[..numbers.size - 1]
+    count_held_apart_from(track, rest)
+    count_differs_at(
+      made,
+      last,
+      number => track.mark(number) is :held and not numbers.has(number),
+      number => track.mark(number) is :held and not rest.has(number),
+    )
+  }
+}
+
+fn Speaker.safe_count(self) -> FrameCount {
+  claim result == range_list(0, @track.count).count(number => @is_frame_saved(number))
+
+  proof count_held_apart_from(@track, @unsaved_frames.keys())
+  @track.held_count() - @unsaved_frames.size
+}
+
 // This takes no longer for a long track, since it's worked out between live frames.
 pub fn Speaker.progress(self, now: Moment) -> Progress {
+  // A speaker has finished just when their device would get a receipt, and then all is on disk.
+  claim (result.standing is :finished) == (@receipt() is not none)
+  claim if result.standing is :finished {
+    @deserves_receipt(result.lost) and result.safe + result.withdrawn + result.lost == result.made
+  }
+
+  spec made = range_list(0, @track.count)
+  claim result.made == @track.count
+  claim result.safe == made.count(number => @is_frame_saved(number))
+  claim result.withdrawn == made.count(number => @track.mark(number) is :withdrawn)
+
+  // Until the device stops, its newest four frames are neither lost nor wanted.
+  spec overdue_end = if @track.has_stopped { @track.count } else { max(@track.count - 4, 0) }
+  spec lost_end = min(@track.oldest, overdue_end)
+  claim result.lost == range_list(0, lost_end).count(number => @track.mark(number) is :missing)
+  claim result.wanted
+    == range_list(lost_end, overdue_end).count(number => @track.mark(number) is :missing)
+
   wanted = @track.wanted_count()
   Progress {
     standing: @standing(now),
     made: @track.count,
-    safe: @track.held_count() - @unsaved_frames.size,
+    safe: @safe_count(),
     withdrawn: @track.withdrawn_count(),
     wanted,
     lost: @track.lost_count(),
@@ -390,6 +460,8 @@ pub fn Speaker.note_damage(edit self, findings: [Finding]) {
     @track.mark(number) == (old self).mark_after_damage(number, findings.get(number))
   }
 
+  claim @has_right_warning(old self)
+
   for index, finding in findings {
     invariant every number: FrameNumber {
       @track.mark(number) == (old self).mark_after_damage(number, findings[..index].get(number))
@@ -416,6 +488,7 @@ pub fn Speaker.note_checked(edit self, findings: [Finding]) {
   }
 
   claim @is_checked == (@saved_head is some(head) and head.has_stopped)
+  claim @has_right_warning(old self)
 
   for index, finding in findings {
     invariant @track.count == old @track.count

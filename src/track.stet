@@ -19,7 +19,7 @@ pub type Track {
   pub readonly count: FrameCount = 0,      // how many frames the device is known to have made
   pub readonly has_stopped: Bool = false,  // whether that count is final
   pub readonly oldest: FrameCount = 0,     // the frames before this have left the device's memory
-  pub readonly first_gap: FrameCount = 0,  // where a search for wanted frames can start
+  pub readonly first_gap: FrameCount = 0,  // the first missing frame from `oldest` on
   arrived: List<FrameNumber> = [],         // the frames in the live window that have already come
   made: Tally = Tally {},                  // of the frames before `count`
   forgotten: Tally = Tally {},             // of the frames before `oldest`
@@ -27,6 +27,7 @@ pub type Track {
   claim @made.end == @count and @made.counts(@marks)
   claim @forgotten.end == @oldest and @forgotten.counts(@marks)
   claim every number in @oldest..@first_gap { @mark(number) is not :missing }
+  claim @first_gap >= @oldest and (@first_gap == frames.max_frames or @mark(@first_gap) is :missing)
   // Once it's too late to play a frame, it always will be.
   claim every method {
     every number: FrameNumber {
@@ -70,9 +71,8 @@ pub fn Track.restore(take marks: List<Mark>, count: FrameCount, has_stopped: Boo
 
   var made = Tally {}
   made.extend(marks, count)
-  var track = Track { marks, count, has_stopped, made }
-  track.skip_to_gap()
-  track
+  first_gap = next_gap(marks, 0)
+  Track { marks, count, has_stopped, first_gap, made }
 }
 
 pub fn Track.mark(self, number: FrameNumber) -> Mark {
@@ -99,6 +99,11 @@ pub fn Track.is_wanted(self, number: FrameNumber) -> Bool {
 
 // How many frames have been made from the oldest wanted one on, or none if none is wanted.
 pub fn Track.greatest_age(self) -> FrameCount? {
+  claim if result is some(age) { 0 < age <= @count and @is_wanted(@count - age) }
+  claim every number: FrameNumber {
+    if @is_wanted(number) { result is some(age) and @count - number <= age }
+  }
+
   if @first_gap < @live_start() { @count - @first_gap } else { none }
 }
 
@@ -112,13 +117,12 @@ pub fn Track.reach(edit self, count: FrameCount) {
   @made.extend(@marks, count)
 }
 
-fn Track.skip_to_gap(edit self) {
-  claim identical(self, Track { ..old self, first_gap: @first_gap })
+// Returns the first missing frame from `start` on, or the largest count if there's none.
+fn next_gap(marks: [Mark], start: FrameCount) -> FrameCount {
+  var gap = start
+  while gap < frames.max_frames and gap < marks.size and marks[gap] is not :missing { gap += 1 }
 
-  var gap = max(@first_gap, @oldest)
-  while gap < frames.max_frames and @mark(gap) is not :missing { gap += 1 }
-
-  @first_gap = gap
+  gap
 }
 
 // Notes that the device no longer has the frames before this one.
@@ -127,7 +131,7 @@ pub fn Track.forget_before(edit self, oldest: FrameCount) {
 
   @oldest = max(@oldest, oldest)
   @forgotten.extend(@marks, oldest)
-  @skip_to_gap()
+  @first_gap = next_gap(@marks, max(@first_gap, @oldest))
 }
 
 // Notes that the device made exactly this many frames. Returns false, and changes nothing, if that
@@ -198,7 +202,7 @@ pub fn Track.hold(edit self, number: FrameNumber) -> Bool {
   @made.note_change(@marks, number, :held)
   @forgotten.note_change(@marks, number, :held)
   @marks[number] = :held
-  @skip_to_gap()
+  @first_gap = next_gap(@marks, @first_gap)
   true
 }
 
@@ -230,6 +234,7 @@ pub fn Track.withdraw(edit self, passage: Span) -> Span? {
   }
 
   claim if result is some(part) { passage.start <= part.start and part.end <= passage.end }
+  claim if result is some(part) { (old self).mark(part.start) is not :withdrawn }
 
   @marks.grow_to(passage.end, :missing)
   skipped = try @marks[passage.start..passage.end].find_where(mark => mark is not :withdrawn)
@@ -240,7 +245,7 @@ pub fn Track.withdraw(edit self, passage: Span) -> Span? {
     @marks[number] = :withdrawn
   }
 
-  @skip_to_gap()
+  @first_gap = next_gap(@marks, @first_gap)
   Span { start, end: passage.end }
 }
 
@@ -277,10 +282,23 @@ pub fn Track.is_settled(self) -> Bool {
   @has_stopped and @first_gap >= @count
 }
 
+// A tally of the marks gives the same counts as going through the frames one by one.
+proof fn Track.count_frames(self, end: FrameCount) {
+  spec marked = @marks[..min(end, @marks.size)]
+  spec held = range_list(0, end).count(number => @mark(number) is :held)
+  spec withdrawn = range_list(0, end).count(number => @mark(number) is :withdrawn)
+  claim held == marked.count(mark => mark is :held)
+  claim withdrawn == marked.count(mark => mark is :withdrawn)
+  claim range_list(0, end).count(number => @mark(number) is :missing) == end - held - withdrawn
+
+  if end > 0 { @count_frames(end - 1) }
+}
+
 pub fn Track.missing_count(self) -> FrameCount {
   claim result == range_list(0, @count).count(number => @mark(number) is :missing)
   claim (result == 0) == every number in 0..@count { @mark(number) is not :missing }
 
+  proof @count_frames(@count)
   @made.missing()
 }
 
@@ -288,12 +306,14 @@ pub fn Track.missing_count(self) -> FrameCount {
 pub fn Track.withdrawn_count(self) -> FrameCount {
   claim result == range_list(0, @count).count(number => @mark(number) is :withdrawn)
 
+  proof @count_frames(@count)
   @made.withdrawn
 }
 
 pub fn Track.held_count(self) -> FrameCount {
   claim result == range_list(0, @count).count(number => @mark(number) is :held)
 
+  proof @count_frames(@count)
   @made.held
 }
 
@@ -301,8 +321,10 @@ pub fn Track.held_count(self) -> FrameCount {
 fn Track.overdue_count(self) -> FrameCount {
   claim result == range_list(0, @live_start()).count(number => @mark(number) is :missing)
 
-  var overdue = @made.missing()
-  for number in @live_start()..@count {
+  var overdue = @missing_count()
+  for number in reverse @live_start()..@count {
+    invariant overdue == range_list(0, number).count(earlier => @mark(earlier) is :missing)
+
     if @mark(number) is :missing { overdue -= 1 }
   }
 
@@ -315,6 +337,7 @@ pub fn Track.lost_end(self) -> FrameCount { min(@oldest, @live_start()) }
 pub fn Track.lost_count(self) -> FrameCount {
   claim result == range_list(0, @lost_end()).count(number => @mark(number) is :missing)
 
+  proof @count_frames(@oldest)
   if @oldest < @live_start() { @forgotten.missing() } else { @overdue_count() }
 }
 
