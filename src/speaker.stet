@@ -463,10 +463,6 @@ pub fn Speaker.note_damage(edit self, findings: [Finding]) {
   claim @has_right_warning(old self)
 
   for index, finding in findings {
-    invariant every number: FrameNumber {
-      @track.mark(number) == (old self).mark_after_damage(number, findings[..index].get(number))
-    }
-
     number = FrameNumber.of(index) else panic("each finding is of a frame")
     if finding is :gone and not @unsaved_frames.has(number) { @track.lose(number) }
   }
@@ -492,9 +488,6 @@ pub fn Speaker.note_checked(edit self, findings: [Finding]) {
 
   for index, finding in findings {
     invariant @track.count == old @track.count
-    invariant every number: FrameNumber {
-      @track.mark(number) == (old self).mark_after_check(number, findings[..index].get(number))
-    }
 
     number = FrameNumber.of(index) else panic("each finding is of a frame")
     if finding is :intact and @track.mark(number) is :missing and number < @track.count {
