@@ -6,7 +6,14 @@ import ./messages { Status }
 type Percent = Int where 0 <= it <= 100
 
 // Time is counted in ticks, which are one frame long.
-data Link { loss: Percent, delay: Int, jitter: Int, uplink: u32, memory: Int }
+data Link {
+  loss: Percent,
+  delay: Int,
+  jitter: Int,
+  uplink: u32,
+  memory: Int,
+  is_watching: Bool = false,
+}
 
 type Packet = to_relay(Update) | status(Status, probed_at: Int) | request(List<Int>)
 
@@ -47,6 +54,7 @@ fn World.status(self) -> Status {
     memory: @link.memory,
     uplink: @link.uplink,
     clock: 160 * count,
+    is_watching: @link.is_watching,
   }
 }
 
@@ -132,6 +140,15 @@ type Loss = Int where 0 <= it <= 50
 
 test "a device that remembers everything ends with a complete track" (loss: Loss, seed: u64) {
   expect play(Link { ..rural, loss }, seed).interview.elder.track.is_complete()
+}
+
+test "watching changes nothing that's played, asked for or recorded" {
+  link = Link { ..rural, memory: 200 }
+  seed: u64 = each(1, 2)
+  (plain, watched) = (play(link, seed), play(Link { ..link, is_watching: true }, seed))
+  expect watched.played.keys() == plain.played.keys() and watched.asked.keys() == plain.asked.keys()
+  expect watched.interview.elder.unsaved() == plain.interview.elder.unsaved()
+  expect watched.interview.progress(:elder, at(watched.tick)) is not none
 }
 
 test "on a link that only reorders a little, every frame is heard and none is asked for" {

@@ -17,3 +17,20 @@ test "one passage can shorten two gaps and take away those between" {
   gaps.fill(span(0, frames.max_frames))
   expect gaps.latest_before(frames.max_frames) is none
 }
+
+test "filling any passage leaves the gaps that a fresh look finds" {
+  var marks = List.filled(200, Mark.missing)
+  for number in [51, 101, 152] { marks[number] = :held }
+
+  gaps = LongGaps(marks)
+  expect gaps.gaps == [span(0, 51), span(102, 152), span(153, frames.max_frames)]
+  for start in 0..200 {
+    for end in start + 1..=200 {
+      var filled = copy gaps, changed = copy marks
+      filled.fill(span(start, end))
+      for number in start..end { changed[number] = :withdrawn }
+
+      expect filled.gaps == LongGaps(changed).gaps
+    }
+  }
+}
