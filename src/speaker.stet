@@ -51,6 +51,19 @@ pub type Speaker {
   claim every method except [note_damage] { @track.keeps_frames_of(old @track) }
   // A seat stays with the first recording that joins it.
   claim every method { (old @recording) is none or @recording == old @recording }
+  // Only a report starts or stops watching, and only what changes a track moves its warning.
+  claim every method except [report] { @is_watching == old @is_watching }
+  claim every method except [
+    report,
+    receive_live,
+    record,
+    withdraw,
+    note_damage,
+    note_checked,
+    update_warning,
+  ] {
+    @is_warned == old @is_warned and identical(@track, old @track)
+  }
   // Nothing between two rounds adds to the budget for recovery.
   claim every method except [next_request] { identical(@recovery, old @recovery) }
   // Only the keeper's word makes a frame count as saved or as erased, or the sound as checked.
