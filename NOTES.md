@@ -1,7 +1,11 @@
 # Notes
 
 ## Open questions about the spec
-None.
+Rules 2 and 3 can clash with rule 11, which didn't name them, and they win. Is that what you want?
+- **Damage removes a report that it has made untrue,** by rule 3, and the next may be minutes away. That's
+  so even if the report already listed other frames as missing. The WAVs stay.
+- **A withdrawal removes together.wav if it can't be silenced where it lies,** by rule 2. That's if the
+  disk refuses, or the relay can't tell where the passage is in it. The other three files stay.
 
 ## Rules that must always hold
 1. I never hear a recovered frame in the live conversation, nor any frame twice.
@@ -19,6 +23,8 @@ None.
 9. What I'm told gives away nothing of another interview.
 10. Watching never holds up the conversation, even beside eight-hour tracks full of gaps. It changes
     nothing that's played, asked for or recorded.
+11. Writing my recordings again never leaves me without them, except where rule 2 or 3 needs one to go.
+12. A new report never appears before the WAVs that it describes.
 
 ## Other rules
 - A speaker withdraws only their own voice, and needs their key and recording number. If the historian
@@ -26,15 +32,15 @@ None.
   recording number needs a new invitation to record again.
 - The recordings are written once each device has given all it can, has been silent for 5 minutes, or
   never joined. An interview is never sealed: a late frame or withdrawal has them written again.
-- Before a withdrawal is confirmed, the passage is silenced in the speaker's WAV, and together.wav and
-  the report are removed until they're written again. If they're being written just then, it waits.
-- A withdrawal isn't confirmed while the relay can't write to one of those files, or if the finished
-  folder has been replaced by a link out of the data folder.
+- Before a withdrawal is confirmed, the passage is silenced where it lies in the speaker's WAV and in
+  together.wav. If they're being written just then, it waits. The old report stays, and doesn't list it.
+- A withdrawal isn't confirmed while the relay can't write to one of those files, unless that's a
+  together.wav that it removes, or if the finished folder has been replaced by a link out of the data folder.
 - A withdrawal that a crash interrupts before it's confirmed may be forgotten, and its frames asked for,
   until the device repeats it.
 - A frame that's found damaged is missing at once, even if the disk is too full to note that.
-- A report is removed as soon as such a loss is noted. The next is written by the usual rule, so
-  it may wait for a device that's thought to have the frame.
+- A report that counts that frame as present is removed as soon as the loss is noted. The next is written
+  by the usual rule, so it may wait for a device that's thought to have the frame.
 - A silent frame that was lost counts as present again at a later check, since the WAV is silent there.
 - A sound file is named in the log when it's first found damaged or cleared away, and not again until it
   has been found whole. A WAV is named when it lacks a frame that has just been lost. Damage to a WAV
