@@ -3,7 +3,7 @@ import json
 import random
 import server/scenarios {
   Checkpoint, DiskFault, becomes_true, checkpoint, consistently, count_files_containing,
-  count_writes_containing, move_clock, power_loss, read_file, read_file_bytes, remove_file,
+  count_writes_containing, kill, move_clock, power_loss, read_file, read_file_bytes, remove_file,
   run_command, send_sigterm, set_disk_fault, start, stored_rows, udp_connect_to, wait, write_bytes,
   write_file,
 }
@@ -480,14 +480,22 @@ test "whatever fails, a confirmed or saved withdrawal is erased, and the rest is
 
 const recordings = "data/recordings/0000000000000abc"
 
-// Waits for the report, and returns one of its fields.
-fn reported(path: Str) -> Text {
-  expect becomes_true(5s, () => read_file("{recordings}/report.json") is not none)
-  document = json.parse(read_file("{recordings}/report.json") else "")
+// One of the fields of the report that's there now, which may be an old one.
+fn in_report(path: Str) -> Text {
+  document = json.parse(read_file("{recordings}/report.json") else panic("there's no report"))
   var node = document.root()
   for name in path.split('.') { node = node.at(name) }
 
   json.encode(node.tree())
+}
+
+// Waits for a report of all that's saved, and returns one of its fields.
+fn reported(path: Str) -> Text {
+  expect becomes_true(5s, () => {
+    read_file("{recordings}/report.json") is not none and stored_rows("unfinished").is_empty()
+  })
+
+  in_report(path)
 }
 
 fn samples_in(name: Str) -> List<u8> {
@@ -925,7 +933,7 @@ test "whatever fails, a receipt is kept, and a report that says complete is true
 
     power_loss()
     if read_file("{recordings}/report.json") is not none
-        and reported("elder.is_complete") == "true" {
+        and in_report("elder.is_complete") == "true" {
       expect samples_in("elder") == samples_of([0, 1, 2])
     }
 
@@ -1801,6 +1809,204 @@ test "frames that were cut from an earlier interview are missing, until a backup
     wait(12s)
     expect passages("elder.missing") == [(4, 4)]
     expect samples_in("elder") == samples_of([0, 1, 2, none, none])
+  })
+}
+
+// ## Writing the recordings again
+
+const finished_names: List<Text> = ["historian.wav", "elder.wav", "together.wav", "report.json"]
+
+fn finished_files() -> List<List<u8>?> {
+  finished_names.map(name => read_file_bytes("{recordings}/{name}"))
+}
+
+fn is_whole_wav(bytes: [u8]) -> Bool { bytes.le32(40).map(size => Int(size) + 44) == bytes.size }
+
+fn are_all_whole() -> Bool {
+  [some(first), some(second), some(together), some(report)] = finished_files() else return false
+  [first, second, together].all(bytes => is_whole_wav(bytes)) and report.ends_with("}\n")
+}
+
+// No clock is read, so together.wav has each speaker's very samples.
+fn ended_at(count: Int) -> Status { Status { ..stopped_at(count), oldest: count } }
+
+// Both devices stop at 300 frames, and all arrive but the elder's 100 to 199.
+fn talk_with_a_gap() -> Phone {
+  (ann, eli) = (join("ann", historian), join("eli", elder))
+  ann.answer(range(0, 300))
+  eli.answer(all_but(300, range(100, 200)))
+  for speaker in [ann, eli] { _ = speaker.report(ended_at(300)) }
+
+  eli
+}
+
+// The same, once its files are written and it has closed.
+fn interview_with_a_gap() -> Phone {
+  eli = talk_with_a_gap()
+  expect reported("elder.missing_frames") == "100"
+  wait(15s)
+  eli
+}
+
+fn Phone.send_late_frame(self) {
+  _ = @report(ended_at(300))
+  @answer([100])
+}
+
+// Whether the elder's WAV and channel have every frame but these.
+fn Phone.is_recorded_without(self, silent: [Int]) -> Bool {
+  expected = @samples_without(silent, 300)
+  samples_in("elder") == expected and channels()[1] == expected
+}
+
+fn hold_up(name: Str) { set_disk_fault(:stalled("{recordings}/{name}")) }
+
+// Lets the writing that has been held up go on, and fail.
+fn refuse_the_rest() {
+  wait(2s)
+  set_disk_fault(:full)
+}
+
+test "the files are whole throughout a late frame's writing, and the new report comes last" {
+  with_relay(() => {
+    eli = interview_with_a_gap()
+    set_disk_fault(:slow(200ms))
+    eli.send_late_frame()
+    expect becomes_true(20s, () => {
+      expect are_all_whole()
+      in_report("elder.missing_frames") != "100"
+    })
+
+    expect eli.is_recorded_without(range(101, 200))
+    expect in_report("elder.missing_frames") == "99" and passages("elder.missing") == [(101, 199)]
+  })
+}
+
+test "the old files stay as they were while the disk refuses new ones" {
+  with_relay(() => {
+    eli = interview_with_a_gap()
+    (before, since) = (finished_files(), checkpoint())
+    hold_up("historian.wav")
+    eli.send_late_frame()
+    refuse_the_rest()
+    wait(125s)
+    expect times_logged(since, "historian.wav") == 3 and finished_files() == before
+    set_disk_fault(:ok)
+    wait(56s)
+    expect reported("elder.missing_frames") == "99" and eli.is_recorded_without(range(101, 200))
+  })
+}
+
+test "the files outlast a kill at each stage of their writing, and the wait after it" {
+  with_relay(() => {
+    eli = interview_with_a_gap()
+    hold_up(each(finished_names))
+    eli.send_late_frame()
+    wait(2s)
+    kill()
+    set_disk_fault(:ok)
+    expect are_all_whole() and in_report("elder.missing_frames") == "100"
+    before = finished_files()
+    for name in finished_names {
+      write_file("{recordings}/.{name}.df7784049e4f422b-2.saving~", "half written")
+    }
+
+    start([])
+    wait(295s)
+    expect finished_files() == before
+    wait(5s)
+    expect reported("elder.missing_frames") == "99" and eli.is_recorded_without(range(101, 200))
+    expect count_files_containing("half written") == 0
+  })
+}
+
+test "whatever fails while they're written again, the files are whole, and no report is early" {
+  set_time_limit(120s)
+  with_relay(() => {
+    eli = phone("eli", elder)
+    _ = eli.report(ended_at(2))
+    eli.answer([0])
+    wait(2s)
+    expect reported("elder.missing_frames") == "1"
+    simulate(() => {
+      eli.answer([1])
+      wait(1200ms)
+    })
+
+    for _ in 0..2 {
+      expect are_all_whole()
+      if in_report("elder.missing_frames") == "0" {
+        expect samples_in("elder") == samples_of([0, 1]) and channels()[1] == samples_of([0, 1])
+      }
+
+      power_loss()
+    }
+  })
+}
+
+test "the old report stays beside the new WAVs while the disk refuses the new one" {
+  with_relay(() => {
+    eli = interview_with_a_gap()
+    hold_up("report.json")
+    eli.send_late_frame()
+    refuse_the_rest()
+    wait(10s)
+    expect eli.is_recorded_without(range(101, 200)) and in_report("elder.missing_frames") == "100"
+    set_disk_fault(:ok)
+    wait(50s)
+    expect reported("elder.missing_frames") == "99"
+  })
+}
+
+test "the files stay while a device that had vanished sends the rest" {
+  with_relay(() => {
+    (ann, eli) = (join("ann", historian), join("eli", elder))
+    ann.answer(range(0, 300))
+    _ = ann.report(ended_at(300))
+    eli.answer(range(0, 100))
+    wait(301s)
+    expect reported("elder.frames") == "100" and reported("elder.has_ended") == "false"
+    before = finished_files()
+    for first in 100..300 by 10 {
+      _ = eli.report(Status { ..made(first), clock: 0 })
+      eli.answer(range(first, first + 10))
+      wait(3s)
+      expect finished_files() == before
+    }
+
+    set_disk_fault(:slow(200ms))
+    _ = eli.report(ended_at(300))
+    expect consistently(10s, are_all_whole)
+    expect reported("elder.frames") == "300" and reported("is_complete") == "true"
+  })
+}
+
+test "the files and a transcript stay while an identical backup has them written again" {
+  with_relay(() => {
+    _ = interview_with_a_gap()
+    (before, since) = (finished_files(), checkpoint())
+    write_file("{recordings}/transcript.txt", "So we left the farm")
+    write_file(elder_sound, read_file_bytes(elder_sound) else [])
+    set_disk_fault(:slow(200ms))
+    expect consistently(20s, () => finished_files() == before)
+    expect since.was_logged("its recordings are written")
+    expect read_file("{recordings}/transcript.txt") == "So we left the farm"
+  })
+}
+
+test "there's no first report until all three WAVs are whole" {
+  with_relay(() => {
+    write_file("{recordings}/together.wav", "")  // Only a file that's there can be held up.
+    hold_up("together.wav")
+    eli = talk_with_a_gap()
+    refuse_the_rest()
+    wait(10s)
+    expect samples_in("elder") == eli.samples_without(range(100, 200), 300)
+    expect read_file("{recordings}/report.json") is none
+    set_disk_fault(:slow(200ms))
+    expect becomes_true(70s, () => read_file("{recordings}/report.json") is not none)
+    expect are_all_whole() and eli.is_recorded_without(range(100, 200))
+    expect in_report("elder.missing_frames") == "100"
   })
 }
 

@@ -59,13 +59,16 @@ pub fn Recordings.sound(self, saved: State, seat: Seat) -> SavedSound {
   }
 }
 
+// The rename that ends a save blocks every task. While the old file is open, it doesn't have to
+// free that file's blocks, which can take a large part of a second.
+fn hold_open(path: Path) -> io.File? {
+  some(io.open(path)) catch io.Error { reason: :missing, .. } { none }
+}
+
 fn Recordings.write_wav(self, id: InterviewId, name: Str, channels: [Channel]) {
   length = channels.map(channel => channel.placement.end()).max() else panic("a file has a channel")
   path: Path = "{@folder_of(id)}/{name}.wav"
-
-  // The rename that ends a save blocks every task. While the old file is open, it doesn't have to
-  // free that file's blocks, which can take a large part of a second.
-  _replaced = some(io.open(path)) catch io.Error { reason: :missing, .. } { none }
+  _replaced = hold_open(path)
   io.save_with(path, add => {
     add(wav.header(channels.size, length))
     for start in 0..length by piece_size {
@@ -81,22 +84,19 @@ fn is_half_written(name: Str) -> Bool {
   file_trees.is_unfinished(name) and own_names.any(own => name.starts_with(".{own}."))
 }
 
+fn Recordings.report_of(self, id: InterviewId) -> Path { "{@folder_of(id)}/report.json" }
+
 pub fn Recordings.remove_report(self, id: InterviewId) {
-  cores.without_blocking(() => io.remove("{@folder_of(id)}/report.json"))
+  cores.without_blocking(() => io.remove(@report_of(id)))
 }
 
-// Removes the files that can be made again from the speakers' own, and any of the relay's that's
-// half written. Anything else in the folder is a speaker's WAV, or the owner's.
-fn Recordings.clear(self, id: InterviewId) {
-  // The report goes first.
-  claim before io.list_names(_) { Recordings.remove_report(_, id) returned _ }
-
-  @remove_report(id)
+// Anything else in the folder is a finished file, or the owner's.
+fn Recordings.clear_half_written(self, id: InterviewId) {
   folder = @folder_of(id)
   cores.without_blocking(() => {
     names = io.list_names(folder) catch io.Error { reason: :missing, .. } { return }
     for name in names {
-      if name == "together.wav" or is_half_written(name) { io.remove("{folder}/{name}") }
+      if is_half_written(name) { io.remove("{folder}/{name}") }
     }
   })
 }
@@ -104,18 +104,21 @@ fn Recordings.clear(self, id: InterviewId) {
 // Takes these passages out of all of the finished files.
 pub fn Recordings.erase(self, seat: Seat, passages: [Span]) {
   claim if succeeds {
-    Recordings.clear(_, seat.interview) returned _ and TrackFile.erase returned _
+    Recordings.clear_half_written(_, seat.interview) returned _ and TrackFile.erase returned _
   }
 
-  @clear(seat.interview)
+  @remove_report(seat.interview)
+  cores.without_blocking(() => io.remove("{@folder_of(seat.interview)}/together.wav"))
+  @clear_half_written(seat.interview)
   file = @wav_of(seat)
   cores.without_blocking(() => file.erase(passages))
 }
 
-// The report is written last and removed first, so it's there only when the rest is whole.
+// Replaces each file in one step. The report is last, so a new one appears only when the rest is
+// whole.
 pub fn Recordings.write(self, id: InterviewId, saved: State) {
   claim before Recordings.write_wav(_, _, _, _) {
-    Recordings.clear(_, id) returned _ and not io.save called
+    Recordings.clear_half_written(_, id) returned _ and not io.save called
   }
 
   sides = Role.all.map(role => side(saved, Seat { interview: id, role }))
@@ -126,7 +129,7 @@ pub fn Recordings.write(self, id: InterviewId, saved: State) {
     placement: side.placement,
   })
 
-  @clear(id)
+  @clear_half_written(id)
   cores.without_blocking(() => {
     io.make_folders(@folder_of(id))
     for index, side in sides {
@@ -135,6 +138,7 @@ pub fn Recordings.write(self, id: InterviewId, saved: State) {
     }
 
     @write_wav(id, "together", channels)
-    io.save("{@folder_of(id)}/report.json", "{text}\n")
+    _replaced = hold_open(@report_of(id))
+    io.save(@report_of(id), "{text}\n")
   })
 }
