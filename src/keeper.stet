@@ -141,9 +141,8 @@ fn Keeper.check(self, seat: Seat) {
 
   log_damage(sound, check, was_damaged: known?.is_damaged == true)
 
-  // The report may call the track complete, and the next one may be some minutes away.
   if check.findings.has(:gone) and database.state().is_unfinished(seat.interview) {
-    @recordings.remove_report(seat.interview)
+    @recordings.remove_report_if_untrue(seat, check.findings)
   }
 
   Relay.note_checked(seat, check.findings)

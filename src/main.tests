@@ -717,9 +717,8 @@ test "a withdrawal is out of the finished files even when it isn't time to write
     expect becomes_true(3s, () => eli.withdraw(1, 2))
     power_loss()
     expect samples_in("elder") == samples_of([0, none])
-    for name in ["together.wav", "report.json"] {
-      expect read_file_bytes("{recordings}/{name}") is none
-    }
+    expect read_file_bytes("{recordings}/together.wav") is none
+    expect in_report("elder.frames") == "2"
   })
 }
 
@@ -2007,6 +2006,56 @@ test "there's no first report until all three WAVs are whole" {
     expect becomes_true(70s, () => read_file("{recordings}/report.json") is not none)
     expect are_all_whole() and eli.is_recorded_without(range(100, 200))
     expect in_report("elder.missing_frames") == "100"
+  })
+}
+
+test "a report that already lists the damage stays while the files are written again" {
+  with_relay(() => {
+    (ann, eli) = hundred_frames(range(0, 99))
+    zero(20, 30)
+    for speaker in [ann, eli] { _ = speaker.report(stopped_with(100)) }
+
+    expect passages("elder.missing") == [(20, 29), (99, 99)]
+    set_disk_fault(:slow(200ms))
+    eli.answer([99])
+    expect consistently(10s, are_all_whole)
+    expect passages("elder.missing") == [(20, 29)]
+  })
+}
+
+test "damage removes only the report, and only if that counts the frame as present" {
+  with_relay(() => {
+    eli = join("eli", elder)
+    eli.answer([0, 2])
+    wait(301s)
+    expect passages("elder.missing") == [(1, 1)]
+    var expected = finished_files()
+    _ = eli.report(made(0))
+    eli.answer([1, 3])
+    wait(2s)
+
+    number = each(0..4)
+    do_harm(eli.path(:wav), :zero_a_frame, 44 + 320 * number, 320)
+    expected[1] = read_file_bytes(eli.path(:wav))
+    if number is 0 | 2 { expected[3] = none }
+    zero(number, number + 1)
+    wait(2s)
+    expect finished_files() == expected
+    expect eli.frames_asked_for(stopped_at(4)) == [number]
+  })
+}
+
+test "whenever the relay is killed as it finds damage, the untrue report is removed" {
+  with_relay(() => {
+    _ = whole_interview()
+    expect reported("is_complete") == "true"
+    remove_file("{recordings}/elder.wav")
+    zero(1, 2)
+    simulate(only: [:crash], () => wait(1s))
+    wait(3s)
+
+    // If the interview had closed with the crash, no device is waited for, and there's a new one.
+    expect read_file("{recordings}/report.json") is none or passages("elder.missing") == [(1, 1)]
   })
 }
 

@@ -14,6 +14,7 @@ import ./seats { InterviewId, Role, Seat }
 import ./sound_files { SoundFiles }
 import ./state { State }
 import ./timeline { Placement, Timing }
+import ./track { Finding }
 import ./track_file { TrackFile }
 import ./wav
 import ./frames { Span }
@@ -86,8 +87,17 @@ fn is_half_written(name: Str) -> Bool {
 
 fn Recordings.report_of(self, id: InterviewId) -> Path { "{@folder_of(id)}/report.json" }
 
-pub fn Recordings.remove_report(self, id: InterviewId) {
-  cores.without_blocking(() => io.remove(@report_of(id)))
+// A report can't go on counting a frame as present once it's lost, since the next one may be some
+// minutes away. One that already lists the loss, or ends before it, stays.
+pub fn Recordings.remove_report_if_untrue(self, seat: Seat, findings: [Finding]) {
+  path = @report_of(seat.interview)
+  text = cores.without_blocking(() => {
+    some(io.read(path)) catch io.Error { reason: :missing, .. } { none }
+  }) else return
+
+  is_untrue = cores.compute(() => report.omits_a_loss(text, seat.role, findings))
+    else fail error.other("the relay is stopping, or too busy")
+  if is_untrue { cores.without_blocking(() => io.remove(path)) }
 }
 
 // Anything else in the folder is a finished file, or the owner's.
@@ -107,7 +117,6 @@ pub fn Recordings.erase(self, seat: Seat, passages: [Span]) {
     Recordings.clear_half_written(_, seat.interview) returned _ and TrackFile.erase returned _
   }
 
-  @remove_report(seat.interview)
   cores.without_blocking(() => io.remove("{@folder_of(seat.interview)}/together.wav"))
   @clear_half_written(seat.interview)
   file = @wav_of(seat)

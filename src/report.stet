@@ -4,7 +4,7 @@ import ./clocks { Fit }
 import ./frames { FrameCount, FrameNumber, Span }
 import ./seats { InterviewId, Role }
 import ./timeline { Placement }
-import ./track { Mark, Track }
+import ./track { Finding, Mark, Track }
 
 // All that's known of one speaker's recording, apart from its sound.
 pub data Side { role: Role, track: Track, fit: Fit?, placement: Placement }
@@ -111,5 +111,38 @@ pub fn new(id: InterviewId, historian: Side, elder: Side) -> Report {
     is_complete: historian.track.is_complete() and elder.track.is_complete(),
     historian: historian.report(),
     elder: elder.report(),
+  }
+}
+
+// ## Reading a report back
+
+// The fields that say which frames are missing. Every version of the relay has written them.
+data Gap { first_frame: FrameNumber, last_frame: FrameNumber }
+data Listing { frames: FrameCount, missing: List<Gap> }
+data Listings is Json { historian: Listing, elder: Listing }
+
+fn Listing.omits_a_loss(self, findings: [Finding]) -> Bool {
+  claim result == any number in 0..min(@frames, findings.size) {
+    findings[number] is :gone
+      and not @missing.any(gap => gap.first_frame <= number <= gap.last_frame)
+  }
+
+  var is_listed = List.filled(@frames, false)
+  for gap in @missing {
+    for number in gap.first_frame..min(gap.last_frame + 1, @frames) { is_listed[number] = true }
+  }
+
+  any number in 0..min(@frames, findings.size) {
+    findings[number] is :gone and not is_listed[number]
+  }
+}
+
+// Whether this report counts a frame as present that a check has found gone. If it isn't a report
+// any more, it's taken to.
+pub fn omits_a_loss(text: [u8], role: Role, findings: [Finding]) -> Bool {
+  listings = json.decode<Listings>(text) catch _ { return true }
+  match role {
+    :historian => listings.historian.omits_a_loss(findings)
+    :elder => listings.elder.omits_a_loss(findings)
   }
 }

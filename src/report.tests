@@ -33,3 +33,13 @@ test "a fast clock has a positive drift, and its uncertainty is rounded up" {
   expect Side { ..side(:elder, [0], 1), fit }.report().clock
     == ClockReport { started, drift_ppm: 200.0, uncertainty_ms: 41 }
 }
+
+test "a report omits a loss just if it counts that speaker's frame as present" {
+  text = json.encode(new(1, side(:historian, [0, 1], 2), side(:elder, [0, 3], 5)))
+  (role, present) = each<(Role, List<Int>)>((:historian, [0, 1]), (:elder, [0, 3]))
+  gone = each(0..7)
+  findings = List.filled_by(7, number => if number == gone { Finding.gone } else { :intact })
+  expect omits_a_loss(text, role, findings) == present.has(gone)
+}
+
+expect omits_a_loss("not a report", :elder, [:gone])
