@@ -194,6 +194,11 @@ fn Keeper.publish(self, id: InterviewId) {
   for role in Role.all { @check(Seat { interview: id, role }) }
 
   if not Relay.is_over(id, @clock.now()) { return }  // A device may have a frame that was lost.
+  database.change(rules.no_caller(), (state, tx) => {
+    tx.allow_when_full()
+    state.begin_writing(id)
+  })
+
   @recordings.write(id, database.state())
   database.change(rules.no_caller(), (state, _) => state.finish(id))
   Log.line("interview {seats.interview_name(id)}: its recordings are written")

@@ -7,13 +7,12 @@ import file_trees
 import io
 import json
 import tasks
-import ./clocks
 import ./report { Side }
 import ./saved_sound { SavedSound }
 import ./seats { InterviewId, Role, Seat }
 import ./sound_files { SoundFiles }
 import ./state { State }
-import ./timeline { Placement, Timing }
+import ./timeline { Placement }
 import ./track { Finding }
 import ./track_file { TrackFile }
 import ./wav
@@ -32,15 +31,9 @@ fn Recordings.wav_of(self, seat: Seat) -> TrackFile {
   TrackFile { path: "{@folder_of(seat.interview)}/{seat.role.name}.wav", format: :wav }
 }
 
-fn timing(saved: State, seat: Seat) -> Timing {
-  count = saved.head(seat)?.count else 0
-  Timing { count, fit: clocks.fit(saved.clock_readings(seat), count) }
-}
-
 fn side(saved: State, seat: Seat) -> Side {
-  own = timing(saved, seat)
-  placement = timeline.place(own, timing(saved, Seat { ..seat, role: seat.role.other() }))
-  Side { role: seat.role, track: saved.track(seat), fit: own.fit, placement }
+  placement = saved.layout(seat.interview).placement(seat.role)
+  Side { role: seat.role, track: saved.track(seat), fit: saved.timing(seat).fit, placement }
 }
 
 // A speaker's sound, and where it goes in a file.

@@ -6,6 +6,7 @@ import ./checksums { Checksum }
 import ./clocks { Reading }
 import ./frames { Frame, FrameCount, FrameNumber, Span }
 import ./seats { InterviewId, RecordingId, Role, Seat }
+import ./timeline { Layout, Timing }
 import ./track { Finding, Mark, Track }
 
 const page_frames = 500
@@ -52,8 +53,9 @@ pub fn SoundFile.is_replaced_by(self, stamp: Stamp?) -> Bool {
   stamp is not none and stamp != @stamp
 }
 
-// An interview has this row while there may be more to do to its files.
-data Unfinished {}
+// An interview has this row while there may be more to do to its files. Its together.wav then has
+// one of these layouts, unless an earlier version saved the row.
+data Unfinished { layouts: List<Layout> = [] }
 
 // These are the interview and the role's code, and for a page or a reading its position in the
 // track.
@@ -128,6 +130,23 @@ pub fn State.clock_readings(self, seat: Seat) -> List<Reading> {
   @readings.all().under(key_of(seat)).values().filter(reading => reading.has_started())
 }
 
+pub fn State.timing(self, seat: Seat) -> Timing {
+  count = @head(seat)?.count else 0
+  Timing { count, fit: clocks.fit(@clock_readings(seat), count) }
+}
+
+// The layout that together.wav would have if it were written now.
+pub fn State.layout(self, id: InterviewId) -> Layout {
+  historian = @timing(Seat { interview: id, role: :historian })
+  elder = @timing(Seat { interview: id, role: :elder })
+  Layout { historian: timeline.place(historian, elder), elder: timeline.place(elder, historian) }
+}
+
+// The layouts that the together.wav on disk may have.
+pub fn State.written_layouts(self, id: InterviewId) -> List<Layout> {
+  @unfinished.get(id)?.layouts else [@layout(id)]
+}
+
 pub fn State.seats(self) -> List<Seat> {
   @heads.all().keys().map(((interview, code)) => {
     Seat {
@@ -141,13 +160,22 @@ pub fn State.is_unfinished(self, id: InterviewId) -> Bool { @unfinished.has(id) 
 
 pub fn State.unfinished_interviews(self) -> List<InterviewId> { @unfinished.all().keys() }
 
+// This comes before any change to a count or a clock, which could move the tracks.
 pub fn State.reopen(edit self, id: InterviewId) {
-  if not @is_unfinished(id) { @unfinished.put(id, Unfinished {}) }
+  if not @is_unfinished(id) { @unfinished.put(id, Unfinished { layouts: [@layout(id)] }) }
+}
+
+// Notes that together.wav is about to be replaced. That may fail, so it may have either layout.
+pub fn State.begin_writing(edit self, id: InterviewId) {
+  var layouts = @written_layouts(id)
+  if layouts.has(@layout(id)) { return }
+  layouts.push(@layout(id))
+  @unfinished.put(id, Unfinished { layouts })
 }
 
 fn State.begin_change(edit self, seat: Seat, head: Head) {
-  if @head(seat) != head { @heads.put(key_of(seat), head) }
   @reopen(seat.interview)
+  if @head(seat) != head { @heads.put(key_of(seat), head) }
 }
 
 fn State.edit_page(edit self, seat: Seat, position: Int, change: fn(edit Ledger)) {

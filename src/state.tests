@@ -96,3 +96,21 @@ test "a saved reading from before the start isn't used" {
   ])
   expect state.clock_readings(elder.seat) == []
 }
+
+test "the layout that together.wav was written with is kept until it has been replaced" {
+  id = elder.seat.interview
+  var state = State {}
+  state.hold(elder.seat, running, said([0]))
+  state.finish(id)
+  first = state.layout(id)
+  expect state.written_layouts(id) == [first]
+
+  state.hold(elder.seat, Head { ..ended, count: 3_000 }, said([2_999]))
+  second = state.layout(id)
+  expect second != first and state.written_layouts(id) == [first]
+  for _ in 0..2 { state.begin_writing(id) }
+
+  expect state.written_layouts(id) == [first, second]
+  state.finish(id)
+  expect state.written_layouts(id) == [second]
+}

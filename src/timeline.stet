@@ -1,6 +1,7 @@
 // Lays both speakers' samples on one timeline, which runs by the relay's clock.
 import ./clocks { Fit, Stretch }
 import ./frames { FrameCount, frame_samples, sample_rate }
+import ./seats { Role }
 
 // A track's sample n falls at `offset + n * stretch`, in samples of the timeline.
 pub data Placement { count: FrameCount, offset: F64 = 0.0, stretch: Stretch = 1.0 }
@@ -26,6 +27,16 @@ pub fn place(own: Timing, other: Timing) -> Placement {
   delay = (fit.start - other_fit.start).float_seconds() * F64(sample_rate)
   other_end = Placement { count: other.count, stretch: other_fit.stretch }.position_of(other.count)
   Placement { ..placement, offset: min(delay, other_end) }
+}
+
+// Where the two tracks are in together.wav.
+pub data Layout { historian: Placement, elder: Placement }
+
+pub fn Layout.placement(self, role: Role) -> Placement {
+  match role {
+    :historian => @historian
+    :elder => @elder
+  }
 }
 
 // Some of a track's samples, of which the first has the number `start`.
