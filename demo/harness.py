@@ -28,11 +28,15 @@ def invite():
     return name, [device.Link(ADDRESS, name, role, invitation[role]) for role in device.ROLES]
 
 
-def report(name, timeout):
+def report(name, timeout, is_new=lambda report: True):
+    """Waits for a report that passes `is_new`, since an old one stays until it's replaced."""
     path = f"data/recordings/{name}/report.json"
-    deadline = time.monotonic() + timeout
-    while not os.path.exists(path):
+    deadline, seen = time.monotonic() + timeout, None
+    while True:
+        if os.path.exists(path) and (written := os.stat(path).st_mtime_ns) != seen:
+            seen = written
+            with open(path) as file:
+                if is_new(found := json.load(file)):
+                    return found
         assert time.monotonic() < deadline, "no report was written"
         time.sleep(0.1)
-    with open(path) as file:
-        return json.load(file)

@@ -119,7 +119,8 @@ with harness.relay() as relay:
     with open(f"data/sound/{name}-historian.ulaw", "rb") as file:
         assert not file.read().strip(b"\xff")
 
-    assert harness.report(name, timeout=300)["elder"] == report["elder"]
+    rewritten = harness.report(name, 300, lambda report: report["historian"]["withdrawn_frames"] == MAX_FRAMES)
+    assert rewritten["elder"] == report["elder"]
     print(f"written again after {time.monotonic() - started:.0f} s")
     assert digest(f"data/recordings/{name}/elder.wav") == elder_wav
 

@@ -123,10 +123,14 @@ fn Keeper.check(self, seat: Seat) {
   known = database.state().sound_file(seat)
   is_replaced = known is some(file) and file.is_replaced_by(@sounds.stamp(seat))
 
-  // The file may have been put back from a copy that's older than a withdrawal.
+  // The file may have been put back from a copy that's older than a withdrawal, and the finished
+  // files with it.
   track = database.state().track(seat)
   withdrawn = track.passages(:withdrawn, track.marks.size)
-  if not withdrawn.is_empty() { @sounds.erase(seat, withdrawn) }
+  if not withdrawn.is_empty() {
+    @sounds.erase(seat, withdrawn)
+    if is_replaced { @recordings.erase(seat, withdrawn, database.state()) }
+  }
 
   stamp = @sounds.stamp(seat)
   sound = @recordings.sound(database.state(), seat)
@@ -168,7 +172,7 @@ fn Keeper.erase(self, seat: Seat) {
       and any SoundFiles.erase(_, erased_seat, erased) returned _ {
         erased_seat == seat and erased.size == count
       }
-      and any Recordings.erase(_, erased_seat, erased) returned _ {
+      and any Recordings.erase(_, erased_seat, erased, _) returned _ {
         erased_seat == seat and erased.size == count
       }
   }
@@ -182,7 +186,7 @@ fn Keeper.erase(self, seat: Seat) {
   before = @sounds.stamp(seat)
   @sounds.erase(seat, passages)
   after = @sounds.stamp(seat)
-  @recordings.erase(seat, passages)
+  @recordings.erase(seat, passages, database.state())
   Relay.note_erased(seat, passages.size)
   database.change(rules.no_caller(), (state, tx) => {
     tx.allow_when_full()

@@ -717,8 +717,7 @@ test "a withdrawal is out of the finished files even when it isn't time to write
     expect becomes_true(3s, () => eli.withdraw(1, 2))
     power_loss()
     expect samples_in("elder") == samples_of([0, none])
-    expect read_file_bytes("{recordings}/together.wav") is none
-    expect in_report("elder.frames") == "2"
+    expect channels()[1] == samples_of([0, none]) and are_all_whole()
   })
 }
 
@@ -959,7 +958,11 @@ test "whatever fails, a confirmed withdrawal is in none of the finished files" {
     })
 
     power_loss()
-    if was_confirmed { expect samples_in("elder") == samples_of([0, none, 2]) }
+    expect are_all_whole()
+    if was_confirmed {
+      expect samples_in("elder") == samples_of([0, none, 2])
+      expect channels() == [samples_of([0, 1, 2]), samples_of([0, none, 2])]
+    }
 
     start([])
     _ = eli.report(stopped_at(3))
@@ -2056,6 +2059,150 @@ test "whenever the relay is killed as it finds damage, the untrue report is remo
 
     // If the interview had closed with the crash, no device is waited for, and there's a new one.
     expect read_file("{recordings}/report.json") is none or passages("elder.missing") == [(1, 1)]
+  })
+}
+
+// Has the next writing of the recordings fail, once the elder has withdrawn 10 to 19.
+fn Phone.erase_without_rewriting(self) {
+  hold_up("historian.wav")
+  @erase(10, 20)
+  refuse_the_rest()
+  wait(1s)
+  set_disk_fault(:ok)
+}
+
+test "a withdrawal leaves the old together.wav just as the new one will be" {
+  with_relay(() => {
+    (ann, eli) = finished_interview()
+    (before, starts_at) = (channels(), reported("elder.starts_at"))
+    if each(false, true) { clear_sound() }
+    eli.erase_without_rewriting()
+    power_loss()
+    expect are_all_whole() and in_report("elder.withdrawn") == "[]"
+    erased = channels()
+    start([])
+    check_withdrawal(ann, eli, before, starts_at)
+    expect channels() == erased
+  })
+}
+
+test "a withdrawal finds its passage in the old together.wav, though the track has since moved" {
+  with_relay(() => {
+    phones = [phone("ann", historian), phone("eli", elder)]
+    for speaker in phones {
+      _ = speaker.report(Status { ..made(0), clock: if speaker.device == elder { 0 } else { 1 } })
+      speaker.answer(range(0, if speaker.device == elder { 30 } else { 100 }))
+    }
+
+    wait(301s)
+    expect reported("elder.starts_at") == `"0:00:00.000"`
+    before = channels()
+
+    // The elder's first reading puts its track after the historian's.
+    eli = phones[1]
+    _ = eli.report(made(31))
+    wait(2s)
+    if each(false, true) {
+      start([])
+      _ = eli.report(made(31))
+    }
+
+    eli.erase(10, 20)
+    expect are_all_whole()
+      and channels() == [before[0], eli.samples_without(range(10, 20) + range(30, 100))]
+    wait(301s)
+    expect reported("elder.starts_at") == `"0:00:02.000"`
+  })
+}
+
+test "an earlier withdrawal changes no file when it's erased again after a restart" {
+  set_time_limit(120s)
+  with_relay(() => {
+    (_, eli) = finished_interview(all_but(100, [50, 60]))
+    eli.erase(10, 20)
+    expect passages("elder.withdrawn") == [(10, 19)]
+    before = finished_files()
+    hold_up("historian.wav")
+    eli.answer([50])
+    wait(2s)
+    kill()
+    set_disk_fault(:ok)
+    two_bad_reads = [1, 2].map(call => "error(Disk.read_at_yielding, {call}, failed(other))")
+    simulate(replay: each("", two_bad_reads.join(", ")), () => {
+      start([])
+      wait(1500ms)
+    })
+
+    wait(5s)
+    expect finished_files() == before
+  })
+}
+
+test "talk that's off the record changes none of the old files" {
+  with_relay(() => {
+    eli = join("eli", elder)
+    eli.say([0, 1])
+    wait(301s)
+    expect reported("elder.frames") == "2"
+    before = finished_files()
+    _ = eli.report(made(2))
+    _ = eli.send(:update(:aside(Aside { since: 2, frame: spoken(2) })))
+    eli.erase(2, 3)
+    expect finished_files() == before
+  })
+}
+
+test "a together.wav that has been edited is removed by a withdrawal, and the rest stay" {
+  with_relay(() => {
+    (_, eli) = finished_interview()
+    since = checkpoint()
+    trimmed = copy samples_in("together")[4 * 800..]
+    write_file("{recordings}/together.wav", concat([wav.header(2, trimmed.size / 4), trimmed]))
+    eli.erase_without_rewriting()
+    expect finished_files().map(file => file is not none) == [true, true, false, true]
+    expect times_logged(since, "together.wav") == 1
+  })
+}
+
+test "a withdrawal doesn't wait for the sound beside it, if that's gone" {
+  with_relay(() => {
+    eli = whole_interview()
+    expect reported("is_complete") == "true"
+    clear_sound()
+    remove_file(eli.path(:wav))
+    eli.erase(1, 2)
+    expect channels()[1][320..640] == samples_of([none])
+  })
+}
+
+test "withdrawn words in a backup of the finished files don't wait for new ones" {
+  with_relay(() => {
+    (_, eli) = finished_interview()
+    backup = finished_files()
+    eli.erase(10, 20)
+    expect passages("elder.withdrawn") == [(10, 19)]
+    erased = finished_files()
+    for index, name in finished_names { write_file("{recordings}/{name}", backup[index] else []) }
+
+    write_file(elder_sound, [])
+    hold_up("historian.wav")
+    wait(3s)
+    kill()
+    set_disk_fault(:ok)
+    expect finished_files()[..3] == erased[..3]
+  })
+}
+
+test "an earlier interview's files stay through a withdrawal" {
+  with_earlier_interview(earlier_sound(), true, eli => {
+    expect eli.stop_and_answer(5, count: 5) == ([], 1)
+    (left, right) = (samples_of([1_000, 1_001, 1_002, 1_003, 1_004]), samples_in("elder"))
+    pairs = range(0, 800).flat_map(at => concat([left[2 * at..][..2], right[2 * at..][..2]]))
+    write_file("{recordings}/historian.wav", concat([wav.header(1, 800), left]))
+    write_file("{recordings}/together.wav", concat([wav.header(2, 800), pairs]))
+    hold_up("historian.wav")
+    eli.erase(1, 2)
+    expect channels() == [left, samples_of([0, none, 2, none, none])]
   })
 }
 

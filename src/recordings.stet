@@ -1,6 +1,6 @@
 // Writes an interview's folder of finished files, and writes it again when a late frame or a late
-// withdrawal arrives. A speaker's own WAV may have the only copy of their sound, so it's never
-// removed. It's replaced in one step, or has a passage erased where it lies.
+// withdrawal arrives. Each file stays until it's replaced in one step, and has a passage erased
+// where it lies. A speaker's own WAV may have the only copy of their sound, so it's never removed.
 import cores
 import error
 import file_trees
@@ -13,6 +13,7 @@ import ./seats { InterviewId, Role, Seat }
 import ./sound_files { SoundFiles }
 import ./state { State }
 import ./timeline { Placement }
+import ./together_file { TogetherFile }
 import ./track { Finding }
 import ./track_file { TrackFile }
 import ./wav
@@ -84,10 +85,9 @@ fn Recordings.report_of(self, id: InterviewId) -> Path { "{@folder_of(id)}/repor
 // minutes away. One that already lists the loss, or ends before it, stays.
 pub fn Recordings.remove_report_if_untrue(self, seat: Seat, findings: [Finding]) {
   path = @report_of(seat.interview)
-  text = cores.without_blocking(() => {
-    some(io.read(path)) catch io.Error { reason: :missing, .. } { none }
-  }) else return
 
+  // A missing one is removed too, in case a crash came before its removal was synced.
+  text = cores.without_blocking(() => io.read(path) catch io.Error { reason: :missing, .. } { [] })
   is_untrue = cores.compute(() => report.omits_a_loss(text, seat.role, findings))
     else fail error.other("the relay is stopping, or too busy")
   if is_untrue { cores.without_blocking(() => io.remove(path)) }
@@ -104,16 +104,31 @@ fn Recordings.clear_half_written(self, id: InterviewId) {
   })
 }
 
-// Takes these passages out of all of the finished files.
-pub fn Recordings.erase(self, seat: Seat, passages: [Span]) {
-  claim if succeeds {
-    Recordings.clear_half_written(_, seat.interview) returned _ and TrackFile.erase returned _
+fn Recordings.erase_from_together(self, saved: State, seat: Seat, passages: [Span]) {
+  path: Path = "{@folder_of(seat.interview)}/together.wav"
+  if not cores.without_blocking(() => io.exists(path)) {
+    // A crash may have come before its removal was synced, and this syncs it.
+    return cores.without_blocking(() => io.remove(path))
   }
 
-  cores.without_blocking(() => io.remove("{@folder_of(seat.interview)}/together.wav"))
+  layouts = saved.written_layouts(seat.interview)
+  file = TogetherFile { path, layouts, role: seat.role, sound: @sound(saved, seat) }
+  cores.without_blocking(() => file.erase(passages))
+}
+
+// Takes these passages out of all of the finished files, once they're saved as withdrawn. The
+// report has no sound, so it stays.
+pub fn Recordings.erase(self, seat: Seat, passages: [Span], saved: State) {
+  claim if succeeds {
+    Recordings.clear_half_written(_, seat.interview) returned _
+      and TrackFile.erase returned _
+      and Recordings.erase_from_together(_, _, seat, passages) returned _
+  }
+
   @clear_half_written(seat.interview)
   file = @wav_of(seat)
   cores.without_blocking(() => file.erase(passages))
+  @erase_from_together(saved, seat, passages)
 }
 
 // Replaces each file in one step. The report is last, so a new one appears only when the rest is

@@ -113,8 +113,8 @@ pub fn SavedSound.check(self) -> Check {
 }
 
 // Returns the samples from `start` up to `end`, with silence wherever no frame is held. Fails if
-// one that's held has gone since the last check.
-pub fn SavedSound.read(self, start: Int, end: Int) -> Excerpt {
+// one that's held has gone since the last check, unless it `allows_loss`, which leaves that silent.
+pub fn SavedSound.read(self, start: Int, end: Int, allows_loss: Bool = false) -> Excerpt {
   (first_frame, end_frame) = (start.floor_div(frame_samples), end.ceil_div(frame_samples))
   var samples = List.filled((end_frame - first_frame) * frame_samples, i16(0))
   (low, high) = (max(first_frame, 0), min(end_frame, @ledger.marks.size))
@@ -122,7 +122,10 @@ pub fn SavedSound.read(self, start: Int, end: Int) -> Excerpt {
     var piece = @new_piece(low, high)
     @fill(edit piece, @sound_file)
     @fill(edit piece, @wav)
-    if @has_new_loss(low, piece.findings) { fail error.other("its sound has just been damaged") }
+    if not allows_loss and @has_new_loss(low, piece.findings) {
+      fail error.other("its sound has just been damaged")
+    }
+
     for number in low..high {
       if @ledger.marks[number] is not :held { continue }
       (from, to) = ((number - low) * frame_samples, (number - first_frame) * frame_samples)

@@ -1,6 +1,6 @@
 // Lays both speakers' samples on one timeline, which runs by the relay's clock.
 import ./clocks { Fit, Stretch }
-import ./frames { FrameCount, frame_samples, sample_rate }
+import ./frames { FrameCount, Span, frame_samples, sample_rate }
 import ./seats { Role }
 
 // A track's sample n falls at `offset + n * stretch`, in samples of the timeline.
@@ -39,6 +39,8 @@ pub fn Layout.placement(self, role: Role) -> Placement {
   }
 }
 
+pub fn Layout.length(self) -> Int { max(@historian.end(), @elder.end()) }
+
 // Some of a track's samples, of which the first has the number `start`.
 pub data Excerpt { start: Int, samples: List<i16> }
 
@@ -51,6 +53,13 @@ fn Placement.source_of(self, position: Int) -> (Int, F64) {
 // The range of the track's samples that `render` reads. It may go past either end of the track.
 pub fn Placement.samples_needed(self, start: Int, end: Int) -> (Int, Int) {
   (@source_of(start).0 - 1, @source_of(end).0 + 3)
+}
+
+// The range of the timeline in which `render` can use any sample of this passage.
+pub fn Placement.reach(self, passage: Span) -> (Int, Int) {
+  if passage.start >= @count { return (0, 0) }
+  (start, end) = (@position_of(passage.start), @position_of(min(passage.end, @count)))
+  (max(whole(start.floor()) - 2, 0), whole(end.ceil()) + 2)
 }
 
 // A Catmull-Rom spline between the middle two of four samples. It's exact at a sample itself.

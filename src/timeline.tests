@@ -43,3 +43,18 @@ test "a tone from a drifting device lands where it was heard, even after eight h
     expect (F64(sample) - tone(F64(start + index) / 8_000.0)).abs() < 20.0
   }
 }
+
+type Eighths = Int where 0 <= it <= 4_000
+type Drift = Int where -100 <= it <= 100
+
+test "nothing of a passage is heard outside its reach" (eighths: Eighths, drift: Drift) {
+  stretch = Stretch.of(1.0 + F64(drift) / 10_000.0) else panic("it's within 1%")
+  placement = Placement { count: 3, offset: F64(eighths) / 8.0, stretch }
+  passage = each(Span { start: 0, end: 1 }, Span { start: 1, end: 2 }, Span { start: 2, end: 9 })
+  (start, end) = placement.reach(passage)
+  heard = rendered(placement, 0, 1_100, at => {
+    if 0 <= at < 480 and passage.has(at / 160) { 32_767 } else { 0 }
+  })
+
+  expect heard[..start].all(sample => sample == 0) and heard[end..].all(sample => sample == 0)
+}

@@ -2,7 +2,7 @@
 import io
 import ./frames { sample_rate }
 
-const header_size = 44
+pub const header_size = 44
 pub const sample_size = 2
 
 pub fn from_mu_law(code: u8) -> i16 {

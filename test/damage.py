@@ -36,7 +36,8 @@ def converse(link, has_stopped, seconds, withdrawal=None):
 
 
 def check_recordings(name, links, withdrawn):
-    assert harness.report(name, timeout=30)["is_complete"]
+    report = harness.report(name, 30, lambda report: report["elder"]["withdrawn_frames"] == len(withdrawn))
+    assert report["is_complete"]
     for role, link, silent in zip(device.ROLES, links, [[], withdrawn]):
         codes = b"".join(b"\xff" * 160 if n in silent else sound(link, n) for n in range(FRAMES))
         assert list(device.read_wav(f"data/recordings/{name}/{role}.wav")) == list(map(device.from_mu_law, codes))
