@@ -195,6 +195,9 @@ fn Keeper.erase(self, seat: Seat) {
 }
 
 fn Keeper.publish(self, id: InterviewId) {
+  // A withdrawal has to be able to find its passage in the new together.wav, even after a crash.
+  claim before Recordings.write(_, _, _) { state.State.begin_writing(_, id) called }
+
   for role in Role.all { @check(Seat { interview: id, role }) }
 
   if not Relay.is_over(id, @clock.now()) { return }  // A device may have a frame that was lost.
@@ -278,6 +281,13 @@ fn Keeper.watch_closed_interviews(self) {
 pub fn Keeper.run(self) {
   // The owner may keep files of their own in any folder.
   claim never uses io.remove_tree
+
+  // Only a withdrawal or a loss can cost a finished file.
+  claim never uses io.remove except [
+    Recordings.clear_half_written,
+    Recordings.erase_from_together,
+    Recordings.remove_report_if_untrue,
+  ]
 
   tasks.cancel_when(
     () => tasks.workers<InterviewId>(

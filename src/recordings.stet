@@ -84,6 +84,8 @@ fn Recordings.report_of(self, id: InterviewId) -> Path { "{@folder_of(id)}/repor
 // A report can't go on counting a frame as present once it's lost, since the next one may be some
 // minutes away. One that already lists the loss, or ends before it, stays.
 pub fn Recordings.remove_report_if_untrue(self, seat: Seat, findings: [Finding]) {
+  claim before io.remove(_, _) { report.omits_a_loss returned true }
+
   path = @report_of(seat.interview)
 
   // A missing one is removed too, in case a crash came before its removal was synced.
@@ -95,6 +97,8 @@ pub fn Recordings.remove_report_if_untrue(self, seat: Seat, findings: [Finding])
 
 // Anything else in the folder is a finished file, or the owner's.
 fn Recordings.clear_half_written(self, id: InterviewId) {
+  claim before io.remove(_, _) { last is_half_written returned true }
+
   folder = @folder_of(id)
   cores.without_blocking(() => {
     names = io.list_names(folder) catch io.Error { reason: :missing, .. } { return }
@@ -105,6 +109,10 @@ fn Recordings.clear_half_written(self, id: InterviewId) {
 }
 
 fn Recordings.erase_from_together(self, saved: State, seat: Seat, passages: [Span]) {
+  claim if succeeds {
+    TogetherFile.erase(_, passages) returned _ or io.remove returned _
+  }
+
   path: Path = "{@folder_of(seat.interview)}/together.wav"
   if not cores.without_blocking(() => io.exists(path)) {
     // A crash may have come before its removal was synced, and this syncs it.
@@ -137,6 +145,12 @@ pub fn Recordings.write(self, id: InterviewId, saved: State) {
   claim before Recordings.write_wav(_, _, _, _) {
     Recordings.clear_half_written(_, id) returned _ and not io.save called
   }
+
+  claim before io.save(_, _, _) {
+    ["historian", "elder", "together"].all(name => Recordings.write_wav(_, id, name) returned _)
+  }
+
+  claim never uses io.remove except [Recordings.clear_half_written]
 
   sides = Role.all.map(role => side(saved, Seat { interview: id, role }))
   text = cores.compute(() => json.pretty(json.encode(report.new(id, sides[0], sides[1]))))

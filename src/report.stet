@@ -121,15 +121,28 @@ data Gap { first_frame: FrameNumber, last_frame: FrameNumber }
 data Listing { frames: FrameCount, missing: List<Gap> }
 data Listings is Json { historian: Listing, elder: Listing }
 
+spec fn Gap.has(self, number: Int) -> Bool { @first_frame <= number <= @last_frame }
+
 fn Listing.omits_a_loss(self, findings: [Finding]) -> Bool {
   claim result == any number in 0..min(@frames, findings.size) {
-    findings[number] is :gone
-      and not @missing.any(gap => gap.first_frame <= number <= gap.last_frame)
+    findings[number] is :gone and not @missing.any(gap => gap.has(number))
   }
 
   var is_listed = List.filled(@frames, false)
-  for gap in @missing {
-    for number in gap.first_frame..min(gap.last_frame + 1, @frames) { is_listed[number] = true }
+  for index, gap in @missing {
+    invariant every number in 0..@frames {
+      is_listed[number] == @missing[..index].any(earlier => earlier.has(number))
+    }
+
+    for next in gap.first_frame..min(gap.last_frame + 1, @frames) {
+      invariant every number in 0..@frames {
+        is_listed[number]
+          == (gap.first_frame <= number < next
+            or @missing[..index].any(earlier => earlier.has(number)))
+      }
+
+      is_listed[next] = true
+    }
   }
 
   any number in 0..min(@frames, findings.size) {
