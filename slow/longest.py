@@ -79,9 +79,15 @@ def time_live_frames(links, should_stop):
     assert delays[-1] < 200
 
 
+def keep_looking(name, should_stop):
+    while not should_stop.wait(0.01):
+        for file in ["historian.wav", "elder.wav", "together.wav", "report.json"]:
+            assert os.path.getsize(f"data/recordings/{name}/{file}") > 0
+
+
 with harness.relay() as relay:
     name, links = harness.invite()
-    should_stop = multiprocessing.Event()
+    should_stop, stop_looking = multiprocessing.Event(), multiprocessing.Event()
     live = multiprocessing.Process(target=time_live_frames, args=(harness.invite()[1], should_stop), daemon=True)
     uploads = [multiprocessing.Process(target=upload, args=(link, index + 1), daemon=True)
                for index, link in enumerate(links)]
@@ -102,6 +108,9 @@ with harness.relay() as relay:
     with wave.open(f"data/recordings/{name}/together.wav") as file:
         assert file.getnframes() >= MAX_FRAMES * device.FRAME
 
+    looker = multiprocessing.Process(target=keep_looking, args=(name, stop_looking), daemon=True)
+    looker.start()
+
     # The elder's sound now has to come from the WAV.
     os.remove(f"data/sound/{name}-elder.ulaw")
     elder_wav = digest(f"data/recordings/{name}/elder.wav")
@@ -118,11 +127,29 @@ with harness.relay() as relay:
     print(f"all of one track erased in {time.monotonic() - started:.0f} s")
     with open(f"data/sound/{name}-historian.ulaw", "rb") as file:
         assert not file.read().strip(b"\xff")
+    with wave.open(f"data/recordings/{name}/together.wav") as file:
+        while pairs := file.readframes(1 << 20):
+            assert not (pairs[0::4] + pairs[1::4]).strip(b"\0") and pairs[2::4].strip(b"\0")
 
     rewritten = harness.report(name, 300, lambda report: report["historian"]["withdrawn_frames"] == MAX_FRAMES)
     assert rewritten["elder"] == report["elder"]
     print(f"written again after {time.monotonic() - started:.0f} s")
     assert digest(f"data/recordings/{name}/elder.wav") == elder_wav
+
+    stop_looking.set()
+    looker.join()
+    assert looker.exitcode == 0
+
+    # The longest report has to be read to find that a loss has made it untrue.
+    started = time.monotonic()
+    with open(f"data/recordings/{name}/elder.wav", "r+b") as file:
+        file.seek(44)
+        file.write(bytes(2 * device.FRAME))
+    open(f"data/sound/{name}-elder.ulaw", "wb").close()
+    while os.path.exists(f"data/recordings/{name}/report.json"):
+        assert time.monotonic() < started + 60
+        time.sleep(0.1)
+    print(f"an untrue report removed after {time.monotonic() - started:.0f} s")
 
     should_stop.set()
     live.join()
