@@ -5,7 +5,8 @@ Rules 2 and 3 can clash with rule 11, which didn't name them, and they win. Is t
 - **Damage removes a report that it has made untrue,** by rule 3, and the next may be minutes away. That's
   so even if the report already listed other frames as missing. The WAVs stay.
 - **A withdrawal removes together.wav if it can't be silenced where it lies,** by rule 2. That's if the
-  disk refuses, or the relay can't tell where the passage is in it. The other three files stay.
+  disk refuses three tries in a second, or the relay can't tell where the passage is in it. The other
+  three files stay.
 
 ## Rules that must always hold
 1. I never hear a recovered frame in the live conversation, nor any frame twice.
@@ -36,6 +37,12 @@ Rules 2 and 3 can clash with rule 11, which didn't name them, and they win. Is t
   together.wav. If they're being written just then, it waits. The old report stays, and doesn't list it.
 - A withdrawal isn't confirmed while the relay can't write to one of those files, unless that's a
   together.wav that it removes, or if the finished folder has been replaced by a link out of the data folder.
+- Withdrawn passages are erased again when a backup is put back, or a restart finds the interview unfinished.
+  That too removes a together.wav in which they can't be found: one that has been edited, or that was
+  waiting to be written again when the relay was upgraded.
+- If a track has moved and a write has since failed, the old together.wav may be silenced in both places.
+- A finished file that's read-only, or has been replaced by a link, holds up the writing. That's logged at
+  each try.
 - A withdrawal that a crash interrupts before it's confirmed may be forgotten, and its frames asked for,
   until the device repeats it.
 - A frame that's found damaged is missing at once, even if the disk is too full to note that.
