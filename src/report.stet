@@ -134,15 +134,7 @@ fn Listing.omits_a_loss(self, findings: [Finding]) -> Bool {
       is_listed[number] == @missing[..index].any(earlier => earlier.has(number))
     }
 
-    for next in gap.first_frame..min(gap.last_frame + 1, @frames) {
-      invariant every number in 0..@frames {
-        is_listed[number]
-          == (gap.first_frame <= number < next
-            or @missing[..index].any(earlier => earlier.has(number)))
-      }
-
-      is_listed[next] = true
-    }
+    for next in gap.first_frame..min(gap.last_frame + 1, @frames) { is_listed[next] = true }
   }
 
   any number in 0..min(@frames, findings.size) {
