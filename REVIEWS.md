@@ -80,3 +80,69 @@ I saw each of these. Most are deliberate, but each could hurt someone.
   that it led to keeps the words.
 - **Should a `withdraw` that ends past frame 1,440,000 count?** A device might send 4,294,967,295 to mean
   "from here on". That gets no reply and withdraws nothing, and PROTOCOL.md gives no limit for `end`.
+
+## 2027-01-09, a second review, at 34182bb
+The code is the same, so the five bugs above are still open. I looked elsewhere, with scripted devices and
+the built relay. I delayed or failed its calls on files with `strace -e inject`, and tried read-only files by
+starting it without root's right to override their modes. Ranges of frames include both ends.
+
+These went right: README.md's "Try it"; IPv6; a second relay on the same data; three changes of address and
+a kill, in and after talk off the record; failed writes and syncs, as from a full or faulty disk; slow syncs;
+clocks 0.99% fast and 0.98% slow; the owner's files with names like the relay's temporary ones; and timed
+conversations beside 63 ten-minute interviews written at once (17 ms at worst), and beside 24 withdrawals
+of nearly eight hours (56 ms). I didn't try a power cut or a real full disk.
+
+### Bugs, worst first
+
+**6. After a device restarts, recovery sticks on the frames that it never made, and sound that it has is lost.**
+- Input: the elder's device keeps its frames across a restart. It's off for frames 100 to 349, and then goes
+  on counting "as if it had made frames all along", as PROTOCOL.md says. It reports `oldest` 0, `memory`
+  3,000 and `uplink` 12,382, and answers with every frame that it has. The link drops 400 to 449. The elder
+  is silent from 500 on, and stops at 1,500. The historian has stopped.
+- Right: 400 to 449 are recovered in the quiet, as they are without the restart. The receipt then says 250,
+  since PROTOCOL.md has it come once the relay has saved "every frame that it wants and the device still has".
+- Seen: in over six minutes the relay asked 18,525 times for 100 to 111, and never for 400 to 449. There was
+  no receipt, no recording and nothing in the log. The elder stayed "catching up", with a `pause` of 6 s,
+  for which README.md says to leave the device on. Five minutes after I switched it off, the recordings
+  were written with 400 to 449 missing.
+- It also happened in three other ways:
+  - With an `uplink` of 200,000, it asked 312,106 times, and never for a frame past 297.
+  - With a `memory` of 1,000, and 350 to 449 dropped, 36 of those 100 left the device unrecovered while the
+    elder was silent. Without the restart, all came back.
+  - One frame that a stopped device can't give is enough to hold back its receipt and the recordings.
+
+**7. A slow disk stops the live conversation.**
+- Input: during a conversation, make one write to data/state.1 take 5 s. The relay writes to it every second.
+- Right: frames are played at once. Rule 5 says "The conversation never waits for the disk", and they were
+  when a write to a sound file took 5 s.
+- Seen: nothing was played for 5 s, and then 249 frames came late, all together. With each write to the store
+  taking 0.5 s, 438 of 628 frames were over 80 ms late.
+- With each rename taking 0.5 s, writing one interview's files again made 84 frames of another's that late.
+- I saw this only with injected delays. Writing 9 GB to the same fast disk held up no frame by over 3 ms.
+
+### For the owner to decide
+I saw each of these. README.md or NOTES.md allows for most of them, but each could hurt someone.
+- **Should a restored finished folder be noticed by itself?** I put back one from before a withdrawal, and
+  left the sound files alone. The words were back in both WAVs, and the report listed no withdrawal. A
+  restart changed nothing, and repeating the withdrawal got `erased` with the words still there. README.md
+  says to `touch` the sound file only as a step in restoring lost frames, while NOTES.md says that passages
+  are erased again "when a backup is put back".
+- **Should a store that's cut short be allowed to shorten the recordings?** After a kill, I cut data/state.1
+  in half, as a broken copy might. The relay started, and logged only that it had removed 940 torn bytes.
+  It then replaced a complete 500-frame elder.wav with one of 244, though the sound file had the rest, and
+  touching that didn't bring them back. A confirmed withdrawal became `missing`. After a clean stop, it
+  refuses such a store.
+- **Should making the recordings read-only stop a withdrawal?** An archive may well do that. With elder.wav
+  read-only, the words stayed in it and in a writable together.wav. With only the sound file read-only,
+  they stayed in all three. That's logged, and there's no `erased`. With historian.wav and together.wav
+  read-only, together.wav was removed and wasn't written again.
+- **Should one jump in a clock cost all of the lining up?** The elder started 8 s after the historian, and its
+  clock fell back 2 s halfway through two minutes, as it might at a restart. Its whole track was placed at
+  0:00:00.000. So was that of a device that got through only once it had stopped, and that of a steady
+  clock 0.998% slow, which is within NOTES.md's 1%. The only sign is that the report has no `clock`.
+- **Should a failing disk turn new conversations away?** 64 interviews whose recordings couldn't be written
+  kept their places after their devices had gone, and the next device was refused as if the relay were busy.
+- **Should the relay watch a WAV that's the only copy?** With the sound files cleared, I cut elder.wav to a
+  fifth. After a restart the report still said complete, and nothing was logged.
+- **Should data/sound or data/recordings work as a link to a larger disk?** With either, no withdrawal is
+  confirmed, and the relay then won't start. README.md speaks of moving data/sound, and doesn't say this.
