@@ -2534,6 +2534,29 @@ test "whatever fails, what's called safe or finished outlasts a power cut" {
   })
 }
 
+test "while each save takes 0.5 s and then 5 s, frames are played at once and aren't safe early" {
+  with_relay(() => {
+    (ann, eli) = (watch("ann", historian), join("eli", elder))
+    var safe = 0
+    for number in 0..each(30, 60, 90) {
+      set_disk_fault(:slow(if number < 40 { 500ms } else { 5s }), optional: true)
+      ann.say([number])
+      eli.say([number])
+      replies = ann.receive()
+      expect replies.filter(reply => reply is :play(_)) == plays([number])
+      for reply in replies {
+        if reply is :progress(_, of_elder) { safe = of_elder.safe }
+      }
+
+      wait(80ms)
+    }
+
+    kill()
+    set_disk_fault(:ok)
+    expect safe <= progress_after_a_power_cut().safe
+  })
+}
+
 test "whenever a crash interrupts the mending of a frame, it's called safe only once it is" {
   set_time_limit(120s)
   with_relay(() => {
