@@ -137,9 +137,9 @@ spec fn is_delivery_of(delivery: Delivery, peer: net.Peer, to: Device, message: 
 
 // Runs until it's canceled or the socket fails.
 pub fn Network.run(self) {
-  // The conversation never waits for the disk.
+  // The conversation never waits for the disk. Even a read of the store waits for its writes.
   claim never uses files
-  claim never uses saved_state.Store except [saved_state.Database.state]
+  claim never uses saved_state.Store
 
   // Apart from probes and refusals, it sends only what the relay has decided on, to where it said.
   claim never uses Udp.reply except [Network.send]

@@ -77,7 +77,7 @@ with harness.relay() as relay, ThreadPoolExecutor() as threads:
     should_stop = threading.Event()
     conversation = threads.submit(converse, links, should_stop)
     try:
-        for calls, seconds in [(WRITES, DELAY), (WRITES, 5)]:
+        for calls, seconds in [(WRITES, DELAY), (WRITES, 5), ("/sync", DELAY), ("/rename", DELAY), ("%file", DELAY)]:
             with delaying(relay, calls, seconds):
                 keep_the_disk_busy()
             if conversation.done():
