@@ -1,12 +1,7 @@
 # Notes
 
 ## Open questions about the spec
-Rules 2 and 3 can clash with rule 11, which didn't name them, and they win. Is that what you want?
-- **Damage removes a report that it has made untrue,** by rule 3, and the next may be minutes away. That's
-  so even if the report already listed other frames as missing. The WAVs stay.
-- **A withdrawal removes together.wav if it can't be silenced where it lies,** by rule 2. That's if the
-  disk refuses three tries in a second, or the relay can't tell where the passage is in it. The other
-  three files stay.
+None.
 
 ## Rules that must always hold
 1. I never hear a recovered frame in the live conversation, nor any frame twice.
@@ -28,6 +23,9 @@ Rules 2 and 3 can clash with rule 11, which didn't name them, and they win. Is t
 12. A new report never appears before the WAVs that it describes.
 
 ## Other rules
+- Damage removes a report that it has made untrue, even if that already listed other frames as missing.
+- A withdrawal removes together.wav if the disk refuses three tries in a second to silence it, or the relay
+  can't tell where the passage is in it.
 - A speaker withdraws only their own voice, and needs their key and recording number. If the historian
   repeats a withdrawn remark, the historian's device has to withdraw that too. A device that has lost its
   recording number needs a new invitation to record again.

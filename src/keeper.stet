@@ -1,4 +1,4 @@
-// Does all of an interview's work on disk, in a task of its own, so that the conversation never
+// Does all of an interview's work on disk, on a core of its own, so that the conversation never
 // waits for it. Each step can be repeated after a failure.
 import cores
 import error
@@ -6,51 +6,22 @@ import io
 import tasks
 import server/rules
 import server/saved_state
-import ./interview { Interview }
 import ./recordings { Recordings }
 import ./relay { Relay }
 import ./relay_clock { RelayClock }
 import ./saved_sound { Check, SavedSound }
 import ./seats { InterviewId, Role, Seat }
 import ./sound_files { SoundFiles }
-import ./speaker { Speaker }
 import ./state { SoundFile, database }
 
 const save_interval = 1s
 const publish_retry_interval = 1m
 const sweep_interval = 10s
 const shutdown_timeout = 4s
-const interview_opened = tasks.Notify.new()
-
-fn load_speaker(seat: Seat, now: Moment) -> Speaker {
-  saved = database.state()
-  head = saved.head(seat) else return Speaker()
-  var speaker = Speaker.restore(head, saved.track(seat))
-  if saved.is_unfinished(seat.interview) { speaker.resume(now) }
-  speaker
-}
-
-fn load(id: InterviewId, now: Moment) {
-  Relay.add(Interview {
-    id,
-    historian: load_speaker(Seat { interview: id, role: :historian }, now),
-    elder: load_speaker(Seat { interview: id, role: :elder }, now),
-  })
-
-  interview_opened.wake_all()
-}
-
-// Loads an interview, unless it's open already. Returns false if there's no room for it.
-pub fn open(id: InterviewId, now: Moment) -> Bool {
-  if Relay.is_open(id) { return true }
-  if Relay.is_full() { return false }
-  load(id, now)
-  true
-}
 
 // Opens the interviews whose work the last run left undone.
 pub fn resume(now: Moment) {
-  for id in database.state().unfinished_interviews() { load(id, now) }
+  for id in database.state().unfinished_interviews() { Relay.load(id, now) }
 }
 
 pub type Keeper { sounds: SoundFiles, recordings: Recordings, clock: RelayClock }
@@ -237,7 +208,7 @@ fn Keeper.attend(self, id: InterviewId) {
 
     now = @clock.now()
     if not database.state().is_unfinished(id) {
-      if Relay.close_if_idle(id, now) { return }
+      if Relay.close_if_idle(id, now, database.state()) { return }
     } else if now >= retry_at and Relay.is_over(id, now) {
       attempt(id, () => @publish(id))
       has_failed = database.state().is_unfinished(id) and Relay.is_over(id, @clock.now())
@@ -262,7 +233,7 @@ fn Keeper.reopen_if_replaced(self, seat: Seat) {
     return
   }
 
-  if not known.is_replaced_by(stamp) or not open(seat.interview, @clock.now()) { return }
+  if not known.is_replaced_by(stamp) or not Relay.open(seat.interview, @clock.now()) { return }
   while Relay.is_open(seat.interview) and tasks.sleep(save_interval) is :woke {}
 }
 
@@ -292,7 +263,7 @@ pub fn Keeper.run(self) {
   tasks.cancel_when(
     () => tasks.workers<InterviewId>(
       max_tasks: tasks.unlimited,
-      () => interview_opened.wait_for_item(() => Relay.next_unattended()),
+      () => relay.interview_opened.wait_for_item(() => Relay.next_unattended()),
       id => @attend(id),
     ),
     () => @watch_closed_interviews(),

@@ -1,6 +1,7 @@
 // A UDP relay for interviews over a poor link. README.md says how to run it.
 import cli
 import codec
+import cores
 import error
 import net
 import serving
@@ -43,20 +44,32 @@ fn invite(keys: Keyring) {
   }
 }
 
-fn serve(take keys: Keyring, address: net.Address, data: Path) {
+fn converse(take keys: Keyring, address: net.Address, clock: RelayClock) {
+  network = Network { socket: net.listen_udp(address.host, address.port), keys, clock }
+  Console.line("listening on {address}")
+  until_stopped(() => {
+    network.run()
+    if not tasks.is_canceled() { fail error.other("the socket failed") }
+  })
+}
+
+fn until_stopped<E>(work: fn() fails E) fails E {
+  tasks.cancel_when(work, () => { _ = Signal.wait_for_term() })
+}
+
+// A write to the store or a rename blocks its whole core, so the conversation has one to itself.
+fn serve(keys: Keyring, address: net.Address, data: Path) {
   _serving = serving.begin()
   clock = RelayClock()
   keeper.resume(clock.now())
   disk_keeper = Keeper(data, clock)
-  network = Network { socket: net.listen_udp(address.host, address.port), keys, clock }
-  Console.line("listening on {address}")
-  tasks.cancel_when(
-    () => {
-      tasks.cancel_when(() => network.run(), () => disk_keeper.run())
-      if not tasks.is_canceled() { fail error.other("the socket failed") }
-    },
-    () => { _ = Signal.wait_for_term() },
-  )
+  cores.each(2, core => {
+    if core == 0 {
+      converse(keys, address, clock)
+    } else {
+      database.upkeep().run(() => until_stopped(() => disk_keeper.run()))
+    }
+  })
 }
 
 // The exit code is 2 for a bad option or setting, 3 if the data is in use, 4 if it's damaged, and 1
@@ -68,8 +81,8 @@ fn main() {
     :serve(options) => {
       keys = read_keyring()
       data: Path = options.data?.path() else "data"
-      with saved_state.Store = database.open_in(data), Relay = OpenInterviews() {
-        database.upkeep().run(() => serve(keys, options.listen, data))
+      with saved_state.Store = database.open_in(data) {
+        with Relay = OpenInterviews(database.state()) { serve(keys, options.listen, data) }
       }
     }
   }

@@ -4,7 +4,6 @@ must only panic explicitly
 import net
 import tasks
 import server/saved_state
-import ./keeper
 import ./keyring { Keyring, Ticket }
 import ./messages { Status, ToDevice }
 import ./recovery
@@ -42,10 +41,14 @@ fn Network.handle_report(self, from: Link, ticket: Ticket, status: Status) {
   // The ticket is no good if the device's address has just changed, so offer it another.
   probed_at = @keys.issued_at(ticket, seat, address_of(from.peer)) else return @probe(from)
   if now - probed_at > ticket_lifetime { return }
-  if not keeper.open(seat.interview, now) { return @send(from.peer, from.device, :refused(:full)) }
-  if Relay.report(from, status, probed_at, now) is some(reply) {
-    @send(from.peer, from.device, reply)
+
+  // The interview mustn't close between the two calls.
+  var reply: ToDevice? = :refused(:full)
+  atomic Relay {
+    if Relay.open(seat.interview, now) { reply = Relay.report(from, status, probed_at, now) }
   }
+
+  if reply is some(message) { @send(from.peer, from.device, message) }
 }
 
 fn Network.handle(self, sender: net.Peer, datagram: [u8]) {
@@ -77,7 +80,7 @@ fn Network.handle(self, sender: net.Peer, datagram: [u8]) {
   }
 
   // Only such a report opens an interview, so a stranger can't take up the relay's places.
-  claim before keeper.open(id, now) {
+  claim before Relay.open(id, now) {
     last wire.read returned signed
       and signed.from.seat.interview == id
       and last Keyring.issued_at returned some(issued)

@@ -1,22 +1,24 @@
-// All the open interviews, and where their devices are. Tasks share this, and a panic here would
-// end every conversation.
+// All the open interviews, and where their devices are. Both cores share this, and a panic here
+// would end every conversation.
 must only panic explicitly
 
 import net
+import tasks
 import ./frames { FrameNumber, Span }
 import ./interview { Interview }
 import ./messages { Outgoing, Status, Update }
 import ./seats { Device, InterviewId, Role, Seat }
 import ./speaker { Batch, Speaker }
-import ./state { Head }
+import ./state { Head, State }
 import ./track { Finding }
 
 pub const max_open_interviews = 64
+pub const interview_opened = tasks.Notify.new()
 
-pub shared port Relay = OpenInterviews {
+pub locked port Relay = OpenInterviews {
   is_open,
-  is_full,
-  add,
+  open,
+  load,
   next_unattended,
   is_over,
   close_if_idle,
@@ -49,6 +51,9 @@ spec fn are_for_different_seats(deliveries: [Delivery]) -> Bool {
 }
 
 pub type OpenInterviews {
+  // A read of the store waits for its writes, so interviews are loaded from this copy. Only an open
+  // one changes, so it's renewed as each closes.
+  saved: Frozen<State>,
   interviews: Map<InterviewId, Interview> = Map(),
   links: Map<Seat, Link> = Map(),
   unattended: List<InterviewId> = [],  // the interviews that no keeper has taken yet
@@ -80,22 +85,40 @@ pub type OpenInterviews {
     every seat, link in @links { (old @links).get(seat) == link }
   }
 
-pub fn OpenInterviews.new() -> OpenInterviews { OpenInterviews {} }
+pub fn OpenInterviews.new(take saved: Frozen<State>) -> OpenInterviews { OpenInterviews { saved } }
 
 // ## Opening and closing
 
 pub fn OpenInterviews.is_open(self, id: InterviewId) -> Bool { @interviews.has(id) }
 
-pub fn OpenInterviews.is_full(self) -> Bool { @interviews.size >= max_open_interviews }
+fn load_speaker(saved: State, seat: Seat, now: Moment) -> Speaker {
+  head = saved.head(seat) else return Speaker()
+  var speaker = Speaker.restore(head, saved.track(seat))
+  if saved.is_unfinished(seat.interview) { speaker.resume(now) }
+  speaker
+}
 
-pub fn OpenInterviews.add(edit self, take interview: Interview) {
-  id = interview.id
+pub fn OpenInterviews.load(edit self, id: InterviewId, now: Moment) {
   if @is_open(id) {
     panic("loading an open interview would lose what it hasn't saved")
   }
 
-  @interviews[id] = interview
+  @interviews[id] = Interview {
+    id,
+    historian: load_speaker(@saved, Seat { interview: id, role: :historian }, now),
+    elder: load_speaker(@saved, Seat { interview: id, role: :elder }, now),
+  }
+
   @unattended.push(id)
+  interview_opened.wake_all()
+}
+
+// Loads an interview, unless it's open already. Returns false if there's no room for it.
+pub fn OpenInterviews.open(edit self, id: InterviewId, now: Moment) -> Bool {
+  if @is_open(id) { return true }
+  if @interviews.size >= max_open_interviews { return false }
+  @load(id, now)
+  true
 }
 
 pub fn OpenInterviews.next_unattended(edit self) -> InterviewId? { @unattended.pop() }
@@ -112,7 +135,12 @@ pub fn OpenInterviews.is_over(self, id: InterviewId, now: Moment) -> Bool {
   @interview(id).is_over(now)
 }
 
-pub fn OpenInterviews.close_if_idle(edit self, id: InterviewId, now: Moment) -> Bool {
+pub fn OpenInterviews.close_if_idle(
+  edit self,
+  id: InterviewId,
+  now: Moment,
+  take saved: Frozen<State>,
+) -> Bool {
   // Closing loses nothing that the disk doesn't have.
   claim every seat: Seat {
     if (old self).is_open(seat.interview) and not @is_open(seat.interview) {
@@ -121,6 +149,7 @@ pub fn OpenInterviews.close_if_idle(edit self, id: InterviewId, now: Moment) -> 
   }
 
   if not @interview(id).is_idle(now) { return false }
+  @saved = saved
   _ = @interviews.swap_remove(id)
   @links.retain((seat, _) => seat.interview != id)
   true
