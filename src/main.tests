@@ -2678,3 +2678,109 @@ test "two minutes of talk lose nothing just if the elder pauses when told" {
     expect (missing == 0) == heeds_warnings
   })
 }
+
+// ## A device that was off
+
+fn absent(start: u32, end: u32) -> List<u8> {
+  device.raw(elder, 0x08, concat([start.be_bytes(), end.be_bytes()]))
+}
+
+// The elder's device, which was off for 100 to 349, is silent from 500 on and stops at 1,500.
+data Restarted {
+  phone: Phone,
+  memory: Int,
+  made: Int = 0,
+  inbox: List<ToDevice> = [],
+  recovered: Set<Int> = Set(),
+  receipt: Int? = none,
+  told: Progress = Progress {},
+}
+
+fn Restarted.status(self) -> Status {
+  Status {
+    ..watching(@made),
+    has_stopped: @made == 1_500,
+    oldest: max(@made - @memory, 0),
+    memory: @memory,
+    uplink: 12_382,
+  }
+}
+
+fn Restarted.frame(self, number: Int) -> frames.Frame {
+  if number < 500 { @phone.frame(number) } else { frames.Frame { number, sound: :silence } }
+}
+
+// Sends a datagram, unless it's empty, and answers what had come by then.
+fn Restarted.send(edit self, datagram: [u8]) {
+  var has_said_absent = false
+  for reply in replace(edit @inbox, @phone.exchange(datagram)) {
+    match reply {
+      :probe(ticket) =>
+        @inbox.append(@phone.exchange(device.encode(elder, :report(ticket, @status()))))
+      :resend(numbers) => for number in numbers {
+        if 100 <= number < 350 {
+          if not has_said_absent { @inbox.append(@phone.exchange(absent(100, 350))) }
+          has_said_absent = true
+        } else if number >= @status().oldest {
+          @recovered.add(number)
+          @inbox.append(@phone.send(:update(:recovered(@frame(number)))))
+        }
+      }
+      :progress(_, own) => @told = own
+      :receipt(missing) => @receipt = missing
+      else => panic("nothing calls for this")
+    }
+  }
+}
+
+test "a device that was off says so, and what the link dropped afterward is recovered" {
+  with_relay(() => {
+    (memory, dropped) = each((3_000, range(400, 450)), (1_000, range(350, 450)))
+    _ = join("ann", historian).report(ended_at(0))
+    wait(10s)
+    var eli = Restarted { phone: join("eli", elder), memory }
+    started = checkpoint().at
+    for number in range(0, 100) + range(350, 1_500) {
+      wait(1ms * max(started + 20 * number - checkpoint().at, 0))
+      if number == 1_499 { expect eli.recovered.keys().sorted() == dropped }
+      eli.made = number + 1
+      is_sent = not dropped.has(number)
+      eli.send(if is_sent { device.encode(elder, :update(:live(eli.frame(number)))) } else { [] })
+    }
+
+    for _ in 0..30 {
+      wait(100ms)
+      eli.send([])
+    }
+
+    retell = Span { start: 100, end: 350 }
+    expect eli.told == Progress { standing: :finished, made: 1_500, safe: 1_250, lost: 250, retell }
+    expect eli.receipt == 250 and passages("elder.missing") == [(100, 349)]
+    expect reported("is_complete") == "false"
+    expect samples_in("elder")
+      == eli.phone.samples_without(range(100, 350) + range(500, 1_500), 1_500)
+  })
+}
+
+test "only its own device can say that a frame is absent, and one that comes after all is kept" {
+  with_relay(() => {
+    var both = watchers()
+    both.eli.answer(all_but(300, range(100, 200)))
+    both.eli.erase(150, 160)
+    (both.of_ann, both.of_eli) = (watching_after(0), watching_after(300))
+    _ = phone("other", elder).exchange(absent(0, 300))
+    kept = Progress { made: 300, safe: 200, withdrawn: 10 }
+    expect both.settle() == Progress { ..kept, standing: :catching_up, wanted: 90, pause: 2 }
+
+    _ = both.eli.exchange(absent(0, each<u32>(300, 0xffff_ffff)))
+    expect both.settle()
+      == Progress { ..kept, standing: :finished, lost: 90, retell: Span { start: 100, end: 150 } }
+    expect both.eli.report(stopped_at(300)).has(:receipt(90))
+    both.eli.answer([100])
+    wait(1s)
+    expect reported("elder.missing_frames") == "89"
+
+    start([])
+    expect both.eli.frames_asked_for(stopped_at(300)) == range(101, 150) + range(160, 200)
+  })
+}
