@@ -64,6 +64,7 @@ pub fn encode(device: Device, message: FromDevice) -> List<u8> {
     :update(:aside(aside)) =>
       raw(device, 0x05, concat([numbers([aside.since]), frame_bytes(aside.frame)]))
     :update(:withdraw(passage)) => raw(device, 0x06, numbers([passage.start, passage.end]))
+    :update(:absent(passage)) => raw(device, 0x08, numbers([passage.start, passage.end]))
   }
 }
 

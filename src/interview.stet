@@ -90,6 +90,7 @@ pub fn Interview.receive(edit self, from: Device, update: Update, now: Moment) -
       if not @speaker(role).has_erased(passage) { return none }
       Outgoing { to: from, message: :erased(passage) }
     }
+    :absent(_) => none
   }
 }
 

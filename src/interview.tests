@@ -13,7 +13,10 @@ data Link {
   uplink: u32,
   memory: Int,
   is_watching: Bool = false,
+  off: List<Span> = [],  // when the device was off, and made no frames
 }
+
+fn Link.was_off(self, tick: Int) -> Bool { @off.any(time => time.has(tick)) }
 
 type Packet = to_relay(Update) | status(Status, probed_at: Int) | request(List<Int>)
 
@@ -84,7 +87,11 @@ fn World.arrive(edit self, packet: Packet) {
     :status(status, probed_at) =>
       _ = @interview.elder.report(elder.recording, status, at(probed_at), at(@tick))
     :request(numbers) => for number in numbers {
-      if number >= @status().oldest { @send(:to_relay(:recovered(frame(number)))) }
+      if @link.off.first_where(time => time.has(number)) is some(time) {
+        @send(:to_relay(:absent(time)))
+      } else if number >= @status().oldest {
+        @send(:to_relay(:recovered(frame(number))))
+      }
     }
   }
 }
@@ -107,7 +114,7 @@ fn World.step(edit self) {
     if @tick > off_the_record.end { @send(:to_relay(:withdraw(off_the_record))) }
   }
 
-  if @tick < length { @send(:to_relay(:live(frame(@tick)))) }
+  if @tick < length and not @link.was_off(@tick) { @send(:to_relay(:live(frame(@tick)))) }
   now = @tick
   due = @in_flight.filter(((arrival, _)) => arrival <= now)
   @in_flight.retain(((arrival, _)) => arrival > now)
@@ -140,6 +147,23 @@ type Loss = Int where 0 <= it <= 50
 
 test "a device that remembers everything ends with a complete track" (loss: Loss, seed: u64) {
   expect play(Link { ..rural, loss }, seed).interview.elder.track.is_complete()
+}
+
+type Tick = Int where 0 <= it < length
+type Restarts = List<(Tick, Tick)> where it.size <= 4
+
+test "whenever a device was off, all that it has is recovered" (
+  restarts: Restarts,
+  loss: Loss,
+  seed: u64,
+) {
+  off = restarts.map(((one, other)) => Span { start: min(one, other), end: max(one, other) + 1 })
+  link = Link { ..rural, loss, off }
+  track = play(link, seed).interview.elder.track
+  for number in 0..length {
+    expect (track.mark(number) is :missing)
+      == (link.was_off(number) and not off_the_record.has(number))
+  }
 }
 
 test "watching changes nothing that's played, asked for or recorded" {

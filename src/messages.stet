@@ -20,13 +20,13 @@ pub data Status {
 pub data Aside { since: FrameNumber, frame: Frame } where since <= frame.number
 
 // These count only if they come from where the device last answered a probe.
-pub type Update = live(Frame) | recovered(Frame) | aside(Aside) | withdraw(Span)
+pub type Update = live(Frame) | recovered(Frame) | aside(Aside) | withdraw(Span) | absent(Span)
 
 pub spec fn Update.live_frame(self) -> Frame? {
   match self {
     :live(frame) => frame
     :aside(aside) => aside.frame
-    :recovered(_) | :withdraw(_) => none
+    :recovered(_) | :withdraw(_) | :absent(_) => none
   }
 }
 

@@ -13,6 +13,8 @@ type Fate = missing | unsaved | safe | withdrawn
 
 data Model {
   fates: List<Fate> = List.filled(length, Fate.missing),
+  // the frames that have been missing since the device said it lacks them
+  absent: Set<Int> = Set(),
   made: Int = 0,
   has_stopped: Bool = false,
   oldest: Int = 0,
@@ -30,12 +32,14 @@ fn Model.is_overdue(self, number: Int) -> Bool {
   @fates[number] is :missing and (@has_stopped or number < @made - 4)
 }
 
+fn Model.is_gone(self, number: Int) -> Bool { number < @oldest or @absent.has(number) }
+
 fn Model.wanted(self) -> List<Int> {
-  range(0, @made).filter(number => @is_overdue(number) and number >= @oldest)
+  range(0, @made).filter(number => @is_overdue(number) and not @is_gone(number))
 }
 
 fn Model.lost(self) -> List<Int> {
-  range(0, @made).filter(number => @is_overdue(number) and number < @oldest)
+  range(0, @made).filter(number => @is_overdue(number) and @is_gone(number))
 }
 
 fn Model.pause(self) -> Int {
@@ -97,6 +101,8 @@ type Pair {
 }
 
 fn Pair.compare(edit self) {
+  fates = @model.fates
+  @model.absent.retain(number => fates[number] is :missing)
   @model.update_warning()
   speaker = @interview.elder
   expect speaker.progress(@now) == @model.progress(speaker.receipt() is not none, @now)
@@ -121,6 +127,10 @@ fn Pair.send(edit self, update: Update) {
     :live(frame) | :recovered(frame) => (range(0, 0), some(frame.number))
     :aside(aside) => (range(aside.since, aside.frame.number + 1), some(aside.frame.number))
     :withdraw(passage) => (range(passage.start, passage.end), none)
+    :absent(passage) => {
+      @model.absent.extend(range(passage.start, min(passage.end, @model.made)))
+      (range(0, 0), none)
+    }
   }
 
   for number in withdrawn { @model.fates[number] = :withdrawn }
@@ -172,7 +182,7 @@ fn Pair.take_a_step(edit self, edit rng: random.Rng) {
   ahead = min(@model.made + pick(edit rng, [0, 0, 0, 1, 3, 4, 5, 49, 50, 51]), length - 1)
   start = rng.below(min(ahead + 10, length))
   passage = Span { start, end: min(start + pick(edit rng, [1, 1, 2, 10, 60]), length) }
-  match rng.below(20) {
+  match rng.below(23) {
     0..=4 => @send(:live(spoken(ahead)))
     5..=7 => for number in passage.start..passage.end { @send(:recovered(spoken(number))) }
     8 => @send(:withdraw(passage))
@@ -188,6 +198,7 @@ fn Pair.take_a_step(edit self, edit rng: random.Rng) {
     14..=15 => @save()
     16..=17 => @check(passage, if rng.below(3) == 0 { :intact } else { :gone })
     18 => @now += 1ms * pick(edit rng, [1, 1_999, 2_000])
+    19..=21 => @send(:absent(passage))
     else => if rng.below(3) == 0 { @restart() }
   }
 

@@ -244,6 +244,10 @@ pub fn OpenInterviews.receive(edit self, from: Link, update: Update, now: Moment
       :withdraw(passage) => every number in passage.start..passage.end {
         @speaker(sender).track.mark(number) is :withdrawn
       }
+      // What a device hasn't got isn't wanted from it.
+      :absent(passage) => every number in passage.start..passage.end {
+        not @speaker(sender).track.is_wanted(number)
+      }
     }
   }
 

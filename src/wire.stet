@@ -85,6 +85,7 @@ fn read_message(kind: u8, edit fields: cursor.Cursor) -> FromDevice {
     0x04 => :update(:recovered(read_frame(edit fields)))
     0x05 => :update(:aside(read_aside(edit fields)))
     0x06 => :update(:withdraw(read_span(edit fields)))
+    0x08 => :update(:absent(read_absence(edit fields)))
     else => fail Unreadable {}
   }
 }
@@ -128,6 +129,14 @@ fn read_aside(edit fields: cursor.Cursor) -> Aside {
 fn read_span(edit fields: cursor.Cursor) -> Span {
   start = read_count(edit fields)
   end = read_count(edit fields)
+  if start >= end { fail Unreadable {} }
+  Span { start, end }
+}
+
+// It counts only for frames that have been made, so its end can be any number.
+fn read_absence(edit fields: cursor.Cursor) -> Span {
+  start = read_count(edit fields)
+  end = min(Int(fields.be32()), frames.max_frames)
   if start >= end { fail Unreadable {} }
   Span { start, end }
 }

@@ -37,9 +37,10 @@ test "a signed datagram is still unreadable if a number or a size is out of rang
   expect read(keys(), device.raw(elder, 0x03, [u8(0); 165])) fails Unreadable {}
   expect read(keys(), device.raw(elder, 0x05, [0, 0, 0, 2, 0, 0, 0, 1])) fails Unreadable {}
   expect read(keys(), device.raw(elder, 0x06, [0, 0, 0, 2, 0, 0, 0, 2])) fails Unreadable {}
+  expect read(keys(), device.raw(elder, 0x08, [0, 0, 0, 2, 0, 0, 0, 2])) fails Unreadable {}
 }
 
 test "a signed body of any shape is read or refused" (kind: u8, body: List<u8>) {
-  received = read(keys(), device.raw(elder, kind % 8, body)) catch _ { return }
+  received = read(keys(), device.raw(elder, kind % 9, body)) catch _ { return }
   expect received.from == elder
 }
