@@ -54,9 +54,16 @@ not played. The same goes when it joins again after the relay has restarted or c
 |-|-|-|-|
 | 0x84 | resend | relay | 1 to 64 frame numbers (4 each) |
 | 0x04 | recovered | device | frame |
+| 0x08 | absent | device | start (4), end (4) |
 
 A device answers with each frame that it still has, even one that it knows arrived, since the relay's
 copy may have been damaged. If its link is busy, it sends live frames first.
+
+Asked for frames that it hasn't got, as after a restart, a device answers with `absent`, from `start` up to
+but not including `end`. The frames in that range that it's known to have made, and that are missing then,
+are lost, like those before `oldest`. Other frames are unchanged, and one that arrives after all is kept.
+Once the interview has been opened again, they may be asked for again.
+
 The relay asks only as fast as `uplink` leaves room for, counting 12,382 bytes a second for a speaker
 who is talking, 4,382 for one whose newest frame was silent, and 232 for one who has stopped. Each
 answer counts as 243 bytes, and there are at most 25 requests a second.
@@ -105,8 +112,8 @@ Each speaker's part says how things stand when it's sent:
 | 4 | made | How many frames the device is known to have made. The next four count only among those, and no frame twice |
 | 4 | safe | Frames that are saved, so that a crash can't lose them, and are neither withdrawn nor found damaged |
 | 4 | withdrawn | Frames that are off the record, whether or not they're erased yet |
-| 4 | wanted | Missing frames from the device's `oldest` on |
-| 4 | lost | Missing frames before its `oldest` |
+| 4 | wanted | Missing frames from the device's `oldest` on, unless they're absent |
+| 4 | lost | Missing frames that are before its `oldest`, or absent |
 | 2 | pause | The seconds of quiet that the wanted frames need |
 | 4, 4 | retell | The start and end of the latest run of 50 or more lost frames, not including its end, or 0 and 0 |
 

@@ -5,7 +5,7 @@ It follows PROTOCOL.md and shares no code with the relay, so the scripts in test
 """
 import argparse, array, collections, hmac, math, random, select, socket, struct, sys, time, wave
 
-HELLO, REPORT, LIVE, RECOVERED, ASIDE, WITHDRAW, WATCH = range(0x01, 0x08)
+HELLO, REPORT, LIVE, RECOVERED, ASIDE, WITHDRAW, WATCH, ABSENT = range(0x01, 0x09)
 PROBE, REFUSED, PLAY, RESEND, ERASED, RECEIPT, PROGRESS = range(0x81, 0x88)
 NOT_JOINED, FINISHED, OUT_OF_TOUCH, CATCHING_UP, NEEDS_A_PAUSE, RECORDING = range(6)
 ROLES = ["historian", "elder"]
@@ -128,8 +128,10 @@ class Watcher:
         return not set(self.states) <= {NOT_JOINED, FINISHED} and time.monotonic() < self.last_active + 10
 
 
-def speak(link, frames, memory=3000, uplink=12_382, drift_ppm=0, aside=range(0), started=None, watcher=None):
+def speak(link, frames, memory=3000, uplink=12_382, drift_ppm=0, aside=range(0), started=None, watcher=None,
+          off=range(0)):
     """Plays the frames in real time, with those in `aside` off the record, and waits for a receipt.
+    It never makes those in `off`, as if it had restarted.
     With a watcher, it then stays until the other speaker has finished too.
 
     Returns the numbers of the frames that it heard, how many it sent again, and how many are missing.
@@ -150,7 +152,7 @@ def speak(link, frames, memory=3000, uplink=12_382, drift_ppm=0, aside=range(0),
             frame = struct.pack(">I", count) + frames[count]
             if count in aside:
                 link.send(ASIDE, struct.pack(">I", aside.start) + frame)
-            else:
+            elif count not in off:
                 link.send(LIVE, frame)
             count += 1
         if now >= next_hello:
@@ -171,7 +173,9 @@ def speak(link, frames, memory=3000, uplink=12_382, drift_ppm=0, aside=range(0),
             heard.append(struct.unpack(">I", body[:4])[0])
         elif kind == RESEND:
             for (number,) in struct.iter_unpack(">I", body):
-                if oldest <= number < count and number not in aside:
+                if lacked := next((part for part in (range(oldest), off, aside) if number in part), None):
+                    link.send(ABSENT, struct.pack(">II", lacked.start, lacked.stop))
+                elif number < count:
                     link.send(RECOVERED, struct.pack(">I", number) + frames[number])
                     resent += 1
         elif kind == ERASED:
@@ -203,6 +207,8 @@ def main():
     parser.add_argument("--memory", type=float, default=60, help="the seconds of sound that it keeps")
     parser.add_argument("--aside", type=float, nargs=2, default=[0, 0], metavar=("FROM", "TO"),
                         help="the seconds that are off the record")
+    parser.add_argument("--off", type=float, nargs=2, default=[0, 0], metavar=("FROM", "TO"),
+                        help="the seconds in which it makes no frames, as if it had restarted")
     parser.add_argument("--watch", action="store_true", help="say whether both speakers' sound is safe")
     options = parser.parse_args()
 
@@ -214,8 +220,9 @@ def main():
     pitch = 330 if options.role == "historian" else 220
     frames = to_frames(read_wav(options.wav) if options.wav else humming(12, pitch))
     watcher = Watcher(lambda line: print(line, flush=True)) if options.watch else None
+    aside, off = (range(*(int(second * 50) for second in times)) for times in (options.aside, options.off))
     heard, resent, missing = speak(link, frames, memory=int(options.memory * 50), drift_ppm=options.drift,
-                                   aside=range(*(int(second * 50) for second in options.aside)), watcher=watcher)
+                                   aside=aside, watcher=watcher, off=off)
     print(f"{options.role}: made {len(frames)} frames, heard {len(heard)}, resent {resent}, missing {missing}")
 
 

@@ -90,7 +90,10 @@ pub fn Interview.receive(edit self, from: Device, update: Update, now: Moment) -
       if not @speaker(role).has_erased(passage) { return none }
       Outgoing { to: from, message: :erased(passage) }
     }
-    :absent(_) => none
+    :absent(passage) => {
+      @speaker(role).note_absent(passage, now)
+      none
+    }
   }
 }
 

@@ -27,7 +27,7 @@ pub data Batch { head: Head, frames: List<Frame>, readings: List<Reading> }
 pub type Speaker {
   pub readonly recording: RecordingId? = none,  // none until a device has joined
   pub readonly track: Track = Track(),
-  long_gaps: LongGaps = LongGaps([]),
+  long_gaps: LongGaps = LongGaps(),
   probed_at: Moment? = none,  // when the latest probe that it answered was sent
   heard_at: Moment? = none,
   pub readonly is_watching: Bool = false,  // whether its latest report was a `watch`
@@ -58,6 +58,7 @@ pub type Speaker {
     receive_live,
     record,
     withdraw,
+    note_absent,
     note_damage,
     note_checked,
     update_warning,
@@ -93,8 +94,7 @@ pub spec fn Speaker.is_frame_erased(self, number: FrameNumber) -> Bool {
 pub fn Speaker.new() -> Speaker { Speaker {} }
 
 pub fn Speaker.restore(head: Head, take track: Track) -> Speaker {
-  long_gaps = LongGaps(track.marks)
-  Speaker { recording: head.recording, track, long_gaps, saved_head: head }
+  Speaker { recording: head.recording, track, saved_head: head }
 }
 
 // Carries on from a run that ended during this interview. Its device gets time to come back, and a
@@ -149,6 +149,12 @@ fn Speaker.update_warning(edit self) {
     @has_reported() and @track.greatest_age() is some(age) and age * parts >= @conditions.memory
 }
 
+fn Speaker.update_gaps(edit self, start: FrameCount, end: FrameCount) {
+  claim identical(self, Speaker { ..old self, long_gaps: @long_gaps })
+
+  @long_gaps.update(start, end, number => @track.is_gone(number))
+}
+
 // Takes a device's answer to the probe that was sent at `probed_at`. Returns false if that's a
 // repeat, or has been overtaken.
 pub fn Speaker.report(
@@ -197,12 +203,14 @@ pub fn Speaker.report(
   }
 
   if @probed_at is none { @track.skip_live_window() }
+  earlier_oldest = @track.oldest
   @track.forget_before(status.oldest)
   @conditions = Conditions { uplink: status.uplink, memory: status.memory, round_trip }
   @recording = recording
   @is_watching = status.is_watching
   @probed_at = probed_at
   @heard_at = now
+  @update_gaps(earlier_oldest, status.oldest)
   @update_warning()
   true
 }
@@ -247,7 +255,7 @@ pub fn Speaker.record(edit self, frame: Frame, now: Moment) {
   @track.note_arrival(frame.number)
   if @has_room() and @track.hold(frame.number) {
     @unsaved_frames[frame.number] = frame.sound
-    @long_gaps.fill(Span { start: frame.number, end: frame.number + 1 })
+    @update_gaps(frame.number, frame.number + 1)
   }
 
   @update_warning()
@@ -268,7 +276,24 @@ pub fn Speaker.withdraw(edit self, passage: Span, now: Moment) {
   part = @track.withdraw(passage) else return
   @unsaved_frames.retain((number, _) => not part.has(number))
   @unerased.push(part)
-  @long_gaps.fill(part)
+  @update_gaps(part.start, part.end)
+  @update_warning()
+}
+
+pub fn Speaker.note_absent(edit self, passage: Span, now: Moment) {
+  // It loses just the frames in the passage that have been made and are missing.
+  claim @track.marks == old @track.marks and @track.count == old @track.count
+  claim every number: FrameNumber {
+    @track.is_gone(number)
+      == ((old self).track.is_gone(number)
+        or (passage.has(number) and number < @track.count and @track.mark(number) is :missing))
+  }
+
+  claim @has_right_warning(old self)
+
+  @heard_at = now
+  @track.note_absent(passage)
+  @update_gaps(passage.start, min(passage.end, @track.count))
   @update_warning()
 }
 
@@ -363,7 +388,7 @@ pub spec fn Speaker.is_all_on_disk(self) -> Bool {
 }
 
 // The track's end is saved too, its sound is checked, and just this many frames are missing, which
-// the device no longer has.
+// the device hasn't got.
 pub spec fn Speaker.deserves_receipt(self, missing: Int) -> Bool {
   @is_all_on_disk()
     and @is_checked
@@ -371,7 +396,9 @@ pub spec fn Speaker.deserves_receipt(self, missing: Int) -> Bool {
     and head.has_stopped
     and head.count == @track.count
     and missing == range_list(0, @track.count).count(number => @track.mark(number) is :missing)
-    and every number in @track.oldest..@track.count { @track.mark(number) is not :missing }
+    and every number in @track.oldest..@track.count {
+      @track.mark(number) is not :missing or @track.is_absent(number)
+    }
 }
 
 fn Speaker.is_finished(self) -> Bool { @track.is_settled() and @is_up_to_date() and @is_checked }
@@ -434,10 +461,12 @@ pub fn Speaker.progress(self, now: Moment) -> Progress {
 
   // Until the device stops, its newest four frames are neither lost nor wanted.
   spec overdue_end = if @track.has_stopped { @track.count } else { max(@track.count - 4, 0) }
-  spec lost_end = min(@track.oldest, overdue_end)
-  claim result.lost == range_list(0, lost_end).count(number => @track.mark(number) is :missing)
-  claim result.wanted
-    == range_list(lost_end, overdue_end).count(number => @track.mark(number) is :missing)
+  spec overdue = range_list(0, overdue_end)
+  claim result.lost == overdue.count(number => {
+    @track.mark(number) is :missing and (number < @track.oldest or @track.is_absent(number))
+  })
+
+  claim result.wanted == overdue.count(number => @track.mark(number) is :missing) - result.lost
 
   wanted = @track.wanted_count()
   Progress {
@@ -448,7 +477,7 @@ pub fn Speaker.progress(self, now: Moment) -> Progress {
     wanted,
     lost: @track.lost_count(),
     pause: recovery.pause_for(wanted, @conditions.uplink, @track.has_stopped),
-    retell: @long_gaps.latest_before(@track.lost_end()),
+    retell: @long_gaps.latest_before(@track.live_start()),
   }
 }
 
@@ -480,7 +509,7 @@ pub fn Speaker.note_damage(edit self, findings: [Finding]) {
     if finding is :gone and not @unsaved_frames.has(number) { @track.lose(number) }
   }
 
-  @long_gaps = LongGaps(@track.marks)
+  @update_gaps(0, @track.count)
   @update_warning()
 }
 
@@ -509,7 +538,7 @@ pub fn Speaker.note_checked(edit self, findings: [Finding]) {
   }
 
   @is_checked = @saved_head?.has_stopped == true
-  @long_gaps = LongGaps(@track.marks)
+  @update_gaps(0, @track.count)
   @update_warning()
 }
 

@@ -19,15 +19,24 @@ pub type Track {
   pub readonly count: FrameCount = 0,      // how many frames the device is known to have made
   pub readonly has_stopped: Bool = false,  // whether that count is final
   pub readonly oldest: FrameCount = 0,     // the frames before this have left the device's memory
-  pub readonly first_gap: FrameCount = 0,  // the first missing frame from `oldest` on
-  arrived: List<FrameNumber> = [],         // the frames in the live window that have already come
-  made: Tally = Tally {},                  // of the frames before `count`
-  forgotten: Tally = Tally {},             // of the frames before `oldest`
+  pub readonly first_gap: FrameCount = 0,  // the first missing frame that the device may have
+  absent: List<Bool> = [],                 // the missing frames from `oldest` on that it hasn't got
+  absent_count: Size = 0,
+  arrived: List<FrameNumber> = [],  // the frames in the live window that have already come
+  made: Tally = Tally {},           // of the frames before `count`
+  forgotten: Tally = Tally {},      // of the frames before `oldest`
 }
   claim @made.end == @count and @made.counts(@marks)
   claim @forgotten.end == @oldest and @forgotten.counts(@marks)
-  claim every number in @oldest..@first_gap { @mark(number) is not :missing }
-  claim @first_gap >= @oldest and (@first_gap == frames.max_frames or @mark(@first_gap) is :missing)
+  claim @absent_count == @absent.count(is_absent => is_absent)
+  claim @absent.size <= @count
+  claim every number in 0..@absent.size {
+    if @absent[number] { number >= @oldest and @mark(number) is :missing }
+  }
+  claim every number in @oldest..@first_gap { @mark(number) is not :missing or @is_absent(number) }
+  claim @first_gap >= @oldest
+  claim @first_gap == frames.max_frames
+    or (@mark(@first_gap) is :missing and not @is_absent(@first_gap))
   // Once it's too late to play a frame, it always will be.
   claim every method {
     every number: FrameNumber {
@@ -71,12 +80,19 @@ pub fn Track.restore(take marks: List<Mark>, count: FrameCount, has_stopped: Boo
 
   var made = Tally {}
   made.extend(marks, count)
-  first_gap = next_gap(marks, 0)
+  first_gap = next_gap(marks, [], 0)
   Track { marks, count, has_stopped, first_gap, made }
 }
 
 pub fn Track.mark(self, number: FrameNumber) -> Mark {
   if number < @marks.size { @marks[number] } else { :missing }
+}
+
+pub fn Track.is_absent(self, number: FrameNumber) -> Bool { @absent.get(number) == true }
+
+// Whether a frame is missing, and its device hasn't got it.
+pub fn Track.is_gone(self, number: FrameNumber) -> Bool {
+  @mark(number) is :missing and (number < @oldest or @is_absent(number))
 }
 
 // The frames before this one are too old to play.
@@ -91,10 +107,12 @@ pub fn Track.is_playable(self, number: FrameNumber) -> Bool {
 // Whether the device should be asked for this frame.
 pub fn Track.is_wanted(self, number: FrameNumber) -> Bool {
   claim if result { not @is_playable(number) and @mark(number) is :missing }
-  claim if @has_stopped and @oldest <= number < @count and @mark(number) is :missing { result }
-  claim if @oldest <= number < @count - 4 and @mark(number) is :missing { result }
+  spec may_have_it = number >= @oldest and not @is_absent(number)
+  claim if result { may_have_it }
+  claim if @has_stopped and may_have_it and number < @count and @mark(number) is :missing { result }
+  claim if may_have_it and number < @count - 4 and @mark(number) is :missing { result }
 
-  @oldest <= number < @live_start() and @mark(number) is :missing
+  number < @live_start() and @mark(number) is :missing and not @is_gone(number)
 }
 
 // How many frames have been made from the oldest wanted one on, or none if none is wanted.
@@ -117,21 +135,61 @@ pub fn Track.reach(edit self, count: FrameCount) {
   @made.extend(@marks, count)
 }
 
-// Returns the first missing frame from `start` on, or the largest count if there's none.
-fn next_gap(marks: [Mark], start: FrameCount) -> FrameCount {
+// Returns the first frame from `start` on that's missing and not absent, or else the largest count.
+fn next_gap(marks: [Mark], absent: [Bool], start: FrameCount) -> FrameCount {
   var gap = start
-  while gap < frames.max_frames and gap < marks.size and marks[gap] is not :missing { gap += 1 }
+  while gap < frames.max_frames
+      and ((gap < marks.size and marks[gap] is not :missing) or absent.get(gap) == true) {
+    gap += 1
+  }
 
   gap
+}
+
+// Clears the flags from `start` up to `end`, and returns how many were set.
+fn clear(edit flags: [Bool], start: FrameCount, end: FrameCount) -> Size {
+  claim flags.count(flag => flag) == (old flags).count(flag => flag) - result
+  claim every index in 0..flags.size {
+    flags[index] == ((old flags)[index] and not (start <= index < end))
+  }
+
+  var cleared = 0
+  for index in start..min(end, flags.size) {
+    if flags[index] { cleared += 1 }
+    flags[index] = false
+  }
+
+  cleared
+}
+
+// Notes that the device hasn't got the frames in this passage that it has made, and are missing.
+pub fn Track.note_absent(edit self, passage: Span) {
+  claim @marks == old @marks and @count == old @count and @oldest == old @oldest
+  claim every number: FrameNumber {
+    @is_gone(number)
+      == ((old self).is_gone(number)
+        or (passage.has(number) and number < @count and @mark(number) is :missing))
+  }
+
+  end = min(passage.end, @count)
+  @absent.grow_to(end, false)
+  for number in max(passage.start, @oldest)..end {
+    if @absent[number] or (number < @marks.size and @marks[number] is not :missing) { continue }
+    @absent[number] = true
+    @absent_count += 1
+  }
+
+  @first_gap = next_gap(@marks, @absent, @first_gap)
 }
 
 // Notes that the device no longer has the frames before this one.
 pub fn Track.forget_before(edit self, oldest: FrameCount) {
   claim @marks == old @marks
 
+  @absent_count -= clear(edit @absent, @oldest, oldest)
   @oldest = max(@oldest, oldest)
   @forgotten.extend(@marks, oldest)
-  @first_gap = next_gap(@marks, max(@first_gap, @oldest))
+  @first_gap = next_gap(@marks, @absent, max(@first_gap, @oldest))
 }
 
 // Notes that the device made exactly this many frames. Returns false, and changes nothing, if that
@@ -202,7 +260,8 @@ pub fn Track.hold(edit self, number: FrameNumber) -> Bool {
   @made.note_change(@marks, number, :held)
   @forgotten.note_change(@marks, number, :held)
   @marks[number] = :held
-  @first_gap = next_gap(@marks, @first_gap)
+  @absent_count -= clear(edit @absent, number, number + 1)
+  @first_gap = next_gap(@marks, @absent, @first_gap)
   true
 }
 
@@ -245,7 +304,8 @@ pub fn Track.withdraw(edit self, passage: Span) -> Span? {
     @marks[number] = :withdrawn
   }
 
-  @first_gap = next_gap(@marks, @first_gap)
+  @absent_count -= clear(edit @absent, start, passage.end)
+  @first_gap = next_gap(@marks, @absent, @first_gap)
   Span { start, end: passage.end }
 }
 
@@ -331,18 +391,33 @@ fn Track.overdue_count(self) -> FrameCount {
   overdue
 }
 
-// A missing frame before this one is lost, since its device no longer has it.
-pub fn Track.lost_end(self) -> FrameCount { min(@oldest, @live_start()) }
+// The frames that are gone are the missing ones before `oldest`, and the absent ones.
+proof fn Track.count_gone(self, end: FrameCount) {
+  claim range_list(0, end).count(number => @is_gone(number))
+    == range_list(0, min(end, @oldest)).count(number => @mark(number) is :missing)
+      + @absent[..min(end, @absent.size)].count(is_absent => is_absent)
+  claim range_list(0, end).count(number => @mark(number) is :missing and not @is_gone(number))
+    == range_list(0, end).count(number => @mark(number) is :missing)
+      - range_list(0, end).count(number => @is_gone(number))
 
+  if end > 0 { @count_gone(end - 1) }
+}
+
+// How many frames are gone and too old to play.
 pub fn Track.lost_count(self) -> FrameCount {
-  claim result == range_list(0, @lost_end()).count(number => @mark(number) is :missing)
+  claim result == range_list(0, @live_start()).count(number => @is_gone(number))
 
   proof @count_frames(@oldest)
-  if @oldest < @live_start() { @forgotten.missing() } else { @overdue_count() }
+  proof @count_gone(@live_start())
+  forgotten = if @oldest < @live_start() { @forgotten.missing() } else { @overdue_count() }
+  newest = @absent[min(@live_start(), @absent.size)..]
+  forgotten + @absent_count - newest.count(is_absent => is_absent)
 }
 
 pub fn Track.wanted_count(self) -> FrameCount {
-  claim result == range_list(@lost_end(), @live_start()).count(number => @mark(number) is :missing)
+  claim result == range_list(0, @live_start())
+    .count(number => @mark(number) is :missing and not @is_gone(number))
 
+  proof @count_gone(@live_start())
   @overdue_count() - @lost_count()
 }
