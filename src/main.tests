@@ -3,9 +3,9 @@ import json
 import random
 import server/scenarios {
   Checkpoint, DiskFault, becomes_true, checkpoint, consistently, count_files_containing,
-  count_writes_containing, kill, move_clock, power_loss, read_file, read_file_bytes, remove_file,
-  run_command, send_sigterm, set_disk_fault, start, stored_rows, udp_connect_to, wait, write_bytes,
-  write_file,
+  count_writes_containing, kill, main_host, move_clock, power_loss, read_file, read_file_bytes,
+  remove_file, run_command, send_sigterm, set_disk_fault, start, stored_rows, udp_connect_to, wait,
+  write_bytes, write_file,
 }
 import ./device { elder, historian, spoken }
 import ./keyring { Ticket }
@@ -2782,5 +2782,62 @@ test "only its own device can say that a frame is absent, and one that comes aft
 
     start([])
     expect both.eli.frames_asked_for(stopped_at(300)) == range(101, 150) + range(160, 200)
+  })
+}
+
+// ## Recordings that the store doesn't know
+
+// Every file whose path begins like this, with its bytes.
+fn files_at(prefix: Str) -> Map<Text, List<u8>> {
+  var files = main_host().edit_disk(disk => disk.files)
+  files.retain((path, _) => path.starts_with(prefix))
+  files
+}
+
+fn put_back(prefix: Str, backup: Map<Text, List<u8>>) {
+  for path in files_at(prefix).keys() { remove_file(path) }
+  for path, bytes in backup { write_file(path, bytes) }
+}
+
+fn restart_with_store(backup: Map<Text, List<u8>>) {
+  send_sigterm()
+  put_back("data/state.", backup)
+  start([])
+}
+
+fn interview_files() -> List<Map<Text, List<u8>>> {
+  [files_at("data/sound/0000000000000abc"), files_at(recordings)]
+}
+
+// Both devices stop at 300 frames, all arrive, and the files are written.
+fn complete_interview() -> (Phone, Phone) {
+  (ann, eli) = (join("ann", historian), join("eli", elder))
+  for speaker in [ann, eli] {
+    speaker.answer(range(0, 300))
+    _ = speaker.report(ended_at(300))
+  }
+
+  expect reported("is_complete") == "true"
+  (ann, eli)
+}
+
+test "without its store, an interview is left as it is, and another is recorded as usual" {
+  with_relay(() => {
+    (_, eli) = complete_interview()
+    before = interview_files()
+    expect before.map(files => files.size) == [2, 4]
+    restart_with_store(Map())
+    for _ in 0..2 {
+      since = checkpoint()
+      expect consistently(5s, () => eli.report(ended_at(300)) == [] and not eli.withdraw(10, 20))
+      expect times_logged(since, "0000000000000abc") == 1 and interview_files() == before
+      send_sigterm()
+      start([])
+    }
+
+    other = phone("other", Device { ..elder, seat: Seat { interview: 0xdef, role: :elder } })
+    other.upload([7])
+    expect becomes_true(3s, () => other.report(stopped_at(1)) == [:receipt(0)])
+    expect files_at("data/recordings/0000000000000def").size == 4 and interview_files() == before
   })
 }
