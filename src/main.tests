@@ -2841,3 +2841,76 @@ test "without its store, an interview is left as it is, and another is recorded 
     expect files_at("data/recordings/0000000000000def").size == 4 and interview_files() == before
   })
 }
+
+type Attempt =
+  | send(Role, Position)
+  | say_aside(Role, Position)
+  | withdraw(Role, Position)
+  | stop(Role)
+  | let_save
+  | vanish
+  | restart
+  | crash
+
+type Attempts = List<Attempt> where it.size <= 8
+type FinishedFile = Int where 0 <= it < 4
+
+// Returns what the relay says meanwhile.
+fn make_attempt(phones: [Phone], attempt: Attempt) -> List<ToDevice> {
+  var replies = phones.flat_map(speaker => speaker.report(made(0)))
+  match attempt {
+    :send(role, number) => phones[Int(role)].answer([number])
+    :say_aside(role, number) =>
+      _ = phones[Int(role)].send(:update(:aside(Aside { since: number, frame: spoken(number) })))
+    :withdraw(role, number) => for _ in 0..2 {
+      passage = Span { start: number, end: number + 1 }
+      replies.append(phones[Int(role)].send(:update(:withdraw(passage))))
+      wait(2s)
+    }
+    :stop(role) => for _ in 0..2 {
+      replies.append(phones[Int(role)].report(ended_at(track_length)))
+      wait(2s)
+    }
+    :let_save => wait(2s)
+    :vanish => wait(6m, jumps: 20)
+    :restart => {
+      send_sigterm()
+      start([])
+    }
+    :crash => {
+      kill()
+      start([])
+    }
+  }
+
+  replies
+}
+
+test "whatever devices do, files that the store never heard of stay, and nothing is confirmed" (
+  attempts: Attempts,
+  is_store_older: Bool,
+  kept: FinishedFile,
+  are_all_kept: Bool,
+) {
+  with_relay(() => {
+    phones = [join("ann", historian), join("eli", elder)]
+    phones[1].answer([0])
+    wait(2s)
+    older = files_at("data/state.")
+    for speaker in phones { speaker.upload(range(0, track_length)) }
+
+    expect reported("is_complete") == "true"
+    for index, name in finished_names {
+      if index != kept and not are_all_kept { remove_file("{recordings}/{name}") }
+    }
+
+    before = interview_files()
+    restart_with_store(if is_store_older { older } else { Map() })
+    for attempt in attempts {
+      expect not make_attempt(phones, attempt).any(reply => reply is :erased(_) | :receipt(_))
+    }
+
+    wait(6m, jumps: 20)
+    expect interview_files() == before
+  })
+}
