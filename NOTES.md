@@ -21,6 +21,8 @@ None.
     nothing that's played, asked for or recorded.
 11. Writing my recordings again never leaves me without them, except where rule 2 or 3 needs one to go.
 12. A new report never appears before the WAVs that it describes.
+13. Sound that I was told is safe survives whatever README.md says I may do.
+14. I'm never told that words are erased while the relay's files have them.
 
 ## Other rules
 - Damage removes a report that it has made untrue, even if that already listed other frames as missing.
@@ -59,6 +61,8 @@ None.
   drop them.
 - At most 64 interviews are open at once. One closes when its recordings are written and nobody has
   been heard for 10 s. A failed write of the recordings is tried again each minute.
+- A store has never heard of an interview's finished files if it hasn't begun to write any, even if it knows the
+  interview. An empty file doesn't count. Such an interview closes once nobody has been heard for 10 s.
 - Closed interviews whose sound files have changed are opened one at a time, and only if there's room.
 - A device can't join over a round trip of more than 5 s, and isn't asked for frames after 2 s of silence.
 - When more than 5 minutes of a speaker's sound is waiting for the disk, new frames are played but left

@@ -138,7 +138,9 @@ pub fn Interview.is_over(self, now: Moment) -> Bool {
   })
 }
 
-// Whether the interview can leave memory, since all is saved and nobody is there.
-pub fn Interview.is_idle(self, now: Moment) -> Bool {
-  @is_over(now) and not Role.all.any(role => @speaker(role).is_connected(now))
+pub fn Interview.is_deserted(self, now: Moment) -> Bool {
+  not Role.all.any(role => @speaker(role).is_connected(now))
 }
+
+// Whether the interview can leave memory, since all is saved and nobody is there.
+pub fn Interview.is_idle(self, now: Moment) -> Bool { @is_over(now) and @is_deserted(now) }

@@ -34,6 +34,8 @@ pub fn Keeper.new(data: Path, clock: RelayClock) -> Keeper {
   Keeper { sounds, recordings, clock }
 }
 
+fn log(id: InterviewId, line: LogLine) { Log.line("interview {seats.interview_name(id)}: {line}") }
+
 fn Keeper.save(self, seat: Seat) {
   // A frame is marked only once its sound is written, and counts as saved only once it's marked.
   claim before saved_state.Database.change(_, _, _) {
@@ -179,7 +181,7 @@ fn Keeper.publish(self, id: InterviewId) {
 
   @recordings.write(id, database.state())
   database.change(rules.no_caller(), (state, _) => state.finish(id))
-  Log.line("interview {seats.interview_name(id)}: its recordings are written")
+  log(id, "its recordings are written")
 }
 
 // Logs a failure or a panic, which leaves the step to be tried again in the next round.
@@ -187,7 +189,17 @@ fn attempt(
   id: InterviewId,
   step: concurrent fn() fails io.Error | cores.Interrupted | error.Error,
 ) {
-  tasks.isolated(step) catch e { Log.line("interview {seats.interview_name(id)}: {e}") }
+  tasks.isolated(step) catch e { log(id, "{e}") }
+}
+
+// Whether it has finished files that the store never heard of, which are better than any that the
+// relay could make. Returns none if that can't be told.
+fn Keeper.has_unknown_files(self, id: InterviewId) -> Bool? {
+  if database.state().has_begun_writing(id) { return false }
+  some(@recordings.has_files(id)) catch e {
+    log(id, "{e}")
+    none
+  }
 }
 
 fn Keeper.catch_up(self, id: InterviewId) {
@@ -199,8 +211,24 @@ fn Keeper.catch_up(self, id: InterviewId) {
 }
 
 fn Keeper.attend(self, id: InterviewId) {
-  var retry_at = @clock.now()
+  // Nothing is saved, erased or checked, and so nothing confirmed, beside files that aren't known.
+  claim before Keeper.catch_up(_, _) { last Keeper.has_unknown_files(_, id) returned some(false) }
+  claim before Keeper.check(_, _) { last Keeper.has_unknown_files(_, id) returned some(false) }
+  claim before Keeper.publish(_, _) { last Keeper.has_unknown_files(_, id) returned some(false) }
+
+  var retry_at = @clock.now(), was_unknown = false
   while tasks.sleep(save_interval) is :woke {
+    is_unknown = @has_unknown_files(id) else continue
+    if is_unknown and not was_unknown {
+      log(id, "the store has never heard of its finished files, so nothing is saved or confirmed")
+    }
+
+    was_unknown = is_unknown
+    if is_unknown {
+      if Relay.abandon_if_deserted(id, @clock.now(), database.state()) { return }
+      continue
+    }
+
     @catch_up(id)
     for role in Role.all {
       attempt(id, () => @check_if_due(Seat { interview: id, role }))
@@ -216,14 +244,17 @@ fn Keeper.attend(self, id: InterviewId) {
     }
   }
 
-  tasks.uncanceled(shutdown_timeout, () => @catch_up(id))
+  tasks.uncanceled(shutdown_timeout, () => if @has_unknown_files(id) == false { @catch_up(id) })
 }
 
 // Opens a closed interview if this seat's sound file has been replaced. It then waits for that one
 // to close, so that these never take more than one of the relay's places.
 fn Keeper.reopen_if_replaced(self, seat: Seat) {
   stamp = @sounds.stamp(seat)
-  if Relay.is_open(seat.interview) { return }
+  if Relay.is_open(seat.interview) or not database.state().has_begun_writing(seat.interview) {
+    return
+  }
+
   known = database.state().sound_file(seat) else {
     // An earlier version kept no stamps, and its recordings aren't written again just for that.
     database.change(rules.no_caller(), (state, _) => {

@@ -2914,3 +2914,24 @@ test "whatever devices do, files that the store never heard of stay, and nothing
     expect interview_files() == before
   })
 }
+
+test "such an interview can talk, gives up its place afterward, and is whole once its store is back" {
+  with_relay(() => {
+    (ann, eli) = complete_interview()
+    store = files_at("data/state.")
+    restart_with_store(Map())
+    for speaker in [ann, eli] { _ = speaker.report(watching(300)) }
+
+    eli.say([300])
+    expect ann.receive().has(:play(spoken(300)))
+    wait(2s)
+    expect ann.next_progress().1.safe == 0
+    wait(12s)
+    expect are_all_closed()
+
+    restart_with_store(store)
+    _ = eli.report(ended_at(300))
+    eli.erase(10, 20)
+    expect reported("is_complete") == "true" and eli.is_recorded_without(range(10, 20))
+  })
+}

@@ -32,6 +32,14 @@ fn Recordings.wav_of(self, seat: Seat) -> TrackFile {
   TrackFile { path: "{@folder_of(seat.interview)}/{seat.role.name}.wav", format: :wav }
 }
 
+// Whether any of the finished files is there, with something in it.
+pub fn Recordings.has_files(self, id: InterviewId) -> Bool {
+  folder = @folder_of(id)
+  cores.without_blocking(() => own_names.any(name => {
+    io.stat("{folder}/{name}") is some(stat) and stat.kind is :file and stat.size > 0
+  }))
+}
+
 fn side(saved: State, seat: Seat) -> Side {
   placement = saved.layout(seat.interview).placement(seat.role)
   Side { role: seat.role, track: saved.track(seat), fit: saved.timing(seat).fit, placement }

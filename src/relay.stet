@@ -22,6 +22,7 @@ pub locked port Relay = OpenInterviews {
   next_unattended,
   is_over,
   close_if_idle,
+  abandon_if_deserted,
   report,
   receive,
   connected,
@@ -149,10 +150,26 @@ pub fn OpenInterviews.close_if_idle(
   }
 
   if not @interview(id).is_idle(now) { return false }
+  @close(id, saved)
+  true
+}
+
+// Closes an interview that mustn't be saved, once nobody is there.
+pub fn OpenInterviews.abandon_if_deserted(
+  edit self,
+  id: InterviewId,
+  now: Moment,
+  take saved: Frozen<State>,
+) -> Bool {
+  if not @interview(id).is_deserted(now) { return false }
+  @close(id, saved)
+  true
+}
+
+fn OpenInterviews.close(edit self, id: InterviewId, take saved: Frozen<State>) {
   @saved = saved
   _ = @interviews.swap_remove(id)
   @links.retain((seat, _) => seat.interview != id)
-  true
 }
 
 // ## The devices

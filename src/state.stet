@@ -55,7 +55,10 @@ pub fn SoundFile.is_replaced_by(self, stamp: Stamp?) -> Bool {
 
 // An interview has this row while there may be more to do to its files. Its together.wav then has
 // one of these layouts, unless an earlier version saved the row.
-data Unfinished { layouts: List<Layout> = [] }
+data Unfinished {
+  layouts: List<Layout> = [],
+  is_new: Bool = false,  // whether no finished file has ever been begun
+}
 
 // These are the interview and the role's code, and for a page or a reading its position in the
 // track.
@@ -160,17 +163,24 @@ pub fn State.is_unfinished(self, id: InterviewId) -> Bool { @unfinished.has(id) 
 
 pub fn State.unfinished_interviews(self) -> List<InterviewId> { @unfinished.all().keys() }
 
+// Whether the relay may have written finished files for this interview.
+pub fn State.has_begun_writing(self, id: InterviewId) -> Bool {
+  if @unfinished.get(id) is some(row) { return not row.is_new }
+  Role.all.any(role => @head(Seat { interview: id, role }) is not none)
+}
+
 // This comes before any change to a count or a clock, which could move the tracks.
 pub fn State.reopen(edit self, id: InterviewId) {
-  if not @is_unfinished(id) { @unfinished.put(id, Unfinished { layouts: [@layout(id)] }) }
+  if @is_unfinished(id) { return }
+  @unfinished.put(id, Unfinished { layouts: [@layout(id)], is_new: not @has_begun_writing(id) })
 }
 
 // Notes that together.wav is about to be replaced. That may fail, so it may have either layout.
 pub fn State.begin_writing(edit self, id: InterviewId) {
   var layouts = @written_layouts(id)
-  if layouts.has(@layout(id)) { return }
-  layouts.push(@layout(id))
-  @unfinished.put(id, Unfinished { layouts })
+  layouts.push_unique(@layout(id))
+  row = Unfinished { layouts, is_new: false }
+  if @unfinished.get(id) != row { @unfinished.put(id, row) }
 }
 
 fn State.begin_change(edit self, seat: Seat, head: Head) {
