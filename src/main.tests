@@ -1,4 +1,5 @@
 // These tests run the real main on a simulated network, disk and clock.
+import file_details
 import json
 import random
 import server/scenarios {
@@ -2933,5 +2934,67 @@ test "such an interview can talk, gives up its place afterward, and is whole onc
     _ = eli.report(ended_at(300))
     eli.erase(10, 20)
     expect reported("is_complete") == "true" and eli.is_recorded_without(range(10, 20))
+  })
+}
+
+// ## Clearing the sound files
+
+// historian.wav is the first to be written, so none is while that's read-only.
+fn refuse_new_wavs() { set_mode("historian.wav", 0o400) }
+
+fn allow_new_wavs() { set_mode("historian.wav", 0o600) }
+
+fn set_mode(name: Str, mode: Int) {
+  main_host().run_function(() => {
+    file_details.chmod("data/recordings/0000000000000abc/{name}", mode) catch e { panic("{e}") }
+  })
+}
+
+// The files in the data folder, apart from the store's and the finished ones.
+fn working_files() -> List<Text> {
+  files_at("data/")
+    .keys()
+    .filter(path => not path.starts_with("data/state") and not path.starts_with(recordings))
+}
+
+test "late frames outlast the clearing of the sound files, though the disk refuses new WAVs" {
+  with_relay(() => {
+    eli = interview_with_a_gap()
+    backup = read_file_bytes(elder_sound) else []
+    refuse_new_wavs()
+    _ = eli.report(ended_at(300))
+    eli.answer(range(100, 200))
+    expect becomes_true(3s, () => eli.report(ended_at(300)) == [:receipt(0)])
+    if each(true, false) { clear_sound() } else { write_file(elder_sound, backup) }
+    kill()
+    start([])
+    wait(5s)
+    expect in_report("elder.missing_frames") == "100"
+    allow_new_wavs()
+    wait(1m)
+    expect reported("is_complete") == "true" and eli.is_recorded_without([])
+    clear_sound()
+    expect working_files() == []
+  })
+}
+
+test "what a device sends after it had vanished outlasts the clearing, unless it's withdrawn" {
+  with_relay(() => {
+    (ann, eli) = (join("ann", historian), join("eli", elder))
+    ann.answer(range(0, 300))
+    _ = ann.report(ended_at(300))
+    eli.answer(range(0, 100))
+    wait(301s)
+    expect reported("elder.frames") == "100"
+    _ = eli.report(watching(100))
+    eli.answer(range(100, 300))
+    wait(1s)
+    expect eli.next_progress().1.safe == 300
+
+    clear_sound()
+    eli.erase(150, 160)
+    expect not range(150, 160).any(is_on_disk)
+    expect becomes_true(3s, () => eli.report(ended_at(300)).has(:receipt(0)))
+    expect reported("is_complete") == "true" and eli.is_recorded_without(range(150, 160))
   })
 }
