@@ -2998,3 +2998,79 @@ test "what a device sends after it had vanished outlasts the clearing, unless it
     expect reported("is_complete") == "true" and eli.is_recorded_without(range(150, 160))
   })
 }
+
+// What may happen to the elder's track once it has a report, if its WAVs are left alone.
+type Event =
+  | send(Position)
+  | withdraw(Position)
+  | clear
+  | put_back_backup
+  | overwrite_with_noise
+  | refuse_wavs
+  | allow_wavs
+  | crash
+
+type Events = List<Event> where it.size <= 10
+
+// Frame 0 is in the WAV, and frame 1 was lost but is in a backup. The device has the rest.
+fn check_safe_sound(events: [Event], has_stopped: Bool) {
+  eli = join("eli", elder)
+  eli.answer([0, 1])
+  wait(2s)
+  zero(1, 2)
+  status = Status { ..watching(track_length), has_stopped, oldest: track_length }
+  _ = eli.report(status)
+  wait(301s, jumps: 20)
+  expect passages("elder.missing") == [(1, 4)]
+
+  var safe = Set.of([0]), withdrawn = Set<Int>()
+  for event in events {
+    _ = eli.report(status)
+    match event {
+      :send(number) => {
+        eli.answer([number])
+        safe.add(number)
+      }
+      :withdraw(number) => {
+        eli.erase(number, number + 1)
+        withdrawn.add(number)
+      }
+      :clear => clear_sound()
+      :put_back_backup => {
+        write_file(elder_sound, sound_of([0, 1]))
+        safe.add(1)
+      }
+      :overwrite_with_noise => write_file(elder_sound, "noise".repeat(200))
+      :refuse_wavs => refuse_new_wavs()
+      :allow_wavs => allow_new_wavs()
+      :crash => {
+        power_loss()
+        start([])
+      }
+    }
+
+    wait(2s)
+    safe = safe.difference(withdrawn)
+    expect eli.try_watch(status).safe == safe.size and not withdrawn.any(is_on_disk)
+  }
+
+  allow_new_wavs()
+  _ = eli.report(ended_at(track_length))
+  wait(62s, jumps: 20)
+  silent = range(0, track_length).filter(number => not safe.has(number))
+  expect reported("elder.missing_frames") == "{silent.size - withdrawn.size}"
+  expect samples_in("elder") == eli.samples_without(silent, track_length)
+  clear_sound()
+  expect working_files() == []
+}
+
+test "once there's a report, nothing that's done to the sound files loses a frame that was safe" (
+  events: Events,
+  has_stopped: Bool,
+) {
+  with_relay(() => check_safe_sound(events, has_stopped))
+}
+
+test "a frame that a backup has restored outlasts the clearing too" {
+  with_relay(() => check_safe_sound([:refuse_wavs, :put_back_backup, :clear, :crash], true))
+}
