@@ -28,7 +28,8 @@ pub type Keeper { sounds: SoundFiles, recordings: Recordings, clock: RelayClock 
 
 pub fn Keeper.new(data: Path, clock: RelayClock) -> Keeper {
   sounds = SoundFiles { folder: "{data}/sound" }
-  recordings = Recordings { folder: "{data}/recordings", sounds }
+  late = SoundFiles { folder: "{data}/late" }
+  recordings = Recordings { folder: "{data}/recordings", sounds, late }
   io.make_folders(sounds.folder)
   io.make_folders(recordings.folder)
   Keeper { sounds, recordings, clock }
@@ -36,11 +37,15 @@ pub fn Keeper.new(data: Path, clock: RelayClock) -> Keeper {
 
 fn log(id: InterviewId, line: LogLine) { Log.line("interview {seats.interview_name(id)}: {line}") }
 
+fn may_have_report(id: InterviewId) -> Bool { database.state().has_begun_writing(id) }
+
 fn Keeper.save(self, seat: Seat) {
   // A frame is marked only once its sound is written, and counts as saved only once it's marked.
   claim before saved_state.Database.change(_, _, _) {
     last Relay.unsaved returned some(waiting)
-      and SoundFiles.write(_, seat, waiting.frames) returned _
+      and SoundFiles.write(@sounds, seat, waiting.frames) returned _
+      and (SoundFiles.write(@recordings.late, seat, waiting.frames) returned _
+        or last may_have_report(seat.interview) returned false)
   }
 
   claim before Relay.note_saved(noted_seat, noted) {
@@ -54,6 +59,8 @@ fn Keeper.save(self, seat: Seat) {
   before = @sounds.stamp(seat)
   @sounds.write(seat, batch.frames)
   after = @sounds.stamp(seat)
+  if may_have_report(seat.interview) { @recordings.late.write(seat, batch.frames) }
+
   database.change(rules.no_caller(), (state, _) => {
     state.hold(seat, batch.head, batch.frames)
     state.add_readings(seat, batch.readings)
@@ -66,8 +73,10 @@ fn Keeper.save(self, seat: Seat) {
 fn log_damage(sound: SavedSound, check: Check, was_damaged: Bool) {
   if check.damaged > 0 and not was_damaged {
     path = sound.sound_file.path.display()
-    in_wav = check.damaged - check.findings.count(finding => finding is :gone)
-    Log.line("{path} has lost {check.damaged} of its frames, and the WAV has {in_wav} of those")
+    copied = check.damaged - check.findings.count(finding => finding is :gone)
+    Log.line(
+      "{path} has lost {check.damaged} of its frames, and there are copies of {copied} of those"
+    )
   }
 
   if check.is_wav_damaged {
@@ -102,6 +111,7 @@ fn Keeper.check(self, seat: Seat) {
   withdrawn = track.passages(:withdrawn, track.marks.size)
   if not withdrawn.is_empty() {
     @sounds.erase(seat, withdrawn)
+    @recordings.late.erase(seat, withdrawn)
     if is_replaced { @recordings.erase(seat, withdrawn, database.state()) }
   }
 
@@ -109,6 +119,10 @@ fn Keeper.check(self, seat: Seat) {
   sound = @recordings.sound(database.state(), seat)
   check = cores.without_blocking(() => sound.check())
   if check.findings.has(:gone) { Relay.note_damage(seat, check.findings) }
+  if database.state().is_unfinished(seat.interview) or sound.has_found_any_again(check.findings) {
+    @recordings.copy_late_frames(seat, sound)
+  }
+
   database.change(rules.no_caller(), (state, tx) => {
     tx.allow_when_full()
     if is_replaced { state.reopen(seat.interview) }
@@ -139,12 +153,15 @@ fn Keeper.erase(self, seat: Seat) {
   claim before state.State.withdraw(_, _, _, _) { saved_state.Tx.allow_when_full called }
   claim before SoundFiles.erase(_, _, _) { saved_state.Database.change returned _ }
 
-  // Passages count as erased only once they're out of the sound file and the finished files.
+  // Passages count as erased only once they're out of the sound file, the late file and the
+  // finished files.
   claim before Relay.note_erased(noted_seat, count) {
     noted_seat == seat
-      and any SoundFiles.erase(_, erased_seat, erased) returned _ {
-        erased_seat == seat and erased.size == count
-      }
+      and [@sounds, @recordings.late].all(files => {
+        any SoundFiles.erase(erased_files, erased_seat, erased) returned _ {
+          erased_files == files and erased_seat == seat and erased.size == count
+        }
+      })
       and any Recordings.erase(_, erased_seat, erased, _) returned _ {
         erased_seat == seat and erased.size == count
       }
@@ -159,6 +176,7 @@ fn Keeper.erase(self, seat: Seat) {
   before = @sounds.stamp(seat)
   @sounds.erase(seat, passages)
   after = @sounds.stamp(seat)
+  @recordings.late.erase(seat, passages)
   @recordings.erase(seat, passages, database.state())
   Relay.note_erased(seat, passages.size)
   database.change(rules.no_caller(), (state, tx) => {
@@ -171,6 +189,11 @@ fn Keeper.publish(self, id: InterviewId) {
   // A withdrawal has to be able to find its passage in the new together.wav, even after a crash.
   claim before Recordings.write(_, _, _) { state.State.begin_writing(_, id) called }
 
+  // A late file is the only safe copy of its frames until then.
+  claim before SoundFiles.remove(files, _) {
+    files == @recordings.late and Recordings.write(_, id, _) returned _
+  }
+
   for role in Role.all { @check(Seat { interview: id, role }) }
 
   if not Relay.is_over(id, @clock.now()) { return }  // A device may have a frame that was lost.
@@ -180,6 +203,8 @@ fn Keeper.publish(self, id: InterviewId) {
   })
 
   @recordings.write(id, database.state())
+  for role in Role.all { @recordings.late.remove(Seat { interview: id, role }) }
+
   database.change(rules.no_caller(), (state, _) => state.finish(id))
   log(id, "its recordings are written")
 }
@@ -289,6 +314,7 @@ pub fn Keeper.run(self) {
     Recordings.clear_half_written,
     Recordings.erase_from_together,
     Recordings.remove_report_if_untrue,
+    SoundFiles.remove,
   ]
 
   tasks.cancel_when(

@@ -1370,7 +1370,7 @@ test "the log names each damaged file once, however often it's checked" {
       eli.erase(number, number + 1)
     }
 
-    expect Place.all.map(place => times_logged(since, eli.path(place))) == [1, 1]
+    expect Place.all.map(place => times_logged(since, eli.path(place))) == [1, 0, 1]
   })
 }
 
@@ -1590,9 +1590,10 @@ type Offset = Int where 0 <= it < 160
 // Each is done at a place in a file.
 type Harm = flip_a_bit | zero_a_frame | silence_a_frame | cut | remove
 
-// A speaker's two files, and where a frame is in each.
+// A speaker's files, and where a frame is in each.
 table Place  | first_byte: Int | frame_size: Int {
   sound_file | 0               | 160
+  late_file  | 0               | 160
   wav        | 44              | 320
 }
 
@@ -1612,6 +1613,7 @@ fn Phone.path(self, place: Place) -> Text {
   name = @device.seat.role.name
   match place {
     :sound_file => "data/sound/0000000000000abc-{name}.ulaw"
+    :late_file => "data/late/0000000000000abc-{name}.ulaw"
     :wav => "{recordings}/{name}.wav"
   }
 }
@@ -1636,7 +1638,7 @@ fn Phone.is_intact(self, number: Int) -> Bool {
   Place.all.any(place => {
     at = place.first_byte + place.frame_size * number
     expected = match place {
-      :sound_file => copy sent[..]
+      :sound_file | :late_file => copy sent[..]
       :wav => wav.interleave([sent[..].map(code => wav.from_mu_law(code))])
     }
 
@@ -2042,6 +2044,7 @@ test "damage removes only the report, and only if that counts the frame as prese
     do_harm(eli.path(:wav), :zero_a_frame, 44 + 320 * number, 320)
     expected[1] = read_file_bytes(eli.path(:wav))
     if number is 0 | 2 { expected[3] = none }
+    do_harm(eli.path(:late_file), :zero_a_frame, 160 * number, 160)
     zero(number, number + 1)
     wait(2s)
     expect finished_files() == expected
@@ -2996,6 +2999,44 @@ test "what a device sends after it had vanished outlasts the clearing, unless it
     expect not range(150, 160).any(is_on_disk)
     expect becomes_true(3s, () => eli.report(ended_at(300)).has(:receipt(0)))
     expect reported("is_complete") == "true" and eli.is_recorded_without(range(150, 160))
+  })
+}
+
+test "late frames that an earlier version saved outlast the clearing too" {
+  with_relay(() => {
+    eli = join("eli", elder)
+    eli.answer([0])
+    wait(301s)
+    _ = eli.report(made(1))
+    eli.answer([1, 2])
+    send_sigterm()
+    remove_file(eli.path(:late_file))
+    start([])
+    wait(2s)
+    clear_sound()
+    expect eli.stop_and_answer(3, count: 3) == ([], 0)
+    expect reported("elder.is_complete") == "true" and samples_in("elder") == samples_of([0, 1, 2])
+  })
+}
+
+test "whatever fails, a late frame that's called safe outlasts a power cut and the clearing" {
+  set_time_limit(120s)
+  with_relay(() => {
+    eli = phone("eli", elder)
+    status = Status { ..ended_at(2), is_watching: true }
+    _ = eli.report(status)
+    eli.answer([0])
+    wait(2s)
+    expect reported("elder.missing_frames") == "1"
+    told = simulate(() => {
+      eli.answer([1])
+      wait(1s)
+      eli.try_watch(status)
+    })
+
+    power_loss()
+    clear_sound()
+    expect progress_after_a_power_cut().safe >= max(told.safe, 1)
   })
 }
 

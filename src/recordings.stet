@@ -24,7 +24,9 @@ const piece_size = frames.sample_rate
 
 const own_names: List<Text> = ["report.json", "together.wav", "historian.wav", "elder.wav"]
 
-pub data Recordings { folder: Path, sounds: SoundFiles }
+// The owner may clear the sound files away once there's a report. So a frame that's saved after
+// that also goes in a late file, until the WAVs have it.
+pub data Recordings { folder: Path, sounds: SoundFiles, late: SoundFiles }
 
 fn Recordings.folder_of(self, id: InterviewId) -> Path { "{@folder}/{seats.interview_name(id)}" }
 
@@ -57,8 +59,18 @@ pub fn Recordings.sound(self, saved: State, seat: Seat) -> SavedSound {
   SavedSound {
     ledger: saved.ledger(seat),
     sound_file: @sounds.file(seat),
+    late_file: @late.file(seat),
     wav: @wav_of(seat),
     noted_cut: @sounds.noted_cut(seat),
+  }
+}
+
+// Adds to the late file whatever the WAV lacks and only the sound file has, such as frames that a
+// backup has restored, or that an earlier version saved.
+pub fn Recordings.copy_late_frames(self, seat: Seat, sound: SavedSound) {
+  if not cores.without_blocking(() => io.exists(sound.wav.path)) { return }
+  for start in 0..sound.ledger.marks.size by saved_sound.piece_frames {
+    @late.write(seat, cores.without_blocking(() => sound.uncopied_frames(start)))
   }
 }
 

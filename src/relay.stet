@@ -95,7 +95,11 @@ pub fn OpenInterviews.is_open(self, id: InterviewId) -> Bool { @interviews.has(i
 fn load_speaker(saved: State, seat: Seat, now: Moment) -> Speaker {
   head = saved.head(seat) else return Speaker()
   var speaker = Speaker.restore(head, saved.track(seat))
-  if saved.is_unfinished(seat.interview) { speaker.resume(now) }
+  if not saved.is_unfinished(seat.interview) { return speaker }
+  speaker.resume(now)
+
+  // An earlier version kept no late files, and a check makes them.
+  if saved.has_begun_writing(seat.interview) { speaker.request_check() }
   speaker
 }
 

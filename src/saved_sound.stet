@@ -1,10 +1,11 @@
-// Reads a track's sound back from the disk. A frame is taken from its sound file, or else from its
-// speaker's finished WAV, and only if it's as its device sent it. These calls block their thread.
+// Reads a track's sound back from the disk. A frame is taken from its sound file, its late file or
+// its speaker's finished WAV, and only if it's as its device sent it. These calls block their
+// thread.
 import error
 import io
 import tasks
 import ./checksums
-import ./frames { frame_samples }
+import ./frames { Frame, frame_samples }
 import ./state { Ledger }
 import ./timeline { Excerpt }
 import ./track { Finding }
@@ -14,11 +15,12 @@ import ./wav
 const frame_size = frame_samples * wav.sample_size
 
 // Other tasks get a turn after this many frames.
-const piece_frames = 500
+pub const piece_frames = 500
 
 pub data SavedSound {
   ledger: Ledger,
   sound_file: TrackFile,
+  late_file: TrackFile,
   wav: TrackFile,
   noted_cut: Int?,  // the sample at which an earlier version found the sound file cut
 }
@@ -72,12 +74,37 @@ fn SavedSound.fill(self, edit piece: Piece, file: TrackFile) {
   }
 }
 
+// Looks in the files that outlast the clearing of the sound file.
+fn SavedSound.fill_from_copies(self, edit piece: Piece) {
+  @fill(edit piece, @late_file)
+  @fill(edit piece, @wav)
+}
+
+// Returns the frames that only the sound file has, in the piece that begins at `start`.
+pub fn SavedSound.uncopied_frames(self, start: Int) -> List<Frame> {
+  var piece = @new_piece(start, min(start + piece_frames, @ledger.marks.size))
+  @fill_from_copies(edit piece)
+  if not piece.findings.has(:gone) { return [] }
+  codes = @sound_file.read_stored(start, start + piece.findings.size)
+  var uncopied = List<Frame>()
+  for index in 0..codes.size / frame_samples {
+    if piece.findings[index] is not :gone { continue }
+    var samples = [u8(0); frame_samples]
+    samples[..].copy_from(codes[index * frame_samples..][..frame_samples])
+    if @is_as_sent(start + index, wav.decode(samples), :mu_law) {
+      uncopied.push(Frame { number: start + index, sound: :samples(samples) })
+    }
+  }
+
+  uncopied
+}
+
 // Whether a frame that's marked as held is gone, among those from `start` on.
 fn SavedSound.has_new_loss(self, start: Int, findings: [Finding]) -> Bool {
   any index, finding in findings { finding is :gone and @ledger.marks[start + index] is :held }
 }
 
-fn SavedSound.has_found_any_again(self, findings: [Finding]) -> Bool {
+pub fn SavedSound.has_found_any_again(self, findings: [Finding]) -> Bool {
   any number, finding in findings { finding is :intact and @ledger.marks[number] is :lost }
 }
 
@@ -96,7 +123,7 @@ pub fn SavedSound.check(self) -> Check {
     var piece = @new_piece(start, min(start + piece_frames, @ledger.marks.size))
     @fill(edit piece, @sound_file)
     damaged += piece.findings.count(finding => finding is :gone)
-    @fill(edit piece, @wav)
+    @fill_from_copies(edit piece)
     findings.extend(piece.findings)
     if not tasks.yield_now() { fail error.other("the relay is stopping") }
   }
@@ -105,6 +132,7 @@ pub fn SavedSound.check(self) -> Check {
   // or from a write that a crash cut off before its sync.
   if @has_found_any_again(findings) {
     @sound_file.sync()
+    @late_file.sync()
     @wav.sync()
   }
 
@@ -121,7 +149,7 @@ pub fn SavedSound.read(self, start: Int, end: Int, allows_loss: Bool = false) ->
   if low < high {
     var piece = @new_piece(low, high)
     @fill(edit piece, @sound_file)
-    @fill(edit piece, @wav)
+    @fill_from_copies(edit piece)
     if not allows_loss and @has_new_loss(low, piece.findings) {
       fail error.other("its sound has just been damaged")
     }

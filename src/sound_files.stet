@@ -1,5 +1,5 @@
 // Each track's sound is saved in one file of µ-law samples. Only the saved marks say which parts of
-// a file mean anything.
+// a file mean anything. The late files are a second such folder.
 import cores
 import io
 import ./frames { Frame, Span, frame_samples }
@@ -67,4 +67,15 @@ pub fn SoundFiles.write(self, seat: Seat, batch: [Frame]) {
 pub fn SoundFiles.erase(self, seat: Seat, passages: [Span]) {
   file = @file(seat)
   cores.without_blocking(() => file.erase(passages))
+}
+
+// It's emptied first, so that a power cut can't bring back words that were withdrawn meanwhile.
+pub fn SoundFiles.remove(self, seat: Seat) {
+  path = @path(seat)
+  cores.without_blocking(() => {
+    file = io.open_to_write(path, create: false) catch io.Error { reason: :missing, .. } { return }
+    file.resize(0)
+    file.sync()
+    io.remove(path)
+  })
 }

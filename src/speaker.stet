@@ -39,6 +39,7 @@ pub type Speaker {
   saved_head: Head? = none,
   // whether the keeper's latest check ended, and came after the track's end
   is_checked: Bool = false,
+  is_check_requested: Bool = false,
   unsaved_frames: Map<FrameNumber, Sound> = Map(),
   unsaved_readings: Map<Int, Reading> = Map(),  // by window
   pub readonly unerased: List<Span> = [],       // withdrawn passages that may still be on disk
@@ -482,7 +483,11 @@ pub fn Speaker.progress(self, now: Moment) -> Progress {
 }
 
 // A device forgets its frames once it has a receipt, so that waits for a check after its end.
-pub fn Speaker.awaits_check(self) -> Bool { @saved_head?.has_stopped == true and not @is_checked }
+pub fn Speaker.awaits_check(self) -> Bool {
+  @is_check_requested or (@saved_head?.has_stopped == true and not @is_checked)
+}
+
+pub fn Speaker.request_check(edit self) { @is_check_requested = true }
 
 pub fn Speaker.begin_check(edit self) {
   claim not @is_checked
@@ -538,6 +543,7 @@ pub fn Speaker.note_checked(edit self, findings: [Finding]) {
   }
 
   @is_checked = @saved_head?.has_stopped == true
+  @is_check_requested = false
   @update_gaps(0, @track.count)
   @update_warning()
 }

@@ -21,7 +21,13 @@ fn elders_channel(level: i16) -> TogetherFile {
     path,
     layouts: [Layout { historian: one_frame, elder: one_frame }],
     role: :elder,
-    sound: SavedSound { ledger: Ledger {}, sound_file: nowhere, wav: nowhere, noted_cut: none },
+    sound: SavedSound {
+      ledger: Ledger {},
+      sound_file: nowhere,
+      late_file: nowhere,
+      wav: nowhere,
+      noted_cut: none,
+    },
   }
 }
 

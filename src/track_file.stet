@@ -20,11 +20,17 @@ fn TrackFile.first_byte(self, file: io.File) -> Int {
   }
 }
 
-// Returns the 16-bit samples of the frames from `start` up to `end`, as far as the file has them.
-pub fn TrackFile.read(self, start: Int, end: Int) -> List<u8> {
+// Returns the bytes of the frames from `start` up to `end`, as far as the file has them.
+pub fn TrackFile.read_stored(self, start: Int, end: Int) -> List<u8> {
   file = io.open(@path) catch io.Error { reason: :missing, .. } { return [] }
   var bytes = List.filled((end - start) * @format.frame_size, u8(0))
   bytes.truncate(file.read_at(@first_byte(file) + start * @format.frame_size, edit bytes))
+  bytes
+}
+
+// The same, as 16-bit samples.
+pub fn TrackFile.read(self, start: Int, end: Int) -> List<u8> {
+  bytes = @read_stored(start, end)
   match @format {
     :mu_law => wav.decode(bytes)
     :wav => bytes
