@@ -3115,3 +3115,62 @@ test "once there's a report, nothing that's done to the sound files loses a fram
 test "a frame that a backup has restored outlasts the clearing too" {
   with_relay(() => check_safe_sound([:refuse_wavs, :put_back_backup, :clear, :crash], true))
 }
+
+// ## Finished files that someone else has changed
+
+test "withdrawn words go again when an old finished folder is put back" {
+  with_relay(() => {
+    (ann, eli) = complete_interview()
+    backup = files_at(recordings)
+    eli.erase(10, 20)
+    wait(15s)
+    if each(false, true) { clear_sound() }
+    (is_down, is_repeated) = each((false, false), (true, false), (false, true))
+    if is_down { send_sigterm() }
+    put_back(recordings, backup)
+    if is_down { start([]) }
+    if is_repeated {
+      _ = eli.report(ended_at(300))
+      eli.erase(10, 20)
+      expect eli.is_recorded_without(range(10, 20))
+    }
+
+    expect becomes_true(30s, () => in_report("elder.withdrawn_frames") == "10")
+    expect eli.is_recorded_without(range(10, 20)) and in_report("is_complete") == "true"
+    expect [samples_in("historian"), channels()[0]].all(
+      heard => heard == ann.samples_without([], 300)
+    )
+  })
+}
+
+fn quieter(samples: [u8]) -> List<u8> {
+  wav.interleave([
+    range(0, samples.size / 2).map(index => i16(Int(wav.sample_at(samples, index)) * 9 / 10)),
+  ])
+}
+
+test "an edited WAV that's the only copy is left and logged, and a repeat isn't confirmed" {
+  with_relay(() => {
+    (_, eli) = complete_interview()
+    eli.erase(10, 20)
+    wait(15s)
+    sound = files_at("data/sound")
+    clear_sound()
+    name = each("elder", "historian")
+    path = "{recordings}/{name}.wav"
+    write_file(path, concat([wav.header(1, 300 * 160), quieter(samples_in(name))]))
+    left = finished_files()
+    for is_restarted in [false, true] {
+      since = checkpoint()
+      if is_restarted { start([]) }
+      wait(1m)
+      expect finished_files() == left and since.was_logged(path)
+      _ = eli.report(ended_at(300))
+      expect consistently(5s, () => not eli.withdraw(10, 20)) and finished_files() == left
+    }
+
+    put_back("data/sound", sound)
+    eli.erase(10, 20)
+    expect reported("is_complete") == "true" and eli.is_recorded_without(range(10, 20))
+  })
+}
