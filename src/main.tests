@@ -3174,3 +3174,123 @@ test "an edited WAV that's the only copy is left and logged, and a repeat isn't 
     expect reported("is_complete") == "true" and eli.is_recorded_without(range(10, 20))
   })
 }
+
+type WavIndex = Int where 0 <= it < 3
+
+// Each is made to a copy from before any withdrawal, which then takes the file's place.
+type Edit = copy_only | quieten | trim_start | cut_end | swap_channels
+
+type Meddling =
+  | replace_wav(WavIndex, Edit)
+  | put_back_folder
+  | put_back_sound
+  | clear
+  | withdraw(Role, Position)
+  | let_notice
+  | crash
+
+type Meddlings = List<Meddling> where it.size <= 8
+
+fn edited(original: [u8], change: Edit) -> List<u8> {
+  channel_count = Int(original[22])
+  (samples, frame_size) = (original[44..], 320 * channel_count)
+  changed = match change {
+    :copy_only => copy samples
+    :quieten => quieter(samples)
+    :trim_start => copy samples[2 * frame_size..]
+    :cut_end => copy samples[..2 * frame_size]
+    :swap_channels => samples.chunks(4).list().flat_map(pair => concat([pair[2..], pair[..2]]))
+  }
+
+  if channel_count == 1 and change is :swap_channels { return copy original }
+  concat([wav.header(channel_count, changed.size / 2 / channel_count), changed])
+}
+
+// The frames that can be heard anywhere in the relay's files, even if they're quieter or have
+// moved.
+fn audible_frames(phones: [Phone]) -> Set<(Role, Int)> {
+  var tracks = files_at("data/sound").values().map(codes => wav.decode(codes))
+  for name in ["historian", "elder"] { tracks.push(samples_in(name)) }
+
+  if read_file_bytes("{recordings}/together.wav") is not none { tracks.append(channels()) }
+  heard = tracks.flat_map(track => track.chunks(320).map(frame => copy frame[16..304]))
+  var audible = Set<(Role, Int)>()
+  for speaker in phones {
+    for number, frame in speaker.samples_without([], track_length).chunks(320).list() {
+      middle = copy frame[16..304]
+      if heard.has(middle) or heard.has(quieter(middle)) {
+        audible.add((speaker.device.seat.role, number))
+      }
+    }
+  }
+
+  audible
+}
+
+fn check_meddling(meddlings: [Meddling]) {
+  phones = [join("ann", historian), join("eli", elder)]
+  for speaker in phones {
+    speaker.answer(range(0, track_length))
+    _ = speaker.report(ended_at(track_length))
+  }
+
+  expect reported("is_complete") == "true"
+  (folder, sound, originals) = (files_at(recordings), files_at("data/sound"), finished_files())
+  phones[1].erase(1, 2)
+  var withdrawn = Set.of([(Role.elder, 1)]), audible = audible_frames(phones)
+  for meddling in meddlings + [Meddling.let_notice] {
+    match meddling {
+      :replace_wav(index, change) =>
+        write_file("{recordings}/{finished_names[index]}", edited(originals[index] else [], change))
+      :put_back_folder => put_back(recordings, folder)
+      :put_back_sound => put_back("data/sound", sound)
+      :clear => clear_sound()
+      :withdraw(role, number) => {
+        withdrawn.add((role, number))
+        _ = phones[Int(role)].report(ended_at(track_length))
+        if becomes_true(3s, () => phones[Int(role)].withdraw(number, number + 1)) {
+          expect not audible_frames(phones).has((role, number))
+        }
+      }
+      :let_notice => wait(25s, jumps: 20)
+      :crash => {
+        kill()
+        start([])
+      }
+    }
+
+    // Only the owner's own doing loses any other sound.
+    earlier = replace(edit audible, audible_frames(phones))
+    if meddling is :withdraw(_, _) | :let_notice | :crash {
+      expect audible.has_all(earlier.difference(withdrawn))
+    }
+  }
+
+  // The words have gone by themselves, unless some frame is no longer as it was sent.
+  for speaker in phones {
+    role = speaker.device.seat.role
+    if range(0, track_length)
+        .any(at => not withdrawn.has((role, at)) and not speaker.is_intact(at)) {
+      return
+    }
+  }
+
+  expect not audible.has_any(withdrawn) and reported("is_complete") == "true"
+  expect listed("elder.withdrawn") == range(0, track_length).map(at => withdrawn.has((:elder, at)))
+  _ = phones[1].report(ended_at(track_length))
+  phones[1].erase(1, 2)
+}
+
+test "whatever is done to the files, `erased` is true, and noticing costs no other sound" (
+  meddlings: Meddlings,
+) {
+  with_relay(() => check_meddling(meddlings))
+}
+
+test "each edit of each WAV is safe, with or without the sound files" {
+  with_relay(() => check_meddling([
+    each(Meddling.clear, :let_notice),
+    :replace_wav(each(0..3), each(Edit.all)),
+    :withdraw(:elder, each(1, 3)),
+  ]))
+}
