@@ -6,13 +6,14 @@ import io
 import tasks
 import server/rules
 import server/saved_state
+import ./frames { Span }
 import ./recordings { Recordings }
 import ./relay { Relay }
 import ./relay_clock { RelayClock }
 import ./saved_sound { Check, SavedSound }
 import ./seats { InterviewId, Role, Seat }
 import ./sound_files { SoundFiles }
-import ./state { SoundFile, database }
+import ./state { SoundFile, Wav, WavFile, database }
 
 const save_interval = 1s
 const publish_retry_interval = 1m
@@ -84,6 +85,46 @@ fn log_damage(sound: SavedSound, check: Check, was_damaged: Bool) {
   }
 }
 
+// Whether it has a withdrawal, and someone else has changed one of its finished WAVs.
+fn Keeper.has_changed_wavs(self, id: InterviewId) -> Bool {
+  stamps = @recordings.stamps(id)
+  saved = database.state()
+  Wav.all.any(wav => saved.is_changed(id, wav, stamps[Int(wav)])) and saved.has_withdrawal(id)
+}
+
+// Whether the finished WAVs may have withdrawn words, or the only copy of other sound.
+fn Keeper.has_doubtful_wavs(self, id: InterviewId) -> Bool {
+  @has_changed_wavs(id) or database.state().has_left_wavs(id)
+}
+
+fn Keeper.log_left_wavs(self, id: InterviewId) {
+  for wav in database.state().left_wavs(id) {
+    path = @recordings.path_of(id, wav).display()
+    log(
+      id,
+      "{path} may be the only copy of some sound, so it's left, and no withdrawal is confirmed",
+    )
+  }
+}
+
+fn Keeper.review(self, id: InterviewId, is_first_withdrawal: Bool = false) {
+  saved = database.state()
+  review = @recordings.review(id, saved, is_first_withdrawal)
+  known = Wav.all.filter_map(wav => saved.wav_file(id, wav))
+
+  // An earlier version kept no stamps, and its recordings aren't written again just for that.
+  is_stale = review.has_mended or not known.is_empty()
+  database.change(rules.no_caller(), (state, tx) => {
+    tx.allow_when_full()
+    for wav in Wav.all { state.note_wav_file(id, wav, review.files[Int(wav)]) }
+
+    if is_stale and not state.has_left_wavs(id) { state.reopen(id) }
+  })
+
+  if review.files != known { @log_left_wavs(id) }
+  for role in Role.all { Relay.request_check(Seat { interview: id, role }) }
+}
+
 // Reads all of a track's saved sound, and brings its marks into line with what's there.
 fn Keeper.check(self, seat: Seat) {
   // The relay goes only by a check that read everything. It takes the losses at once, and the rest
@@ -105,14 +146,11 @@ fn Keeper.check(self, seat: Seat) {
   known = database.state().sound_file(seat)
   is_replaced = known is some(file) and file.is_replaced_by(@sounds.stamp(seat))
 
-  // The file may have been put back from a copy that's older than a withdrawal, and the finished
-  // files with it.
-  track = database.state().track(seat)
-  withdrawn = track.passages(:withdrawn, track.marks.size)
+  // The file may have been put back from a copy that's older than a withdrawal.
+  withdrawn = database.state().withdrawn(seat)
   if not withdrawn.is_empty() {
     @sounds.erase(seat, withdrawn)
     @recordings.late.erase(seat, withdrawn)
-    if is_replaced { @recordings.erase(seat, withdrawn, database.state()) }
   }
 
   stamp = @sounds.stamp(seat)
@@ -123,17 +161,21 @@ fn Keeper.check(self, seat: Seat) {
     @recordings.copy_late_frames(seat, sound)
   }
 
+  // A WAV that's in doubt may have the sound in another form, so no loss is saved meanwhile.
+  is_in_doubt = check.findings.has(:gone) and @has_doubtful_wavs(seat.interview)
+  to_save =
+    check.findings.map(found => if is_in_doubt and found is :gone { :not_saved } else { found })
   database.change(rules.no_caller(), (state, tx) => {
     tx.allow_when_full()
     if is_replaced { state.reopen(seat.interview) }
-    state.note_findings(seat, check.findings)
+    state.note_findings(seat, to_save)
     state.note_sound_file(seat, SoundFile { stamp, is_damaged: check.damaged > 0 })
   })
 
   log_damage(sound, check, was_damaged: known?.is_damaged == true)
 
-  if check.findings.has(:gone) and database.state().is_unfinished(seat.interview) {
-    @recordings.remove_report_if_untrue(seat, check.findings)
+  if to_save.has(:gone) and database.state().is_unfinished(seat.interview) {
+    @recordings.remove_report_if_untrue(seat, to_save)
   }
 
   Relay.note_checked(seat, check.findings)
@@ -145,6 +187,31 @@ fn Keeper.check_if_due(self, seat: Seat) {
   if Relay.awaits_check(seat) or @sounds.stamp(seat) != database.state().sound_file(seat)?.stamp {
     @check(seat)
   }
+}
+
+// Takes passages that are saved as withdrawn out of the finished files. Returns false if some WAV
+// is left, and then they're silenced only where that costs nothing.
+fn Keeper.erase_from_finished(
+  self,
+  seat: Seat,
+  passages: [Span],
+  is_first_withdrawal: Bool,
+) -> Bool {
+  claim if succeeds and result { Recordings.erase(_, seat, passages, _) returned _ }
+
+  id = seat.interview
+  if @has_doubtful_wavs(id) { @review(id, is_first_withdrawal) }
+  if database.state().has_left_wavs(id) { return false }
+  @recordings.erase(seat, passages, database.state())
+  stamps = @recordings.stamps(id)
+  database.change(rules.no_caller(), (state, tx) => {
+    tx.allow_when_full()
+    for wav in Wav.all.filter(wav => wav.roles().has(seat.role)) {
+      state.note_wav_file(id, wav, WavFile { stamp: stamps[Int(wav)] })
+    }
+  })
+
+  true
 }
 
 // The marks are saved first, or a crash could leave an erased frame that counts as held.
@@ -162,12 +229,13 @@ fn Keeper.erase(self, seat: Seat) {
           erased_files == files and erased_seat == seat and erased.size == count
         }
       })
-      and any Recordings.erase(_, erased_seat, erased, _) returned _ {
+      and any Keeper.erase_from_finished(_, erased_seat, erased, _) returned _ {
         erased_seat == seat and erased.size == count
       }
   }
 
   (head, passages) = Relay.unerased(seat) else return
+  is_first_withdrawal = not database.state().has_withdrawal(seat.interview)
   database.change(rules.no_caller(), (state, tx) => {
     tx.allow_when_full()
     state.withdraw(seat, head, passages)
@@ -177,7 +245,7 @@ fn Keeper.erase(self, seat: Seat) {
   @sounds.erase(seat, passages)
   after = @sounds.stamp(seat)
   @recordings.late.erase(seat, passages)
-  @recordings.erase(seat, passages, database.state())
+  _ = @erase_from_finished(seat, passages, is_first_withdrawal)
   Relay.note_erased(seat, passages.size)
   database.change(rules.no_caller(), (state, tx) => {
     tx.allow_when_full()
@@ -187,14 +255,19 @@ fn Keeper.erase(self, seat: Seat) {
 
 fn Keeper.publish(self, id: InterviewId) {
   // A withdrawal has to be able to find its passage in the new together.wav, even after a crash.
-  claim before Recordings.write(_, _, _) { state.State.begin_writing(_, id) called }
+  claim before Recordings.write(_, _, _, _) { state.State.begin_writing(_, id) called }
 
   // A late file is the only safe copy of its frames until then.
   claim before SoundFiles.remove(files, _) {
-    files == @recordings.late and Recordings.write(_, id, _) returned _
+    files == @recordings.late and Recordings.write(_, id, _, _) returned _
   }
 
+  if @has_doubtful_wavs(id) { @review(id) }
   for role in Role.all { @check(Seat { interview: id, role }) }
+
+  if database.state().has_left_wavs(id) {
+    return database.change(rules.no_caller(), (state, _) => state.finish(id))
+  }
 
   if not Relay.is_over(id, @clock.now()) { return }  // A device may have a frame that was lost.
   database.change(rules.no_caller(), (state, tx) => {
@@ -202,7 +275,13 @@ fn Keeper.publish(self, id: InterviewId) {
     state.begin_writing(id)
   })
 
-  @recordings.write(id, database.state())
+  @recordings.write(id, database.state(), (wav, stamp) => {
+    database.change(rules.no_caller(), (state, tx) => {
+      tx.allow_when_full()
+      state.note_wav_file(id, wav, WavFile { stamp })
+    })
+  })
+
   for role in Role.all { @recordings.late.remove(Seat { interview: id, role }) }
 
   database.change(rules.no_caller(), (state, _) => state.finish(id))
@@ -255,6 +334,7 @@ fn Keeper.attend(self, id: InterviewId) {
     }
 
     @catch_up(id)
+    attempt(id, () => if @has_changed_wavs(id) { @review(id) })
     for role in Role.all {
       attempt(id, () => @check_if_due(Seat { interview: id, role }))
     }
@@ -272,32 +352,38 @@ fn Keeper.attend(self, id: InterviewId) {
   tasks.uncanceled(shutdown_timeout, () => if @has_unknown_files(id) == false { @catch_up(id) })
 }
 
-// Opens a closed interview if this seat's sound file has been replaced. It then waits for that one
-// to close, so that these never take more than one of the relay's places.
-fn Keeper.reopen_if_replaced(self, seat: Seat) {
+fn Keeper.has_replaced_sound(self, seat: Seat) -> Bool {
   stamp = @sounds.stamp(seat)
-  if Relay.is_open(seat.interview) or not database.state().has_begun_writing(seat.interview) {
-    return
-  }
-
+  if Relay.is_open(seat.interview) or database.state().head(seat) is none { return false }
   known = database.state().sound_file(seat) else {
     // An earlier version kept no stamps, and its recordings aren't written again just for that.
     database.change(rules.no_caller(), (state, _) => {
       if state.sound_file(seat) is none { state.note_sound_file(seat, SoundFile { stamp }) }
     })
 
-    return
+    return false
   }
 
-  if not known.is_replaced_by(stamp) or not Relay.open(seat.interview, @clock.now()) { return }
-  while Relay.is_open(seat.interview) and tasks.sleep(save_interval) is :woke {}
+  known.is_replaced_by(stamp)
+}
+
+// Opens a closed interview if one of its files has been replaced. It then waits for that one to
+// close, so that these never take more than one of the relay's places.
+fn Keeper.reopen_if_replaced(self, id: InterviewId) {
+  if Relay.is_open(id) or not database.state().has_begun_writing(id) { return }
+  is_replaced =
+    Role.all.any(role => @has_replaced_sound(Seat { interview: id, role })) or @has_changed_wavs(id)
+  if not is_replaced or Relay.is_open(id) or not Relay.open(id, @clock.now()) { return }
+  while Relay.is_open(id) and tasks.sleep(save_interval) is :woke {}
 }
 
 fn Keeper.watch_closed_interviews(self) {
+  for id in database.state().interviews() { @log_left_wavs(id) }
+
   loop {
-    for seat in database.state().seats() {
+    for id in database.state().interviews() {
       if tasks.is_canceled() { return }
-      attempt(seat.interview, () => @reopen_if_replaced(seat))
+      attempt(id, () => @reopen_if_replaced(id))
     }
 
     if tasks.sleep(sweep_interval) is not :woke { return }

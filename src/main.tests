@@ -2189,10 +2189,9 @@ test "withdrawn words in a backup of the finished files don't wait for new ones"
     for index, name in finished_names { write_file("{recordings}/{name}", backup[index] else []) }
 
     write_file(elder_sound, [])
-    hold_up("historian.wav")
+    refuse_new_wavs()
     wait(3s)
     kill()
-    set_disk_fault(:ok)
     expect finished_files()[..3] == erased[..3]
   })
 }
@@ -2204,7 +2203,7 @@ test "an earlier interview's files stay through a withdrawal" {
     pairs = range(0, 800).flat_map(at => concat([left[2 * at..][..2], right[2 * at..][..2]]))
     write_file("{recordings}/historian.wav", concat([wav.header(1, 800), left]))
     write_file("{recordings}/together.wav", concat([wav.header(2, 800), pairs]))
-    hold_up("historian.wav")
+    refuse_new_wavs()
     eli.erase(1, 2)
     expect channels() == [left, samples_of([0, none, 2, none, none])]
   })

@@ -1,6 +1,8 @@
 // Writes an interview's folder of finished files, and writes it again when a late frame or a late
 // withdrawal arrives. Each file stays until it's replaced in one step, and has a passage erased
 // where it lies. A speaker's own WAV may have the only copy of their sound, so it's never removed.
+part review
+
 import cores
 import error
 import file_trees
@@ -11,12 +13,13 @@ import ./report { Side }
 import ./saved_sound { SavedSound }
 import ./seats { InterviewId, Role, Seat }
 import ./sound_files { SoundFiles }
-import ./state { State }
-import ./timeline { Placement }
+import ./state { Stamp, State, Wav, WavFile }
+import ./timeline { Layout, Placement }
 import ./together_file { TogetherFile }
 import ./track { Finding }
 import ./track_file { TrackFile }
 import ./wav
+import ./wav_contents { Contents, Expected }
 import ./frames { Span }
 
 // Other tasks get a turn between pieces.
@@ -29,6 +32,15 @@ const own_names: List<Text> = ["report.json", "together.wav", "historian.wav", "
 pub data Recordings { folder: Path, sounds: SoundFiles, late: SoundFiles }
 
 fn Recordings.folder_of(self, id: InterviewId) -> Path { "{@folder}/{seats.interview_name(id)}" }
+
+pub fn Recordings.path_of(self, id: InterviewId, file: Wav) -> Path {
+  "{@folder_of(id)}/{file.name}.wav"
+}
+
+// Those of the three WAVs.
+pub fn Recordings.stamps(self, id: InterviewId) -> List<Stamp?> {
+  Wav.all.map(file => sound_files.stamp_of(@path_of(id, file)))
+}
 
 fn Recordings.wav_of(self, seat: Seat) -> TrackFile {
   TrackFile { path: "{@folder_of(seat.interview)}/{seat.role.name}.wav", format: :wav }
@@ -80,9 +92,9 @@ fn hold_open(path: Path) -> io.File? {
   some(io.open(path)) catch io.Error { reason: :missing, .. } { none }
 }
 
-fn Recordings.write_wav(self, id: InterviewId, name: Str, channels: [Channel]) {
+fn Recordings.write_wav(self, id: InterviewId, file: Wav, channels: [Channel]) {
   length = channels.map(channel => channel.placement.end()).max() else panic("a file has a channel")
-  path: Path = "{@folder_of(id)}/{name}.wav"
+  path = @path_of(id, file)
   _replaced = hold_open(path)
   io.save_with(path, add => {
     add(wav.header(channels.size, length))
@@ -128,19 +140,24 @@ fn Recordings.clear_half_written(self, id: InterviewId) {
   })
 }
 
-fn Recordings.erase_from_together(self, saved: State, seat: Seat, passages: [Span]) {
+fn Recordings.erase_from_together(
+  self,
+  sound: SavedSound,
+  layouts: [Layout],
+  seat: Seat,
+  passages: [Span],
+) {
   claim if succeeds {
     TogetherFile.erase(_, passages) returned _ or io.remove returned _
   }
 
-  path: Path = "{@folder_of(seat.interview)}/together.wav"
+  path = @path_of(seat.interview, :together)
   if not cores.without_blocking(() => io.exists(path)) {
     // A crash may have come before its removal was synced, and this syncs it.
     return cores.without_blocking(() => io.remove(path))
   }
 
-  layouts = saved.written_layouts(seat.interview)
-  file = TogetherFile { path, layouts, role: seat.role, sound: @sound(saved, seat) }
+  file = TogetherFile { path, layouts, role: seat.role, sound }
   cores.without_blocking(() => file.erase(passages))
 }
 
@@ -150,24 +167,29 @@ pub fn Recordings.erase(self, seat: Seat, passages: [Span], saved: State) {
   claim if succeeds {
     Recordings.clear_half_written(_, seat.interview) returned _
       and TrackFile.erase returned _
-      and Recordings.erase_from_together(_, _, seat, passages) returned _
+      and Recordings.erase_from_together(_, _, _, seat, passages) returned _
   }
 
   @clear_half_written(seat.interview)
   file = @wav_of(seat)
   cores.without_blocking(() => file.erase(passages))
-  @erase_from_together(saved, seat, passages)
+  @erase_from_together(@sound(saved, seat), saved.written_layouts(seat.interview), seat, passages)
 }
 
 // Replaces each file in one step. The report is last, so a new one appears only when the rest is
-// whole.
-pub fn Recordings.write(self, id: InterviewId, saved: State) {
+// whole. `note` is told of each WAV as soon as it's in place.
+pub fn Recordings.write(
+  self,
+  id: InterviewId,
+  saved: State,
+  note: fn(Wav, Stamp?) fails error.Error,
+) {
   claim before Recordings.write_wav(_, _, _, _) {
     Recordings.clear_half_written(_, id) returned _ and not io.save called
   }
 
   claim before io.save(_, _, _) {
-    ["historian", "elder", "together"].all(name => Recordings.write_wav(_, id, name) returned _)
+    [Wav.historian, :elder, :together].all(file => Recordings.write_wav(_, id, file) returned _)
   }
 
   claim never uses io.remove except [Recordings.clear_half_written]
@@ -181,14 +203,19 @@ pub fn Recordings.write(self, id: InterviewId, saved: State) {
   })
 
   @clear_half_written(id)
-  cores.without_blocking(() => {
-    io.make_folders(@folder_of(id))
-    for index, side in sides {
-      untouched = Channel { ..channels[index], placement: Placement { count: side.track.count } }
-      @write_wav(id, side.role.name, [untouched])
-    }
+  cores.without_blocking(() => io.make_folders(@folder_of(id)))
+  for file in [Wav.historian, :elder, :together] {
+    placed = file.roles().map(role => {
+      channel = channels[Int(role)]
+      untouched = Placement { count: channel.placement.count }
+      if file is :together { channel } else { Channel { ..channel, placement: untouched } }
+    })
 
-    @write_wav(id, "together", channels)
+    cores.without_blocking(() => @write_wav(id, file, placed))
+    note(file, sound_files.stamp_of(@path_of(id, file)))
+  }
+
+  cores.without_blocking(() => {
     _replaced = hold_open(@report_of(id))
     io.save(@report_of(id), "{text}\n")
   })

@@ -31,6 +31,7 @@ pub locked port Relay = OpenInterviews {
   unsaved,
   note_saved,
   awaits_check,
+  request_check,
   begin_check,
   note_damage,
   note_checked,
@@ -371,6 +372,8 @@ pub fn OpenInterviews.note_saved(edit self, seat: Seat, batch: Batch) {
 }
 
 pub fn OpenInterviews.awaits_check(self, seat: Seat) -> Bool { @speaker(seat).awaits_check() }
+
+pub fn OpenInterviews.request_check(edit self, seat: Seat) { @speaker(seat).request_check() }
 
 pub fn OpenInterviews.begin_check(edit self, seat: Seat) { @speaker(seat).begin_check() }
 

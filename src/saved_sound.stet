@@ -100,12 +100,21 @@ pub fn SavedSound.uncopied_frames(self, start: Int) -> List<Frame> {
 }
 
 // Whether a frame that's marked as held is gone, among those from `start` on.
-fn SavedSound.has_new_loss(self, start: Int, findings: [Finding]) -> Bool {
+pub fn SavedSound.has_new_loss(self, start: Int, findings: [Finding]) -> Bool {
   any index, finding in findings { finding is :gone and @ledger.marks[start + index] is :held }
 }
 
 pub fn SavedSound.has_found_any_again(self, findings: [Finding]) -> Bool {
   any number, finding in findings { finding is :intact and @ledger.marks[number] is :lost }
+}
+
+// The same sound, with the lost frames that a check has found again counted as held.
+pub fn SavedSound.with_found(take self, findings: [Finding]) -> SavedSound {
+  for number, finding in findings {
+    if finding is :intact { @ledger.marks[number] = :held }
+  }
+
+  self
 }
 
 pub data Check {

@@ -20,11 +20,12 @@ pub fn SoundFiles.file(self, seat: Seat) -> TrackFile {
 }
 
 // Returns none if there's no file.
-pub fn SoundFiles.stamp(self, seat: Seat) -> Stamp? {
-  path = @path(seat)
+pub fn stamp_of(path: Path) -> Stamp? {
   stat = try cores.without_blocking(() => io.stat(path))
   Stamp { size: stat.size, seconds: stat.modified.seconds, nanos: stat.modified.subsecond_nanos }
 }
+
+pub fn SoundFiles.stamp(self, seat: Seat) -> Stamp? { stamp_of(@path(seat)) }
 
 // An earlier version left a note beside a file that had been cut short. Returns where the cut was.
 pub fn SoundFiles.noted_cut(self, seat: Seat) -> Int? {

@@ -53,6 +53,21 @@ pub fn SoundFile.is_replaced_by(self, stamp: Stamp?) -> Bool {
   stamp is not none and stamp != @stamp
 }
 
+// The finished WAVs, by their files' names.
+pub type Wav = historian | elder | together
+
+pub fn Wav.roles(self) -> List<Role> {
+  match self {
+    :historian => [:historian]
+    :elder => [:elder]
+    :together => [:historian, :elder]
+  }
+}
+
+// How a finished WAV was when the relay last wrote to it or reviewed it. One is left if it has
+// sound that's in no other file, and the recordings then aren't written again.
+pub data WavFile { stamp: Stamp?, is_left: Bool = false }
+
 // An interview has this row while there may be more to do to its files. Its together.wav then has
 // one of these layouts, unless an earlier version saved the row.
 data Unfinished {
@@ -64,12 +79,14 @@ data Unfinished {
 // track.
 type SeatKey = (InterviewId, u8)
 type PartKey = (InterviewId, u8, Int)
+type WavKey = (InterviewId, u8)
 
 pub type State {
   heads: store.Table<SeatKey, Head> = store.Table(),
   pages: store.Table<PartKey, Page> = store.Table(),
   readings: store.Table<PartKey, Reading> = store.Table(),
   sound_files: store.Table<SeatKey, SoundFile> = store.Table(),
+  wav_files: store.Table<WavKey, WavFile> = store.Table(),
   unfinished: store.Table<InterviewId, Unfinished> = store.Table(),
 }
 
@@ -116,6 +133,21 @@ pub fn State.track(self, seat: Seat) -> Track {
   Track.restore(marks, head.count, head.has_stopped)
 }
 
+pub fn State.withdrawn(self, seat: Seat) -> List<Span> {
+  track = @track(seat)
+  track.passages(:withdrawn, track.marks.size)
+}
+
+pub fn State.has_withdrawal(self, id: InterviewId) -> Bool {
+  for role in Role.all {
+    for row in @pages.all().under(key_of(Seat { interview: id, role })) {
+      if row.value().marks.has(:withdrawn) { return true }
+    }
+  }
+
+  false
+}
+
 pub fn State.ledger(self, seat: Seat) -> Ledger {
   var ledger = Ledger {}
   for row in @pages.all().under(key_of(seat)) {
@@ -127,6 +159,28 @@ pub fn State.ledger(self, seat: Seat) -> Ledger {
 }
 
 pub fn State.sound_file(self, seat: Seat) -> SoundFile? { @sound_files.get(key_of(seat)) }
+
+// An earlier version kept no such rows.
+pub fn State.wav_file(self, id: InterviewId, wav: Wav) -> WavFile? {
+  @wav_files.get((id, u8(Int(wav))))
+}
+
+pub fn State.left_wavs(self, id: InterviewId) -> List<Wav> {
+  Wav.all.filter(wav => @wav_file(id, wav)?.is_left == true)
+}
+
+pub fn State.has_left_wavs(self, id: InterviewId) -> Bool { not @left_wavs(id).is_empty() }
+
+// Whether someone else has written to this WAV. Moving it away counts only if it was left.
+pub fn State.is_changed(self, id: InterviewId, wav: Wav, stamp: Stamp?) -> Bool {
+  known = @wav_file(id, wav) else WavFile { stamp: none }
+  stamp != known.stamp and (stamp is not none or known.is_left)
+}
+
+// Whether this WAV can be taken to have just what the relay put there.
+pub fn State.is_own(self, id: InterviewId, wav: Wav, stamp: Stamp?) -> Bool {
+  not @is_changed(id, wav, stamp) and not @has_left_wavs(id)
+}
 
 // An earlier version also saved readings from before the start.
 pub fn State.clock_readings(self, seat: Seat) -> List<Reading> {
@@ -150,13 +204,10 @@ pub fn State.written_layouts(self, id: InterviewId) -> List<Layout> {
   @unfinished.get(id)?.layouts else [@layout(id)]
 }
 
-pub fn State.seats(self) -> List<Seat> {
-  @heads.all().keys().map(((interview, code)) => {
-    Seat {
-      interview,
-      role: Role.all.first_where(role => role.code == code) else panic("it's a role's"),
-    }
-  })
+pub fn State.interviews(self) -> List<InterviewId> {
+  var ids = @heads.all().keys().map(((interview, _)) => interview)
+  ids.dedup()
+  ids
 }
 
 pub fn State.is_unfinished(self, id: InterviewId) -> Bool { @unfinished.has(id) }
@@ -262,6 +313,10 @@ pub fn State.note_write(edit self, seat: Seat, before: Stamp?, after: Stamp?) {
   if known.stamp == before { @note_sound_file(seat, SoundFile { ..known, stamp: after }) }
 }
 
+pub fn State.note_wav_file(edit self, id: InterviewId, wav: Wav, file: WavFile) {
+  if @wav_file(id, wav) != file { @wav_files.put((id, u8(Int(wav))), file) }
+}
+
 pub fn State.add_readings(edit self, seat: Seat, readings: [Reading]) {
   for reading in readings {
     key: PartKey = (seat.interview, seat.role.code, reading.window())
@@ -269,5 +324,5 @@ pub fn State.add_readings(edit self, seat: Seat, readings: [Reading]) {
   }
 }
 
-// Notes that the interview's files show all that's saved.
+// Notes that the interview's files show all that's saved, or else that they're left as they are.
 pub fn State.finish(edit self, id: InterviewId) { @unfinished.remove(id) }

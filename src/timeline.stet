@@ -45,7 +45,7 @@ pub fn Layout.length(self) -> Int { max(@historian.end(), @elder.end()) }
 pub data Excerpt { start: Int, samples: List<i16> }
 
 // The track's sample at or just before this one of the timeline, and how far past it that is.
-fn Placement.source_of(self, position: Int) -> (Int, F64) {
+pub fn Placement.source_of(self, position: Int) -> (Int, F64) {
   exact = (F64(position) - @offset) / @stretch
   (whole(exact.floor()), exact - exact.floor())
 }

@@ -1,0 +1,129 @@
+// Takes the withdrawn words out of finished WAVs that someone else has changed, as far as that
+// costs no other sound.
+part of recordings
+
+// What a review did, and how it left each of the three WAVs.
+pub data Review { files: List<WavFile>, has_mended: Bool }
+
+// A WAV, what's in it, and the layouts that it may have.
+data Inspected { wav: Wav, contents: Contents = Contents {}, layouts: List<Layout> = [] }
+
+// The sound of both tracks, as a check has just found it.
+data Checked { id: InterviewId, tracks: List<Expected> }
+
+fn Recordings.check_both(self, id: InterviewId, saved: State) -> Checked {
+  tracks = Role.all.map(role => {
+    seat = Seat { interview: id, role }
+    sound = @sound(saved, seat)
+    findings = cores.without_blocking(() => sound.check()).findings
+    placement = Placement { count: saved.timing(seat).count }
+    Expected { sound: sound.with_found(findings), findings, placement }
+  })
+
+  Checked { id, tracks }
+}
+
+// Whether a held frame that belongs in this WAV is intact nowhere.
+fn Checked.lacks_sound_for(self, wav: Wav) -> Bool {
+  wav.roles().any(role => {
+    track = @tracks[Int(role)]
+    track.sound.has_new_loss(0, track.findings)
+  })
+}
+
+// Whether writing the WAV again could cost sound that's only in it.
+fn Checked.needs(self, file: Inspected) -> Bool {
+  file.contents.has_only_copy or (file.contents.is_edited and @lacks_sound_for(file.wav))
+}
+
+fn Recordings.inspect(self, checked: Checked, wav: Wav, saved: State) -> Inspected {
+  path = @path_of(checked.id, wav)
+  if wav.roles() is [role] {
+    track = checked.tracks[Int(role)]
+    contents = cores.without_blocking(() => wav_contents.inspect(path, [track]))
+    return Inspected { wav, contents }
+  }
+
+  var inspected = Inspected { wav, contents: Contents { is_edited: true } }
+  for layout in saved.written_layouts(checked.id) {
+    channels = Role.all.map(role => {
+      Expected { ..checked.tracks[Int(role)], placement: layout.placement(role) }
+    })
+
+    inspected.contents = cores.without_blocking(() => wav_contents.inspect(path, channels))
+
+    // Without its sound to compare it with, only its shape says that nothing has moved.
+    if inspected.contents.has_only_copy
+        and not cores.without_blocking(() => together_file.has_shape(path, layout)) {
+      inspected.contents.is_edited = true
+    }
+
+    if not inspected.contents.is_edited { return Inspected { ..inspected, layouts: [layout] } }
+  }
+
+  inspected
+}
+
+// A passage can't be found in an edited WAV, so a speaker's is replaced, and together.wav removed.
+fn Recordings.mend(self, checked: Checked, file: Inspected, saved: State) {
+  if file.contents.is_edited and file.wav.roles() is [role] {
+    Expected { sound, placement, .. } = checked.tracks[Int(role)]
+    channels = [Channel { sound, placement }]
+    return cores.without_blocking(() => @write_wav(checked.id, file.wav, channels))
+  }
+
+  for role in file.wav.roles() {
+    seat = Seat { interview: checked.id, role }
+    passages = saved.withdrawn(seat)
+    if passages.is_empty() { continue }
+    if file.wav is :together {
+      @erase_from_together(checked.tracks[Int(role)].sound, file.layouts, seat, passages)
+    } else {
+      own = @wav_of(seat)
+      cores.without_blocking(() => own.erase(passages))
+    }
+  }
+}
+
+// Before an interview's first withdrawal, nothing is noticed. So a WAV that has merely lost sound
+// by then counts as damage, and only one that's edited is kept.
+pub fn Recordings.review(self, id: InterviewId, saved: State, is_first_withdrawal: Bool) -> Review {
+  stamps = @stamps(id)
+  checked = @check_both(id, saved)
+  inspected = Wav.all.map(wav => {
+    is_own = saved.is_own(id, wav, stamps[Int(wav)])
+    if stamps[Int(wav)] is none or (is_own and not checked.lacks_sound_for(:together)) {
+      return Inspected { wav }
+    }
+
+    file = @inspect(checked, wav, saved)
+    if not is_own { return file }
+    Inspected {
+      wav,
+      contents: Contents { ..file.contents, is_edited: false },
+      layouts: saved.written_layouts(id),
+    }
+  })
+
+  if @stamps(id) != stamps { fail error.other("a WAV is being changed") }
+  is_damage = is_first_withdrawal and not inspected.any(file => file.contents.is_edited)
+  var files = inspected.map(file => {
+    WavFile { stamp: stamps[Int(file.wav)], is_left: checked.needs(file) and not is_damage }
+  })
+
+  // Silencing comes first, since it needs no room on the disk.
+  @clear_half_written(id)
+  to_mend = inspected
+    .filter(file => if file.contents.is_edited {
+      not checked.needs(file)
+    } else {
+      file.contents.has_withdrawn_words
+    })
+    .sorted_by(file => file.contents.is_edited and file.wav is not :together)
+  for file in to_mend {
+    @mend(checked, file, saved)
+    files[Int(file.wav)].stamp = sound_files.stamp_of(@path_of(id, file.wav))
+  }
+
+  Review { files, has_mended: not to_mend.is_empty() }
+}

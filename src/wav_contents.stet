@@ -1,0 +1,98 @@
+// Finds what's in a finished WAV that someone else may have changed, by comparing it with the saved
+// sound. These calls block their thread.
+import error
+import io
+import tasks
+import ./frames { frame_samples }
+import ./saved_sound { SavedSound }
+import ./timeline { Placement }
+import ./track { Finding }
+import ./wav
+
+// Other tasks get a turn after this many samples of each channel.
+const piece_size = 4 * frames.sample_rate
+
+// What one channel should have, and what a check has just found of that sound.
+pub data Expected { sound: SavedSound, findings: List<Finding>, placement: Placement }
+
+// Silence is never a sign of anything, since a frame may have come after the file was written.
+pub data Contents {
+  has_withdrawn_words: Bool = false,
+  has_only_copy: Bool = false,  // sound where a held frame is intact in none of its own files
+  is_edited: Bool = false,      // other sound than was put there, so nothing can be found in it
+}
+
+// The frame that a sample is made from, or none if it's mixed from two.
+fn Expected.frame_at(self, position: Int) -> Int? {
+  source = @placement.source_of(position).0
+  number = (source - 1).floor_div(frame_samples)
+  if number == (source + 2).floor_div(frame_samples) { number } else { none }
+}
+
+fn Expected.is_withdrawn(self, number: Int) -> Bool {
+  @sound.ledger.marks.get(number) is some(:withdrawn)
+}
+
+// Compares one channel's samples from `start` on, and returns the last frame that's heard in them.
+fn Expected.compare(
+  self,
+  edit contents: Contents,
+  start: Int,
+  samples: [i16],
+  is_alone: Bool,
+) -> Int? {
+  if samples.all(sample => sample == 0) { return none }
+  end = start + samples.size
+  (first, last) = @placement.samples_needed(start, end)
+  rendered = @placement.render(@sound.read(first, last, allows_loss: true), start, end)
+  var last_heard: Int? = none
+  for index, sample in samples {
+    if sample == 0 { continue }
+    number = @frame_at(start + index) else continue
+    last_heard = number
+    if @is_withdrawn(number) {
+      contents.has_withdrawn_words = true
+    } else if @findings.get(number) is some(:gone) {
+      if @sound.ledger.marks[number] is :held { contents.has_only_copy = true }
+
+      // A speaker's own WAV was checked for this frame, and so has something else.
+      if is_alone { contents.is_edited = true }
+    } else if sample != rendered[index] {
+      contents.is_edited = true
+    }
+  }
+
+  last_heard
+}
+
+// If a channel ends in a withdrawn passage, sound that's gone from later on may have moved there.
+fn Expected.may_have_moved(self, last_heard: Int) -> Bool {
+  @is_withdrawn(last_heard) and @sound.has_new_loss(last_heard, @findings[last_heard..])
+}
+
+pub fn inspect(path: Path, channels: [Expected]) -> Contents {
+  file = io.open(path)
+  (first_byte, block_size) = (wav.samples_start(file), channels.size * wav.sample_size)
+  length = max(file.size() - first_byte, 0) / block_size
+  var contents = Contents {}, last_heard = List<Int?>.filled(channels.size, none)
+  for start in 0..length by piece_size {
+    count = min(piece_size, length - start)
+    bytes = file.read_exact(first_byte + start * block_size, count * block_size)
+      else fail error.other("a WAV is being changed")
+    for index, channel in channels {
+      samples = List.filled_by(count, at => wav.sample_at(bytes, at * channels.size + index))
+      heard = channel.compare(edit contents, start, samples, is_alone: channels.size == 1)
+      last_heard[index] = heard else last_heard[index]
+    }
+
+    if not tasks.yield_now() { fail error.other("the relay is stopping") }
+  }
+
+  for index, channel in channels {
+    if last_heard[index] is some(number) and channel.may_have_moved(number) {
+      contents.is_edited = true
+    }
+  }
+
+  contents
+}
