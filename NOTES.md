@@ -1,7 +1,10 @@
 # Notes
 
 ## Open questions about the spec
-None.
+- **Should the report go while an edited WAV is left?** It stays as it was, and may say complete, since the sound
+  is still there in the owner's form. A device's receipt and progress do count those frames as lost.
+- **Should a WAV that's the only copy be protected where there's no withdrawal?** It isn't: if it's edited and a
+  device joins, it's written as silence, as before.
 
 ## Rules that must always hold
 1. I never hear a recovered frame in the live conversation, nor any frame twice.
@@ -40,7 +43,16 @@ None.
 - Withdrawn passages are erased again when a backup is put back, or a restart finds the interview unfinished.
   That too removes a together.wav in which they can't be found: one that has been edited, or that was
   waiting to be written again when the relay was upgraded.
+- After an upgrade, each interview that has a withdrawal is searched once for its words, and is written again
+  only if they're there or a WAV has been edited.
+- A WAV is left if it has sound where a held frame is intact in no other file, or if it's edited and any such
+  frame belongs in it. So together.wav is left too, when a speaker's WAV has been cut or edited.
+- At an interview's first withdrawal, a WAV that has only lost sound counts as damaged, and those frames are
+  listed as missing. One that has been edited is left.
+- While a WAV is left, a receipt doesn't wait for withdrawn words to go from it, and late files stay.
 - If a track has moved and a write has since failed, the old together.wav may be silenced in both places.
+- A hung or unreadable data/recordings holds up the saving of an interview that has never been written, since
+  the relay can't tell whether it has finished files.
 - A finished file that's read-only, or has been replaced by a link, holds up the writing. That's logged at
   each try.
 - A withdrawal that a crash interrupts before it's confirmed may be forgotten, and its frames asked for,
@@ -50,10 +62,10 @@ None.
   by the usual rule, so it may wait for a device that's thought to have the frame.
 - A silent frame that was lost counts as present again at a later check, since the WAV is silent there.
 - A sound file is named in the log when it's first found damaged or cleared away, and not again until it
-  has been found whole. A WAV is named when it lacks a frame that has just been lost. Damage to a WAV
-  alone isn't looked for, and goes when the recordings are next written.
-- A WAV that's been edited counts as damaged, and isn't set aside, since it could hold withdrawn words. So
-  if its sound file is gone too, the next check finds every frame missing and it's written as silence.
+  has been found whole. A WAV is named when it lacks a frame that has just been lost. Where there's no
+  withdrawal, damage to a WAV alone isn't looked for, and goes when the recordings are next written.
+- Where there's no withdrawal, a WAV that's been edited counts as damaged, and isn't set aside. So if its sound
+  file is gone too, the next check finds every frame missing and it's written as silence.
 - A read that keeps failing never counts as damage. A file with a bad sector holds back its receipt and
   report, and is logged at each try, until someone replaces or removes it.
 - If two copies of a frame differ, the first is kept, unless it has been lost.
@@ -63,7 +75,7 @@ None.
   been heard for 10 s. A failed write of the recordings is tried again each minute.
 - A store has never heard of an interview's finished files if it hasn't begun to write any, even if it knows the
   interview. An empty file doesn't count. Such an interview closes once nobody has been heard for 10 s.
-- Closed interviews whose sound files have changed are opened one at a time, and only if there's room.
+- Closed interviews whose files have changed are opened one at a time, and only if there's room.
 - A device can't join over a round trip of more than 5 s, and isn't asked for frames after 2 s of silence.
 - When more than 5 minutes of a speaker's sound is waiting for the disk, new frames are played but left
   missing, and are asked for once the disk catches up.

@@ -77,7 +77,8 @@ answer counts as 243 bytes, and there are at most 25 requests a second.
 
 `withdraw` takes the sender's own frames off the record, from `start` up to but not including `end`.
 They may be past or still to come. The device forgets them, and repeats the message twice a second
-until it gets `erased`, which means that they're gone from the relay's files.
+until it gets `erased`, which means that they're gone from the relay's files. The relay looks at those before
+each `erased`, so a repeat may go unanswered for a while, though an earlier one was confirmed.
 
 While a speaker is talking off the record, the device sends `aside` in place of `live`. The frame is
 played but never written, and all those from `since` up to it are withdrawn, in case some were lost.

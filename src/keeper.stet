@@ -6,6 +6,7 @@ import io
 import tasks
 import server/rules
 import server/saved_state
+import ./confirmations { Confirmation, Confirmations, confirmation_moved }
 import ./frames { Span }
 import ./recordings { Recordings }
 import ./relay { Relay }
@@ -19,6 +20,7 @@ const save_interval = 1s
 const publish_retry_interval = 1m
 const sweep_interval = 10s
 const shutdown_timeout = 4s
+const max_verifications = 16
 
 // Opens the interviews whose work the last run left undone.
 pub fn resume(now: Moment) {
@@ -352,6 +354,45 @@ fn Keeper.attend(self, id: InterviewId) {
   tasks.uncanceled(shutdown_timeout, () => if @has_unknown_files(id) == false { @catch_up(id) })
 }
 
+// Whether an erased passage is still in none of the files. If it's in one that nobody seems to have
+// changed, it's erased again. Any other is left for a review.
+fn Keeper.is_still_erased(self, seat: Seat, passage: Span) -> Bool {
+  claim if succeeds and result {
+    Recordings.are_silent_in(_, seat, passage, _) returned true
+      and Keeper.has_doubtful_wavs(_, seat.interview) returned false
+  }
+
+  is_silent = @recordings.are_silent_in(seat, passage, database.state())
+  if @has_doubtful_wavs(seat.interview) { return false }
+  if not is_silent { Relay.erase_again(seat, passage) }
+  is_silent
+}
+
+// This runs beside the interview's own task, so that it needn't wait for a writing of the files.
+fn Keeper.verify(self, confirmation: Confirmation) {
+  spec own_seat = confirmation.to.device.seat
+  claim before Confirmations.approve(approved) {
+    approved == confirmation
+      and Keeper.is_still_erased(_, own_seat, confirmation.passage) returned true
+  }
+
+  seat = confirmation.to.device.seat
+  is_erased = tasks.isolated(() => @is_still_erased(seat, confirmation.passage)) catch e {
+    log(seat.interview, "{e}")
+    false
+  }
+
+  if is_erased { Confirmations.approve(confirmation) } else { Confirmations.reject(confirmation) }
+}
+
+fn Keeper.keep_verifying(self) {
+  tasks.workers<Confirmation>(
+    max_tasks: max_verifications,
+    () => confirmation_moved.wait_for_item(() => Confirmations.next_to_verify()),
+    confirmation => @verify(confirmation),
+  )
+}
+
 fn Keeper.has_replaced_sound(self, seat: Seat) -> Bool {
   stamp = @sounds.stamp(seat)
   if Relay.is_open(seat.interview) or database.state().head(seat) is none { return false }
@@ -395,6 +436,8 @@ pub fn Keeper.run(self) {
   // The owner may keep files of their own in any folder.
   claim never uses io.remove_tree
 
+  claim never uses Confirmations.approve except [Keeper.verify]
+
   // Only a withdrawal or a loss can cost a finished file.
   claim never uses io.remove except [
     Recordings.clear_half_written,
@@ -409,6 +452,8 @@ pub fn Keeper.run(self) {
       () => relay.interview_opened.wait_for_item(() => Relay.next_unattended()),
       id => @attend(id),
     ),
-    () => @watch_closed_interviews(),
+    () => {
+      _ = tasks.all(() => @watch_closed_interviews(), () => @keep_verifying())
+    },
   )
 }

@@ -10,6 +10,7 @@ import system
 import tasks
 import server/config
 import server/saved_state
+import ./confirmations { Confirmations, Waiting }
 import ./keeper { Keeper }
 import ./keyring { Keyring }
 import ./network { Network }
@@ -82,7 +83,9 @@ fn main() {
       keys = read_keyring()
       data: Path = options.data?.path() else "data"
       with saved_state.Store = database.open_in(data) {
-        with Relay = OpenInterviews(database.state()) { serve(keys, options.listen, data) }
+        with Relay = OpenInterviews(database.state()), Confirmations = Waiting() {
+          serve(keys, options.listen, data)
+        }
       }
     }
   }

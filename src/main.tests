@@ -3293,3 +3293,87 @@ test "each edit of each WAV is safe, with or without the sound files" {
     :withdraw(:elder, each(1, 3)),
   ]))
 }
+
+test "a repeat isn't confirmed while its words are in a file whose size and date are unchanged" {
+  with_relay(() => {
+    eli = whole_interview()
+    expect reported("is_complete") == "true"
+    path: Text = each(elder_sound, "{recordings}/elder.wav", "{recordings}/together.wav")
+    backup = read_file_bytes(path) else []
+    eli.erase(1, 2)
+    wait(2s)
+    erased = read_file_bytes(path)
+    main_host().edit_disk(disk => { disk.files[path] = backup })
+    wait(2s)
+    expect read_file_bytes(path) == backup and not eli.withdraw(1, 2)
+    eli.erase(1, 2)
+    expect read_file_bytes(path) == erased
+  })
+}
+
+test "devices that repeat their withdrawals at the same time each get just their own answer" {
+  with_relay(() => {
+    phones = [join("ann", historian), join("eli", elder)]
+    for index, speaker in phones { speaker.erase(index, index + 1) }
+
+    simulate(only: [], () => tasks.each_index(2, index => {
+      passage = Span { start: index, end: index + 1 }
+      replies = phones[index].send(:update(:withdraw(passage)))
+      wait(200ms)
+      expect replies + phones[index].receive() == [:erased(passage)]
+    }))
+  })
+}
+
+test "an old folder that lacks later frames loses its words, and those frames only if they're cleared" {
+  with_relay(() => {
+    eli = join("eli", elder)
+    eli.answer([0, 1, 2])
+    wait(301s)
+    backup = files_at(recordings)
+    eli.upload([0, 1, 2, 3, 4])
+    eli.erase(1, 2)
+    wait(15s)
+    is_cleared = each(false, true)
+    if is_cleared { clear_sound() }
+    put_back(recordings, backup)
+    wait(15s)
+    expected = eli.samples_without(if is_cleared { [1, 3, 4] } else { [1] }, 5)
+    expect passages("elder.withdrawn") == [(1, 1)]
+    expect samples_in("elder") == expected and channels()[1] == expected
+  })
+}
+
+test "a WAV that was damaged before the first withdrawal costs those frames, but an edited one stays" {
+  with_relay(() => {
+    eli = whole_interview()
+    wait(15s)
+    clear_sound()
+    is_edited = each(false, true)
+    changed = if is_edited { quieter(samples_in("elder")) } else { samples_of([0, 1, none]) }
+    write_file(eli.path(:wav), concat([wav.header(1, 3 * 160), changed]))
+    _ = eli.report(ended_at(3))
+    expect becomes_true(5s, () => eli.withdraw(0, 1)) == not is_edited
+    expect passages("elder.missing") == if is_edited { [] } else { [(2, 2)] }
+    expect samples_in("elder") == if is_edited { changed } else { samples_of([none, 1, none]) }
+    expect channels()[1][..320] == samples_of([none])
+  })
+}
+
+test "an interview whose files are left gives up its place, and goes on once they're moved away" {
+  with_relay(() => {
+    eli = whole_interview()
+    eli.erase(1, 2)
+    wait(15s)
+    clear_sound()
+    write_file(eli.path(:wav), concat([wav.header(1, 3 * 160), quieter(samples_in("elder"))]))
+    wait(15s)
+    expect are_all_closed()
+    for name in ["elder", "together"] { remove_file("{recordings}/{name}.wav") }
+
+    wait(6m, jumps: 20)
+    expect passages("elder.missing") == [(0, 0), (2, 2)] and are_all_whole()
+    _ = eli.report(ended_at(3))
+    eli.erase(1, 2)
+  })
+}

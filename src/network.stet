@@ -4,6 +4,7 @@ must only panic explicitly
 import net
 import tasks
 import server/saved_state
+import ./confirmations { Confirmation, Confirmations, confirmation_moved }
 import ./keyring { Keyring, Ticket }
 import ./messages { Status, ToDevice }
 import ./recovery
@@ -87,6 +88,14 @@ fn Network.handle(self, sender: net.Peer, datagram: [u8]) {
       and now - issued <= 5s
   }
 
+  // A withdrawal goes on to be confirmed only once the relay takes it to be erased.
+  claim before Confirmations.add(confirmation) {
+    last Relay.receive(link, _, _) returned handled
+      and link == confirmation.to
+      and handled is :taken(some(delivery))
+      and delivery.outgoing.message == :erased(confirmation.passage)
+  }
+
   // One datagram gets at most one answer, so a frame isn't sent on twice.
   claim Udp.reply.calls.size <= 1
 
@@ -96,7 +105,10 @@ fn Network.handle(self, sender: net.Peer, datagram: [u8]) {
     :hello => @probe(from)
     :report(ticket, status) => @handle_report(from, ticket, status)
     :update(update) => match Relay.receive(from, update, @clock.now()) {
-      :taken(some(delivery)) => @deliver(delivery)
+      :taken(some(delivery)) => match delivery.outgoing.message {
+        :erased(passage) => Confirmations.add(Confirmation { to: from, passage })
+        else => @deliver(delivery)
+      }
       :taken(none) => {}
       // The address may be forged, so it never gets more bytes than it sent.
       :from_stranger => if datagram.size >= wire.probe_size { @probe(from) }
@@ -134,6 +146,12 @@ fn Network.keep_recovering(self) {
   }
 }
 
+fn Network.keep_confirming(self) {
+  while confirmation_moved.wait_for_item(() => Confirmations.next_to_send()) is :ok(approved) {
+    @send(approved.to.peer, approved.to.device, :erased(approved.passage))
+  }
+}
+
 spec fn is_delivery_of(delivery: Delivery, peer: net.Peer, to: Device, message: ToDevice) -> Bool {
   delivery.peer == peer and delivery.outgoing.to == to and delivery.outgoing.message == message
 }
@@ -149,7 +167,14 @@ pub fn Network.run(self) {
   claim before Network.send(_, peer, to, message) {
     message is :probe(_) | :refused(_)
       or any Relay.receive(_, _, _) returned handled {
-        handled is :taken(some(delivery)) and is_delivery_of(delivery, peer, to, message)
+        handled is :taken(some(delivery))
+          and is_delivery_of(delivery, peer, to, message)
+          and message is not :erased(_)
+      }
+      or any Confirmations.next_to_send() returned next {
+        next is some(approved)
+          and approved.to == Link { device: to, peer }
+          and message == :erased(approved.passage)
       }
       or any Relay.next_requests(_) returned requests {
         requests.any(delivery => is_delivery_of(delivery, peer, to, message))
@@ -165,7 +190,7 @@ pub fn Network.run(self) {
   tasks.cancel_when(
     () => @listen(),
     () => {
-      _ = tasks.all(() => @keep_probing(), () => @keep_recovering())
+      _ = tasks.all(() => @keep_probing(), () => @keep_recovering(), () => @keep_confirming())
     },
   )
 }

@@ -176,6 +176,16 @@ pub fn Recordings.erase(self, seat: Seat, passages: [Span], saved: State) {
   @erase_from_together(@sound(saved, seat), saved.written_layouts(seat.interview), seat, passages)
 }
 
+// Whether every file that has this speaker's sound is silent where the relay put this passage.
+pub fn Recordings.are_silent_in(self, seat: Seat, passage: Span, saved: State) -> Bool {
+  own_files = [@sounds.file(seat), @late.file(seat), @wav_of(seat)]
+  (together, layouts) = (@path_of(seat.interview, :together), saved.written_layouts(seat.interview))
+  cores.without_blocking(() => {
+    own_files.all(file => file.is_silent_in(passage))
+      and together_file.is_silent_in(together, layouts, seat.role, passage)
+  })
+}
+
 // Replaces each file in one step. The report is last, so a new one appears only when the rest is
 // whole. `note` is told of each WAV as soon as it's in place.
 pub fn Recordings.write(

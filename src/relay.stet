@@ -37,6 +37,7 @@ pub locked port Relay = OpenInterviews {
   note_checked,
   unerased,
   note_erased,
+  erase_again,
 }
 
 // A device, and the address that it last answered a probe from.
@@ -392,6 +393,11 @@ pub fn OpenInterviews.unerased(self, seat: Seat) -> (Head, List<Span>)? {
 
 pub fn OpenInterviews.note_erased(edit self, seat: Seat, count: Size) {
   @speaker(seat).note_erased(count)
+}
+
+// If its interview has closed meanwhile, this is left for the device's next repeat.
+pub fn OpenInterviews.erase_again(edit self, seat: Seat, passage: Span) {
+  if @is_open(seat.interview) { @speaker(seat).erase_again(passage) }
 }
 
 // ## Privacy

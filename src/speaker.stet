@@ -310,6 +310,9 @@ pub fn Speaker.has_erased(self, passage: Span) -> Bool {
   @unerased.all(part => not part.overlaps(passage))
 }
 
+// Notes that an erased passage has been found in the files after all.
+pub fn Speaker.erase_again(edit self, passage: Span) { @unerased.push_unique(passage) }
+
 // Notes that the first `count` passages of `unerased` are gone.
 pub fn Speaker.note_erased(edit self, count: Size) {
   claim @unerased == (old @unerased)[count..]

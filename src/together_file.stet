@@ -15,6 +15,9 @@ const pair_size = channel_count * wav.sample_size
 // Other tasks get a turn after this many pairs of samples.
 const piece_size = 4 * frames.sample_rate
 
+// How far into a passage's reach its neighbours can be heard.
+const edge_size = 6
+
 // A fault has to last through these before it costs the file.
 const max_tries = 3
 const retry_interval = 500ms
@@ -28,12 +31,32 @@ pub fn has_shape(path: Path, layout: Layout) -> Bool {
     and file.size() == wav.header_size + layout.length() * pair_size
 }
 
-// Where the speaker's track may be. There's no telling if the file has been edited or swapped.
-fn TogetherFile.placements(self, file: io.File) -> List<Placement> {
+// Where a speaker's track may be. There's no telling if the file has been edited or swapped.
+fn placements_in(file: io.File, layouts: [Layout], role: Role) -> List<Placement> {
   header = file.read_exact(0, wav.header_size)
-  @layouts
+  layouts
     .filter(layout => header == wav.header(channel_count, layout.length()))
-    .map(layout => layout.placement(@role))
+    .map(layout => layout.placement(role))
+}
+
+// This leaves out the samples at the passage's edges, which are mixed with its neighbours'.
+fn is_silent_at(file: io.File, role: Role, placement: Placement, passage: Span) -> Bool {
+  (first, end) = placement.reach(passage)
+  for start in first + edge_size..end - edge_size by piece_size {
+    var pairs = List.filled(min(piece_size, end - edge_size - start) * pair_size, u8(0))
+    count = file.read_at(wav.header_size + start * pair_size, edit pairs) / pair_size
+    if any at in 0..count { wav.sample_at(pairs, at * channel_count + Int(role)) != 0 } {
+      return false
+    }
+  }
+
+  true
+}
+
+// Whether a speaker's passage can be found in the file, and is silent. It is if there's no file.
+pub fn is_silent_in(path: Path, layouts: [Layout], role: Role, passage: Span) -> Bool {
+  file = io.open(path) catch io.Error { reason: :missing, .. } { return true }
+  placements_in(file, layouts, role).any(placement => is_silent_at(file, role, placement, passage))
 }
 
 // Returns these pairs, which begin at `start`, with the speaker's channel made again. The samples
@@ -58,7 +81,7 @@ fn TogetherFile.visit_pieces(
   passages: [Span],
   visit: fn(Int, [u8], [u8]) fails io.Error,
 ) -> Bool {
-  placements = @placements(file)
+  placements = placements_in(file, @layouts, @role)
   for placement in placements {
     for passage in passages {
       (first, end) = placement.reach(passage)

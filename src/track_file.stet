@@ -5,6 +5,7 @@ import ./frames { Span, frame_samples }
 import ./wav
 
 const erase_chunk_size = 1 << 16
+const frames_per_read = 500
 
 pub table Format | frame_size: Int                 | silence: u8 {
   mu_law         | frame_samples                   | 0xff
@@ -42,6 +43,17 @@ pub fn TrackFile.sync(self) {
   file = io.open(@path) catch io.Error { reason: :missing, .. } { return }
   file.sync()
   io.sync_parent(@path)
+}
+
+// Whether the file has no sound in this passage. A gap that was never written has zero bytes.
+pub fn TrackFile.is_silent_in(self, passage: Span) -> Bool {
+  for start in passage.start..passage.end by frames_per_read {
+    bytes = @read_stored(start, min(start + frames_per_read, passage.end))
+    if bytes.is_empty() { break }
+    if bytes.any(byte => byte != @format.silence and byte != 0) { return false }
+  }
+
+  true
 }
 
 // Overwrites these passages with silence, and returns once that's on disk. It doesn't go by the
