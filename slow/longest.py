@@ -57,6 +57,20 @@ def upload(link, step):
     assert own.made == MAX_FRAMES and own.lost <= MAX_FRAMES - own.safe and own.retell_end == 0, own
 
 
+def withdraw_all(link):
+    while link.receive(0) != (None, None):
+        pass
+    join(link, MAX_FRAMES, True)
+    kind, deadline = None, time.monotonic() + 120
+    while kind != device.ERASED:
+        assert time.monotonic() < deadline
+        link.send(device.WITHDRAW, struct.pack(">II", 0, MAX_FRAMES))
+        time.sleep(0.25)
+        kind, _ = answer(link, 0, MAX_FRAMES, True)
+        while kind == device.RECEIPT:
+            kind, _ = answer(link, 0, MAX_FRAMES, True)
+
+
 def digest(path):
     with open(path, "rb") as file:
         return hashlib.file_digest(file, "sha256").digest()
@@ -115,15 +129,7 @@ with harness.relay() as relay:
     os.remove(f"data/sound/{name}-elder.ulaw")
     elder_wav = digest(f"data/recordings/{name}/elder.wav")
     started = time.monotonic()
-    join(links[0], MAX_FRAMES, True)
-    kind = None
-    while kind != device.ERASED:
-        assert time.monotonic() < started + 120
-        links[0].send(device.WITHDRAW, struct.pack(">II", 0, MAX_FRAMES))
-        time.sleep(0.25)
-        kind, _ = answer(links[0], 0, MAX_FRAMES, True)
-        while kind == device.RECEIPT:
-            kind, _ = answer(links[0], 0, MAX_FRAMES, True)
+    withdraw_all(links[0])
     print(f"all of one track erased in {time.monotonic() - started:.0f} s")
     with open(f"data/sound/{name}-historian.ulaw", "rb") as file:
         assert not file.read().strip(b"\xff")
@@ -136,15 +142,28 @@ with harness.relay() as relay:
     print(f"written again after {time.monotonic() - started:.0f} s")
     assert digest(f"data/recordings/{name}/elder.wav") == elder_wav
 
+    # A changed WAV is compared with all of the saved sound before the withdrawal is confirmed again.
+    started, written = time.monotonic(), os.stat(f"data/recordings/{name}/report.json").st_mtime_ns
+    for file in ["historian.wav", "elder.wav", "together.wav"]:
+        os.utime(f"data/recordings/{name}/{file}")
+    withdraw_all(links[0])
+    print(f"changed WAVs reviewed in {time.monotonic() - started:.0f} s")
+    while os.stat(f"data/recordings/{name}/report.json").st_mtime_ns == written:
+        assert time.monotonic() < started + 300
+        time.sleep(0.1)
+    assert digest(f"data/recordings/{name}/elder.wav") == elder_wav
+
     stop_looking.set()
     looker.join()
     assert looker.exitcode == 0
 
-    # The longest report has to be read to find that a loss has made it untrue.
-    started = time.monotonic()
+    # The longest report has to be read to find that a loss has made it untrue. The WAV keeps
+    # its date, as on a disk that rots, since one that had been edited would be left.
+    started, before = time.monotonic(), os.stat(f"data/recordings/{name}/elder.wav")
     with open(f"data/recordings/{name}/elder.wav", "r+b") as file:
         file.seek(44)
         file.write(bytes(2 * device.FRAME))
+    os.utime(f"data/recordings/{name}/elder.wav", ns=(before.st_atime_ns, before.st_mtime_ns))
     open(f"data/sound/{name}-elder.ulaw", "wb").close()
     while os.path.exists(f"data/recordings/{name}/report.json"):
         assert time.monotonic() < started + 60

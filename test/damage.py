@@ -1,6 +1,6 @@
 #!/usr/bin/env python3
 """Damages the built relay's files in ways that a simulated disk can't."""
-import os, shutil, struct, sys, time
+import glob, os, shutil, struct, sys, time
 
 sys.dont_write_bytecode = True
 sys.path.insert(0, os.path.join(os.path.dirname(os.path.realpath(__file__)), "..", "demo"))
@@ -54,12 +54,14 @@ with harness.relay():
     converse(links[1], False, 2)
 
     # A disk that rots changes neither a file's size nor its date. The last four frames are still
-    # too new to have been asked for.
-    before = os.stat(path)
-    with open(path, "r+b") as file:
-        file.seek(20 * 160)
-        file.write(bytes(10 * 160))
-    os.utime(path, ns=(before.st_atime_ns, before.st_mtime_ns))
+    # too new to have been asked for. The historian's end had the recordings written, so there may
+    # be a late file too.
+    for rotten in glob.glob(f"data/*/{name}-elder.ulaw"):
+        before = os.stat(rotten)
+        with open(rotten, "r+b") as file:
+            file.seek(20 * 160)
+            file.write(bytes(10 * 160))
+        os.utime(rotten, ns=(before.st_atime_ns, before.st_mtime_ns))
     asked, receipt = converse(links[1], True, 30)
     assert asked == {*range(20, 30), *range(96, 100)} and receipt == bytes(4), (asked, receipt)
     check_recordings(name, links, [])
