@@ -45,10 +45,10 @@
   waiting to be written again when the relay was upgraded.
 - After an upgrade, each interview that has a withdrawal is searched once for its words, and is written again
   only if they're there or a WAV has been edited.
-- A WAV is left if it has sound where a held frame is intact in no other file, or if it's edited and any such
-  frame belongs in it. So together.wav is left too, when a speaker's WAV has been cut or edited.
+- A WAV is left if it has sound where a saved frame is intact in no other file, or if it's edited and has just
+  lost such a frame. So together.wav is left too, when a speaker's WAV has been cut or edited.
 - At an interview's first withdrawal, a WAV that has only lost sound counts as damaged, and those frames are
-  listed as missing. One that has been edited is left.
+  listed as missing. One that has been edited is left, unless its frames were already found lost.
 - While a WAV is left, a receipt doesn't wait for withdrawn words to go from it, and late files stay.
 - If a track has moved and a write has since failed, the old together.wav may be silenced in both places.
 - A hung or unreadable data/recordings holds up the saving of an interview that has never been written, since

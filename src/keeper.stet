@@ -42,6 +42,8 @@ fn log(id: InterviewId, line: LogLine) { Log.line("interview {seats.interview_na
 
 fn may_have_report(id: InterviewId) -> Bool { database.state().has_begun_writing(id) }
 
+fn has_left_wavs(id: InterviewId) -> Bool { database.state().has_left_wavs(id) }
+
 fn Keeper.save(self, seat: Seat) {
   // A frame is marked only once its sound is written, and counts as saved only once it's marked.
   claim before saved_state.Database.change(_, _, _) {
@@ -96,7 +98,7 @@ fn Keeper.has_changed_wavs(self, id: InterviewId) -> Bool {
 
 // Whether the finished WAVs may have withdrawn words, or the only copy of other sound.
 fn Keeper.has_doubtful_wavs(self, id: InterviewId) -> Bool {
-  @has_changed_wavs(id) or database.state().has_left_wavs(id)
+  @has_changed_wavs(id) or has_left_wavs(id)
 }
 
 fn Keeper.log_left_wavs(self, id: InterviewId) {
@@ -191,19 +193,17 @@ fn Keeper.check_if_due(self, seat: Seat) {
   }
 }
 
-// Takes passages that are saved as withdrawn out of the finished files. Returns false if some WAV
-// is left, and then they're silenced only where that costs nothing.
-fn Keeper.erase_from_finished(
-  self,
-  seat: Seat,
-  passages: [Span],
-  is_first_withdrawal: Bool,
-) -> Bool {
-  claim if succeeds and result { Recordings.erase(_, seat, passages, _) returned _ }
+// Takes passages that are saved as withdrawn out of the finished files. While some WAV is left,
+// the review silences them only where that costs nothing.
+fn Keeper.erase_from_finished(self, seat: Seat, passages: [Span], is_first_withdrawal: Bool) {
+  claim if succeeds {
+    Recordings.erase(_, seat, passages, _) returned _
+      or last has_left_wavs(seat.interview) returned true
+  }
 
   id = seat.interview
   if @has_doubtful_wavs(id) { @review(id, is_first_withdrawal) }
-  if database.state().has_left_wavs(id) { return false }
+  if has_left_wavs(id) { return }
   @recordings.erase(seat, passages, database.state())
   stamps = @recordings.stamps(id)
   database.change(rules.no_caller(), (state, tx) => {
@@ -212,8 +212,6 @@ fn Keeper.erase_from_finished(
       state.note_wav_file(id, wav, WavFile { stamp: stamps[Int(wav)] })
     }
   })
-
-  true
 }
 
 // The marks are saved first, or a crash could leave an erased frame that counts as held.
@@ -247,7 +245,7 @@ fn Keeper.erase(self, seat: Seat) {
   @sounds.erase(seat, passages)
   after = @sounds.stamp(seat)
   @recordings.late.erase(seat, passages)
-  _ = @erase_from_finished(seat, passages, is_first_withdrawal)
+  @erase_from_finished(seat, passages, is_first_withdrawal)
   Relay.note_erased(seat, passages.size)
   database.change(rules.no_caller(), (state, tx) => {
     tx.allow_when_full()
@@ -267,7 +265,7 @@ fn Keeper.publish(self, id: InterviewId) {
   if @has_doubtful_wavs(id) { @review(id) }
   for role in Role.all { @check(Seat { interview: id, role }) }
 
-  if database.state().has_left_wavs(id) {
+  if has_left_wavs(id) {
     return database.change(rules.no_caller(), (state, _) => state.finish(id))
   }
 
@@ -283,6 +281,16 @@ fn Keeper.publish(self, id: InterviewId) {
       state.note_wav_file(id, wav, WavFile { stamp })
     })
   })
+
+  // An old WAV that's put back just as a new one is saved would be taken for the relay's own.
+  for role in Role.all {
+    seat = Seat { interview: id, role }
+    for passage in database.state().withdrawn(seat) {
+      if not @recordings.are_silent_in(seat, passage, database.state()) {
+        return Relay.erase_again(seat, passage)
+      }
+    }
+  }
 
   for role in Role.all { @recordings.late.remove(Seat { interview: id, role }) }
 
@@ -436,6 +444,7 @@ pub fn Keeper.run(self) {
   // The owner may keep files of their own in any folder.
   claim never uses io.remove_tree
 
+  // Nothing is confirmed without a look at the files.
   claim never uses Confirmations.approve except [Keeper.verify]
 
   // Only a withdrawal or a loss can cost a finished file.

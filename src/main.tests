@@ -1684,6 +1684,7 @@ fn check_mishaps(mishaps: [Mishap], oldest: Int) {
   wait(2s)
   backups = phones.map(speaker => read_file_bytes(speaker.path(:sound_file)) else [])
   var withdrawn = List.filled(2, List<Int>()), intact = intact_frames(phones), has_finished = false
+  var harmed_wavs = Map<Text, List<u8>>()
   for step, mishap in mishaps + [Mishap.finish] {
     wait(2s)
 
@@ -1694,13 +1695,29 @@ fn check_mishaps(mishaps: [Mishap], oldest: Int) {
       expect not intact[index].any(number => withdrawn[index].has(number))
     }
 
+    // Beside a withdrawal, a changed WAV may be left, which `check_meddling` covers.
+    has_withdrawal = withdrawn.any(numbers => not numbers.is_empty())
+      or mishap is :withdraw(_, _)
+      or (mishap is :finish and has_finished)
+    is_sound_gone = any index in 0..2 {
+      range(0, track_length).any(number => not (intact[index] + withdrawn[index]).has(number))
+    }
+
+    if has_withdrawal
+        and is_sound_gone
+        and harmed_wavs.any((path, bytes) => read_file_bytes(path) == bytes) {
+      return
+    }
+
     if mishap is :finish and has_finished { start([]) }  // so that it looks at every file again
     for speaker in phones { _ = speaker.report(made(0)) }
 
     match mishap {
       :harm(role, place, harm, number, offset) => {
         at = place.first_byte + place.frame_size * number + place.frame_size / 160 * offset
-        do_harm(phones[Int(role)].path(place), harm, at, place.frame_size)
+        path = phones[Int(role)].path(place)
+        do_harm(path, harm, at, place.frame_size)
+        if place is :wav and read_file_bytes(path) is some(bytes) { harmed_wavs[path] = bytes }
         intact = intact_frames(phones)
       }
       :withdraw(role, number) => {
@@ -3274,7 +3291,9 @@ fn check_meddling(meddlings: [Meddling]) {
     }
   }
 
-  expect not audible.has_any(withdrawn) and reported("is_complete") == "true"
+  expect not audible.has_any(withdrawn)
+  wait(1m, jumps: 20)  // A folder that's put back during a writing makes that fail.
+  expect reported("is_complete") == "true"
   expect listed("elder.withdrawn") == range(0, track_length).map(at => withdrawn.has((:elder, at)))
   _ = phones[1].report(ended_at(track_length))
   phones[1].erase(1, 2)
@@ -3366,7 +3385,8 @@ test "an interview whose files are left gives up its place, and goes on once the
     eli.erase(1, 2)
     wait(15s)
     clear_sound()
-    write_file(eli.path(:wav), concat([wav.header(1, 3 * 160), quieter(samples_in("elder"))]))
+    only_copy = concat([wav.header(1, 3 * 160), quieter(samples_in("elder"))])
+    write_file(eli.path(:wav), only_copy)
     wait(15s)
     expect are_all_closed()
     for name in ["elder", "together"] { remove_file("{recordings}/{name}.wav") }
@@ -3375,5 +3395,16 @@ test "an interview whose files are left gives up its place, and goes on once the
     expect passages("elder.missing") == [(0, 0), (2, 2)] and are_all_whole()
     _ = eli.report(ended_at(3))
     eli.erase(1, 2)
+
+    // It's still the only copy, though its frames now count as lost.
+    write_file(eli.path(:wav), only_copy)
+    wait(15s)
+    expect read_file_bytes(eli.path(:wav)) == only_copy
+  })
+}
+
+test "the words go again if an old folder is put back just as a WAV is being saved" {
+  with_relay(() => {
+    check_meddling([:withdraw(:historian, 0), :withdraw(:historian, 1), :put_back_folder])
   })
 }

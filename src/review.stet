@@ -31,9 +31,9 @@ fn Checked.lacks_sound_for(self, wav: Wav) -> Bool {
   })
 }
 
-// Whether writing the WAV again could cost sound that's only in it.
-fn Checked.needs(self, file: Inspected) -> Bool {
-  file.contents.has_only_copy or (file.contents.is_edited and @lacks_sound_for(file.wav))
+// Whether it may have the sound of such a frame anywhere, and in any form.
+fn Checked.may_be_edited_copy(self, file: Inspected) -> Bool {
+  file.contents.is_edited and @lacks_sound_for(file.wav)
 }
 
 fn Recordings.inspect(self, checked: Checked, wav: Wav, saved: State) -> Inspected {
@@ -85,8 +85,8 @@ fn Recordings.mend(self, checked: Checked, file: Inspected, saved: State) {
   }
 }
 
-// Before an interview's first withdrawal, nothing is noticed. So a WAV that has merely lost sound
-// by then counts as damage, and only one that's edited is kept.
+// Before an interview's first withdrawal, nothing is noticed. So sound that a WAV has merely lost
+// by then, or that's already known to be lost, counts as damage.
 pub fn Recordings.review(self, id: InterviewId, saved: State, is_first_withdrawal: Bool) -> Review {
   stamps = @stamps(id)
   checked = @check_both(id, saved)
@@ -106,20 +106,23 @@ pub fn Recordings.review(self, id: InterviewId, saved: State, is_first_withdrawa
   })
 
   if @stamps(id) != stamps { fail error.other("a WAV is being changed") }
-  is_damage = is_first_withdrawal and not inspected.any(file => file.contents.is_edited)
+  is_damage = is_first_withdrawal and not inspected.any(file => checked.may_be_edited_copy(file))
   var files = inspected.map(file => {
-    WavFile { stamp: stamps[Int(file.wav)], is_left: checked.needs(file) and not is_damage }
+    is_needed = file.contents.has_only_copy or checked.may_be_edited_copy(file)
+    WavFile { stamp: stamps[Int(file.wav)], is_left: is_needed and not is_damage }
   })
 
-  // Silencing comes first, since it needs no room on the disk.
-  @clear_half_written(id)
-  to_mend = inspected
-    .filter(file => if file.contents.is_edited {
-      not checked.needs(file)
+  var to_mend = inspected.filter(file => {
+    if file.contents.is_edited {
+      not files[Int(file.wav)].is_left
     } else {
       file.contents.has_withdrawn_words
-    })
-    .sorted_by(file => file.contents.is_edited and file.wav is not :together)
+    }
+  })
+
+  // A replacement comes last, since only that needs room on the disk.
+  to_mend.sort_by(file => file.contents.is_edited and file.wav is not :together)
+  @clear_half_written(id)
   for file in to_mend {
     @mend(checked, file, saved)
     files[Int(file.wav)].stamp = sound_files.stamp_of(@path_of(id, file.wav))

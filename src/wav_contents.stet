@@ -18,7 +18,7 @@ pub data Expected { sound: SavedSound, findings: List<Finding>, placement: Place
 // Silence is never a sign of anything, since a frame may have come after the file was written.
 pub data Contents {
   has_withdrawn_words: Bool = false,
-  has_only_copy: Bool = false,  // sound where a held frame is intact in none of its own files
+  has_only_copy: Bool = false,  // sound where a saved frame is intact in none of its own files
   is_edited: Bool = false,      // other sound than was put there, so nothing can be found in it
 }
 
@@ -53,7 +53,7 @@ fn Expected.compare(
     if @is_withdrawn(number) {
       contents.has_withdrawn_words = true
     } else if @findings.get(number) is some(:gone) {
-      if @sound.ledger.marks[number] is :held { contents.has_only_copy = true }
+      contents.has_only_copy = true
 
       // A speaker's own WAV was checked for this frame, and so has something else.
       if is_alone { contents.is_edited = true }
