@@ -55,7 +55,10 @@ pub fn Waiting.reject(edit self, confirmation: Confirmation) {
 }
 
 pub fn Waiting.next_to_send(edit self) -> Confirmation? {
-  claim if result is some(confirmation) { (old @queue).has((confirmation, :approved)) }
+  // Each approval is good for one answer.
+  claim if result is some(confirmation) {
+    (old @queue).has((confirmation, :approved)) and @queue.size == (old @queue).size - 1
+  }
 
   index = try @queue.find_where(((_, stage)) => stage is :approved)
   @queue.remove(index).0

@@ -328,6 +328,7 @@ fn Keeper.attend(self, id: InterviewId) {
   // Nothing is saved, erased or checked, and so nothing confirmed, beside files that aren't known.
   claim before Keeper.catch_up(_, _) { last Keeper.has_unknown_files(_, id) returned some(false) }
   claim before Keeper.check(_, _) { last Keeper.has_unknown_files(_, id) returned some(false) }
+  claim before Keeper.review(_, _, _) { last Keeper.has_unknown_files(_, id) returned some(false) }
   claim before Keeper.publish(_, _) { last Keeper.has_unknown_files(_, id) returned some(false) }
 
   var retry_at = @clock.now(), was_unknown = false

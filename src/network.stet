@@ -162,6 +162,9 @@ pub fn Network.run(self) {
   claim never uses files
   claim never uses saved_state.Store
 
+  // Only the keeper can say that a withdrawal's words are gone.
+  claim never uses Confirmations.approve
+
   // Apart from probes and refusals, it sends only what the relay has decided on, to where it said.
   claim never uses Udp.reply except [Network.send]
   claim before Network.send(_, peer, to, message) {
