@@ -418,6 +418,5 @@ pub fn Track.wanted_count(self) -> FrameCount {
   claim result == range_list(0, @live_start())
     .count(number => @mark(number) is :missing and not @is_gone(number))
 
-  proof @count_gone(@live_start())
   @overdue_count() - @lost_count()
 }
