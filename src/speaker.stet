@@ -293,8 +293,10 @@ pub fn Speaker.note_absent(edit self, passage: Span, now: Moment) {
   claim @has_right_warning(old self)
 
   @heard_at = now
-  @track.note_absent(passage)
-  @update_gaps(passage.start, min(passage.end, @track.count))
+  if @track.note_absent(passage) {
+    @update_gaps(max(passage.start, @track.oldest), min(passage.end, @track.count))
+  }
+
   @update_warning()
 }
 

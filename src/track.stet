@@ -163,7 +163,8 @@ fn clear(edit flags: [Bool], start: FrameCount, end: FrameCount) -> Size {
 }
 
 // Notes that the device hasn't got the frames in this passage that it has made, and are missing.
-pub fn Track.note_absent(edit self, passage: Span) {
+// Returns whether that's news.
+pub fn Track.note_absent(edit self, passage: Span) -> Bool {
   claim @marks == old @marks and @count == old @count and @oldest == old @oldest
   claim every number: FrameNumber {
     @is_gone(number)
@@ -171,15 +172,16 @@ pub fn Track.note_absent(edit self, passage: Span) {
         or (passage.has(number) and number < @count and @mark(number) is :missing))
   }
 
-  end = min(passage.end, @count)
+  (end, earlier_count) = (min(passage.end, @count), @absent_count)
   @absent.grow_to(end, false)
-  for number in max(passage.start, @oldest)..end {
+  for number in max(passage.start, @first_gap)..end {
     if @absent[number] or (number < @marks.size and @marks[number] is not :missing) { continue }
     @absent[number] = true
     @absent_count += 1
   }
 
   @first_gap = next_gap(@marks, @absent, @first_gap)
+  @absent_count > earlier_count
 }
 
 // Notes that the device no longer has the frames before this one.
