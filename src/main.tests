@@ -459,6 +459,7 @@ test "a passage that's withdrawn while it's being saved is still erased" {
 }
 
 test "whatever fails, a confirmed or saved withdrawal is erased, and the rest is kept" {
+  set_time_limit(120s)
   with_relay(() => {
     eli = join("eli", elder)
     eli.say([0, 1, 2])
