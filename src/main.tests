@@ -3409,3 +3409,81 @@ test "the words go again if an old folder is put back just as a WAV is being sav
     check_meddling([:withdraw(:historian, 0), :withdraw(:historian, 1), :put_back_folder])
   })
 }
+
+// ## The report beside a WAV that's left
+
+// A complete interview that has closed, and whose sound files have then been cleared away.
+fn cleared_interview(has_withdrawal: Bool) -> (Phone, Phone) {
+  (ann, eli) = complete_interview()
+  if has_withdrawal { eli.erase(10, 20) }
+  wait(15s)
+  clear_sound()
+  (ann, eli)
+}
+
+fn has_report() -> Bool { read_file("{recordings}/report.json") is not none }
+
+fn wavs() -> List<List<u8>?> { copy finished_files()[..3] }
+
+// Keeps the header, as a broken copy would.
+fn cut_elder_wav() { do_harm("{recordings}/elder.wav", :cut, 44 + 60 * 320, 320) }
+
+fn is_named_as_left(since: Checkpoint, name: Str) -> Bool {
+  since.log_lines().any(line => line.contains("/{name}.wav") and line.contains("it's left"))
+}
+
+test "the report goes when a WAV is cut, though together.wav is left" {
+  with_relay(() => {
+    (_, eli) = cleared_interview(has_withdrawal: true)
+    cut_elder_wav()
+    left = wavs()
+    for is_restarted in [false, true] {
+      since = checkpoint()
+      if is_restarted { start([]) }
+      wait(30s)
+      expect not has_report() and wavs() == left and is_named_as_left(since, "together")
+      expect eli.stop_and_answer(300, count: 300) == ([], 240)
+      wait(5s)
+      expect not has_report() and wavs() == left
+    }
+  })
+}
+
+test "there's a new report once the cut WAV is put back, or together.wav is moved away" {
+  with_relay(() => {
+    (_, eli) = cleared_interview(has_withdrawal: true)
+    uncut = read_file_bytes(eli.path(:wav)) else []
+    cut_elder_wav()
+    expect becomes_true(30s, () => not has_report())
+    expect eli.stop_and_answer(300, count: 300) == ([], 240)
+    wait(each(0s, 15s))
+    is_put_back = each(true, false)
+    if is_put_back {
+      write_file(eli.path(:wav), uncut)
+    } else {
+      remove_file("{recordings}/together.wav")
+    }
+
+    expect becomes_true(30s, has_report)
+    expect reported("is_complete") == "{is_put_back}"
+    expect passages("elder.missing") == if is_put_back { [] } else { [(60, 299)] }
+    expect reported("elder.withdrawn_frames") == "10"
+    _ = eli.report(ended_at(300))
+    eli.erase(10, 20)
+  })
+}
+
+test "the report goes when one frame is spoiled, and is back once the device has sent that again" {
+  with_relay(() => {
+    (_, eli) = cleared_interview(has_withdrawal: true)
+    var bytes = read_file_bytes(eli.path(:wav)) else []
+    bytes[44 + 50 * 320..][..8].copy_from("spoiled!")
+    write_file(eli.path(:wav), bytes)
+    wait(30s)
+    expect not has_report()
+    _ = eli.report(ended_at(300))
+    wait(each(3s, 0s))
+    eli.answer([50])
+    expect reported("is_complete") == "true" and eli.is_recorded_without(range(10, 20))
+  })
+}
