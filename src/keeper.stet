@@ -145,6 +145,11 @@ fn Keeper.check(self, seat: Seat) {
       and (not noted.has(:gone) or Relay.note_damage(seat, noted) called)
   }
 
+  // No receipt counts a frame as missing that a report has as present.
+  claim before Relay.note_checked(_, noted) {
+    not noted.has(:gone) or Recordings.remove_report_if_untrue(_, seat, noted) returned _
+  }
+
   if database.state().head(seat) is none { return }
   Relay.begin_check(seat)
   known = database.state().sound_file(seat)

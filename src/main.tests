@@ -1655,12 +1655,7 @@ fn intact_frames(phones: [Phone]) -> List<List<Int>> {
 // of those should be counted, listed and silent, and every other frame should be as it was sent.
 fn finish_and_check(phones: [Phone], withdrawn: [List<Int>], oldest: Int) {
   numbers = range(0, track_length)
-  gone = List.filled_by(2, index => {
-    numbers.filter(
-      number => not withdrawn[index].has(number) and not phones[index].is_intact(number)
-    )
-  })
-
+  gone = List.filled_by(2, index => phones[index].gone_frames(withdrawn[index]))
   missing = gone.map(track => track.filter(number => number < oldest))
   for index, speaker in phones {
     wanted = gone[index].filter(number => number >= oldest)
@@ -1678,6 +1673,46 @@ fn finish_and_check(phones: [Phone], withdrawn: [List<Int>], oldest: Int) {
   }
 }
 
+// The paths of the WAVs that the store has as left.
+fn left_wavs() -> List<Text> {
+  stored_rows("wav_files").filter(row => row.value.contains(`"is_left":true`)).map(row => {
+    index = row.key.cut_last(',').1?.trim_chars(ascii_set(" ]")).to_int() else panic("it's a key")
+    "{recordings}/{finished_names[index]}"
+  })
+}
+
+// The frames that aren't withdrawn, and aren't on disk as they were sent.
+fn Phone.gone_frames(self, withdrawn: [Int]) -> List<Int> {
+  range(0, track_length).filter(number => not withdrawn.has(number) and not @is_intact(number))
+}
+
+// Whether there's a report that counts one of these frames as present.
+fn Phone.is_reported_present(self, numbers: [Int]) -> Bool {
+  if not has_report() { return false }
+  missing = json.decode<List<ListedPassage>>(in_report("{@device.seat.role.name}.missing"))
+  numbers.any(number => not missing.any(part => part.first_frame <= number <= part.last_frame))
+}
+
+// A WAV may be left only while sound is gone, which no report may hide. The owner then moves it
+// away, with whatever was `intact` in it.
+fn erase_despite_harm(
+  phones: [Phone],
+  role: Role,
+  number: Int,
+  withdrawn: [List<Int>],
+  may_be_left: Bool,
+  edit intact: List<List<Int>>,
+) {
+  while not becomes_true(3s, () => phones[Int(role)].withdraw(number, number + 1)) {
+    gone = List.filled_by(2, index => phones[index].gone_frames(withdrawn[index]))
+    expect may_be_left and not left_wavs().is_empty() and gone.any(track => not track.is_empty())
+    for index, speaker in phones { expect not speaker.is_reported_present(gone[index]) }
+
+    for path in left_wavs() { remove_file(path) }
+    intact = intact_frames(phones)
+  }
+}
+
 fn check_mishaps(mishaps: [Mishap], oldest: Int) {
   phones = [join("ann", historian), join("eli", elder)]
   for speaker in phones { speaker.talk(range(0, track_length - 1)) }
@@ -1685,7 +1720,7 @@ fn check_mishaps(mishaps: [Mishap], oldest: Int) {
   wait(2s)
   backups = phones.map(speaker => read_file_bytes(speaker.path(:sound_file)) else [])
   var withdrawn = List.filled(2, List<Int>()), intact = intact_frames(phones), has_finished = false
-  var harmed_wavs = Map<Text, List<u8>>()
+  var is_wav_harmed = false
   for step, mishap in mishaps + [Mishap.finish] {
     wait(2s)
 
@@ -1696,35 +1731,20 @@ fn check_mishaps(mishaps: [Mishap], oldest: Int) {
       expect not intact[index].any(number => withdrawn[index].has(number))
     }
 
-    // Beside a withdrawal, a changed WAV may be left, which `check_meddling` covers.
-    has_withdrawal = withdrawn.any(numbers => not numbers.is_empty())
-      or mishap is :withdraw(_, _)
-      or (mishap is :finish and has_finished)
-    is_sound_gone = any index in 0..2 {
-      range(0, track_length).any(number => not (intact[index] + withdrawn[index]).has(number))
-    }
-
-    if has_withdrawal
-        and is_sound_gone
-        and harmed_wavs.any((path, bytes) => read_file_bytes(path) == bytes) {
-      return
-    }
-
     if mishap is :finish and has_finished { start([]) }  // so that it looks at every file again
     for speaker in phones { _ = speaker.report(made(0)) }
 
     match mishap {
       :harm(role, place, harm, number, offset) => {
         at = place.first_byte + place.frame_size * number + place.frame_size / 160 * offset
-        path = phones[Int(role)].path(place)
-        do_harm(path, harm, at, place.frame_size)
-        if place is :wav and read_file_bytes(path) is some(bytes) { harmed_wavs[path] = bytes }
+        do_harm(phones[Int(role)].path(place), harm, at, place.frame_size)
+        if place is :wav { is_wav_harmed = true }
         intact = intact_frames(phones)
       }
       :withdraw(role, number) => {
-        phones[Int(role)].erase(number, number + 1)
-        expect not phones[Int(role)].is_intact(number)
         withdrawn[Int(role)].push(number)
+        erase_despite_harm(phones, role, number, withdrawn, is_wav_harmed, edit intact)
+        expect not phones[Int(role)].is_intact(number)
       }
       :put_back(role) => {
         write_file(phones[Int(role)].path(:sound_file), backups[Int(role)])
@@ -1737,7 +1757,10 @@ fn check_mishaps(mishaps: [Mishap], oldest: Int) {
       }
       :finish => {
         // A withdrawal from past the end has the files written again, and changes nothing in them.
-        if has_finished { phones[0].erase(100 + step, 101 + step) }
+        if has_finished {
+          erase_despite_harm(phones, :historian, 100 + step, withdrawn, is_wav_harmed, edit intact)
+        }
+
         finish_and_check(phones, withdrawn, oldest)
         has_finished = true
       }
@@ -1764,6 +1787,20 @@ test "after the end, a frame is lost only if it's damaged in both places" {
         :harm(:elder, :wav, each(Harm.all), 2, 1),
         :harm(:elder, :sound_file, each(Harm.all), 1, 1),
         each(Mishap.withdraw(:elder, 0), :send_last_frame(:elder)),
+      ],
+      track_length,
+    )
+  )
+}
+
+test "after a withdrawal, a frame that's damaged in both places is in no report as present" {
+  with_relay(
+    () => check_mishaps(
+      [
+        :finish,
+        :withdraw(:elder, 0),
+        :harm(:elder, :sound_file, :cut, 1, 1),
+        :harm(:elder, :wav, each(Harm.all), 2, 1),
       ],
       track_length,
     )
@@ -3486,4 +3523,93 @@ test "the report goes when one frame is spoiled, and is back once the device has
     eli.answer([50])
     expect reported("is_complete") == "true" and eli.is_recorded_without(range(10, 20))
   })
+}
+
+// What the owner, the devices and the relay may do once an interview is finished.
+type Doing =
+  | replace_wav(WavIndex, Edit)
+  | remove_wav(WavIndex)
+  | put_back_folder
+  | cut_sound(Role, Position)
+  | put_back_sound
+  | clear
+  | move_left_away
+  | join(Role)
+  | send_again(Role, Position)
+  | withdraw(Role, Position)
+  | let_notice
+  | crash
+
+type Doings = List<Doing> where it.size <= 8
+
+fn check_doings(doings: [Doing], has_withdrawal: Bool) {
+  phones = [join("ann", historian), join("eli", elder)]
+  for speaker in phones {
+    speaker.answer(range(0, track_length))
+    _ = speaker.report(ended_at(track_length))
+  }
+
+  expect reported("is_complete") == "true"
+  (folder, sound, originals) = (files_at(recordings), files_at("data/sound"), finished_files())
+  if has_withdrawal { phones[1].erase(1, 2) }
+  wait(15s, jumps: 20)
+  for doing in doings + [Doing.let_notice, :join(:historian), :join(:elder)] {
+    match doing {
+      :replace_wav(index, change) =>
+        write_file("{recordings}/{finished_names[index]}", edited(originals[index] else [], change))
+      :remove_wav(index) => remove_file("{recordings}/{finished_names[index]}")
+      :put_back_folder => put_back(recordings, folder)
+      :cut_sound(role, number) => {
+        path = phones[Int(role)].path(:sound_file)
+        write_file(path, (read_file_bytes(path) else []).first_items(160 * number))
+      }
+      :put_back_sound => put_back("data/sound", sound)
+      :clear => clear_sound()
+      :move_left_away => for path in left_wavs() { remove_file(path) }
+      :join(role) => {
+        // Whatever a receipt counts as missing, so does any report.
+        wait(25s, jumps: 20)
+        (_, missing) = phones[Int(role)].stop_and_answer(track_length, count: track_length)
+        if has_report() {
+          expect in_report("{role.name}.missing_frames").to_int() is some(n) and n >= missing
+        }
+      }
+      :send_again(role, number) => {
+        _ = phones[Int(role)].report(ended_at(track_length))
+        phones[Int(role)].answer([number])
+        wait(2s)
+      }
+      :withdraw(role, number) => {
+        _ = phones[Int(role)].report(ended_at(track_length))
+        _ = becomes_true(3s, () => phones[Int(role)].withdraw(number, number + 1))
+      }
+      :let_notice => wait(25s, jumps: 20)
+      :crash => {
+        kill()
+        start([])
+      }
+    }
+  }
+
+  // A report isn't gone for good.
+  wait(6m, jumps: 20)
+  expect has_report() or not left_wavs().is_empty()
+}
+
+test "whatever is done to a finished interview, no report hides a loss" (
+  doings: Doings,
+  has_withdrawal: Bool,
+) {
+  with_relay(() => check_doings(doings, has_withdrawal))
+}
+
+test "whatever follows a change to an only copy, no report hides a loss" (
+  index: WavIndex,
+  change: Edit,
+  doings: Doings,
+  has_withdrawal: Bool,
+) {
+  with_relay(
+    () => check_doings([Doing.clear, :replace_wav(index, change)] + doings, has_withdrawal)
+  )
 }
