@@ -1,8 +1,6 @@
 # Notes
 
 ## Open questions about the spec
-- **Should the report go while an edited WAV is left?** It stays as it was, and may say complete, since the sound
-  is still there in the owner's form. A device's receipt and progress do count those frames as lost.
 - **Should a WAV that's the only copy be protected where there's no withdrawal?** It isn't: if it's edited and a
   device joins, it's written as silence, as before.
 
@@ -26,6 +24,7 @@
 12. A new report never appears before the WAVs that it describes.
 13. Sound that I was told is safe survives whatever README.md says I may do.
 14. I'm never told that words are erased while the relay's files have them.
+15. No report says that a frame is present once the relay has found it lost.
 
 ## Other rules
 - Damage removes a report that it has made untrue, even if that already listed other frames as missing.
@@ -58,8 +57,8 @@
 - A withdrawal that a crash interrupts before it's confirmed may be forgotten, and its frames asked for,
   until the device repeats it.
 - A frame that's found damaged is missing at once, even if the disk is too full to note that.
-- A report that counts that frame as present is removed as soon as the loss is noted. The next is written
-  by the usual rule, so it may wait for a device that's thought to have the frame.
+- A report that counts that frame as present is removed at once too. The next is written by the usual rule,
+  so it may wait for a device that's thought to have the frame.
 - A silent frame that was lost counts as present again at a later check, since the WAV is silent there.
 - A sound file is named in the log when it's first found damaged or cleared away, and not again until it
   has been found whole. A WAV is named when it lacks a frame that has just been lost. Where there's no

@@ -15,6 +15,7 @@ import ./saved_sound { Check, SavedSound }
 import ./seats { InterviewId, Role, Seat }
 import ./sound_files { SoundFiles }
 import ./state { SoundFile, Wav, WavFile, database }
+import ./track { Finding }
 
 const save_interval = 1s
 const publish_retry_interval = 1m
@@ -111,9 +112,27 @@ fn Keeper.log_left_wavs(self, id: InterviewId) {
   }
 }
 
+// Removes a report that these findings make untrue, even if the disk is too full to note anything.
+fn Keeper.retract_report(self, seat: Seat, findings: [Finding]) {
+  claim if succeeds and findings.has(:gone) {
+    Recordings.remove_report_if_untrue(_, seat, findings, _) returned _
+  }
+
+  if not findings.has(:gone) { return }
+  @recordings.remove_report_if_untrue(seat, findings, () => attempt(seat.interview, () => {
+    database.change(rules.no_caller(), (state, tx) => {
+      tx.allow_when_full()
+      state.reopen(seat.interview)
+    })
+  }))
+}
+
 fn Keeper.review(self, id: InterviewId, is_first_withdrawal: Bool = false) {
   saved = database.state()
-  review = @recordings.review(id, saved, is_first_withdrawal)
+  review = @recordings.review(id, saved, is_first_withdrawal, (seat, findings) => {
+    attempt(id, () => @retract_report(seat, findings))  // The withdrawn words can't wait for this.
+  })
+
   known = Wav.all.filter_map(wav => saved.wav_file(id, wav))
 
   // An earlier version kept no stamps, and its recordings aren't written again just for that.
@@ -147,7 +166,7 @@ fn Keeper.check(self, seat: Seat) {
 
   // No receipt counts a frame as missing that a report has as present.
   claim before Relay.note_checked(_, noted) {
-    not noted.has(:gone) or Recordings.remove_report_if_untrue(_, seat, noted) returned _
+    not noted.has(:gone) or Recordings.remove_report_if_untrue(_, seat, noted, _) returned _
   }
 
   if database.state().head(seat) is none { return }
@@ -166,6 +185,7 @@ fn Keeper.check(self, seat: Seat) {
   sound = @recordings.sound(database.state(), seat)
   check = cores.without_blocking(() => sound.check())
   if check.findings.has(:gone) { Relay.note_damage(seat, check.findings) }
+  @retract_report(seat, check.findings)
   if database.state().is_unfinished(seat.interview) or sound.has_found_any_again(check.findings) {
     @recordings.copy_late_frames(seat, sound)
   }
@@ -182,11 +202,6 @@ fn Keeper.check(self, seat: Seat) {
   })
 
   log_damage(sound, check, was_damaged: known?.is_damaged == true)
-
-  if to_save.has(:gone) and database.state().is_unfinished(seat.interview) {
-    @recordings.remove_report_if_untrue(seat, to_save)
-  }
-
   Relay.note_checked(seat, check.findings)
 }
 

@@ -839,7 +839,7 @@ test "whenever a file is cut, and whatever comes next, its receipt waits until i
   })
 }
 
-test "a cut that can't be noted, because the disk is full, still holds back the receipt" {
+test "a cut that can't be noted, because the disk is full, still holds back the receipt, and costs the report" {
   with_relay(() => {
     eli = whole_interview()
     expect reported("is_complete") == "true"
@@ -847,7 +847,7 @@ test "a cut that can't be noted, because the disk is full, still holds back the 
     write_file(elder_sound, sound_of([0]))
     set_disk_fault(:full)
     wait(2s)
-    expect eli.report(stopped_at(3)) == []
+    expect eli.report(stopped_at(3)) == [] and not has_report()
   })
 }
 
@@ -3213,7 +3213,7 @@ test "an edited WAV that's the only copy is left and logged, and a repeat isn't 
     name = each("elder", "historian")
     path = "{recordings}/{name}.wav"
     write_file(path, concat([wav.header(1, 300 * 160), quieter(samples_in(name))]))
-    left = finished_files()
+    left = wavs() + [none]
     for is_restarted in [false, true] {
       since = checkpoint()
       if is_restarted { start([]) }
@@ -3411,7 +3411,7 @@ test "a WAV that was damaged before the first withdrawal costs those frames, but
     write_file(eli.path(:wav), concat([wav.header(1, 3 * 160), changed]))
     _ = eli.report(ended_at(3))
     expect becomes_true(5s, () => eli.withdraw(0, 1)) == not is_edited
-    expect passages("elder.missing") == if is_edited { [] } else { [(2, 2)] }
+    expect if is_edited { not has_report() } else { passages("elder.missing") == [(2, 2)] }
     expect samples_in("elder") == if is_edited { changed } else { samples_of([none, 1, none]) }
     expect channels()[1][..320] == samples_of([none])
   })

@@ -114,9 +114,16 @@ fn is_half_written(name: Str) -> Bool {
 fn Recordings.report_of(self, id: InterviewId) -> Path { "{@folder_of(id)}/report.json" }
 
 // A report can't go on counting a frame as present once it's lost, since the next one may be some
-// minutes away. One that already lists the loss, or ends before it, stays.
-pub fn Recordings.remove_report_if_untrue(self, seat: Seat, findings: [Finding]) {
+// minutes away. One that already lists the loss, or ends before it, stays. `ask_for_another` is
+// called just before one goes.
+pub fn Recordings.remove_report_if_untrue(
+  self,
+  seat: Seat,
+  findings: [Finding],
+  ask_for_another: fn(),
+) {
   claim before io.remove(_, _) { report.omits_a_loss returned true }
+  claim if succeeds { report.omits_a_loss returned false or io.remove returned _ }
 
   path = @report_of(seat.interview)
 
@@ -124,7 +131,9 @@ pub fn Recordings.remove_report_if_untrue(self, seat: Seat, findings: [Finding])
   text = cores.without_blocking(() => io.read(path) catch io.Error { reason: :missing, .. } { [] })
   is_untrue = cores.compute(() => report.omits_a_loss(text, seat.role, findings))
     else fail error.other("the relay is stopping, or too busy")
-  if is_untrue { cores.without_blocking(() => io.remove(path)) }
+  if not is_untrue { return }
+  if not text.is_empty() { ask_for_another() }
+  cores.without_blocking(() => io.remove(path))
 }
 
 // Anything else in the folder is a finished file, or the owner's.

@@ -86,10 +86,21 @@ fn Recordings.mend(self, checked: Checked, file: Inspected, saved: State) {
 }
 
 // Before an interview's first withdrawal, nothing is noticed. So sound that a WAV has merely lost
-// by then, or that's already known to be lost, counts as damage.
-pub fn Recordings.review(self, id: InterviewId, saved: State, is_first_withdrawal: Bool) -> Review {
+// by then, or that's already known to be lost, counts as damage. `note` is told of each track's
+// findings first.
+pub fn Recordings.review(
+  self,
+  id: InterviewId,
+  saved: State,
+  is_first_withdrawal: Bool,
+  note: fn(Seat, [Finding]),
+) -> Review {
   stamps = @stamps(id)
   checked = @check_both(id, saved)
+  for role in Role.all {
+    note(Seat { interview: id, role }, checked.tracks[Int(role)].findings)
+  }
+
   inspected = Wav.all.map(wav => {
     is_own = saved.is_own(id, wav, stamps[Int(wav)])
     if stamps[Int(wav)] is none or (is_own and not checked.lacks_sound_for(:together)) {
