@@ -190,14 +190,11 @@ fn Keeper.check(self, seat: Seat) {
     @recordings.copy_late_frames(seat, sound)
   }
 
-  // A WAV that's in doubt may have the sound in another form, so no loss is saved meanwhile.
   is_in_doubt = check.findings.has(:gone) and @has_doubtful_wavs(seat.interview)
-  to_save =
-    check.findings.map(found => if is_in_doubt and found is :gone { :not_saved } else { found })
   database.change(rules.no_caller(), (state, tx) => {
     tx.allow_when_full()
     if is_replaced { state.reopen(seat.interview) }
-    state.note_findings(seat, to_save)
+    state.note_findings(seat, check.findings, is_in_doubt)
     state.note_sound_file(seat, SoundFile { stamp, is_damaged: check.damaged > 0 })
   })
 

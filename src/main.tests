@@ -3510,6 +3510,16 @@ test "there's a new report once the cut WAV is put back, or together.wav is move
   })
 }
 
+test "frames that were found lost beside a left WAV aren't called safe when a device joins" {
+  with_relay(() => {
+    (_, eli) = cleared_interview(has_withdrawal: true)
+    cut_elder_wav()
+    wait(30s)
+    _ = eli.report(Status { ..ended_at(300), is_watching: true })
+    for (_, told) in eli.progress_within(2s) { expect (told.safe, told.lost) == (50, 240) }
+  })
+}
+
 test "the report goes when one frame is spoiled, and is back once the device has sent that again" {
   with_relay(() => {
     (_, eli) = cleared_interview(has_withdrawal: true)

@@ -34,7 +34,7 @@ fn SavedSound.is_as_sent(self, number: Int, samples: [u8], format: Format) -> Bo
 // Without a checksum, only what the relay itself leaves in a gap can be told from sound.
 fn SavedSound.looks_as_sent(self, number: Int, samples: [u8], format: Format) -> Bool {
   // A WAV has silence for a lost frame.
-  if format is :wav and @ledger.marks[number] is :lost and samples.all(byte => byte == 0) {
+  if format is :wav and @ledger.marks[number] is not :held and samples.all(byte => byte == 0) {
     return false
   }
 
@@ -53,7 +53,7 @@ data Piece { start: Int, findings: List<Finding>, samples: List<u8> }
 
 fn SavedSound.new_piece(self, start: Int, end: Int) -> Piece {
   findings = @ledger.marks[start..end].map(mark => match mark {
-    :held | :lost => Finding.gone
+    :held | :lost | :in_doubt => Finding.gone
     :missing | :withdrawn => :not_saved
   })
 
@@ -99,13 +99,15 @@ pub fn SavedSound.uncopied_frames(self, start: Int) -> List<Frame> {
   uncopied
 }
 
-// Whether a frame that's marked as held is gone, among those from `start` on.
+// Whether a frame that isn't yet marked as lost is gone, among those from `start` on.
 pub fn SavedSound.has_new_loss(self, start: Int, findings: [Finding]) -> Bool {
-  any index, finding in findings { finding is :gone and @ledger.marks[start + index] is :held }
+  any index, finding in findings {
+    finding is :gone and @ledger.marks[start + index] is not :lost
+  }
 }
 
 pub fn SavedSound.has_found_any_again(self, findings: [Finding]) -> Bool {
-  any number, finding in findings { finding is :intact and @ledger.marks[number] is :lost }
+  any number, finding in findings { finding is :intact and @ledger.marks[number] is not :held }
 }
 
 // The same sound, with the lost frames that a check has found again counted as held.

@@ -15,12 +15,14 @@ const page_frames = 500
 pub data Head { recording: RecordingId, count: FrameCount, has_stopped: Bool }
 
 // A lost frame was held until its sound was damaged. It counts as missing, but its checksum is
-// kept, so that its sound is known again if a backup is put back.
+// kept, so that its sound is known again if a backup is put back. It's first in doubt, for as
+// long as a WAV that someone has changed may have that sound in another form.
 pub table SavedMark | mark: Mark {
   missing           | :missing
   held              | :held
   withdrawn         | :withdrawn
   lost              | :missing
+  in_doubt          | :missing
 }
 
 // Marks are saved in pages, so that a save writes little however long the interview is.
@@ -95,11 +97,13 @@ pub State is store.Tables
 pub const database = saved_state.Database<State>.new()
 
 table may_become(before: SavedMark, after: SavedMark) -> Bool {
-  _              | :withdrawn     => true
-  :missing       | :missing       => true
-  :missing       | :held          => true
-  :held or :lost | :held or :lost => true
-  _              | _              => false
+  _              | :withdrawn                  => true
+  :missing       | :missing                    => true
+  :missing       | :held                       => true
+  :held or :lost | :held or :lost              => true
+  :held          | :in_doubt                   => true
+  :in_doubt      | :held or :lost or :in_doubt => true
+  _              | _                           => false
 }
 
 fn keeps_marks(before: Page?, after: Page?) -> Bool {
@@ -282,18 +286,23 @@ pub fn State.withdraw(edit self, seat: Seat, head: Head, passages: [Span]) {
   }
 }
 
-table after_check(mark: SavedMark, finding: Finding) -> SavedMark {
-  :held | :gone   => :lost
-  :lost | :intact => :held
-  _     | _       => mark
+table after_check(mark: SavedMark, finding: Finding, is_in_doubt: Bool) -> SavedMark {
+  :held              | :gone   | true  => :in_doubt
+  :held or :in_doubt | :gone   | false => :lost
+  :lost or :in_doubt | :intact | _     => :held
+  _                  | _       | _     => mark
 }
 
-// Marks the frames whose sound has gone as lost, and those whose sound is back as held.
-pub fn State.note_findings(edit self, seat: Seat, findings: [Finding]) {
+// Marks the frames whose sound has gone as lost or in doubt, and those whose sound is back as held.
+pub fn State.note_findings(edit self, seat: Seat, findings: [Finding], is_in_doubt: Bool = false) {
   for key in @pages.all().under(key_of(seat)).keys() {
     before = @pages.get(key)?.marks else panic("it was just listed")
     after = List.filled_by(page_frames, index => {
-      after_check(before[index], findings.get(key.2 * page_frames + index) else :not_saved)
+      after_check(
+        before[index],
+        findings.get(key.2 * page_frames + index) else :not_saved,
+        is_in_doubt,
+      )
     })
 
     if after == before { continue }

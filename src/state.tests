@@ -43,10 +43,17 @@ test "a check loses and finds only frames that were saved, and reopens the inter
 
 fn page_of(mark: SavedMark) -> Page { Page { marks: List.filled(page_frames, mark) } }
 
-test "a saved mark only moves from missing to held to withdrawn, or between held and lost" {
+test "a saved mark only moves from missing to held to withdrawn, or between held and lost, by way of doubt" {
   before = each(SavedMark.all)
   after = each(SavedMark.all)
-  steps: List<(SavedMark, SavedMark)> = [(:missing, :held), (:held, :lost), (:lost, :held)]
+  steps: List<(SavedMark, SavedMark)> = [
+    (:missing, :held),
+    (:held, :lost),
+    (:lost, :held),
+    (:held, :in_doubt),
+    (:in_doubt, :held),
+    (:in_doubt, :lost),
+  ]
   expect keeps_marks(page_of(before), page_of(after))
     == (after == before or after is :withdrawn or steps.has((before, after)))
   expect not keeps_marks(page_of(before), none)
