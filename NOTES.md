@@ -48,7 +48,8 @@
   lost such a frame. So together.wav is left too, when a speaker's WAV has been cut or edited.
 - At an interview's first withdrawal, a WAV that has only lost sound counts as damaged, and those frames are
   listed as missing. One that has been edited is left, unless its frames were already found lost.
-- While a WAV is left, a receipt doesn't wait for withdrawn words to go from it, and late files stay.
+- While a WAV is left, a receipt doesn't wait for withdrawn words to go from it, and late files stay. No new
+  report is written. One that's still there is checked at each start, and stays only if it lists every loss.
 - If a track has moved and a write has since failed, the old together.wav may be silenced in both places.
 - A hung or unreadable data/recordings holds up the saving of an interview that has never been written, since
   the relay can't tell whether it has finished files.

@@ -434,18 +434,27 @@ fn Keeper.has_replaced_sound(self, seat: Seat) -> Bool {
   known.is_replaced_by(stamp)
 }
 
-// Opens a closed interview if one of its files has been replaced. It then waits for that one to
-// close, so that these never take more than one of the relay's places.
+// Opens a closed interview, and waits for it to close, so that these never take more than one of
+// the relay's places.
+fn Keeper.visit(self, id: InterviewId) {
+  if Relay.is_open(id) or not Relay.open(id, @clock.now()) { return }
+  while Relay.is_open(id) and tasks.sleep(save_interval) is :woke {}
+}
+
 fn Keeper.reopen_if_replaced(self, id: InterviewId) {
   if Relay.is_open(id) or not database.state().has_begun_writing(id) { return }
   is_replaced =
     Role.all.any(role => @has_replaced_sound(Seat { interview: id, role })) or @has_changed_wavs(id)
-  if not is_replaced or Relay.is_open(id) or not Relay.open(id, @clock.now()) { return }
-  while Relay.is_open(id) and tasks.sleep(save_interval) is :woke {}
+  if is_replaced { @visit(id) }
 }
 
 fn Keeper.watch_closed_interviews(self) {
   for id in database.state().interviews() { @log_left_wavs(id) }
+
+  // An earlier version kept an untrue report beside a left WAV.
+  for id in database.state().interviews().filter(id => has_left_wavs(id)) {
+    attempt(id, () => if @recordings.has_report(id) { @visit(id) })
+  }
 
   loop {
     for id in database.state().interviews() {

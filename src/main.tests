@@ -3623,3 +3623,29 @@ test "whatever follows a change to an only copy, no report hides a loss" (
     () => check_doings([Doing.clear, :replace_wav(index, change)] + doings, has_withdrawal)
   )
 }
+
+test "beside a left WAV, a start removes an untrue report, and keeps one that lists the loss" {
+  with_relay(() => {
+    eli = join("eli", elder)
+    eli.answer([0, 1, 2])
+    eli.erase(0, 1)
+    wait(302s)
+    (untrue, whole) = (files_at("{recordings}/report"), samples_in("elder"))
+    clear_sound()
+    remove_file(eli.path(:wav))
+    write_file(elder_sound, [])
+    wait(15s)
+    expect passages("elder.missing") == [(1, 2)]
+    listing = finished_files()[3]
+
+    write_file(eli.path(:wav), concat([wav.header(1, 3 * 160), quieter(whole)]))
+    wait(15s)
+    expect left_wavs() == [eli.path(:wav)] and finished_files()[3] == listing
+    send_sigterm()
+    is_untrue = each(false, true)
+    if is_untrue { put_back("{recordings}/report", untrue) }
+    start([])
+    wait(5s)
+    expect finished_files()[3] == if is_untrue { none } else { listing }
+  })
+}

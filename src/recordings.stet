@@ -113,6 +113,10 @@ fn is_half_written(name: Str) -> Bool {
 
 fn Recordings.report_of(self, id: InterviewId) -> Path { "{@folder_of(id)}/report.json" }
 
+pub fn Recordings.has_report(self, id: InterviewId) -> Bool {
+  cores.without_blocking(() => io.exists(@report_of(id)))
+}
+
 // A report can't go on counting a frame as present once it's lost, since the next one may be some
 // minutes away. One that already lists the loss, or ends before it, stays. `ask_for_another` is
 // called just before one goes.

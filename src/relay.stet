@@ -97,6 +97,7 @@ pub fn OpenInterviews.is_open(self, id: InterviewId) -> Bool { @interviews.has(i
 fn load_speaker(saved: State, seat: Seat, now: Moment) -> Speaker {
   head = saved.head(seat) else return Speaker()
   var speaker = Speaker.restore(head, saved.track(seat))
+  if saved.has_left_wavs(seat.interview) { speaker.request_check() }
   if not saved.is_unfinished(seat.interview) { return speaker }
   speaker.resume(now)
 
