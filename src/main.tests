@@ -3649,3 +3649,76 @@ test "beside a left WAV, a start removes an untrue report, and keeps one that li
     expect finished_files()[3] == if is_untrue { none } else { listing }
   })
 }
+
+// ## An only copy, before any withdrawal
+
+fn quieten(name: Str) {
+  path = "{recordings}/{name}.wav"
+  write_file(path, edited(read_file_bytes(path) else [], :quieten))
+}
+
+fn Phone.keep_reporting(self, seconds: Int) {
+  for _ in 0..2 * seconds {
+    _ = @report(ended_at(300))
+    wait(500ms)
+  }
+}
+
+test "an edited only copy is left, though the elder takes a while to withdraw" {
+  with_relay(() => {
+    (ann, eli) = cleared_interview(has_withdrawal: false)
+    since = checkpoint()
+    quieten("historian")
+    left = wavs()[0]
+    eli.keep_reporting(5)
+    expect consistently(8s, () => not eli.withdraw(10, 20))
+    expect not has_report() and wavs()[0] == left and is_named_as_left(since, "historian")
+    expect eli.is_recorded_without(range(10, 20)) and channels()[0] == ann.samples_without([], 300)
+  })
+}
+
+test "an edited only copy is left with no withdrawal, until its sound file is put back" {
+  with_relay(() => {
+    (ann, eli) = complete_interview()
+    wait(15s)
+    sound = read_file_bytes(ann.path(:sound_file)) else []
+    clear_sound()
+    quieten("historian")
+    (left, does_join) = (wavs(), each(true, false))
+    if not does_join { write_file(ann.path(:sound_file), []) }
+    for is_restarted in [false, true] {
+      since = checkpoint()
+      if is_restarted { start([]) }
+      if does_join { eli.keep_reporting(5) }
+      wait(30s)
+      expect not has_report() and wavs() == left
+      expect is_named_as_left(since, "historian") and is_named_as_left(since, "together")
+    }
+
+    write_file(ann.path(:sound_file), sound)
+    wait(12s)
+    expect reported("is_complete") == "true"
+    expect samples_in("historian") == ann.samples_without([], 300)
+  })
+}
+
+test "with no withdrawal, a WAV that's cut counts as damaged" {
+  with_relay(() => {
+    (_, eli) = cleared_interview(has_withdrawal: false)
+    cut_elder_wav()
+    expect eli.stop_and_answer(300, count: 300) == ([], 240)
+    expect passages("elder.missing") == [(60, 299)] and eli.is_recorded_without(range(60, 300))
+  })
+}
+
+test "an edited WAV is replaced if its sound file is still there" {
+  with_relay(() => {
+    (ann, eli) = complete_interview()
+    wait(15s)
+    quieten("historian")
+    eli.keep_reporting(5)
+    eli.erase(10, 20)
+    expect reported("is_complete") == "true"
+    expect samples_in("historian") == ann.samples_without([], 300)
+  })
+}
