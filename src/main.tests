@@ -3263,10 +3263,19 @@ fn edited(original: [u8], change: Edit) -> List<u8> {
 // The frames that can be heard anywhere in the relay's files, even if they're quieter or have
 // moved.
 fn audible_frames(phones: [Phone]) -> Set<(Role, Int)> {
-  var tracks = files_at("data/sound").values().map(codes => wav.decode(codes))
-  for name in ["historian", "elder"] { tracks.push(samples_in(name)) }
+  sound = (files_at("data/sound").values() + files_at("data/late").values()).map(
+    codes => wav.decode(codes)
+  )
+  frames_in(sound + range(0, 3).flat_map(index => tracks_of(index)), phones)
+}
 
-  if read_file_bytes("{recordings}/together.wav") is not none { tracks.append(channels()) }
+// The channels of a finished WAV, if it's there.
+fn tracks_of(index: WavIndex) -> List<List<u8>> {
+  if wavs()[index] is none { return [] }
+  if index == 2 { channels() } else { [samples_in(Role.all[index].name)] }
+}
+
+fn frames_in(tracks: [List<u8>], phones: [Phone]) -> Set<(Role, Int)> {
   heard = tracks.flat_map(track => track.chunks(320).map(frame => copy frame[16..304]))
   var audible = Set<(Role, Int)>()
   for speaker in phones {
@@ -3548,6 +3557,7 @@ type Doing =
   | send_again(Role, Position)
   | withdraw(Role, Position)
   | let_notice
+  | wait_long
   | crash
 
 type Doings = List<Doing> where it.size <= 8
@@ -3563,10 +3573,17 @@ fn check_doings(doings: [Doing], has_withdrawal: Bool) {
   (folder, sound, originals) = (files_at(recordings), files_at("data/sound"), finished_files())
   if has_withdrawal { phones[1].erase(1, 2) }
   wait(15s, jumps: 20)
-  for doing in doings + [Doing.let_notice, :join(:historian), :join(:elder)] {
+  var withdrawn = Set<(Role, Int)>(), edits = Map<Int, List<u8>>()
+  if has_withdrawal { withdrawn.add((:elder, 1)) }
+  for doing in doings + [Doing.let_notice, :join(:historian), :join(:elder), :wait_long] {
+    still_edited = edits.keys().filter(index => wavs()[index] == edits[index])
+    at_stake = frames_in(still_edited.flat_map(index => tracks_of(index)), phones)
     match doing {
-      :replace_wav(index, change) =>
-        write_file("{recordings}/{finished_names[index]}", edited(originals[index] else [], change))
+      :replace_wav(index, change) => {
+        bytes = edited(originals[index] else [], change)
+        write_file("{recordings}/{finished_names[index]}", bytes)
+        if change is not :cut_end and bytes != originals[index] { edits[index] = bytes }
+      }
       :remove_wav(index) => remove_file("{recordings}/{finished_names[index]}")
       :put_back_folder => put_back(recordings, folder)
       :cut_sound(role, number) => {
@@ -3590,30 +3607,38 @@ fn check_doings(doings: [Doing], has_withdrawal: Bool) {
         wait(2s)
       }
       :withdraw(role, number) => {
+        withdrawn.add((role, number))
         _ = phones[Int(role)].report(ended_at(track_length))
-        _ = becomes_true(3s, () => phones[Int(role)].withdraw(number, number + 1))
+        if becomes_true(3s, () => phones[Int(role)].withdraw(number, number + 1)) {
+          expect not audible_frames(phones).has((role, number))
+        }
       }
       :let_notice => wait(25s, jumps: 20)
+      :wait_long => wait(6m, jumps: 20)
       :crash => {
         kill()
         start([])
       }
     }
+
+    // What could be heard in an edited WAV can still be heard, unless the owner has done something.
+    if doing is :join(_) | :send_again(_, _) | :withdraw(_, _) | :let_notice | :wait_long | :crash {
+      expect audible_frames(phones).has_all(at_stake.difference(withdrawn))
+    }
   }
 
   // A report isn't gone for good.
-  wait(6m, jumps: 20)
   expect has_report() or not left_wavs().is_empty()
 }
 
-test "whatever is done to a finished interview, no report hides a loss" (
+test "whatever is done to a finished interview, no loss is hidden and no edit costs sound" (
   doings: Doings,
   has_withdrawal: Bool,
 ) {
   with_relay(() => check_doings(doings, has_withdrawal))
 }
 
-test "whatever follows a change to an only copy, no report hides a loss" (
+test "whatever follows a change to an only copy, no loss is hidden and no edit costs sound" (
   index: WavIndex,
   change: Edit,
   doings: Doings,
@@ -3622,6 +3647,18 @@ test "whatever follows a change to an only copy, no report hides a loss" (
   with_relay(
     () => check_doings([Doing.clear, :replace_wav(index, change)] + doings, has_withdrawal)
   )
+}
+
+test "each edit is safe if the file is the only one that's kept, or is moved away and back" {
+  (index, change) = (each(0..3), each(Edit.quieten, :trim_start, :swap_channels))
+  edit_it = Doing.replace_wav(index, change)
+  doings = each<List<Doing>>(
+    [:clear, :remove_wav(0), :remove_wav(1), edit_it, :join(:elder), :withdraw(:elder, 3)],
+    [:clear, :remove_wav(0), :remove_wav(1), :join(:elder), edit_it, :withdraw(:elder, 3)],
+    [:cut_sound(:elder, 3), :remove_wav(1), :join(:elder), edit_it, :cut_sound(:elder, 3)],
+  )
+
+  with_relay(() => check_doings(doings, has_withdrawal: false))
 }
 
 test "beside a left WAV, a start removes an untrue report, and keeps one that lists the loss" {
