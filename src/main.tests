@@ -3759,3 +3759,16 @@ test "an edited WAV is replaced if its sound file is still there" {
     expect samples_in("historian") == ann.samples_without([], 300)
   })
 }
+
+test "a WAV that's cut or zeroed partway through a frame has only lost sound" {
+  with_relay(() => {
+    eli = whole_interview()
+    wait(15s)
+    clear_sound()
+    do_harm(eli.path(:wav), each(Harm.cut, :zero_a_frame), 44 + 320 + each(2, 200, 318), 1_000)
+    _ = eli.report(Status { ..stopped_at(3), oldest: 3 })
+    wait(each(0s, 2s))
+    eli.erase(2, 3)
+    expect passages("elder.missing") == [(1, 1)]
+  })
+}

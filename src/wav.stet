@@ -11,6 +11,14 @@ pub fn from_mu_law(code: u8) -> i16 {
   i16(if bits >= 0x80 { -magnitude } else { magnitude })
 }
 
+// Whether some code decodes to this sample.
+pub fn is_from_mu_law(sample: i16) -> Bool {
+  biased = Int(sample).abs() + 0x84
+  any exponent in 0..8 {
+    biased % (8 << exponent) == (4 << exponent) and (biased >> exponent) is 0x84..=0xfc
+  }
+}
+
 // Returns the samples as a WAV has them.
 pub fn decode(codes: [u8]) -> List<u8> {
   var bytes = List.filled(codes.size * sample_size, u8(0))

@@ -33,6 +33,15 @@ fn Expected.is_withdrawn(self, number: Int) -> Bool {
   @sound.ledger.marks.get(number) is some(:withdrawn)
 }
 
+// Whether the frame that begins at `start` looks as if it had been cut short or partly zeroed. Its
+// checksum can't vouch for the rest, which only has to be samples that a device could have sent.
+fn is_partly_lost(samples: [i16], start: Int) -> Bool {
+  // Two zeros together are taken for a gap, and there's only silence beyond the samples.
+  around = List.filled_by(frame_samples + 2, index => samples.get(start - 1 + index) else 0)
+  (any index in 0..=frame_samples { around[index] == 0 and around[index + 1] == 0 })
+    and around[1..=frame_samples].all(sample => wav.is_from_mu_law(sample))
+}
+
 // Compares one channel's samples from `start` on, and returns the last frame that's heard in them.
 fn Expected.compare(
   self,
@@ -49,6 +58,7 @@ fn Expected.compare(
   for index, sample in samples {
     if sample == 0 { continue }
     number = @frame_at(start + index) else continue
+    is_new_frame = last_heard != number
     last_heard = number
     if @is_withdrawn(number) {
       contents.has_withdrawn_words = true
@@ -56,7 +66,9 @@ fn Expected.compare(
       contents.has_only_copy = true
 
       // A speaker's own WAV was checked for this frame, and so has something else.
-      if is_alone { contents.is_edited = true }
+      if is_alone and is_new_frame and not contents.is_edited {
+        contents.is_edited = not is_partly_lost(samples, number * frame_samples - start)
+      }
     } else if sample != rendered[index] {
       contents.is_edited = true
     }
