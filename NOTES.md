@@ -1,8 +1,7 @@
 # Notes
 
 ## Open questions about the spec
-- **Should a WAV that's the only copy be protected where there's no withdrawal?** It isn't: if it's edited and a
-  device joins, it's written as silence, as before.
+None.
 
 ## Rules that must always hold
 1. I never hear a recovered frame in the live conversation, nor any frame twice.
@@ -25,6 +24,7 @@
 13. Sound that I was told is safe survives whatever README.md says I may do.
 14. I'm never told that words are erased while the relay's files have them.
 15. No report says that a frame is present once the relay has found it lost.
+16. The relay never writes over an edited WAV that's the only copy of sound that nobody withdrew.
 
 ## Other rules
 - Damage removes a report that it has made untrue, even if that already listed other frames as missing.
@@ -46,8 +46,10 @@
   only if they're there or a WAV has been edited.
 - A WAV is left if it has sound where a saved frame is intact in no other file, or if it's edited and has just
   lost such a frame. So together.wav is left too, when a speaker's WAV has been cut or edited.
-- At an interview's first withdrawal, a WAV that has only lost sound counts as damaged, and those frames are
-  listed as missing. One that has been edited is left, unless its frames were already found lost.
+- Up to and at an interview's first withdrawal, a WAV that has only lost sound counts as damaged, and those
+  frames are listed as missing, unless some WAV is left. Then none goes until all that sound is back or moved away.
+- A WAV has only lost sound if it's cut short, or has runs of two or more zero samples. Any other change is an
+  edit, even to one sample.
 - While a WAV is left, a receipt doesn't wait for withdrawn words to go from it, and late files stay. No new
   report is written. One that's still there is checked at each start, and stays only if it lists every loss.
 - If a track has moved and a write has since failed, the old together.wav may be silenced in both places.
@@ -64,8 +66,6 @@
 - A sound file is named in the log when it's first found damaged or cleared away, and not again until it
   has been found whole. A WAV is named when it lacks a frame that has just been lost. Where there's no
   withdrawal, damage to a WAV alone isn't looked for, and goes when the recordings are next written.
-- Where there's no withdrawal, a WAV that's been edited counts as damaged, and isn't set aside. So if its sound
-  file is gone too, the next check finds every frame missing and it's written as silence.
 - A read that keeps failing never counts as damage. A file with a bad sector holds back its receipt and
   report, and is logged at each try, until someone replaces or removes it.
 - If two copies of a frame differ, the first is kept, unless it has been lost.

@@ -45,6 +45,8 @@ fn may_have_report(id: InterviewId) -> Bool { database.state().has_begun_writing
 
 fn has_left_wavs(id: InterviewId) -> Bool { database.state().has_left_wavs(id) }
 
+fn has_lost_frames(id: InterviewId) -> Bool { database.state().has_lost_frames(id) }
+
 fn Keeper.save(self, seat: Seat) {
   // A frame is marked only once its sound is written, and counts as saved only once it's marked.
   claim before saved_state.Database.change(_, _, _) {
@@ -90,16 +92,21 @@ fn log_damage(sound: SavedSound, check: Check, was_damaged: Bool) {
   }
 }
 
-// Whether it has a withdrawal, and someone else has changed one of its finished WAVs.
+// Whether someone else has changed one of its finished WAVs, where that can't wait.
 fn Keeper.has_changed_wavs(self, id: InterviewId) -> Bool {
   stamps = @recordings.stamps(id)
   saved = database.state()
-  Wav.all.any(wav => saved.is_changed(id, wav, stamps[Int(wav)])) and saved.has_withdrawal(id)
+  Wav.all.any(wav => saved.is_changed(id, wav, stamps[Int(wav)]))
+    and (saved.has_left_wavs(id) or saved.has_withdrawal(id))
 }
 
 // Whether the finished WAVs may have withdrawn words, or the only copy of other sound.
 fn Keeper.has_doubtful_wavs(self, id: InterviewId) -> Bool {
-  @has_changed_wavs(id) or has_left_wavs(id)
+  stamps = @recordings.stamps(id)
+  saved = database.state()
+  saved.has_left_wavs(id)
+    or (Wav.all.any(wav => saved.is_suspect(id, wav, stamps[Int(wav)]))
+      and saved.has_withdrawal(id))
 }
 
 fn Keeper.log_left_wavs(self, id: InterviewId) {
@@ -141,7 +148,10 @@ fn Keeper.review(self, id: InterviewId, is_first_withdrawal: Bool = false) {
     tx.allow_when_full()
     for wav in Wav.all { state.note_wav_file(id, wav, review.files[Int(wav)]) }
 
-    if is_stale and not state.has_left_wavs(id) { state.reopen(id) }
+    if not state.has_left_wavs(id) {
+      state.end_doubt(id)
+      if is_stale { state.reopen(id) }
+    }
   })
 
   if review.files != known { @log_left_wavs(id) }
@@ -190,16 +200,20 @@ fn Keeper.check(self, seat: Seat) {
     @recordings.copy_late_frames(seat, sound)
   }
 
-  is_in_doubt = check.findings.has(:gone) and @has_doubtful_wavs(seat.interview)
   database.change(rules.no_caller(), (state, tx) => {
     tx.allow_when_full()
     if is_replaced { state.reopen(seat.interview) }
-    state.note_findings(seat, check.findings, is_in_doubt)
+    state.note_findings(seat, check.findings)
     state.note_sound_file(seat, SoundFile { stamp, is_damaged: check.damaged > 0 })
   })
 
   log_damage(sound, check, was_damaged: known?.is_damaged == true)
   Relay.note_checked(seat, check.findings)
+
+  // While a WAV is left, this waits for the review that comes before any writing.
+  if sound.has_new_loss(0, check.findings) and not has_left_wavs(seat.interview) {
+    @review(seat.interview)
+  }
 }
 
 // A change that the relay didn't make is checked at once, while the device may still have the
@@ -279,7 +293,13 @@ fn Keeper.publish(self, id: InterviewId) {
     files == @recordings.late and Recordings.write(_, id, _, _) returned _
   }
 
-  if @has_doubtful_wavs(id) { @review(id) }
+  // Nothing is written while a WAV is left, or over one that may have a lost frame in some form.
+  claim before Recordings.write(_, _, _, _) {
+    last has_left_wavs(id) returned false
+      and (Keeper.review(_, id, _) returned _ or has_lost_frames(id) returned false)
+  }
+
+  if has_lost_frames(id) or @has_doubtful_wavs(id) { @review(id) }
   for role in Role.all { @check(Seat { interview: id, role }) }
 
   if has_left_wavs(id) {

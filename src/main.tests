@@ -1362,7 +1362,7 @@ test "the log names each damaged file once, however often it's checked" {
     eli = whole_interview()
     expect reported("is_complete") == "true"
     since = checkpoint()
-    do_harm(eli.path(:wav), :flip_a_bit, 44, 320)
+    do_harm(eli.path(:wav), :zero_a_frame, 44, 320)
     zero(0, 2)
     for number in 5..8 {
       wait(5s)
@@ -3770,5 +3770,41 @@ test "a WAV that's cut or zeroed partway through a frame has only lost sound" {
     wait(each(0s, 2s))
     eli.erase(2, 3)
     expect passages("elder.missing") == [(1, 1)]
+  })
+}
+
+test "with no withdrawal, each left file stays until it's moved away, and no device is needed" {
+  with_relay(() => {
+    (_, eli) = cleared_interview(has_withdrawal: false)
+    quieten("historian")
+    together = wavs()[2]
+    eli.keep_reporting(2)
+    remove_file("{recordings}/historian.wav")
+    wait(1m)
+    expect wavs()[2] == together and not has_report()
+    remove_file("{recordings}/together.wav")
+    wait(12s)
+    expect passages("historian.missing") == [(0, 299)] and eli.is_recorded_without([])
+  })
+}
+
+test "an edited together.wav that a review let be isn't trusted at the first withdrawal" {
+  with_relay(() => {
+    (ann, eli) = complete_interview()
+    sound = files_at("data/sound")
+    clear_sound()
+    write_file("{recordings}/together.wav", edited(wavs()[2] else [], :swap_channels))
+    quieten("historian")
+    eli.keep_reporting(2)
+    refuse_new_wavs()
+    put_back("data/sound", sound)
+    eli.keep_reporting(2)
+    expect left_wavs() == [] and channels()[1] == ann.samples_without([], 300)
+    for _ in 0..6 {
+      expect not eli.withdraw(10, 20) or wavs()[2] is none
+      wait(500ms)
+    }
+
+    expect wavs()[2] is none
   })
 }

@@ -1,5 +1,5 @@
-// Takes the withdrawn words out of finished WAVs that someone else has changed, as far as that
-// costs no other sound.
+// Finds the finished WAVs that have to be left because they may be the only copy of some sound, and
+// takes any withdrawn words out of the rest.
 part of recordings
 
 // What a review did, and how it left each of the three WAVs.
@@ -33,7 +33,7 @@ fn Checked.lacks_sound_for(self, wav: Wav) -> Bool {
 
 // Whether it may have the sound of such a frame anywhere, and in any form.
 fn Checked.may_be_edited_copy(self, file: Inspected) -> Bool {
-  file.contents.is_edited and @lacks_sound_for(file.wav)
+  file.contents.is_edited and (file.contents.has_only_copy or @lacks_sound_for(file.wav))
 }
 
 fn Recordings.inspect(self, checked: Checked, wav: Wav, saved: State) -> Inspected {
@@ -85,9 +85,8 @@ fn Recordings.mend(self, checked: Checked, file: Inspected, saved: State) {
   }
 }
 
-// Before an interview's first withdrawal, nothing is noticed. So sound that a WAV has merely lost
-// by then, or that's already known to be lost, counts as damage. `note` is told of each track's
-// findings first.
+// Sound that a WAV has merely lost counts as damage, unless a change is noticed after a withdrawal,
+// or some WAV has to be left anyway. `note` is told of each track's findings first.
 pub fn Recordings.review(
   self,
   id: InterviewId,
@@ -117,15 +116,25 @@ pub fn Recordings.review(
   })
 
   if @stamps(id) != stamps { fail error.other("a WAV is being changed") }
-  is_damage = is_first_withdrawal and not inspected.any(file => checked.may_be_edited_copy(file))
+  has_withdrawal = saved.has_withdrawal(id)
+  is_noticed = has_withdrawal
+    and not is_first_withdrawal
+    and Wav.all.any(wav => saved.is_changed(id, wav, stamps[Int(wav)]))
+  is_damage = not is_noticed
+    and not saved.has_left_wavs(id)
+    and not inspected.any(file => checked.may_be_edited_copy(file))
   var files = inspected.map(file => {
     is_needed = file.contents.has_only_copy or checked.may_be_edited_copy(file)
-    WavFile { stamp: stamps[Int(file.wav)], is_left: is_needed and not is_damage }
+    WavFile {
+      stamp: stamps[Int(file.wav)],
+      is_left: is_needed and not is_damage,
+      is_edited: file.contents.is_edited,
+    }
   })
 
   var to_mend = inspected.filter(file => {
     if file.contents.is_edited {
-      not files[Int(file.wav)].is_left
+      has_withdrawal and not files[Int(file.wav)].is_left
     } else {
       file.contents.has_withdrawn_words
     }
@@ -136,7 +145,8 @@ pub fn Recordings.review(
   @clear_half_written(id)
   for file in to_mend {
     @mend(checked, file, saved)
-    files[Int(file.wav)].stamp = sound_files.stamp_of(@path_of(id, file.wav))
+    stamp = sound_files.stamp_of(@path_of(id, file.wav))
+    files[Int(file.wav)] = WavFile { ..files[Int(file.wav)], stamp, is_edited: false }
   }
 
   Review { files, has_mended: not to_mend.is_empty() }

@@ -15,8 +15,8 @@ const page_frames = 500
 pub data Head { recording: RecordingId, count: FrameCount, has_stopped: Bool }
 
 // A lost frame was held until its sound was damaged. It counts as missing, but its checksum is
-// kept, so that its sound is known again if a backup is put back. It's first in doubt, for as
-// long as a WAV that someone has changed may have that sound in another form.
+// kept, so that its sound is known again if a backup is put back. It's first in doubt, until
+// a review finds no WAV to leave, since one may have that sound in another form.
 pub table SavedMark | mark: Mark {
   missing           | :missing
   held              | :held
@@ -67,8 +67,9 @@ pub fn Wav.roles(self) -> List<Role> {
 }
 
 // How a finished WAV was when the relay last wrote to it or reviewed it. One is left if it has
-// sound that's in no other file, and the recordings then aren't written again.
-pub data WavFile { stamp: Stamp?, is_left: Bool = false }
+// sound that's in no other file, and the recordings then aren't written again. One that's
+// edited stays so until it's replaced, which may not be soon if there's no withdrawal.
+pub data WavFile { stamp: Stamp?, is_left: Bool = false, is_edited: Bool = false }
 
 // An interview has this row while there may be more to do to its files. Its together.wav then has
 // one of these layouts, unless an earlier version saved the row.
@@ -97,13 +98,12 @@ pub State is store.Tables
 pub const database = saved_state.Database<State>.new()
 
 table may_become(before: SavedMark, after: SavedMark) -> Bool {
-  _              | :withdrawn                  => true
-  :missing       | :missing                    => true
-  :missing       | :held                       => true
-  :held or :lost | :held or :lost              => true
-  :held          | :in_doubt                   => true
-  :in_doubt      | :held or :lost or :in_doubt => true
-  _              | _                           => false
+  _         | :withdrawn                  => true
+  :missing  | :missing or :held           => true
+  :held     | :held or :in_doubt          => true
+  :in_doubt | :held or :in_doubt or :lost => true
+  :lost     | :held or :lost              => true
+  _         | _                           => false
 }
 
 fn keeps_marks(before: Page?, after: Page?) -> Bool {
@@ -142,10 +142,16 @@ pub fn State.withdrawn(self, seat: Seat) -> List<Span> {
   track.passages(:withdrawn, track.marks.size)
 }
 
-pub fn State.has_withdrawal(self, id: InterviewId) -> Bool {
+pub fn State.has_withdrawal(self, id: InterviewId) -> Bool { @has_mark(id, :withdrawn) }
+
+pub fn State.has_lost_frames(self, id: InterviewId) -> Bool {
+  @has_mark(id, :lost) or @has_mark(id, :in_doubt)
+}
+
+fn State.has_mark(self, id: InterviewId, mark: SavedMark) -> Bool {
   for role in Role.all {
     for row in @pages.all().under(key_of(Seat { interview: id, role })) {
-      if row.value().marks.has(:withdrawn) { return true }
+      if row.value().marks.has(mark) { return true }
     }
   }
 
@@ -181,9 +187,15 @@ pub fn State.is_changed(self, id: InterviewId, wav: Wav, stamp: Stamp?) -> Bool 
   stamp != known.stamp and (stamp is not none or known.is_left)
 }
 
+// Whether this WAV is known to have been edited, or someone else has written to it since its
+// review.
+pub fn State.is_suspect(self, id: InterviewId, wav: Wav, stamp: Stamp?) -> Bool {
+  @is_changed(id, wav, stamp) or (stamp is not none and @wav_file(id, wav)?.is_edited == true)
+}
+
 // Whether this WAV can be taken to have just what the relay put there.
 pub fn State.is_own(self, id: InterviewId, wav: Wav, stamp: Stamp?) -> Bool {
-  not @is_changed(id, wav, stamp) and not @has_left_wavs(id)
+  not @is_suspect(id, wav, stamp) and not @has_left_wavs(id)
 }
 
 // An earlier version also saved readings from before the start.
@@ -286,28 +298,36 @@ pub fn State.withdraw(edit self, seat: Seat, head: Head, passages: [Span]) {
   }
 }
 
-table after_check(mark: SavedMark, finding: Finding, is_in_doubt: Bool) -> SavedMark {
-  :held              | :gone   | true  => :in_doubt
-  :held or :in_doubt | :gone   | false => :lost
-  :lost or :in_doubt | :intact | _     => :held
-  _                  | _       | _     => mark
-}
-
-// Marks the frames whose sound has gone as lost or in doubt, and those whose sound is back as held.
-pub fn State.note_findings(edit self, seat: Seat, findings: [Finding], is_in_doubt: Bool = false) {
+// Gives each of a track's marks, and its frame's number, to `change`.
+fn State.change_marks(edit self, seat: Seat, change: fn(SavedMark, Int) -> SavedMark) {
   for key in @pages.all().under(key_of(seat)).keys() {
     before = @pages.get(key)?.marks else panic("it was just listed")
-    after = List.filled_by(page_frames, index => {
-      after_check(
-        before[index],
-        findings.get(key.2 * page_frames + index) else :not_saved,
-        is_in_doubt,
-      )
-    })
-
+    after = List.filled_by(page_frames, index => change(before[index], key.2 * page_frames + index))
     if after == before { continue }
     @edit_page(seat, key.2, page => page.marks = after)
     @reopen(seat.interview)
+  }
+}
+
+table after_check(mark: SavedMark, finding: Finding) -> SavedMark {
+  :held              | :gone   => :in_doubt
+  :lost or :in_doubt | :intact => :held
+  _                  | _       => mark
+}
+
+// Marks the frames whose sound has gone as in doubt, and those whose sound is back as held.
+pub fn State.note_findings(edit self, seat: Seat, findings: [Finding]) {
+  @change_marks(seat, (mark, number) => after_check(mark, findings.get(number) else :not_saved))
+}
+
+// Marks the frames that were in doubt as lost.
+pub fn State.end_doubt(edit self, id: InterviewId) {
+  for role in Role.all {
+    @change_marks(Seat { interview: id, role }, (mark, _) => if mark is :in_doubt {
+      :lost
+    } else {
+      mark
+    })
   }
 }
 

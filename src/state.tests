@@ -48,7 +48,6 @@ test "a saved mark only moves from missing to held to withdrawn, or between held
   after = each(SavedMark.all)
   steps: List<(SavedMark, SavedMark)> = [
     (:missing, :held),
-    (:held, :lost),
     (:lost, :held),
     (:held, :in_doubt),
     (:in_doubt, :held),
