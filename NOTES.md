@@ -44,8 +44,11 @@ None.
   waiting to be written again when the relay was upgraded.
 - After an upgrade, each interview that has a withdrawal is searched once for its words, and is written again
   only if they're there or a WAV has been edited.
-- A WAV is left if it has sound where a saved frame is intact in no other file, or if it's edited and has just
-  lost such a frame. So together.wav is left too, when a speaker's WAV has been cut or edited.
+- A WAV is left if it has sound where a saved frame is intact in no other file, or if it's edited and either has
+  just lost such a frame or isn't the right length. So together.wav is left too, when a speaker's WAV has been
+  cut or edited.
+- A changed together.wav that has the only copy of some sound is taken to be edited if its header has changed, or
+  none of that speaker's sound is left to compare it with.
 - Up to and at an interview's first withdrawal, a WAV that has only lost sound counts as damaged, and those
   frames are listed as missing, unless some WAV is left. Then none goes until all that sound is back or moved away.
 - A WAV has only lost sound if it's cut short, or has runs of two or more zero samples. Any other change is an

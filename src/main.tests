@@ -3808,3 +3808,46 @@ test "an edited together.wav that a review let be isn't trusted at the first wit
     expect wavs()[2] is none
   })
 }
+
+// What the owner may do to together.wav, while the elder's WAV is cut or gone.
+table Handling  | is_left: Bool {
+  touch         | false
+  cut_short     | false
+  quieten_elder | true
+  cut_middle    | true
+}
+
+test "a together.wav that has the only copy is left if it may be edited, but not if it's just cut" {
+  with_relay(() => {
+    (_, eli) = finished_interview()
+    wait(15s)
+    clear_sound()
+    (handling, kept) = (each(Handling.all), each(60, 0))
+    do_harm(eli.path(:wav), :cut, 44 + kept * 320, 320)
+    [left, right] = channels() else panic("there are two")
+    bytes = wavs()[2] else []
+    changed = match handling {
+      :touch => bytes
+      :cut_short => copy bytes[..bytes.size - 5_000]
+      :quieten_elder => {
+        pairs = quieter(right).chunks(2).list().map(sample => copy sample)
+        concat([bytes[..44], range(0, pairs.size).flat_map(at => left[2 * at..][..2] + pairs[at])])
+      }
+      :cut_middle => {
+        samples = concat([bytes[44..bytes.size - 8_000], bytes[bytes.size - 4_000..]])
+        concat([wav.header(2, samples.size / 4), samples])
+      }
+    }
+
+    write_file("{recordings}/together.wav", changed)
+    expect eli.stop_and_answer(100) == ([], 100 - kept)
+    wait(3s)
+
+    // With none of the elder's sound to compare it with, there's no telling.
+    if handling.is_left or kept == 0 {
+      expect wavs()[2] == changed and not has_report()
+    } else {
+      expect passages("elder.missing") == [(60, 99)]
+    }
+  })
+}

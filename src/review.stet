@@ -6,7 +6,12 @@ part of recordings
 pub data Review { files: List<WavFile>, has_mended: Bool }
 
 // A WAV, what's in it, and the layouts that it may have.
-data Inspected { wav: Wav, contents: Contents = Contents {}, layouts: List<Layout> = [] }
+data Inspected {
+  wav: Wav,
+  contents: Contents = Contents {},
+  layouts: List<Layout> = [],
+  may_hide_edit: Bool = false,  // whether one voice could have been edited with nothing to show it
+}
 
 // The sound of both tracks, as a check has just found it.
 data Checked { id: InterviewId, tracks: List<Expected> }
@@ -33,10 +38,17 @@ fn Checked.lacks_sound_for(self, wav: Wav) -> Bool {
 
 // Whether it may have the sound of such a frame anywhere, and in any form.
 fn Checked.may_be_edited_copy(self, file: Inspected) -> Bool {
-  file.contents.is_edited and (file.contents.has_only_copy or @lacks_sound_for(file.wav))
+  file.may_hide_edit
+    or (file.contents.is_edited and (file.contents.has_only_copy or @lacks_sound_for(file.wav)))
 }
 
-fn Recordings.inspect(self, checked: Checked, wav: Wav, saved: State) -> Inspected {
+fn Recordings.inspect(
+  self,
+  checked: Checked,
+  wav: Wav,
+  saved: State,
+  is_suspect: Bool,
+) -> Inspected {
   path = @path_of(checked.id, wav)
   if wav.roles() is [role] {
     track = checked.tracks[Int(role)]
@@ -52,13 +64,22 @@ fn Recordings.inspect(self, checked: Checked, wav: Wav, saved: State) -> Inspect
 
     inspected.contents = cores.without_blocking(() => wav_contents.inspect(path, channels))
 
-    // Without its sound to compare it with, only its shape says that nothing has moved.
-    if inspected.contents.has_only_copy
-        and not cores.without_blocking(() => together_file.has_shape(path, layout)) {
-      inspected.contents.is_edited = true
+    // An only copy can't be compared with anything. So the rest of the file has to show that
+    // nothing has moved, or else nobody may have touched it.
+    Contents { has_only_copy, has_match, has_unmatched_voice, .. } = inspected.contents
+    if has_only_copy {
+      has_shape =
+        cores.without_blocking(() => together_file.has_shape(path, layout, may_be_cut: has_match))
+      if not has_shape or (is_suspect and not has_match) { inspected.contents.is_edited = true }
     }
 
-    if not inspected.contents.is_edited { return Inspected { ..inspected, layouts: [layout] } }
+    if not inspected.contents.is_edited {
+      return Inspected {
+        ..inspected,
+        layouts: [layout],
+        may_hide_edit: is_suspect and has_unmatched_voice,
+      }
+    }
   }
 
   inspected
@@ -106,7 +127,7 @@ pub fn Recordings.review(
       return Inspected { wav }
     }
 
-    file = @inspect(checked, wav, saved)
+    file = @inspect(checked, wav, saved, saved.is_suspect(id, wav, stamps[Int(wav)]))
     if not is_own { return file }
     Inspected {
       wav,

@@ -25,10 +25,10 @@ const retry_interval = 500ms
 // One speaker's channel of the file. Their sound already has the withdrawn frames as silence.
 pub data TogetherFile { path: Path, layouts: List<Layout>, role: Role, sound: SavedSound }
 
-pub fn has_shape(path: Path, layout: Layout) -> Bool {
+pub fn has_shape(path: Path, layout: Layout, may_be_cut: Bool) -> Bool {
   file = io.open(path)
   file.read_exact(0, wav.header_size) == wav.header(channel_count, layout.length())
-    and file.size() == wav.header_size + layout.length() * pair_size
+    and (may_be_cut or file.size() == wav.header_size + layout.length() * pair_size)
 }
 
 // Where a speaker's track may be. There's no telling if the file has been edited or swapped.

@@ -19,7 +19,9 @@ pub data Expected { sound: SavedSound, findings: List<Finding>, placement: Place
 pub data Contents {
   has_withdrawn_words: Bool = false,
   has_only_copy: Bool = false,  // sound where a saved frame is intact in none of its own files
-  is_edited: Bool = false,      // other sound than was put there, so nothing can be found in it
+  is_edited: Bool = false,  // other sound than was put there, so nothing can be found in it
+  has_match: Bool = false,  // sound that's just as it was put there
+  has_unmatched_voice: Bool = false,  // a channel that has an only copy, and no match
 }
 
 // The frame that a sample is made from, or none if it's mixed from two.
@@ -69,7 +71,9 @@ fn Expected.compare(
       if is_alone and is_new_frame and not contents.is_edited {
         contents.is_edited = not is_partly_lost(samples, number * frame_samples - start)
       }
-    } else if sample != rendered[index] {
+    } else if sample == rendered[index] {
+      contents.has_match = true
+    } else {
       contents.is_edited = true
     }
   }
@@ -86,14 +90,15 @@ pub fn inspect(path: Path, channels: [Expected]) -> Contents {
   file = io.open(path)
   (first_byte, block_size) = (wav.samples_start(file), channels.size * wav.sample_size)
   length = max(file.size() - first_byte, 0) / block_size
-  var contents = Contents {}, last_heard = List<Int?>.filled(channels.size, none)
+  var found = List.filled(channels.size, Contents {})
+  var last_heard = List<Int?>.filled(channels.size, none)
   for start in 0..length by piece_size {
     count = min(piece_size, length - start)
     bytes = file.read_exact(first_byte + start * block_size, count * block_size)
       else fail error.other("a WAV is being changed")
     for index, channel in channels {
       samples = List.filled_by(count, at => wav.sample_at(bytes, at * channels.size + index))
-      heard = channel.compare(edit contents, start, samples, is_alone: channels.size == 1)
+      heard = channel.compare(edit found[index], start, samples, is_alone: channels.size == 1)
       last_heard[index] = heard else last_heard[index]
     }
 
@@ -102,9 +107,20 @@ pub fn inspect(path: Path, channels: [Expected]) -> Contents {
 
   for index, channel in channels {
     if last_heard[index] is some(number) and channel.may_have_moved(number) {
-      contents.is_edited = true
+      found[index].is_edited = true
     }
   }
 
-  contents
+  // Once an edit has changed the length, a frame that's gone may be anywhere.
+  is_edited = found.any(voice => voice.is_edited)
+  may_be_anywhere = is_edited
+    and channels.map(channel => channel.placement.end()).max() != length
+    and channels.any(channel => channel.findings.has(:gone))
+  Contents {
+    has_withdrawn_words: found.any(voice => voice.has_withdrawn_words),
+    has_only_copy: may_be_anywhere or found.any(voice => voice.has_only_copy),
+    is_edited,
+    has_match: found.any(voice => voice.has_match),
+    has_unmatched_voice: found.any(voice => voice.has_only_copy and not voice.has_match),
+  }
 }
