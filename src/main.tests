@@ -3851,3 +3851,36 @@ test "a together.wav that has the only copy is left if it may be edited, but not
     }
   })
 }
+
+test "an edited only copy is left even if its size and date are as they were" {
+  with_relay(() => {
+    (ann, eli) = cleared_interview(has_withdrawal: each(false, true))
+    only_copy = edited(wavs()[0] else [], :quieten)
+    main_host().edit_disk(disk => { disk.files[ann.path(:wav)] = only_copy })
+    eli.keep_reporting(5)
+    expect wavs()[0] == only_copy and not has_report() and left_wavs().size == 2
+  })
+}
+
+// Sends a late frame, whose writing is held up at its first WAV.
+fn Phone.begin_slow_writing(self) {
+  hold_up("historian.wav")
+  @send_late_frame()
+  wait(3s)
+}
+
+test "an edited only copy is left even if it's put back while the files are being written" {
+  with_relay(() => {
+    eli = interview_with_a_gap()
+    only_copy = edited(wavs()[1] else [], :quieten)
+    for place in [Place.sound_file, :wav] { remove_file(eli.path(place)) }
+
+    eli.keep_reporting(3)
+    expect passages("elder.missing") == [(0, 299)]
+    eli.begin_slow_writing()
+    write_file(eli.path(:wav), only_copy)
+    set_disk_fault(:ok)
+    wait(2m)
+    expect wavs()[1] == only_copy and left_wavs() == [eli.path(:wav)]
+  })
+}

@@ -92,7 +92,14 @@ fn hold_open(path: Path) -> io.File? {
   some(io.open(path)) catch io.Error { reason: :missing, .. } { none }
 }
 
-fn Recordings.write_wav(self, id: InterviewId, file: Wav, channels: [Channel]) {
+// Given how the old file was `reviewed`, it fails if another has taken that one's place meanwhile.
+fn Recordings.write_wav(
+  self,
+  id: InterviewId,
+  file: Wav,
+  channels: [Channel],
+  reviewed: WavFile? = none,
+) {
   length = channels.map(channel => channel.placement.end()).max() else panic("a file has a channel")
   path = @path_of(id, file)
   _replaced = hold_open(path)
@@ -102,6 +109,12 @@ fn Recordings.write_wav(self, id: InterviewId, file: Wav, channels: [Channel]) {
       end = min(start + piece_size, length)
       add(wav.interleave(channels.map(channel => channel.render(start, end))))
       if not tasks.yield_now() { fail error.other("the relay is stopping") }
+    }
+
+    if reviewed is some(known)
+        and sound_files.stamp_of(path) is some(stamp)
+        and known.stamp != stamp {
+      fail error.other("a WAV is being changed")
     }
   })
 }
@@ -207,7 +220,7 @@ pub fn Recordings.write(
   saved: State,
   note: fn(Wav, Stamp?) fails error.Error,
 ) {
-  claim before Recordings.write_wav(_, _, _, _) {
+  claim before Recordings.write_wav(_, _, _, _, _) {
     Recordings.clear_half_written(_, id) returned _ and not io.save called
   }
 
@@ -234,7 +247,9 @@ pub fn Recordings.write(
       if file is :together { channel } else { Channel { ..channel, placement: untouched } }
     })
 
-    cores.without_blocking(() => @write_wav(id, file, placed))
+    // One that's put back just now may have the only copy of a lost frame.
+    reviewed = if saved.has_lost_frames(id) { saved.wav_file(id, file) } else { none }
+    cores.without_blocking(() => @write_wav(id, file, placed, reviewed))
     note(file, sound_files.stamp_of(@path_of(id, file)))
   }
 

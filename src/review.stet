@@ -129,9 +129,12 @@ pub fn Recordings.review(
 
     file = @inspect(checked, wav, saved, saved.is_suspect(id, wav, stamps[Int(wav)]))
     if not is_own { return file }
+
+    // An edit can keep a file's size and date, but only a speaker's WAV has checksums to prove it.
+    is_edited = wav is not :together and file.contents.is_edited and file.contents.has_only_copy
     Inspected {
       wav,
-      contents: Contents { ..file.contents, is_edited: false },
+      contents: Contents { ..file.contents, is_edited },
       layouts: saved.written_layouts(id),
     }
   })
