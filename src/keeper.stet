@@ -119,6 +119,13 @@ fn Keeper.log_left_wavs(self, id: InterviewId) {
   }
 }
 
+fn reopen(id: InterviewId) {
+  database.change(rules.no_caller(), (state, tx) => {
+    tx.allow_when_full()
+    state.reopen(id)
+  })
+}
+
 // Removes a report that these findings make untrue, even if the disk is too full to note anything.
 fn Keeper.retract_report(self, seat: Seat, findings: [Finding]) {
   claim if succeeds and findings.has(:gone) {
@@ -126,12 +133,8 @@ fn Keeper.retract_report(self, seat: Seat, findings: [Finding]) {
   }
 
   if not findings.has(:gone) { return }
-  @recordings.remove_report_if_untrue(seat, findings, () => attempt(seat.interview, () => {
-    database.change(rules.no_caller(), (state, tx) => {
-      tx.allow_when_full()
-      state.reopen(seat.interview)
-    })
-  }))
+  id = seat.interview
+  @recordings.remove_report_if_untrue(seat, findings, () => reopen(id) catch e { log(id, "{e}") })
 }
 
 fn Keeper.review(self, id: InterviewId, is_first_withdrawal: Bool = false) {
@@ -170,14 +173,12 @@ fn Keeper.check(self, seat: Seat) {
     noted_seat == seat
       and last SavedSound.check returned found
       and found.findings == noted
-      and saved_state.Database.change returned _
+      and last saved_state.Database.change returned _
       and (not noted.has(:gone) or Relay.note_damage(seat, noted) called)
   }
 
   // No receipt counts a frame as missing that a report has as present.
-  claim before Relay.note_checked(_, noted) {
-    not noted.has(:gone) or Recordings.remove_report_if_untrue(_, seat, noted, _) returned _
-  }
+  claim before Relay.note_checked(_, noted) { Keeper.retract_report(_, seat, noted) returned _ }
 
   if database.state().head(seat) is none { return }
   Relay.begin_check(seat)
@@ -317,7 +318,11 @@ fn Keeper.publish(self, id: InterviewId) {
       tx.allow_when_full()
       state.note_wav_file(id, wav, WavFile { stamp })
     })
-  })
+  }) catch error.Error(failure) {
+    // If it came upon a loss, the old report can't wait for the next try.
+    for role in Role.all { Relay.request_check(Seat { interview: id, role }) }
+    fail failure
+  }
 
   // An old WAV that's put back just as a new one is saved would be taken for the relay's own.
   for role in Role.all {

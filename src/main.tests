@@ -3862,9 +3862,9 @@ test "an edited only copy is left even if its size and date are as they were" {
   })
 }
 
-// Sends a late frame, whose writing is held up at its first WAV.
-fn Phone.begin_slow_writing(self) {
-  hold_up("historian.wav")
+// Sends a late frame, whose writing is held up at this file.
+fn Phone.begin_slow_writing(self, name: Str) {
+  hold_up(name)
   @send_late_frame()
   wait(3s)
 }
@@ -3877,10 +3877,23 @@ test "an edited only copy is left even if it's put back while the files are bein
 
     eli.keep_reporting(3)
     expect passages("elder.missing") == [(0, 299)]
-    eli.begin_slow_writing()
+    eli.begin_slow_writing("historian.wav")
     write_file(eli.path(:wav), only_copy)
     set_disk_fault(:ok)
     wait(2m)
     expect wavs()[1] == only_copy and left_wavs() == [eli.path(:wav)]
+  })
+}
+
+test "the report goes at once if it's a writing that comes upon the loss" {
+  with_relay(() => {
+    eli = interview_with_a_gap()
+    remove_file(elder_sound)
+    eli.begin_slow_writing("together.wav")
+    cut_elder_wav()
+    set_disk_fault(:ok)
+    expect becomes_true(3s, () => not has_report())
+    wait(1m)
+    expect passages("elder.missing") == [(60, 99), (101, 299)]
   })
 }
