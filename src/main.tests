@@ -3897,3 +3897,13 @@ test "the report goes at once if it's a writing that comes upon the loss" {
     expect passages("elder.missing") == [(60, 99), (101, 299)]
   })
 }
+
+test "a cut WAV that's put back just as a new one is saved isn't taken for the relay's own" {
+  with_relay(() => check_meddling([
+    :withdraw(:elder, 2),
+    :withdraw(:historian, 0),
+    :replace_wav(0, :cut_end),
+    :withdraw(:elder, 1),
+    :clear,
+  ]))
+}

@@ -93,13 +93,14 @@ fn hold_open(path: Path) -> io.File? {
 }
 
 // Given how the old file was `reviewed`, it fails if another has taken that one's place meanwhile.
+// Returns the new one's stamp.
 fn Recordings.write_wav(
   self,
   id: InterviewId,
   file: Wav,
   channels: [Channel],
   reviewed: WavFile? = none,
-) {
+) -> Stamp? {
   length = channels.map(channel => channel.placement.end()).max() else panic("a file has a channel")
   path = @path_of(id, file)
   _replaced = hold_open(path)
@@ -117,6 +118,14 @@ fn Recordings.write_wav(
       fail error.other("a WAV is being changed")
     }
   })
+
+  // Someone else's may already have replaced it.
+  stamp = sound_files.stamp_of(path)
+  if stamp?.size != wav.header_size + length * channels.size * wav.sample_size {
+    fail error.other("a WAV is being changed")
+  }
+
+  stamp
 }
 
 // Whether this is what a crash leaves while one of the relay's own files is being saved.
@@ -249,8 +258,7 @@ pub fn Recordings.write(
 
     // One that's put back just now may have the only copy of a lost frame.
     reviewed = if saved.has_lost_frames(id) { saved.wav_file(id, file) } else { none }
-    cores.without_blocking(() => @write_wav(id, file, placed, reviewed))
-    note(file, sound_files.stamp_of(@path_of(id, file)))
+    note(file, cores.without_blocking(() => @write_wav(id, file, placed, reviewed)))
   }
 
   cores.without_blocking(() => {

@@ -90,7 +90,8 @@ fn Recordings.mend(self, checked: Checked, file: Inspected, saved: State) {
   if file.contents.is_edited and file.wav.roles() is [role] {
     Expected { sound, placement, .. } = checked.tracks[Int(role)]
     channels = [Channel { sound, placement }]
-    return cores.without_blocking(() => @write_wav(checked.id, file.wav, channels))
+    _ = cores.without_blocking(() => @write_wav(checked.id, file.wav, channels))
+    return
   }
 
   for role in file.wav.roles() {
