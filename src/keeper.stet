@@ -161,8 +161,9 @@ fn Keeper.review(self, id: InterviewId, is_first_withdrawal: Bool = false) {
   for role in Role.all { Relay.request_check(Seat { interview: id, role }) }
 }
 
-// Reads all of a track's saved sound, and brings its marks into line with what's there.
-fn Keeper.check(self, seat: Seat) {
+// Reads all of a track's saved sound, and brings its marks into line with what's there. Returns
+// whether that calls for a review.
+fn Keeper.check(self, seat: Seat) -> Bool {
   // The relay goes only by a check that read everything. It takes the losses at once, and the rest
   // only when the findings are saved.
   claim before Relay.note_damage(noted_seat, noted) {
@@ -180,7 +181,7 @@ fn Keeper.check(self, seat: Seat) {
   // No receipt counts a frame as missing that a report has as present.
   claim before Relay.note_checked(_, noted) { Keeper.retract_report(_, seat, noted) returned _ }
 
-  if database.state().head(seat) is none { return }
+  if database.state().head(seat) is none { return false }
   Relay.begin_check(seat)
   known = database.state().sound_file(seat)
   is_replaced = known is some(file) and file.is_replaced_by(@sounds.stamp(seat))
@@ -211,9 +212,11 @@ fn Keeper.check(self, seat: Seat) {
   log_damage(sound, check, was_damaged: known?.is_damaged == true)
   Relay.note_checked(seat, check.findings)
 
-  // While a WAV is left, this waits for the review that comes before any writing.
-  if sound.has_new_loss(0, check.findings) and not has_left_wavs(seat.interview) {
-    @review(seat.interview)
+  // A loss may be a reason to leave a WAV, and sound that's back may end that.
+  if has_left_wavs(seat.interview) {
+    sound.has_found_any_again(check.findings)
+  } else {
+    sound.has_new_loss(0, check.findings)
   }
 }
 
@@ -221,7 +224,7 @@ fn Keeper.check(self, seat: Seat) {
 // frames.
 fn Keeper.check_if_due(self, seat: Seat) {
   if Relay.awaits_check(seat) or @sounds.stamp(seat) != database.state().sound_file(seat)?.stamp {
-    @check(seat)
+    if @check(seat) { @review(seat.interview) }
   }
 }
 
@@ -300,8 +303,9 @@ fn Keeper.publish(self, id: InterviewId) {
       and (Keeper.review(_, id, _) returned _ or has_lost_frames(id) returned false)
   }
 
+  // The checks come last, since only they take back a frame that has come back meanwhile.
   if has_lost_frames(id) or @has_doubtful_wavs(id) { @review(id) }
-  for role in Role.all { @check(Seat { interview: id, role }) }
+  while Role.all.map(role => @check(Seat { interview: id, role })).has(true) { @review(id) }
 
   if has_left_wavs(id) {
     return database.change(rules.no_caller(), (state, _) => state.finish(id))

@@ -3907,3 +3907,14 @@ test "a cut WAV that's put back just as a new one is saved isn't taken for the r
     :clear,
   ]))
 }
+
+test "the words go from a left WAV once its sound file is back, though a writing has just failed" {
+  with_relay(() => check_meddling([
+    :withdraw(:elder, 0),
+    :withdraw(:historian, 0),
+    :clear,
+    :replace_wav(0, :quieten),
+    :withdraw(:elder, 0),
+    :put_back_sound,
+  ]))
+}
