@@ -122,10 +122,27 @@ with harness.relay() as relay:
     with wave.open(f"data/recordings/{name}/together.wav") as file:
         assert file.getnframes() >= MAX_FRAMES * device.FRAME
 
+    # The elder's sound now has to come from the WAV. With one frame edited, that's left.
+    os.remove(f"data/sound/{name}-elder.ulaw")
+    started, last_frame = time.monotonic(), 44 + 2 * device.FRAME * (MAX_FRAMES - 2)
+    with open(f"data/recordings/{name}/elder.wav", "r+b", buffering=0) as file:
+        original = os.pread(file.fileno(), 8, last_frame)
+        os.pwrite(file.fileno(), b"spoiled!", last_frame)
+        edited = digest(file.name)
+        open(f"data/sound/{name}-elder.ulaw", "wb").close()
+        while os.path.exists(f"data/recordings/{name}/report.json"):
+            assert time.monotonic() < started + 60
+            time.sleep(0.1)
+        time.sleep(150)  # Long enough for the files to have been written over.
+        assert digest(file.name) == edited and not os.path.exists(f"data/recordings/{name}/report.json")
+        started = time.monotonic()
+        os.pwrite(file.fileno(), original, last_frame)
+    assert harness.report(name, 400)["elder"] == report["elder"]
+    print(f"written again {time.monotonic() - started:.0f} s after an edit was undone")
+
     looker = multiprocessing.Process(target=keep_looking, args=(name, stop_looking), daemon=True)
     looker.start()
 
-    # The elder's sound now has to come from the WAV.
     os.remove(f"data/sound/{name}-elder.ulaw")
     elder_wav = digest(f"data/recordings/{name}/elder.wav")
     started = time.monotonic()
