@@ -1,7 +1,10 @@
 # Notes
 
 ## Open questions about the spec
-None.
+- **Should any change to together.wav have it left, when it has sound that a cut WAV has lost?** Before a first
+  withdrawal, an edit to just that sound can't be told from a copy with a new date. Such a file counts as unedited
+  if the rest of that voice matches, so the loss is listed and the file is written over. That's a gap in rule 16,
+  as is an edit to together.wav that keeps its size and date.
 
 ## Rules that must always hold
 1. I never hear a recovered frame in the live conversation, nor any frame twice.
@@ -52,7 +55,8 @@ None.
 - Up to and at an interview's first withdrawal, a WAV that has only lost sound counts as damaged, and those
   frames are listed as missing, unless some WAV is left. Then none goes until all that sound is back or moved away.
 - A WAV has only lost sound if it's cut short, or has runs of two or more zero samples. Any other change is an
-  edit, even to one sample.
+  edit, even to one sample, and even if a failing disk made it. One that ends in the passage that's being withdrawn
+  may be taken for edited.
 - While a WAV is left, a receipt doesn't wait for withdrawn words to go from it, and late files stay. No new
   report is written. One that's still there is checked at each start, and stays only if it lists every loss.
 - If a track has moved and a write has since failed, the old together.wav may be silenced in both places.
@@ -68,7 +72,7 @@ None.
 - A silent frame that was lost counts as present again at a later check, since the WAV is silent there.
 - A sound file is named in the log when it's first found damaged or cleared away, and not again until it
   has been found whole. A WAV is named when it lacks a frame that has just been lost. Where there's no
-  withdrawal, damage to a WAV alone isn't looked for, and goes when the recordings are next written.
+  withdrawal and no WAV is left, damage to a WAV alone isn't looked for, and goes when the recordings are next written.
 - A read that keeps failing never counts as damage. A file with a bad sector holds back its receipt and
   report, and is logged at each try, until someone replaces or removes it.
 - If two copies of a frame differ, the first is kept, unless it has been lost.

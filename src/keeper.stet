@@ -178,7 +178,7 @@ fn Keeper.check(self, seat: Seat) -> Bool {
       and (not noted.has(:gone) or Relay.note_damage(seat, noted) called)
   }
 
-  // No receipt counts a frame as missing that a report has as present.
+  // The report is dealt with before a loss can be in a receipt.
   claim before Relay.note_checked(_, noted) { Keeper.retract_report(_, seat, noted) returned _ }
 
   if database.state().head(seat) is none { return false }
@@ -297,7 +297,7 @@ fn Keeper.publish(self, id: InterviewId) {
     files == @recordings.late and Recordings.write(_, id, _, _) returned _
   }
 
-  // Nothing is written while a WAV is left, or over one that may have a lost frame in some form.
+  // The files aren't written while one is left, or without a look for the frames that are lost.
   claim before Recordings.write(_, _, _, _) {
     last has_left_wavs(id) returned false
       and (Keeper.review(_, id, _) returned _ or has_lost_frames(id) returned false)
