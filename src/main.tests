@@ -3918,3 +3918,21 @@ test "the words go from a left WAV once its sound file is back, though a writing
     :put_back_sound,
   ]))
 }
+
+test "whatever fails as an edited only copy is found, it's left and the report goes" {
+  set_time_limit(120s)
+  with_relay(() => {
+    eli = whole_interview()
+    wait(15s)
+    clear_sound()
+    quieten("elder")
+    (left, status) = (wavs(), Status { ..stopped_at(3), oldest: 3 })
+    _ = eli.report(status)
+    simulate(() => wait(1500ms))
+    power_loss()
+    start([])
+    expect eli.stop_and_answer(3, count: 3) == ([], 3)
+    wait(6m, jumps: 20)
+    expect wavs() == left and not has_report()
+  })
+}
