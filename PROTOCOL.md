@@ -76,9 +76,12 @@ answer counts as 243 bytes, and there are at most 25 requests a second.
 | 0x85 | erased | relay | start (4), end (4) |
 
 `withdraw` takes the sender's own frames off the record, from `start` up to but not including `end`.
-They may be past or still to come. The device forgets them, and repeats the message twice a second
-until it gets `erased`, which means that they're gone from the relay's files. The relay looks at those before
-each `erased`, so a repeat may go unanswered for a while, though an earlier one was confirmed.
+They may be past or still to come, but `end` can't be over 1,440,000, which is 8 hours. A `withdraw` with
+a larger `end` is ignored, so it withdraws nothing and gets no reply.
+
+The device forgets the withdrawn frames, and repeats the message twice a second until it gets `erased`,
+which means that they're gone from the relay's files. The relay looks at those before each `erased`, so a
+repeat may go unanswered for a while, though an earlier one was confirmed.
 
 While a speaker is talking off the record, the device sends `aside` in place of `live`. The frame is
 played but never written, and all those from `since` up to it are withdrawn, in case some were lost.
