@@ -9,82 +9,20 @@ import server/scenarios {
   write_bytes, write_file,
 }
 import ./device { elder, historian, spoken }
-import ./keyring { Ticket }
 import ./messages { Aside, FromDevice, Status, ToDevice }
 import ./progress { Progress }
 import ./seats { Device }
 import ./frames { Span }
 import ./wav
+import ./scenes/helpers/phones {
+  Phone, all_but, join, made, phone, range, stopped_at, watching, with_room,
+}
+import ./scenes/helpers/running { secret_setting, with_commands, with_relay }
 
 with scenarios
 
-fn with_relay(scene: fn()) {
-  settings = ["RELAY_SECRET={device.secret}", "serve", "--listen", "127.0.0.1:8090"]
-  scenarios.run(main, settings: settings.map(setting => setting[..]), scene)
-}
-
-// A device at one address.
-data Phone { name: Text, device: Device }
-
-fn phone(name: Str, device: Device) -> Phone {
-  udp_connect_to(name, 8090)
-  Phone { name, device }
-}
-
-// Sends a datagram, unless it's empty, and returns what has arrived or does so in the next moment.
-fn Phone.exchange(self, datagram: [u8]) -> List<ToDevice> {
-  var arrived = List<ToDevice>(), next = write_bytes(@name, datagram, 5ms).bytes()
-  while not next.is_empty() {
-    arrived.push(device.decode(@device, next))
-    next = write_bytes(@name, [], 5ms).bytes()
-  }
-
-  arrived
-}
-
-// These two leave out the probes, which keep coming.
-fn Phone.send(self, message: FromDevice) -> List<ToDevice> {
-  @exchange(device.encode(@device, message)).filter(reply => reply is not :probe(_))
-}
-
-fn Phone.receive(self) -> List<ToDevice> { @exchange([]).filter(reply => reply is not :probe(_)) }
-
-fn Phone.new_ticket(self) -> Ticket {
-  replies = @exchange(device.encode(@device, :hello))
-  some(:probe(ticket)) =
-    replies.last_where(reply => reply is :probe(_)) else panic("a hello gets a probe")
-  ticket
-}
-
-fn Phone.report(self, status: Status) -> List<ToDevice> { @send(:report(@new_ticket(), status)) }
-
-// Like `report`, for when the relay may be down.
-fn Phone.try_report(self, status: Status) -> List<ToDevice> {
-  some(:probe(ticket)) = @exchange(device.encode(@device, :hello)).last() else return []
-  @send(:report(ticket, status))
-}
-
-fn Phone.say(self, numbers: [Int]) {
-  for number in numbers { _ = @send(:update(:live(spoken(number)))) }
-}
-
-// This device has no spare capacity, so it's asked for nothing.
-fn made(count: Int) -> Status {
-  Status { count, has_stopped: false, oldest: 0, memory: 3_000, uplink: 0, clock: 160 * count }
-}
-
-fn stopped_at(count: Int) -> Status { Status { ..made(count), has_stopped: true } }
-
-fn join(name: Str, device: Device) -> Phone {
-  joined = phone(name, device)
-  expect joined.report(made(0)) == []
-  joined
-}
-
-fn plays(numbers: [Int]) -> List<ToDevice> { numbers.map(number => ToDevice.play(spoken(number))) }
-
 test "an invitation has the keys that the relay accepts" {
-  scenarios.run(main, autostart: false, settings: ["RELAY_SECRET={device.secret}"], () => {
+  with_commands(secret_setting, () => {
     printed = run_command("invite").stdout
     ["interview", name, "historian", first, "elder", second] =
       printed.words().list() else panic("an invitation has three lines")
@@ -97,9 +35,7 @@ test "an invitation has the keys that the relay accepts" {
 
 test "a short or missing secret is refused" {
   setting = each("RELAY_SECRET=short", "RELAY_SECRET=this one has only 31 characters", "OTHER=1")
-  scenarios.run(main, autostart: false, settings: [setting], () => {
-    expect run_command("invite").exit_code == 2
-  })
+  with_commands(setting, () => { expect run_command("invite").exit_code == 2 })
 }
 
 test "a hello gets a probe, and noise gets nothing" {
@@ -120,9 +56,9 @@ test "each speaker hears the other at once, despite gaps, and hears nothing twic
     ann = join("ann", historian)
     eli = join("eli", elder)
     eli.say([0, 2, 1, 1, 9, 3])
-    expect ann.receive() == plays([0, 2, 1, 9])
+    expect ann.receive() == eli.as_played([0, 2, 1, 9])
     ann.say([0])
-    expect eli.receive() == plays([0])
+    expect eli.receive() == ann.as_played([0])
   })
 }
 
@@ -133,12 +69,12 @@ test "a frame isn't heard twice, even if its copy comes just after a restart" {
     eli.say([0])
     wait(2s)
     eli.say([1])
-    expect ann.receive() == plays([0, 1])
+    expect ann.receive() == eli.as_played([0, 1])
     power_loss()
     start([])
     expect ann.report(made(0)) == [] and eli.report(made(2)) == []
     eli.say([0, 1, 2])
-    expect ann.receive() == plays([2])
+    expect ann.receive() == eli.as_played([2])
   })
 }
 
@@ -147,12 +83,12 @@ test "a frame isn't heard twice, even if the relay crashes before it has saved a
     ann = join("ann", historian)
     eli = join("eli", elder)
     eli.say([0])
-    expect ann.receive() == plays([0])
+    expect ann.receive() == eli.as_played([0])
     power_loss()
     start([])
     expect ann.report(made(0)) == [] and eli.report(made(1)) == []
     eli.say([0, 1])
-    expect ann.receive() == plays([1])
+    expect ann.receive() == eli.as_played([1])
   })
 }
 
@@ -166,7 +102,9 @@ test "interviews that talk at the same time stay apart" {
     }))
 
     simulate(only: [], () => tasks.each_index(3, index => pairs[index][0].say([index, index + 3])))
-    for index, pair in pairs { expect pair[1].receive() == plays([index, index + 3]) }
+    for index, pair in pairs {
+      expect pair[1].receive() == pair[0].as_played([index, index + 3])
+    }
   })
 }
 
@@ -179,7 +117,7 @@ test "copied datagrams don't take over a seat" {
     thief.say([0])
     expect eli.receive() == []
     eli.say([0])
-    expect thief.receive() == [] and ann.receive() == plays([0])
+    expect thief.receive() == [] and ann.receive() == eli.as_played([0])
   })
 }
 
@@ -191,7 +129,7 @@ test "a device that changes its address keeps its seat, and an old report doesn'
     after = join("after", historian)
     _ = before.send(:report(old_ticket, made(0)))
     eli.say([0])
-    expect after.receive() == plays([0]) and before.receive() == []
+    expect after.receive() == eli.as_played([0]) and before.receive() == []
   })
 }
 
@@ -204,7 +142,7 @@ test "a ticket is good for five seconds" {
     eli = join("eli", elder)
     _ = ann.send(:report(ticket, made(0)))
     eli.say([0])
-    expect ann.receive() == if age < 5s { plays([0]) } else { [] }
+    expect ann.receive() == if age < 5s { eli.as_played([0]) } else { [] }
   })
 }
 
@@ -239,7 +177,8 @@ test "the historian's key can't speak, withdraw or end for the elder, even from 
 
     eli.say([2])
     wait(2s)
-    expect ann.receive() == plays([0, 2]) and [0, 1, 2].map(is_on_disk) == [true, false, true]
+    expect ann.receive() == eli.as_played([0, 2])
+      and [0, 1, 2].map(is_on_disk) == [true, false, true]
   })
 }
 
@@ -291,37 +230,20 @@ test "a lost frame is asked for in a quiet moment, and isn't played when it come
     expect eli.report(Status { ..made(0), uplink: 12_382 }) == []
     eli.say([0, 2, 3, 4, 5])
     wait(500ms)
-    expect eli.receive() == [] and ann.receive() == plays([0, 2, 3, 4, 5])
+    expect eli.receive() == [] and ann.receive() == eli.as_played([0, 2, 3, 4, 5])
 
     pause = frames.Frame { number: 6, sound: :silence }
     _ = eli.send(:update(:live(pause)))
     wait(80ms)
     expect eli.receive() == [:resend([1])]
 
-    _ = eli.send(:update(:recovered(spoken(1))))
+    eli.upload([1])
     wait(1s)
     expect eli.receive() == [] and ann.receive() == [:play(pause)]
   })
 }
 
 const elder_sound = "data/sound/0000000000000abc-elder.ulaw"
-
-fn with_room(status: Status) -> Status { Status { ..status, uplink: 1_000_000 } }
-
-// Reports, and returns the frames that the relay then asks for.
-fn Phone.frames_asked_for(self, status: Status) -> List<Int> {
-  var replies = @report(with_room(status)), numbers = Set<Int>()
-  wait(100ms)
-  replies.append(@receive())
-  _ = @report(status)
-  for reply in replies {
-    if reply is :resend(asked) {
-      for number in asked { numbers.add(number) }
-    }
-  }
-
-  numbers.keys().sorted()
-}
 
 test "a device isn't asked for frames after two seconds of silence, until it's heard again" {
   with_relay(() => {
@@ -372,7 +294,7 @@ test "the conversation goes on while the disk is slow, hung or full, and is save
     set_disk_fault(each(DiskFault.full, :slow(3s), :stalled("data/sound")))
     for number in 0..3 {
       eli.say([number])
-      expect ann.receive() == plays([number])
+      expect ann.receive() == eli.as_played([number])
       wait(1s)
     }
 
@@ -393,15 +315,6 @@ test "an idle interview leaves memory, and comes back as it was" {
   })
 }
 
-// Returns whether the relay confirms that the passage is erased.
-fn Phone.withdraw(self, start: Int, end: Int) -> Bool {
-  passage = Span { start, end }
-  @send(:update(:withdraw(passage))).has(:erased(passage))
-}
-
-// Repeats a withdrawal until it's confirmed.
-fn Phone.erase(self, start: Int, end: Int) { expect becomes_true(3s, () => @withdraw(start, end)) }
-
 fn is_on_disk(number: Int) -> Bool { count_files_containing(device.words_of(number)[..8]) > 0 }
 
 test "a withdrawn passage is erased before it's confirmed, and is never asked for or kept again" {
@@ -416,7 +329,7 @@ test "a withdrawn passage is erased before it's confirmed, and is never asked fo
 
     start([])
     expect eli.frames_asked_for(stopped_at(6)) == [4]
-    _ = eli.send(:update(:recovered(spoken(2))))
+    eli.upload([2])
     wait(2s)
     expect count_writes_containing(device.words_of(2)) == 0
   })
@@ -440,7 +353,7 @@ test "talk that's off the record is heard, but never written or asked for" {
     eli.say([0])
     _ = eli.send(:update(:aside(Aside { since: 1, frame: spoken(3) })))
     eli.say([5])
-    expect ann.receive() == plays([0, 3, 5])
+    expect ann.receive() == eli.as_played([0, 3, 5])
     expect eli.frames_asked_for(stopped_at(6)) == [4]
     wait(2s)
     expect is_on_disk(5) and count_writes_containing(device.words_of(3)) == 0
@@ -544,7 +457,7 @@ test "the recordings are written once the last gap is filled, with each frame on
     wait(5s)
     expect read_file("{recordings}/report.json") is none
 
-    for _ in 0..2 { _ = eli.send(:update(:recovered(spoken(1)))) }
+    for _ in 0..2 { eli.upload([1]) }
     expect reported("is_complete") == "true"
     expect samples_in("elder") == samples_of([0, 1, 2])
   })
@@ -559,16 +472,11 @@ test "a finished interview stays open while a device is still there" {
 }
 
 test "--data names the folder" {
-  secret = "RELAY_SECRET={device.secret}"
-  scenarios.run(
-    main,
-    settings: [secret, "serve", "--listen", "127.0.0.1:8090", "--data", "archive"],
-    () => {
-      join("eli", elder).say([0])
-      wait(2s)
-      expect read_file("archive/sound/0000000000000abc-elder.ulaw") == sound_of([0])
-    },
-  )
+  with_relay(flags: ["--data", "archive"], () => {
+    join("eli", elder).say([0])
+    wait(2s)
+    expect read_file("archive/sound/0000000000000abc-elder.ulaw") == sound_of([0])
+  })
 }
 
 test "the secret and the keys reach neither the disk nor the log" {
@@ -587,7 +495,7 @@ test "frames that the device has forgotten are listed as missing" {
   with_relay(() => {
     eli = join("eli", elder)
     eli.say([0, 3])
-    expect eli.frames_asked_for(Status { ..stopped_at(4), oldest: 3 }) == []
+    expect eli.frames_asked_for(stopped_at(4, oldest: 3)) == []
     expect reported("elder.is_complete") == "false"
     expect reported("elder.missing")
       == `[{"first_frame":1,"last_frame":2,"from":"0:00:00.020","to":"0:00:00.060"}]`
@@ -605,7 +513,7 @@ test "a device that vanishes leaves an incomplete recording, which it can comple
 
     wait(24h)
     expect eli.frames_asked_for(stopped_at(3)) == [2]
-    _ = eli.send(:update(:recovered(spoken(2))))
+    eli.upload([2])
     wait(3s)
     expect reported("is_complete") == "true" and samples_in("elder") == samples_of([0, 1, 2])
   })
@@ -648,29 +556,24 @@ test "a withdrawal after the end takes the passage out of the finished files too
     expect reported("elder.withdrawn").contains(`"first_frame":1,"last_frame":1`)
     expect reported("is_complete") == "true"
     expect samples_in("elder") == samples_of([0, none, 2])
-    expect samples_in("historian") == samples_of([0, 1, 2])
+    expect samples_in("historian") == samples_of([1_000, 1_001, 1_002])
   })
-}
-
-// Sends a whole track after its end. No clock is read, so together.wav has its very samples.
-fn Phone.upload(self, words: [Int]) {
-  _ = @report(stopped_at(words.size))
-  for number, word in words {
-    _ = @send(:update(:recovered(frames.Frame { ..spoken(word), number })))
-  }
 }
 
 test "together.wav has the historian on the left and the elder on the right, less what's withdrawn" {
   with_relay(() => {
     eli = phone("eli", elder)
-    phone("ann", historian).upload([10, 11])
-    eli.upload([20, 21, 22])
+    for (speaker, count) in [(phone("ann", historian), 2), (eli, 3)] {
+      _ = speaker.report(stopped_at(count))
+      speaker.upload(range(0, count))
+    }
+
     expect reported("is_complete") == "true"
-    expect channels() == [samples_of([10, 11, none]), samples_of([20, 21, 22])]
+    expect channels() == [samples_of([1_000, 1_001, none]), samples_of([0, 1, 2])]
 
     expect becomes_true(3s, () => eli.withdraw(1, 2))
     expect reported("historian.withdrawn") == "[]"
-    expect channels() == [samples_of([10, 11, none]), samples_of([20, none, 22])]
+    expect channels() == [samples_of([1_000, 1_001, none]), samples_of([0, none, 2])]
   })
 }
 
@@ -680,7 +583,7 @@ test "sound that's in the file but isn't marked as held stays out of the recordi
     eli.say([0, 2])
     wait(2s)
     write_file(elder_sound, sound_of([0, 1, 2]))  // as a crash during a save could leave it
-    _ = eli.report(Status { ..stopped_at(3), oldest: 3 })
+    _ = eli.report(stopped_at(3, oldest: 3))
     expect reported("elder.is_complete") == "false"
     expect samples_in("elder") == samples_of([0, none, 2])
   })
@@ -888,7 +791,7 @@ test "the conversation goes on while a check waits for the disk" {
     set_disk_fault(:stalled(elder_sound))
     wait(2s)
     ann.say([0])
-    expect eli.receive() == plays([0])
+    expect eli.receive() == ann.as_played([0])
     set_disk_fault(:ok)
     wait(2s)
     expect eli.frames_asked_for(stopped_at(2)) == [1]
@@ -904,7 +807,7 @@ test "whatever fails during a check, just the damaged frame is lost" {
     simulate(() => wait(1s))
     power_loss()
     start([])
-    expect eli.stop_and_answer(0, count: 3) == ([1], 0)
+    expect eli.stop_and_answer(3) == ([1], 0)
   })
 }
 
@@ -912,10 +815,10 @@ test "a device gets its receipt only once all that it can give is saved" {
   with_relay(() => {
     eli = join("eli", elder)
     eli.say([0, 3])
-    expect consistently(3s, () => eli.report(Status { ..stopped_at(4), oldest: 2 }) == [])
+    expect consistently(3s, () => eli.report(stopped_at(4, oldest: 2)) == [])
 
     set_disk_fault(:full)
-    _ = eli.send(:update(:recovered(spoken(2))))
+    eli.upload([2])
     expect consistently(3s, () => eli.report(stopped_at(4)) == [])
     set_disk_fault(:ok)
     expect becomes_true(5s, () => eli.report(stopped_at(4)) == [:receipt(1)])
@@ -940,7 +843,7 @@ test "whatever fails, a receipt is kept, and a report that says complete is true
     start([])
     asked = eli.frames_asked_for(stopped_at(3))
     expect asked == [] or not has_receipt
-    for number in asked { _ = eli.send(:update(:recovered(spoken(number)))) }
+    for number in asked { eli.upload([number]) }
 
     wait(302s)
     expect reported("elder.is_complete") == "true" and samples_in("elder") == samples_of([0, 1, 2])
@@ -963,14 +866,14 @@ test "whatever fails, a confirmed withdrawal is in none of the finished files" {
     expect are_all_whole()
     if was_confirmed {
       expect samples_in("elder") == samples_of([0, none, 2])
-      expect channels() == [samples_of([0, 1, 2]), samples_of([0, none, 2])]
+      expect channels() == [samples_of([1_000, 1_001, 1_002]), samples_of([0, none, 2])]
     }
 
     start([])
     _ = eli.report(stopped_at(3))
     expect becomes_true(3s, () => eli.withdraw(1, 2))
     expect reported("elder.withdrawn") != "[]" and samples_in("elder") == samples_of([0, none, 2])
-    expect samples_in("historian") == samples_of([0, 1, 2])
+    expect samples_in("historian") == samples_of([1_000, 1_001, 1_002])
   })
 }
 
@@ -1024,7 +927,7 @@ test "a clap that both devices hear lines up, despite late starts, drift and a r
     for index, each_phone in phones {
       each_phone.clap(claps[index])
       count = claps[index] / 160 + 1
-      _ = each_phone.report(Status { ..stopped_at(count), oldest: count })
+      _ = each_phone.report(stopped_at(count, oldest: count))
     }
 
     expect reported("elder.starts_at").starts_with(`"0:00:01.50`)
@@ -1049,7 +952,7 @@ fn Phone.end_with_clap(self, started_ms: Int, ppm: Int, now_ms: Int) {
   sample = (now_ms - started_ms) * 8 * (1_000_000 + ppm) / 1_000_000
   @clap(sample)
   count = sample / 160 + 1
-  _ = @report(Status { ..stopped_at(count), oldest: count })
+  _ = @report(stopped_at(count, oldest: count))
 }
 
 fn ms_between_claps() -> Int {
@@ -1093,26 +996,10 @@ test "the report's uncertainty covers the drift of a long outage" {
 
 // ## Interviews of a hundred frames
 
-fn range(start: Int, end: Int) -> List<Int> { List.filled_by(end - start, index => start + index) }
-
-// The two devices send different sound for each frame.
-fn Phone.frame(self, number: Int) -> frames.Frame {
-  frames.Frame { ..spoken(number + if @device == historian { 1_000 } else { 0 }), number }
-}
-
-fn Phone.talk(self, numbers: [Int]) {
-  for number in numbers { _ = @send(:update(:live(@frame(number)))) }
-}
-
-fn Phone.answer(self, numbers: [Int]) {
-  for number in numbers { _ = @send(:update(:recovered(@frame(number)))) }
-}
-
 // A speaker's own file as it should be, with these frames silent.
 fn Phone.samples_without(self, silent: [Int], count: Int = 100) -> List<u8> {
-  first = if @device == historian { 1_000 } else { 0 }
   samples_of(range(0, count)
-    .map(number => if silent.has(number) { none } else { some(first + number) }))
+    .map(number => if silent.has(number) { none } else { some(@word(number)) }))
 }
 
 // Both devices make frames 0 to 99, and these of the elder's arrive and are saved. Their clocks are
@@ -1120,7 +1007,7 @@ fn Phone.samples_without(self, silent: [Int], count: Int = 100) -> List<u8> {
 fn hundred_frames(arriving: [Int] = range(0, 100)) -> (Phone, Phone) {
   (ann, eli) = (join("ann", historian), join("eli", elder))
   for (speaker, numbers) in [(ann, range(0, 100)), (eli, copy arriving)] {
-    speaker.talk(numbers)
+    speaker.say(numbers)
     _ = speaker.report(made(numbers[numbers.size - 1] + 1))
   }
 
@@ -1128,11 +1015,9 @@ fn hundred_frames(arriving: [Int] = range(0, 100)) -> (Phone, Phone) {
   (ann, eli)
 }
 
-fn stopped_with(oldest: Int) -> Status { Status { ..stopped_at(100), oldest } }
-
 fn finished_interview(arriving: [Int] = range(0, 100)) -> (Phone, Phone) {
   (ann, eli) = hundred_frames(arriving)
-  for speaker in [ann, eli] { _ = speaker.report(stopped_with(100)) }
+  for speaker in [ann, eli] { _ = speaker.report(stopped_at(100, oldest: 100)) }
 
   expect reported("historian.is_complete") == "true"
   (ann, eli)
@@ -1150,7 +1035,7 @@ test "the owner's own file outlasts a late frame and a withdrawal" {
     write_file("{recordings}/consent.txt", "I agree")
     var together = samples_in("together")
     for withdrawn in [range(0, 0), range(10, 20)] {
-      if withdrawn.is_empty() { eli.answer([7]) } else { eli.erase(10, 20) }
+      if withdrawn.is_empty() { eli.upload([7]) } else { eli.erase(10, 20) }
       wait(2s)
       expect read_file("{recordings}/consent.txt") == "I agree"
       expect reported("is_complete") == "true"
@@ -1170,25 +1055,6 @@ fn zero(start: Int, end: Int) {
   write_file(elder_sound, bytes)
 }
 
-// Stops, and answers the requests that follow. Returns what was asked for, and the receipt's count.
-fn Phone.stop_and_answer(self, oldest: Int, count: Int = 100) -> (List<Int>, Int) {
-  var asked = List<Int>()
-  for _ in 0..20 {
-    var replies = @report(with_room(Status { ..stopped_at(count), oldest }))
-    wait(300ms)
-    replies.append(@receive())
-    for reply in replies {
-      if reply is :receipt(missing) { return (asked.sorted(), missing) }
-      if reply is :resend(numbers) {
-        for number in numbers { asked.push_unique(number) }
-        @answer(numbers.map(number => Int(number)))
-      }
-    }
-  }
-
-  panic("there was no receipt")
-}
-
 fn times_logged(since: Checkpoint, file: Str) -> Int {
   since.log_lines().count(line => line.contains(file))
 }
@@ -1199,9 +1065,9 @@ test "frames that are zeroed are asked for again, and aren't played" {
     _ = ann.receive()
     since = checkpoint()
     zero(20, 30)
-    expect eli.stop_and_answer(0) == (range(20, 30), 0)
+    expect eli.stop_and_answer(100) == (range(20, 30), 0)
     expect ann.receive() == []
-    _ = ann.report(stopped_with(0))
+    _ = ann.report(stopped_at(100))
     expect reported("is_complete") == "true" and samples_in("elder") == eli.samples_without([])
     wait(1m)
     expect times_logged(since, elder_sound) == 1
@@ -1212,8 +1078,8 @@ test "zeroed frames that the device has forgotten are missing" {
   with_relay(() => {
     (ann, eli) = hundred_frames()
     zero(20, 30)
-    expect eli.stop_and_answer(25) == (range(25, 30), 5)
-    _ = ann.report(stopped_with(0))
+    expect eli.stop_and_answer(100, oldest: 25) == (range(25, 30), 5)
+    _ = ann.report(stopped_at(100))
     expect passages("elder.missing") == [(20, 24)]
     expect samples_in("elder") == eli.samples_without(range(20, 25))
     expect reported("elder.is_complete") == "false" and reported("is_complete") == "false"
@@ -1236,9 +1102,9 @@ test "an interview whose sound file is cut finishes with nobody's help" {
     (ann, eli) = hundred_frames(range(0, 50))
     since = checkpoint()
     write_file(elder_sound, sound_of(range(0, 20)))
-    eli.talk(range(50, 100))
-    expect eli.stop_and_answer(100) == ([], 30)
-    _ = ann.report(stopped_with(100))
+    eli.say(range(50, 100))
+    expect eli.stop_and_answer(100, oldest: 100) == ([], 30)
+    _ = ann.report(stopped_at(100, oldest: 100))
     expect passages("elder.missing") == [(20, 49)]
     expect samples_in("elder") == eli.samples_without(range(20, 50))
     wait(12s)
@@ -1251,8 +1117,8 @@ test "withdrawn frames stay withdrawn when they're zeroed" {
     (ann, eli) = hundred_frames()
     eli.erase(22, 25)
     zero(20, 30)
-    expect eli.stop_and_answer(0) == ([20, 21, 25, 26, 27, 28, 29], 0)
-    _ = ann.report(stopped_with(0))
+    expect eli.stop_and_answer(100) == ([20, 21, 25, 26, 27, 28, 29], 0)
+    _ = ann.report(stopped_at(100))
     expect reported("is_complete") == "true" and passages("elder.withdrawn") == [(22, 24)]
     expect samples_in("elder") == eli.samples_without([22, 23, 24])
   })
@@ -1289,13 +1155,13 @@ test "a withdrawal costs no other sound, even after the sound files are cleared 
     historian_wav = read_file_bytes("{recordings}/historian.wav")
     wait(each(0s, 1m))  // The interview closes in the longer time.
     clear_sound()
-    _ = eli.report(stopped_with(100))
+    _ = eli.report(stopped_at(100, oldest: 100))
     eli.erase(10, 20)
     check_withdrawal(ann, eli, before, starts_at)
     expect read_file_bytes("{recordings}/historian.wav") == historian_wav
 
     start([])
-    _ = ann.report(stopped_with(100))
+    _ = ann.report(stopped_at(100, oldest: 100))
     ann.erase(0, 5)
     expect reported("is_complete") == "true" and passages("historian.withdrawn") == [(0, 4)]
     expect samples_in("historian") == ann.samples_without(range(0, 5))
@@ -1314,7 +1180,7 @@ test "a withdrawal costs no other sound, whenever the relay is killed" {
       wait(1200ms)
     })
 
-    _ = eli.report(stopped_with(100))
+    _ = eli.report(stopped_at(100, oldest: 100))
     eli.erase(10, 20)
     check_withdrawal(ann, eli, before, starts_at)
   })
@@ -1367,7 +1233,7 @@ test "the log names each damaged file once, however often it's checked" {
     for number in 5..8 {
       wait(5s)
       start([])
-      _ = eli.report(Status { ..stopped_at(3), oldest: 3 })
+      _ = eli.report(stopped_at(3, oldest: 3))
       eli.erase(number, number + 1)
     }
 
@@ -1381,7 +1247,7 @@ test "a backup restores lost frames to a closed interview, but not withdrawn one
     backup = read_file_bytes(elder_sound) else []
     eli.erase(22, 25)
     zero(20, 30)
-    for speaker in [ann, eli] { _ = speaker.report(stopped_with(100)) }
+    for speaker in [ann, eli] { _ = speaker.report(stopped_at(100, oldest: 100)) }
 
     expect passages("elder.missing") == [(20, 21), (25, 29)]
     wait(1m)
@@ -1404,7 +1270,7 @@ test "a backup of the finished files does the same, once the sound file is touch
     backup = paths.map(path => read_file_bytes(path) else [])
     clear_sound()
     if each(false, true) { remove_file(paths[0]) }
-    _ = eli.report(Status { ..stopped_at(3), oldest: 3 })
+    _ = eli.report(stopped_at(3, oldest: 3))
     eli.erase(1, 2)
     wait(1m)
     for index, path in paths { write_file(path, backup[index]) }
@@ -1539,7 +1405,7 @@ fn check_against_list(steps: [Step]) {
     }
   }
 
-  ended = Status { ..stopped_at(track_length), oldest: track_length }
+  ended = stopped_at(track_length, oldest: track_length)
   for each_phone in phones { _ = each_phone.report(ended) }
 
   wait(2s)
@@ -1659,7 +1525,7 @@ fn finish_and_check(phones: [Phone], withdrawn: [List<Int>], oldest: Int) {
   missing = gone.map(track => track.filter(number => number < oldest))
   for index, speaker in phones {
     wanted = gone[index].filter(number => number >= oldest)
-    expect speaker.stop_and_answer(oldest, track_length) == (wanted, missing[index].size)
+    expect speaker.stop_and_answer(track_length, oldest) == (wanted, missing[index].size)
   }
 
   wait(2s)
@@ -1715,7 +1581,7 @@ fn erase_despite_harm(
 
 fn check_mishaps(mishaps: [Mishap], oldest: Int) {
   phones = [join("ann", historian), join("eli", elder)]
-  for speaker in phones { speaker.talk(range(0, track_length - 1)) }
+  for speaker in phones { speaker.say(range(0, track_length - 1)) }
 
   wait(2s)
   backups = phones.map(speaker => read_file_bytes(speaker.path(:sound_file)) else [])
@@ -1750,7 +1616,7 @@ fn check_mishaps(mishaps: [Mishap], oldest: Int) {
         write_file(phones[Int(role)].path(:sound_file), backups[Int(role)])
         intact = intact_frames(phones)
       }
-      :send_last_frame(role) => phones[Int(role)].answer([track_length - 1])
+      :send_last_frame(role) => phones[Int(role)].upload([track_length - 1])
       :crash => {
         power_loss()
         start([])
@@ -1817,8 +1683,7 @@ fn earlier_sound() -> List<u8> { concat([sound_of([0, 1, 2]), List.filled(160, u
 
 // Starts the relay on that store, with this as the elder's sound file.
 fn with_earlier_interview(sound: [u8]?, has_wav: Bool, scene: fn(Phone)) {
-  settings = ["RELAY_SECRET={device.secret}", "serve", "--listen", "127.0.0.1:8090"]
-  scenarios.run(main, autostart: false, settings: settings.map(setting => setting[..]), () => {
+  with_relay(autostart: false, () => {
     for (name, bytes) in earlier_store { write_file("data/{name}", bytes) }
 
     eli = phone("eli", elder)
@@ -1835,7 +1700,7 @@ test "an earlier interview is left as it is, until a withdrawal or a late frame"
   with_earlier_interview(earlier_sound(), true, eli => {
     wait(1m)
     expect read_file("{recordings}/report.json") is none
-    expect eli.stop_and_answer(0, count: 5) == ([4], 0)
+    expect eli.stop_and_answer(5) == ([4], 0)
     eli.erase(1, 2)
     expect reported("is_complete") == "true"
     expect samples_in("elder") == samples_of([0, none, 2, none, 4])
@@ -1845,7 +1710,7 @@ test "an earlier interview is left as it is, until a withdrawal or a late frame"
 
 test "an earlier interview's WAV isn't replaced by the zeros before a late frame" {
   with_earlier_interview(none, true, eli => {
-    expect eli.stop_and_answer(0, count: 5) == ([4], 0)
+    expect eli.stop_and_answer(5) == ([4], 0)
     expect reported("is_complete") == "true"
     expect samples_in("elder") == samples_of([0, 1, 2, none, 4])
   })
@@ -1859,7 +1724,7 @@ test "frames that were cut from an earlier interview are missing, until a backup
   with_earlier_interview(sound, false, eli => {
     write_file("{elder_sound}.cut", "the bytes from {cut_at} up to 480 were lost\n")
     for _ in 0..2 {
-      expect eli.stop_and_answer(5, count: 5) == ([], 3)
+      expect eli.stop_and_answer(5, oldest: 5) == ([], 3)
       expect passages("elder.missing") == [(1, 2), (4, 4)]
       expect samples_in("elder") == samples_of([0, none, none, none, none])
       wait(1m)
@@ -1887,15 +1752,12 @@ fn are_all_whole() -> Bool {
   [first, second, together].all(bytes => is_whole_wav(bytes)) and report.ends_with("}\n")
 }
 
-// No clock is read, so together.wav has each speaker's very samples.
-fn ended_at(count: Int) -> Status { Status { ..stopped_at(count), oldest: count } }
-
 // Both devices stop at 300 frames, and all arrive but the elder's 100 to 199.
 fn talk_with_a_gap() -> Phone {
   (ann, eli) = (join("ann", historian), join("eli", elder))
-  ann.answer(range(0, 300))
-  eli.answer(all_but(300, range(100, 200)))
-  for speaker in [ann, eli] { _ = speaker.report(ended_at(300)) }
+  ann.upload(range(0, 300))
+  eli.upload(all_but(300, range(100, 200)))
+  for speaker in [ann, eli] { _ = speaker.report(stopped_at(300, oldest: 300)) }
 
   eli
 }
@@ -1909,8 +1771,8 @@ fn interview_with_a_gap() -> Phone {
 }
 
 fn Phone.send_late_frame(self) {
-  _ = @report(ended_at(300))
-  @answer([100])
+  _ = @report(stopped_at(300, oldest: 300))
+  @upload([100])
 }
 
 // Whether the elder's WAV and channel have every frame but these.
@@ -1984,12 +1846,12 @@ test "whatever fails while they're written again, the files are whole, and no re
   set_time_limit(120s)
   with_relay(() => {
     eli = phone("eli", elder)
-    _ = eli.report(ended_at(2))
-    eli.answer([0])
+    _ = eli.report(stopped_at(2, oldest: 2))
+    eli.upload([0])
     wait(2s)
     expect reported("elder.missing_frames") == "1"
     simulate(() => {
-      eli.answer([1])
+      eli.upload([1])
       wait(1200ms)
     })
 
@@ -2021,21 +1883,21 @@ test "the old report stays beside the new WAVs while the disk refuses the new on
 test "the files stay while a device that had vanished sends the rest" {
   with_relay(() => {
     (ann, eli) = (join("ann", historian), join("eli", elder))
-    ann.answer(range(0, 300))
-    _ = ann.report(ended_at(300))
-    eli.answer(range(0, 100))
+    ann.upload(range(0, 300))
+    _ = ann.report(stopped_at(300, oldest: 300))
+    eli.upload(range(0, 100))
     wait(301s)
     expect reported("elder.frames") == "100" and reported("elder.has_ended") == "false"
     before = finished_files()
     for first in 100..300 by 10 {
       _ = eli.report(Status { ..made(first), clock: 0 })
-      eli.answer(range(first, first + 10))
+      eli.upload(range(first, first + 10))
       wait(3s)
       expect finished_files() == before
     }
 
     set_disk_fault(:slow(200ms))
-    _ = eli.report(ended_at(300))
+    _ = eli.report(stopped_at(300, oldest: 300))
     expect consistently(10s, are_all_whole)
     expect reported("elder.frames") == "300" and reported("is_complete") == "true"
   })
@@ -2074,11 +1936,11 @@ test "a report that already lists the damage stays while the files are written a
   with_relay(() => {
     (ann, eli) = hundred_frames(range(0, 99))
     zero(20, 30)
-    for speaker in [ann, eli] { _ = speaker.report(stopped_with(100)) }
+    for speaker in [ann, eli] { _ = speaker.report(stopped_at(100, oldest: 100)) }
 
     expect passages("elder.missing") == [(20, 29), (99, 99)]
     set_disk_fault(:slow(200ms))
-    eli.answer([99])
+    eli.upload([99])
     expect consistently(10s, are_all_whole)
     expect passages("elder.missing") == [(20, 29)]
   })
@@ -2087,12 +1949,12 @@ test "a report that already lists the damage stays while the files are written a
 test "damage removes only the report, and only if that counts the frame as present" {
   with_relay(() => {
     eli = join("eli", elder)
-    eli.answer([0, 2])
+    eli.upload([0, 2])
     wait(301s)
     expect passages("elder.missing") == [(1, 1)]
     var expected = finished_files()
     _ = eli.report(made(0))
-    eli.answer([1, 3])
+    eli.upload([1, 3])
     wait(2s)
 
     number = each(0..4)
@@ -2150,7 +2012,7 @@ test "a withdrawal finds its passage in the old together.wav, though the track h
     phones = [phone("ann", historian), phone("eli", elder)]
     for speaker in phones {
       _ = speaker.report(Status { ..made(0), clock: if speaker.device == elder { 0 } else { 1 } })
-      speaker.answer(range(0, if speaker.device == elder { 30 } else { 100 }))
+      speaker.upload(range(0, if speaker.device == elder { 30 } else { 100 }))
     }
 
     wait(301s)
@@ -2182,7 +2044,7 @@ test "an earlier withdrawal changes no file when it's erased again after a resta
     expect passages("elder.withdrawn") == [(10, 19)]
     before = finished_files()
     hold_up("historian.wav")
-    eli.answer([50])
+    eli.upload([50])
     wait(2s)
     kill()
     set_disk_fault(:ok)
@@ -2253,7 +2115,7 @@ test "withdrawn words in a backup of the finished files don't wait for new ones"
 
 test "an earlier interview's files stay through a withdrawal" {
   with_earlier_interview(earlier_sound(), true, eli => {
-    expect eli.stop_and_answer(5, count: 5) == ([], 1)
+    expect eli.stop_and_answer(5, oldest: 5) == ([], 1)
     (left, right) = (samples_of([1_000, 1_001, 1_002, 1_003, 1_004]), samples_in("elder"))
     pairs = range(0, 800).flat_map(at => concat([left[2 * at..][..2], right[2 * at..][..2]]))
     write_file("{recordings}/historian.wav", concat([wav.header(1, 800), left]))
@@ -2266,35 +2128,10 @@ test "an earlier interview's files stay through a withdrawal" {
 
 // ## Watching
 
-// A device as the ticket's cases have it. It never reports a clock.
-fn watching(count: Int) -> Status {
-  Status { ..made(count), memory: 1_000, uplink: 12_500, clock: 0, is_watching: true }
-}
-
-fn watch(name: Str, device: Device) -> Phone {
-  joined = phone(name, device)
-  expect joined.report(watching(0)) == []
-  joined
-}
-
-// Returns the progress that comes in this much time from now on.
-fn Phone.progress_within(self, time: Duration) -> List<(Progress, Progress)> {
-  _ = @receive()
-  wait(time)
-  @receive().filter_map(reply => {
-    if reply is :progress(first, second) { some((first, second)) } else { none }
-  })
-}
-
-// Returns the historian's and the elder's progress, as they're next told.
-fn Phone.next_progress(self) -> (Progress, Progress) {
-  @progress_within(500ms).last() else panic("no progress came")
-}
-
 test "a device gets progress only while its latest report is a watch" {
   with_relay(() => {
-    ann = watch("ann", historian)
-    ann.talk(range(0, 100))
+    ann = join("ann", historian, watching(0))
+    ann.say(range(0, 100))
     wait(1s)
     whole = Progress { standing: :recording, made: 100, safe: 100 }
     _ = ann.report(watching(100))
@@ -2315,7 +2152,7 @@ test "a device gets progress only while its latest report is a watch" {
 
 test "progress comes twice a second, until ten seconds of silence" {
   with_relay(() => {
-    ann = watch("ann", historian)
+    ann = join("ann", historian, watching(0))
     wait(11s)
     expect ann.receive().count(reply => reply is :progress(_, _)) == 20
     expect ann.progress_within(5s) == []
@@ -2326,7 +2163,7 @@ test "progress comes twice a second, until ten seconds of silence" {
 
 test "progress follows a device to its new address, and a stale or refused report changes nothing" {
   with_relay(() => {
-    before = watch("before", historian)
+    before = join("before", historian, watching(0))
     var old_ticket = before.new_ticket()
     after = phone("after", historian)
     _ = after.report(watching(5))
@@ -2344,7 +2181,11 @@ test "progress follows a device to its new address, and a stale or refused repor
 test "devices that watch at the same time are told only of their own interviews" {
   with_relay(() => {
     phones = List.filled_by(3, index => {
-      watch("eli{index}", Device { ..elder, seat: Seat { interview: u64(index), role: :elder } })
+      join(
+        "eli{index}",
+        Device { ..elder, seat: Seat { interview: u64(index), role: :elder } },
+        watching(0),
+      )
     })
 
     simulate(only: [], () => tasks.each_index(3, index => phones[index].say(range(0, index + 1))))
@@ -2366,7 +2207,7 @@ data Watchers {
 }
 
 fn watchers() -> Watchers {
-  Watchers { ann: watch("ann", historian), eli: watch("eli", elder) }
+  Watchers { ann: join("ann", historian, watching(0)), eli: join("eli", elder, watching(0)) }
 }
 
 // Reports twice a second for this long, and returns what both devices are then told of the elder.
@@ -2389,16 +2230,10 @@ fn Watchers.settle(self, time: Duration = 1500ms) -> Progress {
   told[0]
 }
 
-fn all_but(count: Int, gaps: [Int]) -> List<Int> {
-  range(0, count).filter(number => not gaps.has(number))
-}
-
-fn watching_after(count: Int) -> Status { Status { ..watching(count), has_stopped: true } }
-
 test "each frame that's made counts as safe, withdrawn, wanted or lost, apart from the newest" {
   with_relay(() => {
     var both = watchers()
-    both.eli.talk(all_but(300, range(100, 200) + [297, 298]))
+    both.eli.say(all_but(300, range(100, 200) + [297, 298]))
     for start in [150, 400] { _ = both.eli.withdraw(start, start + 10) }
 
     both.of_eli = watching(300)
@@ -2417,7 +2252,7 @@ test "each frame that's made counts as safe, withdrawn, wanted or lost, apart fr
     second = Progress { ..first, wanted: 30, lost: 60, pause: 1 }
     expect both.settle() == Progress { ..second, retell: Span { start: 100, end: 150 } }
 
-    both.eli.answer([120])
+    both.eli.upload([120])
     expect both.settle() == Progress { ..second, safe: 199, lost: 59 }
   })
 }
@@ -2425,7 +2260,7 @@ test "each frame that's made counts as safe, withdrawn, wanted or lost, apart fr
 // The elder's frames arrive up to this count, apart from 100 and 550.
 fn Watchers.talk_until(edit self, count: Int) {
   from = @of_eli?.count else 0
-  @eli.talk(all_but(count, [100, 550]).filter(number => number >= from))
+  @eli.say(all_but(count, [100, 550]).filter(number => number >= from))
   @of_eli = watching(count)
 }
 
@@ -2439,12 +2274,12 @@ test "the warning goes on at half the memory, and off under a tenth" {
 
     if each(true, false) {
       both.talk_until(650)
-      both.eli.answer([100])
+      both.eli.upload([100])
       expect both.settle().standing is :needs_a_pause
-      both.eli.answer([550])
+      both.eli.upload([550])
     } else {
       both.talk_until(649)
-      both.eli.answer([100])
+      both.eli.upload([100])
       expect both.settle().standing is :recording
       both.talk_until(650)
     }
@@ -2457,14 +2292,14 @@ test "a warning that went on while nobody watched is still on, until a restart" 
   with_relay(() => {
     eli = phone("eli", elder)
     _ = eli.report(Status { ..watching(0), is_watching: false })
-    eli.talk(all_but(650, [100, 550]))
-    eli.answer([100])
+    eli.say(all_but(650, [100, 550]))
+    eli.upload([100])
     _ = eli.report(watching(650))
     expect eli.next_progress().1.standing is :needs_a_pause
 
     send_sigterm()
     start([])
-    ann = watch("ann", historian)
+    ann = join("ann", historian, watching(0))
     expect ann.next_progress().1
       == Progress { standing: :out_of_touch, made: 650, safe: 649, wanted: 1, pause: 65_535 }
     _ = eli.report(watching(650))
@@ -2487,14 +2322,14 @@ test "a silent device is out of touch, and needs its pause again when it's back"
 test "a device that has stopped catches up, and stays finished once it's switched off" {
   with_relay(() => {
     var both = watchers()
-    both.eli.talk(all_but(300, range(100, 200)))
-    both.of_eli = watching_after(300)
+    both.eli.say(all_but(300, range(100, 200)))
+    both.of_eli = watching(300, has_stopped: true)
     behind = Progress { standing: :catching_up, made: 300, safe: 200, wanted: 100, pause: 2 }
     expect both.settle() == behind
     both.of_eli = none
     expect both.settle(3s) == Progress { ..behind, standing: :out_of_touch }
 
-    expect both.eli.stop_and_answer(0, count: 300) == (range(100, 200), 0)
+    expect both.eli.stop_and_answer(300) == (range(100, 200), 0)
     finished = Progress { standing: :finished, made: 300, safe: 300 }
     expect both.settle() == finished and both.settle(15s) == finished
   })
@@ -2503,16 +2338,17 @@ test "a device that has stopped catches up, and stays finished once it's switche
 test "a speaker can finish with frames lost, which are wanted again after a restart" {
   with_relay(() => {
     var both = watchers()
-    both.ann.talk(range(0, 300))
+    both.ann.say(range(0, 300))
     _ = both.eli.report(watching(0))
-    both.eli.talk(all_but(300, range(100, 200)))
+    both.eli.say(all_but(300, range(100, 200)))
     both.eli.erase(0, 10)
-    both.of_ann = watching_after(300)
-    both.of_eli = Status { ..watching_after(300), oldest: 300 }
+    both.of_ann = watching(300, has_stopped: true)
+    both.of_eli = Status { ..watching(300, has_stopped: true), oldest: 300 }
     kept = Progress { made: 300, safe: 190, withdrawn: 10 }
     retell = Span { start: 100, end: 200 }
     expect both.settle(3s) == Progress { ..kept, standing: :finished, lost: 100, retell }
-    expect both.eli.report(Status { ..watching_after(300), oldest: 300 }).has(:receipt(100))
+    expect both.eli.report(Status { ..watching(300, has_stopped: true), oldest: 300 })
+      .has(:receipt(100))
     expect reported("elder.missing_frames") == "100" and reported("elder.withdrawn_frames") == "10"
     expect reported("historian.missing_frames") == "0"
     expect reported("historian.withdrawn_frames") == "0"
@@ -2531,8 +2367,9 @@ test "frames that the disk refuses are played, but aren't safe or wanted" {
     expect both.settle().safe == 100
     set_disk_fault(:full)
     both.eli.say(range(100, 200))
-    expect both.ann.receive().filter(reply => reply is :play(_)) == plays(range(100, 200))
-    both.of_eli = watching_after(200)
+    expect both.ann.receive().filter(reply => reply is :play(_))
+      == both.eli.as_played(range(100, 200))
+    both.of_eli = watching(200, has_stopped: true)
     expect both.settle(3s) == Progress { standing: :catching_up, made: 200, safe: 100 }
     set_disk_fault(:ok)
     expect both.settle(3s) == Progress { standing: :finished, made: 200, safe: 200 }
@@ -2542,7 +2379,7 @@ test "frames that the disk refuses are played, but aren't safe or wanted" {
 test "frames that are found damaged are wanted, and no longer safe" {
   with_relay(() => {
     both = watchers()
-    both.eli.talk(range(0, 100))
+    both.eli.say(range(0, 100))
     expect both.settle().safe == 100
     zero(20, 30)
     expect both.settle(2s)
@@ -2553,7 +2390,7 @@ test "frames that are found damaged are wanted, and no longer safe" {
 test "frames that are found damaged aren't safe, even if the disk is too full to note it" {
   with_relay(() => {
     both = watchers()
-    both.eli.talk(range(0, 10))
+    both.eli.say(range(0, 10))
     expect both.settle().safe == 10
     zero(2, 3)
     set_disk_fault(:full)
@@ -2562,17 +2399,11 @@ test "frames that are found damaged aren't safe, even if the disk is too full to
   })
 }
 
-// Watches for a moment, if the relay is up, and returns the last that it's told of the elder.
-fn Phone.try_watch(self, status: Status) -> Progress {
-  _ = @try_report(status)
-  @progress_within(500ms).last()?.1 else Progress {}
-}
-
 // Cuts the power, and returns the elder's progress once the files have been checked.
 fn progress_after_a_power_cut() -> Progress {
   power_loss()
   start([])
-  ann = watch("ann", historian)
+  ann = join("ann", historian, watching(0))
   wait(2s)
   ann.next_progress().1
 }
@@ -2580,10 +2411,10 @@ fn progress_after_a_power_cut() -> Progress {
 test "whatever fails, what's called safe or finished outlasts a power cut" {
   set_time_limit(120s)
   with_relay(() => {
-    eli = watch("eli", elder)
+    eli = join("eli", elder, watching(0))
     eli.say([0, 1, 2])
-    _ = eli.report(watching_after(3))
-    told = simulate(() => List.filled_by(3, _ => eli.try_watch(watching_after(3))))
+    _ = eli.report(watching(3, has_stopped: true))
+    told = simulate(() => List.filled_by(3, _ => eli.try_watch(watching(3, has_stopped: true))))
     kept = progress_after_a_power_cut()
     expect told.all(progress => progress.safe <= kept.safe)
     if told.any(progress => progress.standing is :finished) {
@@ -2594,14 +2425,14 @@ test "whatever fails, what's called safe or finished outlasts a power cut" {
 
 test "while each save takes 0.5 s and then 5 s, frames are played at once and aren't safe early" {
   with_relay(() => {
-    (ann, eli) = (watch("ann", historian), join("eli", elder))
+    (ann, eli) = (join("ann", historian, watching(0)), join("eli", elder))
     var safe = 0
     for number in 0..each(30, 60, 90) {
       set_disk_fault(:slow(if number < 40 { 500ms } else { 5s }), optional: true)
       ann.say([number])
       eli.say([number])
       replies = ann.receive()
-      expect replies.filter(reply => reply is :play(_)) == plays([number])
+      expect replies.filter(reply => reply is :play(_)) == eli.as_played([number])
       for reply in replies {
         if reply is :progress(_, of_elder) { safe = of_elder.safe }
       }
@@ -2618,13 +2449,13 @@ test "while each save takes 0.5 s and then 5 s, frames are played at once and ar
 test "whenever a crash interrupts the mending of a frame, it's called safe only once it is" {
   set_time_limit(120s)
   with_relay(() => {
-    eli = watch("eli", elder)
+    eli = join("eli", elder, watching(0))
     eli.say([0, 1, 2])
     wait(2s)
     zero(1, 2)
     wait(2s)
     simulate(only: [:crash], () => {
-      eli.answer([1])
+      eli.upload([1])
       wait(1s)
     })
 
@@ -2794,7 +2625,7 @@ fn Restarted.send(edit self, datagram: [u8]) {
 test "a device that was off says so, and what the link dropped afterward is recovered" {
   with_relay(() => {
     (memory, dropped) = each((3_000, range(400, 450)), (1_000, range(350, 450)))
-    _ = join("ann", historian).report(ended_at(0))
+    _ = join("ann", historian).report(stopped_at(0))
     wait(10s)
     var eli = Restarted { phone: join("eli", elder), memory }
     started = checkpoint().at
@@ -2823,9 +2654,9 @@ test "a device that was off says so, and what the link dropped afterward is reco
 test "only its own device can say that a frame is absent, and one that comes after all is kept" {
   with_relay(() => {
     var both = watchers()
-    both.eli.answer(all_but(300, range(100, 200)))
+    both.eli.upload(all_but(300, range(100, 200)))
     both.eli.erase(150, 160)
-    (both.of_ann, both.of_eli) = (watching_after(0), watching_after(300))
+    (both.of_ann, both.of_eli) = (watching(0, has_stopped: true), watching(300, has_stopped: true))
     _ = phone("other", elder).exchange(absent(0, 300))
     kept = Progress { made: 300, safe: 200, withdrawn: 10 }
     expect both.settle() == Progress { ..kept, standing: :catching_up, wanted: 90, pause: 2 }
@@ -2834,7 +2665,7 @@ test "only its own device can say that a frame is absent, and one that comes aft
     expect both.settle()
       == Progress { ..kept, standing: :finished, lost: 90, retell: Span { start: 100, end: 150 } }
     expect both.eli.report(stopped_at(300)).has(:receipt(90))
-    both.eli.answer([100])
+    both.eli.upload([100])
     wait(1s)
     expect reported("elder.missing_frames") == "89"
 
@@ -2871,8 +2702,8 @@ fn interview_files() -> List<Map<Text, List<u8>>> {
 fn complete_interview() -> (Phone, Phone) {
   (ann, eli) = (join("ann", historian), join("eli", elder))
   for speaker in [ann, eli] {
-    speaker.answer(range(0, 300))
-    _ = speaker.report(ended_at(300))
+    speaker.upload(range(0, 300))
+    _ = speaker.report(stopped_at(300, oldest: 300))
   }
 
   expect reported("is_complete") == "true"
@@ -2887,14 +2718,18 @@ test "without its store, an interview is left as it is, and another is recorded 
     restart_with_store(Map())
     for _ in 0..2 {
       since = checkpoint()
-      expect consistently(5s, () => eli.report(ended_at(300)) == [] and not eli.withdraw(10, 20))
+      expect consistently(
+        5s,
+        () => eli.report(stopped_at(300, oldest: 300)) == [] and not eli.withdraw(10, 20),
+      )
       expect times_logged(since, "0000000000000abc") == 1 and interview_files() == before
       send_sigterm()
       start([])
     }
 
     other = phone("other", Device { ..elder, seat: Seat { interview: 0xdef, role: :elder } })
-    other.upload([7])
+    _ = other.report(stopped_at(1))
+    other.upload([0])
     expect becomes_true(3s, () => other.report(stopped_at(1)) == [:receipt(0)])
     expect files_at("data/recordings/0000000000000def").size == 4 and interview_files() == before
   })
@@ -2911,13 +2746,14 @@ type Attempt =
   | crash
 
 type Attempts = List<Attempt> where it.size <= 8
+
 type FinishedFile = Int where 0 <= it < 4
 
 // Returns what the relay says meanwhile.
 fn make_attempt(phones: [Phone], attempt: Attempt) -> List<ToDevice> {
   var replies = phones.flat_map(speaker => speaker.report(made(0)))
   match attempt {
-    :send(role, number) => phones[Int(role)].answer([number])
+    :send(role, number) => phones[Int(role)].upload([number])
     :say_aside(role, number) =>
       _ = phones[Int(role)].send(:update(:aside(Aside { since: number, frame: spoken(number) })))
     :withdraw(role, number) => for _ in 0..2 {
@@ -2926,7 +2762,7 @@ fn make_attempt(phones: [Phone], attempt: Attempt) -> List<ToDevice> {
       wait(2s)
     }
     :stop(role) => for _ in 0..2 {
-      replies.append(phones[Int(role)].report(ended_at(track_length)))
+      replies.append(phones[Int(role)].report(stopped_at(track_length, oldest: track_length)))
       wait(2s)
     }
     :let_save => wait(2s)
@@ -2952,10 +2788,13 @@ test "whatever devices do, files that the store never heard of stay, and nothing
 ) {
   with_relay(() => {
     phones = [join("ann", historian), join("eli", elder)]
-    phones[1].answer([0])
+    phones[1].upload([0])
     wait(2s)
     older = files_at("data/state.")
-    for speaker in phones { speaker.upload(range(0, track_length)) }
+    for speaker in phones {
+      _ = speaker.report(stopped_at(track_length))
+      speaker.upload(range(0, track_length))
+    }
 
     expect reported("is_complete") == "true"
     for index, name in finished_names {
@@ -2988,7 +2827,7 @@ test "such an interview can talk, gives up its place afterward, and is whole onc
     expect are_all_closed()
 
     restart_with_store(store)
-    _ = eli.report(ended_at(300))
+    _ = eli.report(stopped_at(300, oldest: 300))
     eli.erase(10, 20)
     expect reported("is_complete") == "true" and eli.is_recorded_without(range(10, 20))
   })
@@ -3019,9 +2858,9 @@ test "late frames outlast the clearing of the sound files, though the disk refus
     eli = interview_with_a_gap()
     backup = read_file_bytes(elder_sound) else []
     refuse_new_wavs()
-    _ = eli.report(ended_at(300))
-    eli.answer(range(100, 200))
-    expect becomes_true(3s, () => eli.report(ended_at(300)) == [:receipt(0)])
+    _ = eli.report(stopped_at(300, oldest: 300))
+    eli.upload(range(100, 200))
+    expect becomes_true(3s, () => eli.report(stopped_at(300, oldest: 300)) == [:receipt(0)])
     if each(true, false) { clear_sound() } else { write_file(elder_sound, backup) }
     kill()
     start([])
@@ -3038,20 +2877,20 @@ test "late frames outlast the clearing of the sound files, though the disk refus
 test "what a device sends after it had vanished outlasts the clearing, unless it's withdrawn" {
   with_relay(() => {
     (ann, eli) = (join("ann", historian), join("eli", elder))
-    ann.answer(range(0, 300))
-    _ = ann.report(ended_at(300))
-    eli.answer(range(0, 100))
+    ann.upload(range(0, 300))
+    _ = ann.report(stopped_at(300, oldest: 300))
+    eli.upload(range(0, 100))
     wait(301s)
     expect reported("elder.frames") == "100"
     _ = eli.report(watching(100))
-    eli.answer(range(100, 300))
+    eli.upload(range(100, 300))
     wait(1s)
     expect eli.next_progress().1.safe == 300
 
     clear_sound()
     eli.erase(150, 160)
     expect not range(150, 160).any(is_on_disk)
-    expect becomes_true(3s, () => eli.report(ended_at(300)).has(:receipt(0)))
+    expect becomes_true(3s, () => eli.report(stopped_at(300, oldest: 300)).has(:receipt(0)))
     expect reported("is_complete") == "true" and eli.is_recorded_without(range(150, 160))
   })
 }
@@ -3059,16 +2898,16 @@ test "what a device sends after it had vanished outlasts the clearing, unless it
 test "late frames that an earlier version saved outlast the clearing too" {
   with_relay(() => {
     eli = join("eli", elder)
-    eli.answer([0])
+    eli.upload([0])
     wait(301s)
     _ = eli.report(made(1))
-    eli.answer([1, 2])
+    eli.upload([1, 2])
     send_sigterm()
     remove_file(eli.path(:late_file))
     start([])
     wait(2s)
     clear_sound()
-    expect eli.stop_and_answer(3, count: 3) == ([], 0)
+    expect eli.stop_and_answer(3, oldest: 3) == ([], 0)
     expect reported("elder.is_complete") == "true" and samples_in("elder") == samples_of([0, 1, 2])
   })
 }
@@ -3077,13 +2916,13 @@ test "whatever fails, a late frame that's called safe outlasts a power cut and t
   set_time_limit(120s)
   with_relay(() => {
     eli = phone("eli", elder)
-    status = Status { ..ended_at(2), is_watching: true }
+    status = Status { ..stopped_at(2, oldest: 2), is_watching: true }
     _ = eli.report(status)
-    eli.answer([0])
+    eli.upload([0])
     wait(2s)
     expect reported("elder.missing_frames") == "1"
     told = simulate(() => {
-      eli.answer([1])
+      eli.upload([1])
       wait(1s)
       eli.try_watch(status)
     })
@@ -3110,7 +2949,7 @@ type Events = List<Event> where it.size <= 10
 // Frame 0 is in the WAV, and frame 1 was lost but is in a backup. The device has the rest.
 fn check_safe_sound(events: [Event], has_stopped: Bool) {
   eli = join("eli", elder)
-  eli.answer([0, 1])
+  eli.upload([0, 1])
   wait(2s)
   zero(1, 2)
   status = Status { ..watching(track_length), has_stopped, oldest: track_length }
@@ -3123,7 +2962,7 @@ fn check_safe_sound(events: [Event], has_stopped: Bool) {
     _ = eli.report(status)
     match event {
       :send(number) => {
-        eli.answer([number])
+        eli.upload([number])
         safe.add(number)
       }
       :withdraw(number) => {
@@ -3150,7 +2989,7 @@ fn check_safe_sound(events: [Event], has_stopped: Bool) {
   }
 
   allow_new_wavs()
-  _ = eli.report(ended_at(track_length))
+  _ = eli.report(stopped_at(track_length, oldest: track_length))
   wait(62s, jumps: 20)
   silent = range(0, track_length).filter(number => not safe.has(number))
   expect reported("elder.missing_frames") == "{silent.size - withdrawn.size}"
@@ -3184,7 +3023,7 @@ test "withdrawn words go again when an old finished folder is put back" {
     put_back(recordings, backup)
     if is_down { start([]) }
     if is_repeated {
-      _ = eli.report(ended_at(300))
+      _ = eli.report(stopped_at(300, oldest: 300))
       eli.erase(10, 20)
       expect eli.is_recorded_without(range(10, 20))
     }
@@ -3219,7 +3058,7 @@ test "an edited WAV that's the only copy is left and logged, and a repeat isn't 
       if is_restarted { start([]) }
       wait(1m)
       expect finished_files() == left and since.was_logged(path)
-      _ = eli.report(ended_at(300))
+      _ = eli.report(stopped_at(300, oldest: 300))
       expect consistently(5s, () => not eli.withdraw(10, 20)) and finished_files() == left
     }
 
@@ -3293,8 +3132,8 @@ fn frames_in(tracks: [List<u8>], phones: [Phone]) -> Set<(Role, Int)> {
 fn check_meddling(meddlings: [Meddling]) {
   phones = [join("ann", historian), join("eli", elder)]
   for speaker in phones {
-    speaker.answer(range(0, track_length))
-    _ = speaker.report(ended_at(track_length))
+    speaker.upload(range(0, track_length))
+    _ = speaker.report(stopped_at(track_length, oldest: track_length))
   }
 
   expect reported("is_complete") == "true"
@@ -3310,7 +3149,7 @@ fn check_meddling(meddlings: [Meddling]) {
       :clear => clear_sound()
       :withdraw(role, number) => {
         withdrawn.add((role, number))
-        _ = phones[Int(role)].report(ended_at(track_length))
+        _ = phones[Int(role)].report(stopped_at(track_length, oldest: track_length))
         if becomes_true(3s, () => phones[Int(role)].withdraw(number, number + 1)) {
           expect not audible_frames(phones).has((role, number))
         }
@@ -3342,7 +3181,7 @@ fn check_meddling(meddlings: [Meddling]) {
   wait(1m, jumps: 20)  // A folder that's put back during a writing makes that fail.
   expect reported("is_complete") == "true"
   expect listed("elder.withdrawn") == range(0, track_length).map(at => withdrawn.has((:elder, at)))
-  _ = phones[1].report(ended_at(track_length))
+  _ = phones[1].report(stopped_at(track_length, oldest: track_length))
   phones[1].erase(1, 2)
 }
 
@@ -3394,9 +3233,10 @@ test "devices that repeat their withdrawals at the same time each get just their
 test "an old folder that lacks later frames loses its words, and those frames only if they're cleared" {
   with_relay(() => {
     eli = join("eli", elder)
-    eli.answer([0, 1, 2])
+    eli.upload([0, 1, 2])
     wait(301s)
     backup = files_at(recordings)
+    _ = eli.report(stopped_at(5))
     eli.upload([0, 1, 2, 3, 4])
     eli.erase(1, 2)
     wait(15s)
@@ -3418,7 +3258,7 @@ test "a WAV that was damaged before the first withdrawal costs those frames, but
     is_edited = each(false, true)
     changed = if is_edited { quieter(samples_in("elder")) } else { samples_of([0, 1, none]) }
     write_file(eli.path(:wav), concat([wav.header(1, 3 * 160), changed]))
-    _ = eli.report(ended_at(3))
+    _ = eli.report(stopped_at(3, oldest: 3))
     expect becomes_true(5s, () => eli.withdraw(0, 1)) == not is_edited
     expect if is_edited { not has_report() } else { passages("elder.missing") == [(2, 2)] }
     expect samples_in("elder") == if is_edited { changed } else { samples_of([none, 1, none]) }
@@ -3440,7 +3280,7 @@ test "an interview whose files are left gives up its place, and goes on once the
 
     wait(6m, jumps: 20)
     expect passages("elder.missing") == [(0, 0), (2, 2)] and are_all_whole()
-    _ = eli.report(ended_at(3))
+    _ = eli.report(stopped_at(3, oldest: 3))
     eli.erase(1, 2)
 
     // It's still the only copy, though its frames now count as lost.
@@ -3488,7 +3328,7 @@ test "the report goes when a WAV is cut, though together.wav is left" {
       if is_restarted { start([]) }
       wait(30s)
       expect not has_report() and wavs() == left and is_named_as_left(since, "together")
-      expect eli.stop_and_answer(300, count: 300) == ([], 240)
+      expect eli.stop_and_answer(300, oldest: 300) == ([], 240)
       wait(5s)
       expect not has_report() and wavs() == left
     }
@@ -3501,7 +3341,7 @@ test "there's a new report once the cut WAV is put back, or together.wav is move
     uncut = read_file_bytes(eli.path(:wav)) else []
     cut_elder_wav()
     expect becomes_true(30s, () => not has_report())
-    expect eli.stop_and_answer(300, count: 300) == ([], 240)
+    expect eli.stop_and_answer(300, oldest: 300) == ([], 240)
     wait(each(0s, 15s))
     is_put_back = each(true, false)
     if is_put_back {
@@ -3514,7 +3354,7 @@ test "there's a new report once the cut WAV is put back, or together.wav is move
     expect reported("is_complete") == "{is_put_back}"
     expect passages("elder.missing") == if is_put_back { [] } else { [(60, 299)] }
     expect reported("elder.withdrawn_frames") == "10"
-    _ = eli.report(ended_at(300))
+    _ = eli.report(stopped_at(300, oldest: 300))
     eli.erase(10, 20)
   })
 }
@@ -3524,7 +3364,7 @@ test "frames that were found lost beside a left WAV aren't called safe when a de
     (_, eli) = cleared_interview(has_withdrawal: true)
     cut_elder_wav()
     wait(30s)
-    _ = eli.report(Status { ..ended_at(300), is_watching: true })
+    _ = eli.report(Status { ..stopped_at(300, oldest: 300), is_watching: true })
     for (_, told) in eli.progress_within(2s) { expect (told.safe, told.lost) == (50, 240) }
   })
 }
@@ -3537,9 +3377,9 @@ test "the report goes when one frame is spoiled, and is back once the device has
     write_file(eli.path(:wav), bytes)
     wait(30s)
     expect not has_report()
-    _ = eli.report(ended_at(300))
+    _ = eli.report(stopped_at(300, oldest: 300))
     wait(each(3s, 0s))
-    eli.answer([50])
+    eli.upload([50])
     expect reported("is_complete") == "true" and eli.is_recorded_without(range(10, 20))
   })
 }
@@ -3565,8 +3405,8 @@ type Doings = List<Doing> where it.size <= 8
 fn check_doings(doings: [Doing], has_withdrawal: Bool) {
   phones = [join("ann", historian), join("eli", elder)]
   for speaker in phones {
-    speaker.answer(range(0, track_length))
-    _ = speaker.report(ended_at(track_length))
+    speaker.upload(range(0, track_length))
+    _ = speaker.report(stopped_at(track_length, oldest: track_length))
   }
 
   expect reported("is_complete") == "true"
@@ -3596,19 +3436,19 @@ fn check_doings(doings: [Doing], has_withdrawal: Bool) {
       :join(role) => {
         // Whatever a receipt counts as missing, so does any report.
         wait(25s, jumps: 20)
-        (_, missing) = phones[Int(role)].stop_and_answer(track_length, count: track_length)
+        (_, missing) = phones[Int(role)].stop_and_answer(track_length, oldest: track_length)
         if has_report() {
           expect in_report("{role.name}.missing_frames").to_int() is some(n) and n >= missing
         }
       }
       :send_again(role, number) => {
-        _ = phones[Int(role)].report(ended_at(track_length))
-        phones[Int(role)].answer([number])
+        _ = phones[Int(role)].report(stopped_at(track_length, oldest: track_length))
+        phones[Int(role)].upload([number])
         wait(2s)
       }
       :withdraw(role, number) => {
         withdrawn.add((role, number))
-        _ = phones[Int(role)].report(ended_at(track_length))
+        _ = phones[Int(role)].report(stopped_at(track_length, oldest: track_length))
         if becomes_true(3s, () => phones[Int(role)].withdraw(number, number + 1)) {
           expect not audible_frames(phones).has((role, number))
         }
@@ -3664,7 +3504,7 @@ test "each edit is safe if the file is the only one that's kept, or is moved awa
 test "beside a left WAV, a start removes an untrue report, and keeps one that lists the loss" {
   with_relay(() => {
     eli = join("eli", elder)
-    eli.answer([0, 1, 2])
+    eli.upload([0, 1, 2])
     eli.erase(0, 1)
     wait(302s)
     (untrue, whole) = (files_at("{recordings}/report"), samples_in("elder"))
@@ -3696,7 +3536,7 @@ fn quieten(name: Str) {
 
 fn Phone.keep_reporting(self, seconds: Int) {
   for _ in 0..2 * seconds {
-    _ = @report(ended_at(300))
+    _ = @report(stopped_at(300, oldest: 300))
     wait(500ms)
   }
 }
@@ -3743,7 +3583,7 @@ test "with no withdrawal, a WAV that's cut counts as damaged" {
   with_relay(() => {
     (_, eli) = cleared_interview(has_withdrawal: false)
     cut_elder_wav()
-    expect eli.stop_and_answer(300, count: 300) == ([], 240)
+    expect eli.stop_and_answer(300, oldest: 300) == ([], 240)
     expect passages("elder.missing") == [(60, 299)] and eli.is_recorded_without(range(60, 300))
   })
 }
@@ -3766,7 +3606,7 @@ test "a WAV that's cut or zeroed partway through a frame has only lost sound" {
     wait(15s)
     clear_sound()
     do_harm(eli.path(:wav), each(Harm.cut, :zero_a_frame), 44 + 320 + each(2, 200, 318), 1_000)
-    _ = eli.report(Status { ..stopped_at(3), oldest: 3 })
+    _ = eli.report(stopped_at(3, oldest: 3))
     wait(each(0s, 2s))
     eli.erase(2, 3)
     expect passages("elder.missing") == [(1, 1)]
@@ -3840,7 +3680,7 @@ test "a together.wav that has the only copy is left if it may be edited, but not
     }
 
     write_file("{recordings}/together.wav", changed)
-    expect eli.stop_and_answer(100) == ([], 100 - kept)
+    expect eli.stop_and_answer(100, oldest: 100) == ([], 100 - kept)
     wait(3s)
 
     // With none of the elder's sound to compare it with, there's no telling.
@@ -3926,12 +3766,12 @@ test "whatever fails as an edited only copy is found, it's left and the report g
     wait(15s)
     clear_sound()
     quieten("elder")
-    (left, status) = (wavs(), Status { ..stopped_at(3), oldest: 3 })
+    (left, status) = (wavs(), stopped_at(3, oldest: 3))
     _ = eli.report(status)
     simulate(() => wait(1500ms))
     power_loss()
     start([])
-    expect eli.stop_and_answer(3, count: 3) == ([], 3)
+    expect eli.stop_and_answer(3, oldest: 3) == ([], 3)
     wait(6m, jumps: 20)
     expect wavs() == left and not has_report()
   })
