@@ -1,6 +1,4 @@
 // These tests run the real main on a simulated network, disk and clock.
-import file_details
-import json
 import random
 import server/scenarios {
   Checkpoint, DiskFault, becomes_true, checkpoint, consistently, count_files_containing,
@@ -14,6 +12,13 @@ import ./progress { Progress }
 import ./seats { Device }
 import ./frames { Span }
 import ./wav
+import ./scenes/helpers/folder {
+  Channels, Edit, FinishedFile, Harm, Place, Wav, all_wavs, allow_new_wavs, are_all_whole, bytes_of,
+  channels, clear_sound, do_harm, edited, elder_sound, files_at, finished_files, has_report,
+  hold_up, in_report, is_on_disk, left_wavs, listed, passages, passages_in, path_of, put_back,
+  quieten, quieter, recordings, refuse_new_wavs, reported, samples_in, samples_of, sound_of,
+  times_logged, wav_of, wavs, zero,
+}
 import ./scenes/helpers/phones {
   Phone, all_but, join, made, phone, range, stopped_at, watching, with_room,
 }
@@ -243,8 +248,6 @@ test "a lost frame is asked for in a quiet moment, and isn't played when it come
   })
 }
 
-const elder_sound = "data/sound/0000000000000abc-elder.ulaw"
-
 test "a device isn't asked for frames after two seconds of silence, until it's heard again" {
   with_relay(() => {
     eli = join("eli", elder)
@@ -314,8 +317,6 @@ test "an idle interview leaves memory, and comes back as it was" {
     expect eli.frames_asked_for(stopped_at(3)) == [1]
   })
 }
-
-fn is_on_disk(number: Int) -> Bool { count_files_containing(device.words_of(number)[..8]) > 0 }
 
 test "a withdrawn passage is erased before it's confirmed, and is never asked for or kept again" {
   with_relay(() => {
@@ -393,51 +394,6 @@ test "whatever fails, a confirmed or saved withdrawal is erased, and the rest is
   })
 }
 
-const recordings = "data/recordings/0000000000000abc"
-
-// One of the fields of the report that's there now, which may be an old one.
-fn in_report(path: Str) -> Text {
-  document = json.parse(read_file("{recordings}/report.json") else panic("there's no report"))
-  var node = document.root()
-  for name in path.split('.') { node = node.at(name) }
-
-  json.encode(node.tree())
-}
-
-// Waits for a report of all that's saved, and returns one of its fields.
-fn reported(path: Str) -> Text {
-  expect becomes_true(5s, () => {
-    read_file("{recordings}/report.json") is not none and stored_rows("unfinished").is_empty()
-  })
-
-  in_report(path)
-}
-
-fn samples_in(name: Str) -> List<u8> {
-  copy (read_file_bytes("{recordings}/{name}.wav") else panic("there's no such recording"))[44..]
-}
-
-// The left and the right channel of together.wav.
-fn channels() -> List<List<u8>> {
-  var left = List<u8>(), right = List<u8>()
-  for pair in samples_in("together").chunks(4) {
-    left.extend(pair[..2])
-    right.extend(pair[2..])
-  }
-
-  [left, right]
-}
-
-// The samples of these spoken frames, with silence for each none.
-fn samples_of(numbers: [Int?]) -> List<u8> {
-  wav.interleave([
-    numbers.flat_map(slot => match slot {
-      some(number) => device.words_of(number).bytes.map(code => wav.from_mu_law(code))
-      none => List.filled(160, i16(0))
-    }),
-  ])
-}
-
 // Both speakers say three frames, and stop.
 fn whole_interview() -> Phone {
   phones = [join("ann", historian), join("eli", elder)]
@@ -455,11 +411,11 @@ test "the recordings are written once the last gap is filled, with each frame on
     _ = ann.report(stopped_at(0))
     _ = eli.report(stopped_at(3))
     wait(5s)
-    expect read_file("{recordings}/report.json") is none
+    expect not has_report()
 
     for _ in 0..2 { eli.upload([1]) }
     expect reported("is_complete") == "true"
-    expect samples_in("elder") == samples_of([0, 1, 2])
+    expect samples_in(:elder) == samples_of([0, 1, 2])
   })
 }
 
@@ -499,7 +455,7 @@ test "frames that the device has forgotten are listed as missing" {
     expect reported("elder.is_complete") == "false"
     expect reported("elder.missing")
       == `[{"first_frame":1,"last_frame":2,"from":"0:00:00.020","to":"0:00:00.060"}]`
-    expect samples_in("elder") == samples_of([0, none, none, 3])
+    expect samples_in(:elder) == samples_of([0, none, none, 3])
   })
 }
 
@@ -515,7 +471,7 @@ test "a device that vanishes leaves an incomplete recording, which it can comple
     expect eli.frames_asked_for(stopped_at(3)) == [2]
     eli.upload([2])
     wait(3s)
-    expect reported("is_complete") == "true" and samples_in("elder") == samples_of([0, 1, 2])
+    expect reported("is_complete") == "true" and samples_in(:elder) == samples_of([0, 1, 2])
   })
 }
 
@@ -526,7 +482,7 @@ test "the recordings wait five minutes for a silent device, counting again after
     send_sigterm()
     start([])
     wait(295s)
-    expect read_file("{recordings}/report.json") is none
+    expect not has_report()
     wait(5s)
     expect reported("elder.frames") == "1"
   })
@@ -540,9 +496,9 @@ test "a failed write of the recordings is tried again after a minute" {
     wait(10s)
     set_disk_fault(:ok)
     wait(50s)
-    expect read_file("{recordings}/report.json") is none
+    expect not has_report()
     wait(5s)
-    expect reported("elder.frames") == "1" and samples_in("elder") == samples_of([0])
+    expect reported("elder.frames") == "1" and samples_in(:elder) == samples_of([0])
   })
 }
 
@@ -555,8 +511,8 @@ test "a withdrawal after the end takes the passage out of the finished files too
     expect becomes_true(3s, () => eli.withdraw(1, 2))
     expect reported("elder.withdrawn").contains(`"first_frame":1,"last_frame":1`)
     expect reported("is_complete") == "true"
-    expect samples_in("elder") == samples_of([0, none, 2])
-    expect samples_in("historian") == samples_of([1_000, 1_001, 1_002])
+    expect samples_in(:elder) == samples_of([0, none, 2])
+    expect samples_in(:historian) == samples_of([1_000, 1_001, 1_002])
   })
 }
 
@@ -569,11 +525,13 @@ test "together.wav has the historian on the left and the elder on the right, les
     }
 
     expect reported("is_complete") == "true"
-    expect channels() == [samples_of([1_000, 1_001, none]), samples_of([0, 1, 2])]
+    expect channels()
+      == Channels { historian: samples_of([1_000, 1_001, none]), elder: samples_of([0, 1, 2]) }
 
     expect becomes_true(3s, () => eli.withdraw(1, 2))
     expect reported("historian.withdrawn") == "[]"
-    expect channels() == [samples_of([1_000, 1_001, none]), samples_of([0, none, 2])]
+    expect channels()
+      == Channels { historian: samples_of([1_000, 1_001, none]), elder: samples_of([0, none, 2]) }
   })
 }
 
@@ -585,7 +543,7 @@ test "sound that's in the file but isn't marked as held stays out of the recordi
     write_file(elder_sound, sound_of([0, 1, 2]))  // as a crash during a save could leave it
     _ = eli.report(stopped_at(3, oldest: 3))
     expect reported("elder.is_complete") == "false"
-    expect samples_in("elder") == samples_of([0, none, 2])
+    expect samples_in(:elder) == samples_of([0, none, 2])
   })
 }
 
@@ -597,7 +555,7 @@ test "a passage that's withdrawn while the recordings are being written isn't le
     expect consistently(3s, () => not eli.withdraw(1, 2))
     set_disk_fault(:ok)
     expect becomes_true(3s, () => eli.withdraw(1, 2))
-    expect reported("elder.withdrawn") != "[]" and samples_in("elder") == samples_of([0, none, 2])
+    expect reported("elder.withdrawn") != "[]" and samples_in(:elder) == samples_of([0, none, 2])
   })
 }
 
@@ -621,8 +579,8 @@ test "a withdrawal is out of the finished files even when it isn't time to write
     _ = eli.report(made(2))
     expect becomes_true(3s, () => eli.withdraw(1, 2))
     power_loss()
-    expect samples_in("elder") == samples_of([0, none])
-    expect channels()[1] == samples_of([0, none]) and are_all_whole()
+    expect samples_in(:elder) == samples_of([0, none])
+    expect channels().elder == samples_of([0, none]) and are_all_whole()
   })
 }
 
@@ -635,8 +593,7 @@ test "a sound file that has lost frames gets no report while the device has them
     since = checkpoint()
     _ = eli.report(stopped_at(2))
     wait(5s)
-    expect read_file("{recordings}/report.json") is none
-      and since.was_logged("has lost 1 of its frames")
+    expect not has_report() and since.was_logged("has lost 1 of its frames")
   })
 }
 
@@ -655,15 +612,13 @@ fn talk_across_a_cut(size: Int?) -> Phone {
   eli
 }
 
-fn sound_of(numbers: [Int]) -> Text { numbers.map(number => device.words_of(number)).join("") }
-
 test "the frames that a cut takes are asked for before the device stops, and the rest are kept" {
   with_relay(() => {
     (size, first_lost) = each<(Int?, Int)>((160, 1), (799, 4), (none, 0))
     eli = talk_across_a_cut(size)
     expect eli.frames_asked_for(made(10)) == range(first_lost, 5)
     expect consistently(5s, () => eli.report(stopped_at(10)) == [])
-    expect read_file("{recordings}/report.json") is none
+    expect not has_report()
     expect (read_file_bytes(elder_sound) else [])[800..] == sound_of([5, 6, 7, 8, 9])
   })
 }
@@ -688,10 +643,10 @@ test "once a cut file is mended, the interview finishes" {
     eli = talk_across_a_cut(160)
     _ = eli.report(stopped_at(10))
     wait(2s)
-    mend_with([0, 1, 2, 3, 4, 5, 6, 7, 8, 9])
+    write_file(elder_sound, sound_of([0, 1, 2, 3, 4, 5, 6, 7, 8, 9]))
     expect becomes_true(3s, () => eli.report(stopped_at(10)) == [:receipt(0)])
     expect reported("elder.is_complete") == "true"
-    expect samples_in("elder") == samples_of([0, 1, 2, 3, 4, 5, 6, 7, 8, 9])
+    expect samples_in(:elder) == samples_of([0, 1, 2, 3, 4, 5, 6, 7, 8, 9])
   })
 }
 
@@ -705,7 +660,7 @@ test "a sound file that's cut after its track's end is saved gets no receipt, an
     write_file(elder_sound, sound_of([0]))
     _ = ann.report(stopped_at(0))
     wait(2s)
-    expect eli.report(stopped_at(2)) == [] and read_file("{recordings}/report.json") is none
+    expect eli.report(stopped_at(2)) == [] and not has_report()
     expect eli.frames_asked_for(stopped_at(2)) == [1]
   })
 }
@@ -719,7 +674,7 @@ test "whenever a file is cut, and whatever comes next, its receipt waits until i
     for stage in 0..4 {
       wait(2s)
       if stage == cut_at {
-        remove_file("{recordings}/elder.wav")
+        remove_file(path_of(:elder))
         write_file(elder_sound, sound_of([0]))
       }
 
@@ -737,7 +692,7 @@ test "whenever a file is cut, and whatever comes next, its receipt waits until i
     }
 
     expect consistently(3s, () => eli.report(stopped_at(2)) == [])
-    mend_with([0, 1])
+    write_file(elder_sound, sound_of([0, 1]))
     expect becomes_true(3s, () => eli.report(stopped_at(2)) == [:receipt(0)])
   })
 }
@@ -746,7 +701,7 @@ test "a cut that can't be noted, because the disk is full, still holds back the 
   with_relay(() => {
     eli = whole_interview()
     expect reported("is_complete") == "true"
-    remove_file("{recordings}/elder.wav")
+    remove_file(path_of(:elder))
     write_file(elder_sound, sound_of([0]))
     set_disk_fault(:full)
     wait(2s)
@@ -754,15 +709,12 @@ test "a cut that can't be noted, because the disk is full, still holds back the 
   })
 }
 
-// Puts back this copy of the sound file.
-fn mend_with(numbers: [Int]) { write_file(elder_sound, sound_of(numbers)) }
-
 test "mending a cut file from a backup doesn't bring back what has been withdrawn" {
   with_relay(() => {
     eli = talk_across_a_cut(160)
     expect becomes_true(3s, () => eli.withdraw(3, 4))
     _ = eli.report(stopped_at(10))
-    mend_with([0, 1, 2, 3, 4, 5, 6, 7, 8, 9])
+    write_file(elder_sound, sound_of([0, 1, 2, 3, 4, 5, 6, 7, 8, 9]))
     expect reported("elder.is_complete") == "true"
     expect [2, 3, 4].map(is_on_disk) == [true, false, true]
   })
@@ -772,10 +724,10 @@ test "a report that damage has made untrue is removed at once" {
   with_relay(() => {
     eli = whole_interview()
     expect reported("is_complete") == "true"
-    remove_file("{recordings}/elder.wav")
+    remove_file(path_of(:elder))
     write_file(elder_sound, sound_of([0]))
     wait(2s)
-    expect read_file("{recordings}/report.json") is none
+    expect not has_report()
     expect eli.frames_asked_for(stopped_at(3)) == [1, 2]
   })
 }
@@ -835,9 +787,8 @@ test "whatever fails, a receipt is kept, and a report that says complete is true
     })
 
     power_loss()
-    if read_file("{recordings}/report.json") is not none
-        and in_report("elder.is_complete") == "true" {
-      expect samples_in("elder") == samples_of([0, 1, 2])
+    if has_report() and in_report("elder.is_complete") == "true" {
+      expect samples_in(:elder) == samples_of([0, 1, 2])
     }
 
     start([])
@@ -846,7 +797,7 @@ test "whatever fails, a receipt is kept, and a report that says complete is true
     for number in asked { eli.upload([number]) }
 
     wait(302s)
-    expect reported("elder.is_complete") == "true" and samples_in("elder") == samples_of([0, 1, 2])
+    expect reported("elder.is_complete") == "true" and samples_in(:elder) == samples_of([0, 1, 2])
   })
 }
 
@@ -865,15 +816,16 @@ test "whatever fails, a confirmed withdrawal is in none of the finished files" {
     power_loss()
     expect are_all_whole()
     if was_confirmed {
-      expect samples_in("elder") == samples_of([0, none, 2])
-      expect channels() == [samples_of([1_000, 1_001, 1_002]), samples_of([0, none, 2])]
+      expect samples_in(:elder) == samples_of([0, none, 2])
+      expect channels().historian == samples_of([1_000, 1_001, 1_002])
+      expect channels().elder == samples_of([0, none, 2])
     }
 
     start([])
     _ = eli.report(stopped_at(3))
     expect becomes_true(3s, () => eli.withdraw(1, 2))
-    expect reported("elder.withdrawn") != "[]" and samples_in("elder") == samples_of([0, none, 2])
-    expect samples_in("historian") == samples_of([1_000, 1_001, 1_002])
+    expect reported("elder.withdrawn") != "[]" and samples_in(:elder) == samples_of([0, none, 2])
+    expect samples_in(:historian) == samples_of([1_000, 1_001, 1_002])
   })
 }
 
@@ -931,11 +883,11 @@ test "a clap that both devices hear lines up, despite late starts, drift and a r
     }
 
     expect reported("elder.starts_at").starts_with(`"0:00:01.50`)
-    together = samples_in("together")
+    together = samples_in(:together)
     expect (loudest(together, 0, 1) - loudest(together, 1, -1)).abs() <= 16
 
     // A speaker's own file isn't moved or stretched.
-    expect samples_in("elder").le16(2 * claps[1]) == u16.wrap(-32_124)
+    expect samples_in(:elder).le16(2 * claps[1]) == u16.wrap(-32_124)
   })
 }
 
@@ -957,7 +909,7 @@ fn Phone.end_with_clap(self, started_ms: Int, ppm: Int, now_ms: Int) {
 
 fn ms_between_claps() -> Int {
   _ = reported("is_complete")
-  together = samples_in("together")
+  together = samples_in(:together)
   (loudest(together, 0, 1) - loudest(together, 1, -1)).abs() / 8
 }
 
@@ -996,12 +948,6 @@ test "the report's uncertainty covers the drift of a long outage" {
 
 // ## Interviews of a hundred frames
 
-// A speaker's own file as it should be, with these frames silent.
-fn Phone.samples_without(self, silent: [Int], count: Int = 100) -> List<u8> {
-  samples_of(range(0, count)
-    .map(number => if silent.has(number) { none } else { some(@word(number)) }))
-}
-
 // Both devices make frames 0 to 99, and these of the elder's arrive and are saved. Their clocks are
 // read at different times, so together.wav has to move one of the tracks.
 fn hundred_frames(arriving: [Int] = range(0, 100)) -> (Phone, Phone) {
@@ -1023,40 +969,23 @@ fn finished_interview(arriving: [Int] = range(0, 100)) -> (Phone, Phone) {
   (ann, eli)
 }
 
-// The first and last frame of each passage in one of the report's lists.
-fn passages(path: Str) -> List<(Int, Int)> {
-  json.decode<List<ListedPassage>>(reported(path)).map(part => (part.first_frame, part.last_frame))
-}
-
 test "the owner's own file outlasts a late frame and a withdrawal" {
   with_relay(() => {
     (ann, eli) = finished_interview(range(0, 7) + range(8, 100))
     expect passages("elder.missing") == [(7, 7)]
     write_file("{recordings}/consent.txt", "I agree")
-    var together = samples_in("together")
+    var together = samples_in(:together)
     for withdrawn in [range(0, 0), range(10, 20)] {
       if withdrawn.is_empty() { eli.upload([7]) } else { eli.erase(10, 20) }
       wait(2s)
       expect read_file("{recordings}/consent.txt") == "I agree"
       expect reported("is_complete") == "true"
       expect passages("elder.withdrawn") == if withdrawn.is_empty() { [] } else { [(10, 19)] }
-      expect samples_in("elder") == eli.samples_without(withdrawn)
-      expect samples_in("historian") == ann.samples_without([])
-      expect replace(edit together, samples_in("together")) != samples_in("together")
+      expect samples_in(:elder) == eli.samples_without(withdrawn, 100)
+      expect samples_in(:historian) == ann.samples_without([], 100)
+      expect replace(edit together, samples_in(:together)) != samples_in(:together)
     }
   })
-}
-
-// Overwrites these frames of the elder's sound file with zero bytes, and keeps its size.
-fn zero(start: Int, end: Int) {
-  var bytes = read_file_bytes(elder_sound) else panic("there's a file to damage")
-  for at in 160 * start..160 * end { bytes[at] = 0 }
-
-  write_file(elder_sound, bytes)
-}
-
-fn times_logged(since: Checkpoint, file: Str) -> Int {
-  since.log_lines().count(line => line.contains(file))
 }
 
 test "frames that are zeroed are asked for again, and aren't played" {
@@ -1068,7 +997,7 @@ test "frames that are zeroed are asked for again, and aren't played" {
     expect eli.stop_and_answer(100) == (range(20, 30), 0)
     expect ann.receive() == []
     _ = ann.report(stopped_at(100))
-    expect reported("is_complete") == "true" and samples_in("elder") == eli.samples_without([])
+    expect reported("is_complete") == "true" and samples_in(:elder) == eli.samples_without([], 100)
     wait(1m)
     expect times_logged(since, elder_sound) == 1
   })
@@ -1081,7 +1010,7 @@ test "zeroed frames that the device has forgotten are missing" {
     expect eli.stop_and_answer(100, oldest: 25) == (range(25, 30), 5)
     _ = ann.report(stopped_at(100))
     expect passages("elder.missing") == [(20, 24)]
-    expect samples_in("elder") == eli.samples_without(range(20, 25))
+    expect samples_in(:elder) == eli.samples_without(range(20, 25), 100)
     expect reported("elder.is_complete") == "false" and reported("is_complete") == "false"
     expect reported("historian.is_complete") == "true"
   })
@@ -1106,7 +1035,7 @@ test "an interview whose sound file is cut finishes with nobody's help" {
     expect eli.stop_and_answer(100, oldest: 100) == ([], 30)
     _ = ann.report(stopped_at(100, oldest: 100))
     expect passages("elder.missing") == [(20, 49)]
-    expect samples_in("elder") == eli.samples_without(range(20, 50))
+    expect samples_in(:elder) == eli.samples_without(range(20, 50), 100)
     wait(12s)
     expect times_logged(since, elder_sound) == 1 and are_all_closed()
   })
@@ -1120,52 +1049,48 @@ test "withdrawn frames stay withdrawn when they're zeroed" {
     expect eli.stop_and_answer(100) == ([20, 21, 25, 26, 27, 28, 29], 0)
     _ = ann.report(stopped_at(100))
     expect reported("is_complete") == "true" and passages("elder.withdrawn") == [(22, 24)]
-    expect samples_in("elder") == eli.samples_without([22, 23, 24])
+    expect samples_in(:elder) == eli.samples_without([22, 23, 24], 100)
   })
-}
-
-fn clear_sound() {
-  for role in Role.all { remove_file("data/sound/0000000000000abc-{role.name}.ulaw") }
 }
 
 // Checks the files once the elder has withdrawn 10 to 19, given together.wav's earlier channels and
 // the time at which the elder's track began in them.
-fn check_withdrawal(ann: Phone, eli: Phone, before: [List<u8>], starts_at: Str) {
+fn check_withdrawal(ann: Phone, eli: Phone, before: Channels, starts_at: Str) {
   expect reported("is_complete") == "true" and passages("elder.withdrawn") == [(10, 19)]
-  expect samples_in("historian") == ann.samples_without([])
-  expect samples_in("elder") == eli.samples_without(range(10, 20))
+  expect samples_in(:historian) == ann.samples_without([], 100)
+  expect samples_in(:elder) == eli.samples_without(range(10, 20), 100)
 
   // The report's time is to the nearest millisecond, and a sample is made from the four around it.
   expect reported("elder.starts_at") == starts_at
   seconds = starts_at.trim_chars("\"").strip_prefix("0:00:")?.to_float() else panic("it's a time")
   offset = (seconds * 8_000.0).to_int() else panic("it's finite")
   (start, end, slack) = (2 * (offset + 1_600), 2 * (offset + 3_200), 2 * 7)
-  [left, right] = channels() else panic("there are two")
+  Channels { historian: left, elder: right } = channels()
   expect offset > 0
-    and left == before[0]
+    and left == before.historian
     and right[start + slack..end - slack].all(byte => byte == 0)
-  expect right[..start - slack] == before[1][..start - slack]
-  expect right[end + slack..] == before[1][end + slack..]
+  expect right[..start - slack] == before.elder[..start - slack]
+  expect right[end + slack..] == before.elder[end + slack..]
 }
 
 test "a withdrawal costs no other sound, even after the sound files are cleared away" {
   with_relay(() => {
     (ann, eli) = finished_interview()
     (before, starts_at) = (channels(), reported("elder.starts_at"))
-    historian_wav = read_file_bytes("{recordings}/historian.wav")
+    historian_wav = bytes_of(:historian)
     wait(each(0s, 1m))  // The interview closes in the longer time.
     clear_sound()
     _ = eli.report(stopped_at(100, oldest: 100))
     eli.erase(10, 20)
     check_withdrawal(ann, eli, before, starts_at)
-    expect read_file_bytes("{recordings}/historian.wav") == historian_wav
+    expect bytes_of(:historian) == historian_wav
 
     start([])
     _ = ann.report(stopped_at(100, oldest: 100))
     ann.erase(0, 5)
     expect reported("is_complete") == "true" and passages("historian.withdrawn") == [(0, 4)]
-    expect samples_in("historian") == ann.samples_without(range(0, 5))
-    expect samples_in("elder") == eli.samples_without(range(10, 20))
+    expect samples_in(:historian) == ann.samples_without(range(0, 5), 100)
+    expect samples_in(:elder) == eli.samples_without(range(10, 20), 100)
   })
 }
 
@@ -1192,7 +1117,7 @@ test "frames that are zeroed after the end are kept from the finished file" {
     zero(20, 30)
     eli.erase(50, 60)
     expect reported("is_complete") == "true"
-    expect samples_in("elder") == eli.samples_without(range(50, 60))
+    expect samples_in(:elder) == eli.samples_without(range(50, 60), 100)
   })
 }
 
@@ -1209,17 +1134,17 @@ test "every sample comes back from the WAV, even if it has been tagged or its he
     eli.say([3])
     _ = eli.report(stopped_at(4))
     expect reported("elder.is_complete") == "true"
-    samples = samples_in("elder")
+    samples = samples_in(:elder)
     header = wav.header(1, 4 * 160)
     tagged = concat([header[..36], "LIST", [3, 0, 0, 0], "tag", [0], header[36..]])
-    write_file("{recordings}/elder.wav", concat([each(tagged, List.filled(44, u8(0))), samples]))
+    write_file(path_of(:elder), concat([each(tagged, List.filled(44, u8(0))), samples]))
     clear_sound()
-    set_disk_fault(:stalled("{recordings}/historian.wav"))  // which holds up the new files
+    hold_up(:historian)  // and so all the new files
     eli.erase(3, 4)
     expected = concat([samples[..3 * 320], samples_of([none])])
-    expect read_file_bytes("{recordings}/elder.wav")?.ends_with(expected) == true
+    expect bytes_of(:elder)?.ends_with(expected) == true
     set_disk_fault(:ok)
-    expect reported("elder.is_complete") == "true" and samples_in("elder") == expected
+    expect reported("elder.is_complete") == "true" and samples_in(:elder) == expected
   })
 }
 
@@ -1228,7 +1153,7 @@ test "the log names each damaged file once, however often it's checked" {
     eli = whole_interview()
     expect reported("is_complete") == "true"
     since = checkpoint()
-    do_harm(eli.path(:wav), :zero_a_frame, 44, 320)
+    do_harm(path_of(:elder), :zero_a_frame, 44, 320)
     zero(0, 2)
     for number in 5..8 {
       wait(5s)
@@ -1257,7 +1182,7 @@ test "a backup restores lost frames to a closed interview, but not withdrawn one
     if not is_running { start([]) }
     wait(12s)
     expect reported("is_complete") == "true" and passages("elder.withdrawn") == [(22, 24)]
-    expect samples_in("elder") == eli.samples_without([22, 23, 24])
+    expect samples_in(:elder) == eli.samples_without([22, 23, 24], 100)
     expect not [22, 23, 24].any(is_on_disk)
   })
 }
@@ -1266,20 +1191,19 @@ test "a backup of the finished files does the same, once the sound file is touch
   with_relay(() => {
     eli = whole_interview()
     expect reported("is_complete") == "true"
-    paths = ["elder.wav", "together.wav", "report.json"].map(name => "{recordings}/{name}")
-    backup = paths.map(path => read_file_bytes(path) else [])
+    backup = finished_files()
     clear_sound()
-    if each(false, true) { remove_file(paths[0]) }
+    if each(false, true) { remove_file(path_of(:elder)) }
     _ = eli.report(stopped_at(3, oldest: 3))
     eli.erase(1, 2)
     wait(1m)
-    for index, path in paths { write_file(path, backup[index]) }
+    for file in [FinishedFile.elder, :together, :report] { write_file(path_of(file), backup[file]) }
 
     write_file(elder_sound, [])
     wait(12s)
     expect reported("is_complete") == "true" and passages("elder.withdrawn") == [(1, 1)]
-    expect samples_in("elder") == samples_of([0, none, 2])
-    expect read_file_bytes(paths[1]) != backup[1]
+    expect samples_in(:elder) == samples_of([0, none, 2])
+    expect bytes_of(:together) != backup[:together]
   })
 }
 
@@ -1289,10 +1213,10 @@ test "a closed interview's files can be moved away, and aren't written again" {
     wait(1m)
     since = checkpoint()
     clear_sound()
-    for role in Role.all { remove_file("{recordings}/{role.name}.wav") }
+    for role in Role.all { remove_file(path_of(wav_of(role))) }
 
     wait(1m)
-    expect since.log_lines() == [] and read_file_bytes("{recordings}/elder.wav") is none
+    expect since.log_lines() == [] and bytes_of(:elder) is none
   })
 }
 
@@ -1333,17 +1257,6 @@ fn keep(edit fate: Fate, word: Int?) {
   if fate is :lost { fate = :kept(word) }
 }
 
-// Which frames one of the report's lists covers.
-fn listed(path: Str) -> List<Bool> {
-  passages = json.decode<List<ListedPassage>>(reported(path))
-  List.filled_by(
-    track_length,
-    number => passages.any(part => part.first_frame <= number <= part.last_frame),
-  )
-}
-
-data ListedPassage is json.Json { first_frame: Int, last_frame: Int, from: Text, to: Text }
-
 // Replaces a sound file with one that has each of these frames that's kept.
 fn restore_sound(role: Role, backup: [Fate]) {
   sound = backup.flat_map(fate => match fate {
@@ -1351,7 +1264,7 @@ fn restore_sound(role: Role, backup: [Fate]) {
     else => List.filled(160, u8(0xff))
   })
 
-  write_file("data/sound/0000000000000abc-{role.name}.ulaw", sound)
+  write_file(Place.sound_file.path(role), sound)
 }
 
 fn check_against_list(steps: [Step]) {
@@ -1413,12 +1326,12 @@ fn check_against_list(steps: [Step]) {
     track = fates[Int(role)]
     expect phones[Int(role)].report(ended) == [:receipt(track.count(fate => fate is :lost))]
     expect reported("{role.name}.is_complete") == "{not track.has(:lost)}"
-    expect listed("{role.name}.missing") == track.map(fate => fate is :lost)
-    expect listed("{role.name}.withdrawn") == track.map(fate => fate is :withdrawn)
+    expect listed("{role.name}.missing", track_length) == track.map(fate => fate is :lost)
+    expect listed("{role.name}.withdrawn", track_length) == track.map(fate => fate is :withdrawn)
     expect reported("{role.name}.missing_frames") == "{track.count(fate => fate is :lost)}"
     expect reported("{role.name}.withdrawn_frames") == "{track.count(fate => fate is :withdrawn)}"
     words = track.map(fate => if fate is :kept(word) { word } else { none })
-    expect samples_in(role.name) == samples_of(words)
+    expect samples_in(wav_of(role)) == samples_of(words)
   }
 
   for word in 0..steps.size {
@@ -1454,16 +1367,6 @@ test "the first copy of a frame is the one that's kept, even across a restart" {
 
 type Offset = Int where 0 <= it < 160
 
-// Each is done at a place in a file.
-type Harm = flip_a_bit | zero_a_frame | silence_a_frame | cut | remove
-
-// A speaker's files, and where a frame is in each.
-table Place  | first_byte: Int | frame_size: Int {
-  sound_file | 0               | 160
-  late_file  | 0               | 160
-  wav        | 44              | 320
-}
-
 type Mishap =
   | harm(Role, Place, Harm, Position, Offset)
   | withdraw(Role, Position)
@@ -1475,29 +1378,6 @@ type Mishap =
 type Mishaps = List<Mishap> where it.size <= 8
 
 type Oldest = Int where 0 <= it <= track_length
-
-fn Phone.path(self, place: Place) -> Text {
-  name = @device.seat.role.name
-  match place {
-    :sound_file => "data/sound/0000000000000abc-{name}.ulaw"
-    :late_file => "data/late/0000000000000abc-{name}.ulaw"
-    :wav => "{recordings}/{name}.wav"
-  }
-}
-
-fn do_harm(path: Str, harm: Harm, at: Int, frame_size: Int) {
-  var bytes = read_file_bytes(path) else return
-  frame = range(min(at, bytes.size), min(at + frame_size, bytes.size))
-  match harm {
-    :flip_a_bit => if at < bytes.size { bytes[at] ^= 0x20 }
-    :zero_a_frame => for index in frame { bytes[index] = 0 }
-    :silence_a_frame => for index in frame { bytes[index] = 0xff }
-    :cut => bytes.truncate(at)
-    :remove => return remove_file(path)
-  }
-
-  write_file(path, bytes)
-}
 
 // Whether the frame is on disk just as it was sent. This goes by the bytes, and not by the relay.
 fn Phone.is_intact(self, number: Int) -> Bool {
@@ -1530,21 +1410,15 @@ fn finish_and_check(phones: [Phone], withdrawn: [List<Int>], oldest: Int) {
 
   wait(2s)
   for index, speaker in phones {
-    name = speaker.device.seat.role.name
+    name = speaker.role().name
     expect reported("{name}.is_complete") == "{missing[index].is_empty()}"
-    expect listed("{name}.missing") == numbers.map(number => missing[index].has(number))
-    expect listed("{name}.withdrawn") == numbers.map(number => withdrawn[index].has(number))
-    expect samples_in(name)
+    expect listed("{name}.missing", track_length)
+      == numbers.map(number => missing[index].has(number))
+    expect listed("{name}.withdrawn", track_length)
+      == numbers.map(number => withdrawn[index].has(number))
+    expect samples_in(wav_of(speaker.role()))
       == speaker.samples_without(missing[index] + withdrawn[index], track_length)
   }
-}
-
-// The paths of the WAVs that the store has as left.
-fn left_wavs() -> List<Text> {
-  stored_rows("wav_files").filter(row => row.value.contains(`"is_left":true`)).map(row => {
-    index = row.key.cut_last(',').1?.trim_chars(ascii_set(" ]")).to_int() else panic("it's a key")
-    "{recordings}/{finished_names[index]}"
-  })
 }
 
 // The frames that aren't withdrawn, and aren't on disk as they were sent.
@@ -1555,8 +1429,8 @@ fn Phone.gone_frames(self, withdrawn: [Int]) -> List<Int> {
 // Whether there's a report that counts one of these frames as present.
 fn Phone.is_reported_present(self, numbers: [Int]) -> Bool {
   if not has_report() { return false }
-  missing = json.decode<List<ListedPassage>>(in_report("{@device.seat.role.name}.missing"))
-  numbers.any(number => not missing.any(part => part.first_frame <= number <= part.last_frame))
+  missing = passages_in(in_report("{@role().name}.missing"))
+  numbers.any(number => not missing.any(((first, last)) => first <= number <= last))
 }
 
 // A WAV may be left only while sound is gone, which no report may hide. The owner then moves it
@@ -1574,7 +1448,7 @@ fn erase_despite_harm(
     expect may_be_left and not left_wavs().is_empty() and gone.any(track => not track.is_empty())
     for index, speaker in phones { expect not speaker.is_reported_present(gone[index]) }
 
-    for path in left_wavs() { remove_file(path) }
+    for file in left_wavs() { remove_file(path_of(file)) }
     intact = intact_frames(phones)
   }
 }
@@ -1687,10 +1561,10 @@ fn with_earlier_interview(sound: [u8]?, has_wav: Bool, scene: fn(Phone)) {
     for (name, bytes) in earlier_store { write_file("data/{name}", bytes) }
 
     eli = phone("eli", elder)
-    write_file("data/sound/0000000000000abc-historian.ulaw", sound_of(range(1_000, 1_005)))
+    write_file(Place.sound_file.path(:historian), sound_of(range(1_000, 1_005)))
     if sound is some(bytes) { write_file(elder_sound, bytes) }
     finished = concat([wav.header(1, 5 * 160), samples_of([0, 1, 2, none, none])])
-    if has_wav { write_file(eli.path(:wav), finished) }
+    if has_wav { write_file(path_of(:elder), finished) }
     start([])
     scene(eli)
   })
@@ -1699,12 +1573,12 @@ fn with_earlier_interview(sound: [u8]?, has_wav: Bool, scene: fn(Phone)) {
 test "an earlier interview is left as it is, until a withdrawal or a late frame" {
   with_earlier_interview(earlier_sound(), true, eli => {
     wait(1m)
-    expect read_file("{recordings}/report.json") is none
+    expect not has_report()
     expect eli.stop_and_answer(5) == ([4], 0)
     eli.erase(1, 2)
     expect reported("is_complete") == "true"
-    expect samples_in("elder") == samples_of([0, none, 2, none, 4])
-    expect samples_in("historian") == samples_of([1_000, 1_001, 1_002, 1_003, 1_004])
+    expect samples_in(:elder) == samples_of([0, none, 2, none, 4])
+    expect samples_in(:historian) == samples_of([1_000, 1_001, 1_002, 1_003, 1_004])
   })
 }
 
@@ -1712,7 +1586,7 @@ test "an earlier interview's WAV isn't replaced by the zeros before a late frame
   with_earlier_interview(none, true, eli => {
     expect eli.stop_and_answer(5) == ([4], 0)
     expect reported("is_complete") == "true"
-    expect samples_in("elder") == samples_of([0, 1, 2, none, 4])
+    expect samples_in(:elder) == samples_of([0, 1, 2, none, 4])
   })
 }
 
@@ -1726,31 +1600,18 @@ test "frames that were cut from an earlier interview are missing, until a backup
     for _ in 0..2 {
       expect eli.stop_and_answer(5, oldest: 5) == ([], 3)
       expect passages("elder.missing") == [(1, 2), (4, 4)]
-      expect samples_in("elder") == samples_of([0, none, none, none, none])
+      expect samples_in(:elder) == samples_of([0, none, none, none, none])
       wait(1m)
     }
 
     write_file(elder_sound, earlier_sound())
     wait(12s)
     expect passages("elder.missing") == [(4, 4)]
-    expect samples_in("elder") == samples_of([0, 1, 2, none, none])
+    expect samples_in(:elder) == samples_of([0, 1, 2, none, none])
   })
 }
 
 // ## Writing the recordings again
-
-const finished_names: List<Text> = ["historian.wav", "elder.wav", "together.wav", "report.json"]
-
-fn finished_files() -> List<List<u8>?> {
-  finished_names.map(name => read_file_bytes("{recordings}/{name}"))
-}
-
-fn is_whole_wav(bytes: [u8]) -> Bool { bytes.le32(40).map(size => Int(size) + 44) == bytes.size }
-
-fn are_all_whole() -> Bool {
-  [some(first), some(second), some(together), some(report)] = finished_files() else return false
-  [first, second, together].all(bytes => is_whole_wav(bytes)) and report.ends_with("}\n")
-}
 
 // Both devices stop at 300 frames, and all arrive but the elder's 100 to 199.
 fn talk_with_a_gap() -> Phone {
@@ -1774,14 +1635,6 @@ fn Phone.send_late_frame(self) {
   _ = @report(stopped_at(300, oldest: 300))
   @upload([100])
 }
-
-// Whether the elder's WAV and channel have every frame but these.
-fn Phone.is_recorded_without(self, silent: [Int]) -> Bool {
-  expected = @samples_without(silent, 300)
-  samples_in("elder") == expected and channels()[1] == expected
-}
-
-fn hold_up(name: Str) { set_disk_fault(:stalled("{recordings}/{name}")) }
 
 // Lets the writing that has been held up go on, and fail.
 fn refuse_the_rest() {
@@ -1808,7 +1661,7 @@ test "the old files stay as they were while the disk refuses new ones" {
   with_relay(() => {
     eli = interview_with_a_gap()
     (before, since) = (finished_files(), checkpoint())
-    hold_up("historian.wav")
+    hold_up(:historian)
     eli.send_late_frame()
     refuse_the_rest()
     wait(125s)
@@ -1822,15 +1675,15 @@ test "the old files stay as they were while the disk refuses new ones" {
 test "the files outlast a kill at each stage of their writing, and the wait after it" {
   with_relay(() => {
     eli = interview_with_a_gap()
-    hold_up(each(finished_names))
+    hold_up(each(FinishedFile.all))
     eli.send_late_frame()
     wait(2s)
     kill()
     set_disk_fault(:ok)
     expect are_all_whole() and in_report("elder.missing_frames") == "100"
     before = finished_files()
-    for name in finished_names {
-      write_file("{recordings}/.{name}.df7784049e4f422b-2.saving~", "half written")
+    for file in FinishedFile.all {
+      write_file("{recordings}/.{file.file_name}.df7784049e4f422b-2.saving~", "half written")
     }
 
     start([])
@@ -1858,7 +1711,7 @@ test "whatever fails while they're written again, the files are whole, and no re
     for _ in 0..2 {
       expect are_all_whole()
       if in_report("elder.missing_frames") == "0" {
-        expect samples_in("elder") == samples_of([0, 1]) and channels()[1] == samples_of([0, 1])
+        expect samples_in(:elder) == samples_of([0, 1]) and channels().elder == samples_of([0, 1])
       }
 
       power_loss()
@@ -1869,7 +1722,7 @@ test "whatever fails while they're written again, the files are whole, and no re
 test "the old report stays beside the new WAVs while the disk refuses the new one" {
   with_relay(() => {
     eli = interview_with_a_gap()
-    hold_up("report.json")
+    hold_up(:report)
     eli.send_late_frame()
     refuse_the_rest()
     wait(10s)
@@ -1918,15 +1771,15 @@ test "the files and a transcript stay while an identical backup has them written
 
 test "there's no first report until all three WAVs are whole" {
   with_relay(() => {
-    write_file("{recordings}/together.wav", "")  // Only a file that's there can be held up.
-    hold_up("together.wav")
+    write_file(path_of(:together), "")  // Only a file that's there can be held up.
+    hold_up(:together)
     eli = talk_with_a_gap()
     refuse_the_rest()
     wait(10s)
-    expect samples_in("elder") == eli.samples_without(range(100, 200), 300)
-    expect read_file("{recordings}/report.json") is none
+    expect samples_in(:elder) == eli.samples_without(range(100, 200), 300)
+    expect not has_report()
     set_disk_fault(:slow(200ms))
-    expect becomes_true(70s, () => read_file("{recordings}/report.json") is not none)
+    expect becomes_true(70s, has_report)
     expect are_all_whole() and eli.is_recorded_without(range(100, 200))
     expect in_report("elder.missing_frames") == "100"
   })
@@ -1958,9 +1811,9 @@ test "damage removes only the report, and only if that counts the frame as prese
     wait(2s)
 
     number = each(0..4)
-    do_harm(eli.path(:wav), :zero_a_frame, 44 + 320 * number, 320)
-    expected[1] = read_file_bytes(eli.path(:wav))
-    if number is 0 | 2 { expected[3] = none }
+    do_harm(path_of(:elder), :zero_a_frame, 44 + 320 * number, 320)
+    expected[:elder] = bytes_of(:elder) else panic("it was only damaged")
+    if number is 0 | 2 { _ = expected.swap_remove(:report) }
     do_harm(eli.path(:late_file), :zero_a_frame, 160 * number, 160)
     zero(number, number + 1)
     wait(2s)
@@ -1973,19 +1826,19 @@ test "whenever the relay is killed as it finds damage, the untrue report is remo
   with_relay(() => {
     _ = whole_interview()
     expect reported("is_complete") == "true"
-    remove_file("{recordings}/elder.wav")
+    remove_file(path_of(:elder))
     zero(1, 2)
     simulate(only: [:crash], () => wait(1s))
     wait(3s)
 
     // If the interview had closed with the crash, no device is waited for, and there's a new one.
-    expect read_file("{recordings}/report.json") is none or passages("elder.missing") == [(1, 1)]
+    expect not has_report() or passages("elder.missing") == [(1, 1)]
   })
 }
 
 // Has the next writing of the recordings fail, once the elder has withdrawn 10 to 19.
 fn Phone.erase_without_rewriting(self) {
-  hold_up("historian.wav")
+  hold_up(:historian)
   @erase(10, 20)
   refuse_the_rest()
   wait(1s)
@@ -2029,8 +1882,8 @@ test "a withdrawal finds its passage in the old together.wav, though the track h
     }
 
     eli.erase(10, 20)
-    expect are_all_whole()
-      and channels() == [before[0], eli.samples_without(range(10, 20) + range(30, 100))]
+    expect are_all_whole() and channels().historian == before.historian
+    expect channels().elder == eli.samples_without(range(10, 20) + range(30, 100), 100)
     wait(301s)
     expect reported("elder.starts_at") == `"0:00:02.000"`
   })
@@ -2043,7 +1896,7 @@ test "an earlier withdrawal changes no file when it's erased again after a resta
     eli.erase(10, 20)
     expect passages("elder.withdrawn") == [(10, 19)]
     before = finished_files()
-    hold_up("historian.wav")
+    hold_up(:historian)
     eli.upload([50])
     wait(2s)
     kill()
@@ -2077,10 +1930,10 @@ test "a together.wav that has been edited is removed by a withdrawal, and the re
   with_relay(() => {
     (_, eli) = finished_interview()
     since = checkpoint()
-    trimmed = copy samples_in("together")[4 * 800..]
-    write_file("{recordings}/together.wav", concat([wav.header(2, trimmed.size / 4), trimmed]))
+    trimmed = copy samples_in(:together)[4 * 800..]
+    write_file(path_of(:together), concat([wav.header(2, trimmed.size / 4), trimmed]))
     eli.erase_without_rewriting()
-    expect finished_files().map(file => file is not none) == [true, true, false, true]
+    expect finished_files().keys() == [:historian, :elder, :report]
     expect times_logged(since, "together.wav") == 1
   })
 }
@@ -2090,9 +1943,9 @@ test "a withdrawal doesn't wait for the sound beside it, if that's gone" {
     eli = whole_interview()
     expect reported("is_complete") == "true"
     clear_sound()
-    remove_file(eli.path(:wav))
+    remove_file(path_of(:elder))
     eli.erase(1, 2)
-    expect channels()[1][320..640] == samples_of([none])
+    expect channels().elder[320..640] == samples_of([none])
   })
 }
 
@@ -2102,27 +1955,27 @@ test "withdrawn words in a backup of the finished files don't wait for new ones"
     backup = finished_files()
     eli.erase(10, 20)
     expect passages("elder.withdrawn") == [(10, 19)]
-    erased = finished_files()
-    for index, name in finished_names { write_file("{recordings}/{name}", backup[index] else []) }
+    erased = wavs()
+    for file, bytes in backup { write_file(path_of(file), bytes) }
 
     write_file(elder_sound, [])
     refuse_new_wavs()
     wait(3s)
     kill()
-    expect finished_files()[..3] == erased[..3]
+    expect wavs() == erased
   })
 }
 
 test "an earlier interview's files stay through a withdrawal" {
   with_earlier_interview(earlier_sound(), true, eli => {
     expect eli.stop_and_answer(5, oldest: 5) == ([], 1)
-    (left, right) = (samples_of([1_000, 1_001, 1_002, 1_003, 1_004]), samples_in("elder"))
+    (left, right) = (samples_of([1_000, 1_001, 1_002, 1_003, 1_004]), samples_in(:elder))
     pairs = range(0, 800).flat_map(at => concat([left[2 * at..][..2], right[2 * at..][..2]]))
-    write_file("{recordings}/historian.wav", concat([wav.header(1, 800), left]))
-    write_file("{recordings}/together.wav", concat([wav.header(2, 800), pairs]))
+    write_file(path_of(:historian), concat([wav.header(1, 800), left]))
+    write_file(path_of(:together), concat([wav.header(2, 800), pairs]))
     refuse_new_wavs()
     eli.erase(1, 2)
-    expect channels() == [left, samples_of([0, none, 2, none, none])]
+    expect channels() == Channels { historian: left, elder: samples_of([0, none, 2, none, none]) }
   })
 }
 
@@ -2646,7 +2499,7 @@ test "a device that was off says so, and what the link dropped afterward is reco
     expect eli.told == Progress { standing: :finished, made: 1_500, safe: 1_250, lost: 250, retell }
     expect eli.receipt == 250 and passages("elder.missing") == [(100, 349)]
     expect reported("is_complete") == "false"
-    expect samples_in("elder")
+    expect samples_in(:elder)
       == eli.phone.samples_without(range(100, 350) + range(500, 1_500), 1_500)
   })
 }
@@ -2675,18 +2528,6 @@ test "only its own device can say that a frame is absent, and one that comes aft
 }
 
 // ## Recordings that the store doesn't know
-
-// Every file whose path begins like this, with its bytes.
-fn files_at(prefix: Str) -> Map<Text, List<u8>> {
-  var files = main_host().edit_disk(disk => disk.files)
-  files.retain((path, _) => path.starts_with(prefix))
-  files
-}
-
-fn put_back(prefix: Str, backup: Map<Text, List<u8>>) {
-  for path in files_at(prefix).keys() { remove_file(path) }
-  for path, bytes in backup { write_file(path, bytes) }
-}
 
 fn restart_with_store(backup: Map<Text, List<u8>>) {
   send_sigterm()
@@ -2747,8 +2588,6 @@ type Attempt =
 
 type Attempts = List<Attempt> where it.size <= 8
 
-type FinishedFile = Int where 0 <= it < 4
-
 // Returns what the relay says meanwhile.
 fn make_attempt(phones: [Phone], attempt: Attempt) -> List<ToDevice> {
   var replies = phones.flat_map(speaker => speaker.report(made(0)))
@@ -2797,8 +2636,8 @@ test "whatever devices do, files that the store never heard of stay, and nothing
     }
 
     expect reported("is_complete") == "true"
-    for index, name in finished_names {
-      if index != kept and not are_all_kept { remove_file("{recordings}/{name}") }
+    for file in FinishedFile.all {
+      if file != kept and not are_all_kept { remove_file(path_of(file)) }
     }
 
     before = interview_files()
@@ -2834,17 +2673,6 @@ test "such an interview can talk, gives up its place afterward, and is whole onc
 }
 
 // ## Clearing the sound files
-
-// historian.wav is the first to be written, so none is while that's read-only.
-fn refuse_new_wavs() { set_mode("historian.wav", 0o400) }
-
-fn allow_new_wavs() { set_mode("historian.wav", 0o600) }
-
-fn set_mode(name: Str, mode: Int) {
-  main_host().run_function(() => {
-    file_details.chmod("data/recordings/0000000000000abc/{name}", mode) catch e { panic("{e}") }
-  })
-}
 
 // The files in the data folder, apart from the store's and the finished ones.
 fn working_files() -> List<Text> {
@@ -2908,7 +2736,7 @@ test "late frames that an earlier version saved outlast the clearing too" {
     wait(2s)
     clear_sound()
     expect eli.stop_and_answer(3, oldest: 3) == ([], 0)
-    expect reported("elder.is_complete") == "true" and samples_in("elder") == samples_of([0, 1, 2])
+    expect reported("elder.is_complete") == "true" and samples_in(:elder) == samples_of([0, 1, 2])
   })
 }
 
@@ -2993,7 +2821,7 @@ fn check_safe_sound(events: [Event], has_stopped: Bool) {
   wait(62s, jumps: 20)
   silent = range(0, track_length).filter(number => not safe.has(number))
   expect reported("elder.missing_frames") == "{silent.size - withdrawn.size}"
-  expect samples_in("elder") == eli.samples_without(silent, track_length)
+  expect samples_in(:elder) == eli.samples_without(silent, track_length)
   clear_sound()
   expect working_files() == []
 }
@@ -3030,16 +2858,10 @@ test "withdrawn words go again when an old finished folder is put back" {
 
     expect becomes_true(30s, () => in_report("elder.withdrawn_frames") == "10")
     expect eli.is_recorded_without(range(10, 20)) and in_report("is_complete") == "true"
-    expect [samples_in("historian"), channels()[0]].all(
+    expect [samples_in(:historian), channels().historian].all(
       heard => heard == ann.samples_without([], 300)
     )
   })
-}
-
-fn quieter(samples: [u8]) -> List<u8> {
-  wav.interleave([
-    range(0, samples.size / 2).map(index => i16(Int(wav.sample_at(samples, index)) * 9 / 10)),
-  ])
 }
 
 test "an edited WAV that's the only copy is left and logged, and a repeat isn't confirmed" {
@@ -3049,15 +2871,14 @@ test "an edited WAV that's the only copy is left and logged, and a repeat isn't 
     wait(15s)
     sound = files_at("data/sound")
     clear_sound()
-    name = each("elder", "historian")
-    path = "{recordings}/{name}.wav"
-    write_file(path, concat([wav.header(1, 300 * 160), quieter(samples_in(name))]))
-    left = wavs() + [none]
+    file = each<Wav>(:elder, :historian)
+    quieten(file)
+    left = wavs()
     for is_restarted in [false, true] {
       since = checkpoint()
       if is_restarted { start([]) }
       wait(1m)
-      expect finished_files() == left and since.was_logged(path)
+      expect finished_files() == left and since.was_logged(path_of(file))
       _ = eli.report(stopped_at(300, oldest: 300))
       expect consistently(5s, () => not eli.withdraw(10, 20)) and finished_files() == left
     }
@@ -3068,13 +2889,8 @@ test "an edited WAV that's the only copy is left and logged, and a repeat isn't 
   })
 }
 
-type WavIndex = Int where 0 <= it < 3
-
-// Each is made to a copy from before any withdrawal, which then takes the file's place.
-type Edit = copy_only | quieten | trim_start | cut_end | swap_channels
-
 type Meddling =
-  | replace_wav(WavIndex, Edit)
+  | replace_wav(Wav, Edit)
   | put_back_folder
   | put_back_sound
   | clear
@@ -3084,34 +2900,21 @@ type Meddling =
 
 type Meddlings = List<Meddling> where it.size <= 8
 
-fn edited(original: [u8], change: Edit) -> List<u8> {
-  channel_count = Int(original[22])
-  (samples, frame_size) = (original[44..], 320 * channel_count)
-  changed = match change {
-    :copy_only => copy samples
-    :quieten => quieter(samples)
-    :trim_start => copy samples[2 * frame_size..]
-    :cut_end => copy samples[..2 * frame_size]
-    :swap_channels => samples.chunks(4).list().flat_map(pair => concat([pair[2..], pair[..2]]))
-  }
-
-  if channel_count == 1 and change is :swap_channels { return copy original }
-  concat([wav.header(channel_count, changed.size / 2 / channel_count), changed])
-}
-
 // The frames that can be heard anywhere in the relay's files, even if they're quieter or have
 // moved.
 fn audible_frames(phones: [Phone]) -> Set<(Role, Int)> {
   sound = (files_at("data/sound").values() + files_at("data/late").values()).map(
     codes => wav.decode(codes)
   )
-  frames_in(sound + range(0, 3).flat_map(index => tracks_of(index)), phones)
+  frames_in(sound + all_wavs.flat_map(file => tracks_of(file)), phones)
 }
 
 // The channels of a finished WAV, if it's there.
-fn tracks_of(index: WavIndex) -> List<List<u8>> {
-  if wavs()[index] is none { return [] }
-  if index == 2 { channels() } else { [samples_in(Role.all[index].name)] }
+fn tracks_of(file: Wav) -> List<List<u8>> {
+  if bytes_of(file) is none { return [] }
+  if file is not :together { return [samples_in(file)] }
+  both = channels()
+  [both.historian, both.elder]
 }
 
 fn frames_in(tracks: [List<u8>], phones: [Phone]) -> Set<(Role, Int)> {
@@ -3120,9 +2923,7 @@ fn frames_in(tracks: [List<u8>], phones: [Phone]) -> Set<(Role, Int)> {
   for speaker in phones {
     for number, frame in speaker.samples_without([], track_length).chunks(320).list() {
       middle = copy frame[16..304]
-      if heard.has(middle) or heard.has(quieter(middle)) {
-        audible.add((speaker.device.seat.role, number))
-      }
+      if heard.has(middle) or heard.has(quieter(middle)) { audible.add((speaker.role(), number)) }
     }
   }
 
@@ -3142,8 +2943,7 @@ fn check_meddling(meddlings: [Meddling]) {
   var withdrawn = Set.of([(Role.elder, 1)]), audible = audible_frames(phones)
   for meddling in meddlings + [Meddling.let_notice] {
     match meddling {
-      :replace_wav(index, change) =>
-        write_file("{recordings}/{finished_names[index]}", edited(originals[index] else [], change))
+      :replace_wav(file, change) => write_file(path_of(file), edited(originals[file], change))
       :put_back_folder => put_back(recordings, folder)
       :put_back_sound => put_back("data/sound", sound)
       :clear => clear_sound()
@@ -3170,7 +2970,7 @@ fn check_meddling(meddlings: [Meddling]) {
 
   // The words have gone by themselves, unless some frame is no longer as it was sent.
   for speaker in phones {
-    role = speaker.device.seat.role
+    role = speaker.role()
     if range(0, track_length)
         .any(at => not withdrawn.has((role, at)) and not speaker.is_intact(at)) {
       return
@@ -3180,7 +2980,8 @@ fn check_meddling(meddlings: [Meddling]) {
   expect not audible.has_any(withdrawn)
   wait(1m, jumps: 20)  // A folder that's put back during a writing makes that fail.
   expect reported("is_complete") == "true"
-  expect listed("elder.withdrawn") == range(0, track_length).map(at => withdrawn.has((:elder, at)))
+  expect listed("elder.withdrawn", track_length)
+    == range(0, track_length).map(at => withdrawn.has((:elder, at)))
   _ = phones[1].report(stopped_at(track_length, oldest: track_length))
   phones[1].erase(1, 2)
 }
@@ -3194,7 +2995,7 @@ test "whatever is done to the files, `erased` is true, and noticing costs no oth
 test "each edit of each WAV is safe, with or without the sound files" {
   with_relay(() => check_meddling([
     each(Meddling.clear, :let_notice),
-    :replace_wav(each(0..3), each(Edit.all)),
+    :replace_wav(each(all_wavs), each(Edit.all)),
     :withdraw(:elder, each(1, 3)),
   ]))
 }
@@ -3203,7 +3004,7 @@ test "a repeat isn't confirmed while its words are in a file whose size and date
   with_relay(() => {
     eli = whole_interview()
     expect reported("is_complete") == "true"
-    path: Text = each(elder_sound, "{recordings}/elder.wav", "{recordings}/together.wav")
+    path: Text = each(elder_sound, path_of(:elder), path_of(:together))
     backup = read_file_bytes(path) else []
     eli.erase(1, 2)
     wait(2s)
@@ -3246,7 +3047,7 @@ test "an old folder that lacks later frames loses its words, and those frames on
     wait(15s)
     expected = eli.samples_without(if is_cleared { [1, 3, 4] } else { [1] }, 5)
     expect passages("elder.withdrawn") == [(1, 1)]
-    expect samples_in("elder") == expected and channels()[1] == expected
+    expect samples_in(:elder) == expected and channels().elder == expected
   })
 }
 
@@ -3256,13 +3057,13 @@ test "a WAV that was damaged before the first withdrawal costs those frames, but
     wait(15s)
     clear_sound()
     is_edited = each(false, true)
-    changed = if is_edited { quieter(samples_in("elder")) } else { samples_of([0, 1, none]) }
-    write_file(eli.path(:wav), concat([wav.header(1, 3 * 160), changed]))
+    changed = if is_edited { quieter(samples_in(:elder)) } else { samples_of([0, 1, none]) }
+    write_file(path_of(:elder), concat([wav.header(1, 3 * 160), changed]))
     _ = eli.report(stopped_at(3, oldest: 3))
     expect becomes_true(5s, () => eli.withdraw(0, 1)) == not is_edited
     expect if is_edited { not has_report() } else { passages("elder.missing") == [(2, 2)] }
-    expect samples_in("elder") == if is_edited { changed } else { samples_of([none, 1, none]) }
-    expect channels()[1][..320] == samples_of([none])
+    expect samples_in(:elder) == if is_edited { changed } else { samples_of([none, 1, none]) }
+    expect channels().elder[..320] == samples_of([none])
   })
 }
 
@@ -3272,11 +3073,11 @@ test "an interview whose files are left gives up its place, and goes on once the
     eli.erase(1, 2)
     wait(15s)
     clear_sound()
-    only_copy = concat([wav.header(1, 3 * 160), quieter(samples_in("elder"))])
-    write_file(eli.path(:wav), only_copy)
+    only_copy = concat([wav.header(1, 3 * 160), quieter(samples_in(:elder))])
+    write_file(path_of(:elder), only_copy)
     wait(15s)
     expect are_all_closed()
-    for name in ["elder", "together"] { remove_file("{recordings}/{name}.wav") }
+    for file in [FinishedFile.elder, :together] { remove_file(path_of(file)) }
 
     wait(6m, jumps: 20)
     expect passages("elder.missing") == [(0, 0), (2, 2)] and are_all_whole()
@@ -3284,9 +3085,9 @@ test "an interview whose files are left gives up its place, and goes on once the
     eli.erase(1, 2)
 
     // It's still the only copy, though its frames now count as lost.
-    write_file(eli.path(:wav), only_copy)
+    write_file(path_of(:elder), only_copy)
     wait(15s)
-    expect read_file_bytes(eli.path(:wav)) == only_copy
+    expect bytes_of(:elder) == only_copy
   })
 }
 
@@ -3307,15 +3108,11 @@ fn cleared_interview(has_withdrawal: Bool) -> (Phone, Phone) {
   (ann, eli)
 }
 
-fn has_report() -> Bool { read_file("{recordings}/report.json") is not none }
-
-fn wavs() -> List<List<u8>?> { copy finished_files()[..3] }
-
 // Keeps the header, as a broken copy would.
-fn cut_elder_wav() { do_harm("{recordings}/elder.wav", :cut, 44 + 60 * 320, 320) }
+fn cut_elder_wav() { do_harm(path_of(:elder), :cut, 44 + 60 * 320, 320) }
 
-fn is_named_as_left(since: Checkpoint, name: Str) -> Bool {
-  since.log_lines().any(line => line.contains("/{name}.wav") and line.contains("it's left"))
+fn is_named_as_left(since: Checkpoint, file: Wav) -> Bool {
+  since.log_lines().any(line => line.contains("/{file.file_name}") and line.contains("it's left"))
 }
 
 test "the report goes when a WAV is cut, though together.wav is left" {
@@ -3327,7 +3124,7 @@ test "the report goes when a WAV is cut, though together.wav is left" {
       since = checkpoint()
       if is_restarted { start([]) }
       wait(30s)
-      expect not has_report() and wavs() == left and is_named_as_left(since, "together")
+      expect not has_report() and wavs() == left and is_named_as_left(since, :together)
       expect eli.stop_and_answer(300, oldest: 300) == ([], 240)
       wait(5s)
       expect not has_report() and wavs() == left
@@ -3338,17 +3135,13 @@ test "the report goes when a WAV is cut, though together.wav is left" {
 test "there's a new report once the cut WAV is put back, or together.wav is moved away" {
   with_relay(() => {
     (_, eli) = cleared_interview(has_withdrawal: true)
-    uncut = read_file_bytes(eli.path(:wav)) else []
+    uncut = bytes_of(:elder) else []
     cut_elder_wav()
     expect becomes_true(30s, () => not has_report())
     expect eli.stop_and_answer(300, oldest: 300) == ([], 240)
     wait(each(0s, 15s))
     is_put_back = each(true, false)
-    if is_put_back {
-      write_file(eli.path(:wav), uncut)
-    } else {
-      remove_file("{recordings}/together.wav")
-    }
+    if is_put_back { write_file(path_of(:elder), uncut) } else { remove_file(path_of(:together)) }
 
     expect becomes_true(30s, has_report)
     expect reported("is_complete") == "{is_put_back}"
@@ -3372,9 +3165,9 @@ test "frames that were found lost beside a left WAV aren't called safe when a de
 test "the report goes when one frame is spoiled, and is back once the device has sent that again" {
   with_relay(() => {
     (_, eli) = cleared_interview(has_withdrawal: true)
-    var bytes = read_file_bytes(eli.path(:wav)) else []
+    var bytes = bytes_of(:elder) else []
     bytes[44 + 50 * 320..][..8].copy_from("spoiled!")
-    write_file(eli.path(:wav), bytes)
+    write_file(path_of(:elder), bytes)
     wait(30s)
     expect not has_report()
     _ = eli.report(stopped_at(300, oldest: 300))
@@ -3386,8 +3179,8 @@ test "the report goes when one frame is spoiled, and is back once the device has
 
 // What the owner, the devices and the relay may do once an interview is finished.
 type Doing =
-  | replace_wav(WavIndex, Edit)
-  | remove_wav(WavIndex)
+  | replace_wav(Wav, Edit)
+  | remove_wav(Wav)
   | put_back_folder
   | cut_sound(Role, Position)
   | put_back_sound
@@ -3413,18 +3206,18 @@ fn check_doings(doings: [Doing], has_withdrawal: Bool) {
   (folder, sound, originals) = (files_at(recordings), files_at("data/sound"), finished_files())
   if has_withdrawal { phones[1].erase(1, 2) }
   wait(15s, jumps: 20)
-  var withdrawn = Set<(Role, Int)>(), edits = Map<Int, List<u8>>()
+  var withdrawn = Set<(Role, Int)>(), edits = Map<Wav, List<u8>>()
   if has_withdrawal { withdrawn.add((:elder, 1)) }
   for doing in doings + [Doing.let_notice, :join(:historian), :join(:elder), :wait_long] {
-    still_edited = edits.keys().filter(index => wavs()[index] == edits[index])
-    at_stake = frames_in(still_edited.flat_map(index => tracks_of(index)), phones)
+    still_edited = edits.keys().filter(file => bytes_of(file) == edits[file])
+    at_stake = frames_in(still_edited.flat_map(file => tracks_of(file)), phones)
     match doing {
-      :replace_wav(index, change) => {
-        bytes = edited(originals[index] else [], change)
-        write_file("{recordings}/{finished_names[index]}", bytes)
-        if change is not :cut_end and bytes != originals[index] { edits[index] = bytes }
+      :replace_wav(file, change) => {
+        bytes = edited(originals[file], change)
+        write_file(path_of(file), bytes)
+        if change is not :cut_end and bytes != originals[file] { edits[file] = bytes }
       }
-      :remove_wav(index) => remove_file("{recordings}/{finished_names[index]}")
+      :remove_wav(file) => remove_file(path_of(file))
       :put_back_folder => put_back(recordings, folder)
       :cut_sound(role, number) => {
         path = phones[Int(role)].path(:sound_file)
@@ -3432,7 +3225,7 @@ fn check_doings(doings: [Doing], has_withdrawal: Bool) {
       }
       :put_back_sound => put_back("data/sound", sound)
       :clear => clear_sound()
-      :move_left_away => for path in left_wavs() { remove_file(path) }
+      :move_left_away => for file in left_wavs() { remove_file(path_of(file)) }
       :join(role) => {
         // Whatever a receipt counts as missing, so does any report.
         wait(25s, jumps: 20)
@@ -3479,23 +3272,35 @@ test "whatever is done to a finished interview, no loss is hidden and no edit co
 }
 
 test "whatever follows a change to an only copy, no loss is hidden and no edit costs sound" (
-  index: WavIndex,
+  file: Wav,
   change: Edit,
   doings: Doings,
   has_withdrawal: Bool,
 ) {
-  with_relay(
-    () => check_doings([Doing.clear, :replace_wav(index, change)] + doings, has_withdrawal)
-  )
+  with_relay(() => check_doings([Doing.clear, :replace_wav(file, change)] + doings, has_withdrawal))
 }
 
 test "each edit is safe if the file is the only one that's kept, or is moved away and back" {
-  (index, change) = (each(0..3), each(Edit.quieten, :trim_start, :swap_channels))
-  edit_it = Doing.replace_wav(index, change)
+  (file, change) = (each(all_wavs), each(Edit.quieten, :trim_start, :swap_channels))
+  edit_it = Doing.replace_wav(file, change)
   doings = each<List<Doing>>(
-    [:clear, :remove_wav(0), :remove_wav(1), edit_it, :join(:elder), :withdraw(:elder, 3)],
-    [:clear, :remove_wav(0), :remove_wav(1), :join(:elder), edit_it, :withdraw(:elder, 3)],
-    [:cut_sound(:elder, 3), :remove_wav(1), :join(:elder), edit_it, :cut_sound(:elder, 3)],
+    [
+      :clear,
+      :remove_wav(:historian),
+      :remove_wav(:elder),
+      edit_it,
+      :join(:elder),
+      :withdraw(:elder, 3),
+    ],
+    [
+      :clear,
+      :remove_wav(:historian),
+      :remove_wav(:elder),
+      :join(:elder),
+      edit_it,
+      :withdraw(:elder, 3),
+    ],
+    [:cut_sound(:elder, 3), :remove_wav(:elder), :join(:elder), edit_it, :cut_sound(:elder, 3)],
   )
 
   with_relay(() => check_doings(doings, has_withdrawal: false))
@@ -3507,32 +3312,27 @@ test "beside a left WAV, a start removes an untrue report, and keeps one that li
     eli.upload([0, 1, 2])
     eli.erase(0, 1)
     wait(302s)
-    (untrue, whole) = (files_at("{recordings}/report"), samples_in("elder"))
+    (untrue, whole) = (files_at("{recordings}/report"), samples_in(:elder))
     clear_sound()
-    remove_file(eli.path(:wav))
+    remove_file(path_of(:elder))
     write_file(elder_sound, [])
     wait(15s)
     expect passages("elder.missing") == [(1, 2)]
-    listing = finished_files()[3]
+    listing = bytes_of(:report)
 
-    write_file(eli.path(:wav), concat([wav.header(1, 3 * 160), quieter(whole)]))
+    write_file(path_of(:elder), concat([wav.header(1, 3 * 160), quieter(whole)]))
     wait(15s)
-    expect left_wavs() == [eli.path(:wav)] and finished_files()[3] == listing
+    expect left_wavs() == [:elder] and bytes_of(:report) == listing
     send_sigterm()
     is_untrue = each(false, true)
     if is_untrue { put_back("{recordings}/report", untrue) }
     start([])
     wait(5s)
-    expect finished_files()[3] == if is_untrue { none } else { listing }
+    expect bytes_of(:report) == if is_untrue { none } else { listing }
   })
 }
 
 // ## An only copy, before any withdrawal
-
-fn quieten(name: Str) {
-  path = "{recordings}/{name}.wav"
-  write_file(path, edited(read_file_bytes(path) else [], :quieten))
-}
 
 fn Phone.keep_reporting(self, seconds: Int) {
   for _ in 0..2 * seconds {
@@ -3545,12 +3345,13 @@ test "an edited only copy is left, though the elder takes a while to withdraw" {
   with_relay(() => {
     (ann, eli) = cleared_interview(has_withdrawal: false)
     since = checkpoint()
-    quieten("historian")
-    left = wavs()[0]
+    quieten(:historian)
+    left = bytes_of(:historian)
     eli.keep_reporting(5)
     expect consistently(8s, () => not eli.withdraw(10, 20))
-    expect not has_report() and wavs()[0] == left and is_named_as_left(since, "historian")
-    expect eli.is_recorded_without(range(10, 20)) and channels()[0] == ann.samples_without([], 300)
+    expect not has_report() and bytes_of(:historian) == left and is_named_as_left(since, :historian)
+    expect eli.is_recorded_without(range(10, 20))
+      and channels().historian == ann.samples_without([], 300)
   })
 }
 
@@ -3560,7 +3361,7 @@ test "an edited only copy is left with no withdrawal, until its sound file is pu
     wait(15s)
     sound = read_file_bytes(ann.path(:sound_file)) else []
     clear_sound()
-    quieten("historian")
+    quieten(:historian)
     (left, does_join) = (wavs(), each(true, false))
     if not does_join { write_file(ann.path(:sound_file), []) }
     for is_restarted in [false, true] {
@@ -3569,13 +3370,13 @@ test "an edited only copy is left with no withdrawal, until its sound file is pu
       if does_join { eli.keep_reporting(5) }
       wait(30s)
       expect not has_report() and wavs() == left
-      expect is_named_as_left(since, "historian") and is_named_as_left(since, "together")
+      expect is_named_as_left(since, :historian) and is_named_as_left(since, :together)
     }
 
     write_file(ann.path(:sound_file), sound)
     wait(12s)
     expect reported("is_complete") == "true"
-    expect samples_in("historian") == ann.samples_without([], 300)
+    expect samples_in(:historian) == ann.samples_without([], 300)
   })
 }
 
@@ -3592,11 +3393,11 @@ test "an edited WAV is replaced if its sound file is still there" {
   with_relay(() => {
     (ann, eli) = complete_interview()
     wait(15s)
-    quieten("historian")
+    quieten(:historian)
     eli.keep_reporting(5)
     eli.erase(10, 20)
     expect reported("is_complete") == "true"
-    expect samples_in("historian") == ann.samples_without([], 300)
+    expect samples_in(:historian) == ann.samples_without([], 300)
   })
 }
 
@@ -3605,7 +3406,7 @@ test "a WAV that's cut or zeroed partway through a frame has only lost sound" {
     eli = whole_interview()
     wait(15s)
     clear_sound()
-    do_harm(eli.path(:wav), each(Harm.cut, :zero_a_frame), 44 + 320 + each(2, 200, 318), 1_000)
+    do_harm(path_of(:elder), each(Harm.cut, :zero_a_frame), 44 + 320 + each(2, 200, 318), 1_000)
     _ = eli.report(stopped_at(3, oldest: 3))
     wait(each(0s, 2s))
     eli.erase(2, 3)
@@ -3616,13 +3417,13 @@ test "a WAV that's cut or zeroed partway through a frame has only lost sound" {
 test "with no withdrawal, each left file stays until it's moved away, and no device is needed" {
   with_relay(() => {
     (_, eli) = cleared_interview(has_withdrawal: false)
-    quieten("historian")
-    together = wavs()[2]
+    quieten(:historian)
+    together = bytes_of(:together)
     eli.keep_reporting(2)
-    remove_file("{recordings}/historian.wav")
+    remove_file(path_of(:historian))
     wait(1m)
-    expect wavs()[2] == together and not has_report()
-    remove_file("{recordings}/together.wav")
+    expect bytes_of(:together) == together and not has_report()
+    remove_file(path_of(:together))
     wait(12s)
     expect passages("historian.missing") == [(0, 299)] and eli.is_recorded_without([])
   })
@@ -3633,19 +3434,19 @@ test "an edited together.wav that a review let be isn't trusted at the first wit
     (ann, eli) = complete_interview()
     sound = files_at("data/sound")
     clear_sound()
-    write_file("{recordings}/together.wav", edited(wavs()[2] else [], :swap_channels))
-    quieten("historian")
+    write_file(path_of(:together), edited(bytes_of(:together) else [], :swap_channels))
+    quieten(:historian)
     eli.keep_reporting(2)
     refuse_new_wavs()
     put_back("data/sound", sound)
     eli.keep_reporting(2)
-    expect left_wavs() == [] and channels()[1] == ann.samples_without([], 300)
+    expect left_wavs() == [] and channels().elder == ann.samples_without([], 300)
     for _ in 0..6 {
-      expect not eli.withdraw(10, 20) or wavs()[2] is none
+      expect not eli.withdraw(10, 20) or bytes_of(:together) is none
       wait(500ms)
     }
 
-    expect wavs()[2] is none
+    expect bytes_of(:together) is none
   })
 }
 
@@ -3663,9 +3464,9 @@ test "a together.wav that has the only copy is left if it may be edited, but not
     wait(15s)
     clear_sound()
     (handling, kept) = (each(Handling.all), each(60, 0))
-    do_harm(eli.path(:wav), :cut, 44 + kept * 320, 320)
-    [left, right] = channels() else panic("there are two")
-    bytes = wavs()[2] else []
+    do_harm(path_of(:elder), :cut, 44 + kept * 320, 320)
+    Channels { historian: left, elder: right } = channels()
+    bytes = bytes_of(:together) else []
     changed = match handling {
       :touch => bytes
       :cut_short => copy bytes[..bytes.size - 5_000]
@@ -3679,13 +3480,13 @@ test "a together.wav that has the only copy is left if it may be edited, but not
       }
     }
 
-    write_file("{recordings}/together.wav", changed)
+    write_file(path_of(:together), changed)
     expect eli.stop_and_answer(100, oldest: 100) == ([], 100 - kept)
     wait(3s)
 
     // With none of the elder's sound to compare it with, there's no telling.
     if handling.is_left or kept == 0 {
-      expect wavs()[2] == changed and not has_report()
+      expect bytes_of(:together) == changed and not has_report()
     } else {
       expect passages("elder.missing") == [(60, 99)]
     }
@@ -3695,16 +3496,16 @@ test "a together.wav that has the only copy is left if it may be edited, but not
 test "an edited only copy is left even if its size and date are as they were" {
   with_relay(() => {
     (ann, eli) = cleared_interview(has_withdrawal: each(false, true))
-    only_copy = edited(wavs()[0] else [], :quieten)
-    main_host().edit_disk(disk => { disk.files[ann.path(:wav)] = only_copy })
+    only_copy = edited(bytes_of(:historian) else [], :quieten)
+    main_host().edit_disk(disk => { disk.files[path_of(:historian)] = only_copy })
     eli.keep_reporting(5)
-    expect wavs()[0] == only_copy and not has_report() and left_wavs().size == 2
+    expect bytes_of(:historian) == only_copy and not has_report() and left_wavs().size == 2
   })
 }
 
 // Sends a late frame, whose writing is held up at this file.
-fn Phone.begin_slow_writing(self, name: Str) {
-  hold_up(name)
+fn Phone.begin_slow_writing(self, file: Wav) {
+  hold_up(file)
   @send_late_frame()
   wait(3s)
 }
@@ -3712,16 +3513,16 @@ fn Phone.begin_slow_writing(self, name: Str) {
 test "an edited only copy is left even if it's put back while the files are being written" {
   with_relay(() => {
     eli = interview_with_a_gap()
-    only_copy = edited(wavs()[1] else [], :quieten)
+    only_copy = edited(bytes_of(:elder) else [], :quieten)
     for place in [Place.sound_file, :wav] { remove_file(eli.path(place)) }
 
     eli.keep_reporting(3)
     expect passages("elder.missing") == [(0, 299)]
-    eli.begin_slow_writing("historian.wav")
-    write_file(eli.path(:wav), only_copy)
+    eli.begin_slow_writing(:historian)
+    write_file(path_of(:elder), only_copy)
     set_disk_fault(:ok)
     wait(2m)
-    expect wavs()[1] == only_copy and left_wavs() == [eli.path(:wav)]
+    expect bytes_of(:elder) == only_copy and left_wavs() == [:elder]
   })
 }
 
@@ -3729,7 +3530,7 @@ test "the report goes at once if it's a writing that comes upon the loss" {
   with_relay(() => {
     eli = interview_with_a_gap()
     remove_file(elder_sound)
-    eli.begin_slow_writing("together.wav")
+    eli.begin_slow_writing(:together)
     cut_elder_wav()
     set_disk_fault(:ok)
     expect becomes_true(3s, () => not has_report())
@@ -3742,7 +3543,7 @@ test "a cut WAV that's put back just as a new one is saved isn't taken for the r
   with_relay(() => check_meddling([
     :withdraw(:elder, 2),
     :withdraw(:historian, 0),
-    :replace_wav(0, :cut_end),
+    :replace_wav(:historian, :cut_end),
     :withdraw(:elder, 1),
     :clear,
   ]))
@@ -3753,7 +3554,7 @@ test "the words go from a left WAV once its sound file is back, though a writing
     :withdraw(:elder, 0),
     :withdraw(:historian, 0),
     :clear,
-    :replace_wav(0, :quieten),
+    :replace_wav(:historian, :quieten),
     :withdraw(:elder, 0),
     :put_back_sound,
   ]))
@@ -3765,7 +3566,7 @@ test "whatever fails as an edited only copy is found, it's left and the report g
     eli = whole_interview()
     wait(15s)
     clear_sound()
-    quieten("elder")
+    quieten(:elder)
     (left, status) = (wavs(), stopped_at(3, oldest: 3))
     _ = eli.report(status)
     simulate(() => wait(1500ms))

@@ -5,7 +5,8 @@ import /src/frames { Frame, Span }
 import /src/keyring { Ticket }
 import /src/messages { FromDevice, Status, ToDevice }
 import /src/progress { Progress }
-import /src/seats { Device }
+import /src/seats { Device, Role }
+import ./folder { Place, channels, samples_in, samples_of }
 
 // ## Frame numbers
 
@@ -53,6 +54,10 @@ pub fn join(name: Str, device: Device, status: Status = made(0)) -> Phone {
   joined
 }
 
+pub fn Phone.role(self) -> Role { @device.seat.role }
+
+pub fn Phone.path(self, place: Place) -> Text { place.path(@role()) }
+
 // Sends a datagram, unless it's empty, and returns what has arrived or does so in the next moment.
 pub fn Phone.exchange(self, datagram: [u8]) -> List<ToDevice> {
   var arrived = List<ToDevice>(), next = write_bytes(@name, datagram, 5ms).bytes()
@@ -94,7 +99,7 @@ pub fn Phone.try_report(self, status: Status) -> List<ToDevice> {
 
 // The words in one of its frames. The elder's are the frame's number, and the historian's differ.
 pub fn Phone.word(self, number: Int) -> Int {
-  if @device.seat.role is :historian { 1_000 + number } else { number }
+  if @role() is :historian { 1_000 + number } else { number }
 }
 
 pub fn Phone.frame(self, number: Int) -> Frame { Frame { ..spoken(@word(number)), number } }
@@ -112,6 +117,17 @@ pub fn Phone.upload(self, numbers: [Int]) {
 // What the other device gets if these frames are played.
 pub fn Phone.as_played(self, numbers: [Int]) -> List<ToDevice> {
   numbers.map(number => ToDevice.play(@frame(number)))
+}
+
+// The first `count` frames as its speaker's WAV should have them, with these silent.
+pub fn Phone.samples_without(self, silent: [Int], count: Int) -> List<u8> {
+  samples_of(range(0, count).map(at => if silent.has(at) { none } else { some(@word(at)) }))
+}
+
+// Whether the elder's WAV and channel have 300 frames, of which just these are silent.
+pub fn Phone.is_recorded_without(self, silent: [Int]) -> Bool {
+  expected = @samples_without(silent, 300)
+  samples_in(:elder) == expected and channels().elder == expected
 }
 
 // ## Requests and answers
