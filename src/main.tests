@@ -19,6 +19,9 @@ import ./scenes/helpers/folder {
   quieten, quieter, recordings, refuse_new_wavs, reported, samples_in, samples_of, sound_of,
   times_logged, wav_of, wavs, zero,
 }
+import ./scenes/helpers/interviews {
+  Position, Script, clocked_interview, long_interview, short_interview, track_length,
+}
 import ./scenes/helpers/phones {
   Phone, all_but, join, made, phone, range, stopped_at, watching, with_room,
 }
@@ -394,15 +397,6 @@ test "whatever fails, a confirmed or saved withdrawal is erased, and the rest is
   })
 }
 
-// Both speakers say three frames, and stop.
-fn whole_interview() -> Phone {
-  phones = [join("ann", historian), join("eli", elder)]
-  for each_phone in phones { each_phone.say([0, 1, 2]) }
-  for each_phone in phones { _ = each_phone.report(stopped_at(3)) }
-
-  phones[1]
-}
-
 test "the recordings are written once the last gap is filled, with each frame once" {
   with_relay(() => {
     ann = join("ann", historian)
@@ -421,7 +415,7 @@ test "the recordings are written once the last gap is filled, with each frame on
 
 test "a finished interview stays open while a device is still there" {
   with_relay(() => {
-    eli = whole_interview()
+    (_, eli) = short_interview.until(:stopped)
     wait(8s)
     expect becomes_true(3s, () => eli.withdraw(1, 2))
   })
@@ -438,8 +432,7 @@ test "--data names the folder" {
 test "the secret and the keys reach neither the disk nor the log" {
   with_relay(() => {
     since = checkpoint()
-    _ = whole_interview()
-    expect reported("is_complete") == "true"
+    _ = short_interview.until(:written)
     keys = [historian, elder].map(holder => codec.hex(device.key_of(holder.seat)))
     for text in keys + [device.secret] {
       expect count_writes_containing(text) == 0 and since.places_reached(text) == []
@@ -504,7 +497,7 @@ test "a failed write of the recordings is tried again after a minute" {
 
 test "a withdrawal after the end takes the passage out of the finished files too" {
   with_relay(() => {
-    eli = whole_interview()
+    (_, eli) = short_interview.until(:stopped)
     expect reported("elder.withdrawn") == "[]"
     wait(1m)
     _ = eli.report(stopped_at(3))
@@ -550,7 +543,7 @@ test "sound that's in the file but isn't marked as held stays out of the recordi
 test "a passage that's withdrawn while the recordings are being written isn't left in them" {
   with_relay(() => {
     set_disk_fault(:stalled("data/recordings"))
-    eli = whole_interview()
+    (_, eli) = short_interview.until(:stopped)
     wait(3s)
     expect consistently(3s, () => not eli.withdraw(1, 2))
     set_disk_fault(:ok)
@@ -699,8 +692,7 @@ test "whenever a file is cut, and whatever comes next, its receipt waits until i
 
 test "a cut that can't be noted, because the disk is full, still holds back the receipt, and costs the report" {
   with_relay(() => {
-    eli = whole_interview()
-    expect reported("is_complete") == "true"
+    (_, eli) = short_interview.until(:written)
     remove_file(path_of(:elder))
     write_file(elder_sound, sound_of([0]))
     set_disk_fault(:full)
@@ -722,8 +714,7 @@ test "mending a cut file from a backup doesn't bring back what has been withdraw
 
 test "a report that damage has made untrue is removed at once" {
   with_relay(() => {
-    eli = whole_interview()
-    expect reported("is_complete") == "true"
+    (_, eli) = short_interview.until(:written)
     remove_file(path_of(:elder))
     write_file(elder_sound, sound_of([0]))
     wait(2s)
@@ -780,7 +771,7 @@ test "a device gets its receipt only once all that it can give is saved" {
 test "whatever fails, a receipt is kept, and a report that says complete is true" {
   set_time_limit(120s)
   with_relay(() => {
-    eli = whole_interview()
+    (_, eli) = short_interview.until(:stopped)
     has_receipt = simulate(() => {
       wait(1200ms)
       eli.try_report(stopped_at(3)).has(:receipt(0))
@@ -804,8 +795,7 @@ test "whatever fails, a receipt is kept, and a report that says complete is true
 test "whatever fails, a confirmed withdrawal is in none of the finished files" {
   set_time_limit(120s)
   with_relay(() => {
-    eli = whole_interview()
-    expect reported("is_complete") == "true"
+    (_, eli) = short_interview.until(:written)
     if each(false, true) { clear_sound() }
     was_confirmed = simulate(() => {
       _ = eli.withdraw(1, 2)
@@ -948,30 +938,9 @@ test "the report's uncertainty covers the drift of a long outage" {
 
 // ## Interviews of a hundred frames
 
-// Both devices make frames 0 to 99, and these of the elder's arrive and are saved. Their clocks are
-// read at different times, so together.wav has to move one of the tracks.
-fn hundred_frames(arriving: [Int] = range(0, 100)) -> (Phone, Phone) {
-  (ann, eli) = (join("ann", historian), join("eli", elder))
-  for (speaker, numbers) in [(ann, range(0, 100)), (eli, copy arriving)] {
-    speaker.say(numbers)
-    _ = speaker.report(made(numbers[numbers.size - 1] + 1))
-  }
-
-  wait(2s)
-  (ann, eli)
-}
-
-fn finished_interview(arriving: [Int] = range(0, 100)) -> (Phone, Phone) {
-  (ann, eli) = hundred_frames(arriving)
-  for speaker in [ann, eli] { _ = speaker.report(stopped_at(100, oldest: 100)) }
-
-  expect reported("historian.is_complete") == "true"
-  (ann, eli)
-}
-
 test "the owner's own file outlasts a late frame and a withdrawal" {
   with_relay(() => {
-    (ann, eli) = finished_interview(range(0, 7) + range(8, 100))
+    (ann, eli) = clocked_interview.without([7]).until(:written)
     expect passages("elder.missing") == [(7, 7)]
     write_file("{recordings}/consent.txt", "I agree")
     var together = samples_in(:together)
@@ -990,7 +959,7 @@ test "the owner's own file outlasts a late frame and a withdrawal" {
 
 test "frames that are zeroed are asked for again, and aren't played" {
   with_relay(() => {
-    (ann, eli) = hundred_frames()
+    (ann, eli) = clocked_interview.until(:sent)
     _ = ann.receive()
     since = checkpoint()
     zero(20, 30)
@@ -1005,7 +974,7 @@ test "frames that are zeroed are asked for again, and aren't played" {
 
 test "zeroed frames that the device has forgotten are missing" {
   with_relay(() => {
-    (ann, eli) = hundred_frames()
+    (ann, eli) = clocked_interview.until(:sent)
     zero(20, 30)
     expect eli.stop_and_answer(100, oldest: 25) == (range(25, 30), 5)
     _ = ann.report(stopped_at(100))
@@ -1028,7 +997,7 @@ fn are_all_closed() -> Bool {
 
 test "an interview whose sound file is cut finishes with nobody's help" {
   with_relay(() => {
-    (ann, eli) = hundred_frames(range(0, 50))
+    (ann, eli) = clocked_interview.without(range(50, 100)).until(:sent)
     since = checkpoint()
     write_file(elder_sound, sound_of(range(0, 20)))
     eli.say(range(50, 100))
@@ -1043,7 +1012,7 @@ test "an interview whose sound file is cut finishes with nobody's help" {
 
 test "withdrawn frames stay withdrawn when they're zeroed" {
   with_relay(() => {
-    (ann, eli) = hundred_frames()
+    (ann, eli) = clocked_interview.until(:sent)
     eli.erase(22, 25)
     zero(20, 30)
     expect eli.stop_and_answer(100) == ([20, 21, 25, 26, 27, 28, 29], 0)
@@ -1075,7 +1044,7 @@ fn check_withdrawal(ann: Phone, eli: Phone, before: Channels, starts_at: Str) {
 
 test "a withdrawal costs no other sound, even after the sound files are cleared away" {
   with_relay(() => {
-    (ann, eli) = finished_interview()
+    (ann, eli) = clocked_interview.until(:written)
     (before, starts_at) = (channels(), reported("elder.starts_at"))
     historian_wav = bytes_of(:historian)
     wait(each(0s, 1m))  // The interview closes in the longer time.
@@ -1097,7 +1066,7 @@ test "a withdrawal costs no other sound, even after the sound files are cleared 
 test "a withdrawal costs no other sound, whenever the relay is killed" {
   set_time_limit(120s)
   with_relay(() => {
-    (ann, eli) = finished_interview()
+    (ann, eli) = clocked_interview.until(:written)
     (before, starts_at) = (channels(), reported("elder.starts_at"))
     clear_sound()
     simulate(only: [:crash], () => {
@@ -1113,7 +1082,7 @@ test "a withdrawal costs no other sound, whenever the relay is killed" {
 
 test "frames that are zeroed after the end are kept from the finished file" {
   with_relay(() => {
-    (_, eli) = finished_interview()
+    (_, eli) = clocked_interview.until(:written)
     zero(20, 30)
     eli.erase(50, 60)
     expect reported("is_complete") == "true"
@@ -1150,8 +1119,7 @@ test "every sample comes back from the WAV, even if it has been tagged or its he
 
 test "the log names each damaged file once, however often it's checked" {
   with_relay(() => {
-    eli = whole_interview()
-    expect reported("is_complete") == "true"
+    (_, eli) = short_interview.until(:written)
     since = checkpoint()
     do_harm(path_of(:elder), :zero_a_frame, 44, 320)
     zero(0, 2)
@@ -1168,7 +1136,7 @@ test "the log names each damaged file once, however often it's checked" {
 
 test "a backup restores lost frames to a closed interview, but not withdrawn ones" {
   with_relay(() => {
-    (ann, eli) = hundred_frames()
+    (ann, eli) = clocked_interview.until(:sent)
     backup = read_file_bytes(elder_sound) else []
     eli.erase(22, 25)
     zero(20, 30)
@@ -1189,8 +1157,7 @@ test "a backup restores lost frames to a closed interview, but not withdrawn one
 
 test "a backup of the finished files does the same, once the sound file is touched" {
   with_relay(() => {
-    eli = whole_interview()
-    expect reported("is_complete") == "true"
+    (_, eli) = short_interview.until(:written)
     backup = finished_files()
     clear_sound()
     if each(false, true) { remove_file(path_of(:elder)) }
@@ -1209,7 +1176,7 @@ test "a backup of the finished files does the same, once the sound file is touch
 
 test "a closed interview's files can be moved away, and aren't written again" {
   with_relay(() => {
-    _ = whole_interview()
+    _ = short_interview.until(:stopped)
     wait(1m)
     since = checkpoint()
     clear_sound()
@@ -1221,10 +1188,6 @@ test "a closed interview's files can be moved away, and aren't written again" {
 }
 
 // ## The relay against a plain list
-
-const track_length = 5
-
-type Position = Int where 0 <= it < track_length
 
 type Step =
   | say(Role, Position)
@@ -1613,24 +1576,6 @@ test "frames that were cut from an earlier interview are missing, until a backup
 
 // ## Writing the recordings again
 
-// Both devices stop at 300 frames, and all arrive but the elder's 100 to 199.
-fn talk_with_a_gap() -> Phone {
-  (ann, eli) = (join("ann", historian), join("eli", elder))
-  ann.upload(range(0, 300))
-  eli.upload(all_but(300, range(100, 200)))
-  for speaker in [ann, eli] { _ = speaker.report(stopped_at(300, oldest: 300)) }
-
-  eli
-}
-
-// The same, once its files are written and it has closed.
-fn interview_with_a_gap() -> Phone {
-  eli = talk_with_a_gap()
-  expect reported("elder.missing_frames") == "100"
-  wait(15s)
-  eli
-}
-
 fn Phone.send_late_frame(self) {
   _ = @report(stopped_at(300, oldest: 300))
   @upload([100])
@@ -1644,7 +1589,7 @@ fn refuse_the_rest() {
 
 test "the files are whole throughout a late frame's writing, and the new report comes last" {
   with_relay(() => {
-    eli = interview_with_a_gap()
+    (_, eli) = long_interview.without(range(100, 200)).until(:closed)
     set_disk_fault(:slow(200ms))
     eli.send_late_frame()
     expect becomes_true(20s, () => {
@@ -1659,7 +1604,7 @@ test "the files are whole throughout a late frame's writing, and the new report 
 
 test "the old files stay as they were while the disk refuses new ones" {
   with_relay(() => {
-    eli = interview_with_a_gap()
+    (_, eli) = long_interview.without(range(100, 200)).until(:closed)
     (before, since) = (finished_files(), checkpoint())
     hold_up(:historian)
     eli.send_late_frame()
@@ -1674,7 +1619,7 @@ test "the old files stay as they were while the disk refuses new ones" {
 
 test "the files outlast a kill at each stage of their writing, and the wait after it" {
   with_relay(() => {
-    eli = interview_with_a_gap()
+    (_, eli) = long_interview.without(range(100, 200)).until(:closed)
     hold_up(each(FinishedFile.all))
     eli.send_late_frame()
     wait(2s)
@@ -1721,7 +1666,7 @@ test "whatever fails while they're written again, the files are whole, and no re
 
 test "the old report stays beside the new WAVs while the disk refuses the new one" {
   with_relay(() => {
-    eli = interview_with_a_gap()
+    (_, eli) = long_interview.without(range(100, 200)).until(:closed)
     hold_up(:report)
     eli.send_late_frame()
     refuse_the_rest()
@@ -1758,7 +1703,7 @@ test "the files stay while a device that had vanished sends the rest" {
 
 test "the files and a transcript stay while an identical backup has them written again" {
   with_relay(() => {
-    _ = interview_with_a_gap()
+    _ = long_interview.without(range(100, 200)).until(:closed)
     (before, since) = (finished_files(), checkpoint())
     write_file("{recordings}/transcript.txt", "So we left the farm")
     write_file(elder_sound, read_file_bytes(elder_sound) else [])
@@ -1773,7 +1718,7 @@ test "there's no first report until all three WAVs are whole" {
   with_relay(() => {
     write_file(path_of(:together), "")  // Only a file that's there can be held up.
     hold_up(:together)
-    eli = talk_with_a_gap()
+    (_, eli) = long_interview.without(range(100, 200)).until(:stopped)
     refuse_the_rest()
     wait(10s)
     expect samples_in(:elder) == eli.samples_without(range(100, 200), 300)
@@ -1787,7 +1732,7 @@ test "there's no first report until all three WAVs are whole" {
 
 test "a report that already lists the damage stays while the files are written again" {
   with_relay(() => {
-    (ann, eli) = hundred_frames(range(0, 99))
+    (ann, eli) = clocked_interview.without([99]).until(:sent)
     zero(20, 30)
     for speaker in [ann, eli] { _ = speaker.report(stopped_at(100, oldest: 100)) }
 
@@ -1824,8 +1769,7 @@ test "damage removes only the report, and only if that counts the frame as prese
 
 test "whenever the relay is killed as it finds damage, the untrue report is removed" {
   with_relay(() => {
-    _ = whole_interview()
-    expect reported("is_complete") == "true"
+    _ = short_interview.until(:written)
     remove_file(path_of(:elder))
     zero(1, 2)
     simulate(only: [:crash], () => wait(1s))
@@ -1847,7 +1791,7 @@ fn Phone.erase_without_rewriting(self) {
 
 test "a withdrawal leaves the old together.wav just as the new one will be" {
   with_relay(() => {
-    (ann, eli) = finished_interview()
+    (ann, eli) = clocked_interview.until(:written)
     (before, starts_at) = (channels(), reported("elder.starts_at"))
     if each(false, true) { clear_sound() }
     eli.erase_without_rewriting()
@@ -1892,7 +1836,7 @@ test "a withdrawal finds its passage in the old together.wav, though the track h
 test "an earlier withdrawal changes no file when it's erased again after a restart" {
   set_time_limit(120s)
   with_relay(() => {
-    (_, eli) = finished_interview(all_but(100, [50, 60]))
+    (_, eli) = clocked_interview.without([50, 60]).until(:written)
     eli.erase(10, 20)
     expect passages("elder.withdrawn") == [(10, 19)]
     before = finished_files()
@@ -1928,7 +1872,7 @@ test "talk that's off the record changes none of the old files" {
 
 test "a together.wav that has been edited is removed by a withdrawal, and the rest stay" {
   with_relay(() => {
-    (_, eli) = finished_interview()
+    (_, eli) = clocked_interview.until(:written)
     since = checkpoint()
     trimmed = copy samples_in(:together)[4 * 800..]
     write_file(path_of(:together), concat([wav.header(2, trimmed.size / 4), trimmed]))
@@ -1940,8 +1884,7 @@ test "a together.wav that has been edited is removed by a withdrawal, and the re
 
 test "a withdrawal doesn't wait for the sound beside it, if that's gone" {
   with_relay(() => {
-    eli = whole_interview()
-    expect reported("is_complete") == "true"
+    (_, eli) = short_interview.until(:written)
     clear_sound()
     remove_file(path_of(:elder))
     eli.erase(1, 2)
@@ -1951,7 +1894,7 @@ test "a withdrawal doesn't wait for the sound beside it, if that's gone" {
 
 test "withdrawn words in a backup of the finished files don't wait for new ones" {
   with_relay(() => {
-    (_, eli) = finished_interview()
+    (_, eli) = clocked_interview.until(:written)
     backup = finished_files()
     eli.erase(10, 20)
     expect passages("elder.withdrawn") == [(10, 19)]
@@ -2539,21 +2482,9 @@ fn interview_files() -> List<Map<Text, List<u8>>> {
   [files_at("data/sound/0000000000000abc"), files_at(recordings)]
 }
 
-// Both devices stop at 300 frames, all arrive, and the files are written.
-fn complete_interview() -> (Phone, Phone) {
-  (ann, eli) = (join("ann", historian), join("eli", elder))
-  for speaker in [ann, eli] {
-    speaker.upload(range(0, 300))
-    _ = speaker.report(stopped_at(300, oldest: 300))
-  }
-
-  expect reported("is_complete") == "true"
-  (ann, eli)
-}
-
 test "without its store, an interview is left as it is, and another is recorded as usual" {
   with_relay(() => {
-    (_, eli) = complete_interview()
+    (_, eli) = long_interview.until(:written)
     before = interview_files()
     expect before.map(files => files.size) == [2, 4]
     restart_with_store(Map())
@@ -2653,7 +2584,7 @@ test "whatever devices do, files that the store never heard of stay, and nothing
 
 test "such an interview can talk, gives up its place afterward, and is whole once its store is back" {
   with_relay(() => {
-    (ann, eli) = complete_interview()
+    (ann, eli) = long_interview.until(:written)
     store = files_at("data/state.")
     restart_with_store(Map())
     for speaker in [ann, eli] { _ = speaker.report(watching(300)) }
@@ -2683,7 +2614,7 @@ fn working_files() -> List<Text> {
 
 test "late frames outlast the clearing of the sound files, though the disk refuses new WAVs" {
   with_relay(() => {
-    eli = interview_with_a_gap()
+    (_, eli) = long_interview.without(range(100, 200)).until(:closed)
     backup = read_file_bytes(elder_sound) else []
     refuse_new_wavs()
     _ = eli.report(stopped_at(300, oldest: 300))
@@ -2841,7 +2772,7 @@ test "a frame that a backup has restored outlasts the clearing too" {
 
 test "withdrawn words go again when an old finished folder is put back" {
   with_relay(() => {
-    (ann, eli) = complete_interview()
+    (ann, eli) = long_interview.until(:written)
     backup = files_at(recordings)
     eli.erase(10, 20)
     wait(15s)
@@ -2866,7 +2797,7 @@ test "withdrawn words go again when an old finished folder is put back" {
 
 test "an edited WAV that's the only copy is left and logged, and a repeat isn't confirmed" {
   with_relay(() => {
-    (_, eli) = complete_interview()
+    (_, eli) = long_interview.until(:written)
     eli.erase(10, 20)
     wait(15s)
     sound = files_at("data/sound")
@@ -2931,15 +2862,10 @@ fn frames_in(tracks: [List<u8>], phones: [Phone]) -> Set<(Role, Int)> {
 }
 
 fn check_meddling(meddlings: [Meddling]) {
-  phones = [join("ann", historian), join("eli", elder)]
-  for speaker in phones {
-    speaker.upload(range(0, track_length))
-    _ = speaker.report(stopped_at(track_length, oldest: track_length))
-  }
-
-  expect reported("is_complete") == "true"
+  (ann, eli) = Script { frames: track_length }.until(:written)
+  phones = [ann, eli]
   (folder, sound, originals) = (files_at(recordings), files_at("data/sound"), finished_files())
-  phones[1].erase(1, 2)
+  eli.erase(1, 2)
   var withdrawn = Set.of([(Role.elder, 1)]), audible = audible_frames(phones)
   for meddling in meddlings + [Meddling.let_notice] {
     match meddling {
@@ -2982,8 +2908,8 @@ fn check_meddling(meddlings: [Meddling]) {
   expect reported("is_complete") == "true"
   expect listed("elder.withdrawn", track_length)
     == range(0, track_length).map(at => withdrawn.has((:elder, at)))
-  _ = phones[1].report(stopped_at(track_length, oldest: track_length))
-  phones[1].erase(1, 2)
+  _ = eli.report(stopped_at(track_length, oldest: track_length))
+  eli.erase(1, 2)
 }
 
 test "whatever is done to the files, `erased` is true, and noticing costs no other sound" (
@@ -3002,8 +2928,7 @@ test "each edit of each WAV is safe, with or without the sound files" {
 
 test "a repeat isn't confirmed while its words are in a file whose size and date are unchanged" {
   with_relay(() => {
-    eli = whole_interview()
-    expect reported("is_complete") == "true"
+    (_, eli) = short_interview.until(:written)
     path: Text = each(elder_sound, path_of(:elder), path_of(:together))
     backup = read_file_bytes(path) else []
     eli.erase(1, 2)
@@ -3053,7 +2978,7 @@ test "an old folder that lacks later frames loses its words, and those frames on
 
 test "a WAV that was damaged before the first withdrawal costs those frames, but an edited one stays" {
   with_relay(() => {
-    eli = whole_interview()
+    (_, eli) = short_interview.until(:stopped)
     wait(15s)
     clear_sound()
     is_edited = each(false, true)
@@ -3069,7 +2994,7 @@ test "a WAV that was damaged before the first withdrawal costs those frames, but
 
 test "an interview whose files are left gives up its place, and goes on once they're moved away" {
   with_relay(() => {
-    eli = whole_interview()
+    (_, eli) = short_interview.until(:stopped)
     eli.erase(1, 2)
     wait(15s)
     clear_sound()
@@ -3101,7 +3026,7 @@ test "the words go again if an old folder is put back just as a WAV is being sav
 
 // A complete interview that has closed, and whose sound files have then been cleared away.
 fn cleared_interview(has_withdrawal: Bool) -> (Phone, Phone) {
-  (ann, eli) = complete_interview()
+  (ann, eli) = long_interview.until(:written)
   if has_withdrawal { eli.erase(10, 20) }
   wait(15s)
   clear_sound()
@@ -3196,15 +3121,10 @@ type Doing =
 type Doings = List<Doing> where it.size <= 8
 
 fn check_doings(doings: [Doing], has_withdrawal: Bool) {
-  phones = [join("ann", historian), join("eli", elder)]
-  for speaker in phones {
-    speaker.upload(range(0, track_length))
-    _ = speaker.report(stopped_at(track_length, oldest: track_length))
-  }
-
-  expect reported("is_complete") == "true"
+  (ann, eli) = Script { frames: track_length }.until(:written)
+  phones = [ann, eli]
   (folder, sound, originals) = (files_at(recordings), files_at("data/sound"), finished_files())
-  if has_withdrawal { phones[1].erase(1, 2) }
+  if has_withdrawal { eli.erase(1, 2) }
   wait(15s, jumps: 20)
   var withdrawn = Set<(Role, Int)>(), edits = Map<Wav, List<u8>>()
   if has_withdrawal { withdrawn.add((:elder, 1)) }
@@ -3357,8 +3277,7 @@ test "an edited only copy is left, though the elder takes a while to withdraw" {
 
 test "an edited only copy is left with no withdrawal, until its sound file is put back" {
   with_relay(() => {
-    (ann, eli) = complete_interview()
-    wait(15s)
+    (ann, eli) = long_interview.until(:closed)
     sound = read_file_bytes(ann.path(:sound_file)) else []
     clear_sound()
     quieten(:historian)
@@ -3391,8 +3310,7 @@ test "with no withdrawal, a WAV that's cut counts as damaged" {
 
 test "an edited WAV is replaced if its sound file is still there" {
   with_relay(() => {
-    (ann, eli) = complete_interview()
-    wait(15s)
+    (ann, eli) = long_interview.until(:closed)
     quieten(:historian)
     eli.keep_reporting(5)
     eli.erase(10, 20)
@@ -3403,7 +3321,7 @@ test "an edited WAV is replaced if its sound file is still there" {
 
 test "a WAV that's cut or zeroed partway through a frame has only lost sound" {
   with_relay(() => {
-    eli = whole_interview()
+    (_, eli) = short_interview.until(:stopped)
     wait(15s)
     clear_sound()
     do_harm(path_of(:elder), each(Harm.cut, :zero_a_frame), 44 + 320 + each(2, 200, 318), 1_000)
@@ -3431,7 +3349,7 @@ test "with no withdrawal, each left file stays until it's moved away, and no dev
 
 test "an edited together.wav that a review let be isn't trusted at the first withdrawal" {
   with_relay(() => {
-    (ann, eli) = complete_interview()
+    (ann, eli) = long_interview.until(:written)
     sound = files_at("data/sound")
     clear_sound()
     write_file(path_of(:together), edited(bytes_of(:together) else [], :swap_channels))
@@ -3460,8 +3378,7 @@ table Handling  | is_left: Bool {
 
 test "a together.wav that has the only copy is left if it may be edited, but not if it's just cut" {
   with_relay(() => {
-    (_, eli) = finished_interview()
-    wait(15s)
+    (_, eli) = clocked_interview.until(:closed)
     clear_sound()
     (handling, kept) = (each(Handling.all), each(60, 0))
     do_harm(path_of(:elder), :cut, 44 + kept * 320, 320)
@@ -3512,7 +3429,7 @@ fn Phone.begin_slow_writing(self, file: Wav) {
 
 test "an edited only copy is left even if it's put back while the files are being written" {
   with_relay(() => {
-    eli = interview_with_a_gap()
+    (_, eli) = long_interview.without(range(100, 200)).until(:closed)
     only_copy = edited(bytes_of(:elder) else [], :quieten)
     for place in [Place.sound_file, :wav] { remove_file(eli.path(place)) }
 
@@ -3528,7 +3445,7 @@ test "an edited only copy is left even if it's put back while the files are bein
 
 test "the report goes at once if it's a writing that comes upon the loss" {
   with_relay(() => {
-    eli = interview_with_a_gap()
+    (_, eli) = long_interview.without(range(100, 200)).until(:closed)
     remove_file(elder_sound)
     eli.begin_slow_writing(:together)
     cut_elder_wav()
@@ -3563,7 +3480,7 @@ test "the words go from a left WAV once its sound file is back, though a writing
 test "whatever fails as an edited only copy is found, it's left and the report goes" {
   set_time_limit(120s)
   with_relay(() => {
-    eli = whole_interview()
+    (_, eli) = short_interview.until(:stopped)
     wait(15s)
     clear_sound()
     quieten(:elder)
