@@ -1281,7 +1281,6 @@ fn check_against_list(steps: [Step]) {
     }
   }
 
-  ended = stopped_at(track_length, oldest: track_length)
   for each_phone in phones { _ = each_phone.report(ended) }
 
   wait(2s)
@@ -1806,10 +1805,10 @@ test "a withdrawal leaves the old together.wav just as the new one will be" {
 
 test "a withdrawal finds its passage in the old together.wav, though the track has since moved" {
   with_relay(() => {
-    phones = [phone("ann", historian), phone("eli", elder)]
-    for speaker in phones {
-      _ = speaker.report(Status { ..made(0), clock: if speaker.device == elder { 0 } else { 1 } })
-      speaker.upload(range(0, if speaker.device == elder { 30 } else { 100 }))
+    (ann, eli) = (phone("ann", historian), phone("eli", elder))
+    for (speaker, clock, count) in [(ann, 1, 100), (eli, 0, 30)] {
+      _ = speaker.report(Status { ..made(0), clock })
+      speaker.upload(range(0, count))
     }
 
     wait(301s)
@@ -1817,7 +1816,6 @@ test "a withdrawal finds its passage in the old together.wav, though the track h
     before = channels()
 
     // The elder's first reading puts its track after the historian's.
-    eli = phones[1]
     _ = eli.report(made(31))
     wait(2s)
     if each(false, true) {
@@ -2557,8 +2555,9 @@ test "whatever devices do, files that the store never heard of stay, and nothing
   are_all_kept: Bool,
 ) {
   with_relay(() => {
-    phones = [join("ann", historian), join("eli", elder)]
-    phones[1].upload([0])
+    (ann, eli) = (join("ann", historian), join("eli", elder))
+    phones = [ann, eli]
+    eli.upload([0])
     wait(2s)
     older = files_at("data/state.")
     for speaker in phones {
@@ -2820,16 +2819,112 @@ test "an edited WAV that's the only copy is left and logged, and a repeat isn't 
   })
 }
 
+// What the owner, the devices and the relay may do once an interview is finished.
 type Meddling =
-  | replace_wav(Wav, Edit)
+  | replace_wav(Wav, Edit)  // The edit is made to a copy from before any withdrawal.
+  | remove_wav(Wav)
   | put_back_folder
+  | cut_sound(Role, Position)
   | put_back_sound
   | clear
+  | move_left_away
+  | join(Role)
+  | send_again(Role, Position)
   | withdraw(Role, Position)
   | let_notice
+  | wait_long
   | crash
 
 type Meddlings = List<Meddling> where it.size <= 8
+
+fn Meddling.is_by_owner(self) -> Bool {
+  match self {
+    :replace_wav(_, _) | :remove_wav(_) | :put_back_folder | :move_left_away => true
+    :cut_sound(_, _) | :put_back_sound | :clear => true
+    :join(_) | :send_again(_, _) | :withdraw(_, _) | :let_notice | :wait_long | :crash => false
+  }
+}
+
+// A complete interview, backups of it from before any withdrawal, and what's been withdrawn since.
+data Finished {
+  phones: List<Phone>,
+  folder: Map<Text, List<u8>>,
+  sound: Map<Text, List<u8>>,
+  originals: Map<FinishedFile, List<u8>>,
+  withdrawn: Set<(Role, Int)> = Set(),
+}
+
+const ended = stopped_at(track_length, oldest: track_length)
+
+// The withdrawal is of the elder's frame 1.
+fn Finished.new(has_withdrawal: Bool) -> Finished {
+  (ann, eli) = Script { frames: track_length }.until(:written)
+  var finished = Finished {
+    phones: [ann, eli],
+    folder: files_at(recordings),
+    sound: files_at("data/sound"),
+    originals: finished_files(),
+  }
+
+  if has_withdrawal {
+    eli.erase(1, 2)
+    finished.withdrawn.add((:elder, 1))
+  }
+
+  finished
+}
+
+fn Finished.phone(self, role: Role) -> Phone { @phones[Int(role)] }
+
+// Takes a step, and checks any receipt or `erased` that it gets.
+fn Finished.apply(edit self, meddling: Meddling) {
+  match meddling {
+    :replace_wav(file, change) => write_file(path_of(file), edited(@originals[file], change))
+    :remove_wav(file) => remove_file(path_of(file))
+    :put_back_folder => put_back(recordings, @folder)
+    :cut_sound(role, number) => {
+      path = Place.sound_file.path(role)
+      write_file(path, (read_file_bytes(path) else []).first_items(160 * number))
+    }
+    :put_back_sound => put_back("data/sound", @sound)
+    :clear => clear_sound()
+    :move_left_away => for file in left_wavs() { remove_file(path_of(file)) }
+    :join(role) => {
+      // Whatever a receipt counts as missing, so does any report.
+      wait(25s, jumps: 20)
+      (_, missing) = @phone(role).stop_and_answer(track_length, oldest: track_length)
+      if has_report() {
+        expect in_report("{role.name}.missing_frames").to_int() is some(n) and n >= missing
+      }
+    }
+    :send_again(role, number) => {
+      _ = @phone(role).report(ended)
+      @phone(role).upload([number])
+      wait(2s)
+    }
+    :withdraw(role, number) => {
+      @withdrawn.add((role, number))
+      _ = @phone(role).report(ended)
+      if becomes_true(3s, () => @phone(role).withdraw(number, number + 1)) {
+        expect not audible_frames(@phones).has((role, number))
+      }
+    }
+    :let_notice => wait(25s, jumps: 20)
+    :wait_long => wait(6m, jumps: 20)
+    :crash => {
+      kill()
+      start([])
+    }
+  }
+}
+
+// These replace a WAV or all the sound files, but never take a WAV away. After a withdrawal, the
+// relay then keeps all the sound that can be heard, and not just what's in an edited WAV.
+type Replacement = Meddling
+  where it is :replace_wav(_, _) | :put_back_folder | :put_back_sound | :clear
+    or it is :withdraw(_, _) | :let_notice | :crash
+
+type Replacements = List<Replacement> where it.size <= 8
 
 // The frames that can be heard anywhere in the relay's files, even if they're quieter or have
 // moved.
@@ -2861,44 +2956,21 @@ fn frames_in(tracks: [List<u8>], phones: [Phone]) -> Set<(Role, Int)> {
   audible
 }
 
-fn check_meddling(meddlings: [Meddling]) {
-  (ann, eli) = Script { frames: track_length }.until(:written)
-  phones = [ann, eli]
-  (folder, sound, originals) = (files_at(recordings), files_at("data/sound"), finished_files())
-  eli.erase(1, 2)
-  var withdrawn = Set.of([(Role.elder, 1)]), audible = audible_frames(phones)
+fn check_all_sound_is_kept(meddlings: [Meddling]) {
+  var finished = Finished(has_withdrawal: true), audible = audible_frames(finished.phones)
   for meddling in meddlings + [Meddling.let_notice] {
-    match meddling {
-      :replace_wav(file, change) => write_file(path_of(file), edited(originals[file], change))
-      :put_back_folder => put_back(recordings, folder)
-      :put_back_sound => put_back("data/sound", sound)
-      :clear => clear_sound()
-      :withdraw(role, number) => {
-        withdrawn.add((role, number))
-        _ = phones[Int(role)].report(stopped_at(track_length, oldest: track_length))
-        if becomes_true(3s, () => phones[Int(role)].withdraw(number, number + 1)) {
-          expect not audible_frames(phones).has((role, number))
-        }
-      }
-      :let_notice => wait(25s, jumps: 20)
-      :crash => {
-        kill()
-        start([])
-      }
-    }
-
-    // Only the owner's own doing loses any other sound.
-    earlier = replace(edit audible, audible_frames(phones))
-    if meddling is :withdraw(_, _) | :let_notice | :crash {
-      expect audible.has_all(earlier.difference(withdrawn))
+    finished.apply(meddling)
+    earlier = replace(edit audible, audible_frames(finished.phones))
+    if not meddling.is_by_owner() {
+      expect audible.has_all(earlier.difference(finished.withdrawn))
     }
   }
 
   // The words have gone by themselves, unless some frame is no longer as it was sent.
+  Finished { phones, withdrawn, .. } = finished
+  numbers = range(0, track_length)
   for speaker in phones {
-    role = speaker.role()
-    if range(0, track_length)
-        .any(at => not withdrawn.has((role, at)) and not speaker.is_intact(at)) {
+    if numbers.any(at => not withdrawn.has((speaker.role(), at)) and not speaker.is_intact(at)) {
       return
     }
   }
@@ -2906,20 +2978,19 @@ fn check_meddling(meddlings: [Meddling]) {
   expect not audible.has_any(withdrawn)
   wait(1m, jumps: 20)  // A folder that's put back during a writing makes that fail.
   expect reported("is_complete") == "true"
-  expect listed("elder.withdrawn", track_length)
-    == range(0, track_length).map(at => withdrawn.has((:elder, at)))
-  _ = eli.report(stopped_at(track_length, oldest: track_length))
-  eli.erase(1, 2)
+  expect listed("elder.withdrawn", track_length) == numbers.map(at => withdrawn.has((:elder, at)))
+  _ = finished.phone(:elder).report(ended)
+  finished.phone(:elder).erase(1, 2)
 }
 
 test "whatever is done to the files, `erased` is true, and noticing costs no other sound" (
-  meddlings: Meddlings,
+  meddlings: Replacements,
 ) {
-  with_relay(() => check_meddling(meddlings))
+  with_relay(() => check_all_sound_is_kept(meddlings))
 }
 
 test "each edit of each WAV is safe, with or without the sound files" {
-  with_relay(() => check_meddling([
+  with_relay(() => check_all_sound_is_kept([
     each(Meddling.clear, :let_notice),
     :replace_wav(each(all_wavs), each(Edit.all)),
     :withdraw(:elder, each(1, 3)),
@@ -3018,7 +3089,7 @@ test "an interview whose files are left gives up its place, and goes on once the
 
 test "the words go again if an old folder is put back just as a WAV is being saved" {
   with_relay(() => {
-    check_meddling([:withdraw(:historian, 0), :withdraw(:historian, 1), :put_back_folder])
+    check_all_sound_is_kept([:withdraw(:historian, 0), :withdraw(:historian, 1), :put_back_folder])
   })
 }
 
@@ -3102,81 +3173,20 @@ test "the report goes when one frame is spoiled, and is back once the device has
   })
 }
 
-// What the owner, the devices and the relay may do once an interview is finished.
-type Doing =
-  | replace_wav(Wav, Edit)
-  | remove_wav(Wav)
-  | put_back_folder
-  | cut_sound(Role, Position)
-  | put_back_sound
-  | clear
-  | move_left_away
-  | join(Role)
-  | send_again(Role, Position)
-  | withdraw(Role, Position)
-  | let_notice
-  | wait_long
-  | crash
-
-type Doings = List<Doing> where it.size <= 8
-
-fn check_doings(doings: [Doing], has_withdrawal: Bool) {
-  (ann, eli) = Script { frames: track_length }.until(:written)
-  phones = [ann, eli]
-  (folder, sound, originals) = (files_at(recordings), files_at("data/sound"), finished_files())
-  if has_withdrawal { eli.erase(1, 2) }
+fn check_edited_sound_is_kept(meddlings: [Meddling], has_withdrawal: Bool) {
+  var finished = Finished(has_withdrawal), edits = Map<Wav, List<u8>>()
   wait(15s, jumps: 20)
-  var withdrawn = Set<(Role, Int)>(), edits = Map<Wav, List<u8>>()
-  if has_withdrawal { withdrawn.add((:elder, 1)) }
-  for doing in doings + [Doing.let_notice, :join(:historian), :join(:elder), :wait_long] {
+  for meddling in meddlings + [Meddling.let_notice, :join(:historian), :join(:elder), :wait_long] {
     still_edited = edits.keys().filter(file => bytes_of(file) == edits[file])
-    at_stake = frames_in(still_edited.flat_map(file => tracks_of(file)), phones)
-    match doing {
-      :replace_wav(file, change) => {
-        bytes = edited(originals[file], change)
-        write_file(path_of(file), bytes)
-        if change is not :cut_end and bytes != originals[file] { edits[file] = bytes }
-      }
-      :remove_wav(file) => remove_file(path_of(file))
-      :put_back_folder => put_back(recordings, folder)
-      :cut_sound(role, number) => {
-        path = phones[Int(role)].path(:sound_file)
-        write_file(path, (read_file_bytes(path) else []).first_items(160 * number))
-      }
-      :put_back_sound => put_back("data/sound", sound)
-      :clear => clear_sound()
-      :move_left_away => for file in left_wavs() { remove_file(path_of(file)) }
-      :join(role) => {
-        // Whatever a receipt counts as missing, so does any report.
-        wait(25s, jumps: 20)
-        (_, missing) = phones[Int(role)].stop_and_answer(track_length, oldest: track_length)
-        if has_report() {
-          expect in_report("{role.name}.missing_frames").to_int() is some(n) and n >= missing
-        }
-      }
-      :send_again(role, number) => {
-        _ = phones[Int(role)].report(stopped_at(track_length, oldest: track_length))
-        phones[Int(role)].upload([number])
-        wait(2s)
-      }
-      :withdraw(role, number) => {
-        withdrawn.add((role, number))
-        _ = phones[Int(role)].report(stopped_at(track_length, oldest: track_length))
-        if becomes_true(3s, () => phones[Int(role)].withdraw(number, number + 1)) {
-          expect not audible_frames(phones).has((role, number))
-        }
-      }
-      :let_notice => wait(25s, jumps: 20)
-      :wait_long => wait(6m, jumps: 20)
-      :crash => {
-        kill()
-        start([])
-      }
+    at_stake = frames_in(still_edited.flat_map(file => tracks_of(file)), finished.phones)
+    finished.apply(meddling)
+    if meddling is :replace_wav(file, change) and change is not :cut_end {
+      bytes = edited(finished.originals[file], change)
+      if bytes != finished.originals[file] { edits[file] = bytes }
     }
 
-    // What could be heard in an edited WAV can still be heard, unless the owner has done something.
-    if doing is :join(_) | :send_again(_, _) | :withdraw(_, _) | :let_notice | :wait_long | :crash {
-      expect audible_frames(phones).has_all(at_stake.difference(withdrawn))
+    if not meddling.is_by_owner() {
+      expect audible_frames(finished.phones).has_all(at_stake.difference(finished.withdrawn))
     }
   }
 
@@ -3185,25 +3195,30 @@ fn check_doings(doings: [Doing], has_withdrawal: Bool) {
 }
 
 test "whatever is done to a finished interview, no loss is hidden and no edit costs sound" (
-  doings: Doings,
+  meddlings: Meddlings,
   has_withdrawal: Bool,
 ) {
-  with_relay(() => check_doings(doings, has_withdrawal))
+  with_relay(() => check_edited_sound_is_kept(meddlings, has_withdrawal))
 }
 
 test "whatever follows a change to an only copy, no loss is hidden and no edit costs sound" (
   file: Wav,
   change: Edit,
-  doings: Doings,
+  meddlings: Meddlings,
   has_withdrawal: Bool,
 ) {
-  with_relay(() => check_doings([Doing.clear, :replace_wav(file, change)] + doings, has_withdrawal))
+  with_relay(
+    () => check_edited_sound_is_kept(
+      [Meddling.clear, :replace_wav(file, change)] + meddlings,
+      has_withdrawal,
+    )
+  )
 }
 
 test "each edit is safe if the file is the only one that's kept, or is moved away and back" {
   (file, change) = (each(all_wavs), each(Edit.quieten, :trim_start, :swap_channels))
-  edit_it = Doing.replace_wav(file, change)
-  doings = each<List<Doing>>(
+  edit_it = Meddling.replace_wav(file, change)
+  meddlings = each<List<Meddling>>(
     [
       :clear,
       :remove_wav(:historian),
@@ -3223,7 +3238,7 @@ test "each edit is safe if the file is the only one that's kept, or is moved awa
     [:cut_sound(:elder, 3), :remove_wav(:elder), :join(:elder), edit_it, :cut_sound(:elder, 3)],
   )
 
-  with_relay(() => check_doings(doings, has_withdrawal: false))
+  with_relay(() => check_edited_sound_is_kept(meddlings, has_withdrawal: false))
 }
 
 test "beside a left WAV, a start removes an untrue report, and keeps one that lists the loss" {
@@ -3457,7 +3472,7 @@ test "the report goes at once if it's a writing that comes upon the loss" {
 }
 
 test "a cut WAV that's put back just as a new one is saved isn't taken for the relay's own" {
-  with_relay(() => check_meddling([
+  with_relay(() => check_all_sound_is_kept([
     :withdraw(:elder, 2),
     :withdraw(:historian, 0),
     :replace_wav(:historian, :cut_end),
@@ -3467,7 +3482,7 @@ test "a cut WAV that's put back just as a new one is saved isn't taken for the r
 }
 
 test "the words go from a left WAV once its sound file is back, though a writing has just failed" {
-  with_relay(() => check_meddling([
+  with_relay(() => check_all_sound_is_kept([
     :withdraw(:elder, 0),
     :withdraw(:historian, 0),
     :clear,
