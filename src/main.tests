@@ -16,16 +16,18 @@ import ./scenes/helpers/folder {
   Channels, Edit, FinishedFile, Harm, Place, Wav, all_wavs, allow_new_wavs, are_all_whole, bytes_of,
   channels, clear_sound, do_harm, edited, elder_sound, files_at, finished_files, has_report,
   hold_up, in_report, is_on_disk, left_wavs, listed, passages, passages_in, path_of, put_back,
-  quieten, quieter, recordings, refuse_new_wavs, reported, samples_in, samples_of, sound_of,
-  times_logged, wav_of, wavs, zero,
+  quieten, quieter, recordings, refuse_new_wavs, refuse_the_rest, reported, samples_in, samples_of,
+  sound_of, times_logged, wav_of, wavs, zero,
 }
 import ./scenes/helpers/interviews {
-  Position, Script, clocked_interview, long_interview, short_interview, track_length,
+  Position, Script, clocked_interview, gapped_interview, long_interview, send_late_frame,
+  short_interview, track_length,
 }
 import ./scenes/helpers/phones {
-  Phone, all_but, join, made, phone, range, stopped_at, watching, with_room,
+  Phone, all_but, are_all_closed, join, made, phone, range, stopped_at, watching, with_room,
 }
 import ./scenes/helpers/running { secret_setting, with_commands, with_relay }
+import ./scenes/helpers/watchers { Watchers, progress_after_a_power_cut, watchers }
 
 with scenarios
 
@@ -985,16 +987,6 @@ test "zeroed frames that the device has forgotten are missing" {
   })
 }
 
-// Whether no interview is open, so that 64 others fit.
-fn are_all_closed() -> Bool {
-  devices = List.filled_by(64, index => Device {
-    ..elder,
-    seat: Seat { interview: u64(index), role: :elder },
-  })
-
-  devices.all(other => phone("other{other.seat.interview}", other).report(made(0)) == [])
-}
-
 test "an interview whose sound file is cut finishes with nobody's help" {
   with_relay(() => {
     (ann, eli) = clocked_interview.without(range(50, 100)).until(:sent)
@@ -1341,20 +1333,6 @@ type Mishaps = List<Mishap> where it.size <= 8
 
 type Oldest = Int where 0 <= it <= track_length
 
-// Whether the frame is on disk just as it was sent. This goes by the bytes, and not by the relay.
-fn Phone.is_intact(self, number: Int) -> Bool {
-  :samples(sent) = @frame(number).sound else panic("every frame is spoken")
-  Place.all.any(place => {
-    at = place.first_byte + place.frame_size * number
-    expected = match place {
-      :sound_file | :late_file => copy sent[..]
-      :wav => wav.interleave([sent[..].map(code => wav.from_mu_law(code))])
-    }
-
-    read_file_bytes(@path(place))?.slice(at, at + place.frame_size) == expected[..]
-  })
-}
-
 fn intact_frames(phones: [Phone]) -> List<List<Int>> {
   phones.map(speaker => range(0, track_length).filter(number => speaker.is_intact(number)))
 }
@@ -1575,22 +1553,11 @@ test "frames that were cut from an earlier interview are missing, until a backup
 
 // ## Writing the recordings again
 
-fn Phone.send_late_frame(self) {
-  _ = @report(stopped_at(300, oldest: 300))
-  @upload([100])
-}
-
-// Lets the writing that has been held up go on, and fail.
-fn refuse_the_rest() {
-  wait(2s)
-  set_disk_fault(:full)
-}
-
 test "the files are whole throughout a late frame's writing, and the new report comes last" {
   with_relay(() => {
-    (_, eli) = long_interview.without(range(100, 200)).until(:closed)
+    (_, eli) = gapped_interview.until(:closed)
     set_disk_fault(:slow(200ms))
-    eli.send_late_frame()
+    send_late_frame(eli)
     expect becomes_true(20s, () => {
       expect are_all_whole()
       in_report("elder.missing_frames") != "100"
@@ -1603,10 +1570,10 @@ test "the files are whole throughout a late frame's writing, and the new report 
 
 test "the old files stay as they were while the disk refuses new ones" {
   with_relay(() => {
-    (_, eli) = long_interview.without(range(100, 200)).until(:closed)
+    (_, eli) = gapped_interview.until(:closed)
     (before, since) = (finished_files(), checkpoint())
     hold_up(:historian)
-    eli.send_late_frame()
+    send_late_frame(eli)
     refuse_the_rest()
     wait(125s)
     expect times_logged(since, "historian.wav") == 3 and finished_files() == before
@@ -1618,9 +1585,9 @@ test "the old files stay as they were while the disk refuses new ones" {
 
 test "the files outlast a kill at each stage of their writing, and the wait after it" {
   with_relay(() => {
-    (_, eli) = long_interview.without(range(100, 200)).until(:closed)
+    (_, eli) = gapped_interview.until(:closed)
     hold_up(each(FinishedFile.all))
-    eli.send_late_frame()
+    send_late_frame(eli)
     wait(2s)
     kill()
     set_disk_fault(:ok)
@@ -1665,9 +1632,9 @@ test "whatever fails while they're written again, the files are whole, and no re
 
 test "the old report stays beside the new WAVs while the disk refuses the new one" {
   with_relay(() => {
-    (_, eli) = long_interview.without(range(100, 200)).until(:closed)
+    (_, eli) = gapped_interview.until(:closed)
     hold_up(:report)
-    eli.send_late_frame()
+    send_late_frame(eli)
     refuse_the_rest()
     wait(10s)
     expect eli.is_recorded_without(range(101, 200)) and in_report("elder.missing_frames") == "100"
@@ -1702,7 +1669,7 @@ test "the files stay while a device that had vanished sends the rest" {
 
 test "the files and a transcript stay while an identical backup has them written again" {
   with_relay(() => {
-    _ = long_interview.without(range(100, 200)).until(:closed)
+    _ = gapped_interview.until(:closed)
     (before, since) = (finished_files(), checkpoint())
     write_file("{recordings}/transcript.txt", "So we left the farm")
     write_file(elder_sound, read_file_bytes(elder_sound) else [])
@@ -1717,7 +1684,7 @@ test "there's no first report until all three WAVs are whole" {
   with_relay(() => {
     write_file(path_of(:together), "")  // Only a file that's there can be held up.
     hold_up(:together)
-    (_, eli) = long_interview.without(range(100, 200)).until(:stopped)
+    (_, eli) = gapped_interview.until(:stopped)
     refuse_the_rest()
     wait(10s)
     expect samples_in(:elder) == eli.samples_without(range(100, 200), 300)
@@ -1992,38 +1959,6 @@ test "devices that watch at the same time are told only of their own interviews"
   })
 }
 
-// Two devices that watch, and answer no requests. One whose status is none is switched off.
-data Watchers {
-  ann: Phone,
-  eli: Phone,
-  of_ann: Status? = watching(0),
-  of_eli: Status? = watching(0),
-}
-
-fn watchers() -> Watchers {
-  Watchers { ann: join("ann", historian, watching(0)), eli: join("eli", elder, watching(0)) }
-}
-
-// Reports twice a second for this long, and returns what both devices are then told of the elder.
-fn Watchers.settle(self, time: Duration = 1500ms) -> Progress {
-  var told = List<Progress>()
-  for _ in 0..time.ms() / 500 {
-    told.clear()
-    present = [(@ann, @of_ann), (@eli, @of_eli)].filter(((_, status)) => status is not none)
-    for (speaker, status) in present { _ = speaker.report(status else panic("it's present")) }
-
-    wait(500ms)
-    for (speaker, _) in present {
-      for reply in speaker.receive() {
-        if reply is :progress(_, of_elder) { told.push(of_elder) }
-      }
-    }
-  }
-
-  expect told.all(progress => progress == told[0])
-  told[0]
-}
-
 test "each frame that's made counts as safe, withdrawn, wanted or lost, apart from the newest" {
   with_relay(() => {
     var both = watchers()
@@ -2191,15 +2126,6 @@ test "frames that are found damaged aren't safe, even if the disk is too full to
     expect both.settle(2s)
       == Progress { standing: :recording, made: 10, safe: 9, wanted: 1, pause: 1 }
   })
-}
-
-// Cuts the power, and returns the elder's progress once the files have been checked.
-fn progress_after_a_power_cut() -> Progress {
-  power_loss()
-  start([])
-  ann = join("ann", historian, watching(0))
-  wait(2s)
-  ann.next_progress().1
 }
 
 test "whatever fails, what's called safe or finished outlasts a power cut" {
@@ -2613,7 +2539,7 @@ fn working_files() -> List<Text> {
 
 test "late frames outlast the clearing of the sound files, though the disk refuses new WAVs" {
   with_relay(() => {
-    (_, eli) = long_interview.without(range(100, 200)).until(:closed)
+    (_, eli) = gapped_interview.until(:closed)
     backup = read_file_bytes(elder_sound) else []
     refuse_new_wavs()
     _ = eli.report(stopped_at(300, oldest: 300))
@@ -3438,13 +3364,13 @@ test "an edited only copy is left even if its size and date are as they were" {
 // Sends a late frame, whose writing is held up at this file.
 fn Phone.begin_slow_writing(self, file: Wav) {
   hold_up(file)
-  @send_late_frame()
+  send_late_frame(self)
   wait(3s)
 }
 
 test "an edited only copy is left even if it's put back while the files are being written" {
   with_relay(() => {
-    (_, eli) = long_interview.without(range(100, 200)).until(:closed)
+    (_, eli) = gapped_interview.until(:closed)
     only_copy = edited(bytes_of(:elder) else [], :quieten)
     for place in [Place.sound_file, :wav] { remove_file(eli.path(place)) }
 
@@ -3460,7 +3386,7 @@ test "an edited only copy is left even if it's put back while the files are bein
 
 test "the report goes at once if it's a writing that comes upon the loss" {
   with_relay(() => {
-    (_, eli) = long_interview.without(range(100, 200)).until(:closed)
+    (_, eli) = gapped_interview.until(:closed)
     remove_file(elder_sound)
     eli.begin_slow_writing(:together)
     cut_elder_wav()

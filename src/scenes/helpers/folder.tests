@@ -4,7 +4,7 @@ import file_details
 import json
 import server/scenarios {
   Checkpoint, becomes_true, count_files_containing, main_host, read_file, read_file_bytes,
-  remove_file, set_disk_fault, stored_rows, write_file,
+  remove_file, set_disk_fault, stored_rows, wait, write_file,
 }
 import /src/device
 import /src/seats { Role }
@@ -242,3 +242,9 @@ pub fn zero(start: Int, end: Int) {
 
 // Makes each use of this file wait, until another fault is set.
 pub fn hold_up(file: FinishedFile) { set_disk_fault(:stalled(path_of(file))) }
+
+// Lets the writing that has been held up go on, and fail.
+pub fn refuse_the_rest() {
+  wait(2s)
+  set_disk_fault(:full)
+}

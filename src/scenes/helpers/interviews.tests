@@ -16,6 +16,8 @@ pub data Script {
 pub const short_interview = Script { frames: 3, is_live: true, keeps_frames: true }
 pub const long_interview = Script { frames: 300 }
 
+pub const gapped_interview = Script { ..long_interview, dropped: range(100, 200) }
+
 // Its clocks are read at different times, so together.wav has to move one of the tracks.
 pub const clocked_interview = Script { frames: 100, is_live: true, has_clocks: true }
 
@@ -53,4 +55,10 @@ pub fn Script.until(self, stage: Stage) -> (Phone, Phone) {
   expect reported("elder.missing_frames") == "{@dropped.size}"
   if stage is :closed { wait(15s) }
   (ann, eli)
+}
+
+// Sends the first frame that `gapped_interview` lacks.
+pub fn send_late_frame(eli: Phone) {
+  _ = eli.report(stopped_at(300, oldest: 300))
+  eli.upload([100])
 }

@@ -1,11 +1,12 @@
 // The devices in a scene. By custom, ann is the historian's and eli is the elder's.
-import server/scenarios { becomes_true, udp_connect_to, wait, write_bytes }
-import /src/device { spoken }
+import server/scenarios { becomes_true, read_file_bytes, udp_connect_to, wait, write_bytes }
+import /src/device { elder, spoken }
 import /src/frames { Frame, Span }
 import /src/keyring { Ticket }
 import /src/messages { FromDevice, Status, ToDevice }
 import /src/progress { Progress }
-import /src/seats { Device, Role }
+import /src/seats { Device, Role, Seat }
+import /src/wav
 import ./folder { Place, channels, samples_in, samples_of }
 
 // ## Frame numbers
@@ -95,6 +96,16 @@ pub fn Phone.try_report(self, status: Status) -> List<ToDevice> {
   @send(:report(ticket, status))
 }
 
+// Whether no interview is open, so that 64 others fit.
+pub fn are_all_closed() -> Bool {
+  devices = List.filled_by(64, index => Device {
+    ..elder,
+    seat: Seat { interview: u64(index), role: :elder },
+  })
+
+  devices.all(other => phone("other{other.seat.interview}", other).report(made(0)) == [])
+}
+
 // ## Sound
 
 // The words in one of its frames. The elder's are the frame's number, and the historian's differ.
@@ -128,6 +139,20 @@ pub fn Phone.samples_without(self, silent: [Int], count: Int) -> List<u8> {
 pub fn Phone.is_recorded_without(self, silent: [Int]) -> Bool {
   expected = @samples_without(silent, 300)
   samples_in(:elder) == expected and channels().elder == expected
+}
+
+// Whether the frame is on disk just as it was sent. This goes by the bytes, and not by the relay.
+pub fn Phone.is_intact(self, number: Int) -> Bool {
+  :samples(sent) = @frame(number).sound else panic("every frame is spoken")
+  Place.all.any(place => {
+    at = place.first_byte + place.frame_size * number
+    expected = match place {
+      :sound_file | :late_file => copy sent[..]
+      :wav => wav.interleave([sent[..].map(code => wav.from_mu_law(code))])
+    }
+
+    read_file_bytes(@path(place))?.slice(at, at + place.frame_size) == expected[..]
+  })
 }
 
 // ## Requests and answers
