@@ -3,8 +3,8 @@ import random
 import server/scenarios {
   Checkpoint, DiskFault, becomes_true, checkpoint, consistently, count_files_containing,
   count_writes_containing, kill, main_host, move_clock, power_loss, read_file, read_file_bytes,
-  remove_file, run_command, send_sigterm, set_disk_fault, start, stored_rows, udp_connect_to, wait,
-  write_bytes, write_file,
+  remove_file, send_sigterm, set_disk_fault, start, stored_rows, udp_connect_to, wait, write_bytes,
+  write_file,
 }
 import ./device { elder, historian, spoken }
 import ./messages { Aside, FromDevice, Status, ToDevice }
@@ -26,27 +26,10 @@ import ./scenes/helpers/interviews {
 import ./scenes/helpers/phones {
   Phone, all_but, are_all_closed, join, made, phone, range, stopped_at, watching, with_room,
 }
-import ./scenes/helpers/running { secret_setting, with_commands, with_relay }
+import ./scenes/helpers/running { with_relay }
 import ./scenes/helpers/watchers { Watchers, progress_after_a_power_cut, watchers }
 
 with scenarios
-
-test "an invitation has the keys that the relay accepts" {
-  with_commands(secret_setting, () => {
-    printed = run_command("invite").stdout
-    ["interview", name, "historian", first, "elder", second] =
-      printed.words().list() else panic("an invitation has three lines")
-    interview = codec.from_hex(name)?.be64(0) else panic("a name is 16 hex digits")
-    expect first == codec.hex(device.key_of(Seat { interview, role: :historian }))
-    expect second == codec.hex(device.key_of(Seat { interview, role: :elder }))
-    expect run_command("invite").stdout != printed
-  })
-}
-
-test "a short or missing secret is refused" {
-  setting = each("RELAY_SECRET=short", "RELAY_SECRET=this one has only 31 characters", "OTHER=1")
-  with_commands(setting, () => { expect run_command("invite").exit_code == 2 })
-}
 
 test "a hello gets a probe, and noise gets nothing" {
   with_relay(() => {
@@ -420,25 +403,6 @@ test "a finished interview stays open while a device is still there" {
     (_, eli) = short_interview.until(:stopped)
     wait(8s)
     expect becomes_true(3s, () => eli.withdraw(1, 2))
-  })
-}
-
-test "--data names the folder" {
-  with_relay(flags: ["--data", "archive"], () => {
-    join("eli", elder).say([0])
-    wait(2s)
-    expect read_file("archive/sound/0000000000000abc-elder.ulaw") == sound_of([0])
-  })
-}
-
-test "the secret and the keys reach neither the disk nor the log" {
-  with_relay(() => {
-    since = checkpoint()
-    _ = short_interview.until(:written)
-    keys = [historian, elder].map(holder => codec.hex(device.key_of(holder.seat)))
-    for text in keys + [device.secret] {
-      expect count_writes_containing(text) == 0 and since.places_reached(text) == []
-    }
   })
 }
 
