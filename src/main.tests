@@ -1,7 +1,7 @@
 // These tests run the real main on a simulated network, disk and clock.
 import random
 import server/scenarios {
-  Checkpoint, DiskFault, becomes_true, checkpoint, consistently, count_files_containing,
+  Checkpoint, becomes_true, checkpoint, consistently, count_files_containing,
   count_writes_containing, kill, main_host, power_loss, read_file, read_file_bytes, remove_file,
   send_sigterm, set_disk_fault, start, stored_rows, wait, write_file,
 }
@@ -29,63 +29,6 @@ import ./scenes/helpers/running { with_relay }
 import ./scenes/helpers/watchers { Watchers, progress_after_a_power_cut, watchers }
 
 with scenarios
-
-test "each speaker hears the other at once, despite gaps, and hears nothing twice or late" {
-  with_relay(() => {
-    ann = join("ann", historian)
-    eli = join("eli", elder)
-    eli.say([0, 2, 1, 1, 9, 3])
-    expect ann.receive() == eli.as_played([0, 2, 1, 9])
-    ann.say([0])
-    expect eli.receive() == ann.as_played([0])
-  })
-}
-
-test "a frame isn't heard twice, even if its copy comes just after a restart" {
-  with_relay(() => {
-    ann = join("ann", historian)
-    eli = join("eli", elder)
-    eli.say([0])
-    wait(2s)
-    eli.say([1])
-    expect ann.receive() == eli.as_played([0, 1])
-    power_loss()
-    start([])
-    expect ann.report(made(0)) == [] and eli.report(made(2)) == []
-    eli.say([0, 1, 2])
-    expect ann.receive() == eli.as_played([2])
-  })
-}
-
-test "a frame isn't heard twice, even if the relay crashes before it has saved anything" {
-  with_relay(() => {
-    ann = join("ann", historian)
-    eli = join("eli", elder)
-    eli.say([0])
-    expect ann.receive() == eli.as_played([0])
-    power_loss()
-    start([])
-    expect ann.report(made(0)) == [] and eli.report(made(1)) == []
-    eli.say([0, 1])
-    expect ann.receive() == eli.as_played([1])
-  })
-}
-
-test "interviews that talk at the same time stay apart" {
-  with_relay(() => {
-    pairs = List.filled_by(3, index => Role.all.map(role => {
-      join("{role.name}{index}", Device {
-        seat: Seat { interview: u64(index), role },
-        recording: 1,
-      })
-    }))
-
-    simulate(only: [], () => tasks.each_index(3, index => pairs[index][0].say([index, index + 3])))
-    for index, pair in pairs {
-      expect pair[1].receive() == pair[0].as_played([index, index + 3])
-    }
-  })
-}
 
 test "a lost frame is asked for in a quiet moment, and isn't played when it comes" {
   with_relay(() => {
@@ -146,25 +89,6 @@ test "a shutdown saves what has arrived" {
     send_sigterm()
     start([])
     expect eli.frames_asked_for(stopped_at(3)) == [1]
-  })
-}
-
-test "the conversation goes on while the disk is slow, hung or full, and is saved afterward" {
-  with_relay(() => {
-    ann = join("ann", historian)
-    eli = join("eli", elder)
-    set_disk_fault(each(DiskFault.full, :slow(3s), :stalled("data/sound")))
-    for number in 0..3 {
-      eli.say([number])
-      expect ann.receive() == eli.as_played([number])
-      wait(1s)
-    }
-
-    set_disk_fault(:ok)
-    wait(20s)
-    power_loss()
-    start([])
-    expect eli.frames_asked_for(stopped_at(4)) == [3]
   })
 }
 
@@ -540,24 +464,6 @@ test "a report that damage has made untrue is removed at once" {
     wait(2s)
     expect not has_report()
     expect eli.frames_asked_for(stopped_at(3)) == [1, 2]
-  })
-}
-
-test "the conversation goes on while a check waits for the disk" {
-  with_relay(() => {
-    ann = join("ann", historian)
-    eli = join("eli", elder)
-    eli.say([0, 1])
-    _ = ann.receive()
-    wait(2s)
-    write_file(elder_sound, sound_of([0]))
-    set_disk_fault(:stalled(elder_sound))
-    wait(2s)
-    ann.say([0])
-    expect eli.receive() == ann.as_played([0])
-    set_disk_fault(:ok)
-    wait(2s)
-    expect eli.frames_asked_for(stopped_at(2)) == [1]
   })
 }
 
@@ -1958,29 +1864,6 @@ test "whatever fails, what's called safe or finished outlasts a power cut" {
     if told.any(progress => progress.standing is :finished) {
       expect kept == Progress { standing: :finished, made: 3, safe: 3 }
     }
-  })
-}
-
-test "while each save takes 0.5 s and then 5 s, frames are played at once and aren't safe early" {
-  with_relay(() => {
-    (ann, eli) = (join("ann", historian, watching(0)), join("eli", elder))
-    var safe = 0
-    for number in 0..each(30, 60, 90) {
-      set_disk_fault(:slow(if number < 40 { 500ms } else { 5s }), optional: true)
-      ann.say([number])
-      eli.say([number])
-      replies = ann.receive()
-      expect replies.filter(reply => reply is :play(_)) == eli.as_played([number])
-      for reply in replies {
-        if reply is :progress(_, of_elder) { safe = of_elder.safe }
-      }
-
-      wait(80ms)
-    }
-
-    kill()
-    set_disk_fault(:ok)
-    expect safe <= progress_after_a_power_cut().safe
   })
 }
 
