@@ -26,6 +26,9 @@ pub const track_length = 5
 
 pub type Position = Int where 0 <= it < track_length
 
+// The status of a device that has made those, and kept none.
+pub const ended = stopped_at(track_length, oldest: track_length)
+
 pub fn Script.without(self, dropped: [Int]) -> Script { Script { ..self, dropped } }
 
 // Each comes after those before it.
