@@ -8,11 +8,11 @@ import /src/messages { Status }
 import /src/seats { Role }
 import ./helpers/folder {
   FinishedFile, allow_new_wavs, bytes_of, clear_sound, elder_sound, files_at, finished_files,
-  in_report, is_on_disk, passages, path_of, recordings, refuse_new_wavs, reported, samples_in,
-  samples_of, sound_of, wav_of, wavs, zero,
+  in_report, is_on_disk, passages, path_of, put_back, recordings, refuse_new_wavs, reported,
+  samples_in, samples_of, sound_of, wav_of, wavs, zero,
 }
 import ./helpers/interviews {
-  Position, clocked_interview, gapped_interview, short_interview, track_length,
+  Position, clocked_interview, gapped_interview, long_interview, short_interview, track_length,
 }
 import ./helpers/phones { join, phone, range, stopped_at, watching }
 import ./helpers/running { with_relay }
@@ -76,6 +76,27 @@ test "withdrawn words in a backup of the finished files don't wait for new ones"
     wait(3s)
     kill()
     expect wavs() == erased
+  })
+}
+
+test "a backup of the whole data folder lacks a later withdrawal, until that's repeated" {
+  with_relay(() => {
+    (_, eli) = long_interview.until(:closed)
+    send_sigterm()
+    backup = files_at("data/")
+    start([])
+    _ = eli.report(stopped_at(300, oldest: 300))
+    eli.erase(10, 20)
+
+    send_sigterm()
+    put_back("data/", backup)
+    start([])
+    wait(15s)
+    expect reported("elder.withdrawn_frames") == "0" and eli.is_recorded_without([])
+    _ = eli.report(stopped_at(300, oldest: 300))
+    eli.erase(10, 20)
+    expect reported("is_complete") == "true" and reported("elder.withdrawn_frames") == "10"
+    expect eli.is_recorded_without(range(10, 20))
   })
 }
 

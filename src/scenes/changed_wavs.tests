@@ -13,7 +13,7 @@ import ./helpers/folder {
   samples_of, wavs,
 }
 import ./helpers/interviews {
-  clocked_interview, gapped_interview, long_interview, send_late_frame, short_interview,
+  Script, clocked_interview, gapped_interview, long_interview, send_late_frame, short_interview,
 }
 import ./helpers/phones { Phone, are_all_closed, join, range, stopped_at }
 import ./helpers/running { with_relay }
@@ -242,6 +242,25 @@ test "an edited only copy is left, though the elder takes a while to withdraw" {
     expect not has_report() and bytes_of(:historian) == left and is_named_as_left(since, :historian)
     expect eli.is_recorded_without(range(10, 20))
       and channels().historian == ann.samples_without([], 300)
+  })
+}
+
+test "a left WAV holds up the withdrawals of just its own interview" {
+  with_relay(() => {
+    (_, other) = Script { ..long_interview, interview: 0xdef }.until(:closed)
+    (_, eli) = cleared_interview(has_withdrawal: false)
+    quieten(:historian)
+    only_copy = bytes_of(:historian)
+    eli.keep_reporting(2)
+    expect left_wavs().has(:historian)
+
+    _ = other.report(stopped_at(300, oldest: 300))
+    other.erase(10, 20)
+    expect reported("is_complete", 0xdef) == "true"
+    expect reported("elder.withdrawn_frames", 0xdef) == "10"
+
+    expect consistently(5s, () => not eli.withdraw(10, 20))
+    expect not has_report() and bytes_of(:historian) == only_copy
   })
 }
 

@@ -8,9 +8,9 @@ import /src/messages { Status }
 import ./helpers/folder {
   Channels, FinishedFile, are_all_whole, channels, elder_sound, finished_files, has_report, hold_up,
   in_report, passages, path_of, recordings, refuse_the_rest, reported, samples_in, samples_of,
-  sound_of, times_logged,
+  sound_of, times_logged, wavs,
 }
-import ./helpers/interviews { clocked_interview, gapped_interview, send_late_frame }
+import ./helpers/interviews { Script, clocked_interview, gapped_interview, send_late_frame }
 import ./helpers/phones { join, made, phone, range, stopped_at }
 import ./helpers/running { with_relay }
 
@@ -31,6 +31,22 @@ test "the recordings are written once the last gap is filled, with each frame on
     for _ in 0..2 { eli.upload([1]) }
     expect reported("is_complete") == "true"
     expect samples_in(:elder) == samples_of([0, 1, 2])
+  })
+}
+
+test "an interview with no frames is complete, and its WAVs have only their headers" {
+  with_relay(() => {
+    (ann, eli) = Script { frames: 0 }.until(:stopped)
+    for speaker in [ann, eli] {
+      expect becomes_true(3s, () => speaker.report(stopped_at(0)) == [:receipt(0)])
+    }
+
+    expect reported("is_complete") == "true"
+    for name in ["historian", "elder"] {
+      expect reported("{name}.frames") == "0" and not reported(name).contains(`"clock"`)
+    }
+
+    expect wavs().values().map(bytes => bytes.size) == [44, 44, 44]
   })
 }
 

@@ -11,9 +11,9 @@ import /src/wav
 import ./helpers/folder {
   Channels, are_all_whole, bytes_of, channels, clear_sound, elder_sound, finished_files, hold_up,
   in_report, is_on_disk, passages, path_of, recordings, refuse_the_rest, reported, samples_in,
-  samples_of, sound_of, times_logged,
+  samples_of, set_mode, sound_of, times_logged,
 }
-import ./helpers/interviews { clocked_interview, short_interview }
+import ./helpers/interviews { clocked_interview, long_interview, short_interview }
 import ./helpers/phones { Phone, join, made, phone, range, stopped_at }
 import ./helpers/running { with_relay }
 
@@ -124,6 +124,33 @@ test "a withdrawal after the end takes the passage out of the finished files too
     expect reported("is_complete") == "true"
     expect samples_in(:elder) == samples_of([0, none, 2])
     expect samples_in(:historian) == samples_of([1_000, 1_001, 1_002])
+  })
+}
+
+test "a withdrawal may end at eight hours, and is ignored if it ends later" {
+  with_relay(() => {
+    (_, eli) = long_interview.until(:closed)
+    before = finished_files()
+    _ = eli.report(stopped_at(300, oldest: 300))
+    too_long = device.raw(elder, 0x06, concat([u32(100).be_bytes(), u32(1_440_001).be_bytes()]))
+    expect consistently(5s, () => not eli.exchange(too_long).any(reply => reply is :erased(_)))
+    expect finished_files() == before and eli.is_recorded_without([])
+
+    eli.erase(100, 1_440_000)
+    expect reported("is_complete") == "true" and reported("elder.withdrawn_frames") == "200"
+    expect passages("elder.withdrawn") == [(100, 299)]
+  })
+}
+
+test "a withdrawal isn't confirmed while its speaker's WAV is read-only" {
+  with_relay(() => {
+    (_, eli) = long_interview.until(:closed)
+    set_mode(:elder, 0o400)
+    _ = eli.report(stopped_at(300, oldest: 300))
+    expect consistently(5s, () => not eli.withdraw(10, 20))
+    set_mode(:elder, 0o600)
+    eli.erase(10, 20)
+    expect reported("is_complete") == "true" and reported("elder.withdrawn_frames") == "10"
   })
 }
 

@@ -7,12 +7,14 @@ import server/scenarios {
   remove_file, set_disk_fault, stored_rows, wait, write_file,
 }
 import /src/device
-import /src/seats { Role }
+import /src/seats { InterviewId, Role }
 import /src/wav
 import ./phones { range }
 
 // ## The files
 
+// Nearly every scene has just this interview.
+pub const usual_id: InterviewId = 0xabc
 pub const recordings = "data/recordings/0000000000000abc"
 pub const elder_sound = "data/sound/0000000000000abc-elder.ulaw"
 
@@ -92,11 +94,13 @@ pub fn times_logged(since: Checkpoint, file: Str) -> Int {
 
 // ## The report
 
-pub fn has_report() -> Bool { bytes_of(:report) is not none }
+fn report_of(id: InterviewId) -> Text? { read_file("data/recordings/{id.hex(16)}/report.json") }
+
+pub fn has_report() -> Bool { report_of(usual_id) is not none }
 
 // One of the fields of the report that's there now, which may be an old one.
-pub fn in_report(path: Str) -> Text {
-  document = json.parse(read_file(path_of(:report)) else panic("there's no report"))
+pub fn in_report(path: Str, id: InterviewId = usual_id) -> Text {
+  document = json.parse(report_of(id) else panic("there's no report"))
   var node = document.root()
   for name in path.split('.') { node = node.at(name) }
 
@@ -104,9 +108,9 @@ pub fn in_report(path: Str) -> Text {
 }
 
 // Waits for a report of all that's saved, and returns one of its fields.
-pub fn reported(path: Str) -> Text {
-  expect becomes_true(5s, () => has_report() and stored_rows("unfinished").is_empty())
-  in_report(path)
+pub fn reported(path: Str, id: InterviewId = usual_id) -> Text {
+  expect becomes_true(5s, () => report_of(id) is not none and stored_rows("unfinished").is_empty())
+  in_report(path, id)
 }
 
 data ListedPassage is json.Json { first_frame: Int, last_frame: Int, from: Text, to: Text }

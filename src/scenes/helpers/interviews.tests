@@ -1,7 +1,8 @@
 // The interviews that many scenes begin with.
 import server/scenarios { wait }
 import /src/device { elder, historian }
-import ./folder { reported }
+import /src/seats { Device, InterviewId, Seat }
+import ./folder { reported, usual_id }
 import ./phones { Phone, all_but, join, made, range, stopped_at }
 
 // What the two devices do. Unless their clocks are read, together.wav has their very samples.
@@ -11,6 +12,7 @@ pub data Script {
   is_live: Bool = false,       // whether the rest come as `live`, and not as `recovered`
   has_clocks: Bool = false,    // whether each reports its clock after its last frame
   keeps_frames: Bool = false,  // whether they still have their frames when they stop
+  interview: InterviewId = usual_id,
 }
 
 pub const short_interview = Script { frames: 3, is_live: true, keeps_frames: true }
@@ -38,9 +40,14 @@ pub type Stage =
   | written  // There's a report.
   | closed   // Nobody has been heard for long enough.
 
+fn Script.join(self, name: Str, device: Device) -> Phone {
+  seat = Seat { ..device.seat, interview: @interview }
+  join("{name}{@interview}", Device { ..device, seat })
+}
+
 // Holds the interview up to this stage, and returns the historian's phone and the elder's.
 pub fn Script.until(self, stage: Stage) -> (Phone, Phone) {
-  (ann, eli) = (join("ann", historian), join("eli", elder))
+  (ann, eli) = (@join("ann", historian), @join("eli", elder))
   for (speaker, numbers) in [(ann, range(0, @frames)), (eli, all_but(@frames, @dropped))] {
     if @is_live { speaker.say(numbers) } else { speaker.upload(numbers) }
     if @has_clocks { _ = speaker.report(made(numbers[numbers.size - 1] + 1)) }
@@ -53,9 +60,9 @@ pub fn Script.until(self, stage: Stage) -> (Phone, Phone) {
   }
 
   if stage is :stopped { return (ann, eli) }
-  expect reported("is_complete") == "{@dropped.is_empty()}"
-  expect reported("historian.is_complete") == "true"
-  expect reported("elder.missing_frames") == "{@dropped.size}"
+  expect reported("is_complete", @interview) == "{@dropped.is_empty()}"
+  expect reported("historian.is_complete", @interview) == "true"
+  expect reported("elder.missing_frames", @interview) == "{@dropped.size}"
   if stage is :closed { wait(15s) }
   (ann, eli)
 }
