@@ -8,16 +8,17 @@ import error
 import file_trees
 import io
 import json
-import tasks
 import ./report { Side }
 import ./saved_sound { SavedSound }
 import ./seats { InterviewId, Role, Seat }
 import ./sound_files { SoundFiles }
-import ./state { Stamp, State, Wav, WavFile }
+import ./stamps { Stamp }
+import ./state { State, Wav, WavFile }
 import ./timeline { Layout, Placement }
 import ./together_file { TogetherFile }
 import ./track { Finding }
 import ./track_file { TrackFile }
+import ./turns
 import ./wav
 import ./wav_contents { Contents, Expected }
 import ./frames { Span }
@@ -25,7 +26,16 @@ import ./frames { Span }
 // Other tasks get a turn between pieces.
 const piece_size = frames.sample_rate
 
-const own_names: List<Text> = ["report.json", "together.wav", "historian.wav", "elder.wav"]
+const report_name = "report.json"
+
+fn wav_name(file: Wav) -> Text { "{file.name}.wav" }
+
+const own_names: List<Text> = [
+  report_name,
+  wav_name(:together),
+  wav_name(:historian),
+  wav_name(:elder),
+]
 
 // The owner may clear the sound files away once there's a report. So a frame that's saved after
 // that also goes in a late file, until the WAVs have it.
@@ -34,16 +44,22 @@ pub data Recordings { folder: Path, sounds: SoundFiles, late: SoundFiles }
 fn Recordings.folder_of(self, id: InterviewId) -> Path { "{@folder}/{seats.interview_name(id)}" }
 
 pub fn Recordings.path_of(self, id: InterviewId, file: Wav) -> Path {
-  "{@folder_of(id)}/{file.name}.wav"
+  "{@folder_of(id)}/{wav_name(file)}"
+}
+
+fn Recordings.report_of(self, id: InterviewId) -> Path { "{@folder_of(id)}/{report_name}" }
+
+pub fn Recordings.stamp_of(self, id: InterviewId, file: Wav) -> Stamp? {
+  stamps.of_file(@path_of(id, file))
 }
 
 // Those of the three WAVs.
 pub fn Recordings.stamps(self, id: InterviewId) -> List<Stamp?> {
-  Wav.all.map(file => sound_files.stamp_of(@path_of(id, file)))
+  Wav.all.map(file => @stamp_of(id, file))
 }
 
 fn Recordings.wav_of(self, seat: Seat) -> TrackFile {
-  TrackFile { path: "{@folder_of(seat.interview)}/{seat.role.name}.wav", format: :wav }
+  TrackFile { path: @path_of(seat.interview, Wav.of_speaker(seat.role)), format: :wav }
 }
 
 // Whether any of the finished files is there, with something in it.
@@ -109,18 +125,16 @@ fn Recordings.write_wav(
     for start in 0..length by piece_size {
       end = min(start + piece_size, length)
       add(wav.interleave(channels.map(channel => channel.render(start, end))))
-      if not tasks.yield_now() { fail error.other("the relay is stopping") }
+      turns.give_way()
     }
 
-    if reviewed is some(known)
-        and sound_files.stamp_of(path) is some(stamp)
-        and known.stamp != stamp {
+    if reviewed is some(known) and stamps.of_file(path) is some(stamp) and known.stamp != stamp {
       fail error.other("a WAV is being changed")
     }
   })
 
   // Someone else's may already have replaced it.
-  stamp = sound_files.stamp_of(path)
+  stamp = stamps.of_file(path)
   if stamp?.size != wav.header_size + length * channels.size * wav.sample_size {
     fail error.other("a WAV is being changed")
   }
@@ -132,8 +146,6 @@ fn Recordings.write_wav(
 fn is_half_written(name: Str) -> Bool {
   file_trees.is_unfinished(name) and own_names.any(own => name.starts_with(".{own}."))
 }
-
-fn Recordings.report_of(self, id: InterviewId) -> Path { "{@folder_of(id)}/report.json" }
 
 pub fn Recordings.has_report(self, id: InterviewId) -> Bool {
   cores.without_blocking(() => io.exists(@report_of(id)))

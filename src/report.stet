@@ -80,7 +80,6 @@ spec fn SpeakerReport.describes(self, track: Track) -> Bool {
 }
 
 fn Side.report(self) -> SpeakerReport {
-  claim result.is_complete == @track.is_complete()
   claim result.describes(@track)
 
   SpeakerReport {

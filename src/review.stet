@@ -170,7 +170,7 @@ pub fn Recordings.review(
   @clear_half_written(id)
   for file in to_mend {
     @mend(checked, file, saved)
-    stamp = sound_files.stamp_of(@path_of(id, file.wav))
+    stamp = @stamp_of(id, file.wav)
     files[Int(file.wav)] = WavFile { ..files[Int(file.wav)], stamp, is_edited: false }
   }
 

@@ -3,13 +3,13 @@
 // thread.
 import error
 import io
-import tasks
 import ./checksums
 import ./frames { Frame, frame_samples }
 import ./state { Ledger }
 import ./timeline { Excerpt }
 import ./track { Finding }
 import ./track_file { Format, TrackFile }
+import ./turns
 import ./wav
 
 const frame_size = frame_samples * wav.sample_size
@@ -136,7 +136,7 @@ pub fn SavedSound.check(self) -> Check {
     damaged += piece.findings.count(finding => finding is :gone)
     @fill_from_copies(edit piece)
     findings.extend(piece.findings)
-    if not tasks.yield_now() { fail error.other("the relay is stopping") }
+    turns.give_way()
   }
 
   // Such a frame will count as saved, but it may be from a backup that has only just been copied,

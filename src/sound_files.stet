@@ -4,7 +4,7 @@ import cores
 import io
 import ./frames { Frame, Span, frame_samples }
 import ./seats { Seat }
-import ./state { Stamp }
+import ./stamps { Stamp }
 import ./track_file { Format, TrackFile }
 
 pub data SoundFiles { folder: Path }
@@ -19,13 +19,7 @@ pub fn SoundFiles.file(self, seat: Seat) -> TrackFile {
   TrackFile { path: @path(seat), format: :mu_law }
 }
 
-// Returns none if there's no file.
-pub fn stamp_of(path: Path) -> Stamp? {
-  stat = try cores.without_blocking(() => io.stat(path))
-  Stamp { size: stat.size, seconds: stat.modified.seconds, nanos: stat.modified.subsecond_nanos }
-}
-
-pub fn SoundFiles.stamp(self, seat: Seat) -> Stamp? { stamp_of(@path(seat)) }
+pub fn SoundFiles.stamp(self, seat: Seat) -> Stamp? { stamps.of_file(@path(seat)) }
 
 // An earlier version left a note beside a file that had been cut short. Returns where the cut was.
 pub fn SoundFiles.noted_cut(self, seat: Seat) -> Int? {

@@ -6,6 +6,7 @@ import ./checksums { Checksum }
 import ./clocks { Reading }
 import ./frames { Frame, FrameCount, FrameNumber, Span }
 import ./seats { InterviewId, RecordingId, Role, Seat }
+import ./stamps { Stamp }
 import ./timeline { Layout, Timing }
 import ./track { Finding, Mark, Track }
 
@@ -43,9 +44,6 @@ fn Ledger.add(edit self, page: Page) {
   @grow_to(@marks.size)
 }
 
-// A file's size and the time that it was last written.
-pub data Stamp { size: Int, seconds: Int, nanos: Int }
-
 // How a track's sound file was when the relay last checked it or wrote to it.
 pub data SoundFile { stamp: Stamp?, is_damaged: Bool = false }
 
@@ -57,6 +55,13 @@ pub fn SoundFile.is_replaced_by(self, stamp: Stamp?) -> Bool {
 
 // The finished WAVs, by their files' names.
 pub type Wav = historian | elder | together
+
+pub fn Wav.of_speaker(role: Role) -> Wav {
+  match role {
+    :historian => :historian
+    :elder => :elder
+  }
+}
 
 pub fn Wav.roles(self) -> List<Role> {
   match self {
@@ -81,7 +86,9 @@ data Unfinished {
 // These are the interview and the role's code, and for a page or a reading its position in the
 // track.
 type SeatKey = (InterviewId, u8)
+
 type PartKey = (InterviewId, u8, Int)
+
 type WavKey = (InterviewId, u8)
 
 pub type State {

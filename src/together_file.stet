@@ -1,12 +1,11 @@
 // Erases passages from together.wav where they lie, so that the file stays in its folder until it's
 // written again. These calls block their thread.
-import error
 import io
-import tasks
 import ./frames { Span }
 import ./saved_sound { SavedSound }
 import ./seats { Role }
 import ./timeline { Layout, Placement }
+import ./turns
 import ./wav
 
 const channel_count = 2
@@ -90,7 +89,7 @@ fn TogetherFile.visit_pieces(
         var pairs = List.filled(min(piece_size, end - start) * pair_size, u8(0))
         pairs.truncate(file.read_at(at, edit pairs))
         visit(at, pairs, @remade(placement, start, pairs))
-        if not tasks.yield_now() { fail error.other("the relay is stopping") }
+        turns.give_way()
       }
     }
   }
@@ -135,10 +134,7 @@ pub fn TogetherFile.erase(self, passages: [Span]) {
   }
 
   for tries in 0..max_tries {
-    if tries > 0 and tasks.sleep(retry_interval) is not :woke {
-      fail error.other("the relay is stopping")
-    }
-
+    if tries > 0 { turns.pause(retry_interval) }
     was_found = @silence(passages) catch io.Error(failure) {
       if @is_free_of(passages) { fail failure }
       continue

@@ -2,11 +2,11 @@
 // sound. These calls block their thread.
 import error
 import io
-import tasks
 import ./frames { frame_samples }
 import ./saved_sound { SavedSound }
 import ./timeline { Placement }
 import ./track { Finding }
+import ./turns
 import ./wav
 
 // Other tasks get a turn after this many samples of each channel.
@@ -102,7 +102,7 @@ pub fn inspect(path: Path, channels: [Expected]) -> Contents {
       last_heard[index] = heard else last_heard[index]
     }
 
-    if not tasks.yield_now() { fail error.other("the relay is stopping") }
+    turns.give_way()
   }
 
   for index, channel in channels {
