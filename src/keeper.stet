@@ -11,7 +11,7 @@ import ./frames { Span }
 import ./recordings { Recordings }
 import ./relay { Relay }
 import ./relay_clock { RelayClock }
-import ./saved_sound { Check, SavedSound }
+import ./saved_sound { SavedSound, SoundCheck }
 import ./seats { InterviewId, Role, Seat }
 import ./sound_files { SoundFiles }
 import ./state { SoundFile, Wav, WavFile, database }
@@ -45,7 +45,7 @@ fn may_have_report(id: InterviewId) -> Bool { database.state().has_begun_writing
 
 fn has_left_wavs(id: InterviewId) -> Bool { database.state().has_left_wavs(id) }
 
-fn has_lost_frames(id: InterviewId) -> Bool { database.state().has_lost_frames(id) }
+fn has_damaged_frames(id: InterviewId) -> Bool { database.state().has_damaged_frames(id) }
 
 fn Keeper.save(self, seat: Seat) {
   // A frame is marked only once its sound is written, and counts as saved only once it's marked.
@@ -78,12 +78,12 @@ fn Keeper.save(self, seat: Seat) {
   Relay.note_saved(seat, batch)
 }
 
-fn log_damage(sound: SavedSound, check: Check, was_damaged: Bool) {
-  if check.damaged > 0 and not was_damaged {
+fn log_damage(sound: SavedSound, check: SoundCheck, was_damaged: Bool) {
+  if check.sound_file_lacks > 0 and not was_damaged {
     path = sound.sound_file.path.display()
-    copied = check.damaged - check.findings.count(finding => finding is :gone)
+    copied = check.sound_file_lacks - check.findings.count(finding => finding is :damaged)
     Log.line(
-      "{path} has lost {check.damaged} of its frames, and there are copies of {copied} of those"
+      "{path} has lost {check.sound_file_lacks} of its frames, and there are copies of {copied} of those"
     )
   }
 
@@ -128,11 +128,11 @@ fn reopen(id: InterviewId) {
 
 // Removes a report that these findings make untrue, even if the disk is too full to note anything.
 fn Keeper.retract_report(self, seat: Seat, findings: [Finding]) {
-  claim if succeeds and findings.has(:gone) {
+  claim if succeeds and findings.has(:damaged) {
     Recordings.remove_report_if_untrue(_, seat, findings, _) returned _
   }
 
-  if not findings.has(:gone) { return }
+  if not findings.has(:damaged) { return }
   id = seat.interview
   @recordings.remove_report_if_untrue(seat, findings, () => reopen(id) catch e { log(id, "{e}") })
 }
@@ -152,7 +152,7 @@ fn Keeper.review(self, id: InterviewId, is_first_withdrawal: Bool = false) {
     for wav in Wav.all { state.note_wav_file(id, wav, review.files[Int(wav)]) }
 
     if not state.has_left_wavs(id) {
-      state.end_doubt(id)
+      state.settle_damage(id)
       if is_stale { state.reopen(id) }
     }
   })
@@ -175,7 +175,7 @@ fn Keeper.check(self, seat: Seat) -> Bool {
       and last SavedSound.check returned found
       and found.findings == noted
       and last saved_state.Database.change returned _
-      and (not noted.has(:gone) or Relay.note_damage(seat, noted) called)
+      and (not noted.has(:damaged) or Relay.note_damage(seat, noted) called)
   }
 
   // The report is dealt with before a loss can be in a receipt.
@@ -196,7 +196,7 @@ fn Keeper.check(self, seat: Seat) -> Bool {
   stamp = @sounds.stamp(seat)
   sound = @recordings.sound(database.state(), seat)
   check = cores.without_blocking(() => sound.check())
-  if check.findings.has(:gone) { Relay.note_damage(seat, check.findings) }
+  if check.findings.has(:damaged) { Relay.note_damage(seat, check.findings) }
   @retract_report(seat, check.findings)
   if database.state().is_unfinished(seat.interview) or sound.has_found_any_again(check.findings) {
     @recordings.copy_late_frames(seat, sound)
@@ -206,7 +206,7 @@ fn Keeper.check(self, seat: Seat) -> Bool {
     tx.allow_when_full()
     if is_replaced { state.reopen(seat.interview) }
     state.note_findings(seat, check.findings)
-    state.note_sound_file(seat, SoundFile { stamp, is_damaged: check.damaged > 0 })
+    state.note_sound_file(seat, SoundFile { stamp, is_damaged: check.sound_file_lacks > 0 })
   })
 
   log_damage(sound, check, was_damaged: known?.is_damaged == true)
@@ -216,7 +216,7 @@ fn Keeper.check(self, seat: Seat) -> Bool {
   if has_left_wavs(seat.interview) {
     sound.has_found_any_again(check.findings)
   } else {
-    sound.has_new_loss(0, check.findings)
+    sound.has_new_damage(0, check.findings)
   }
 }
 
@@ -300,11 +300,11 @@ fn Keeper.publish(self, id: InterviewId) {
   // The files aren't written while one is left, or without a look for the frames that are lost.
   claim before Recordings.write(_, _, _, _) {
     last has_left_wavs(id) returned false
-      and (Keeper.review(_, id, _) returned _ or has_lost_frames(id) returned false)
+      and (Keeper.review(_, id, _) returned _ or has_damaged_frames(id) returned false)
   }
 
   // The checks come last, since only they take back a frame that has come back meanwhile.
-  if has_lost_frames(id) or @has_doubtful_wavs(id) { @review(id) }
+  if has_damaged_frames(id) or @has_doubtful_wavs(id) { @review(id) }
   while Role.all.map(role => @check(Seat { interview: id, role })).has(true) { @review(id) }
 
   if has_left_wavs(id) {

@@ -1,4 +1,4 @@
-// A track's long runs of frames that are gone. They're kept up to date as the track changes, so
+// A track's long runs of frames that are lost. They're kept up to date as the track changes, so
 // that the passage to retell is found without a search through eight hours of marks.
 must only panic explicitly
 
@@ -21,7 +21,7 @@ pub fn LongGaps.update(
   edit self,
   start: FrameCount,
   end: FrameCount,
-  is_gone: fn(FrameNumber) -> Bool,
+  is_lost: fn(FrameNumber) -> Bool,
 ) {
   if start >= end { return }
   first = @gaps.partition_point(gap => gap.end < start)
@@ -29,14 +29,14 @@ pub fn LongGaps.update(
 
   // A run that goes on past either end is one of these gaps, or else is short.
   var from = min(start, @gaps.get(first)?.start else start)
-  while from > 0 and is_gone(from - 1) { from -= 1 }
+  while from > 0 and is_lost(from - 1) { from -= 1 }
 
   var to = max(end, @gaps[first..first + touched].last()?.end else end)
-  while to < frames.max_frames and is_gone(to) { to += 1 }
+  while to < frames.max_frames and is_lost(to) { to += 1 }
 
   var found = List<Span>()
   for number in start..end {
-    if is_gone(number) { continue }
+    if is_lost(number) { continue }
     if long_gap(from, number) is some(gap) { found.push(gap) }
     from = number + 1
   }

@@ -1,6 +1,6 @@
 fn span(start: Int, end: Int) -> Span { Span { start, end } }
 
-// Every frame is gone but those in these passages.
+// Every frame is lost but those in these passages.
 fn gaps_between(present: [Span]) -> LongGaps {
   var gaps = LongGaps { gaps: [span(0, frames.max_frames)] }
   for index, passage in present {
@@ -26,21 +26,21 @@ test "one passage can shorten two gaps and take away those between" {
   expect gaps_between(present + [span(0, frames.max_frames)]).gaps == []
 }
 
-fn fresh_look(is_gone: [Bool]) -> LongGaps {
+fn fresh_look(is_lost: [Bool]) -> LongGaps {
   var gaps = LongGaps()
-  gaps.update(0, is_gone.size, number => is_gone.get(number) == true)
+  gaps.update(0, is_lost.size, number => is_lost.get(number) == true)
   gaps
 }
 
 test "filling or losing any passage leaves the gaps that a fresh look finds" {
-  is_gone = List.filled_by(210, number => number is not 51 | 101 | 152)
-  gaps = fresh_look(is_gone)
+  is_lost = List.filled_by(210, number => number is not 51 | 101 | 152)
+  gaps = fresh_look(is_lost)
   expect gaps.gaps == [span(0, 51), span(102, 152), span(153, 210)]
-  becomes_gone = each(false, true)
+  becomes_lost = each(false, true)
   for start in 0..210 {
     for end in start + 1..=210 {
-      var updated = copy gaps, changed = copy is_gone
-      for number in start..end { changed[number] = becomes_gone }
+      var updated = copy gaps, changed = copy is_lost
+      for number in start..end { changed[number] = becomes_lost }
 
       updated.update(start, end, number => changed.get(number) == true)
       expect updated.gaps == fresh_look(changed).gaps

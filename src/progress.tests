@@ -32,14 +32,14 @@ fn Model.is_overdue(self, number: Int) -> Bool {
   @fates[number] is :missing and (@has_stopped or number < @made - 4)
 }
 
-fn Model.is_gone(self, number: Int) -> Bool { number < @oldest or @absent.has(number) }
+fn Model.is_lost(self, number: Int) -> Bool { number < @oldest or @absent.has(number) }
 
 fn Model.wanted(self) -> List<Int> {
-  range(0, @made).filter(number => @is_overdue(number) and not @is_gone(number))
+  range(0, @made).filter(number => @is_overdue(number) and not @is_lost(number))
 }
 
 fn Model.lost(self) -> List<Int> {
-  range(0, @made).filter(number => @is_overdue(number) and @is_gone(number))
+  range(0, @made).filter(number => @is_overdue(number) and @is_lost(number))
 }
 
 fn Model.pause(self) -> Int {
@@ -158,7 +158,7 @@ fn Pair.check(edit self, passage: Span, finding: Finding) {
   @interview.elder.note_damage(findings)
   @interview.elder.note_checked(findings)
   for number in passage.start..min(passage.end, @model.made) {
-    if finding is :gone and @model.fates[number] is :safe { @model.fates[number] = :missing }
+    if finding is :damaged and @model.fates[number] is :safe { @model.fates[number] = :missing }
     if finding is :intact and @model.fates[number] is :missing { @model.fates[number] = :safe }
   }
 
@@ -196,7 +196,7 @@ fn Pair.take_a_step(edit self, edit rng: random.Rng) {
       clock: 0,
     })
     14..=15 => @save()
-    16..=17 => @check(passage, if rng.below(3) == 0 { :intact } else { :gone })
+    16..=17 => @check(passage, if rng.below(3) == 0 { :intact } else { :damaged })
     18 => @now += 1ms * pick(edit rng, [1, 1_999, 2_000])
     19..=21 => @send(:absent(passage))
     else => if rng.below(3) == 0 { @restart() }
@@ -254,7 +254,7 @@ test "a check before the device's first report doesn't take its memory for 0" {
   pair.send(:recovered(spoken(0)))
   expect pair.standing() is :needs_a_pause
   pair.restart()
-  pair.check(Span { start: 41, end: 42 }, :gone)
+  pair.check(Span { start: 41, end: 42 }, :damaged)
   pair.report(joining)
   expect pair.standing() is :recording
 }

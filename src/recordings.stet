@@ -151,8 +151,8 @@ pub fn Recordings.has_report(self, id: InterviewId) -> Bool {
   cores.without_blocking(() => io.exists(@report_of(id)))
 }
 
-// A report can't go on counting a frame as present once it's lost, since the next one may be some
-// minutes away. One that already lists the loss, or ends before it, stays. `ask_for_another` is
+// A report can't go on counting a frame as present once it's damaged, since the next one may be
+// some minutes away. One that already lists it, or ends before it, stays. `ask_for_another` is
 // called just before one goes.
 pub fn Recordings.remove_report_if_untrue(
   self,
@@ -160,14 +160,14 @@ pub fn Recordings.remove_report_if_untrue(
   findings: [Finding],
   ask_for_another: fn(),
 ) {
-  claim before io.remove(_, _) { report.omits_a_loss returned true }
-  claim if succeeds { report.omits_a_loss returned false or io.remove returned _ }
+  claim before io.remove(_, _) { report.omits_damage returned true }
+  claim if succeeds { report.omits_damage returned false or io.remove returned _ }
 
   path = @report_of(seat.interview)
 
   // A missing one is removed too, in case a crash came before its removal was synced.
   text = cores.without_blocking(() => io.read(path) catch io.Error { reason: :missing, .. } { [] })
-  is_untrue = cores.compute(() => report.omits_a_loss(text, seat.role, findings))
+  is_untrue = cores.compute(() => report.omits_damage(text, seat.role, findings))
     else fail error.other("the relay is stopping, or too busy")
   if not is_untrue { return }
   if not text.is_empty() { ask_for_another() }
@@ -268,8 +268,8 @@ pub fn Recordings.write(
       if file is :together { channel } else { Channel { ..channel, placement: untouched } }
     })
 
-    // One that's put back just now may have the only copy of a lost frame.
-    reviewed = if saved.has_lost_frames(id) { saved.wav_file(id, file) } else { none }
+    // One that's put back just now may have the only copy of a damaged frame.
+    reviewed = if saved.has_damaged_frames(id) { saved.wav_file(id, file) } else { none }
     note(file, cores.without_blocking(() => @write_wav(id, file, placed, reviewed)))
   }
 

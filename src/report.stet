@@ -122,9 +122,9 @@ data Listings is Json { historian: Listing, elder: Listing }
 
 spec fn Gap.has(self, number: Int) -> Bool { @first_frame <= number <= @last_frame }
 
-fn Listing.omits_a_loss(self, findings: [Finding]) -> Bool {
+fn Listing.omits_damage(self, findings: [Finding]) -> Bool {
   claim result == any number in 0..min(@frames, findings.size) {
-    findings[number] is :gone and not @missing.any(gap => gap.has(number))
+    findings[number] is :damaged and not @missing.any(gap => gap.has(number))
   }
 
   var is_listed = List.filled(@frames, false)
@@ -137,16 +137,16 @@ fn Listing.omits_a_loss(self, findings: [Finding]) -> Bool {
   }
 
   any number in 0..min(@frames, findings.size) {
-    findings[number] is :gone and not is_listed[number]
+    findings[number] is :damaged and not is_listed[number]
   }
 }
 
-// Whether this report counts a frame as present that a check has found gone. If it isn't a report
-// any more, it's taken to.
-pub fn omits_a_loss(text: [u8], role: Role, findings: [Finding]) -> Bool {
+// Whether this report counts a frame as present that a check has found damaged. If it isn't a
+// report any more, it's taken to.
+pub fn omits_damage(text: [u8], role: Role, findings: [Finding]) -> Bool {
   listings = json.decode<Listings>(text) catch _ { return true }
   match role {
-    :historian => listings.historian.omits_a_loss(findings)
-    :elder => listings.elder.omits_a_loss(findings)
+    :historian => listings.historian.omits_damage(findings)
+    :elder => listings.elder.omits_damage(findings)
   }
 }

@@ -37,9 +37,9 @@ test "a fast clock has a positive drift, and its uncertainty is rounded up" {
 test "a report omits a loss just if it counts that speaker's frame as present" {
   text = json.encode(new(1, side(:historian, [0, 1], 2), side(:elder, [0, 3], 5)))
   (role, present) = each<(Role, List<Int>)>((:historian, [0, 1]), (:elder, [0, 3]))
-  gone = each(0..7)
-  findings = List.filled_by(7, number => if number == gone { Finding.gone } else { :intact })
-  expect omits_a_loss(text, role, findings) == present.has(gone)
+  damaged = each(0..7)
+  findings = List.filled_by(7, number => if number == damaged { Finding.damaged } else { :intact })
+  expect omits_damage(text, role, findings) == present.has(damaged)
 }
 
-expect omits_a_loss("not a report", :elder, [:gone])
+expect omits_damage("not a report", :elder, [:damaged])

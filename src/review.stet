@@ -32,7 +32,7 @@ fn Recordings.check_both(self, id: InterviewId, saved: State) -> Checked {
 fn Checked.lacks_sound_for(self, wav: Wav) -> Bool {
   wav.roles().any(role => {
     track = @tracks[Int(role)]
-    track.sound.has_new_loss(0, track.findings)
+    track.sound.has_new_damage(0, track.findings)
   })
 }
 

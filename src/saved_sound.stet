@@ -33,7 +33,7 @@ fn SavedSound.is_as_sent(self, number: Int, samples: [u8], format: Format) -> Bo
 
 // Without a checksum, only what the relay itself leaves in a gap can be told from sound.
 fn SavedSound.looks_as_sent(self, number: Int, samples: [u8], format: Format) -> Bool {
-  // A WAV has silence for a lost frame.
+  // A WAV has silence for a damaged frame.
   if format is :wav and @ledger.marks[number] is not :held and samples.all(byte => byte == 0) {
     return false
   }
@@ -48,12 +48,12 @@ fn SavedSound.looks_as_sent(self, number: Int, samples: [u8], format: Format) ->
   any index in gap..frame_samples { wav.sample_at(samples, index) != wav.from_mu_law(0) }
 }
 
-// The frames from `start` on. Each that was saved counts as gone, and is silent, until it's found.
+// The frames from `start` on. A saved one counts as damaged, and is silent, until it's found.
 data Piece { start: Int, findings: List<Finding>, samples: List<u8> }
 
 fn SavedSound.new_piece(self, start: Int, end: Int) -> Piece {
   findings = @ledger.marks[start..end].map(mark => match mark {
-    :held | :lost | :in_doubt => Finding.gone
+    :held | :damaged | :newly_damaged => Finding.damaged
     :missing | :withdrawn => :not_saved
   })
 
@@ -62,11 +62,11 @@ fn SavedSound.new_piece(self, start: Int, end: Int) -> Piece {
 
 // Looks in a file for the frames that the piece still lacks.
 fn SavedSound.fill(self, edit piece: Piece, file: TrackFile) {
-  if not piece.findings.has(:gone) { return }
+  if not piece.findings.has(:damaged) { return }
   stored = file.read(piece.start, piece.start + piece.findings.size)
   for index in 0..stored.size / frame_size {
     (start, end) = (index * frame_size, (index + 1) * frame_size)
-    if piece.findings[index] is not :gone { continue }
+    if piece.findings[index] is not :damaged { continue }
     if @is_as_sent(piece.start + index, stored[start..end], file.format) {
       piece.findings[index] = :intact
       piece.samples[start..end].copy_from(stored[start..end])
@@ -84,11 +84,11 @@ fn SavedSound.fill_from_copies(self, edit piece: Piece) {
 pub fn SavedSound.uncopied_frames(self, start: Int) -> List<Frame> {
   var piece = @new_piece(start, min(start + piece_frames, @ledger.marks.size))
   @fill_from_copies(edit piece)
-  if not piece.findings.has(:gone) { return [] }
+  if not piece.findings.has(:damaged) { return [] }
   codes = @sound_file.read_stored(start, start + piece.findings.size)
   var uncopied = List<Frame>()
   for index in 0..codes.size / frame_samples {
-    if piece.findings[index] is not :gone { continue }
+    if piece.findings[index] is not :damaged { continue }
     var samples = [u8(0); frame_samples]
     samples[..].copy_from(codes[index * frame_samples..][..frame_samples])
     if @is_as_sent(start + index, wav.decode(samples), :mu_law) {
@@ -99,10 +99,10 @@ pub fn SavedSound.uncopied_frames(self, start: Int) -> List<Frame> {
   uncopied
 }
 
-// Whether a frame that isn't yet marked as lost is gone, among those from `start` on.
-pub fn SavedSound.has_new_loss(self, start: Int, findings: [Finding]) -> Bool {
+// Whether any of the frames from `start` on is damaged, and was held or only newly damaged before.
+pub fn SavedSound.has_new_damage(self, start: Int, findings: [Finding]) -> Bool {
   any index, finding in findings {
-    finding is :gone and @ledger.marks[start + index] is not :lost
+    finding is :damaged and @ledger.marks[start + index] is not :damaged
   }
 }
 
@@ -110,7 +110,7 @@ pub fn SavedSound.has_found_any_again(self, findings: [Finding]) -> Bool {
   any number, finding in findings { finding is :intact and @ledger.marks[number] is not :held }
 }
 
-// The same sound, with the lost frames that a check has found again counted as held.
+// The same sound, with the damaged frames that a check has found again counted as held.
 pub fn SavedSound.with_found(take self, findings: [Finding]) -> SavedSound {
   for number, finding in findings {
     if finding is :intact { @ledger.marks[number] = :held }
@@ -119,21 +119,22 @@ pub fn SavedSound.with_found(take self, findings: [Finding]) -> SavedSound {
   self
 }
 
-pub data Check {
+// What a check of one track's sound found.
+pub data SoundCheck {
   findings: List<Finding>,
-  damaged: Int,          // how many saved frames aren't intact in the sound file
-  is_wav_damaged: Bool,  // whether the WAV is there, but lacks one of those that's still held
+  sound_file_lacks: Int,  // how many saved frames aren't intact in the sound file
+  is_wav_damaged: Bool,   // whether the WAV is there, but lacks one of those that's still held
 }
 
 // Finds what has become of each frame. A read that fails says nothing of that, so this fails too.
-pub fn SavedSound.check(self) -> Check {
+pub fn SavedSound.check(self) -> SoundCheck {
   claim if succeeds { TrackFile.read never failed and TrackFile.sync never failed }
 
-  var findings = List<Finding>(), damaged = 0
+  var findings = List<Finding>(), sound_file_lacks = 0
   for start in 0..@ledger.marks.size by piece_frames {
     var piece = @new_piece(start, min(start + piece_frames, @ledger.marks.size))
     @fill(edit piece, @sound_file)
-    damaged += piece.findings.count(finding => finding is :gone)
+    sound_file_lacks += piece.findings.count(finding => finding is :damaged)
     @fill_from_copies(edit piece)
     findings.extend(piece.findings)
     turns.give_way()
@@ -147,13 +148,13 @@ pub fn SavedSound.check(self) -> Check {
     @wav.sync()
   }
 
-  is_wav_damaged = @has_new_loss(0, findings) and io.exists(@wav.path)
-  Check { findings, damaged, is_wav_damaged }
+  is_wav_damaged = @has_new_damage(0, findings) and io.exists(@wav.path)
+  SoundCheck { findings, sound_file_lacks, is_wav_damaged }
 }
 
 // Returns the samples from `start` up to `end`, with silence wherever no frame is held. Fails if
-// one that's held has gone since the last check, unless it `allows_loss`, which leaves that silent.
-pub fn SavedSound.read(self, start: Int, end: Int, allows_loss: Bool = false) -> Excerpt {
+// one has been damaged since the last check, unless it `allows_damage`, which leaves that silent.
+pub fn SavedSound.read(self, start: Int, end: Int, allows_damage: Bool = false) -> Excerpt {
   (first_frame, end_frame) = (start.floor_div(frame_samples), end.ceil_div(frame_samples))
   var samples = List.filled((end_frame - first_frame) * frame_samples, i16(0))
   (low, high) = (max(first_frame, 0), min(end_frame, @ledger.marks.size))
@@ -161,7 +162,7 @@ pub fn SavedSound.read(self, start: Int, end: Int, allows_loss: Bool = false) ->
     var piece = @new_piece(low, high)
     @fill(edit piece, @sound_file)
     @fill_from_copies(edit piece)
-    if not allows_loss and @has_new_loss(low, piece.findings) {
+    if not allows_damage and @has_new_damage(low, piece.findings) {
       fail error.other("its sound has just been damaged")
     }
 

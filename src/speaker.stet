@@ -153,7 +153,7 @@ fn Speaker.update_warning(edit self) {
 fn Speaker.update_gaps(edit self, start: FrameCount, end: FrameCount) {
   claim identical(self, Speaker { ..old self, long_gaps: @long_gaps })
 
-  @long_gaps.update(start, end, number => @track.is_gone(number))
+  @long_gaps.update(start, end, number => @track.is_lost(number))
 }
 
 // Takes a device's answer to the probe that was sent at `probed_at`. Returns false if that's a
@@ -285,8 +285,8 @@ pub fn Speaker.note_absent(edit self, passage: Span, now: Moment) {
   // It loses just the frames in the passage that have been made and are missing.
   claim @track.marks == old @track.marks and @track.count == old @track.count
   claim every number: FrameNumber {
-    @track.is_gone(number)
-      == ((old self).track.is_gone(number)
+    @track.is_lost(number)
+      == ((old self).track.is_lost(number)
         or (passage.has(number) and number < @track.count and @track.mark(number) is :missing))
   }
 
@@ -500,13 +500,13 @@ pub fn Speaker.begin_check(edit self) {
   @is_checked = false
 }
 
-// A frame goes missing just if its sound is gone and no new copy is waiting.
+// A frame goes missing just if its sound is damaged and no new copy is waiting.
 spec fn Speaker.mark_after_damage(self, number: FrameNumber, finding: Finding?) -> Mark {
-  if finding is some(:gone) and @is_frame_saved(number) { :missing } else { @track.mark(number) }
+  if finding is some(:damaged) and @is_frame_saved(number) { :missing } else { @track.mark(number) }
 }
 
-// Takes the losses that a check found among the frames that were saved when it began. They count
-// before the findings are saved, so that a frame that's known to be gone is never called safe.
+// Takes the damage that a check found among the frames that were saved when it began. It counts
+// before the findings are saved, so that a frame that's known to be damaged is never called safe.
 pub fn Speaker.note_damage(edit self, findings: [Finding]) {
   claim every number: FrameNumber {
     @track.mark(number) == (old self).mark_after_damage(number, findings.get(number))
@@ -516,7 +516,7 @@ pub fn Speaker.note_damage(edit self, findings: [Finding]) {
 
   for index, finding in findings {
     number = FrameNumber.of(index) else panic("each finding is of a frame")
-    if finding is :gone and not @unsaved_frames.has(number) { @track.lose(number) }
+    if finding is :damaged and not @unsaved_frames.has(number) { @track.note_damage(number) }
   }
 
   @update_gaps(0, @track.count)

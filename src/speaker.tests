@@ -69,10 +69,10 @@ test "a check doesn't lose a frame whose new copy is waiting, or bring back a wi
   for number in 0..4 { speaker.record(spoken(number), now) }
 
   speaker.save()
-  speaker.check([:gone, :gone, :gone, :intact])
+  speaker.check([:damaged, :damaged, :damaged, :intact])
   speaker.record(spoken(0), now)
   speaker.withdraw(Span { start: 3, end: 4 }, now)
-  speaker.check([:gone, :gone, :intact, :intact])
+  speaker.check([:damaged, :damaged, :intact, :intact])
   expect speaker.track.marks == [:held, :missing, :held, :withdrawn]
 }
 
@@ -95,7 +95,7 @@ test "a start is found whether it's before or after the joining" (start: Seconds
 
 fn silent(number: FrameNumber) -> Frame { Frame { number, sound: :silence } }
 
-// Frame 0 is lost, on a link that has room to recover it only in a pause.
+// Frame 0 is dropped, on a link that has room to recover it only in a pause.
 fn is_asked_after(arrivals: [Frame]) -> Bool {
   var speaker = Speaker()
   _ = speaker.report(22, Status { ..joining, uplink: 12_382 }, now, now)

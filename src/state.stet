@@ -1,5 +1,6 @@
 // The saved account of each track. The sound itself is in files (sound_files.stet), and a frame is
 // marked as held here only once its sound is on disk.
+import bytes { Bytes }
 import server/saved_state
 import server/store
 import ./checksums { Checksum }
@@ -15,16 +16,18 @@ const page_frames = 500
 // All that's saved of a track, apart from its marks.
 pub data Head { recording: RecordingId, count: FrameCount, has_stopped: Bool }
 
-// A lost frame was held until its sound was damaged. It counts as missing, but its checksum is
-// kept, so that its sound is known again if a backup is put back. It's first in doubt, until
-// a review finds no WAV to leave, since one may have that sound in another form.
+// A damaged frame was held, until a check found it intact in none of its files. It counts as
+// missing, but its checksum is kept, so that its sound is known again if a backup is put back. It
+// stays newly damaged until a review finds no WAV to leave, since one may have it in another form.
 pub table SavedMark | mark: Mark {
   missing           | :missing
   held              | :held
   withdrawn         | :withdrawn
-  lost              | :missing
-  in_doubt          | :missing
+  damaged           | :missing
+  newly_damaged     | :missing
 }
+
+pub SavedMark is Bytes { damaged as "lost", newly_damaged as "in_doubt" }
 
 // Marks are saved in pages, so that a save writes little however long the interview is.
 // One from an earlier version has no checksums.
@@ -105,12 +108,12 @@ pub State is store.Tables
 pub const database = saved_state.Database<State>.new()
 
 table may_become(before: SavedMark, after: SavedMark) -> Bool {
-  _         | :withdrawn                  => true
-  :missing  | :missing or :held           => true
-  :held     | :held or :in_doubt          => true
-  :in_doubt | :held or :in_doubt or :lost => true
-  :lost     | :held or :lost              => true
-  _         | _                           => false
+  _              | :withdrawn                          => true
+  :missing       | :missing or :held                   => true
+  :held          | :held or :newly_damaged             => true
+  :newly_damaged | :held or :newly_damaged or :damaged => true
+  :damaged       | :held or :damaged                   => true
+  _              | _                                   => false
 }
 
 fn keeps_marks(before: Page?, after: Page?) -> Bool {
@@ -151,8 +154,8 @@ pub fn State.withdrawn(self, seat: Seat) -> List<Span> {
 
 pub fn State.has_withdrawal(self, id: InterviewId) -> Bool { @has_mark(id, :withdrawn) }
 
-pub fn State.has_lost_frames(self, id: InterviewId) -> Bool {
-  @has_mark(id, :lost) or @has_mark(id, :in_doubt)
+pub fn State.has_damaged_frames(self, id: InterviewId) -> Bool {
+  @has_mark(id, :damaged) or @has_mark(id, :newly_damaged)
 }
 
 fn State.has_mark(self, id: InterviewId, mark: SavedMark) -> Bool {
@@ -317,21 +320,21 @@ fn State.change_marks(edit self, seat: Seat, change: fn(SavedMark, Int) -> Saved
 }
 
 table after_check(mark: SavedMark, finding: Finding) -> SavedMark {
-  :held              | :gone   => :in_doubt
-  :lost or :in_doubt | :intact => :held
-  _                  | _       => mark
+  :held                      | :damaged => :newly_damaged
+  :damaged or :newly_damaged | :intact  => :held
+  _                          | _        => mark
 }
 
-// Marks the frames whose sound has gone as in doubt, and those whose sound is back as held.
+// Marks held frames that are intact nowhere as newly damaged, and those that are back as held.
 pub fn State.note_findings(edit self, seat: Seat, findings: [Finding]) {
   @change_marks(seat, (mark, number) => after_check(mark, findings.get(number) else :not_saved))
 }
 
-// Marks the frames that were in doubt as lost.
-pub fn State.end_doubt(edit self, id: InterviewId) {
+// Notes that no WAV has to be left for the newly damaged frames.
+pub fn State.settle_damage(edit self, id: InterviewId) {
   for role in Role.all {
-    @change_marks(Seat { interview: id, role }, (mark, _) => if mark is :in_doubt {
-      :lost
+    @change_marks(Seat { interview: id, role }, (mark, _) => if mark is :newly_damaged {
+      :damaged
     } else {
       mark
     })

@@ -25,7 +25,7 @@ test "a frame has its checksum until it's withdrawn, even beside frames from an 
   expect state.ledger(elder.seat).checksums == expected
 }
 
-test "a check loses and finds only frames that were saved, and reopens the interview if it does" {
+test "a check marks as damaged, and finds again, only frames that were saved, and reopens the interview if it does" {
   var state = State {}
   state.hold(elder.seat, ended, said([0, 1, 1_000]))
   state.withdraw(elder.seat, ended, [Span { start: 1, end: 2 }])
@@ -34,7 +34,7 @@ test "a check loses and finds only frames that were saved, and reopens the inter
   state.note_findings(elder.seat, List.filled(1_500, Finding.intact))
   expect state.ledger(elder.seat) == saved and not state.is_unfinished(elder.seat.interview)
 
-  state.note_findings(elder.seat, List.filled(1_500, Finding.gone))
+  state.note_findings(elder.seat, List.filled(1_500, Finding.damaged))
   expect state.track(elder.seat).missing_count() == 1_999
   expect state.is_unfinished(elder.seat.interview)
   state.note_findings(elder.seat, List.filled(1_500, Finding.intact))
@@ -43,15 +43,15 @@ test "a check loses and finds only frames that were saved, and reopens the inter
 
 fn page_of(mark: SavedMark) -> Page { Page { marks: List.filled(page_frames, mark) } }
 
-test "a saved mark only moves from missing to held to withdrawn, or between held and lost, by way of doubt" {
+test "a saved mark only moves from missing to held to withdrawn, or between held and damaged, by way of newly damaged" {
   before = each(SavedMark.all)
   after = each(SavedMark.all)
   steps: List<(SavedMark, SavedMark)> = [
     (:missing, :held),
-    (:lost, :held),
-    (:held, :in_doubt),
-    (:in_doubt, :held),
-    (:in_doubt, :lost),
+    (:damaged, :held),
+    (:held, :newly_damaged),
+    (:newly_damaged, :held),
+    (:newly_damaged, :damaged),
   ]
   expect keeps_marks(page_of(before), page_of(after))
     == (after == before or after is :withdrawn or steps.has((before, after)))

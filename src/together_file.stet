@@ -64,7 +64,7 @@ fn TogetherFile.remade(self, placement: Placement, start: Int, pairs: [u8]) -> L
   end = start + pairs.size / pair_size
   (first, last) = placement.samples_needed(start, end)
   var bytes = copy pairs
-  for index, sample in placement.render(@sound.read(first, last, allows_loss: true), start, end) {
+  for index, sample in placement.render(@sound.read(first, last, allows_damage: true), start, end) {
     at = index * pair_size + Int(@role) * wav.sample_size
     bytes[at..at + wav.sample_size].copy_from(u16.wrap(sample).le_bytes())
   }

@@ -11,8 +11,8 @@ const live_window = 4
 
 pub type Mark = missing | held | withdrawn
 
-// What a check of the disk found of a frame's sound.
-pub type Finding = not_saved | intact | gone
+// What a check of the disk found of a frame's sound. It's damaged if it's intact in no file.
+pub type Finding = not_saved | intact | damaged
 
 pub type Track {
   pub readonly marks: List<Mark> = [],     // by frame number; any frame past the end is missing
@@ -54,7 +54,7 @@ pub type Track {
     @count >= old @count and if old @has_stopped { @has_stopped and @count == old @count }
   }
   // Damage is the only way for a held frame to go missing.
-  claim every method except [lose] { @keeps_frames_of(old self) }
+  claim every method except [note_damage] { @keeps_frames_of(old self) }
 
 // Whether this track could have come from `earlier`, by the three rules that every method keeps.
 // The types that hold a track claim this too, since they could otherwise swap it for a new one.
@@ -90,8 +90,8 @@ pub fn Track.mark(self, number: FrameNumber) -> Mark {
 
 pub fn Track.is_absent(self, number: FrameNumber) -> Bool { @absent.get(number) == true }
 
-// Whether a frame is missing, and its device hasn't got it.
-pub fn Track.is_gone(self, number: FrameNumber) -> Bool {
+// Whether a frame is missing, and its device hasn't got it. PROTOCOL.md calls that lost.
+pub fn Track.is_lost(self, number: FrameNumber) -> Bool {
   @mark(number) is :missing and (number < @oldest or @is_absent(number))
 }
 
@@ -112,7 +112,7 @@ pub fn Track.is_wanted(self, number: FrameNumber) -> Bool {
   claim if @has_stopped and may_have_it and number < @count and @mark(number) is :missing { result }
   claim if may_have_it and number < @count - 4 and @mark(number) is :missing { result }
 
-  number < @live_start() and @mark(number) is :missing and not @is_gone(number)
+  number < @live_start() and @mark(number) is :missing and not @is_lost(number)
 }
 
 // How many frames have been made from the oldest wanted one on, or none if none is wanted.
@@ -167,8 +167,8 @@ fn clear(edit flags: [Bool], start: FrameCount, end: FrameCount) -> Size {
 pub fn Track.note_absent(edit self, passage: Span) -> Bool {
   claim @marks == old @marks and @count == old @count and @oldest == old @oldest
   claim every number: FrameNumber {
-    @is_gone(number)
-      == ((old self).is_gone(number)
+    @is_lost(number)
+      == ((old self).is_lost(number)
         or (passage.has(number) and number < @count and @mark(number) is :missing))
   }
 
@@ -267,8 +267,8 @@ pub fn Track.hold(edit self, number: FrameNumber) -> Bool {
   true
 }
 
-// Notes that a frame's sound is gone, if it was held.
-pub fn Track.lose(edit self, number: FrameNumber) {
+// Notes that a frame's saved sound is damaged, if it was held.
+pub fn Track.note_damage(edit self, number: FrameNumber) {
   claim every other: FrameNumber {
     spec was = (old self).mark(other)
     @mark(other) == if other == number and was is :held { :missing } else { was }
@@ -393,24 +393,24 @@ fn Track.overdue_count(self) -> FrameCount {
   overdue
 }
 
-// The frames that are gone are the missing ones before `oldest`, and the absent ones.
-proof fn Track.count_gone(self, end: FrameCount) {
-  claim range_list(0, end).count(number => @is_gone(number))
+// The frames that are lost are the missing ones before `oldest`, and the absent ones.
+proof fn Track.count_lost(self, end: FrameCount) {
+  claim range_list(0, end).count(number => @is_lost(number))
     == range_list(0, min(end, @oldest)).count(number => @mark(number) is :missing)
       + @absent[..min(end, @absent.size)].count(is_absent => is_absent)
-  claim range_list(0, end).count(number => @mark(number) is :missing and not @is_gone(number))
+  claim range_list(0, end).count(number => @mark(number) is :missing and not @is_lost(number))
     == range_list(0, end).count(number => @mark(number) is :missing)
-      - range_list(0, end).count(number => @is_gone(number))
+      - range_list(0, end).count(number => @is_lost(number))
 
-  if end > 0 { @count_gone(end - 1) }
+  if end > 0 { @count_lost(end - 1) }
 }
 
-// How many frames are gone and too old to play.
+// How many frames are lost and too old to play.
 pub fn Track.lost_count(self) -> FrameCount {
-  claim result == range_list(0, @live_start()).count(number => @is_gone(number))
+  claim result == range_list(0, @live_start()).count(number => @is_lost(number))
 
   proof @count_frames(@oldest)
-  proof @count_gone(@live_start())
+  proof @count_lost(@live_start())
   forgotten = if @oldest < @live_start() { @forgotten.missing() } else { @overdue_count() }
   newest = @absent[min(@live_start(), @absent.size)..]
   forgotten + @absent_count - newest.count(is_absent => is_absent)
@@ -418,7 +418,7 @@ pub fn Track.lost_count(self) -> FrameCount {
 
 pub fn Track.wanted_count(self) -> FrameCount {
   claim result == range_list(0, @live_start())
-    .count(number => @mark(number) is :missing and not @is_gone(number))
+    .count(number => @mark(number) is :missing and not @is_lost(number))
 
   @overdue_count() - @lost_count()
 }

@@ -59,23 +59,23 @@ test "withdrawing a frame doesn't make it playable again" {
   expect not track.pass_on(0)
 }
 
-test "a lost frame is wanted again while the device has it, but a withdrawn one isn't" {
+test "a damaged frame is wanted again while the device has it, but a withdrawn one isn't" {
   var track = with_frames([0, 1, 2, 3])
   _ = track.withdraw(Span { start: 3, end: 4 })
   track.forget_before(1)
   expect track.stop(4)
-  track.lose(0)
-  track.lose(3)
+  track.note_damage(0)
+  track.note_damage(3)
   expect track.is_settled() and track.missing_count() == 1
-  track.lose(2)
+  track.note_damage(2)
   expect track.wanted() == [2] and not track.is_settled()
   expect track.hold(2) and track.is_settled()
 }
 
-test "a frame that's lost just after it was played isn't played again" {
+test "a frame that's damaged just after it was played isn't played again" {
   var track = Track()
   expect track.pass_on(0) and track.hold(0)
-  track.lose(0)
+  track.note_damage(0)
   expect not track.pass_on(0)
 }
 
@@ -89,7 +89,7 @@ test "the totals follow each change, and count a frame that's withdrawn in advan
   var track = with_frames([0, 1, 5])
   _ = track.withdraw(Span { start: 4, end: 9 })
   expect (track.missing_count(), track.withdrawn_count()) == (2, 2)
-  track.lose(1)
+  track.note_damage(1)
   track.reach(12)
   expect (track.missing_count(), track.withdrawn_count()) == (6, 5)
 

@@ -37,7 +37,7 @@ fn Expected.is_withdrawn(self, number: Int) -> Bool {
 
 // Whether the frame that begins at `start` looks as if it had been cut short or partly zeroed. Its
 // checksum can't vouch for the rest, which only has to be samples that a device could have sent.
-fn is_partly_lost(samples: [i16], start: Int) -> Bool {
+fn is_cut_or_zeroed(samples: [i16], start: Int) -> Bool {
   // Two zeros together are taken for a gap, and there's only silence beyond the samples.
   around = List.filled_by(frame_samples + 2, index => samples.get(start - 1 + index) else 0)
   (any index in 0..=frame_samples { around[index] == 0 and around[index + 1] == 0 })
@@ -55,7 +55,7 @@ fn Expected.compare(
   if samples.all(sample => sample == 0) { return none }
   end = start + samples.size
   (first, last) = @placement.samples_needed(start, end)
-  rendered = @placement.render(@sound.read(first, last, allows_loss: true), start, end)
+  rendered = @placement.render(@sound.read(first, last, allows_damage: true), start, end)
   var last_heard: Int? = none
   for index, sample in samples {
     if sample == 0 { continue }
@@ -64,12 +64,12 @@ fn Expected.compare(
     last_heard = number
     if @is_withdrawn(number) {
       contents.has_withdrawn_words = true
-    } else if @findings.get(number) is some(:gone) {
+    } else if @findings.get(number) is some(:damaged) {
       contents.has_only_copy = true
 
       // A speaker's own WAV was checked for this frame, and so has something else.
       if is_alone and is_new_frame and not contents.is_edited {
-        contents.is_edited = not is_partly_lost(samples, number * frame_samples - start)
+        contents.is_edited = not is_cut_or_zeroed(samples, number * frame_samples - start)
       }
     } else if sample == rendered[index] {
       contents.has_match = true
@@ -81,9 +81,9 @@ fn Expected.compare(
   last_heard
 }
 
-// If a channel ends in a withdrawn passage, sound that's gone from later on may have moved there.
+// If a channel ends in a withdrawn passage, sound that's damaged later on may have moved there.
 fn Expected.may_have_moved(self, last_heard: Int) -> Bool {
-  @is_withdrawn(last_heard) and @sound.has_new_loss(last_heard, @findings[last_heard..])
+  @is_withdrawn(last_heard) and @sound.has_new_damage(last_heard, @findings[last_heard..])
 }
 
 pub fn inspect(path: Path, channels: [Expected]) -> Contents {
@@ -111,11 +111,11 @@ pub fn inspect(path: Path, channels: [Expected]) -> Contents {
     }
   }
 
-  // Once an edit has changed the length, a frame that's gone may be anywhere.
+  // Once an edit has changed the length, a frame that's damaged may be anywhere.
   is_edited = found.any(voice => voice.is_edited)
   may_be_anywhere = is_edited
     and channels.map(channel => channel.placement.end()).max() != length
-    and channels.any(channel => channel.findings.has(:gone))
+    and channels.any(channel => channel.findings.has(:damaged))
   Contents {
     has_withdrawn_words: found.any(voice => voice.has_withdrawn_words),
     has_only_copy: may_be_anywhere or found.any(voice => voice.has_only_copy),

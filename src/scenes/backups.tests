@@ -22,7 +22,7 @@ with scenarios
 
 // ## Backups
 
-test "a backup restores lost frames to a closed interview, but not withdrawn ones" {
+test "a backup restores damaged frames to a closed interview, but not withdrawn ones" {
   with_relay(() => {
     (ann, eli) = clocked_interview.until(:sent)
     backup = read_file_bytes(elder_sound) else []
@@ -198,7 +198,7 @@ type Event =
 
 type Events = List<Event> where it.size <= 10
 
-// Frame 0 is in the WAV, and frame 1 was lost but is in a backup. The device has the rest.
+// Frame 0 is in the WAV, and frame 1 was damaged but is in a backup. The device has the rest.
 fn check_safe_sound(events: [Event], has_stopped: Bool) {
   eli = join("eli", elder)
   eli.upload([0, 1])

@@ -222,7 +222,7 @@ test "an interview whose files are left gives up its place, and goes on once the
     _ = eli.report(stopped_at(3, oldest: 3))
     eli.erase(1, 2)
 
-    // It's still the only copy, though its frames now count as lost.
+    // It's still the only copy, though its frames now count as damaged.
     write_file(path_of(:elder), only_copy)
     wait(15s)
     expect bytes_of(:elder) == only_copy
@@ -435,7 +435,7 @@ test "there's a new report once the cut WAV is put back, or together.wav is move
   })
 }
 
-test "frames that were found lost beside a left WAV aren't called safe when a device joins" {
+test "frames that were found damaged beside a left WAV aren't called safe when a device joins" {
   with_relay(() => {
     (_, eli) = cleared_interview(has_withdrawal: true)
     cut_elder_wav()

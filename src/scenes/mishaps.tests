@@ -36,10 +36,10 @@ fn intact_frames(phones: [Phone]) -> List<List<Int>> {
 // of those should be counted, listed and silent, and every other frame should be as it was sent.
 fn finish_and_check(phones: [Phone], withdrawn: [List<Int>], oldest: Int) {
   numbers = range(0, track_length)
-  gone = List.filled_by(2, index => phones[index].gone_frames(withdrawn[index]))
-  missing = gone.map(track => track.filter(number => number < oldest))
+  not_on_disk = List.filled_by(2, index => phones[index].frames_not_on_disk(withdrawn[index]))
+  missing = not_on_disk.map(track => track.filter(number => number < oldest))
   for index, speaker in phones {
-    wanted = gone[index].filter(number => number >= oldest)
+    wanted = not_on_disk[index].filter(number => number >= oldest)
     expect speaker.stop_and_answer(track_length, oldest) == (wanted, missing[index].size)
   }
 
@@ -57,7 +57,7 @@ fn finish_and_check(phones: [Phone], withdrawn: [List<Int>], oldest: Int) {
 }
 
 // The frames that aren't withdrawn, and aren't on disk as they were sent.
-fn Phone.gone_frames(self, withdrawn: [Int]) -> List<Int> {
+fn Phone.frames_not_on_disk(self, withdrawn: [Int]) -> List<Int> {
   range(0, track_length).filter(number => not withdrawn.has(number) and not @is_intact(number))
 }
 
@@ -68,7 +68,7 @@ fn Phone.is_reported_present(self, numbers: [Int]) -> Bool {
   numbers.any(number => not missing.any(((first, last)) => first <= number <= last))
 }
 
-// A WAV may be left only while sound is gone, which no report may hide. The owner then moves it
+// A WAV may be left only while sound is damaged, which no report may hide. The owner then moves it
 // away, with whatever was `intact` in it.
 fn erase_despite_harm(
   phones: [Phone],
@@ -79,9 +79,11 @@ fn erase_despite_harm(
   edit intact: List<List<Int>>,
 ) {
   while not becomes_true(3s, () => phones[Int(role)].withdraw(number, number + 1)) {
-    gone = List.filled_by(2, index => phones[index].gone_frames(withdrawn[index]))
-    expect may_be_left and not left_wavs().is_empty() and gone.any(track => not track.is_empty())
-    for index, speaker in phones { expect not speaker.is_reported_present(gone[index]) }
+    not_on_disk = List.filled_by(2, index => phones[index].frames_not_on_disk(withdrawn[index]))
+    expect may_be_left
+      and not left_wavs().is_empty()
+      and not_on_disk.any(track => not track.is_empty())
+    for index, speaker in phones { expect not speaker.is_reported_present(not_on_disk[index]) }
 
     for file in left_wavs() { remove_file(path_of(file)) }
     intact = intact_frames(phones)

@@ -38,10 +38,10 @@ table OwnFile | path: Str {
 type Steps = List<Step> where it.size <= 20
 
 // What should have become of a frame. Each step has its own word, so that copies differ.
-type Fate = lost | kept(word: Int?) | withdrawn
+type Fate = missing | kept(word: Int?) | withdrawn
 
 fn keep(edit fate: Fate, word: Int?) {
-  if fate is :lost { fate = :kept(word) }
+  if fate is :missing { fate = :kept(word) }
 }
 
 // Replaces a sound file with one that has each of these frames that's kept.
@@ -56,8 +56,8 @@ fn restore_sound(role: Role, backup: [Fate]) {
 
 fn check_against_list(steps: [Step]) {
   phones = [join("ann", historian), join("eli", elder)]
-  var fates = List.filled(2, List.filled(track_length, Fate.lost))
-  var backups = List.filled(2, List.filled(track_length, Fate.lost))  // which nothing erases
+  var fates = List.filled(2, List.filled(track_length, Fate.missing))
+  var backups = List.filled(2, List.filled(track_length, Fate.missing))  // which nothing erases
   for word, step in steps {
     match step {
       :say(role, number) => {
@@ -110,11 +110,11 @@ fn check_against_list(steps: [Step]) {
   wait(2s)
   for role in Role.all {
     track = fates[Int(role)]
-    expect phones[Int(role)].report(ended) == [:receipt(track.count(fate => fate is :lost))]
-    expect reported("{role.name}.is_complete") == "{not track.has(:lost)}"
-    expect listed("{role.name}.missing", track_length) == track.map(fate => fate is :lost)
+    expect phones[Int(role)].report(ended) == [:receipt(track.count(fate => fate is :missing))]
+    expect reported("{role.name}.is_complete") == "{not track.has(:missing)}"
+    expect listed("{role.name}.missing", track_length) == track.map(fate => fate is :missing)
     expect listed("{role.name}.withdrawn", track_length) == track.map(fate => fate is :withdrawn)
-    expect reported("{role.name}.missing_frames") == "{track.count(fate => fate is :lost)}"
+    expect reported("{role.name}.missing_frames") == "{track.count(fate => fate is :missing)}"
     expect reported("{role.name}.withdrawn_frames") == "{track.count(fate => fate is :withdrawn)}"
     words = track.map(fate => if fate is :kept(word) { word } else { none })
     expect samples_in(wav_of(role)) == samples_of(words)

@@ -15,7 +15,7 @@ import ./helpers/watchers { watchers }
 
 with scenarios
 
-test "a lost frame is asked for in a quiet moment, and isn't played when it comes" {
+test "a dropped frame is asked for in a quiet moment, and isn't played when it comes" {
   with_relay(() => {
     ann = join("ann", historian)
     eli = join("eli", elder)
