@@ -8,6 +8,7 @@ import server/rules
 import server/saved_state
 import ./confirmations { Confirmation, Confirmations, confirmation_moved }
 import ./frames { Span }
+import ./leaving { Survey }
 import ./recordings { Recordings }
 import ./relay { Relay }
 import ./relay_clock { RelayClock }
@@ -18,9 +19,13 @@ import ./state { SoundFile, Wav, WavFile, database }
 import ./track { Finding }
 
 const save_interval = 1s
+
 const publish_retry_interval = 1m
+
 const sweep_interval = 10s
+
 const shutdown_timeout = 4s
+
 const max_verifications = 16
 
 // Opens the interviews whose work the last run left undone.
@@ -92,22 +97,13 @@ fn log_damage(sound: SavedSound, check: SoundCheck, was_damaged: Bool) {
   }
 }
 
-// Whether someone else has changed one of its finished WAVs, where that can't wait.
-fn Keeper.has_changed_wavs(self, id: InterviewId) -> Bool {
-  stamps = @recordings.stamps(id)
-  saved = database.state()
-  Wav.all.any(wav => saved.is_changed(id, wav, stamps[Int(wav)]))
-    and (saved.has_left_wavs(id) or saved.has_withdrawal(id))
+// The store is read last, since the relay may note a write of its own while the stamps are read.
+fn Keeper.survey(self, id: InterviewId) -> Survey {
+  sightings = @recordings.sightings(id)
+  Survey { id, saved: database.state(), sightings }
 }
 
-// Whether the finished WAVs may have withdrawn words, or the only copy of other sound.
-fn Keeper.has_doubtful_wavs(self, id: InterviewId) -> Bool {
-  stamps = @recordings.stamps(id)
-  saved = database.state()
-  saved.has_left_wavs(id)
-    or (Wav.all.any(wav => saved.is_suspect(id, wav, stamps[Int(wav)]))
-      and saved.has_withdrawal(id))
-}
+fn Keeper.is_unsafe_to_erase(self, id: InterviewId) -> Bool { @survey(id).is_unsafe_to_erase() }
 
 fn Keeper.log_left_wavs(self, id: InterviewId) {
   for wav in database.state().left_wavs(id) {
@@ -143,13 +139,13 @@ fn Keeper.review(self, id: InterviewId, is_first_withdrawal: Bool = false) {
     attempt(id, () => @retract_report(seat, findings))  // The withdrawn words can't wait for this.
   })
 
-  known = Wav.all.filter_map(wav => saved.wav_file(id, wav))
+  known = Map.of_pairs(Wav.all.filter_map(wav => some((wav, try saved.wav_file(id, wav)))))
 
   // An earlier version kept no stamps, and its recordings aren't written again just for that.
   is_stale = review.has_mended or not known.is_empty()
   database.change(rules.no_caller(), (state, tx) => {
     tx.allow_when_full()
-    for wav in Wav.all { state.note_wav_file(id, wav, review.files[Int(wav)]) }
+    for wav in Wav.all { state.note_wav_file(id, wav, review.files[wav]) }
 
     if not state.has_left_wavs(id) {
       state.settle_damage(id)
@@ -237,14 +233,14 @@ fn Keeper.erase_from_finished(self, seat: Seat, passages: [Span], is_first_withd
   }
 
   id = seat.interview
-  if @has_doubtful_wavs(id) { @review(id, is_first_withdrawal) }
+  if @is_unsafe_to_erase(id) { @review(id, is_first_withdrawal) }
   if has_left_wavs(id) { return }
   @recordings.erase(seat, passages, database.state())
-  stamps = @recordings.stamps(id)
+  sightings = @recordings.sightings(id)
   database.change(rules.no_caller(), (state, tx) => {
     tx.allow_when_full()
-    for wav in Wav.all.filter(wav => wav.roles().has(seat.role)) {
-      state.note_wav_file(id, wav, WavFile { stamp: stamps[Int(wav)] })
+    for seen in sightings.filter(seen => seen.wav.roles().has(seat.role)) {
+      state.note_wav_file(id, seen.wav, WavFile { stamp: seen.stamp })
     }
   })
 }
@@ -304,7 +300,7 @@ fn Keeper.publish(self, id: InterviewId) {
   }
 
   // The checks come last, since only they take back a frame that has come back meanwhile.
-  if has_damaged_frames(id) or @has_doubtful_wavs(id) { @review(id) }
+  if has_damaged_frames(id) or @is_unsafe_to_erase(id) { @review(id) }
   while Role.all.map(role => @check(Seat { interview: id, role })).has(true) { @review(id) }
 
   if has_left_wavs(id) {
@@ -391,7 +387,7 @@ fn Keeper.attend(self, id: InterviewId) {
     }
 
     @catch_up(id)
-    attempt(id, () => if @has_changed_wavs(id) { @review(id) })
+    attempt(id, () => if @survey(id).has_urgent_change() { @review(id) })
     for role in Role.all {
       attempt(id, () => @check_if_due(Seat { interview: id, role }))
     }
@@ -414,11 +410,11 @@ fn Keeper.attend(self, id: InterviewId) {
 fn Keeper.is_still_erased(self, seat: Seat, passage: Span) -> Bool {
   claim if succeeds and result {
     Recordings.are_silent_in(_, seat, passage, _) returned true
-      and Keeper.has_doubtful_wavs(_, seat.interview) returned false
+      and Keeper.is_unsafe_to_erase(_, seat.interview) returned false
   }
 
   is_silent = @recordings.are_silent_in(seat, passage, database.state())
-  if @has_doubtful_wavs(seat.interview) { return false }
+  if @is_unsafe_to_erase(seat.interview) { return false }
   if not is_silent { Relay.erase_again(seat, passage) }
   is_silent
 }
@@ -472,8 +468,8 @@ fn Keeper.visit(self, id: InterviewId) {
 
 fn Keeper.reopen_if_replaced(self, id: InterviewId) {
   if Relay.is_open(id) or not database.state().has_begun_writing(id) { return }
-  is_replaced =
-    Role.all.any(role => @has_replaced_sound(Seat { interview: id, role })) or @has_changed_wavs(id)
+  is_replaced = Role.all.any(role => @has_replaced_sound(Seat { interview: id, role }))
+    or @survey(id).has_urgent_change()
   if is_replaced { @visit(id) }
 }
 

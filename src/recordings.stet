@@ -8,6 +8,8 @@ import error
 import file_trees
 import io
 import json
+import ./channel { Channel }
+import ./leaving { Evidence, Mending, Sighting, Survey, Verdict }
 import ./report { Side }
 import ./saved_sound { SavedSound }
 import ./seats { InterviewId, Role, Seat }
@@ -20,7 +22,7 @@ import ./track { Finding }
 import ./track_file { TrackFile }
 import ./turns
 import ./wav
-import ./wav_contents { Contents, Expected }
+import ./wav_contents { CheckedChannel, Contents }
 import ./frames { Span }
 
 // Other tasks get a turn between pieces.
@@ -53,9 +55,8 @@ pub fn Recordings.stamp_of(self, id: InterviewId, file: Wav) -> Stamp? {
   stamps.of_file(@path_of(id, file))
 }
 
-// Those of the three WAVs.
-pub fn Recordings.stamps(self, id: InterviewId) -> List<Stamp?> {
-  Wav.all.map(file => @stamp_of(id, file))
+pub fn Recordings.sightings(self, id: InterviewId) -> List<Sighting> {
+  Wav.all.map(file => Sighting { wav: file, stamp: @stamp_of(id, file) })
 }
 
 fn Recordings.wav_of(self, seat: Seat) -> TrackFile {
@@ -73,14 +74,6 @@ pub fn Recordings.has_files(self, id: InterviewId) -> Bool {
 fn side(saved: State, seat: Seat) -> Side {
   placement = saved.layout(seat.interview).placement(seat.role)
   Side { role: seat.role, track: saved.track(seat), fit: saved.timing(seat).fit, placement }
-}
-
-// A speaker's sound, and where it goes in a file.
-data Channel { sound: SavedSound, placement: Placement }
-
-fn Channel.render(self, start: Int, end: Int) -> List<i16> {
-  (first, last) = @placement.samples_needed(start, end)
-  @placement.render(@sound.read(first, last), start, end)
 }
 
 pub fn Recordings.sound(self, saved: State, seat: Seat) -> SavedSound {
@@ -129,14 +122,14 @@ fn Recordings.write_wav(
     }
 
     if reviewed is some(known) and stamps.of_file(path) is some(stamp) and known.stamp != stamp {
-      fail error.other("a WAV is being changed")
+      fail wav_contents.being_changed()
     }
   })
 
   // Someone else's may already have replaced it.
   stamp = stamps.of_file(path)
   if stamp?.size != wav.header_size + length * channels.size * wav.sample_size {
-    fail error.other("a WAV is being changed")
+    fail wav_contents.being_changed()
   }
 
   stamp
@@ -187,6 +180,11 @@ fn Recordings.clear_half_written(self, id: InterviewId) {
   })
 }
 
+fn Recordings.erase_from_own_wav(self, seat: Seat, passages: [Span]) {
+  file = @wav_of(seat)
+  cores.without_blocking(() => file.erase(passages))
+}
+
 fn Recordings.erase_from_together(
   self,
   sound: SavedSound,
@@ -218,8 +216,7 @@ pub fn Recordings.erase(self, seat: Seat, passages: [Span], saved: State) {
   }
 
   @clear_half_written(seat.interview)
-  file = @wav_of(seat)
-  cores.without_blocking(() => file.erase(passages))
+  @erase_from_own_wav(seat, passages)
   @erase_from_together(@sound(saved, seat), saved.written_layouts(seat.interview), seat, passages)
 }
 

@@ -1,178 +1,115 @@
-// Finds the finished WAVs that have to be left because they may be the only copy of some sound, and
-// takes any withdrawn words out of the rest.
+// Reviews an interview's finished WAVs: checks the sound, reads the WAVs, has leaving.stet judge
+// them, and takes the withdrawn words out of those that it says to.
 part of recordings
 
-// What a review did, and how it left each of the three WAVs.
-pub data Review { files: List<WavFile>, has_mended: Bool }
+// How a review left each of the three WAVs, and whether it wrote to any.
+pub data Review { files: Map<Wav, WavFile>, has_mended: Bool }
 
-// A WAV, what's in it, and the layouts that it may have.
-data Inspected {
-  wav: Wav,
-  contents: Contents = Contents {},
-  layouts: List<Layout> = [],
-  may_hide_edit: Bool = false,  // whether one voice could have been edited with nothing to show it
+// Each speaker's sound as a check has just found it, placed as in their own WAV.
+type Tracks = Map<Role, CheckedChannel>
+
+fn Recordings.check_track(self, saved: State, seat: Seat) -> CheckedChannel {
+  sound = @sound(saved, seat)
+  findings = cores.without_blocking(() => sound.check()).findings
+  placement = Placement { count: saved.timing(seat).count }
+  CheckedChannel { channel: Channel { sound: sound.with_found(findings), placement }, findings }
 }
 
-// The sound of both tracks, as a check has just found it.
-data Checked { id: InterviewId, tracks: List<Expected> }
-
-fn Recordings.check_both(self, id: InterviewId, saved: State) -> Checked {
-  tracks = Role.all.map(role => {
-    seat = Seat { interview: id, role }
-    sound = @sound(saved, seat)
-    findings = cores.without_blocking(() => sound.check()).findings
-    placement = Placement { count: saved.timing(seat).count }
-    Expected { sound: sound.with_found(findings), findings, placement }
-  })
-
-  Checked { id, tracks }
-}
-
-// Whether a held frame that belongs in this WAV is intact nowhere.
-fn Checked.lacks_sound_for(self, wav: Wav) -> Bool {
-  wav.roles().any(role => {
-    track = @tracks[Int(role)]
-    track.sound.has_new_damage(0, track.findings)
-  })
-}
-
-// Whether it may have the sound of such a frame anywhere, and in any form.
-fn Checked.may_be_edited_copy(self, file: Inspected) -> Bool {
-  file.may_hide_edit
-    or (file.contents.is_edited and (file.contents.has_only_copy or @lacks_sound_for(file.wav)))
-}
-
-fn Recordings.inspect(
+// Reads together.wav by each layout that it may have, until one fits.
+fn Recordings.read_together(
   self,
-  checked: Checked,
-  wav: Wav,
-  saved: State,
-  is_suspect: Bool,
-) -> Inspected {
-  path = @path_of(checked.id, wav)
-  if wav.roles() is [role] {
-    track = checked.tracks[Int(role)]
-    contents = cores.without_blocking(() => wav_contents.inspect(path, [track]))
-    return Inspected { wav, contents }
-  }
-
-  var inspected = Inspected { wav, contents: Contents { is_edited: true } }
-  for layout in saved.written_layouts(checked.id) {
-    channels = Role.all.map(role => {
-      Expected { ..checked.tracks[Int(role)], placement: layout.placement(role) }
+  survey: Survey,
+  seen: Sighting,
+  tracks: Tracks,
+) -> (Contents, Layout?) {
+  path = @path_of(survey.id, :together)
+  var contents = Contents {}
+  for layout in survey.saved.written_layouts(survey.id) {
+    channels = Role.all.map(role => tracks[role].placed_at(layout.placement(role)))
+    contents = cores.without_blocking(() => wav_contents.inspect(path, channels))
+    has_shape = contents.has_only_copy and cores.without_blocking(() => {
+      together_file.has_shape(path, layout, may_be_cut: contents.has_match)
     })
 
-    inspected.contents = cores.without_blocking(() => wav_contents.inspect(path, channels))
+    if survey.fits_layout(seen, contents, has_shape) { return (contents, layout) }
+  }
 
-    // An only copy can't be compared with anything. So the rest of the file has to show that
-    // nothing has moved, or else nobody may have touched it.
-    Contents { has_only_copy, has_match, has_unmatched_voice, .. } = inspected.contents
-    if has_only_copy {
-      has_shape =
-        cores.without_blocking(() => together_file.has_shape(path, layout, may_be_cut: has_match))
-      if not has_shape or (is_suspect and not has_match) { inspected.contents.is_edited = true }
+  (contents, none)
+}
+
+fn Recordings.gather_evidence(self, survey: Survey, tracks: Tracks) -> List<Evidence> {
+  newly_damaged = Role.all.filter(role => tracks[role].has_new_damage())
+  survey.sightings.map(seen => {
+    roles = seen.wav.roles()
+    unread = Evidence { seen, has_new_damage: roles.any(role => newly_damaged.has(role)) }
+    if not survey.needs_reading(seen, not newly_damaged.is_empty()) { return unread }
+    if roles is [role] {
+      path = @path_of(survey.id, seen.wav)
+      contents = cores.without_blocking(() => wav_contents.inspect(path, [tracks[role]]))
+      return Evidence { ..unread, contents }
     }
 
-    if not inspected.contents.is_edited {
-      return Inspected {
-        ..inspected,
-        layouts: [layout],
-        may_hide_edit: is_suspect and has_unmatched_voice,
+    (contents, layout) = @read_together(survey, seen, tracks)
+    Evidence { ..unread, contents, layout }
+  })
+}
+
+fn Recordings.mend(self, survey: Survey, file: Wav, mending: Mending, tracks: Tracks) {
+  for role in file.roles() {
+    seat = Seat { interview: survey.id, role }
+    channel = tracks[role].channel
+    match mending {
+      :replace => _ = cores.without_blocking(() => @write_wav(survey.id, file, [channel]))
+      :erase_in_place(layouts) => {
+        passages = survey.saved.withdrawn(seat)
+        if passages.is_empty() { continue }
+        if file is :together {
+          @erase_from_together(channel.sound, layouts, seat, passages)
+        } else {
+          @erase_from_own_wav(seat, passages)
+        }
       }
     }
   }
-
-  inspected
 }
 
-// A passage can't be found in an edited WAV, so a speaker's is replaced, and together.wav removed.
-fn Recordings.mend(self, checked: Checked, file: Inspected, saved: State) {
-  if file.contents.is_edited and file.wav.roles() is [role] {
-    Expected { sound, placement, .. } = checked.tracks[Int(role)]
-    channels = [Channel { sound, placement }]
-    _ = cores.without_blocking(() => @write_wav(checked.id, file.wav, channels))
-    return
-  }
+fn Recordings.carry_out(
+  self,
+  survey: Survey,
+  take verdicts: List<Verdict>,
+  tracks: Tracks,
+) -> Review {
+  @clear_half_written(survey.id)
 
-  for role in file.wav.roles() {
-    seat = Seat { interview: checked.id, role }
-    passages = saved.withdrawn(seat)
-    if passages.is_empty() { continue }
-    if file.wav is :together {
-      @erase_from_together(checked.tracks[Int(role)].sound, file.layouts, seat, passages)
+  // A replacement comes last, since only that needs room on the disk.
+  verdicts.sort_by(verdict => verdict.mending is some(:replace))
+  var files = Map<Wav, WavFile>()
+  for verdict in verdicts {
+    Verdict { seen, is_edited, is_left, .. } = verdict
+    files[seen.wav] = if verdict.mending is some(mending) {
+      @mend(survey, seen.wav, mending, tracks)
+      WavFile { stamp: @stamp_of(survey.id, seen.wav), is_left }
     } else {
-      own = @wav_of(seat)
-      cores.without_blocking(() => own.erase(passages))
+      WavFile { stamp: seen.stamp, is_left, is_edited }
     }
   }
+
+  Review { files, has_mended: verdicts.any(verdict => verdict.mending is not none) }
 }
 
-// Sound that a WAV has merely lost counts as damage, unless a change is noticed after a withdrawal,
-// or some WAV has to be left anyway. `note` is told of each track's findings first.
+// `note` is told of each track's findings before any WAV is read.
 pub fn Recordings.review(
   self,
   id: InterviewId,
-  saved: State,
+  saved: Frozen<State>,
   is_first_withdrawal: Bool,
   note: fn(Seat, [Finding]),
 ) -> Review {
-  stamps = @stamps(id)
-  checked = @check_both(id, saved)
-  for role in Role.all {
-    note(Seat { interview: id, role }, checked.tracks[Int(role)].findings)
-  }
+  survey = Survey { id, saved, sightings: @sightings(id) }
+  tracks = Map.of(Role.all, role => (role, @check_track(saved, Seat { interview: id, role })))
+  for role, track in tracks { note(Seat { interview: id, role }, track.findings) }
 
-  inspected = Wav.all.map(wav => {
-    is_own = saved.is_own(id, wav, stamps[Int(wav)])
-    if stamps[Int(wav)] is none or (is_own and not checked.lacks_sound_for(:together)) {
-      return Inspected { wav }
-    }
-
-    file = @inspect(checked, wav, saved, saved.is_suspect(id, wav, stamps[Int(wav)]))
-    if not is_own { return file }
-
-    // An edit can keep a file's size and date, but only a speaker's WAV has checksums to prove it.
-    is_edited = wav is not :together and file.contents.is_edited and file.contents.has_only_copy
-    Inspected {
-      wav,
-      contents: Contents { ..file.contents, is_edited },
-      layouts: saved.written_layouts(id),
-    }
-  })
-
-  if @stamps(id) != stamps { fail error.other("a WAV is being changed") }
-  has_withdrawal = saved.has_withdrawal(id)
-  is_noticed = has_withdrawal
-    and not is_first_withdrawal
-    and Wav.all.any(wav => saved.is_changed(id, wav, stamps[Int(wav)]))
-  is_damage = not is_noticed
-    and not saved.has_left_wavs(id)
-    and not inspected.any(file => checked.may_be_edited_copy(file))
-  var files = inspected.map(file => {
-    is_needed = file.contents.has_only_copy or checked.may_be_edited_copy(file)
-    WavFile {
-      stamp: stamps[Int(file.wav)],
-      is_left: is_needed and not is_damage,
-      is_edited: file.contents.is_edited,
-    }
-  })
-
-  var to_mend = inspected.filter(file => {
-    if file.contents.is_edited {
-      has_withdrawal and not files[Int(file.wav)].is_left
-    } else {
-      file.contents.has_withdrawn_words
-    }
-  })
-
-  // A replacement comes last, since only that needs room on the disk.
-  to_mend.sort_by(file => file.contents.is_edited and file.wav is not :together)
-  @clear_half_written(id)
-  for file in to_mend {
-    @mend(checked, file, saved)
-    stamp = @stamp_of(id, file.wav)
-    files[Int(file.wav)] = WavFile { ..files[Int(file.wav)], stamp, is_edited: false }
-  }
-
-  Review { files, has_mended: not to_mend.is_empty() }
+  evidence = @gather_evidence(survey, tracks)
+  if @sightings(id) != survey.sightings { fail wav_contents.being_changed() }
+  @carry_out(survey, survey.judge(evidence, is_first_withdrawal), tracks)
 }

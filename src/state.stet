@@ -74,9 +74,8 @@ pub fn Wav.roles(self) -> List<Role> {
   }
 }
 
-// How a finished WAV was when the relay last wrote to it or reviewed it. One is left if it has
-// sound that's in no other file, and the recordings then aren't written again. One that's
-// edited stays so until it's replaced, which may not be soon if there's no withdrawal.
+// How a finished WAV was when the relay last wrote to it or reviewed it. leaving.stet says when one
+// is left or edited. It stays edited until it's replaced, which may not be soon with no withdrawal.
 pub data WavFile { stamp: Stamp?, is_left: Bool = false, is_edited: Bool = false }
 
 // An interview has this row while there may be more to do to its files. Its together.wav then has
@@ -134,6 +133,8 @@ pub State is saved_state.Stored {
 
 fn key_of(seat: Seat) -> SeatKey { (seat.interview, seat.role.code) }
 
+fn wav_key(id: InterviewId, wav: Wav) -> WavKey { (id, u8(Int(wav))) }
+
 pub fn State.head(self, seat: Seat) -> Head? { @heads.get(key_of(seat)) }
 
 pub fn State.track(self, seat: Seat) -> Track {
@@ -182,7 +183,7 @@ pub fn State.sound_file(self, seat: Seat) -> SoundFile? { @sound_files.get(key_o
 
 // An earlier version kept no such rows.
 pub fn State.wav_file(self, id: InterviewId, wav: Wav) -> WavFile? {
-  @wav_files.get((id, u8(Int(wav))))
+  @wav_files.get(wav_key(id, wav))
 }
 
 pub fn State.left_wavs(self, id: InterviewId) -> List<Wav> {
@@ -190,23 +191,6 @@ pub fn State.left_wavs(self, id: InterviewId) -> List<Wav> {
 }
 
 pub fn State.has_left_wavs(self, id: InterviewId) -> Bool { not @left_wavs(id).is_empty() }
-
-// Whether someone else has written to this WAV. Moving it away counts only if it was left.
-pub fn State.is_changed(self, id: InterviewId, wav: Wav, stamp: Stamp?) -> Bool {
-  known = @wav_file(id, wav) else WavFile { stamp: none }
-  stamp != known.stamp and (stamp is not none or known.is_left)
-}
-
-// Whether this WAV is known to have been edited, or someone else has written to it since its
-// review.
-pub fn State.is_suspect(self, id: InterviewId, wav: Wav, stamp: Stamp?) -> Bool {
-  @is_changed(id, wav, stamp) or (stamp is not none and @wav_file(id, wav)?.is_edited == true)
-}
-
-// Whether this WAV can be taken to have just what the relay put there.
-pub fn State.is_own(self, id: InterviewId, wav: Wav, stamp: Stamp?) -> Bool {
-  not @is_suspect(id, wav, stamp) and not @has_left_wavs(id)
-}
 
 // An earlier version also saved readings from before the start.
 pub fn State.clock_readings(self, seat: Seat) -> List<Reading> {
@@ -353,7 +337,7 @@ pub fn State.note_write(edit self, seat: Seat, before: Stamp?, after: Stamp?) {
 }
 
 pub fn State.note_wav_file(edit self, id: InterviewId, wav: Wav, file: WavFile) {
-  if @wav_file(id, wav) != file { @wav_files.put((id, u8(Int(wav))), file) }
+  if @wav_file(id, wav) != file { @wav_files.put(wav_key(id, wav), file) }
 }
 
 pub fn State.add_readings(edit self, seat: Seat, readings: [Reading]) {

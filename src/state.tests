@@ -3,6 +3,8 @@ import ./device { elder, historian, spoken }
 const running = Head { recording: 22, count: 2_000, has_stopped: false }
 const ended = Head { ..running, has_stopped: true }
 
+pub fn empty_state() -> State { State {} }
+
 fn said(numbers: [Int]) -> List<Frame> { numbers.map(number => spoken(number)) }
 
 test "a track reads back as it was saved, across pages and the gaps between them" {

@@ -2,8 +2,8 @@
 // sound. These calls block their thread.
 import error
 import io
+import ./channel { Channel }
 import ./frames { frame_samples }
-import ./saved_sound { SavedSound }
 import ./timeline { Placement }
 import ./track { Finding }
 import ./turns
@@ -12,27 +12,38 @@ import ./wav
 // Other tasks get a turn after this many samples of each channel.
 const piece_size = 4 * frames.sample_rate
 
-// What one channel should have, and what a check has just found of that sound.
-pub data Expected { sound: SavedSound, findings: List<Finding>, placement: Placement }
+pub fn being_changed() -> error.Error { error.other("a WAV is being changed") }
+
+// A channel, and what a check has just found of its sound.
+pub data CheckedChannel { channel: Channel, findings: List<Finding> }
+
+pub fn CheckedChannel.placed_at(self, placement: Placement) -> CheckedChannel {
+  CheckedChannel { ..self, channel: Channel { ..@channel, placement } }
+}
+
+// Whether a frame from `start` on has been found damaged since the last review that left no WAV.
+pub fn CheckedChannel.has_new_damage(self, start: Int = 0) -> Bool {
+  @channel.sound.has_new_damage(start, @findings[start..])
+}
 
 // Silence is never a sign of anything, since a frame may have come after the file was written.
 pub data Contents {
   has_withdrawn_words: Bool = false,
   has_only_copy: Bool = false,  // sound where a saved frame is intact in none of its own files
-  is_edited: Bool = false,  // other sound than was put there, so nothing can be found in it
+  has_other_sound: Bool = false,  // than was put there, so nothing can be found in it
   has_match: Bool = false,  // sound that's just as it was put there
   has_unmatched_voice: Bool = false,  // a channel that has an only copy, and no match
 }
 
 // The frame that a sample is made from, or none if it's mixed from two.
-fn Expected.frame_at(self, position: Int) -> Int? {
-  source = @placement.source_of(position).0
+fn CheckedChannel.frame_at(self, position: Int) -> Int? {
+  source = @channel.placement.source_of(position).0
   number = (source - 1).floor_div(frame_samples)
   if number == (source + 2).floor_div(frame_samples) { number } else { none }
 }
 
-fn Expected.is_withdrawn(self, number: Int) -> Bool {
-  @sound.ledger.marks.get(number) is some(:withdrawn)
+fn CheckedChannel.is_withdrawn(self, number: Int) -> Bool {
+  @channel.sound.ledger.marks.get(number) is some(:withdrawn)
 }
 
 // Whether the frame that begins at `start` looks as if it had been cut short or partly zeroed. Its
@@ -45,7 +56,7 @@ fn is_cut_or_zeroed(samples: [i16], start: Int) -> Bool {
 }
 
 // Compares one channel's samples from `start` on, and returns the last frame that's heard in them.
-fn Expected.compare(
+fn CheckedChannel.compare(
   self,
   edit contents: Contents,
   start: Int,
@@ -53,9 +64,7 @@ fn Expected.compare(
   is_alone: Bool,
 ) -> Int? {
   if samples.all(sample => sample == 0) { return none }
-  end = start + samples.size
-  (first, last) = @placement.samples_needed(start, end)
-  rendered = @placement.render(@sound.read(first, last, allows_damage: true), start, end)
+  rendered = @channel.render(start, start + samples.size, allows_damage: true)
   var last_heard: Int? = none
   for index, sample in samples {
     if sample == 0 { continue }
@@ -68,13 +77,13 @@ fn Expected.compare(
       contents.has_only_copy = true
 
       // A speaker's own WAV was checked for this frame, and so has something else.
-      if is_alone and is_new_frame and not contents.is_edited {
-        contents.is_edited = not is_cut_or_zeroed(samples, number * frame_samples - start)
+      if is_alone and is_new_frame and not contents.has_other_sound {
+        contents.has_other_sound = not is_cut_or_zeroed(samples, number * frame_samples - start)
       }
     } else if sample == rendered[index] {
       contents.has_match = true
     } else {
-      contents.is_edited = true
+      contents.has_other_sound = true
     }
   }
 
@@ -82,11 +91,11 @@ fn Expected.compare(
 }
 
 // If a channel ends in a withdrawn passage, sound that's damaged later on may have moved there.
-fn Expected.may_have_moved(self, last_heard: Int) -> Bool {
-  @is_withdrawn(last_heard) and @sound.has_new_damage(last_heard, @findings[last_heard..])
+fn CheckedChannel.may_have_moved(self, last_heard: Int) -> Bool {
+  @is_withdrawn(last_heard) and @has_new_damage(last_heard)
 }
 
-pub fn inspect(path: Path, channels: [Expected]) -> Contents {
+pub fn inspect(path: Path, channels: [CheckedChannel]) -> Contents {
   file = io.open(path)
   (first_byte, block_size) = (wav.samples_start(file), channels.size * wav.sample_size)
   length = max(file.size() - first_byte, 0) / block_size
@@ -94,8 +103,8 @@ pub fn inspect(path: Path, channels: [Expected]) -> Contents {
   var last_heard = List<Int?>.filled(channels.size, none)
   for start in 0..length by piece_size {
     count = min(piece_size, length - start)
-    bytes = file.read_exact(first_byte + start * block_size, count * block_size)
-      else fail error.other("a WAV is being changed")
+    bytes =
+      file.read_exact(first_byte + start * block_size, count * block_size) else fail being_changed()
     for index, channel in channels {
       samples = List.filled_by(count, at => wav.sample_at(bytes, at * channels.size + index))
       heard = channel.compare(edit found[index], start, samples, is_alone: channels.size == 1)
@@ -107,19 +116,19 @@ pub fn inspect(path: Path, channels: [Expected]) -> Contents {
 
   for index, channel in channels {
     if last_heard[index] is some(number) and channel.may_have_moved(number) {
-      found[index].is_edited = true
+      found[index].has_other_sound = true
     }
   }
 
   // Once an edit has changed the length, a frame that's damaged may be anywhere.
-  is_edited = found.any(voice => voice.is_edited)
-  may_be_anywhere = is_edited
-    and channels.map(channel => channel.placement.end()).max() != length
+  has_other_sound = found.any(voice => voice.has_other_sound)
+  may_be_anywhere = has_other_sound
+    and channels.map(checked => checked.channel.placement.end()).max() != length
     and channels.any(channel => channel.findings.has(:damaged))
   Contents {
     has_withdrawn_words: found.any(voice => voice.has_withdrawn_words),
     has_only_copy: may_be_anywhere or found.any(voice => voice.has_only_copy),
-    is_edited,
+    has_other_sound,
     has_match: found.any(voice => voice.has_match),
     has_unmatched_voice: found.any(voice => voice.has_only_copy and not voice.has_match),
   }
