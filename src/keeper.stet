@@ -23,7 +23,7 @@ import ./relay_clock { RelayClock }
 import ./saved_sound { SavedSound, SoundCheck }
 import ./seats { InterviewId, Role, Seat }
 import ./sound_files { SoundFiles }
-import ./state { SoundFile, Wav, WavFile, database }
+import ./state { SoundFile, State, Wav, WavFile, database }
 import ./track { Finding }
 
 const save_interval = 1s
@@ -48,7 +48,19 @@ pub fn Keeper.new(data: Path, clock: RelayClock) -> Keeper {
 
 fn log(id: InterviewId, line: LogLine) { Log.line("interview {seats.interview_name(id)}: {line}") }
 
-fn may_have_report(id: InterviewId) -> Bool { database.state().has_begun_writing(id) }
+fn change(edit_state: concurrent fn(edit State)) {
+  database.change(rules.no_caller(), (state, _) => edit_state(edit state))
+}
+
+// For a small change that has to be saved even when the store takes no more frames.
+fn change_even_if_full(edit_state: concurrent fn(edit State)) {
+  database.change(rules.no_caller(), (state, tx) => {
+    tx.allow_when_full()
+    edit_state(edit state)
+  })
+}
+
+fn has_begun_writing(id: InterviewId) -> Bool { database.state().has_begun_writing(id) }
 
 fn has_left_wavs(id: InterviewId) -> Bool { database.state().has_left_wavs(id) }
 
@@ -65,7 +77,7 @@ fn attempt(
 // Whether it has finished files that the store never heard of, which are better than any that the
 // relay could make. Returns none if that can't be told.
 fn Keeper.has_unknown_files(self, id: InterviewId) -> Bool? {
-  if database.state().has_begun_writing(id) { return false }
+  if has_begun_writing(id) { return false }
   some(@recordings.has_files(id)) catch e {
     log(id, "{e}")
     none

@@ -15,13 +15,6 @@ fn log_damage(sound: SavedSound, check: SoundCheck, was_damaged: Bool) {
   }
 }
 
-fn reopen(id: InterviewId) {
-  database.change(rules.no_caller(), (state, tx) => {
-    tx.allow_when_full()
-    state.reopen(id)
-  })
-}
-
 // Removes a report that these findings make untrue, even if the disk is too full to note anything.
 fn Keeper.retract_report(self, seat: Seat, findings: [Finding]) {
   claim if succeeds and findings.has(:damaged) {
@@ -30,7 +23,9 @@ fn Keeper.retract_report(self, seat: Seat, findings: [Finding]) {
 
   if not findings.has(:damaged) { return }
   id = seat.interview
-  @recordings.remove_report_if_untrue(seat, findings, () => reopen(id) catch e { log(id, "{e}") })
+  @recordings.remove_report_if_untrue(seat, findings, () => {
+    change_even_if_full(state => state.reopen(id)) catch e { log(id, "{e}") }
+  })
 }
 
 // Reads all of a track's saved sound, and brings its marks into line with what's there. Returns
@@ -74,8 +69,7 @@ fn Keeper.check(self, seat: Seat) -> Bool {
     @recordings.copy_late_frames(seat, sound)
   }
 
-  database.change(rules.no_caller(), (state, tx) => {
-    tx.allow_when_full()
+  change_even_if_full(state => {
     if is_replaced { state.reopen(seat.interview) }
     state.note_findings(seat, check.findings)
     state.note_sound_file(seat, SoundFile { stamp, is_damaged: check.sound_file_lacks > 0 })
@@ -128,8 +122,7 @@ fn Keeper.review(self, id: InterviewId, is_first_withdrawal: Bool = false) {
 
   // An earlier version kept no stamps, and its recordings aren't written again just for that.
   is_stale = review.has_mended or not known.is_empty()
-  database.change(rules.no_caller(), (state, tx) => {
-    tx.allow_when_full()
+  change_even_if_full(state => {
     for wav in Wav.all { state.note_wav_file(id, wav, review.files[wav]) }
 
     if not state.has_left_wavs(id) {

@@ -14,8 +14,7 @@ fn Keeper.erase_from_finished(self, seat: Seat, passages: [Span], is_first_withd
   if has_left_wavs(id) { return }
   @recordings.erase(seat, passages, database.state())
   sightings = @recordings.sightings(id)
-  database.change(rules.no_caller(), (state, tx) => {
-    tx.allow_when_full()
+  change_even_if_full(state => {
     for seen in sightings.filter(seen => seen.wav.roles().has(seat.role)) {
       state.note_wav_file(id, seen.wav, WavFile { stamp: seen.stamp })
     }
@@ -44,10 +43,7 @@ fn Keeper.erase(self, seat: Seat) {
 
   (head, passages) = Relay.unerased(seat) else return
   is_first_withdrawal = not database.state().has_withdrawal(seat.interview)
-  database.change(rules.no_caller(), (state, tx) => {
-    tx.allow_when_full()
-    state.withdraw(seat, head, passages)
-  })
+  change_even_if_full(state => state.withdraw(seat, head, passages))
 
   before = @sounds.stamp(seat)
   @sounds.erase(seat, passages)
@@ -55,8 +51,5 @@ fn Keeper.erase(self, seat: Seat) {
   @recordings.late.erase(seat, passages)
   @erase_from_finished(seat, passages, is_first_withdrawal)
   Relay.note_erased(seat, passages.size)
-  database.change(rules.no_caller(), (state, tx) => {
-    tx.allow_when_full()
-    state.note_write(seat, before, after)
-  })
+  change_even_if_full(state => state.note_write(seat, before, after))
 }

@@ -20,21 +20,13 @@ fn Keeper.publish(self, id: InterviewId) {
   if has_damaged_frames(id) or @is_unsafe_to_erase(id) { @review(id) }
   while Role.all.map(role => @check(Seat { interview: id, role })).has(true) { @review(id) }
 
-  if has_left_wavs(id) {
-    return database.change(rules.no_caller(), (state, _) => state.finish(id))
-  }
+  if has_left_wavs(id) { return change(state => state.finish(id)) }
 
   if not Relay.is_over(id, @clock.now()) { return }  // A device may have a frame that was lost.
-  database.change(rules.no_caller(), (state, tx) => {
-    tx.allow_when_full()
-    state.begin_writing(id)
-  })
+  change_even_if_full(state => state.begin_writing(id))
 
   @recordings.write(id, database.state(), (wav, stamp) => {
-    database.change(rules.no_caller(), (state, tx) => {
-      tx.allow_when_full()
-      state.note_wav_file(id, wav, WavFile { stamp })
-    })
+    change_even_if_full(state => state.note_wav_file(id, wav, WavFile { stamp }))
   }) catch error.Error(failure) {
     // If it came upon a loss, the old report can't wait for the next try.
     for role in Role.all { Relay.request_check(Seat { interview: id, role }) }
@@ -53,6 +45,6 @@ fn Keeper.publish(self, id: InterviewId) {
 
   for role in Role.all { @recordings.late.remove(Seat { interview: id, role }) }
 
-  database.change(rules.no_caller(), (state, _) => state.finish(id))
+  change(state => state.finish(id))
   log(id, "its recordings are written")
 }

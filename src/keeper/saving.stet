@@ -7,7 +7,7 @@ fn Keeper.save(self, seat: Seat) {
     last Relay.unsaved returned some(waiting)
       and SoundFiles.write(@sounds, seat, waiting.frames) returned _
       and (SoundFiles.write(@recordings.late, seat, waiting.frames) returned _
-        or last may_have_report(seat.interview) returned false)
+        or last has_begun_writing(seat.interview) returned false)
   }
 
   claim before Relay.note_saved(noted_seat, noted) {
@@ -21,9 +21,9 @@ fn Keeper.save(self, seat: Seat) {
   before = @sounds.stamp(seat)
   @sounds.write(seat, batch.frames)
   after = @sounds.stamp(seat)
-  if may_have_report(seat.interview) { @recordings.late.write(seat, batch.frames) }
+  if has_begun_writing(seat.interview) { @recordings.late.write(seat, batch.frames) }
 
-  database.change(rules.no_caller(), (state, _) => {
+  change(state => {
     state.hold(seat, batch.head, batch.frames)
     state.add_readings(seat, batch.readings)
     state.note_write(seat, before, after)

@@ -8,7 +8,7 @@ fn Keeper.has_replaced_sound(self, seat: Seat) -> Bool {
   if Relay.is_open(seat.interview) or database.state().head(seat) is none { return false }
   known = database.state().sound_file(seat) else {
     // An earlier version kept no stamps, and its recordings aren't written again just for that.
-    database.change(rules.no_caller(), (state, _) => {
+    change(state => {
       if state.sound_file(seat) is none { state.note_sound_file(seat, SoundFile { stamp }) }
     })
 
@@ -26,7 +26,7 @@ fn Keeper.visit(self, id: InterviewId) {
 }
 
 fn Keeper.reopen_if_replaced(self, id: InterviewId) {
-  if Relay.is_open(id) or not database.state().has_begun_writing(id) { return }
+  if Relay.is_open(id) or not has_begun_writing(id) { return }
   is_replaced = Role.all.any(role => @has_replaced_sound(Seat { interview: id, role }))
     or @survey(id).has_urgent_change()
   if is_replaced { @visit(id) }
