@@ -4,6 +4,7 @@
 part keeper/saving
 part keeper/erasing
 part keeper/checking
+part keeper/reviewing
 part keeper/publishing
 part keeper/confirming
 part keeper/sweeping
@@ -21,8 +22,9 @@ import ./recordings { Recordings }
 import ./relay { Relay }
 import ./relay_clock { RelayClock }
 import ./saved_sound { SavedSound, SoundCheck }
-import ./seats { InterviewId, Role, Seat }
+import ./seats { InterviewId, Seat }
 import ./sound_files { SoundFiles }
+import ./stamps { Stamp }
 import ./state { SoundFile, State, Wav, WavFile, database }
 import ./track { Finding }
 
@@ -85,8 +87,7 @@ fn Keeper.has_unknown_files(self, id: InterviewId) -> Bool? {
 }
 
 fn Keeper.catch_up(self, id: InterviewId) {
-  for role in Role.all {
-    seat = Seat { interview: id, role }
+  for seat in seats.both(id) {
     attempt(id, () => @erase(seat))
     attempt(id, () => @save(seat))
   }
@@ -114,9 +115,7 @@ fn Keeper.attend(self, id: InterviewId) {
 
     @catch_up(id)
     attempt(id, () => if @survey(id).has_urgent_change() { @review(id) })
-    for role in Role.all {
-      attempt(id, () => @check_if_due(Seat { interview: id, role }))
-    }
+    for seat in seats.both(id) { attempt(id, () => @check_if_due(seat)) }
 
     now = @clock.now()
     if not database.state().is_unfinished(id) {
@@ -139,7 +138,7 @@ pub fn Keeper.run(self) {
   // Nothing is confirmed without a look at the files.
   claim never uses Confirmations.approve except [Keeper.verify]
 
-  // Only a withdrawal or a loss can cost a finished file.
+  // Only a withdrawal or damage can cost a finished file.
   claim never uses io.remove except [
     Recordings.clear_half_written,
     Recordings.erase_from_together,

@@ -17,6 +17,8 @@ pub fn Role.other(self) -> Role {
 // One speaker's place in one interview. Each seat has its own key.
 pub data Seat { interview: InterviewId, role: Role }
 
+pub fn both(interview: InterviewId) -> List<Seat> { Role.all.map(role => Seat { interview, role }) }
+
 // A device picks this at random when it numbers its first frame. It tells a device that has started
 // again from frame 0 from one that is carrying on.
 pub type RecordingId = u32

@@ -27,8 +27,8 @@ fn Keeper.visit(self, id: InterviewId) {
 
 fn Keeper.reopen_if_replaced(self, id: InterviewId) {
   if Relay.is_open(id) or not has_begun_writing(id) { return }
-  is_replaced = Role.all.any(role => @has_replaced_sound(Seat { interview: id, role }))
-    or @survey(id).has_urgent_change()
+  is_replaced =
+    seats.both(id).any(seat => @has_replaced_sound(seat)) or @survey(id).has_urgent_change()
   if is_replaced { @visit(id) }
 }
 
