@@ -5,7 +5,7 @@ import ./wav
 
 pub type Checksum = u32
 
-// An earlier version saved frames without checksums. No sound has this one.
+// This stands for the checksum of a frame from before checksums. No sound has it.
 pub const unknown: Checksum = 0
 
 // It's taken of the 16-bit samples, so it's the same in a sound file as in a WAV.

@@ -87,7 +87,7 @@ pub fn Recordings.sound(self, saved: State, seat: Seat) -> SavedSound {
 }
 
 // Adds to the late file whatever the WAV lacks and only the sound file has, such as frames that a
-// backup has restored, or that an earlier version saved.
+// backup has restored, or that are from before late files.
 pub fn Recordings.copy_late_frames(self, seat: Seat, sound: SavedSound) {
   if not cores.without_blocking(() => io.exists(sound.wav.path)) { return }
   for start in 0..sound.ledger.marks.size by saved_sound.piece_frames {

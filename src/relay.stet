@@ -101,7 +101,7 @@ fn load_speaker(saved: State, seat: Seat, now: Moment) -> Speaker {
   if not saved.is_unfinished(seat.interview) { return speaker }
   speaker.resume(now)
 
-  // An earlier version kept no late files, and a check makes them.
+  // Data from before late files has none, and a check makes them.
   if saved.has_begun_writing(seat.interview) { speaker.request_check() }
   speaker
 }

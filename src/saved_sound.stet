@@ -22,7 +22,7 @@ pub data SavedSound {
   sound_file: TrackFile,
   late_file: TrackFile,
   wav: TrackFile,
-  noted_cut: Int?,  // the sample at which an earlier version found the sound file cut
+  noted_cut: Int?,  // the sample at which the sound file was cut, in data from before checksums
 }
 
 fn SavedSound.is_as_sent(self, number: Int, samples: [u8], format: Format) -> Bool {

@@ -21,7 +21,8 @@ pub fn SoundFiles.file(self, seat: Seat) -> TrackFile {
 
 pub fn SoundFiles.stamp(self, seat: Seat) -> Stamp? { stamps.of_file(@path(seat)) }
 
-// An earlier version left a note beside a file that had been cut short. Returns where the cut was.
+// Data from before checksums has a note beside a file that was cut short. Returns where the cut
+// was.
 pub fn SoundFiles.noted_cut(self, seat: Seat) -> Int? {
   path: Path = "{@folder}/{file_name(seat)}.cut"
   note = try cores.without_blocking(() => {

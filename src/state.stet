@@ -30,7 +30,7 @@ pub table SavedMark | mark: Mark {
 pub SavedMark is Bytes { damaged as "lost", newly_damaged as "in_doubt" }
 
 // Marks are saved in pages, so that a save writes little however long the interview is.
-// One from an earlier version has no checksums.
+// One from before checksums has none.
 data Page { marks: List<SavedMark>, checksums: List<Checksum> = [] } where marks.size == page_frames
 
 // The mark and the checksum of each frame of a track, or of a page of it.
@@ -79,7 +79,7 @@ pub fn Wav.roles(self) -> List<Role> {
 pub data WavFile { stamp: Stamp?, is_left: Bool = false, is_edited: Bool = false }
 
 // An interview has this row while there may be more to do to its files. Its together.wav then has
-// one of these layouts, unless an earlier version saved the row.
+// one of these layouts, unless the row is from before layouts and has none.
 data Unfinished {
   layouts: List<Layout> = [],
   is_new: Bool = false,  // whether no finished file has ever been begun
@@ -181,7 +181,7 @@ pub fn State.ledger(self, seat: Seat) -> Ledger {
 
 pub fn State.sound_file(self, seat: Seat) -> SoundFile? { @sound_files.get(key_of(seat)) }
 
-// An earlier version kept no such rows.
+// Data from before WAV stamps has no such rows.
 pub fn State.wav_file(self, id: InterviewId, wav: Wav) -> WavFile? {
   @wav_files.get(wav_key(id, wav))
 }
@@ -192,7 +192,8 @@ pub fn State.left_wavs(self, id: InterviewId) -> List<Wav> {
 
 pub fn State.has_left_wavs(self, id: InterviewId) -> Bool { not @left_wavs(id).is_empty() }
 
-// An earlier version also saved readings from before the start.
+// Data from before clock starts also has readings that were taken before the device began to
+// record.
 pub fn State.clock_readings(self, seat: Seat) -> List<Reading> {
   @readings.all().under(key_of(seat)).values().filter(reading => reading.has_started())
 }

@@ -17,7 +17,7 @@ test "a track reads back as it was saved, across pages and the gaps between them
   expect state.track(historian.seat) == Track()
 }
 
-test "a frame has its checksum until it's withdrawn, even beside frames from an earlier version" {
+test "a frame has its checksum until it's withdrawn, even beside frames from before checksums" {
   var state = State {}
   state.pages.put((elder.seat.interview, elder.seat.role.code, 0), page_of(:held))
   state.hold(elder.seat, running, said([1_000, 1_001]))

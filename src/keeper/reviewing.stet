@@ -27,7 +27,7 @@ fn Keeper.review(self, id: InterviewId, is_first_withdrawal: Bool = false) {
 
   known = Map.of_pairs(Wav.all.filter_map(wav => some((wav, try saved.wav_file(id, wav)))))
 
-  // An earlier version kept no stamps, and its recordings aren't written again just for that.
+  // Data from before WAV stamps has none, and its recordings aren't written again just for that.
   is_stale = review.has_mended or not known.is_empty()
   change_even_if_full(state => {
     for wav in Wav.all { state.note_wav_file(id, wav, review.files[wav]) }

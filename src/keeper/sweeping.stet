@@ -7,7 +7,7 @@ fn Keeper.has_replaced_sound(self, seat: Seat) -> Bool {
   stamp = @sounds.stamp(seat)
   if Relay.is_open(seat.interview) or database.state().head(seat) is none { return false }
   known = database.state().sound_file(seat) else {
-    // An earlier version kept no stamps, and its recordings aren't written again just for that.
+    // This is from before sound stamps, and its recordings aren't written again just for that.
     change(state => {
       if state.sound_file(seat) is none { state.note_sound_file(seat, SoundFile { stamp }) }
     })
@@ -35,7 +35,7 @@ fn Keeper.reopen_if_replaced(self, id: InterviewId) {
 fn Keeper.watch_closed_interviews(self) {
   for id in database.state().interviews() { @log_left_wavs(id) }
 
-  // An earlier version kept an untrue report beside a left WAV.
+  // Data from before newly damaged marks may have an untrue report beside a left WAV.
   for id in database.state().interviews().filter(id => has_left_wavs(id)) {
     attempt(id, () => if @recordings.has_report(id) { @visit(id) })
   }

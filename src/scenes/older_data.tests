@@ -1,4 +1,4 @@
-// Data that older builds of the relay wrote.
+// Data that older builds of the relay wrote. AGENTS.md lists each kind.
 import server/scenarios { remove_file, send_sigterm, start, wait, write_file }
 import /src/device { elder }
 import /src/wav
@@ -13,16 +13,16 @@ with scenarios
 
 // ## From before checksums
 
-// The store that the earlier version left after an interview of five frames each. The elder's frame
-// 3 was silent, and frame 4 never came.
-const earlier_store = embed "../earlier_store/"
+// A store from before checksums, after an interview of five frames each. The elder's frame 3
+// was silent, and frame 4 never came.
+const old_store = embed "store_before_checksums/"
 
-fn earlier_sound() -> List<u8> { concat([sound_of([0, 1, 2]), List.filled(160, u8(0xff))]) }
+fn old_sound() -> List<u8> { concat([sound_of([0, 1, 2]), List.filled(160, u8(0xff))]) }
 
 // Starts the relay on that store, with this as the elder's sound file.
-fn with_earlier_interview(sound: [u8]?, has_wav: Bool, scene: fn(Phone)) {
+fn with_old_interview(sound: [u8]?, has_wav: Bool, scene: fn(Phone)) {
   with_relay(autostart: false, () => {
-    for (name, bytes) in earlier_store { write_file("data/{name}", bytes) }
+    for (name, bytes) in old_store { write_file("data/{name}", bytes) }
 
     eli = phone("eli", elder)
     write_file(Place.sound_file.path(:historian), sound_of(range(1_000, 1_005)))
@@ -34,8 +34,8 @@ fn with_earlier_interview(sound: [u8]?, has_wav: Bool, scene: fn(Phone)) {
   })
 }
 
-test "an earlier interview is left as it is, until a withdrawal or a late frame" {
-  with_earlier_interview(earlier_sound(), true, eli => {
+test "an interview from before checksums stays as it is, until a withdrawal or a late frame" {
+  with_old_interview(old_sound(), true, eli => {
     wait(1m)
     expect not has_report()
     expect eli.stop_and_answer(5) == ([4], 0)
@@ -46,20 +46,20 @@ test "an earlier interview is left as it is, until a withdrawal or a late frame"
   })
 }
 
-test "an earlier interview's WAV isn't replaced by the zeros before a late frame" {
-  with_earlier_interview(none, true, eli => {
+test "such an interview's WAV isn't replaced by the zeros before a late frame" {
+  with_old_interview(none, true, eli => {
     expect eli.stop_and_answer(5) == ([4], 0)
     expect reported("is_complete") == "true"
     expect samples_in(:elder) == samples_of([0, 1, 2, none, 4])
   })
 }
 
-test "frames that were cut from an earlier interview are missing, until a backup is put back" {
+test "frames that were cut from such an interview are missing, until a backup is put back" {
   cut_at = each(160, 200, 319)
-  var sound = earlier_sound()
+  var sound = old_sound()
   for at in cut_at..480 { sound[at] = 0 }
 
-  with_earlier_interview(sound, false, eli => {
+  with_old_interview(sound, false, eli => {
     write_file("{elder_sound}.cut", "the bytes from {cut_at} up to 480 were lost\n")
     for _ in 0..2 {
       expect eli.stop_and_answer(5, oldest: 5) == ([], 3)
@@ -68,15 +68,15 @@ test "frames that were cut from an earlier interview are missing, until a backup
       wait(1m)
     }
 
-    write_file(elder_sound, earlier_sound())
+    write_file(elder_sound, old_sound())
     wait(12s)
     expect passages("elder.missing") == [(4, 4)]
     expect samples_in(:elder) == samples_of([0, 1, 2, none, none])
   })
 }
 
-test "an earlier interview's files stay through a withdrawal" {
-  with_earlier_interview(earlier_sound(), true, eli => {
+test "such an interview's files stay through a withdrawal" {
+  with_old_interview(old_sound(), true, eli => {
     expect eli.stop_and_answer(5, oldest: 5) == ([], 1)
     (left, right) = (samples_of([1_000, 1_001, 1_002, 1_003, 1_004]), samples_in(:elder))
     pairs = range(0, 800).flat_map(at => concat([left[2 * at..][..2], right[2 * at..][..2]]))
@@ -90,7 +90,7 @@ test "an earlier interview's files stay through a withdrawal" {
 
 // ## From before late files
 
-test "late frames that an earlier version saved outlast the clearing too" {
+test "frames from before late files outlast the clearing too" {
   with_relay(() => {
     eli = join("eli", elder)
     eli.upload([0])
