@@ -3,7 +3,7 @@
 
 It follows PROTOCOL.md and shares no code with the relay, so the scripts in test/ and slow/ use it too.
 """
-import argparse, array, collections, hmac, math, random, select, socket, struct, sys, time, wave
+import argparse, array, collections, dataclasses, hmac, math, random, select, socket, struct, sys, time, wave
 
 HELLO, REPORT, LIVE, RECOVERED, ASIDE, WITHDRAW, WATCH, ABSENT = range(0x01, 0x09)
 PROBE, REFUSED, PLAY, RESEND, ERASED, RECEIPT, PROGRESS = range(0x81, 0x88)
@@ -39,13 +39,26 @@ def humming(seconds, pitch):
     return [sample(n / RATE) for n in range(int(seconds * RATE))]
 
 
+@dataclasses.dataclass
+class Status:
+    """What a device says of itself in answer to a probe. By default it has no room for recovery."""
+    count: int = 0
+    has_stopped: bool = False
+    oldest: int = 0
+    memory: int = 3000
+    uplink: int = 0
+    clock: int = 0
+    is_watching: bool = False
+
+
 class Link:
     """Signed datagrams to and from the relay. A share of them is lost in each direction."""
 
     def __init__(self, address, interview, role, key, loss=0.0):
         self.socket = socket.socket(socket.AF_INET, socket.SOCK_DGRAM)
         self.socket.connect(address)
-        self.name = bytes.fromhex(interview) + bytes([ROLES.index(role)]) + random.randbytes(4)
+        self.role = ROLES.index(role)
+        self.name = bytes.fromhex(interview) + bytes([self.role]) + random.randbytes(4)
         self.key, self.loss = bytes.fromhex(key), loss
 
     def signed(self, kind, body):
@@ -59,6 +72,19 @@ class Link:
             except ConnectionRefusedError:
                 pass  # The relay is down, which is just more loss.
 
+    def send_hello(self):
+        self.send(HELLO, bytes(16))
+
+    def send_status(self, ticket, status):
+        fields = status.has_stopped, status.count, status.oldest, status.memory, status.uplink, status.clock
+        self.send(WATCH if status.is_watching else REPORT, ticket + struct.pack(">?5I", *fields))
+
+    def send_frame(self, kind, number, sound):
+        self.send(kind, struct.pack(">I", number) + sound)
+
+    def send_passage(self, kind, passage):
+        self.send(kind, struct.pack(">II", passage.start, passage.stop))
+
     def receive(self, timeout):
         """Returns a message's kind and body, or two Nones."""
         if select.select([self.socket], [], [], max(timeout, 0))[0]:
@@ -71,6 +97,10 @@ class Link:
             if is_signed and random.random() >= self.loss:
                 return datagram[1], datagram[15:-16]
         return None, None
+
+
+def read_numbers(body):
+    return [number for (number,) in struct.iter_unpack(">I", body)]
 
 
 Progress = collections.namedtuple("Progress", "state made safe withdrawn wanted lost pause retell_start retell_end")
@@ -149,34 +179,33 @@ def speak(link, frames, memory=3000, uplink=12_382, drift_ppm=0, aside=range(0),
         if is_owed and now > give_up:
             sys.exit("the relay sent no receipt")
         while count < min(clock() // FRAME, len(frames)):
-            frame = struct.pack(">I", count) + frames[count]
             if count in aside:
-                link.send(ASIDE, struct.pack(">I", aside.start) + frame)
+                link.send(ASIDE, struct.pack(">II", aside.start, count) + frames[count])
             elif count not in off:
-                link.send(LIVE, frame)
+                link.send_frame(LIVE, count, frames[count])
             count += 1
         if now >= next_hello:
-            link.send(HELLO, bytes(16))
+            link.send_hello()
             next_hello = now + 1
         if not is_erased and count >= min(aside.stop, len(frames)) and now >= next_withdrawal:
-            link.send(WITHDRAW, struct.pack(">II", aside.start, aside.stop))
+            link.send_passage(WITHDRAW, aside)
             next_withdrawal = now + 0.5
 
         kind, body = link.receive(0.002)
         oldest = max(count - memory, 0)
         if kind == PROBE:
             has_stopped = count == len(frames)
-            status = struct.pack(">?5I", has_stopped, count, oldest, memory, uplink, 0 if has_stopped else clock())
-            link.send(WATCH if watcher else REPORT, body + status)
+            samples = 0 if has_stopped else clock()
+            link.send_status(body, Status(count, has_stopped, oldest, memory, uplink, samples, bool(watcher)))
             next_hello = now + 1
         elif kind == PLAY:
             heard.append(struct.unpack(">I", body[:4])[0])
         elif kind == RESEND:
-            for (number,) in struct.iter_unpack(">I", body):
+            for number in read_numbers(body):
                 if lacked := next((part for part in (range(oldest), off, aside) if number in part), None):
-                    link.send(ABSENT, struct.pack(">II", lacked.start, lacked.stop))
+                    link.send_passage(ABSENT, lacked)
                 elif number < count:
-                    link.send(RECOVERED, struct.pack(">I", number) + frames[number])
+                    link.send_frame(RECOVERED, number, frames[number])
                     resent += 1
         elif kind == ERASED:
             is_erased = True

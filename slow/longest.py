@@ -5,70 +5,42 @@ Run it in an empty folder with 3 GB free, with the built relay in PROGRAM and a 
 The elder's device has forgotten every second frame, which makes the longest report there can be.
 Every device watches.
 """
-import hashlib, multiprocessing, os, struct, sys, time, wave
+import hashlib, multiprocessing, os, sys, time, wave
 
 sys.dont_write_bytecode = True
-sys.path.insert(0, os.path.join(os.path.dirname(os.path.realpath(__file__)), "..", "demo"))
-import device, harness
+sys.path.insert(0, os.path.join(os.path.dirname(os.path.realpath(__file__)), "..", "test"))
+import harness
+from harness import MAX_FRAMES, device
 
-MAX_FRAMES = 8 * 3600 * 50
 FRAMES_PER_SECOND = 8_000
-SOUND = bytes(range(32, 192))
 
 
-def status(count, has_stopped, is_forgetful=False):
-    oldest, memory = (count, 0) if is_forgetful else (0, MAX_FRAMES)
-    return struct.pack(">?5I", has_stopped, count, oldest, memory, 10_000_000, 0)
-
-
-def answer(link, timeout, *state):
-    """Handles what has arrived, and returns the last message that wasn't a probe, a request or progress."""
-    while True:
-        kind, body = link.receive(timeout)
-        if kind == device.PROBE:
-            link.send(device.WATCH, body + status(*state))
-        elif kind == device.RESEND:
-            for (number,) in struct.iter_unpack(">I", body):
-                link.send(device.RECOVERED, struct.pack(">I", number) + SOUND)
-        elif kind == device.PROGRESS:
-            link.progress = device.read_progress(body)
-        else:
-            return kind, body
-
-
-def join(link, *state):
-    link.send(device.HELLO, bytes(16))
-    answer(link, 0.1, *state)
+def join(link, **status):
+    phone = harness.Phone(link, memory=MAX_FRAMES, uplink=10_000_000, is_watching=True)
+    phone.report(**status)
+    phone.listen_for(0.1)
+    return phone
 
 
 def upload(link, step):
     """Sends every `step`th frame of a track, far faster than speech, and waits for its receipt."""
-    state = (MAX_FRAMES, True, step > 1)
-    join(link, 0, False, step > 1)
+    is_forgetful = step > 1
+    phone = join(link, memory=0 if is_forgetful else MAX_FRAMES)
     started = time.monotonic()
     for number in range(0, MAX_FRAMES, step):
-        link.send(device.RECOVERED, struct.pack(">I", number) + SOUND)
+        phone.upload(number)
         if number % 40 == 0:
-            answer(link, 0, number, False, step > 1)
+            phone.update(count=number, oldest=number if is_forgetful else 0)
+            phone.listen_for(0)
             time.sleep(max(started + number / FRAMES_PER_SECOND - time.monotonic(), 0))
-    while answer(link, 1, *state)[0] != device.RECEIPT:
-        assert time.monotonic() < started + 600
-    own = link.progress[link.name[8]]
+    phone.update(count=MAX_FRAMES, has_stopped=True, oldest=MAX_FRAMES if is_forgetful else 0)
+    assert phone.listen_for(started + 600 - time.monotonic(), until=device.RECEIPT)
+    own = phone.told[-1]
     assert own.made == MAX_FRAMES and own.lost <= MAX_FRAMES - own.safe and own.retell_end == 0, own
 
 
 def withdraw_all(link):
-    while link.receive(0) != (None, None):
-        pass
-    join(link, MAX_FRAMES, True)
-    kind, deadline = None, time.monotonic() + 120
-    while kind != device.ERASED:
-        assert time.monotonic() < deadline
-        link.send(device.WITHDRAW, struct.pack(">II", 0, MAX_FRAMES))
-        time.sleep(0.25)
-        kind, _ = answer(link, 0, MAX_FRAMES, True)
-        while kind == device.RECEIPT:
-            kind, _ = answer(link, 0, MAX_FRAMES, True)
+    join(link, count=MAX_FRAMES, has_stopped=True).withdraw(range(MAX_FRAMES), 120)
 
 
 def digest(path):
@@ -77,20 +49,14 @@ def digest(path):
 
 
 def time_live_frames(links, should_stop):
-    for link in links:
-        join(link, 0, False)
+    speaker, listener = map(join, links)
     delays = []
     while not should_stop.is_set():
-        sent = time.monotonic()
-        links[0].send(device.LIVE, struct.pack(">I", len(delays)) + SOUND)
-        kind, _ = answer(links[1], 1, 0, False)
-        delays.append((time.monotonic() - sent) * 1000)
-        assert kind == device.PLAY
-        answer(links[0], 0.02, len(delays), False)
-    delays.sort()
-    print(f"live frames: median {delays[len(delays) // 2]:.1f} ms,",
-          f"99% {delays[len(delays) * 99 // 100]:.1f} ms, worst {delays[-1]:.1f} ms")
-    assert delays[-1] < 200
+        delays.append(harness.time_live_frame(speaker, listener, len(delays), timeout=1))
+        speaker.update(count=len(delays))
+        speaker.listen_for(0.02)
+    harness.print_delays(delays)
+    assert max(delays) < 200 and listener.missing is None and listener.erased is None
 
 
 def keep_looking(name, should_stop):
@@ -112,7 +78,7 @@ with harness.relay() as relay:
         assert process.exitcode == 0
 
     started = time.monotonic()
-    report = harness.report(name, timeout=300)
+    report = harness.wait_for_report(name, timeout=300)
     print(f"written in {time.monotonic() - started:.0f} s")
     assert report["historian"]["is_complete"]
     # A frame that loopback drops at this pace joins two gaps into one.
@@ -137,7 +103,7 @@ with harness.relay() as relay:
         assert digest(file.name) == edited and not os.path.exists(f"data/recordings/{name}/report.json")
         started = time.monotonic()
         os.pwrite(file.fileno(), original, last_frame)
-    assert harness.report(name, 400)["elder"] == report["elder"]
+    assert harness.wait_for_report(name, 400)["elder"] == report["elder"]
     print(f"written again {time.monotonic() - started:.0f} s after an edit was undone")
 
     looker = multiprocessing.Process(target=keep_looking, args=(name, stop_looking), daemon=True)
@@ -154,7 +120,7 @@ with harness.relay() as relay:
         while pairs := file.readframes(1 << 20):
             assert not (pairs[0::4] + pairs[1::4]).strip(b"\0") and pairs[2::4].strip(b"\0")
 
-    rewritten = harness.report(name, 300, lambda report: report["historian"]["withdrawn_frames"] == MAX_FRAMES)
+    rewritten = harness.wait_for_report(name, 300, lambda report: report["historian"]["withdrawn_frames"] == MAX_FRAMES)
     assert rewritten["elder"] == report["elder"]
     print(f"written again after {time.monotonic() - started:.0f} s")
     assert digest(f"data/recordings/{name}/elder.wav") == elder_wav

@@ -1,41 +1,28 @@
 #!/usr/bin/env python3
 """Holds as many interviews at once as the relay allows, with every tenth frame lost."""
-import os, struct, sys, time
+import sys, time
 
 sys.dont_write_bytecode = True
-sys.path.insert(0, os.path.join(os.path.dirname(os.path.realpath(__file__)), "..", "demo"))
-import device, harness
+import harness
+from harness import device
 
 INTERVIEWS, FRAMES = 64, 150
 
 
-class Phone:
-    def __init__(self, link):
-        self.link, self.count, self.heard, self.missing, self.is_probed = link, 0, [], None, False
+def new_phone(link):
+    """Each device's sound is its own."""
+    return harness.Phone(link, lambda number: (link.name + bytes([number]) * 160)[:160], memory=FRAMES, uplink=20_000)
 
-    def frame(self, number):
-        """Each device's sound is its own."""
-        return struct.pack(">I", number) + (self.link.name + bytes([number]) * 160)[:160]
 
-    def listen(self):
-        while (message := self.link.receive(0)) != (None, None):
-            kind, body = message
-            if kind == device.PROBE:
-                self.is_probed = True
-                status = struct.pack(">?5I", self.count == FRAMES, self.count, 0, FRAMES, 20_000, self.count * 160)
-                self.link.send(device.REPORT, body + status)
-            elif kind == device.RESEND:
-                for (number,) in struct.iter_unpack(">I", body):
-                    self.link.send(device.RECOVERED, self.frame(number))
-            elif kind == device.PLAY:
-                self.heard.append(body)
-            else:
-                assert kind == device.RECEIPT, message
-                self.missing = struct.unpack(">I", body)[0]
+def make_frame(phone):
+    number = phone.status.count
+    if number % 10 != 3:
+        phone.say(number)
+    phone.update(count=number + 1, has_stopped=number + 1 == FRAMES, clock=(number + 1) * device.FRAME)
 
 
 with harness.relay():
-    interviews = {name: [Phone(link) for link in links]
+    interviews = {name: [new_phone(link) for link in links]
                   for name, links in (harness.invite() for _ in range(INTERVIEWS))}
     phones = [phone for pair in interviews.values() for phone in pair]
     deadline = time.monotonic() + 90
@@ -45,20 +32,19 @@ with harness.relay():
         have_all_joined = all(phone.is_probed for phone in phones)
         for phone in phones:
             if not phone.is_probed:
-                phone.link.send(device.HELLO, bytes(16))
-            elif have_all_joined and phone.count < FRAMES:
-                if phone.count % 10 != 3:
-                    phone.link.send(device.LIVE, phone.frame(phone.count))
-                phone.count += 1
-            phone.listen()
+                phone.link.send_hello()
+            elif have_all_joined and not phone.status.has_stopped:
+                make_frame(phone)
+            phone.listen_for(0)
         time.sleep(max(round_ends - time.monotonic(), 0))
 
     for name, pair in interviews.items():
-        assert harness.report(name, timeout=60)["is_complete"]
+        assert harness.wait_for_report(name, timeout=60)["is_complete"]
         for role, phone, listener in zip(device.ROLES, pair, reversed(pair)):
-            sent_live = {phone.frame(number) for number in range(FRAMES) if number % 10 != 3}
+            sent_live = {(number, phone.sound(number)) for number in range(FRAMES) if number % 10 != 3}
             assert listener.heard and len(set(listener.heard)) == len(listener.heard)
             assert set(listener.heard) <= sent_live and phone.missing == 0
-            samples = [device.from_mu_law(code) for number in range(FRAMES) for code in phone.frame(number)[4:]]
+            assert not phone.told and phone.erased is None
+            samples = [device.from_mu_law(code) for number in range(FRAMES) for code in phone.sound(number)]
             assert list(device.read_wav(f"data/recordings/{name}/{role}.wav")) == samples
     print("frames heard live:", sum(len(phone.heard) for phone in phones), "of", len(phones) * FRAMES * 9 // 10)

@@ -4,8 +4,8 @@ import array, os, sys, time, wave
 from concurrent.futures import ThreadPoolExecutor
 
 sys.dont_write_bytecode = True
-sys.path.insert(0, os.path.join(os.path.dirname(os.path.realpath(__file__)), "..", "demo"))
-import device, harness
+import harness
+from harness import device
 
 LATE_START = 0.7
 ASIDE = range(170, 200)
@@ -35,7 +35,7 @@ with harness.relay(), ThreadPoolExecutor() as threads:
     for call in calls:
         heard, resent, missing = call.result()
         assert len(heard) == len(set(heard)) and resent > 0 and missing == 0, (heard, resent, missing)
-    report = harness.report(name, timeout=30)
+    report = harness.wait_for_report(name, timeout=30)
 
 assert report["is_complete"], report
 withdrawn = [(part["first_frame"], part["last_frame"]) for part in report["elder"]["withdrawn"]]

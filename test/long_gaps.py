@@ -1,32 +1,18 @@
 #!/usr/bin/env python3
 """Times a conversation while every other seat that the relay has watches an eight-hour track of gaps."""
-import multiprocessing, os, struct, sys, time
+import multiprocessing, sys, time
 
 sys.dont_write_bytecode = True
-sys.path.insert(0, os.path.join(os.path.dirname(os.path.realpath(__file__)), "..", "demo"))
-import device, harness
+import harness
+from harness import MAX_FRAMES, device
 
-MAX_FRAMES = 8 * 3600 * 50
 OLDEST = MAX_FRAMES // 2
 SECONDS = 5
 
 
-class Phone:
+def new_phone(link, count=0, oldest=0):
     """It declares no room for recovery, so watching is all that it costs the relay."""
-
-    def __init__(self, link, count, oldest):
-        self.link, self.status = link, struct.pack(">?5I", False, count, oldest, MAX_FRAMES, 0, 0)
-        self.told, self.heard = [], 0
-
-    def listen(self, timeout=0):
-        kind, body = self.link.receive(timeout)
-        if kind == device.PROBE:
-            self.link.send(device.WATCH, body + self.status)
-        elif kind == device.PROGRESS:
-            self.told.append(device.read_progress(body)[self.link.name[8]])
-        elif kind == device.PLAY:
-            self.heard += 1
-        return kind
+    return harness.Phone(link, lambda number: b"", count=count, oldest=oldest, memory=MAX_FRAMES, is_watching=True)
 
 
 def listen_until(phones, is_done, prompt=lambda phone: None):
@@ -36,24 +22,19 @@ def listen_until(phones, is_done, prompt=lambda phone: None):
         for phone in waiting:
             prompt(phone)
         for phone in phones:
-            while phone.listen():
-                pass
+            phone.listen_for(0)
         time.sleep(0.1)
 
 
 def join(phones):
-    listen_until(phones, lambda phone: phone.told, lambda phone: phone.link.send(device.HELLO, bytes(16)))
+    listen_until(phones, lambda phone: phone.told, lambda phone: phone.link.send_hello())
 
 
 def converse(links, delays):
-    speaker, listener = phones = [Phone(link, 0, 0) for link in links]
+    speaker, listener = phones = [new_phone(link) for link in links]
     join(phones)
     for number in range(len(delays)):
-        sent = time.monotonic()
-        speaker.link.send(device.LIVE, struct.pack(">I", number))
-        while listener.heard <= number:
-            assert listener.listen(5), "a live frame wasn't played"
-        delays[number] = (time.monotonic() - sent) * 1000
+        delays[number] = harness.time_live_frame(speaker, listener, number, timeout=5)
         speaker.listen()
         time.sleep(0.02)
 
@@ -64,12 +45,12 @@ BREAKS = [*range(100, MAX_FRAMES, 70_000), MAX_FRAMES - 1]
 
 def break_up(phone):
     for number in BREAKS:
-        phone.link.send(device.WITHDRAW, struct.pack(">II", number, number + 1))
+        phone.link.send_passage(device.WITHDRAW, range(number, number + 1))
     time.sleep(0.002)
 
 
 with harness.relay():
-    phones = [Phone(link, MAX_FRAMES, OLDEST) for _ in range(63) for link in harness.invite()[1]]
+    phones = [new_phone(link, MAX_FRAMES, OLDEST) for _ in range(63) for link in harness.invite()[1]]
     join(phones)
     listen_until(phones, lambda phone: phone.told[-1].withdrawn == len(BREAKS), break_up)
     settled = time.monotonic() + 3  # by when the withdrawals are usually saved
@@ -92,7 +73,7 @@ with harness.relay():
         assert len(phone.told) >= 0.7 * rounds and all(told[1:] == expected for told in phone.told), phone.told
 
     delays = sorted(delays)
-    print(f"live frames: median {delays[len(delays) // 2]:.1f} ms, worst {delays[-1]:.1f} ms")
+    harness.print_delays(delays)
 
     # A search through the tracks would hold up one frame in each round.
     assert sum(delay > 50 for delay in delays) < rounds / 2, delays[-20:]
