@@ -20,9 +20,9 @@
 9. Writing my recordings again never leaves me without them, except where rule 2 or 3 needs one to go. A new
    report never appears before the WAVs that it describes.
 
-Rules 2, 8 and 9 have three known exceptions, which README.md gives among its limits. In each, together.wav is the
-only copy of some sound: it's read-only at a withdrawal, it's all that remains at a first withdrawal, or it has an
-edit that the relay can't see.
+These hold within the limits in README.md. Three of those cost sound that only together.wav has, despite rules 2 and 8:
+if it's read-only at a withdrawal, if it's all that remains at a first withdrawal, and if it has an edit that the relay
+can't see.
 
 ## Other rules
 
@@ -63,7 +63,8 @@ edit that the relay can't see.
   repeats it.
 - It isn't confirmed while the relay can't write to a file that may have the words, unless that's a together.wav that
   it removes, or if the finished folder has been replaced by a link out of the data folder.
-- The disk has three tries in a second to silence together.wav, before that's removed.
+- The disk has three tries in a second to silence together.wav, before that's removed. It's removed at once if the
+  relay can't tell where the passage is in it.
 - If a track has moved and a writing has since failed, the old together.wav may be silenced in both places.
 - Withdrawn passages are erased again when a restart finds the interview unfinished. That, or a backup that's put
   back, removes a together.wav in which they can't be found: one that has been edited, or that was waiting to be
@@ -86,7 +87,7 @@ edit that the relay can't see.
 
 ### Leaving a WAV
 - A WAV is left if it has sound where a saved frame is intact in no other file, or if it's edited and either has just
-  lost such a frame or isn't the right length. So together.wav is left too, when a speaker's WAV has been cut or edited.
+  been found to lack such a frame or isn't the right length. So together.wav is left too, when a speaker's WAV has been cut or edited.
 - Up to and at an interview's first withdrawal, a WAV that has only lost sound counts as damaged instead, unless some
   WAV is left. Then none goes until all that sound is back or moved away.
 - A WAV has only lost sound if it's cut short, or has runs of two or more zero samples. Any other change is an edit,
