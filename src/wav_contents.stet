@@ -30,7 +30,7 @@ pub fn CheckedChannel.has_new_damage(self, start: Int = 0) -> Bool {
 pub data Contents {
   has_withdrawn_words: Bool = false,
   has_only_copy: Bool = false,  // sound where a saved frame is intact in none of its own files
-  has_other_sound: Bool = false,  // than was put there, so nothing can be found in it
+  has_other_sound: Bool = false,  // sound that wasn't put there, so no passage can be found
   has_match: Bool = false,  // sound that's just as it was put there
   has_unmatched_voice: Bool = false,  // a channel that has an only copy, and no match
 }
